@@ -1,0 +1,108 @@
+// Cuts a title out of the text beside a stamp.
+
+import /scan/scan { Scan, Span }
+
+// Trims the decoration from a span, apart from the marks that belong to its words.
+pub fn title_in(scan: any Scan, text: Str, span: Span) -> Span {
+  from = scan.skip_decoration(text, span)
+  to = scan.skip_decoration_back(text, Span { from, to: span.to })
+  words = Span {
+    from: from - size_of_prefix(text.bytes[span.from..from], text.bytes[from..to]),
+    to: to + size_of_suffix(text.bytes[to..span.to]),
+  }
+
+  with_brackets_balanced(text, words, span)
+}
+
+// Removes a number such as "1.", "2)", "3 -" or "04" from the start of a span, unless there are no
+// words after it.
+pub fn without_list_number(scan: any Scan, text: Str, span: Span) -> Span {
+  from = scan.skip_decoration(text, span)
+  var to = from
+  while to < span.to and text[to].is_digit() { to += 1 }
+  if to == from or to - from > 3 { return span }
+
+  rest = Span { from: to, to: span.to }
+  words = scan.skip_decoration(text, rest)
+  if words == span.to { return span }
+
+  is_list_number = match text.bytes[to..words] {
+    [] => false
+    [' '] => text[from] == '0' and to - from > 1  // "04 Song", but not "99 Balloons"
+    [mark] => mark is '.' | ')' | ']' and not text[words].is_digit()
+    [' ', '(' | '['] => false  // "21 (Remix)"
+    else => true
+  }
+
+  if is_list_number { rest } else { span }
+}
+
+// Keeps the first mark of "#1", "@name", ".NET" or "-5".
+fn size_of_prefix(margin: [u8], words: [u8]) -> Size {
+  match margin {
+    [.., ' ', '#' | '@' | '.'] | ['#' | '@'] => 1
+    [.., ' ', '-'] if words is ['0'..='9', ..] => 1
+    else => 0
+  }
+}
+
+// Keeps the last marks of "C++", "C#" or "U.S.".
+fn size_of_suffix(margin: [u8]) -> Size {
+  match margin {
+    ['+', '+', ..] => 2
+    ['.', '.', ..] => 0
+    ['+' | '#' | '.', ..] => 1
+    else => 0
+  }
+}
+
+// Widens a title within `limit` to take back the other half of any bracket inside it.
+fn with_brackets_balanced(text: [u8], title: Span, limit: Span) -> Span {
+  // Most titles have no such bracket beside them, and their bytes needn't be read.
+  first = opening_before(text, title.from, limit.from)
+  if first is none and closing_after(text, title.to, limit.to) is none { return title }
+
+  var unopened = 0, unclosed = 0
+  for at in title.from..title.to {
+    match bracket_at(text, at) {
+      some(:opening) => unclosed += 1
+      some(:closing(_)) => if unclosed > 0 { unclosed -= 1 } else { unopened += 1 }
+      none => {}
+    }
+  }
+
+  var from = title.from, to = title.to
+  for _ in 0..unopened { from = opening_before(text, from, limit.from) else break }
+  for _ in 0..unclosed { to = closing_after(text, to, limit.to) else break }
+  Span { from, to }
+}
+
+// Returns the start of the nearest opening bracket in limit..end.
+fn opening_before(text: [u8], end: Size, limit: Size) -> Size? {
+  for at in reverse limit..end {
+    if bracket_at(text, at) is some(:opening) { return at }
+  }
+
+  none
+}
+
+// Returns the end of the nearest closing bracket in start..limit.
+fn closing_after(text: [u8], start: Size, limit: Size) -> Size? {
+  for at in start..limit {
+    if bracket_at(text, at) is some(:closing(size)) { return at + size }
+  }
+
+  none
+}
+
+type Bracket = opening | closing(Size)
+
+fn bracket_at(text: [u8], at: Size) -> Bracket? {
+  match text[at..] {
+    ['(' | '[' | '{' | '<', ..] => :opening
+    [')' | ']' | '}' | '>', ..] => :closing(1)
+    [0xe3, 0x80, 0x90, ..] | [0xef, 0xbc, 0x88, ..] => :opening     // 【 and （
+    [0xe3, 0x80, 0x91, ..] | [0xef, 0xbc, 0x89, ..] => :closing(3)  // 】 and ）
+    else => none
+  }
+}
