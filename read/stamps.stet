@@ -1,15 +1,40 @@
-// Reads one time stamp, such as 4:05, 75:00 or 1:02:03.
+// Reads time stamps, such as 4:05, 75:00 or 1:02:03.
 
-import /scan/scan { Span }
+import /scan/scan { Scan, Span }
 
 // A stamp's first number has at most three digits.
 pub type Seconds = Int where 0 <= it < 1000 * 3600
 
-pub data Stamp { span: Span, seconds: Seconds, has_hours: Bool }
+// A range, such as 1:00 - 2:30, is one stamp with the time of its start.
+pub data Stamp { span: Span, seconds: Seconds, has_hours: Bool, is_range: Bool = false }
+
+pub fn all_stamps(scan: any Scan, text: Str) -> List<Stamp> {
+  var stamps = List<Stamp>(), from: Size = 0
+  loop {
+    colon = scan.next_colon(text, from)
+    if colon == text.size { return stamps }
+    from = colon + 1
+    stamp = stamp_at(text, colon) else continue
+    from = stamp.span.to
+    if stamps.last() is some(start) and forms_range(text, start, stamp) {
+      span = Span { from: start.span.from, to: stamp.span.to }
+      stamps[stamps.size - 1] = Stamp { ..start, span, is_range: true }
+    } else {
+      stamps.push(stamp)
+    }
+  }
+}
+
+fn forms_range(text: Str, start: Stamp, end: Stamp) -> Bool {
+  between = text[start.span.to..end.span.from].trim_chars(" ")
+  between is "-" | "–" | "—" | "~" | "〜" | "～" | "to" | "->" | "-->" | "→"
+    and start.seconds < end.seconds
+    and not start.is_range
+}
 
 // Reads the stamp whose first colon is at `colon`, which has a digit on each side. Returns none if
 // the digits aren't a time, or are only a part of something longer.
-pub fn stamp_at(text: [u8], colon: Size) -> Stamp? {
+fn stamp_at(text: [u8], colon: Size) -> Stamp? {
   claim if result is some(stamp) { stamp.span.from <= colon < stamp.span.to <= text.size }
 
   var from = colon

@@ -1,18 +1,13 @@
-// Tries every colon between digits, as the scan would.
-fn times_in(text: Str) -> List<Int> {
-  var times = List<Int>()
-  for at in 1..text.size - 1 {
-    if text[at] != ':' or not text[at - 1].is_digit() or not text[at + 1].is_digit() { continue }
-    if stamp_at(text, at) is some(stamp) { times.push(stamp.seconds) }
-  }
+import /scan/vector { VectorScan }
 
-  times
+fn times_in(text: Str) -> List<Int> {
+  all_stamps(VectorScan {}, text).map(stamp => Int(stamp.seconds))
 }
 
 test "reads minutes and hours" {
   expect times_in("0:00 4:05 (75:00) 120:59") == [0, 245, 4500, 7259]
   expect times_in("1:02:03 00:00:07 1:5:30 999:59:59") == [3723, 7, 3930, 3_599_999]
-  expect times_in("Intro:0:10 Outro...0:20 0:30End 0:40-0:50") == [10, 20, 30, 40, 50]
+  expect times_in("Intro:0:10 Outro...0:20 0:30End 0:40,0:50") == [10, 20, 30, 40, 50]
 }
 
 test "a fraction of a second is part of the stamp, and is rounded down" {
@@ -29,4 +24,9 @@ test "other numbers with colons aren't times" {
 test "any time reads back" (seconds: Seconds) {
   text = "{seconds / 3600}:{(seconds / 60 % 60).zero_pad(2)}:{(seconds % 60).zero_pad(2)}"
   expect times_in(text) == [seconds]
+}
+
+test "a range counts as its start" {
+  expect times_in("0:40-0:50, 1:00 – 2:00, 3:00 to 4:00") == [40, 60, 180]
+  expect times_in("2:00 - 1:00\n3:00 -\n4:00") == [120, 60, 180, 240]
 }

@@ -1,0 +1,85 @@
+// Finds the lines that could belong to a chapter list. A time in the middle of a sentence makes no
+// entry, so nothing later can turn it into a chapter.
+
+import /scan/scan { Scan, Span }
+import ./stamps { Stamp }
+import ./titles
+
+// `words` holds the title, with its decoration still on. Only differences between `line`s matter.
+pub data Entry { stamp: Stamp, words: Span, line: Size }
+
+// An uploader keeps to one layout in a list, so each layout's entries are judged apart. A line such
+// as "0:00 John 3:16" is in two of them.
+pub data Layouts { time_first: List<Entry> = [], time_last: List<Entry> = [] }
+
+pub fn by_layout(scan: any Scan, text: Str, stamps: [Stamp]) -> Layouts {
+  var layouts = Layouts {}, number: Size = 0, counted_to: Size = 0, first: Size = 0
+  while first < stamps.size {
+    span = scan.line_around(text, stamps[first].span.from)
+    number += scan.count_line_feeds(text, Span { from: counted_to, to: span.from })
+    counted_to = span.to
+
+    var end = first + 1
+    while end < stamps.size and stamps[end].span.from < span.to { end += 1 }
+    layouts.add_line(scan, text, Line { span, number }, stamps[first..end])
+    first = end
+  }
+
+  layouts
+}
+
+data Line { span: Span, number: Size }
+
+fn Line.before(self, stamp: Stamp) -> Span { Span { from: @span.from, to: stamp.span.from } }
+fn Line.after(self, stamp: Stamp) -> Span { Span { from: stamp.span.to, to: @span.to } }
+
+fn Layouts.add_line(edit self, scan: any Scan, text: Str, line: Line, stamps: [Stamp]) {
+  require not stamps.is_empty()
+
+  (first, last) = (stamps[0], stamps[stamps.size - 1])
+  first_place = place_of(scan, text, line, first)
+  last_place = if stamps.size == 1 { first_place } else { place_of(scan, text, line, last) }
+  if first_place is :start {
+    @time_first.push(Entry { stamp: first, words: line.after(first), line: line.number })
+  }
+
+  if last_place is :end {
+    words = titles.without_list_number(scan, text, line.before(last))
+    @time_last.push(Entry { stamp: last, words, line: line.number })
+  }
+}
+
+// Where a stamp stands in its line, if decoration is ignored.
+type Place = alone | start | end | middle
+
+fn place_of(scan: any Scan, text: Str, line: Line, stamp: Stamp) -> Place {
+  before = scan.skip_decoration(text, line.before(stamp))
+  after = scan.skip_decoration(text, line.after(stamp))
+  if before == stamp.span.from {
+    return if after == line.span.to { :alone } else { :start }
+  }
+
+  if after == line.span.to { return :end }
+  if is_remark(text[stamp.span.to..after], text[after..line.span.to]) { return :end }
+  if is_label(scan, text, Span { from: before, to: stamp.span.from }, stamp) {
+    :start
+  } else {
+    :middle
+  }
+}
+
+// Recognizes what may follow a time at the end of a line: a link, or a note in brackets.
+fn is_remark(margin: [u8], words: [u8]) -> Bool {
+  words.starts_with("https://")
+    or words.starts_with("http://")
+    or (margin is [.., '(' | '['] and words.trim_end() is [.., ')' | ']'])
+}
+
+// Recognizes what may come before a time at the start of a line: "2.", "Part 2 -", or a heading
+// such as "Chapters:" before 0:00.
+fn is_label(scan: any Scan, text: Str, span: Span, stamp: Stamp) -> Bool {
+  end = scan.skip_decoration_back(text, span)
+  words = text.bytes[span.from..end]
+  is_numbered = words is [.., '0'..='9'] and words.count(byte => byte == ' ') <= 1
+  is_numbered or (stamp.seconds == 0 and text.bytes[end..span.to].has(':'))
+}
