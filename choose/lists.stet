@@ -1,0 +1,40 @@
+// Tries each way to read a description's entries, and keeps the one with the most chapters.
+
+import /read/entries { Entry, Layouts }
+import ./marks { Mark, are_in_order_within }
+import ./reasons { NoChapters }
+import ./starts
+
+pub fn best(layouts: Layouts, video_seconds: Int) -> List<Mark> fails NoChapters {
+  require video_seconds > 0
+  claim if succeeds {
+    result.size >= 2 and are_in_order_within(result, video_seconds)
+  }
+
+  // In a tie, the layout that was tried first wins.
+  var search = Search { video_seconds }
+  search.try_layout(layouts.time_first)
+  search.try_layout(layouts.time_last)
+  if search.marks.is_empty() { fail search.reason }
+  search.marks
+}
+
+// Holds the best list so far, and why the longest of the refused ones was refused.
+type Search {
+  video_seconds: Int,
+  marks: List<Mark> = [],
+  reason: NoChapters = :no_list,
+  refused_size: Size = 0,
+} where video_seconds > 0
+  claim @marks.size != 1 and are_in_order_within(@marks, @video_seconds)
+
+fn Search.try_layout(edit self, list: [Entry]) {
+  if list.size <= @marks.size { return }
+
+  found = starts.marks_of(list, @video_seconds) catch reason {
+    if list.size > @refused_size { (@reason, @refused_size) = (reason, list.size) }
+    return
+  }
+
+  if found.size > @marks.size { @marks = found }
+}

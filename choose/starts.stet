@@ -1,0 +1,49 @@
+// Reads a list's times as the points where its chapters start.
+
+import /read/entries { Entry }
+import ./marks { Mark, are_in_order_within, longest_rising }
+import ./reasons { NoChapters }
+
+pub fn marks_of(list: [Entry], video_seconds: Int) -> List<Mark> fails NoChapters {
+  require video_seconds > 0
+  claim if succeeds {
+    result.size >= 2 and are_in_order_within(result, video_seconds)
+  }
+
+  listed = without_end_marker(list, video_seconds)
+  if listed.size < 2 { fail :no_list }
+
+  var inside = List<Mark>()
+  inside.reserve(listed.size)
+  for entry in listed {
+    start = entry.stamp.seconds
+    if start < video_seconds { inside.push(Mark { start, words: entry.words }) }
+  }
+
+  if loses_too_many(inside.size, listed.size) { fail :past_the_end }
+  kept = longest_rising(inside)
+  if loses_too_many(kept.size, listed.size) { fail :inconsistent }
+
+  // Any two times are in order half the time, so they only count if the first is 0:00.
+  (first, last) = (kept[0].start, kept[kept.size - 1].start)
+  if kept.size == 2 and first != 0 { fail :no_list }
+  if not is_opening(first) and not covers(first, last, video_seconds) { fail :poor_coverage }
+  kept
+}
+
+// A time in the first minute is the best sign of a chapter list, since verses, scores and shows
+// hardly ever have one.
+fn is_opening(seconds: Int) -> Bool { seconds < 60 }
+
+fn covers(first: Int, last: Int, video_seconds: Int) -> Bool {
+  first * 4 <= video_seconds and last * 2 >= video_seconds
+}
+
+// Up to a quarter of a list may be typing mistakes.
+fn loses_too_many(kept: Size, listed: Size) -> Bool { kept * 4 < listed * 3 }
+
+// A last line such as "10:00 End" isn't a mistake. Its writer may have rounded the length up.
+fn without_end_marker(list: [Entry], video_seconds: Int) -> [Entry] {
+  has_marker = list is [.., last] and last.stamp.seconds - video_seconds is 0 | 1
+  if has_marker { list[..list.size - 1] } else { list }
+}
