@@ -28,7 +28,16 @@ type Search {
 } where video_seconds > 0
   claim @marks.size != 1 and are_in_order_within(@marks, @video_seconds)
 
-fn Search.try_layout(edit self, list: [Entry]) {
+fn Search.try_layout(edit self, entries: [Entry]) {
+  var from: Size = 0
+  while from < entries.size {
+    end = starts.end_of_list(entries, from, @video_seconds)
+    @try_starts(entries[from..end])
+    from = end
+  }
+}
+
+fn Search.try_starts(edit self, list: [Entry]) {
   if list.size <= @marks.size { return }
 
   found = starts.marks_of(list, @video_seconds) catch reason {
