@@ -18,7 +18,10 @@ import ./scan/vector { VectorScan }
 // begins at the byte `title_at`.
 pub data Chapter { start: Int, end: Int, title: Str, title_at: Size }
 
-pub data ChapterList { chapters: List<Chapter> }
+// Whether the description's times were `:starts` or `:durations`.
+pub type Reading = lists.Reading
+
+pub data ChapterList { reading: Reading, chapters: List<Chapter> }
 
 pub type NoChapters = reasons.NoChapters
 
@@ -60,7 +63,8 @@ fn find_with(scan: any Scan, description: Str, video_seconds: Int) -> ChapterLis
   times = stamps.all_stamps(scan, description)
   if times.is_empty() { fail :no_times }
 
-  marks = lists.best(entries.by_layout(scan, description, times), video_seconds)
+  choice = lists.best(entries.by_layout(scan, description, times), video_seconds)
+  marks = choice.marks
   var chapters = List<Chapter>()
   chapters.reserve(marks.size)
   for i, mark in marks {
@@ -70,5 +74,5 @@ fn find_with(scan: any Scan, description: Str, video_seconds: Int) -> ChapterLis
     chapters.push(Chapter { start: mark.start, end, title, title_at: span.from })
   }
 
-  ChapterList { chapters }
+  ChapterList { reading: choice.reading, chapters }
 }

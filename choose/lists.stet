@@ -1,14 +1,20 @@
 // Tries each way to read a description's entries, and keeps the one with the most chapters.
 
 import /read/entries { Entry, Layouts }
+import ./durations
 import ./marks { Mark, are_in_order_within }
 import ./reasons { NoChapters }
 import ./starts
 
-pub fn best(layouts: Layouts, video_seconds: Int) -> List<Mark> fails NoChapters {
+// What the times in a list turned out to mean.
+pub type Reading = starts | durations
+
+pub data Choice { reading: Reading, marks: List<Mark> }
+
+pub fn best(layouts: Layouts, video_seconds: Int) -> Choice fails NoChapters {
   require video_seconds > 0
   claim if succeeds {
-    result.size >= 2 and are_in_order_within(result, video_seconds)
+    result.marks.size >= 2 and are_in_order_within(result.marks, video_seconds)
   }
 
   // In a tie, the layout that was tried first wins.
@@ -16,12 +22,13 @@ pub fn best(layouts: Layouts, video_seconds: Int) -> List<Mark> fails NoChapters
   search.try_layout(layouts.time_first)
   search.try_layout(layouts.time_last)
   if search.marks.is_empty() { fail search.reason }
-  search.marks
+  Choice { reading: search.reading, marks: search.marks }
 }
 
 // Holds the best list so far, and why the longest of the refused ones was refused.
 type Search {
   video_seconds: Int,
+  reading: Reading = :starts,
   marks: List<Mark> = [],
   reason: NoChapters = :no_list,
   refused_size: Size = 0,
@@ -29,12 +36,21 @@ type Search {
   claim @marks.size != 1 and are_in_order_within(@marks, @video_seconds)
 
 fn Search.try_layout(edit self, entries: [Entry]) {
+  // Durations go first, to win a tie. A few times often rise by chance, but seldom add up by
+  // chance.
+  @try_durations(durations.find_list(entries, @video_seconds))
+
   var from: Size = 0
   while from < entries.size {
     end = starts.end_of_list(entries, from, @video_seconds)
     @try_starts(entries[from..end])
     from = end
   }
+}
+
+fn Search.try_durations(edit self, list: [Entry]) {
+  found = durations.marks_of(list, @video_seconds) else return
+  if found.size > @marks.size { (@reading, @marks) = (:durations, found) }
 }
 
 fn Search.try_starts(edit self, list: [Entry]) {
@@ -45,5 +61,5 @@ fn Search.try_starts(edit self, list: [Entry]) {
     return
   }
 
-  if found.size > @marks.size { @marks = found }
+  if found.size > @marks.size { (@reading, @marks) = (:starts, found) }
 }

@@ -1,0 +1,65 @@
+// Reads a list's times as how long its chapters last, as on an album. The evidence for that reading
+// is that they add up to the video's length.
+
+import /read/entries { Entry }
+import ./blocks
+import ./marks { Mark, are_in_order_within }
+
+// Returns the longest stretch of whole blocks that adds up to the video's length, which may be
+// empty. A part of a block won't do, since too many of those would add up by chance.
+pub fn find_list(entries: [Entry], video_seconds: Int) -> [Entry] {
+  require video_seconds > 0
+
+  var best = entries[..0], from: Size = 0, end: Size = 0, total = 0
+  while end < entries.size {
+    if end > 0 and blocks.must_start_list(entries, end) { (from, total) = (end, 0) }
+    block = entries[end..blocks.end_of(entries, end)]
+    end += block.size
+    if block.any(entry => entry.stamp.seconds == 0 or entry.stamp.is_range) {
+      (from, total) = (end, 0)
+      continue
+    }
+
+    total += total_of(block, video_seconds)
+    while from < end and total - video_seconds > slack(end - from, video_seconds) {
+      oldest = entries[from..blocks.end_of(entries, from)]
+      total -= total_of(oldest, video_seconds)
+      from += oldest.size
+    }
+
+    adds_up = video_seconds - total <= slack(end - from, video_seconds)
+    if adds_up and end - from > best.size { best = entries[from..end] }
+  }
+
+  best
+}
+
+// Returns none if a chapter would start after the video has ended.
+pub fn marks_of(list: [Entry], video_seconds: Int) -> List<Mark>? {
+  claim if result is some(marks) {
+    marks.size >= 2 and are_in_order_within(marks, video_seconds)
+  }
+
+  var marks = List<Mark>(), start = 0
+  for entry in list {
+    if not is_track(entry, video_seconds) { continue }
+    if start >= video_seconds { return none }
+    marks.push(Mark { start, words: entry.words })
+    start += entry.stamp.seconds
+  }
+
+  if marks.size >= 2 { marks } else { none }
+}
+
+// Each track may be off by a second of rounding and two of silence, up to 5% of the video in all.
+fn slack(tracks: Int, video_seconds: Int) -> Int { min(3 * tracks, video_seconds / 20) }
+
+fn total_of(block: [Entry], video_seconds: Int) -> Int {
+  block.sum(entry => if is_track(entry, video_seconds) { entry.stamp.seconds } else { 0 })
+}
+
+// A time within 5% of the video's length is the list's total, and not one of its tracks.
+fn is_track(entry: Entry, video_seconds: Int) -> Bool {
+  seconds = entry.stamp.seconds
+  seconds > 0 and (seconds - video_seconds).abs() > video_seconds / 20
+}
