@@ -1,6 +1,7 @@
 // Reads time stamps, such as 4:05, 75:00 or 1:02:03.
 
 import /scan/scan { Scan, Span }
+import ./lookalikes
 
 // A stamp's first number has at most three digits.
 pub type Seconds = Int where 0 <= it < 1000 * 3600
@@ -30,6 +31,8 @@ fn forms_range(text: Str, start: Stamp, end: Stamp) -> Bool {
   between is "-" | "–" | "—" | "~" | "〜" | "～" | "to" | "->" | "-->" | "→"
     and start.seconds < end.seconds
     and not start.is_range
+    and lookalikes.of(text, start) != :scripture
+    and lookalikes.of(text, end) != :time_of_day
 }
 
 // Reads the stamp whose first colon is at `colon`, which has a digit on each side. Returns none if

@@ -30,3 +30,8 @@ test "a range counts as its start" {
   expect times_in("0:40-0:50, 1:00 – 2:00, 3:00 to 4:00") == [40, 60, 180]
   expect times_in("2:00 - 1:00\n3:00 -\n4:00") == [120, 60, 180, 240]
 }
+
+test "a verse or a time of day in a title isn't half of a range" {
+  expect times_in("John 3:16 - 12:30") == [196, 750]
+  expect times_in("0:10 - 5:00 AM alarm") == [10, 300]
+}

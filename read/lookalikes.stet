@@ -1,0 +1,69 @@
+// Recognizes, from the words beside it, a stamp that probably isn't a position in the video.
+
+import /scan/scan { Span }
+import ./books
+import ./stamps { Stamp }
+
+pub type Lookalike = time_of_day | scripture | sentence
+
+// Only the nearest word on each side is read, so this is cheap on a line of any length.
+pub fn of(text: Str, stamp: Stamp) -> Lookalike? {
+  if not is_ambiguous(stamp) { return none }
+  if fits_a_clock(stamp) and is_clock_word(word_after(text, stamp.span.to)) { return :time_of_day }
+
+  before = word_before(text, stamp.span.from)
+  word = text[before.from..before.to]
+  if word is "at" | "to" | "from" | "until" | "till" | "around" | "is" | "was" { return :sentence }
+
+  is_verse =
+    stamp.seconds / 60 <= books.chapter_count(word.trim_suffix(".")) and stamp.seconds % 60 > 0
+  is_guest = text.bytes[..before.from].ends_with("with ")
+  if is_verse and not is_guest { :scripture } else { none }
+}
+
+// Says whether the words beside a stamp call it a score.
+pub fn is_score(words: Str, stamp: Stamp) -> Bool {
+  if not is_ambiguous(stamp) { return false }
+  lower = words.lower_ascii()
+  score_words.any(word => lower.contains(word))
+}
+
+const score_words: List<Text> = [
+  "score", "halftime", "half-time", "half time", "full-time", "full time",
+]
+
+// Says whether a stamp could be a show's start, such as 19:00 or 20:15.
+pub fn is_quarter_hour(stamp: Stamp) -> Bool { fits_a_clock(stamp) and stamp.seconds % 15 == 0 }
+
+// Verses, scores and times of day have two numbers, and the first is hardly ever 0.
+fn is_ambiguous(stamp: Stamp) -> Bool { not stamp.has_hours and stamp.seconds >= 60 }
+
+fn fits_a_clock(stamp: Stamp) -> Bool { not stamp.has_hours and stamp.seconds / 60 < 24 }
+
+// Case matters, since a title may begin with "Am" or "Est".
+table is_clock_word(word: Str) -> Bool {
+  "am" or "AM" or "a.m" or "A.M" or "pm" or "PM" or "p.m" or "P.M" => true
+  "UTC" or "GMT" or "BST" or "CET" or "CEST" or "EET" or "MSK" => true
+  "ET" or "EST" or "EDT" or "CST" or "CDT" or "MST" or "MDT" => true
+  "PT" or "PST" or "PDT" or "BRT" or "IST" or "WIB" or "SGT" => true
+  "JST" or "KST" or "AEST" or "AEDT" or "Uhr" or "hrs" or "h" => true
+  else => false
+}
+
+const word_byte = ascii_set_where(c => c is 'a'..='z' | 'A'..='Z' | '.')
+
+// The word may touch the stamp, as in 8:00pm.
+fn word_after(text: Str, at: Size) -> Str {
+  from = if text.get(at) == ' ' { at + 1 } else { at }
+  to = text.bytes.skip(from, word_byte)
+  goes_on = text.get(to) is some(0xc3..=0xc9)  // An accented letter follows, as in "hôtel".
+  if goes_on { "" } else { text[from..to].trim_suffix(".") }
+}
+
+// The span is empty unless exactly one space follows the word, so "John - 3:16" isn't a verse.
+fn word_before(text: Str, at: Size) -> Span {
+  if text.get(at - 1) != ' ' { return Span { from: at, to: at } }
+  var from = at - 1
+  while from > 0 and word_byte.has(text[from - 1]) { from -= 1 }
+  Span { from, to: at - 1 }
+}

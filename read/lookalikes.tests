@@ -1,0 +1,33 @@
+import /scan/vector { VectorScan }
+
+fn lookalike(text: Str) -> Lookalike? { of(text, stamps.all_stamps(VectorScan {}, text)[0]) }
+
+test "times of day" {
+  text = each("8:00 PM", "8:05pm!", "Doors 7:30 p.m.", "18:00 CET Keynote", "20:15 Uhr", "21:00h")
+  expect lookalike(text) == :time_of_day
+}
+
+test "scripture" {
+  text = each("John 3:16", "1 Cor. 13:13", "Read Psalm 119:11", "(Romans 8:28-8:39)", "Rev 22:21")
+  expect lookalike(text) == :scripture
+}
+
+test "the end of a sentence" {
+  expect lookalike(each("Skip to 4:10", "We're live at 20:00")) == :sentence
+}
+
+test "titles that only resemble those" {
+  text = each(
+    "2:30 Am I wrong?",
+    "45:00 PM speaks",
+    "0:00 AM routine",
+    "2:00 hôtel",
+    "Chat with John 3:16",
+    "John - 3:16",
+    "John 22:16",
+    "John 3:00",
+    "John 1:03:16",
+    "Café 3:16",
+  )
+  expect lookalike(text) is none
+}
