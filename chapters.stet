@@ -63,7 +63,7 @@ fn find_with(scan: any Scan, description: Str, video_seconds: Int) -> ChapterLis
   times = stamps.all_stamps(scan, description)
   if times.is_empty() { fail :no_times }
 
-  choice = lists.best(entries.by_layout(scan, description, times), video_seconds)
+  choice = lists.best(description, entries.by_layout(scan, description, times), video_seconds)
   marks = choice.marks
   var chapters = List<Chapter>()
   chapters.reserve(marks.size)

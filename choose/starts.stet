@@ -1,44 +1,21 @@
 // Reads a list's times as the points where its chapters start.
 
 import /read/entries { Entry }
-import ./blocks
 import ./marks { Mark, are_in_order_within, longest_rising }
+import ./noise
 import ./reasons { NoChapters }
 
-// Returns where the list that starts at `from` ends. It takes in each block that carries on from
-// it.
-pub fn end_of_list(entries: [Entry], from: Size, video_seconds: Int) -> Size {
-  require from < entries.size
-  claim from < result <= entries.size
-
-  var end = blocks.end_of(entries, from)
-  while end < entries.size and not blocks.must_start_list(entries, end) {
-    next_end = blocks.end_of(entries, end)
-    if not carries_on(entries[from..end], entries[end..next_end], video_seconds) { break }
-    end = next_end
-  }
-
-  end
-}
-
-fn carries_on(list: [Entry], block: [Entry], video_seconds: Int) -> Bool {
-  require not list.is_empty(), not block.is_empty()
-
-  (last, next) = (list[list.size - 1].stamp.seconds, block[0].stamp.seconds)
-  if block.size == 1 { return last < next < video_seconds }
-
-  // Several lines are enough to carry on past a mistake in the list's last line.
-  last < next or (list is [.., _, before_last, _] and before_last.stamp.seconds < next)
-}
-
-pub fn marks_of(list: [Entry], video_seconds: Int) -> List<Mark> fails NoChapters {
+pub fn marks_of(text: Str, list: [Entry], video_seconds: Int) -> List<Mark> fails NoChapters {
   require video_seconds > 0
   claim if succeeds {
     result.size >= 2 and are_in_order_within(result, video_seconds)
   }
 
-  listed = without_end_marker(list, video_seconds)
+  listed = without_end_marker(noise.trimmed(text, list), video_seconds)
+  has_opening = listed is [first, _, ..] and is_opening(first.stamp.seconds)
+  if not has_opening and noise.reason_to_refuse(text, list) is some(reason) { fail reason }
   if listed.size < 2 { fail :no_list }
+  if not has_opening and noise.is_timetable(listed) { fail :times_of_day }
 
   var inside = List<Mark>()
   inside.reserve(listed.size)

@@ -1,0 +1,48 @@
+// Joins the blocks that are sections of one list of starting points.
+
+import /read/entries { Entry }
+import /read/lookalikes
+import ./blocks
+import ./noise
+
+// The entries from `end` to `next` follow the list in order, but aren't chapters.
+pub data Extent { end: Size, next: Size }
+
+// Finds the end of the list that starts at `from`. It takes in each block that carries on from it,
+// but a doubtful block only counts if a sound one comes after it.
+pub fn extent_of_list(text: Str, entries: [Entry], from: Size, video_seconds: Int) -> Extent {
+  require from < entries.size
+  claim from < result.end <= result.next <= entries.size
+
+  first_end = blocks.end_of(entries, from)
+  var end = first_end, next = first_end, is_round = noise.is_timetable(entries[from..first_end])
+  while next < entries.size and not blocks.must_start_list(entries, next) {
+    block = entries[next..blocks.end_of(entries, next)]
+    if not carries_on(entries[from..next], block, video_seconds) { break }
+
+    is_doubtful = block.all(entry => lookalikes.of(text, entry.stamp) is not none)
+      or (noise.is_timetable(block) and not is_round)
+      or (next == first_end and is_afterthought(entries[from..next], block))
+    is_round = is_round and noise.is_timetable(block)
+    next += block.size
+    if not is_doubtful { end = next }
+  }
+
+  Extent { end, next }
+}
+
+fn carries_on(list: [Entry], block: [Entry], video_seconds: Int) -> Bool {
+  require not list.is_empty(), not block.is_empty()
+
+  (last, next) = (list[list.size - 1].stamp.seconds, block[0].stamp.seconds)
+  if block.size == 1 { return last < next < video_seconds }
+
+  // Several lines are enough to carry on past a mistake in the list's last line.
+  last < next or (list is [.., _, before_last, _] and before_last.stamp.seconds < next)
+}
+
+// One line that ends in a time, set apart from a list with no other breaks, is likelier to be a
+// result such as "Kiel - Flensburg 28:25" than a chapter.
+fn is_afterthought(list: [Entry], block: [Entry]) -> Bool {
+  list.size >= 2 and block is [entry] and entry.words.to == entry.stamp.span.from
+}
