@@ -21,7 +21,9 @@ pub data Chapter { start: Int, end: Int, title: Str, title_at: Size }
 // Whether the description's times were `:starts` or `:durations`.
 pub type Reading = lists.Reading
 
-pub data ChapterList { reading: Reading, chapters: List<Chapter> }
+// `skipped` counts the list's lines that had a time and a title but didn't become chapters, such as
+// one that was out of order.
+pub data ChapterList { reading: Reading, chapters: List<Chapter>, skipped: Size }
 
 pub type NoChapters = reasons.NoChapters
 
@@ -74,5 +76,5 @@ fn find_with(scan: any Scan, description: Str, video_seconds: Int) -> ChapterLis
     chapters.push(Chapter { start: mark.start, end, title, title_at: span.from })
   }
 
-  ChapterList { reading: choice.reading, chapters }
+  ChapterList { reading: choice.reading, chapters, skipped: choice.skipped }
 }

@@ -1,4 +1,4 @@
-// Tries each way to read a description's entries, and keeps the one with the most chapters.
+// Tries each way to read a description's entries, and keeps the one that explains the most lines.
 
 import /read/entries { Entry, Layouts }
 import ./durations
@@ -11,7 +11,8 @@ import ./starts
 // What the times in a list turned out to mean.
 pub type Reading = starts | durations
 
-pub data Choice { reading: Reading, marks: List<Mark> }
+// `skipped` counts the list's entries that made no mark.
+pub data Choice { reading: Reading = :starts, marks: List<Mark> = [], skipped: Size = 0 }
 
 pub fn best(text: Str, layouts: Layouts, video_seconds: Int) -> Choice fails NoChapters {
   require video_seconds > 0
@@ -23,20 +24,19 @@ pub fn best(text: Str, layouts: Layouts, video_seconds: Int) -> Choice fails NoC
   var search = Search { text, video_seconds }
   search.try_layout(layouts.time_first)
   search.try_layout(layouts.time_last)
-  if search.marks.is_empty() { fail search.reason }
-  Choice { reading: search.reading, marks: search.marks }
+  if search.best.marks.is_empty() { fail search.reason }
+  search.best
 }
 
 // Holds the best list so far, and why the longest of the refused ones was refused.
 type Search {
   text: Str,
   video_seconds: Int,
-  reading: Reading = :starts,
-  marks: List<Mark> = [],
+  best: Choice = Choice {},
   reason: NoChapters = :no_list,
   refused_size: Size = 0,
 } where video_seconds > 0
-  claim @marks.size != 1 and are_in_order_within(@marks, @video_seconds)
+  claim @best.marks.size != 1 and are_in_order_within(@best.marks, @video_seconds)
 
 fn Search.try_layout(edit self, entries: [Entry]) {
   // Durations go first, to win a tie. A few times often rise by chance, but seldom add up by
@@ -56,16 +56,27 @@ fn Search.try_durations(edit self, list: [Entry]) {
   // listed.
   if noise.trimmed(@text, list).size < 2 { return }
   found = durations.marks_of(list, @video_seconds) else return
-  if found.size > @marks.size { (@reading, @marks) = (:durations, found) }
+  @offer(Choice { reading: :durations, marks: found, skipped: list.size - found.size })
 }
 
 fn Search.try_starts(edit self, list: [Entry]) {
-  if list.size <= @marks.size { return }
+  if list.size <= @best.lines_explained() { return }
 
   found = starts.marks_of(@text, list, @video_seconds) catch reason {
     if list.size > @refused_size { (@reason, @refused_size) = (reason, list.size) }
     return
   }
 
-  if found.size > @marks.size { (@reading, @marks) = (:starts, found) }
+  @offer(Choice { reading: :starts, marks: found, skipped: list.size - found.size })
+}
+
+fn Search.offer(edit self, take choice: Choice) {
+  proved require choice.marks.size >= 2 and are_in_order_within(choice.marks, @video_seconds)
+
+  if choice.lines_explained() > @best.lines_explained() { @best = choice }
+}
+
+// A list of durations only skips its total, which counts in its favor.
+fn Choice.lines_explained(self) -> Int {
+  if @reading is :durations { @marks.size + @skipped } else { @marks.size }
 }

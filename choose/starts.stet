@@ -31,7 +31,10 @@ pub fn marks_of(text: Str, list: [Entry], video_seconds: Int) -> List<Mark> fail
   // Any two times are in order half the time, so they only count if the first is 0:00.
   (first, last) = (kept[0].start, kept[kept.size - 1].start)
   if kept.size == 2 and first != 0 { fail :no_list }
-  if not is_opening(first) and not covers(first, last, video_seconds) { fail :poor_coverage }
+
+  // Tracks after a short intro can seem to rise too, once a few of them have been left out.
+  is_trusted = first == 0 or (is_opening(first) and kept.size == listed.size)
+  if not is_trusted and not covers(first, last, video_seconds) { fail :poor_coverage }
   kept
 }
 

@@ -41,3 +41,11 @@ test "a track can't start after the video has ended" {
   expect answer("A 5:00\nB 5:00\nC 0:04", 600) == "inconsistent"
   expect answer("A 5:00\nB 5:00\nC 0:04", 601) == "0:00 A; 5:00 B; 10:00 C"
 }
+
+test "a total doesn't make rising tracks look like starts" {
+  expect answer("A 0:50\nB 3:10\nC 6:00\nTotal 10:00", 603) == "0:00 A; 0:50 B; 4:00 C"
+}
+
+test "tracks that don't add up aren't mended into starts" {
+  expect answer("Intro 0:50\nA 3:10\nB 4:00\nC 3:30", 900) == "poor_coverage"
+}

@@ -60,3 +60,8 @@ test "a list that starts after the first minute has to cover the video" {
   expect answer(text, each(604, 936)) == "2:31 A; 4:12 B; 7:48 C"
   expect answer(text, each(603, 937)) == "poor_coverage"
 }
+
+test "the lines that were left out are counted" {
+  expect chapters.find("0:00 A\n1:00 B\n2:00 C\n3:00 D", 600).skipped == 0
+  expect chapters.find("0:00 A\n1:00 B\n0:20 C\n3:00 D\n8:00 PM Live", 600).skipped == 2
+}
