@@ -24,6 +24,9 @@ pub fn best(text: Str, layouts: Layouts, video_seconds: Int) -> Choice fails NoC
   var search = Search { text, video_seconds }
   search.try_layout(layouts.time_first)
   search.try_layout(layouts.time_last)
+  search.try_layout(layouts.time_above)
+  search.try_layout(layouts.time_below)
+  search.try_layout(layouts.one_line)
   if search.best.marks.is_empty() { fail search.reason }
   search.best
 }

@@ -10,7 +10,13 @@ pub data Entry { stamp: Stamp, words: Span, line: Size }
 
 // An uploader keeps to one layout in a list, so each layout's entries are judged apart. A line such
 // as "0:00 John 3:16" is in two of them.
-pub data Layouts { time_first: List<Entry> = [], time_last: List<Entry> = [] }
+pub data Layouts {
+  time_first: List<Entry> = [],  // 0:00 Intro
+  time_last: List<Entry> = [],   // Intro 0:00
+  time_above: List<Entry> = [],  // The time has its own line, and the title has the next.
+  time_below: List<Entry> = [],
+  one_line: List<Entry> = [],  // 0:00 Intro | 1:30 Soup | 4:00 Pie
+}
 
 pub fn by_layout(scan: any Scan, text: Str, stamps: [Stamp]) -> Layouts {
   var layouts = Layouts {}, number: Size = 0, counted_to: Size = 0, first: Size = 0
@@ -47,6 +53,50 @@ fn Layouts.add_line(edit self, scan: any Scan, text: Str, line: Line, stamps: [S
     words = titles.without_list_number(scan, text, line.before(last))
     @time_last.push(Entry { stamp: last, words, line: line.number })
   }
+
+  if first_place is :alone { @add_neighbors(scan, text, line, first) }
+  if first_place is :start and stamps.size >= 3 { @add_one_line_list(scan, text, line, stamps) }
+}
+
+// Offers the line on each side of a bare time as its title.
+fn Layouts.add_neighbors(edit self, scan: any Scan, text: Str, line: Line, stamp: Stamp) {
+  if title_line(scan, text, line.span.to + 1) is some(words) {
+    @time_above.push(Entry { stamp, words, line: line.number })
+  }
+
+  if title_line(scan, text, line.span.from - 1) is some(words) {
+    @time_below.push(Entry { stamp, words, line: line.number })
+  }
+}
+
+// Returns the line at a position, if there is one, and it has words but no time of its own.
+fn title_line(scan: any Scan, text: Str, at: Int) -> Span? {
+  if at < 0 or at > text.size { return none }
+  span = scan.line_around(text, at)
+  has_time = scan.next_colon(text[..span.to], span.from) < span.to
+  if has_time or not has_words(scan, text, span) { return none }
+  titles.without_list_number(scan, text, span)
+}
+
+// Adds nothing unless every time has a title, with a separator between that and the next time.
+fn Layouts.add_one_line_list(edit self, scan: any Scan, text: Str, line: Line, stamps: [Stamp]) {
+  var found = List<Entry>()
+  for i, stamp in stamps {
+    words = Span { from: stamp.span.to, to: stamps.get(i + 1)?.span.from else line.span.to }
+    if not has_words(scan, text, words) { return }
+    if i + 1 < stamps.size and not ends_with_separator(scan, text, words) { return }
+    found.push(Entry { stamp, words, line: line.number })
+  }
+
+  @one_line.append(found)
+}
+
+fn has_words(scan: any Scan, text: Str, span: Span) -> Bool {
+  scan.skip_decoration(text, span) < span.to
+}
+
+fn ends_with_separator(scan: any Scan, text: Str, span: Span) -> Bool {
+  not text[scan.skip_decoration_back(text, span)..span.to].is_blank()
 }
 
 // Where a stamp stands in its line, if decoration is ignored.

@@ -1,0 +1,29 @@
+import ./helpers { answer }
+
+const menu = "0:00 Intro; 1:30 Soup; 4:10 Pie"
+
+test "a time may have its own line, above its title" {
+  expect answer("0:00\nIntro\n\n1:30\nSoup\n\n4:10\nPie", 600) == menu
+  expect answer("Chapters:\n0:00\nIntro\n1:30\nSoup\n4:10\nPie\n", 600) == menu
+}
+
+test "a time may have its own line, below its title" {
+  expect answer("Intro\n0:00\nSoup\n1:30\nPie\n4:10", 600) == menu
+  expect answer("1. Intro\n1:30\n\n2. Soup\n2:40\n\n3. Pie\n5:50\n", 600) == menu
+}
+
+test "bare times aren't each other's titles" { expect answer("0:00\n1:30\n4:10", 600) == "no_list" }
+
+test "a whole list may be on one line" {
+  expect answer("0:00 Intro | 1:30 Soup | 4:10 Pie", 600) == menu
+  expect answer("We cook. Chapters: 0:00 Intro, 1:30 Soup, 4:10 Pie", 600) == menu
+  expect answer("(0:00) Intro (1:30) Soup (4:10) Pie", 600) == menu
+}
+
+test "a sentence that starts with a time isn't a list on one line" {
+  expect answer("0:00 was slow but 1:30 was fun and 4:10 was best", 600) == "no_list"
+}
+
+test "a line with a start and a duration is read by its start" {
+  expect answer("0:00 Intro (1:30)\n1:30 Soup (8:30)", 600) == "0:00 Intro (1:30); 1:30 Soup (8:30)"
+}
