@@ -1,0 +1,95 @@
+import chapters
+import sim
+import ./helpers { answer, minutes }
+
+const titles: List<Text> = [
+  "Intro",
+  "Q&A",
+  "Why C++?",
+  "Crêpes (part 2)",
+  "99 Balloons",
+  "日本の歌",
+  "Глава",
+  "[Bonus] Pie",
+  "A title that is a good deal longer than two whole windows of the vector scan",
+]
+
+const prose: List<Text> = [
+  "",
+  "Subscribe: https://a.example/watch?t=1:30",
+  "We're live at 8:00 PM EST every Friday 🎉",
+  "Kiel won 28:25 after trailing 2:1.",
+  "As John 3:16 says, it's love.",
+  "━━━━━━━━━━━━━━━━━━━━━━",
+]
+
+// N stands for the line's number, T for its time and W for its words.
+const styles: List<Text> = [
+  "T W", "T - W", "[T] W", "⏱️ (T) | W", "N. T – W", "W T", "N) W (T)", "W ........ T", "W: T",
+  "► W【T】", "T\nW\n", "W\nT\n",
+]
+
+fn some_prose() -> Text {
+  List.filled_by(Sim.below(4), _ => sim.one_of(prose)).join("\n")
+}
+
+fn hours(seconds: Int) -> Text {
+  "{seconds / 3600}:{minutes(seconds % 3600).pad_start(5, '0')}"
+}
+
+test "a list that was written from known chapters gives them back" (
+  as_durations: Bool,
+  with_hours: Bool,
+) {
+  style = sim.one_of(styles)
+  var lines = List<Text>(), expected = List<Text>(), start = 0
+  for i in 0..2 + Sim.below(12) {
+    (title, duration) = (sim.one_of(titles), 60 + Sim.below(900))
+    seconds = if as_durations { duration } else { start }
+    time = if with_hours { hours(seconds) } else { minutes(seconds) }
+    lines.push(style.replace("N", "{i + 1}").replace("T", time).replace("W", title))
+    expected.push("{minutes(start)} {title}")
+    start += duration
+  }
+
+  text = "{some_prose()}\n\n{lines.join(sim.one_of(["\n", "\r\n", "\n\n"]))}\n\n{some_prose()}"
+  expect answer(text, start) == expected.join("; ")
+}
+
+const words: List<Text> = [
+  " ", " ", "\n", "\n", "\r\n", " - ", "|", "(", ")", "【", "）", ".", "#", "+", "🍲", "—", "é",
+  "Soup", "John ", " PM", " at ", "score", "https://", "========================================",
+]
+
+fn some_words(limit: Int) -> Text {
+  List.filled_by(Sim.below(limit), _ => sim.one_of(words)).join("")
+}
+
+test "one time is never a list, whatever is around it" (seconds: u16, video_seconds: u16) {
+  text = some_words(12) + minutes(seconds) + some_words(12)
+  expect chapters.find(text, video_seconds) fails _
+  expect chapters.find(text, seconds) fails _
+}
+
+test "the rules hold for a messy list" (size: u8) {
+  var text = "", seconds = 0, total = 0
+  for _ in 0..size % 12 {
+    text.add("{some_words(3)}{minutes(seconds)}{some_words(3)} é{some_words(4)}\n")
+    total += seconds
+    seconds = max(seconds + Sim.below(200) - 30, 0)
+  }
+
+  video_seconds = sim.one_of([seconds, seconds + 100, total, Sim.below(1000)])
+  _ = answer(text, video_seconds)  // This compares the two scans.
+  found = chapters.find(text, video_seconds) catch _ { return }
+
+  expect found.chapters.size >= 2
+  var previous_start = -1, previous_title_end = 0
+  for chapter in found.chapters {
+    expect previous_start < chapter.start < video_seconds
+    expect previous_title_end <= chapter.title_at
+    (previous_start, previous_title_end) = (chapter.start, chapter.title_at + chapter.title.size)
+    expect text[chapter.title_at..previous_title_end] == chapter.title
+    expect not chapter.title.is_blank() and not chapter.title.has('\n')
+  }
+}
