@@ -20,6 +20,8 @@ pub data Layouts {
 
 pub fn by_layout(scan: any Scan, text: Str, stamps: [Stamp]) -> Layouts {
   var layouts = Layouts {}, number: Size = 0, counted_to: Size = 0, first: Size = 0
+  layouts.time_first.reserve(stamps.size)
+  layouts.time_last.reserve(stamps.size)
   while first < stamps.size {
     span = scan.line_around(text, stamps[first].span.from)
     number += scan.count_line_feeds(text, Span { from: counted_to, to: span.from })

@@ -9,6 +9,8 @@ pub type Seconds = Int where 0 <= it < 1000 * 3600
 // A range, such as 1:00 - 2:30, is one stamp with the time of its start.
 pub data Stamp { span: Span, seconds: Seconds, has_hours: Bool, is_range: Bool = false }
 
+const room_for_most_lists = 24
+
 pub fn all_stamps(scan: any Scan, text: Str) -> List<Stamp> {
   var stamps = List<Stamp>(), from: Size = 0
   loop {
@@ -21,12 +23,15 @@ pub fn all_stamps(scan: any Scan, text: Str) -> List<Stamp> {
       span = Span { from: start.span.from, to: stamp.span.to }
       stamps[stamps.size - 1] = Stamp { ..start, span, is_range: true }
     } else {
+      if stamps.is_empty() { stamps.reserve(room_for_most_lists) }
       stamps.push(stamp)
     }
   }
 }
 
 fn forms_range(text: Str, start: Stamp, end: Stamp) -> Bool {
+  if text[end.span.from - 1] == '\n' { return false }  // This is only a shortcut.
+
   between = text[start.span.to..end.span.from].trim_chars(" ")
   between is "-" | "–" | "—" | "~" | "〜" | "～" | "to" | "->" | "-->" | "→"
     and start.seconds < end.seconds

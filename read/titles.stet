@@ -97,7 +97,13 @@ fn closing_after(text: [u8], start: Size, limit: Size) -> Size? {
 
 type Bracket = opening | closing(Size)
 
-fn bracket_at(text: [u8], at: Size) -> Bracket? {
+const may_start_bracket: List<Bool> = List.filled_by(256, byte => {
+  u8(byte) is '(' | '[' | '{' | '<' | ')' | ']' | '}' | '>' | 0xe3 | 0xef
+})
+
+inline fn bracket_at(text: [u8], at: Size) -> Bracket? {
+  if not may_start_bracket[text[at]] { return none }
+
   match text[at..] {
     ['(' | '[' | '{' | '<', ..] => :opening
     [')' | ']' | '}' | '>', ..] => :closing(1)

@@ -17,29 +17,34 @@ pub VectorScan is Scan {
 
   fn count_line_feeds(self, text: Str, span: Span) -> Size { count_feeds(text.bytes, span) }
 
-  // A mask passes over ASCII decoration. Any other character that it stops at is looked up.
+  // A mask passes over ASCII decoration. Any other character that it stops at is looked up. Often
+  // there is no decoration, and testing one byte first is quicker than making a mask.
   fn skip_decoration(self, text: Str, span: Span) -> Size {
     var at = span.from
-    loop {
-      at = find_content(text.bytes, at, span.to)
+    while at < span.to {
+      if not may_be_content(text[at]) { at = find_content(text.bytes, at, span.to) }
       if at == span.to or text[at] < 128 { return at }
       var rest = text[at..]
       c = rest.next_char() else panic("a character starts here")
       if not is_ornament(Int(c)) { return at }
       at += c.utf8_size()
     }
+
+    span.to
   }
 
   fn skip_decoration_back(self, text: Str, span: Span) -> Size {
     var at = span.to
-    loop {
-      at = find_content_end(text.bytes, span.from, at)
+    while at > span.from {
+      if not may_be_content(text[at - 1]) { at = find_content_end(text.bytes, span.from, at) }
       if at == span.from or text[at - 1] < 128 { return at }
       var rest = text[..at]
       c = rest.next_back() else panic("a character ends here")
       if not is_ornament(Int(c)) { return at }
       at -= c.utf8_size()
     }
+
+    span.from
   }
 }
 
