@@ -29,7 +29,7 @@ pub fn is_timetable(list: [Entry]) -> Bool {
   list.all(entry => lookalikes.is_quarter_hour(entry.stamp))
 }
 
-fn doubt_about(text: Str, entry: Entry) -> NoChapters? {
+pub fn doubt_about(text: Str, entry: Entry) -> NoChapters? {
   if lookalikes.of(text, entry.stamp) is some(lookalike) { return reason_for(lookalike) }
   if lookalikes.is_score(text[entry.words.from..entry.words.to], entry.stamp) {
     :scores

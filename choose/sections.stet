@@ -1,7 +1,6 @@
 // Joins the blocks that are sections of one list of starting points.
 
 import /read/entries { Entry }
-import /read/lookalikes
 import ./blocks
 import ./noise
 
@@ -20,7 +19,7 @@ pub fn extent_of_list(text: Str, entries: [Entry], from: Size, video_seconds: In
     block = entries[next..blocks.end_of(entries, next)]
     if not carries_on(entries[from..next], block, video_seconds) { break }
 
-    is_doubtful = block.all(entry => lookalikes.of(text, entry.stamp) is not none)
+    is_doubtful = block.all(entry => noise.doubt_about(text, entry) is not none)
       or (noise.is_timetable(block) and not is_round)
       or (next == first_end and is_afterthought(entries[from..next], block))
     is_round = is_round and noise.is_timetable(block)

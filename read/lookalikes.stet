@@ -8,15 +8,15 @@ pub type Lookalike = time_of_day | scripture | sentence
 
 // Only the nearest word on each side is read, so this is cheap on a line of any length.
 pub fn of(text: Str, stamp: Stamp) -> Lookalike? {
-  if not is_ambiguous(stamp) { return none }
-  if fits_a_clock(stamp) and is_clock_word(word_after(text, stamp.span.to)) { return :time_of_day }
-
   before = word_before(text, stamp.span.from)
   word = text[before.from..before.to]
   if word is "at" | "to" | "from" | "until" | "till" | "around" | "is" | "was" { return :sentence }
 
-  is_verse =
-    stamp.seconds / 60 <= books.chapter_count(word.trim_suffix(".")) and stamp.seconds % 60 > 0
+  if not is_ambiguous(stamp) { return none }
+  if fits_a_clock(stamp) and is_clock_word(word_after(text, stamp.span.to)) { return :time_of_day }
+
+  is_verse = stamp.seconds / 60 <= books.chapter_count(word.trim_suffix(".").lower_ascii())
+    and stamp.seconds % 60 > 0
   is_guest = text.bytes[..before.from].ends_with("with ")
   if is_verse and not is_guest { :scripture } else { none }
 }

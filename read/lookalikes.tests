@@ -8,12 +8,21 @@ test "times of day" {
 }
 
 test "scripture" {
-  text = each("John 3:16", "1 Cor. 13:13", "Read Psalm 119:11", "(Romans 8:28-8:39)", "Rev 22:21")
+  text = each(
+    "John 3:16",
+    "1 Cor. 13:13",
+    "Read Psalm 119:11",
+    "(Romans 8:28-8:39)",
+    "REV 22:21",
+    "john 3:16",
+  )
   expect lookalike(text) == :scripture
 }
 
 test "the end of a sentence" {
-  expect lookalike(each("Skip to 4:10", "We're live at 20:00")) == :sentence
+  expect lookalike(
+    each("Skip to 4:10", "Sale ends at 0:00", "It peaks around 1:02:03", "We're live at 20:00")
+  ) == :sentence
 }
 
 test "titles that only resemble those" {

@@ -21,6 +21,8 @@ test "scores aren't a chapter list" {
 
 test "sentences that end in times aren't a chapter list" {
   expect answer("He falls at 1:12\nShe laughs at 4:20\nFor the end, skip to 8:01", 600) == "no_list"
+  expect answer("He falls at 0:12\nShe laughs at 0:20\nSkip to 0:41", 60) == "no_list"
+  expect answer("Sale ends at 0:00\nLive Friday 20:00", 3600) == "no_list"
 }
 
 test "noise beside a list is left out" {
@@ -33,6 +35,7 @@ test "noise beside a list is left out" {
 test "a schedule or a result after a list is left out" {
   expect answer("0:00 A\n2:10 B\n\nTonight\n18:00 Doors\n19:30 Show", 1800) == "0:00 A; 2:10 B"
   expect answer("A 0:00\nB 2:10\n\nKiel - Flensburg 28:25", 1800) == "0:00 A; 2:10 B"
+  expect answer("0:00 A\n2:10 B\n\n28:25 final score", 1800) == "0:00 A; 2:10 B"
 }
 
 test "round times are chapters if they start at 0:00, or add up" {
