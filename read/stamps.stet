@@ -88,6 +88,7 @@ fn has_digit_after(text: [u8], at: Size, mark: u8) -> Bool {
 // Recognizes digits inside a date, an address or a link: T10:00:00, 10.0.0.1:22 or ?t=1:30.
 fn continues_a_word(text: [u8], from: Size) -> Bool {
   match text[..from] {
+    [_, '.'] | [_, _, '.'] | [.., '\n', _, '.'] | [.., '\n', _, _, '.'] => false  // "2.1:30 Soup"
     [.., before, ':' | '.'] => before.is_digit()
     [.., before, '/' | '='] => before.is_digit() or before.is_letter()
     [.., before] => before.is_letter()

@@ -35,3 +35,5 @@ test "a verse or a time of day in a title isn't half of a range" {
   expect times_in("John 3:16 - 12:30") == [196, 750]
   expect times_in("0:10 - 5:00 AM alarm") == [10, 300]
 }
+
+test "a list's number may touch the time" { expect times_in("9.0:00 A\n10.1:30 B") == [0, 90] }
