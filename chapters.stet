@@ -35,6 +35,7 @@ pub fn find(description: Str, video_seconds: Int) -> ChapterList fails NoChapter
     every chapter in result.chapters { is_titled_from(chapter, description) }
   }
 
+  claim terminates
   tested claim same as find_by_plain_scan
 
   find_with(VectorScan {}, description, video_seconds)

@@ -14,6 +14,8 @@ const room_for_most_lists = 24
 pub fn all_stamps(scan: any Scan, text: Str) -> List<Stamp> {
   var stamps = List<Stamp>(), from: Size = 0
   loop {
+    decreases text.size - from
+
     colon = scan.next_colon(text, from)
     if colon == text.size { return stamps }
     from = colon + 1

@@ -22,6 +22,8 @@ pub VectorScan is Scan {
   fn skip_decoration(self, text: Str, span: Span) -> Size {
     var at = span.from
     while at < span.to {
+      decreases span.to - at
+
       if not may_be_content(text[at]) { at = find_content(text.bytes, at, span.to) }
       if at == span.to or text[at] < 128 { return at }
       var rest = text[at..]
@@ -36,6 +38,8 @@ pub VectorScan is Scan {
   fn skip_decoration_back(self, text: Str, span: Span) -> Size {
     var at = span.to
     while at > span.from {
+      decreases at
+
       if not may_be_content(text[at - 1]) { at = find_content_end(text.bytes, span.from, at) }
       if at == span.from or text[at - 1] < 128 { return at }
       var rest = text[..at]
