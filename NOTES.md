@@ -1,5 +1,11 @@
 # Notes
 
+## Open questions
+- **What counts as a real list?** SPEC.md doesn't say, and came with no real descriptions. The thresholds below are judgment, and prefer missing a list to inventing one. They should be checked on a labeled sample.
+- **Which languages matter?** Titles may be in any, but the words that give away verses, scores and sentences are English. So `Juan 3:16`, `Romanos 8:28`, `Mateo 11:28` become chapters if they happen to rise and cover the video. Times need ASCII digits and colons, so `1：30` isn't one.
+- **Should one mistake spoil a list?** For now its line is left out, and counted in `skipped`.
+- **Should a list that starts after 0:00 get an opening chapter?** For now it doesn't, since no span of the description could be its title.
+
 ## Rules that must always hold
 1. Each chapter starts later than the one before it.
 2. Every chapter starts inside the video, on a whole second.
@@ -7,3 +13,33 @@
 4. Every title is a span of the description, exactly as the uploader wrote it.
 5. A plain scan gives the same chapters, or the same reason for finding none.
 6. No description, however odd or long, crashes or stalls a batch.
+
+## Other rules
+Times and titles:
+- A time is `m:ss` or `h:mm:ss`, and its first number has up to three digits. A fraction of a second is dropped, and a range counts as its start.
+- Lines end with LF or CR LF.
+- Unless the whole list is on one line, a time has to start or end its line. A label such as `2.` or `Part 2:` may come before it, and a link or a note in brackets after it.
+- A list on one line needs three times, with punctuation after each title.
+- A title loses the decoration and emoji at its ends, and a number that starts its line. Paired brackets, and marks such as those of `C++` and `.NET`, stay.
+- A line whose title would be nothing but decoration or emoji is ignored, and isn't counted in `skipped`.
+
+Lists:
+- A list keeps to one layout, has at most eight other lines between two of its times, and ends where the times go back to 0:00.
+- Of several lists, the one with the most chapters wins, and an album's total counts as one. A tie goes to times that start their lines, then to durations, and then to the earlier list.
+- If every list is refused, the reason is the longest one's.
+
+Starting points:
+- A list needs three chapters, or two if it starts at 0:00.
+- Up to a quarter of its lines may be out of order or past the end. A last line at the video's length, or a second more, is dropped without counting toward that.
+- It has to start in the video's first quarter and reach its second half, unless it starts at 0:00, or starts in the first minute and has no mistakes.
+
+Durations:
+- Two or more times are durations if they add up to the video's length, within three seconds a line and 5% in all. None may be 0:00 or a range.
+- Each chapter starts at the sum of those before it, so the last one absorbs any difference.
+- A time within 5% of the video's length is the total, and not a chapter.
+
+Lookalikes:
+- A time is a lookalike if it's before `PM` or a time zone, or directly after a book of the Bible or a word such as `at`. Lookalikes are dropped from the ends of a list of starts, and kept in its middle.
+- A list of starts that begins after the first minute is refused if a quarter of its lines are lookalikes or mention a score, or if all its times could be quarter hours of the day.
+- Lines that are set apart at the end of a list are dropped if they're all lookalikes or scores, or all quarter hours when the list's times aren't. So is a single line that ends in a time, if the list has no other breaks.
+- Durations are refused if all their lines, or all but one, are lookalikes.
