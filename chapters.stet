@@ -8,7 +8,6 @@ pub module
 import ./choose/lists
 import ./choose/reasons
 import ./read/entries
-import ./read/stamps
 import ./read/titles
 import ./scan/plain { PlainScan }
 import ./scan/scan { Scan }
@@ -63,10 +62,9 @@ fn find_with(scan: any Scan, description: Str, video_seconds: Int) -> ChapterLis
   from description
 
   if video_seconds < 1 { fail :invalid_length }
-  times = stamps.all_stamps(scan, description)
-  if times.is_empty() { fail :no_times }
+  layouts = entries.by_layout(scan, description) else fail :no_times
+  choice = lists.best(description, layouts, video_seconds)
 
-  choice = lists.best(description, entries.by_layout(scan, description, times), video_seconds)
   marks = choice.marks
   var chapters = List<Chapter>()
   chapters.reserve(marks.size)

@@ -1,7 +1,7 @@
 // A block is a stretch of entries that look like one list on the page: they're evenly spaced, and
 // don't go back to 0:00. A list may be several blocks, with headings or blank lines between them.
 
-import /read/entries { Entry }
+import ../read/entries { Entry }
 
 // This leaves room for a heading, or for a chapter's summary and links.
 const max_lines_between = 8

@@ -1,7 +1,7 @@
 // Reads a list's times as how long its chapters last, as on an album. The evidence for that reading
 // is that they add up to the video's length.
 
-import /read/entries { Entry }
+import ../read/entries { Entry }
 import ./blocks
 import ./marks { Mark, are_in_order_within }
 

@@ -1,6 +1,6 @@
 // Tries each way to read a description's entries, and keeps the one that explains the most lines.
 
-import /read/entries { Entry, Layouts }
+import ../read/entries { Entry, Layouts }
 import ./durations
 import ./marks { Mark, are_in_order_within }
 import ./noise

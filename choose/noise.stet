@@ -1,8 +1,8 @@
 // Weighs the lookalikes in a list. One by itself proves little: "John 3:16" between two chapters,
 // in order, is a chapter about John.
 
-import /read/entries { Entry }
-import /read/lookalikes { Lookalike }
+import ../read/entries { Entry }
+import ../read/lookalikes { Lookalike }
 import ./reasons { NoChapters }
 
 // Drops the lookalikes at each end of a list, where no chapters around them speak for them.

@@ -1,6 +1,6 @@
 // Joins the blocks that are sections of one list of starting points.
 
-import /read/entries { Entry }
+import ../read/entries { Entry }
 import ./blocks
 import ./noise
 

@@ -1,8 +1,8 @@
 // Finds the lines that could belong to a chapter list. A time in the middle of a sentence makes no
 // entry, so nothing later can turn it into a chapter.
 
-import /scan/scan { Scan, Span }
-import ./stamps { Stamp }
+import ../scan/scan { Scan, Span }
+import ./stamps { Stamp, all_stamps }
 import ./titles
 
 // `words` holds the title, with its decoration still on. Only differences between `line`s matter.
@@ -18,7 +18,11 @@ pub data Layouts {
   one_line: List<Entry> = [],  // 0:00 Intro | 1:30 Soup | 4:00 Pie
 }
 
-pub fn by_layout(scan: any Scan, text: Str, stamps: [Stamp]) -> Layouts {
+// Returns none if the text has no times at all.
+pub fn by_layout(scan: any Scan, text: Str) -> Layouts? {
+  stamps = all_stamps(scan, text)
+  if stamps.is_empty() { return none }
+
   var layouts = Layouts {}, number: Size = 0, counted_to: Size = 0, first: Size = 0
   layouts.time_first.reserve(stamps.size)
   layouts.time_last.reserve(stamps.size)

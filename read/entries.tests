@@ -1,7 +1,7 @@
-import /scan/vector { VectorScan }
+import ../scan/vector { VectorScan }
 
 fn layouts_of(text: Str) -> Layouts {
-  by_layout(VectorScan {}, text, stamps.all_stamps(VectorScan {}, text))
+  by_layout(VectorScan {}, text) else panic("each test has a time")
 }
 
 fn shown(text: Str, entries: [Entry]) -> List<Text> {

@@ -1,6 +1,6 @@
 // Recognizes, from the words beside it, a stamp that probably isn't a position in the video.
 
-import /scan/scan { Span }
+import ../scan/scan { Span }
 import ./books
 import ./stamps { Stamp }
 
@@ -8,6 +8,8 @@ pub type Lookalike = time_of_day | scripture | sentence
 
 // Only the nearest word on each side is read, so this is cheap on a line of any length.
 pub fn of(text: Str, stamp: Stamp) -> Lookalike? {
+  require stamp.span.is_in(text)
+
   before = word_before(text, stamp.span.from)
   word = text[before.from..before.to]
   if word is "at" | "to" | "from" | "until" | "till" | "around" | "is" | "was" { return :sentence }

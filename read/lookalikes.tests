@@ -1,4 +1,4 @@
-import /scan/vector { VectorScan }
+import ../scan/vector { VectorScan }
 
 fn lookalike(text: Str) -> Lookalike? { of(text, stamps.all_stamps(VectorScan {}, text)[0]) }
 

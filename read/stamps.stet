@@ -1,6 +1,6 @@
 // Reads time stamps, such as 4:05, 75:00 or 1:02:03.
 
-import /scan/scan { Scan, Span }
+import ../scan/scan { Scan, Span }
 import ./lookalikes
 
 // A stamp's first number has at most three digits.
@@ -45,6 +45,7 @@ fn forms_range(text: Str, start: Stamp, end: Stamp) -> Bool {
 // Reads the stamp whose first colon is at `colon`, which has a digit on each side. Returns none if
 // the digits aren't a time, or are only a part of something longer.
 fn stamp_at(text: [u8], colon: Size) -> Stamp? {
+  require colon < text.size
   claim if result is some(stamp) { stamp.span.from <= colon < stamp.span.to <= text.size }
 
   var from = colon

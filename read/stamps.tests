@@ -1,4 +1,4 @@
-import /scan/vector { VectorScan }
+import ../scan/vector { VectorScan }
 
 fn times_in(text: Str) -> List<Int> {
   all_stamps(VectorScan {}, text).map(stamp => Int(stamp.seconds))

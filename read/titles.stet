@@ -1,9 +1,11 @@
 // Cuts a title out of the text beside a stamp.
 
-import /scan/scan { Scan, Span }
+import ../scan/scan { Scan, Span }
 
 // Trims the decoration from a span, apart from the marks that belong to its words.
 pub fn title_in(scan: any Scan, text: Str, span: Span) -> Span {
+  require span.is_in(text)
+
   from = scan.skip_decoration(text, span)
   to = scan.skip_decoration_back(text, Span { from, to: span.to })
   words = Span {
@@ -17,6 +19,8 @@ pub fn title_in(scan: any Scan, text: Str, span: Span) -> Span {
 // Removes a number such as "1.", "2)", "3 -" or "04" from the start of a span, unless there are no
 // words after it.
 pub fn without_list_number(scan: any Scan, text: Str, span: Span) -> Span {
+  require span.is_in(text)
+
   from = scan.skip_decoration(text, span)
   var to = from
   while to < span.to and text[to].is_digit() { to += 1 }

@@ -1,4 +1,4 @@
-import /scan/vector { VectorScan }
+import ../scan/vector { VectorScan }
 
 fn title(text: Str) -> Str {
   span = title_in(VectorScan {}, text, Span { from: 0, to: text.size })

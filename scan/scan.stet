@@ -4,20 +4,27 @@
 // The bytes of a description from `from` up to, but not including, `to`.
 pub data Span { from: Size, to: Size } where from <= to
 
+// A span only means something in the text that it was found in.
+pub fn Span.is_in(self, text: Str) -> Bool { text.is_boundary(@from) and text.is_boundary(@to) }
+
 pub trait Scan {
   // Returns the first colon at or after `from` that has a digit on each side, or the text's size.
   next_colon(self, text: Str, from: Size) -> Size
 
   // Returns the line that `at` is in, without its line feed.
   line_around(self, text: Str, at: Size) -> Span
+    require at <= text.size
 
   count_line_feeds(self, text: Str, span: Span) -> Size
+    require span.is_in(text)
 
   // Returns where the decoration at the start of a span ends.
   skip_decoration(self, text: Str, span: Span) -> Size
+    require span.is_in(text)
 
   // Returns where the decoration at the end of a span starts.
   skip_decoration_back(self, text: Str, span: Span) -> Size
+    require span.is_in(text)
 }
 
 // Says whether a character beyond ASCII is decoration. Quotation marks and currency signs aren't,
