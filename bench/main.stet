@@ -1,121 +1,73 @@
-// Times both scans on two million made-up descriptions of each kind, and checks that they agree.
+// Times `find` on a day's uploads, or on the loads that the arguments name. With `plain` among
+// them, it times `find_by_plain_scan` instead. The checksums should be the same.
 
 import chapters { ChapterList, NoChapters }
-import random { Rng }
+import random
+import ./uploads { Kind, Video }
 
-// There are enough different ones that neither the nearer caches nor the branch predictor hold
-// them.
-const distinct_videos = 100_000
-const passes = 20
-
-// The share of descriptions that have each kind of list, in percent.
-table Mix   | starts: Int | durations: Int {
-  no_lists  | 0           | 0
-  typical   | 12          | 3
-  all_lists | 80          | 20
-}
-
-data Video { description: Text, seconds: Int }
+const videos_in_a_day = 200_000
+const passes = 15
 
 fn main() {
-  for mix in Mix.all {
-    var rng = random.new(1)
-    videos = List.filled_by(distinct_videos, _ => make_video(edit rng, mix))
-    Console.print(
-      "{mix.name}: {videos.sum(video => video.description.size) / videos.size} bytes each"
-    )
-
-    vector = measure(
-      "vector",
-      videos,
-      video => digest(() => chapters.find(video.description, video.seconds)),
-    )
-    plain = measure(
-      "plain ",
-      videos,
-      video => digest(() => chapters.find_by_plain_scan(video.description, video.seconds)),
-    )
-    if vector != plain { panic("the scans disagree") }
-  }
-}
-
-fn measure(name: Str, videos: [Video], run: fn(Video) -> Int) -> Int {
-  start = Clock.monotonic()
-  var total = 0
-  for _ in 0..passes {
-    for video in videos { total += run(video) }
-  }
-
-  elapsed = Clock.monotonic() - start
-  Console.print("  {name} {elapsed.micros() * 1000 / (passes * videos.size)} ns each")
-  total
-}
-
-fn digest(find: fn() -> ChapterList fails NoChapters) -> Int {
-  found = find() catch reason { return Int(reason) }
-  found.chapters.sum(chapter => chapter.start + chapter.title_at + chapter.title.size)
-}
-
-const prose: List<Text> = [
-  "Thanks for watching! If you enjoyed this one, please like it and subscribe for more like it.",
-  "This week we went back to the workshop to finish what we started, and nothing went to plan.",
-  "Support the channel: https://members.example/join?from=description",
-  "📷 Photos: https://photos.example/our-channel",
-  "ご視聴ありがとうございます。チャンネル登録をお願いします。",
-  "#cooking #travel #music",
-  "",
-]
-
-const noise: List<Text> = [
-  "We're live every Friday at 8:00 PM EST.",
-  "Kiel beat Flensburg 28:25 on the night.",
-  "Verse of the day: John 3:16",
-]
-
-const titles: List<Text> = [
-  "Intro",
-  "What you'll need",
-  "Setting up the workshop (again)",
-  "Q&A",
-  "Crêpes à la maison 🥞",
-  "Why the first attempt didn't work",
-  "Final thoughts",
-]
-
-fn make_video(edit rng: Rng, mix: Mix) -> Video {
-  var video = Video { description: make_prose(edit rng), seconds: 60 + rng.below(3600) }
-  roll = rng.below(100)
-  if roll < mix.starts + mix.durations {
-    video.seconds = 0
-    style = if roll < mix.starts { rng.below(4) } else { 4 }
-    for number in 1..=3 + rng.below(15) {
-      (title, duration) = (pick(edit rng, titles), 60 + rng.below(400))
-      video.description.add(match style {
-        0 => "{minutes(video.seconds)} {title}\n"
-        1 => "{minutes(video.seconds)} - {title}\n"
-        2 => "► ({minutes(video.seconds)}) {title}\n"
-        3 => "{title}: {minutes(video.seconds)}\n"
-        else => "{number}. {title} ({minutes(duration)})\n"
+  arguments = Env.args().map(argument => "{argument}")
+  names = arguments.filter(argument => argument != "plain")
+  for name in if names.is_empty() { ["day"] } else { names } {
+    videos = load(name)
+    if arguments.has("plain") {
+      measure(name, videos, video => {
+        read_all(() => chapters.find_by_plain_scan(video.description, video.seconds))
       })
-
-      video.seconds += duration
+    } else {
+      measure(
+        name,
+        videos,
+        video => read_all(() => chapters.find(video.description, video.seconds)),
+      )
     }
   }
-
-  video.description.add("\n{make_prose(edit rng)}")
-  video
 }
 
-fn make_prose(edit rng: Rng) -> Text {
-  var text = ""
-  for _ in 0..rng.below(16) {
-    line = if rng.below(100) == 0 { pick(edit rng, noise) } else { pick(edit rng, prose) }
-    text.add("{line}\n")
+fn load(name: Str) -> List<Video> {
+  var rng = random.new(1)
+  List.filled_by(videos_in_a_day, i => match name {
+    "day" => uploads.video(edit rng, uploads.any_kind(edit rng))
+    "tiny" => Video { description: tiny[i % tiny.size], seconds: 600 }
+    "unusual" => Video { description: unusual[i % unusual.size].repeat(1 + i % 9), seconds: 600 }
+    else => uploads.video(edit rng, Kind.from_name(name) else panic("there's no such load"))
+  })
+}
+
+const tiny: List<Text> = ["", "Hi!", "New video #shorts", "Live at 8:00", "0:00 A\n1:30 B"]
+
+const unusual: List<Text> = [
+  "2027-01-08T10:00:00 10.0.0.1:22 16:9 2:1 a.example:8080 1:2:3:4:5:6\n",
+  "00:00:01.500 --> 00:00:04.250\n<i>A subtitle</i>\n\n",
+  "{"🍲".repeat(12)} 0:10 {"=-".repeat(30)} 【a】(b) {"━".repeat(12)}\n",
+  "John 3:16, Romans 8:28, Psalm 23:10, Mark 10:45\nHalftime score 14:17\n",
+]
+
+fn measure(name: Str, videos: [Video], run: fn(Video) -> u64) {
+  var checksum: u64 = 0, times = List<Int>()
+  for _ in 0..passes {
+    start = Clock.monotonic()
+    for video in videos { checksum = checksum *% 31 +% run(video) }
+    times.push((Clock.monotonic() - start).micros() * 1000 / videos.size)
   }
 
-  text + "\n"
+  times.sort()
+  size = videos.sum(video => video.description.size) / videos.size
+  Log.line("{times[passes / 2]} ns each, and {times[0]} ns in the best pass")
+  Console.print("{name}: {size} bytes each, checksum {checksum.hex(16)}")
 }
 
-fn pick(edit rng: Rng, choices: [Text]) -> Text { choices[rng.below(choices.size)] }
+// Reads every chapter's start and title, as a program that indexes them would.
+fn read_all(find: fn() -> ChapterList fails NoChapters) -> u64 {
+  found = find() catch reason { return u64(Int(reason)) }
+  var sum = found.skipped
+  for chapter in found.chapters {
+    title = chapter.title
+    sum += chapter.start + chapter.title_at + title.size + title[0] + title[title.size - 1]
+  }
 
-fn minutes(seconds: Int) -> Text { "{seconds / 60}:{(seconds % 60).zero_pad(2)}" }
+  u64(sum)
+}
