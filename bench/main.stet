@@ -3,6 +3,7 @@
 
 import chapters { ChapterList, NoChapters }
 import random
+import ./oddities
 import ./uploads { Kind, Video }
 
 const videos_in_a_day = 200_000
@@ -31,6 +32,7 @@ fn load(name: Str) -> List<Video> {
   var rng = random.new(1)
   List.filled_by(videos_in_a_day, i => match name {
     "day" => uploads.video(edit rng, uploads.any_kind(edit rng))
+    "odd" => oddities.video(edit rng)
     "tiny" => Video { description: tiny[i % tiny.size], seconds: 600 }
     "unusual" => Video { description: unusual[i % unusual.size].repeat(1 + i % 9), seconds: 600 }
     else => uploads.video(edit rng, Kind.from_name(name) else panic("there's no such load"))

@@ -173,4 +173,4 @@ fn clock(time: Int, digits: Digits) -> Text {
   "{hours.zero_pad(width)}:{minutes.zero_pad(2)}:{seconds}"
 }
 
-fn pick<T: Copy>(edit rng: Rng, choices: [T]) -> T { choices[rng.below(choices.size)] }
+pub fn pick<T: Copy>(edit rng: Rng, choices: [T]) -> T { choices[rng.below(choices.size)] }

@@ -1,0 +1,91 @@
+// Makes up descriptions that are meant to reach the corners of the rules: every kind of decoration,
+// times that are nearly times, lines of every length, and lists that are nearly lists.
+
+import random { Rng }
+import ./uploads { Video, pick }
+
+const pieces: List<Text> = [
+  " ; ; ;  ;\t;\r;\n;\n;\r\n;\n\n;.;..;:;: ;,;/;=;-; - ; – ;—;~;〜;～; to ;->; --> ;→; | ",
+  "#; #;@; .; -;+;++;(;);(;);[;];\{;};<;>;【;】;（;）;🍲;👉;❤️;·;é;’;の;。;я",
+  "0;1;5;04;12;123;1234;2. ;3) ;Part 2;a;Soup;Pie;?;1:2;16:9;.500;https://a;http://",
+  "John ;with Mark ;1 COR. ;thessalonians. ;Psalm ; at ;around ;is ; PM;pm; p.m.; AEST; h; hô",
+  "Score;half-time;FULL TIME;halftime",
+].flat_map(row => row.split(';').map(piece => "{piece}"))
+
+pub fn video(edit rng: Rng) -> Video {
+  if rng.below(8) == 0 { return mutated(edit rng) }
+
+  // A list's lines mostly share a pattern, in which T stands for a time and W for words.
+  var description = noise(edit rng, 4), pattern = any_pattern(edit rng)
+  var time = pick(edit rng, [0, 0, 30, 200, 900]), total = 0
+  (is_rising, step) = (rng.below(3) > 0, pick(edit rng, [1, 1, 1, 15, 60]))
+  rarity = pick(edit rng, [3, 10, 40])
+  for _ in 0..rng.below(pick(edit rng, [4, 8, 20])) {
+    if rng.below(rarity) == 0 { description.add("Words\n".repeat(rng.below(11))) }
+    if rng.below(2 * rarity) == 0 { pattern = any_pattern(edit rng) }
+    for c in pattern.chars {
+      if rng.below(4 * rarity) == 0 { description.add(piece(edit rng)) }
+      match c {
+        'T' => {
+          mistake = pick(edit rng, [0, rng.below(2000), total])
+          description.add(stamp(edit rng, if rng.below(rarity) == 0 { mistake } else { time }))
+          total += time
+          time = (if is_rising { time } else { 0 }) + step * rng.below(400 / step)
+        }
+        'W' => description.add("{noise(edit rng, 2)}{pick(edit rng, ["Soup", "я", "a b"])}")
+        '?' => description.add(noise(edit rng, 3))
+        else => description.push_char(c)
+      }
+    }
+  }
+
+  if rng.below(2) == 0 { description = description.trim_end() + noise(edit rng, 3) }
+  seconds = pick(edit rng, [time, time / 2, time * 3, total, total, total / 2]) + rng.below(9) - 4
+  Video { description, seconds }
+}
+
+fn any_pattern(edit rng: Rng) -> Text {
+  pick(edit rng, [
+    "T W?\n", "T W\n", "?T?W?\n", "W T\n", "?W?T?\n", "1. W (T)\n", "T\nW?\n", "W\n?T?\n\n",
+    "T W? | ", "T - T W\n", "W T?T\n", "T W T\n", "W T (W)\n", "2 T W\n", "T?\n",
+  ])
+}
+
+fn stamp(edit rng: Rng, time: Int) -> Text {
+  (hours, minutes, seconds) = (time / 3600, time / 60, (time % 60).zero_pad(2))
+  match rng.below(40) {
+    0 => "{minutes.zero_pad(3)}:{seconds}"
+    1 => "{hours}:{minutes % 60}:{seconds}"
+    2 => "{rng.below(120)}:{rng.below(100)}"
+    3 => "{rng.below(120)}:{rng.below(100)}:{rng.below(100)}"
+    4..=9 => "{hours.zero_pad(1 + rng.below(2))}:{(minutes % 60).zero_pad(2)}:{seconds}"
+    else => "{minutes.zero_pad(1 + rng.below(2))}:{seconds}"
+  }
+}
+
+// Returns an ordinary upload with a few of its characters replaced.
+fn mutated(edit rng: Rng) -> Video {
+  upload = uploads.video(edit rng, pick(edit rng, uploads.Kind.all))
+  var description = ""
+  for c in upload.description.chars {
+    if rng.below(100) == 0 { description.add(piece(edit rng)) } else { description.push_char(c) }
+  }
+
+  Video { description, seconds: upload.seconds }
+}
+
+fn noise(edit rng: Rng, limit: Int) -> Text {
+  List.filled_by(rng.below(limit), _ => piece(edit rng)).join("")
+}
+
+fn piece(edit rng: Rng) -> Text {
+  match rng.below(30) {
+    0 => pick(edit rng, pieces).repeat(rng.below(70))
+    1 => "{Char(u8(rng.below(128)))}"
+    2 => {
+      block = pick(edit rng, [0, 0x2000, 0x2100, 0x2bc0, 0x3000, 0xfe00, 0xff00, 0x1fac0, 0xe0000])
+      "{Char.of(u32(block + rng.below(256))) else panic("those blocks have no surrogates")}"
+    }
+    else => pick(edit rng, pieces)
+  }
+}
