@@ -7,6 +7,8 @@ pub module
 
 import ./choose/lists
 import ./choose/reasons
+import ./fast/search { min_size }
+import ./fast/titles as fast_titles { title_in }
 import ./read/entries
 import ./read/titles
 import ./scan/plain { PlainScan }
@@ -28,16 +30,45 @@ pub type NoChapters = reasons.NoChapters
 
 // Returns the chapters that a description lists, for a video that lasts `video_seconds`.
 pub fn find(description: Str, video_seconds: Int) -> ChapterList fails NoChapters {
-  claim if succeeds { result.chapters.size >= 2 }
-  claim if succeeds { divide_the_video(result.chapters, video_seconds) }
-  claim if succeeds {
+  tested claim if succeeds { result.chapters.size >= 2 }
+  tested claim if succeeds { divide_the_video(result.chapters, video_seconds) }
+  tested claim if succeeds {
     every chapter in result.chapters { is_titled_from(chapter, description) }
   }
 
   claim terminates
   tested claim same as find_by_plain_scan
 
-  find_with(VectorScan {}, description, video_seconds)
+  if video_seconds < 1 { fail :invalid_length }
+  if description.size >= min_size {
+    return find_in(description, description.bytes, video_seconds)
+  }
+
+  // Blank lines at the end change nothing, and give the masks a whole window to read.
+  var padded = [u8('\n'); min_size]
+  padded[..description.size].copy_from(description.bytes)
+  find_in(description, padded, video_seconds)
+}
+
+// `text` is the description, with any padding.
+simd fn find_in(description: Str, text: [u8], video_seconds: Int) -> ChapterList fails NoChapters {
+  from description
+  require text.size >= min_size, video_seconds > 0
+
+  layouts = entries.by_layout(VectorScan {}, description) else fail :no_times
+  choice = lists.best(description, layouts, video_seconds)
+
+  marks = choice.marks
+  var chapters = List<Chapter>()
+  chapters.reserve(marks.size)
+  for i, mark in marks {
+    end = if i + 1 < marks.size { marks[i + 1].start } else { video_seconds }
+    span = title_in(text, mark.words)
+    title = description[span.from..span.to]
+    chapters.push(Chapter { start: mark.start, end, title, title_at: span.from })
+  }
+
+  ChapterList { reading: choice.reading, chapters, skipped: choice.skipped }
 }
 
 // Gives the same answers as `find`, without SIMD. It's here to check and time `find` against.

@@ -42,7 +42,7 @@ pub fn without_list_number(scan: any Scan, text: Str, span: Span) -> Span {
 }
 
 // Keeps the first mark of "#1", "@name", ".NET" or "-5".
-fn size_of_prefix(margin: [u8], words: [u8]) -> Size {
+pub fn size_of_prefix(margin: [u8], words: [u8]) -> Size {
   match margin {
     [.., ' ', '#' | '@' | '.'] | ['#' | '@'] => 1
     [.., ' ', '-'] if words is ['0'..='9', ..] => 1
@@ -51,7 +51,7 @@ fn size_of_prefix(margin: [u8], words: [u8]) -> Size {
 }
 
 // Keeps the last marks of "C++", "C#" or "U.S.".
-fn size_of_suffix(margin: [u8]) -> Size {
+pub fn size_of_suffix(margin: [u8]) -> Size {
   match margin {
     ['+', '+', ..] => 2
     ['.', '.', ..] => 0
@@ -82,7 +82,7 @@ fn with_brackets_balanced(text: [u8], title: Span, limit: Span) -> Span {
 }
 
 // Returns the start of the nearest opening bracket in limit..end.
-fn opening_before(text: [u8], end: Size, limit: Size) -> Size? {
+pub fn opening_before(text: [u8], end: Size, limit: Size) -> Size? {
   for at in reverse limit..end {
     if bracket_at(text, at) is some(:opening) { return at }
   }
@@ -91,7 +91,7 @@ fn opening_before(text: [u8], end: Size, limit: Size) -> Size? {
 }
 
 // Returns the end of the nearest closing bracket in start..limit.
-fn closing_after(text: [u8], start: Size, limit: Size) -> Size? {
+pub fn closing_after(text: [u8], start: Size, limit: Size) -> Size? {
   for at in start..limit {
     if bracket_at(text, at) is some(:closing(size)) { return at + size }
   }
@@ -99,13 +99,13 @@ fn closing_after(text: [u8], start: Size, limit: Size) -> Size? {
   none
 }
 
-type Bracket = opening | closing(Size)
+pub type Bracket = opening | closing(Size)
 
 const may_start_bracket: List<Bool> = List.filled_by(256, byte => {
   u8(byte) is '(' | '[' | '{' | '<' | ')' | ']' | '}' | '>' | 0xe3 | 0xef
 })
 
-inline fn bracket_at(text: [u8], at: Size) -> Bracket? {
+pub inline fn bracket_at(text: [u8], at: Size) -> Bracket? {
   if not may_start_bracket[text[at]] { return none }
 
   match text[at..] {
