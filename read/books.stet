@@ -1,6 +1,6 @@
 // Returns how many chapters a book of the Bible has, or 0 if the word isn't a book's English name
 // in lower case. Where books share a name, such as 1 and 2 Kings, it's the longest one's.
-pub table chapter_count(name: Str) -> Int {
+pub table chapter_count(name: [u8]) -> Int {
   "genesis" or "gen"               => 50
   "exodus" or "exod" or "ex"       => 40
   "leviticus" or "lev"             => 27

@@ -30,7 +30,7 @@ pub fn is_score(words: Str, stamp: Stamp) -> Bool {
   score_words.any(word => lower.contains(word))
 }
 
-const score_words: List<Text> = [
+pub const score_words: List<Text> = [
   "score", "halftime", "half-time", "half time", "full-time", "full time",
 ]
 
@@ -38,12 +38,12 @@ const score_words: List<Text> = [
 pub fn is_quarter_hour(stamp: Stamp) -> Bool { fits_a_clock(stamp) and stamp.seconds % 15 == 0 }
 
 // Verses, scores and times of day have two numbers, and the first is hardly ever 0.
-fn is_ambiguous(stamp: Stamp) -> Bool { not stamp.has_hours and stamp.seconds >= 60 }
+pub fn is_ambiguous(stamp: Stamp) -> Bool { not stamp.has_hours and stamp.seconds >= 60 }
 
-fn fits_a_clock(stamp: Stamp) -> Bool { not stamp.has_hours and stamp.seconds / 60 < 24 }
+pub fn fits_a_clock(stamp: Stamp) -> Bool { not stamp.has_hours and stamp.seconds / 60 < 24 }
 
 // Case matters, since a title may begin with "Am" or "Est".
-table is_clock_word(word: Str) -> Bool {
+pub table is_clock_word(word: [u8]) -> Bool {
   "am" or "AM" or "a.m" or "A.M" or "pm" or "PM" or "p.m" or "P.M" => true
   "UTC" or "GMT" or "BST" or "CET" or "CEST" or "EET" or "MSK" => true
   "ET" or "EST" or "EDT" or "CST" or "CDT" or "MST" or "MDT" => true
