@@ -7,13 +7,13 @@ pub module
 
 import ./choose/lists
 import ./choose/reasons
+import ./fast/entries as fast_entries
 import ./fast/search { min_size }
 import ./fast/titles as fast_titles { title_in }
 import ./read/entries
 import ./read/titles
 import ./scan/plain { PlainScan }
 import ./scan/scan { Scan }
-import ./scan/vector { VectorScan }
 
 // `start` and `end` are seconds into the video. The title borrows from the description, in which it
 // begins at the byte `title_at`.
@@ -55,7 +55,8 @@ simd fn find_in(description: Str, text: [u8], video_seconds: Int) -> ChapterList
   from description
   require text.size >= min_size, video_seconds > 0
 
-  layouts = entries.by_layout(VectorScan {}, description) else fail :no_times
+  colon = search.first_colon(text) else fail :no_times
+  layouts = fast_entries.by_layout(text, colon) else fail :no_times
   choice = lists.best(description, layouts, video_seconds)
 
   marks = choice.marks

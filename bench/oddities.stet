@@ -9,7 +9,7 @@ const pieces: List<Text> = [
   "#; #;@; .; -;+;++;(;);(;);[;];\{;};<;>;【;】;（;）;🍲;👉;❤️;·;é;’;の;。;я",
   "0;1;5;04;12;123;1234;2. ;3) ;Part 2;a;Soup;Pie;?;1:2;16:9;.500;https://a;http://",
   "John ;with Mark ;1 COR. ;thessalonians. ;Psalm ; at ;around ;is ; PM;pm; p.m.; AEST; h; hô",
-  "Score;half-time;FULL TIME;halftime",
+  "Score;half-time;FULL TIME;halftime;\u{a0};\u{3000};\u{200b};\u{b}",
 ].flat_map(row => row.split(';').map(piece => "{piece}"))
 
 pub fn video(edit rng: Rng) -> Video {
@@ -46,8 +46,23 @@ pub fn video(edit rng: Rng) -> Video {
 
 fn any_pattern(edit rng: Rng) -> Text {
   pick(edit rng, [
-    "T W?\n", "T W\n", "?T?W?\n", "W T\n", "?W?T?\n", "1. W (T)\n", "T\nW?\n", "W\n?T?\n\n",
-    "T W? | ", "T - T W\n", "W T?T\n", "T W T\n", "W T (W)\n", "2 T W\n", "T?\n",
+    "T W?\n",
+    "T W\n",
+    "?T?W?\n",
+    "W T\n",
+    "?W?T?\n",
+    "1. W (T)\n",
+    "T\nW?\n",
+    "W\n?T?\n\n",
+    "T W? | ",
+    "T W? ",
+    "T W\u{3000}",
+    "T - T W\n",
+    "W T?T\n",
+    "T W T\n",
+    "W T (W)\n",
+    "2 T W\n",
+    "T?\n",
   ])
 }
 

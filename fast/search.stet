@@ -107,3 +107,78 @@ inline fn size_of_ornament(text: [u8], at: Size) -> Size {
 
   if is_ornament(row << 12 | third << 6 | Int(text[at + 3] & 63)) { 4 } else { 0 }
 }
+
+// Bit k is about text[at + k], for the `stride` bytes from `at`. A colon only counts if it has a
+// digit on each side, and the first byte is never taken for one.
+pub data Stops { colons: u64, line_feeds: u64 }
+
+pub const stride = 62
+
+pub inline fn stops_from(text: [u8], at: Size) -> Stops {
+  require text.size >= min_size, at < text.size
+
+  start = min(at, text.size - 64)
+  stops = stops_in_window(text, start)
+  Stops { colons: stops.colons >> (at - start), line_feeds: stops.line_feeds >> (at - start) }
+}
+
+inline fn stops_in_window(text: [u8], start: Size) -> Stops {
+  require start + 64 <= text.size
+
+  digits = masks.bitmask_x64(k => is_between(text[start + k], '0', '9'))
+  colons = masks.bitmask_x64(k => text[start + k] == ':')
+  line_feeds = masks.bitmask_x64(k => text[start + k] == '\n')
+  Stops { colons: colons & (digits <<% 1) & (digits >> 1), line_feeds }
+}
+
+// How far ahead of a search the text is fetched from memory.
+pub const prefetch_distance = 1024
+
+// Returns the first colon with a digit on each side. For most descriptions, this is all the work.
+pub inline fn first_colon(text: [u8]) -> Size? {
+  require text.size >= min_size
+
+  for ahead in 64..prefetch_distance by 64 { text.prefetch(ahead) }
+
+  var at: Size = 0
+  while at + 64 < text.size {
+    text.prefetch(at + prefetch_distance)
+    colons = stops_in_window(text, at).colons
+    if colons != 0 { return at + colons.trailing_zeros() }
+    at += stride
+  }
+
+  colons = stops_in_window(text, text.size - 64).colons
+  if colons != 0 { text.size - 64 + colons.trailing_zeros() } else { none }
+}
+
+// Returns the first line feed or colon between digits at or after `from`, or the text's size. There
+// mustn't be such a colon at `from` itself.
+pub inline fn next_stop(text: [u8], from: Size) -> Size {
+  require text.size >= min_size
+
+  var at = from
+  while at < text.size {
+    stops = stops_from(text, at)
+    found = stops.colons | stops.line_feeds
+    if found != 0 { return at + found.trailing_zeros() }
+    at += stride
+  }
+
+  text.size
+}
+
+// Returns where the line that `at` is in starts.
+pub inline fn line_start(text: [u8], at: Size) -> Size {
+  require text.size >= min_size, at <= text.size
+
+  var end = at
+  while end > 0 {
+    start = max(end - 64, 0)
+    found = stops_in_window(text, start).line_feeds <<% (start + 64 - end)
+    if found != 0 { return end - found.leading_zeros() }
+    end = start
+  }
+
+  0
+}

@@ -32,6 +32,30 @@ pub inline fn title_in(text: [u8], span: Span) -> Span {
   }
 }
 
+// Removes a number such as "1.", "2)", "3 -" or "04" from the start of a span, unless there are no
+// words after it.
+pub inline fn without_list_number(text: [u8], span: Span) -> Span {
+  require text.size >= min_size, span.to <= text.size
+
+  from = skip_decoration(text, span.from, span.to)
+  var to = from
+  while to < span.to and text[to].is_digit() { to += 1 }
+  if to == from or to - from > 3 { return span }
+
+  words = skip_decoration(text, to, span.to)
+  if words == span.to { return span }
+
+  is_list_number = match text[to..words] {
+    [] => false
+    [' '] => text[from] == '0' and to - from > 1
+    [mark] => mark is '.' | ')' | ']' and not text[words].is_digit()
+    [' ', '(' | '['] => false
+    else => true
+  }
+
+  if is_list_number { Span { from: to, to: span.to } } else { span }
+}
+
 const may_be_prefix: [Bool; 256] = arrays.filled_by(byte => u8(byte) is '#' | '@' | '.' | '-')
 
 // Only looks at one window, so it's true of any range that's longer.

@@ -40,10 +40,10 @@ pub fn by_layout(scan: any Scan, text: Str) -> Layouts? {
   layouts
 }
 
-data Line { span: Span, number: Size }
+pub data Line { span: Span, number: Size }
 
-fn Line.before(self, stamp: Stamp) -> Span { Span { from: @span.from, to: stamp.span.from } }
-fn Line.after(self, stamp: Stamp) -> Span { Span { from: stamp.span.to, to: @span.to } }
+pub fn Line.before(self, stamp: Stamp) -> Span { Span { from: @span.from, to: stamp.span.from } }
+pub fn Line.after(self, stamp: Stamp) -> Span { Span { from: stamp.span.to, to: @span.to } }
 
 fn Layouts.add_line(edit self, scan: any Scan, text: Str, line: Line, stamps: [Stamp]) {
   require not stamps.is_empty()
@@ -106,7 +106,7 @@ fn ends_with_separator(scan: any Scan, text: Str, span: Span) -> Bool {
 }
 
 // Where a stamp stands in its line, if decoration is ignored.
-type Place = alone | start | end | middle
+pub type Place = alone | start | end | middle
 
 fn place_of(scan: any Scan, text: Str, line: Line, stamp: Stamp) -> Place {
   before = scan.skip_decoration(text, line.before(stamp))
@@ -125,7 +125,7 @@ fn place_of(scan: any Scan, text: Str, line: Line, stamp: Stamp) -> Place {
 }
 
 // Recognizes what may follow a time at the end of a line: a link, or a note in brackets.
-fn is_remark(margin: [u8], words: [u8]) -> Bool {
+pub fn is_remark(margin: [u8], words: [u8]) -> Bool {
   words.starts_with("https://")
     or words.starts_with("http://")
     or (margin is [.., '(' | '['] and words.trim_end() is [.., ')' | ']'])

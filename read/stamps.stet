@@ -44,7 +44,7 @@ fn forms_range(text: Str, start: Stamp, end: Stamp) -> Bool {
 
 // Reads the stamp whose first colon is at `colon`, which has a digit on each side. Returns none if
 // the digits aren't a time, or are only a part of something longer.
-fn stamp_at(text: [u8], colon: Size) -> Stamp? {
+pub fn stamp_at(text: [u8], colon: Size) -> Stamp? {
   require colon < text.size
   claim if result is some(stamp) { stamp.span.from <= colon < stamp.span.to <= text.size }
 

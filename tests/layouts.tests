@@ -24,6 +24,11 @@ test "a sentence that starts with a time isn't a list on one line" {
   expect answer("0:00 was slow but 1:30 was fun and 4:10 was best", 600) == "no_list"
 }
 
+test "no kind of space separates the chapters of a list on one line" {
+  space = each("\t", "\u{b}", "\u{a0}", "\u{3000}", " \u{200b}")
+  expect answer("0:00 Intro{space}1:30 Soup{space}4:10 Pie", 600) == "no_list"
+}
+
 test "a line with a start and a duration is read by its start" {
   expect answer("0:00 Intro (1:30)\n1:30 Soup (8:30)", 600) == "0:00 Intro (1:30); 1:30 Soup (8:30)"
 }
