@@ -8,6 +8,7 @@ pub module
 import ./choose/lists
 import ./choose/reasons
 import ./fast/entries as fast_entries
+import ./fast/index as fast_index { Bitmaps }
 import ./fast/search { min_size }
 import ./fast/titles as fast_titles { title_in }
 import ./read/entries
@@ -56,7 +57,9 @@ simd fn find_in(description: Str, text: [u8], video_seconds: Int) -> ChapterList
   require text.size >= min_size, video_seconds > 0
 
   colon = search.first_colon(text) else fail :no_times
-  layouts = fast_entries.by_layout(text, colon) else fail :no_times
+  bitmaps = Bitmaps.of(text, colon)
+  index = bitmaps.index(text)
+  layouts = fast_entries.by_layout(index, colon) else fail :no_times
   choice = lists.best(description, layouts, video_seconds)
 
   marks = choice.marks
@@ -64,7 +67,7 @@ simd fn find_in(description: Str, text: [u8], video_seconds: Int) -> ChapterList
   chapters.reserve(marks.size)
   for i, mark in marks {
     end = if i + 1 < marks.size { marks[i + 1].start } else { video_seconds }
-    span = title_in(text, mark.words)
+    span = title_in(index, mark.words)
     title = description[span.from..span.to]
     chapters.push(Chapter { start: mark.start, end, title, title_at: span.from })
   }

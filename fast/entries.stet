@@ -4,31 +4,29 @@ import hint
 import ../read/entries as plain { Entry, Layouts, Line, Place }
 import ../read/stamps { Stamp }
 import ../scan/scan { Span }
-import ./search { min_size, next_stop, skip_decoration, skip_decoration_back, stride }
+import ./index { Index, reach }
+import ./search
 import ./stamps as fast_stamps { forms_range, stamp_at }
 import ./titles { without_list_number }
 
 const room_for_most_lists = 48
 
 // Returns none if the text has no times at all.
-pub simd fn by_layout(text: [u8], first_colon: Size) -> Layouts? {
-  require text.size >= min_size, first_colon < text.size
-
+pub simd fn by_layout(index: Index, first_colon: Size) -> Layouts? {
   hint.no_inline()
 
+  text = index.text
   var layouts = Layouts {}, others = List<Stamp>(), has_times = false
-  var line_from = search.line_start(text, first_colon), number: Size = 0, at: Size = first_colon - 1
-  while at < text.size {
-    text.prefetch(at + search.prefetch_distance)
-
-    // Pass over the lines before the next colon, or those of one stride.
-    stops = search.stops_from(text, at)
-    step = (stops.colons | (1 << stride)).trailing_zeros()
-    line_feeds = stops.line_feeds & ((u64(1) << step) - 1)
+  var line_from = search.line_start(text, first_colon), number: Size = 0, at = first_colon
+  while at <= index.last_colon {
+    // Pass over the lines before the next colon, or as far as one read of the index reaches.
+    colons = index.colons_from(at)
+    step = (colons | (1 << reach)).trailing_zeros()
+    line_feeds = index.stops_from(at) & ((u64(1) << step) - 1)
     number += line_feeds.count_ones()
     line_from = max(line_from, (at + line_feeds.bit_width()) * Int(line_feeds != 0))
     at += step
-    if (stops.colons >> step) & 1 == 0 { continue }
+    if step == reach { continue }
 
     var first = stamp_at(text, at) else {
       at += 1
@@ -38,15 +36,15 @@ pub simd fn by_layout(text: [u8], first_colon: Size) -> Layouts? {
     has_times = true
 
     // Read the line's other stamps, of which there are usually none.
-    var line_to = next_stop(text, first.span.to)
+    var line_to = index.next_stop(first.span.to)
     others.clear()
     while line_to < text.size and text[line_to] == ':' {
       stamp = stamp_at(text, line_to) else {
-        line_to = next_stop(text, line_to + 1)
+        line_to = index.next_stop(line_to + 1)
         continue
       }
 
-      line_to = next_stop(text, stamp.span.to)
+      line_to = index.next_stop(stamp.span.to)
       if others.is_empty() {
         if forms_range(text, first, stamp) {
           first = as_range(first, stamp)
@@ -62,9 +60,9 @@ pub simd fn by_layout(text: [u8], first_colon: Size) -> Layouts? {
 
     line = Line { span: Span { from: line_from, to: line_to }, number }
     if others.is_empty() {
-      add_line(edit layouts, text, line, first)
+      add_line(edit layouts, index, line, first)
     } else {
-      add_crowded_line(edit layouts, text, line, first, others)
+      add_crowded_line(edit layouts, index, line, first, others)
     }
 
     (at, line_from, number) = (line_to + 1, line_to + 1, number + 1)
@@ -82,30 +80,30 @@ inline fn push<T>(edit list: List<T>, take item: T) {
   list.push(item)
 }
 
-inline fn add_line(edit layouts: Layouts, text: [u8], line: Line, stamp: Stamp) {
-  match place_of(text, line, stamp) {
+inline fn add_line(edit layouts: Layouts, index: Index, line: Line, stamp: Stamp) {
+  match place_of(index, line, stamp) {
     :start =>
       push(edit layouts.time_first, Entry { stamp, words: line.after(stamp), line: line.number })
-    :end => add_time_last(edit layouts, text, line, stamp)
-    :alone => add_neighbors(edit layouts, text, line, stamp)
+    :end => add_time_last(edit layouts, index, line, stamp)
+    :alone => add_neighbors(edit layouts, index, line, stamp)
     :middle => {}
   }
 }
 
 simd fn add_crowded_line(
   edit layouts: Layouts,
-  text: [u8],
+  index: Index,
   line: Line,
   first: Stamp,
   others: [Stamp],
 ) {
-  require text.size >= min_size, not others.is_empty()
+  require not others.is_empty()
 
   hint.no_inline()
 
   last = others[others.size - 1]
-  if place_of(text, line, last) is :end { add_time_last(edit layouts, text, line, last) }
-  if place_of(text, line, first) is not :start { return }
+  if place_of(index, line, last) is :end { add_time_last(edit layouts, index, line, last) }
+  if place_of(index, line, first) is not :start { return }
   push(edit layouts.time_first, Entry { stamp: first, words: line.after(first), line: line.number })
   if others.size < 2 { return }
 
@@ -119,8 +117,8 @@ simd fn add_crowded_line(
       to: if i < others.size { others[i].span.from } else { line.span.to },
     }
 
-    end = skip_decoration_back(text, words.from, words.to)
-    if end == words.from or (i < others.size and is_blank(text[end..words.to])) {
+    end = index.skip_decoration_back(words.to)
+    if end == words.from or (i < others.size and is_blank(index.text[end..words.to])) {
       layouts.one_line.truncate(size_before)
       return
     }
@@ -135,49 +133,48 @@ inline fn is_blank(margin: [u8]) -> Bool {
     and (margin.utf8() else panic("a margin is made of whole characters")).is_blank()
 }
 
-inline fn add_time_last(edit layouts: Layouts, text: [u8], line: Line, stamp: Stamp) {
-  words = without_list_number(text, line.before(stamp))
+inline fn add_time_last(edit layouts: Layouts, index: Index, line: Line, stamp: Stamp) {
+  words = without_list_number(index, line.before(stamp))
   push(edit layouts.time_last, Entry { stamp, words, line: line.number })
 }
 
 // Offers the line on each side of a bare time as its title, if it has words but no time.
-inline fn add_neighbors(edit layouts: Layouts, text: [u8], line: Line, stamp: Stamp) {
-  if line.span.to < text.size and title_line(text, line.span.to + 1) is some(words) {
+inline fn add_neighbors(edit layouts: Layouts, index: Index, line: Line, stamp: Stamp) {
+  if line.span.to < index.text.size and title_line(index, line.span.to + 1) is some(words) {
     push(edit layouts.time_above, Entry { stamp, words, line: line.number })
   }
 
   if line.span.from > 0
-      and title_line(text, search.line_start(text, line.span.from - 1)) is some(words) {
+      and title_line(index, search.line_start(index.text, line.span.from - 1)) is some(words) {
     push(edit layouts.time_below, Entry { stamp, words, line: line.number })
   }
 }
 
-inline fn title_line(text: [u8], from: Size) -> Span? {
-  to = next_stop(text, from)
-  if text.get(to) == ':' or skip_decoration(text, from, to) == to { return none }
-  without_list_number(text, Span { from, to })
+inline fn title_line(index: Index, from: Size) -> Span? {
+  to = index.next_stop(from)
+  if index.text.get(to) == ':' or index.skip_decoration(from) == to { return none }
+  without_list_number(index, Span { from, to })
 }
 
-inline fn place_of(text: [u8], line: Line, stamp: Stamp) -> Place {
-  before = skip_decoration(text, line.span.from, stamp.span.from)
-  after = skip_decoration(text, stamp.span.to, line.span.to)
+inline fn place_of(index: Index, line: Line, stamp: Stamp) -> Place {
+  before = index.skip_decoration(line.span.from)
+  after = index.skip_decoration(stamp.span.to)
   if before == stamp.span.from {
     return if after == line.span.to { :alone } else { :start }
   }
 
   if after == line.span.to { return :end }
-  place_among_words(text, stamp, before, Span { from: after, to: line.span.to })
+  place_among_words(index, stamp, before, Span { from: after, to: line.span.to })
 }
 
 // The stamp has words on both sides, which start at `before` and at `after.from`.
-simd fn place_among_words(text: [u8], stamp: Stamp, before: Size, after: Span) -> Place {
-  require text.size >= min_size
-
+simd fn place_among_words(index: Index, stamp: Stamp, before: Size, after: Span) -> Place {
   hint.no_inline()
 
+  text = index.text
   if plain.is_remark(text[stamp.span.to..after.from], text[after.from..after.to]) { return :end }
 
-  end = skip_decoration_back(text, before, stamp.span.from)
+  end = index.skip_decoration_back(stamp.span.from)
   is_numbered = text[end - 1].is_digit() and text[before..end].count(byte => byte == ' ') <= 1
   is_heading = stamp.seconds == 0 and text[end..stamp.span.from].has(':')
   if is_numbered or is_heading { :start } else { :middle }

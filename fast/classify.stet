@@ -1,0 +1,113 @@
+// Sorts a block of 64 bytes into SIMD masks, which have a bit for each byte.
+
+import arrays
+import masks
+import ../scan/scan { is_ornament }
+import ./search { is_between }
+
+pub const block_size = 64
+
+// A block's last character may end this many bytes after it.
+pub const lookahead = 3
+
+pub data Block {
+  line_feeds: u64 = 0,
+  colons: u64 = 0,    // Only those with a digit on each side
+  content: u64 = 0,   // Every byte of a character that isn't decoration
+  brackets: u64 = 0,  // The first byte of each bracket, and of a few other wide marks
+  digits: u64 = 0,
+  ornaments: u64 = 0,  // Every byte of the decoration beyond ASCII
+}
+
+// `previous` is the block before, since a number or a character may have started there.
+pub inline fn classify(text: [u8], at: Size, previous: Block) -> Block {
+  require at + block_size + lookahead <= text.size
+
+  var ascii = [u8(0); 64], wide = [u8(0); 64]
+  for k in 0..64 {
+    byte = text[at + k]
+    ascii[k] = by_high_half[byte >> 4] & by_low_half[byte & 15]
+    shapes =
+      by_first[byte & 63] & by_second[text[at + k + 1] & 63] & by_third[text[at + k + 2] & 63]
+    wide[k] = if byte >= 0xc0 { shapes } else { 0 }
+  }
+
+  var ornament_starts = masks.bitmask_x64(k => wide[k] & ~doubtful != 0)
+  doubts = masks.bitmask_x64(k => wide[k] == doubtful)
+  if doubts != 0 { ornament_starts |= ornaments_among(text, at, doubts) }
+
+  // Adding a bit to a run of continuation bytes carries through the run, and so flips all of it.
+  continuations = masks.bitmask_x64(k => i8.wrap(text[at + k]) < -64)
+  second_bytes = ((ornament_starts <<% 1) | (previous.ornaments >> 63)) & continuations
+  ornaments = ornament_starts | (continuations & ~(continuations +% second_bytes))
+
+  digits = masks.bitmask_x64(k => is_between(text[at + k], '0', '9'))
+  colons = masks.bitmask_x64(k => (text[at + k] == ':') & is_between(text[at + k + 1], '0', '9'))
+  Block {
+    line_feeds: masks.bitmask_x64(k => text[at + k] == '\n'),
+    colons: colons & ((digits <<% 1) | (previous.digits >> 63)),
+    content: masks.bitmask_x64(k => ascii[k] & content_classes != 0) & ~ornaments,
+    brackets: masks.bitmask_x64(k => (ascii[k] & bracket_classes) | (wide[k] & wide_brackets) != 0),
+    digits,
+    ornaments,
+  }
+}
+
+inline fn ornaments_among(text: [u8], at: Size, candidates: u64) -> u64 {
+  var found: u64 = 0, left = candidates
+  while left != 0 {
+    k = left.trailing_zeros()
+    (c, _) = text.decode_char(at + k) else panic("a character starts here")
+    if is_ornament(Int(c)) { found |= u64(1) << k }
+    left &= left - 1
+  }
+
+  found
+}
+
+// A class is every combination of some values for each part of a character. So a vector can look up
+// each part in a small table, which has a bit for each class, and keep the bits that all parts
+// have.
+
+// Here the parts are the two halves of a byte. The first five classes are content.
+table ByteClass | high: List<Int> | low: List<Int> {
+  marks         | [2]             | [1, 2, 4, 5, 6, 7]  // ! " $ % & '
+  digits        | [3]             | span(0, 9) + [15]   // And ?
+  a_to_o        | [4, 6]          | span(1, 15)
+  p_to_z        | [5, 7]          | span(0, 10)
+  beyond_ascii  | span(8, 15)     | span(0, 15)
+  round         | [2]             | [8, 9]    // ( )
+  angled        | [3]             | [12, 14]  // < >
+  square        | [5, 7]          | [11, 13]  // [ ] { }
+}
+
+const content_classes: u8 = 0b0001_1111
+const bracket_classes: u8 = 0b1110_0000
+
+const by_high_half: [u8; 16] = arrays.filled_by(n => bits(k => ByteClass.all[k].high.has(n)))
+const by_low_half: [u8; 16] = arrays.filled_by(n => bits(k => ByteClass.all[k].low.has(n)))
+
+// Here they're the first three bytes of a wide character. Seven classes hold the common ornaments.
+// The last holds the rest, among other characters, so those are looked up one at a time.
+table WideClass | first: List<Int>         | second: List<Int>                          | third: List<Int> {
+  shapes        | [0xe2]                   | [0x87] + span(0x8c, 0xaf)                  | span(0x80, 0xbf)
+  dashes        | [0xe2]                   | [0x80]                                     | span(0x80, 0x97) + span(0xa0, 0xbf)
+  emoji         | [0xf0]                   | [0x9f]                                     | span(0x80, 0xab)
+  selectors     | [0xef]                   | [0xb8]                                     | span(0x80, 0x8f)
+  katakana_dot  | [0xe3]                   | [0x83]                                     | [0xbb]
+  cjk_marks     | [0xe3]                   | [0x80]                                     | [0x80, 0x81, 0x82, 0x90, 0x91, 0x9c]
+  full_width    | [0xef]                   | [0xbc]                                     | span(0x88, 0x8f) + span(0x9a, 0x9e)
+  doubtful      | [0xc2, 0xe2, 0xef, 0xf3] | [0x81, 0x83, 0x86, 0xa0, 0xb7, 0xbb, 0xbd] | span(0x80, 0xbf)
+}
+
+const wide_brackets: u8 = 0b0110_0000
+const doubtful: u8 = 0b1000_0000
+
+// These are indexed by a byte's low six bits.
+const by_first: [u8; 64] = arrays.filled_by(n => bits(k => WideClass.all[k].first.has(0xc0 + n)))
+const by_second: [u8; 64] = arrays.filled_by(n => bits(k => WideClass.all[k].second.has(0x80 + n)))
+const by_third: [u8; 64] = arrays.filled_by(n => bits(k => WideClass.all[k].third.has(0x80 + n)))
+
+fn bits(is_set: fn(Int) -> Bool) -> u8 { u8(masks.bitmask_x16(k => k < 8 and is_set(k))) }
+
+fn span(first: Int, last: Int) -> List<Int> { List.filled_by(last + 1 - first, i => first + i) }

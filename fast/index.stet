@@ -1,0 +1,142 @@
+// Keeps a description's masks as bitmaps, so that any search is a load, a shift and a count of
+// zeros, with no branch on what language or decoration the text has.
+
+import hint
+import ../scan/scan { Span }
+import ./classify { Block, block_size, classify, lookahead }
+import ./search { min_size }
+
+// Each bitmap has a word of margin at each end, and so has bit 64 + i for text[i]. They're only
+// filled in from the line before the first colon. The text counts as having a line feed on each
+// side.
+pub type Bitmaps { bytes: List<u8>, last_colon: Size }
+
+pub type Index {
+  pub readonly text: [u8],
+  pub readonly last_colon: Size,
+  stops: [u8],  // Line feeds, and colons between digits
+  colons: [u8],
+  ink: [u8],  // Line feeds, and all that isn't decoration
+  brackets: [u8],
+}
+  where text.size >= min_size
+    and stops.size == bitmap_size(text)
+    and colons.size == stops.size
+    and ink.size == stops.size
+    and brackets.size == stops.size
+
+inline fn bitmap_size(text: [u8]) -> Size { (text.size >> 3) + 24 }
+
+pub simd fn Bitmaps.of(text: [u8], first_colon: Size) -> Bitmaps {
+  require text.size >= min_size, first_colon < text.size
+
+  hint.no_inline()
+
+  size = bitmap_size(text)
+  var bitmaps = Bitmaps { bytes: List.filled(4 * size, u8(0)), last_colon: first_colon }
+  store(edit bitmaps, size, -block_size, Block { line_feeds: 1 << 63 })
+
+  line_before = search.line_start(text, max(search.line_start(text, first_colon) - 1, 0))
+  var at = max(line_before - 1, 0) & ~63, block = Block {}
+  while at + block_size + lookahead <= text.size {
+    text.prefetch(at + search.prefetch_distance)
+    block = classify(text, at, block)
+    store(edit bitmaps, size, at, block)
+    at += block_size
+  }
+
+  // The rest is read from a copy, which has line feeds after it.
+  var tail = [u8('\n'); 2 * min_size]
+  tail_start = text.size - min_size
+  for k in 0..min_size { tail[k] = text[tail_start + k] }
+  while at <= text.size {
+    block = classify(tail, at - tail_start, block)
+    store(edit bitmaps, size, at, block)
+    at += block_size
+  }
+
+  bitmaps
+}
+
+inline fn store(edit bitmaps: Bitmaps, size: Size, at: Int, block: Block) {
+  offset = (at >> 3) + 8
+  bitmaps.bytes.store_le64(offset, block.line_feeds | block.colons)
+  bitmaps.bytes.store_le64(offset + size, block.colons)
+  bitmaps.bytes.store_le64(offset + 2 * size, block.line_feeds | block.content)
+  bitmaps.bytes.store_le64(offset + 3 * size, block.brackets)
+  bitmaps.last_colon =
+    max(bitmaps.last_colon, (at + block.colons.bit_width() - 1) * Int(block.colons != 0))
+}
+
+pub inline fn Bitmaps.index(self, text: [u8]) -> Index {
+  size = bitmap_size(text)
+  Index {
+    text,
+    last_colon: @last_colon,
+    stops: @bytes[..size],
+    colons: @bytes[size..2 * size],
+    ink: @bytes[2 * size..3 * size],
+    brackets: @bytes[3 * size..4 * size],
+  }
+}
+
+// One read of a bitmap gives at least this many bits.
+pub const reach = 56
+
+pub inline fn Index.colons_from(self, at: Size) -> u64 { bits_from(@colons, at) }
+pub inline fn Index.stops_from(self, at: Size) -> u64 { bits_from(@stops, at) }
+
+// Returns the first line feed or colon between digits at or after `from`.
+pub inline fn Index.next_stop(self, from: Size) -> Size { next_bit(@stops, from) }
+
+// Returns where the decoration that starts at `from` ends, or else its line does.
+pub inline fn Index.skip_decoration(self, from: Size) -> Size { next_bit(@ink, from) }
+
+// Returns where the decoration that ends at `to` starts, or else its line does.
+pub inline fn Index.skip_decoration_back(self, to: Size) -> Size { after_previous_bit(@ink, to) }
+
+// This is true of any span that one read doesn't cover.
+pub inline fn Index.may_have_bracket(self, span: Span) -> Bool {
+  span.from + (bits_from(@brackets, span.from) | (1 << reach)).trailing_zeros() < span.to
+}
+
+// Returns the first place in from..to where a bracket may start, or else one at or after `to`.
+pub inline fn Index.next_bracket(self, from: Size, to: Size) -> Size {
+  var at = from
+  while at < to {
+    bits = bits_from(@brackets, at)
+    if bits != 0 { return at + bits.trailing_zeros() }
+    at += reach
+  }
+
+  to
+}
+
+inline fn bits_from(bitmap: [u8], at: Size) -> u64 { bitmap.load_le64((at >> 3) + 8) >> (at & 7) }
+
+// These two rely on the line feed at each end of the text.
+inline fn next_bit(bitmap: [u8], from: Size) -> Size {
+  var at = from, bits = bits_from(bitmap, at)
+  while bits == 0 {
+    hint.cold_path()
+    at += reach
+    bits = bits_from(bitmap, at)
+  }
+
+  at + bits.trailing_zeros()
+}
+
+inline fn after_previous_bit(bitmap: [u8], to: Size) -> Size {
+  var end = to, bits = bits_before(bitmap, end)
+  while bits == 0 {
+    hint.cold_path()
+    end -= reach
+    bits = bits_before(bitmap, end)
+  }
+
+  end - bits.leading_zeros()
+}
+
+inline fn bits_before(bitmap: [u8], end: Size) -> u64 {
+  bitmap.load_le64((end >> 3) + 1) <<% (8 - (end & 7))
+}

@@ -1,0 +1,54 @@
+import ../read/titles { bracket_at }
+import ../scan/plain { PlainScan }
+
+// Compares the searches from a position in a text.
+fn expect_scans_agree(unpadded: Str, at: Size) {
+  (text, plain) = (unpadded.pad_end(min_size, '\n'), PlainScan {})
+  bitmaps = Bitmaps.of(text, 0)
+  (index, line) = (bitmaps.index(text), plain.line_around(text, at))
+  (before, after) = (Span { from: line.from, to: at }, Span { from: at, to: line.to })
+  expect index.skip_decoration(at) == plain.skip_decoration(text, after)
+  expect index.skip_decoration_back(at) == plain.skip_decoration_back(text, before)
+  expect index.next_stop(at) == min(plain.next_colon(text, at), line.to)
+  expect search.line_start(text, at) == line.from
+  expect (search.first_colon(text) else text.size) == plain.next_colon(text, 0)
+}
+
+test "the scans agree wherever a match falls in a block" {
+  piece = each("1:2", "\n", "é", "·", "—", "🍲", "\u{e0020}")
+  for before in 0..200 {
+    for after in [0, 1, 2, 3, 55, 56, 57, 64, 120] {
+      text = "-".repeat(before) + piece + "-".repeat(after)
+      expect_scans_agree(text, 0)
+      expect_scans_agree(text, text.size)
+    }
+  }
+}
+
+test "the scans agree on which characters are decoration or brackets" {
+  first = each(0, 0x10000, 0xe0000)
+  var text = "", starts = List<Size>()
+  for code in first..first + 0x10000 {
+    c = Char.of(u32(code)) else continue
+    starts.push(text.size)
+    text.add("{c}a")
+  }
+
+  bitmaps = Bitmaps.of(text, 0)
+  index = bitmaps.index(text)
+  for at in starts {
+    line = Span { from: at, to: if text[at] == '\n' { at } else { text.size } }
+    expect index.skip_decoration(at) == PlainScan {}.skip_decoration(text, line)
+    if bracket_at(text, at) is not none { expect index.next_bracket(at, at + 1) == at }
+  }
+}
+
+const pieces: List<Text> = [
+  "1", ":", "2:3", "\n", " ", "a", "é", "—", "🍲", "=================", "?",
+]
+
+fn text_of(choices: [u8]) -> Text { choices.map(n => pieces[n % pieces.size]).join("") }
+
+test "the scans agree anywhere in any text" (before: List<u8>, after: List<u8>) {
+  expect_scans_agree(text_of(before + after), text_of(before).size)
+}
