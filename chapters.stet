@@ -9,6 +9,7 @@ import ./choose/lists
 import ./choose/reasons
 import ./fast/entries as fast_entries
 import ./fast/index as fast_index { Bitmaps }
+import ./fast/lists as fast_lists
 import ./fast/search { min_size }
 import ./fast/titles as fast_titles { title_in }
 import ./read/entries
@@ -60,16 +61,30 @@ simd fn find_in(description: Str, text: [u8], video_seconds: Int) -> ChapterList
   bitmaps = Bitmaps.of(text, colon)
   index = bitmaps.index(text)
   layouts = fast_entries.by_layout(index, colon) else fail :no_times
-  choice = lists.best(description, layouts, video_seconds)
+  choice = fast_lists.best(text, layouts, video_seconds)
 
-  marks = choice.marks
+  picked = choice.picks.entries()
   var chapters = List<Chapter>()
-  chapters.reserve(marks.size)
-  for i, mark in marks {
-    end = if i + 1 < marks.size { marks[i + 1].start } else { video_seconds }
-    span = title_in(index, mark.words)
-    title = description[span.from..span.to]
-    chapters.push(Chapter { start: mark.start, end, title, title_at: span.from })
+  var start = if choice.reading is :starts { picked[0].stamp.seconds } else { 0 }
+  chapters.reserve(picked.size)
+  for i, entry in picked {
+    end = if i + 1 == picked.size {
+      video_seconds
+    } else if choice.reading is :starts {
+      picked[i + 1].stamp.seconds
+    } else {
+      start + entry.stamp.seconds
+    }
+
+    span = title_in(index, entry.words)
+    chapters.push(Chapter {
+      start,
+      end,
+      title: description[span.from..span.to],
+      title_at: span.from,
+    })
+
+    start = end
   }
 
   ChapterList { reading: choice.reading, chapters, skipped: choice.skipped }

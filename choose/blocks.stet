@@ -4,7 +4,7 @@
 import ../read/entries { Entry }
 
 // This leaves room for a heading, or for a chapter's summary and links.
-const max_lines_between = 8
+pub const max_lines_between = 8
 
 // Returns the index after the last entry of the block that starts at `from`.
 pub fn end_of(entries: [Entry], from: Size) -> Size {

@@ -38,7 +38,7 @@ pub fn doubt_about(text: Str, entry: Entry) -> NoChapters? {
   }
 }
 
-table reason_for(lookalike: Lookalike) -> NoChapters {
+pub table reason_for(lookalike: Lookalike) -> NoChapters {
   :time_of_day => :times_of_day
   :scripture   => :scripture
   :sentence    => :no_list

@@ -40,17 +40,17 @@ pub fn marks_of(text: Str, list: [Entry], video_seconds: Int) -> List<Mark> fail
 
 // A time in the first minute is the best sign of a chapter list, since verses, scores and shows
 // hardly ever have one.
-fn is_opening(seconds: Int) -> Bool { seconds < 60 }
+pub fn is_opening(seconds: Int) -> Bool { seconds < 60 }
 
-fn covers(first: Int, last: Int, video_seconds: Int) -> Bool {
+pub fn covers(first: Int, last: Int, video_seconds: Int) -> Bool {
   first * 4 <= video_seconds and last * 2 >= video_seconds
 }
 
 // Up to a quarter of a list may be typing mistakes.
-fn loses_too_many(kept: Size, listed: Size) -> Bool { kept * 4 < listed * 3 }
+pub fn loses_too_many(kept: Size, listed: Size) -> Bool { kept * 4 < listed * 3 }
 
 // A last line such as "10:00 End" isn't a mistake. Its writer may have rounded the length up.
-fn without_end_marker(list: [Entry], video_seconds: Int) -> [Entry] {
+pub fn without_end_marker(list: [Entry], video_seconds: Int) -> [Entry] {
   has_marker = list is [.., last] and last.stamp.seconds - video_seconds is 0 | 1
   if has_marker { list[..list.size - 1] } else { list }
 }

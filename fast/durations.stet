@@ -1,0 +1,54 @@
+// Reads a list's times as how long its chapters last.
+
+import ../choose/durations as plain { is_track, slack, total_of }
+import ../read/entries { Entry }
+import ./blocks { Block }
+import ./picks { Picks }
+
+// Returns the longest stretch of whole blocks that adds up to the video's length, which may be
+// empty.
+pub inline fn find_list(entries: [Entry], blocks: [Block], video_seconds: Int) -> [Entry] {
+  from entries
+  require video_seconds > 0
+
+  var best = entries[..0], oldest: Size = 0, total = 0
+  for i, block in blocks {
+    if block.starts_list { (oldest, total) = (i, 0) }
+    added = entries[block.from..block.to]
+    if added.any(entry => entry.stamp.seconds == 0 or entry.stamp.is_range) {
+      (oldest, total) = (i + 1, 0)
+      continue
+    }
+
+    total += total_of(added, video_seconds)
+    var from = blocks[oldest].from
+    while oldest <= i and total - video_seconds > slack(block.to - from, video_seconds) {
+      total -= total_of(entries[from..blocks[oldest].to], video_seconds)
+      from = blocks[oldest].to
+      oldest += 1
+    }
+
+    adds_up = video_seconds - total <= slack(block.to - from, video_seconds)
+    if adds_up and block.to - from > best.size { best = entries[from..block.to] }
+  }
+
+  best
+}
+
+// Returns none if a chapter would start after the video has ended.
+pub fn tracks_of(list: [Entry], video_seconds: Int) -> Picks? {
+  from list
+
+  var count = 0, last_start = 0, end = 0
+  for entry in list {
+    if not is_track(entry, video_seconds) { continue }
+    (count, last_start, end) = (count + 1, end, end + entry.stamp.seconds)
+  }
+
+  if count < 2 or last_start >= video_seconds { return none }
+  if count == list.size {
+    :all(list)
+  } else {
+    :only(list.filter(entry => is_track(entry, video_seconds)))
+  }
+}

@@ -1,0 +1,67 @@
+// Tries each way to read a description's entries, and keeps the one that explains the most lines.
+
+import ../choose/lists as plain { Reading }
+import ../choose/reasons { NoChapters }
+import ../read/entries { Entry, Layouts }
+import ./blocks { Block }
+import ./durations
+import ./noise
+import ./picks { Picks }
+import ./starts
+
+// `skipped` counts the list's entries that weren't picked.
+pub data Choice { reading: Reading, picks: Picks, skipped: Size }
+
+pub fn best(text: [u8], layouts: Layouts, video_seconds: Int) -> Choice fails NoChapters {
+  from layouts
+  require video_seconds > 0
+
+  var best: Choice? = none, lines_explained: Size = 0, cuts = List<Block>()
+  var reason = NoChapters.no_list, refused_size: Size = 0  // These are of the longest refused list.
+
+  // In a tie, the layout that was tried first wins, and durations win over starts.
+  for entries in [
+    layouts.time_first[..],
+    layouts.time_last[..],
+    layouts.time_above[..],
+    layouts.time_below[..],
+    layouts.one_line[..],
+  ] {
+    if entries.size <= lines_explained { continue }
+    blocks.cut(entries, edit cuts)
+
+    tracks = if entries.size < 2 {
+      entries
+    } else {
+      durations.find_list(entries, cuts, video_seconds)
+    }
+
+    if tracks.size > max(lines_explained, 1)
+        and noise.trimmed(text, tracks).size >= 2
+        and durations.tracks_of(tracks, video_seconds) is some(picks) {
+      lines_explained = tracks.size
+      best = Choice { reading: :durations, skipped: tracks.size - picks.entries().size, picks }
+    }
+
+    var next: Size = 0
+    while next < cuts.size {
+      extent = starts.extent_of_list(text, entries, cuts, next, video_seconds)
+      list = entries[cuts[next].from..extent.end]
+      next = extent.next
+      if list.size <= lines_explained or (list.size == 1 and refused_size >= 1) { continue }
+
+      picks = starts.picks_of(text, list, extent.is_rising, video_seconds) catch refusal {
+        if list.size > refused_size { (reason, refused_size) = (refusal, list.size) }
+        continue
+      }
+
+      size = picks.entries().size
+      if size > lines_explained {
+        (best, lines_explained) =
+          (Choice { reading: :starts, picks, skipped: list.size - size }, size)
+      }
+    }
+  }
+
+  best else fail reason
+}

@@ -1,0 +1,35 @@
+// Weighs the lookalikes in a list.
+
+import ../choose/noise as plain
+import ../choose/reasons { NoChapters }
+import ../read/entries { Entry }
+import ./lookalikes
+
+// Drops the lookalikes at each end of a list.
+pub simd fn trimmed(text: [u8], list: [Entry]) -> [Entry] {
+  from list
+
+  var from: Size = 0, to = list.size
+  while from < to and lookalikes.of(text, list[from].stamp) is not none { from += 1 }
+  while from + 1 < to and lookalikes.of(text, list[to - 1].stamp) is not none { to -= 1 }
+  list[from..to]
+}
+
+// Refuses a list if a quarter or more of its lines look like something else, and says what the
+// first of those looks like.
+pub fn reason_to_refuse(text: [u8], list: [Entry]) -> NoChapters? {
+  var first: NoChapters? = none, doubts = 0
+  for entry in list {
+    doubt = doubt_about(text, entry) else continue
+    first = first else doubt
+    doubts += 1
+    if doubts * 4 >= list.size { return first }
+  }
+
+  none
+}
+
+pub simd fn doubt_about(text: [u8], entry: Entry) -> NoChapters? {
+  if lookalikes.of(text, entry.stamp) is some(lookalike) { return plain.reason_for(lookalike) }
+  if lookalikes.is_score(text, entry.words, entry.stamp) { :scores } else { none }
+}

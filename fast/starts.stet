@@ -1,0 +1,107 @@
+// Reads a list's times as the points where its chapters start.
+
+import ../choose/noise as plain_noise { is_timetable }
+import ../choose/reasons { NoChapters }
+import ../choose/sections { carries_on, is_afterthought }
+import ../choose/starts as plain { covers, is_opening, loses_too_many, without_end_marker }
+import ../read/entries { Entry }
+import ./blocks { Block }
+import ./noise
+import ./picks { Picks }
+
+// A list's entries end at `end`, and the next list begins with the block `next`. If `is_rising`,
+// the list is known to be in order.
+pub data Extent { end: Size, next: Size, is_rising: Bool }
+
+// Finds the end of the list that begins with blocks[first]. It takes in each block that carries on
+// from it, but a doubtful block only counts if a sound one comes after it.
+pub inline fn extent_of_list(
+  text: [u8],
+  entries: [Entry],
+  blocks: [Block],
+  first: Size,
+  video_seconds: Int,
+) -> Extent {
+  require first < blocks.size
+  claim first < result.next
+
+  from = blocks[first].from
+  var end = blocks[first].to, next = first + 1, is_rising = blocks[first].is_rising, is_round = true
+  while next < blocks.size and not blocks[next].starts_list {
+    (previous, block) = (blocks[next - 1], blocks[next])
+    (list, added) = (entries[from..block.from], entries[block.from..block.to])
+    if not carries_on(list, added, video_seconds) { break }
+
+    is_round = is_round and is_timetable(entries[previous.from..previous.to])
+    is_doubtful = (not is_round and is_timetable(added))
+      or (next == first + 1 and is_afterthought(list, added))
+      or added.all(entry => noise.doubt_about(text, entry) is not none)
+    if not is_doubtful { end = block.to }
+    is_rising &= block.is_rising & (list[list.size - 1].stamp.seconds < added[0].stamp.seconds)
+    next += 1
+  }
+
+  Extent { end, next, is_rising }
+}
+
+pub inline fn picks_of(text: [u8], list: [Entry], is_rising: Bool, video_seconds: Int) -> Picks
+    fails NoChapters {
+  from list
+  require video_seconds > 0
+
+  listed = without_end_marker(noise.trimmed(text, list), video_seconds)
+  has_opening = listed is [first, _, ..] and is_opening(first.stamp.seconds)
+  if not has_opening and noise.reason_to_refuse(text, list) is some(reason) { fail reason }
+  if listed.size < 2 { fail :no_list }
+  if not has_opening and is_timetable(listed) { fail :times_of_day }
+
+  picks: Picks = if is_rising and listed[listed.size - 1].stamp.seconds < video_seconds {
+    :all(listed)
+  } else {
+    :only(without_mistakes(listed, video_seconds))
+  }
+
+  kept = picks.entries()
+  (first, last) = (kept[0].stamp.seconds, kept[kept.size - 1].stamp.seconds)
+  if kept.size == 2 and first != 0 { fail :no_list }
+
+  is_trusted = first == 0 or (is_opening(first) and kept.size == listed.size)
+  if not is_trusted and not covers(first, last, video_seconds) { fail :poor_coverage }
+  picks
+}
+
+// Leaves out as few entries as it can, so that the rest start in order inside the video. Where
+// there's a choice, it keeps those that were written first.
+fn without_mistakes(list: [Entry], video_seconds: Int) -> List<Entry> fails NoChapters {
+  // longest[i] is the size of the longest rising sequence that begins with list[i], and latest[k]
+  // is the latest start that begins one of k + 1 entries.
+  var longest = List.filled(list.size, 0), latest = List<Int>(), inside: Size = 0
+  latest.reserve(list.size)
+  for i, entry in reverse list {
+    start = entry.stamp.seconds
+    if start >= video_seconds { continue }
+    inside += 1
+    if latest is [.., earliest] and earliest <= start {
+      k = latest.partition_point(other => other > start)
+      (latest[k], longest[i]) = (start, k + 1)
+    } else {
+      latest.push(start)
+      longest[i] = latest.size
+    }
+  }
+
+  if loses_too_many(inside, list.size) { fail :past_the_end }
+  if loses_too_many(latest.size, list.size) { fail :inconsistent }
+
+  var kept = List<Entry>(), previous = -1
+  kept.reserve(latest.size)
+  for i, entry in list {
+    start = entry.stamp.seconds
+    if previous < start < video_seconds and kept.size + longest[i] == latest.size {
+      kept.push(entry)
+      previous = start
+    }
+  }
+
+  kept
+}
