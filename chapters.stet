@@ -11,7 +11,7 @@ import ./fast/entries as fast_entries
 import ./fast/index as fast_index { Bitmaps }
 import ./fast/lists as fast_lists
 import ./fast/search { min_size }
-import ./fast/titles as fast_titles { title_in }
+import ./fast/titles as fast_titles { with_marks }
 import ./read/entries
 import ./read/titles
 import ./scan/plain { PlainScan }
@@ -60,7 +60,7 @@ simd fn find_in(description: Str, text: [u8], video_seconds: Int) -> ChapterList
   colon = search.first_colon(text) else fail :no_times
   bitmaps = Bitmaps.of(text, colon)
   index = bitmaps.index(text)
-  layouts = fast_entries.by_layout(index, colon) else fail :no_times
+  layouts = fast_entries.by_layout(index)
   choice = fast_lists.best(text, layouts, video_seconds)
 
   picked = choice.picks.entries()
@@ -76,7 +76,7 @@ simd fn find_in(description: Str, text: [u8], video_seconds: Int) -> ChapterList
       start + entry.stamp.seconds
     }
 
-    span = title_in(index, entry.words)
+    span = with_marks(index, entry.title)
     chapters.push(Chapter {
       start,
       end,

@@ -54,12 +54,12 @@ pub fn marks_of(list: [Entry], video_seconds: Int) -> List<Mark>? {
 // Each track may be off by a second of rounding and two of silence, up to 5% of the video in all.
 pub fn slack(tracks: Int, video_seconds: Int) -> Int { min(3 * tracks, video_seconds / 20) }
 
-pub fn total_of(block: [Entry], video_seconds: Int) -> Int {
+fn total_of(block: [Entry], video_seconds: Int) -> Int {
   block.sum(entry => if is_track(entry, video_seconds) { entry.stamp.seconds } else { 0 })
 }
 
 // A time within 5% of the video's length is the list's total, and not one of its tracks.
-pub fn is_track(entry: Entry, video_seconds: Int) -> Bool {
+fn is_track(entry: Entry, video_seconds: Int) -> Bool {
   seconds = entry.stamp.seconds
   seconds > 0 and (seconds - video_seconds).abs() > video_seconds / 20
 }

@@ -30,7 +30,7 @@ pub fn extent_of_list(text: Str, entries: [Entry], from: Size, video_seconds: In
   Extent { end, next }
 }
 
-pub fn carries_on(list: [Entry], block: [Entry], video_seconds: Int) -> Bool {
+fn carries_on(list: [Entry], block: [Entry], video_seconds: Int) -> Bool {
   require not list.is_empty(), not block.is_empty()
 
   (last, next) = (list[list.size - 1].stamp.seconds, block[0].stamp.seconds)
@@ -42,6 +42,6 @@ pub fn carries_on(list: [Entry], block: [Entry], video_seconds: Int) -> Bool {
 
 // One line that ends in a time, set apart from a list with no other breaks, is likelier to be a
 // result such as "Kiel - Flensburg 28:25" than a chapter.
-pub fn is_afterthought(list: [Entry], block: [Entry]) -> Bool {
+fn is_afterthought(list: [Entry], block: [Entry]) -> Bool {
   list.size >= 2 and block is [entry] and entry.words.to == entry.stamp.span.from
 }

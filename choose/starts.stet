@@ -50,7 +50,7 @@ pub fn covers(first: Int, last: Int, video_seconds: Int) -> Bool {
 pub fn loses_too_many(kept: Size, listed: Size) -> Bool { kept * 4 < listed * 3 }
 
 // A last line such as "10:00 End" isn't a mistake. Its writer may have rounded the length up.
-pub fn without_end_marker(list: [Entry], video_seconds: Int) -> [Entry] {
+fn without_end_marker(list: [Entry], video_seconds: Int) -> [Entry] {
   has_marker = list is [.., last] and last.stamp.seconds - video_seconds is 0 | 1
   if has_marker { list[..list.size - 1] } else { list }
 }

@@ -1,7 +1,7 @@
 // Cuts a layout's entries into blocks, in one pass. Both readings then work a block at a time.
 
-import ../choose/blocks as plain { max_lines_between }
-import ../read/entries { Entry }
+import ../choose/blocks as plain_blocks { max_lines_between }
+import ./entries { Entry }
 
 // The entries in from..to are evenly spaced, and don't go back to 0:00.
 pub data Block {
@@ -35,7 +35,17 @@ inline fn block_at(entries: [Entry], from: Size) -> Block {
     to += 1
   }
 
-  Block { from, to, starts_list: from == 0 or plain.must_start_list(entries, from), is_rising }
+  Block {
+    from,
+    to,
+    starts_list: from == 0 or must_start_list(entries[from - 1], entries[from]),
+    is_rising,
+  }
+}
+
+inline fn must_start_list(previous: Entry, entry: Entry) -> Bool {
+  goes_back_to_zero = entry.stamp.seconds == 0 and previous.stamp.seconds > 0
+  goes_back_to_zero or entry.line - previous.line > max_lines_between + 1
 }
 
 inline fn gap_before(entries: [Entry], i: Size, at_ends: Int) -> Int {

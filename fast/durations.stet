@@ -1,7 +1,7 @@
 // Reads a list's times as how long its chapters last.
 
-import ../choose/durations as plain { is_track, slack, total_of }
-import ../read/entries { Entry }
+import ../choose/durations as plain { slack }
+import ./entries { Entry }
 import ./blocks { Block }
 import ./picks { Picks }
 
@@ -51,4 +51,13 @@ pub fn tracks_of(list: [Entry], video_seconds: Int) -> Picks? {
   } else {
     :only(list.filter(entry => is_track(entry, video_seconds)))
   }
+}
+
+inline fn total_of(block: [Entry], video_seconds: Int) -> Int {
+  block.sum(entry => if is_track(entry, video_seconds) { entry.stamp.seconds } else { 0 })
+}
+
+// A time within 5% of the video's length is the list's total, and not one of its tracks.
+inline fn is_track(entry: Entry, video_seconds: Int) -> Bool {
+  (entry.stamp.seconds - video_seconds).abs() > video_seconds / 20
 }

@@ -1,178 +1,233 @@
-// Finds the lines that could belong to a chapter list, in one pass over the text.
+// Finds the lines that could belong to a chapter list, in one pass over the index.
+//
+// The main loop only handles a line with one time in a usual form. Everything else is in functions
+// that aren't inlined, which leaves that loop enough registers.
 
 import hint
-import ../read/entries as plain { Entry, Layouts, Line, Place }
+import ../read/entries as plain { Place }
 import ../read/stamps { Stamp }
 import ../scan/scan { Span }
 import ./index { Index, reach }
-import ./search
-import ./stamps as fast_stamps { forms_range, stamp_at }
-import ./titles { without_list_number }
+import ./stamps as fast_stamps { forms_range, stamp_at, usual_stamp_at }
+import ./titles { after_list_number }
 
-const room_for_most_lists = 48
+// `title` has no decoration at its ends. Only differences between `line`s matter.
+pub data Entry { stamp: Stamp, title: Span, line: Int }
 
-// Returns none if the text has no times at all.
-pub simd fn by_layout(index: Index, first_colon: Size) -> Layouts? {
+pub data Layouts {
+  time_first: List<Entry> = [],
+  time_last: List<Entry> = [],
+  time_above: List<Entry> = [],
+  time_below: List<Entry> = [],
+  one_line: List<Entry> = [],
+  may_have_other_times: Bool = false,  // If this is false, every line with a time made an entry.
+}
+
+pub type Layout = time_first | time_last | time_above | time_below | one_line
+
+pub inline fn Layouts.entries(self, layout: Layout) -> [Entry] {
+  match layout {
+    :time_first => @time_first
+    :time_last => @time_last
+    :time_above => @time_above
+    :time_below => @time_below
+    :one_line => @one_line
+  }
+}
+
+pub simd fn by_layout(index: Index) -> Layouts {
   hint.no_inline()
 
-  text = index.text
-  var layouts = Layouts {}, others = List<Stamp>(), has_times = false
-  var line_from = search.line_start(text, first_colon), number: Size = 0, at = first_colon
+  var layouts = Layouts {}, line_from = index.first_line, number = 0, at = index.first_line
   while at <= index.last_colon {
     // Pass over the lines before the next colon, or as far as one read of the index reaches.
-    colons = index.colons_from(at)
-    step = (colons | (1 << reach)).trailing_zeros()
+    step = (index.colons_from(at) | (1 << reach)).trailing_zeros()
     line_feeds = index.stops_from(at) & ((u64(1) << step) - 1)
-    number += line_feeds.count_ones()
-    line_from = max(line_from, (at + line_feeds.bit_width()) * Int(line_feeds != 0))
+    if line_feeds != 0 {
+      number += line_feeds.count_ones()
+      line_from = at + line_feeds.bit_width()
+    }
+
     at += step
     if step == reach { continue }
 
-    var first = stamp_at(text, at) else {
-      at += 1
+    if usual_stamp_at(index.text, at) is some(stamp)
+        and index.line_end(stamp.span.to) is some(line_to) {
+      add_line(edit layouts, index, Line { from: line_from, to: line_to, number }, stamp)
+      at = line_to + 1
+    } else {
+      at = add_any_line(edit layouts, index, line_from, at, number) + 1
+    }
+
+    (line_from, number) = (at, number + 1)
+  }
+
+  layouts
+}
+
+data Line { from: Size, to: Size, number: Int }
+
+// Adds a line that has one stamp.
+inline fn add_line(edit layouts: Layouts, index: Index, line: Line, stamp: Stamp) {
+  (before, after) = (index.skip_decoration(line.from), index.skip_decoration(stamp.span.to))
+  if before == stamp.span.from and after != line.to {
+    push(edit layouts.time_first, stamp, index.trimmed_back(after, line.to), line)
+  } else if before != stamp.span.from and after == line.to {
+    push(edit layouts.time_last, stamp, title_after_number(index, before, stamp.span.from), line)
+  } else if before == stamp.span.from {
+    add_neighbors(edit layouts, index, line, stamp)
+  } else {
+    add_among_words(edit layouts, index, line, stamp)
+  }
+}
+
+const room_for_most_lists = 40
+
+inline fn push(edit list: List<Entry>, stamp: Stamp, title: Span, line: Line) {
+  if list.is_empty() { list.reserve(room_for_most_lists) }
+  list.push(Entry { stamp, title, line: line.number })
+}
+
+inline fn title_after_number(index: Index, from: Size, to: Size) -> Span {
+  index.trimmed_back(after_list_number(index, from, to), to)
+}
+
+// Offers the line on each side of a bare time as its title, if it has words but no time.
+simd fn add_neighbors(edit layouts: Layouts, index: Index, line: Line, stamp: Stamp) {
+  hint.no_inline()
+
+  layouts.may_have_other_times = true
+  if line.to < index.text.size and index.line_end(line.to + 1) is some(to) {
+    from = index.skip_decoration(line.to + 1)
+    if from < to {
+      push(edit layouts.time_above, stamp, title_after_number(index, from, to), line)
+    }
+  }
+
+  if line.from > 0 and index.line_start(line.from - 1) is some(start) {
+    (from, to) = (index.skip_decoration(start), line.from - 1)
+    if from < to {
+      push(edit layouts.time_below, stamp, title_after_number(index, from, to), line)
+    }
+  }
+}
+
+simd fn add_among_words(edit layouts: Layouts, index: Index, line: Line, stamp: Stamp) {
+  hint.no_inline()
+
+  layouts.may_have_other_times = true
+  match place_of(index, line, stamp) {
+    :start => add_time_first(edit layouts, index, line, stamp)
+    :end => add_time_last(edit layouts, index, line, stamp)
+    :alone | :middle => {}
+  }
+}
+
+inline fn add_time_first(edit layouts: Layouts, index: Index, line: Line, stamp: Stamp) {
+  title = index.trimmed_back(index.skip_decoration(stamp.span.to), line.to)
+  push(edit layouts.time_first, stamp, title, line)
+}
+
+inline fn add_time_last(edit layouts: Layouts, index: Index, line: Line, stamp: Stamp) {
+  title = title_after_number(index, index.skip_decoration(line.from), stamp.span.from)
+  push(edit layouts.time_last, stamp, title, line)
+}
+
+// Adds the line that starts at `from`, given its first colon, and returns where it ends.
+simd fn add_any_line(
+  edit layouts: Layouts,
+  index: Index,
+  from: Size,
+  colon: Size,
+  number: Int,
+) -> Size {
+  hint.no_inline()
+
+  text = index.text
+  var earlier = List<Stamp>(), latest: Stamp? = none, stop = colon
+  while text.get(stop) == ':' {
+    stamp = stamp_at(text, stop) else {
+      stop = index.next_stop(stop + 1)
       continue
     }
 
-    has_times = true
-
-    // Read the line's other stamps, of which there are usually none.
-    var line_to = index.next_stop(first.span.to)
-    others.clear()
-    while line_to < text.size and text[line_to] == ':' {
-      stamp = stamp_at(text, line_to) else {
-        line_to = index.next_stop(line_to + 1)
-        continue
+    stop = index.next_stop(stamp.span.to)
+    if latest is some(start) and forms_range(text, start, stamp) {
+      latest = Stamp {
+        ..start,
+        span: Span { from: start.span.from, to: stamp.span.to },
+        is_range: true,
       }
-
-      line_to = index.next_stop(stamp.span.to)
-      if others.is_empty() {
-        if forms_range(text, first, stamp) {
-          first = as_range(first, stamp)
-          continue
-        }
-      } else if forms_range(text, others[others.size - 1], stamp) {
-        others[others.size - 1] = as_range(others[others.size - 1], stamp)
-        continue
-      }
-
-      push(edit others, stamp)
-    }
-
-    line = Line { span: Span { from: line_from, to: line_to }, number }
-    if others.is_empty() {
-      add_line(edit layouts, index, line, first)
     } else {
-      add_crowded_line(edit layouts, index, line, first, others)
+      if latest is some(previous) {
+        if earlier.is_empty() { earlier.reserve(room_for_most_lists) }
+        earlier.push(previous)
+      }
+
+      latest = stamp
     }
-
-    (at, line_from, number) = (line_to + 1, line_to + 1, number + 1)
   }
 
-  if has_times { layouts } else { none }
-}
-
-inline fn as_range(start: Stamp, end: Stamp) -> Stamp {
-  Stamp { ..start, span: Span { from: start.span.from, to: end.span.to }, is_range: true }
-}
-
-inline fn push<T>(edit list: List<T>, take item: T) {
-  if list.is_empty() { list.reserve(room_for_most_lists) }
-  list.push(item)
-}
-
-inline fn add_line(edit layouts: Layouts, index: Index, line: Line, stamp: Stamp) {
-  match place_of(index, line, stamp) {
-    :start =>
-      push(edit layouts.time_first, Entry { stamp, words: line.after(stamp), line: line.number })
-    :end => add_time_last(edit layouts, index, line, stamp)
-    :alone => add_neighbors(edit layouts, index, line, stamp)
-    :middle => {}
+  last = latest else return stop
+  line = Line { from, to: stop, number }
+  if earlier.is_empty() {
+    add_line(edit layouts, index, line, last)
+  } else {
+    earlier.push(last)
+    add_crowded_line(edit layouts, index, line, earlier)
   }
+
+  stop
 }
 
-simd fn add_crowded_line(
-  edit layouts: Layouts,
-  index: Index,
-  line: Line,
-  first: Stamp,
-  others: [Stamp],
-) {
-  require not others.is_empty()
+simd fn add_crowded_line(edit layouts: Layouts, index: Index, line: Line, stamps: [Stamp]) {
+  require stamps.size >= 2
 
   hint.no_inline()
 
-  last = others[others.size - 1]
+  layouts.may_have_other_times = true
+  (first, last) = (stamps[0], stamps[stamps.size - 1])
   if place_of(index, line, last) is :end { add_time_last(edit layouts, index, line, last) }
   if place_of(index, line, first) is not :start { return }
-  push(edit layouts.time_first, Entry { stamp: first, words: line.after(first), line: line.number })
-  if others.size < 2 { return }
+  add_time_first(edit layouts, index, line, first)
+  if stamps.size < 3 { return }
 
   // A list on one line needs a title for every time, with a separator before the next time.
   size_before = layouts.one_line.size
-  layouts.one_line.reserve(others.size + 1)
-  var stamp = first
-  for i in 0..=others.size {
-    words = Span {
-      from: stamp.span.to,
-      to: if i < others.size { others[i].span.from } else { line.span.to },
-    }
-
-    end = index.skip_decoration_back(words.to)
-    if end == words.from or (i < others.size and is_blank(index.text[end..words.to])) {
+  layouts.one_line.reserve(stamps.size)
+  for i, stamp in stamps {
+    is_last = i + 1 == stamps.size
+    to = if is_last { line.to } else { stamps[i + 1].span.from }
+    title = Span { from: index.skip_decoration(stamp.span.to), to }
+    end = index.skip_decoration_back(to)
+    if title.from == to or (not is_last and is_blank(index.text[end..to])) {
       layouts.one_line.truncate(size_before)
       return
     }
 
-    layouts.one_line.push(Entry { stamp, words, line: line.number })
-    if i < others.size { stamp = others[i] }
+    layouts.one_line.push(Entry {
+      stamp,
+      title: Span { from: title.from, to: end },
+      line: line.number,
+    })
   }
 }
 
 inline fn is_blank(margin: [u8]) -> Bool {
-  not margin.any(byte => byte is '!'..='~')
-    and (margin.utf8() else panic("a margin is made of whole characters")).is_blank()
-}
-
-inline fn add_time_last(edit layouts: Layouts, index: Index, line: Line, stamp: Stamp) {
-  words = without_list_number(index, line.before(stamp))
-  push(edit layouts.time_last, Entry { stamp, words, line: line.number })
-}
-
-// Offers the line on each side of a bare time as its title, if it has words but no time.
-inline fn add_neighbors(edit layouts: Layouts, index: Index, line: Line, stamp: Stamp) {
-  if line.span.to < index.text.size and title_line(index, line.span.to + 1) is some(words) {
-    push(edit layouts.time_above, Entry { stamp, words, line: line.number })
-  }
-
-  if line.span.from > 0
-      and title_line(index, search.line_start(index.text, line.span.from - 1)) is some(words) {
-    push(edit layouts.time_below, Entry { stamp, words, line: line.number })
-  }
-}
-
-inline fn title_line(index: Index, from: Size) -> Span? {
-  to = index.next_stop(from)
-  if index.text.get(to) == ':' or index.skip_decoration(from) == to { return none }
-  without_list_number(index, Span { from, to })
+  if margin is [.., '!'..='~', _] { return false }  // This is only a shortcut.
+  (margin.utf8() else panic("a margin is made of whole characters")).is_blank()
 }
 
 inline fn place_of(index: Index, line: Line, stamp: Stamp) -> Place {
-  before = index.skip_decoration(line.span.from)
-  after = index.skip_decoration(stamp.span.to)
+  (before, after) = (index.skip_decoration(line.from), index.skip_decoration(stamp.span.to))
   if before == stamp.span.from {
-    return if after == line.span.to { :alone } else { :start }
+    return if after == line.to { :alone } else { :start }
   }
 
-  if after == line.span.to { return :end }
-  place_among_words(index, stamp, before, Span { from: after, to: line.span.to })
-}
-
-// The stamp has words on both sides, which start at `before` and at `after.from`.
-simd fn place_among_words(index: Index, stamp: Stamp, before: Size, after: Span) -> Place {
-  hint.no_inline()
+  if after == line.to { return :end }
 
   text = index.text
-  if plain.is_remark(text[stamp.span.to..after.from], text[after.from..after.to]) { return :end }
+  if plain.is_remark(text[stamp.span.to..after], text[after..line.to]) { return :end }
 
   end = index.skip_decoration_back(stamp.span.from)
   is_numbered = text[end - 1].is_digit() and text[before..end].count(byte => byte == ' ') <= 1

@@ -9,10 +9,11 @@ import ./search { min_size }
 // Each bitmap has a word of margin at each end, and so has bit 64 + i for text[i]. They're only
 // filled in from the line before the first colon. The text counts as having a line feed on each
 // side.
-pub type Bitmaps { bytes: List<u8>, last_colon: Size }
+pub type Bitmaps { bytes: List<u8>, first_line: Size, last_colon: Size }
 
 pub type Index {
   pub readonly text: [u8],
+  pub readonly first_line: Size,  // Where the line of the first colon starts
   pub readonly last_colon: Size,
   stops: [u8],  // Line feeds, and colons between digits
   colons: [u8],
@@ -32,11 +33,11 @@ pub simd fn Bitmaps.of(text: [u8], first_colon: Size) -> Bitmaps {
 
   hint.no_inline()
 
-  size = bitmap_size(text)
-  var bitmaps = Bitmaps { bytes: List.filled(4 * size, u8(0)), last_colon: first_colon }
+  (size, first_line) = (bitmap_size(text), search.line_start(text, first_colon))
+  var bitmaps = Bitmaps { bytes: List.filled(4 * size, u8(0)), first_line, last_colon: first_colon }
   store(edit bitmaps, size, -block_size, Block { line_feeds: 1 << 63 })
 
-  line_before = search.line_start(text, max(search.line_start(text, first_colon) - 1, 0))
+  line_before = search.line_start(text, max(first_line - 1, 0))
   var at = max(line_before - 1, 0) & ~63, block = Block {}
   while at + block_size + lookahead <= text.size {
     text.prefetch(at + search.prefetch_distance)
@@ -72,6 +73,7 @@ pub inline fn Bitmaps.index(self, text: [u8]) -> Index {
   size = bitmap_size(text)
   Index {
     text,
+    first_line: @first_line,
     last_colon: @last_colon,
     stops: @bytes[..size],
     colons: @bytes[size..2 * size],
@@ -88,6 +90,23 @@ pub inline fn Index.stops_from(self, at: Size) -> u64 { bits_from(@stops, at) }
 
 // Returns the first line feed or colon between digits at or after `from`.
 pub inline fn Index.next_stop(self, from: Size) -> Size { next_bit(@stops, from) }
+
+// These two return the edge of the line that `at` is in, or none if a colon between digits is
+// nearer.
+pub inline fn Index.line_end(self, at: Size) -> Size? {
+  stop = @next_stop(at)
+  if @text.get(stop) == ':' { none } else { stop }
+}
+
+pub inline fn Index.line_start(self, at: Size) -> Size? {
+  start = after_previous_bit(@stops, at)
+  if @text.get(start - 1) == ':' { none } else { start }
+}
+
+// Returns from..to without the decoration at its end. There has to be something else in it.
+pub inline fn Index.trimmed_back(self, from: Size, to: Size) -> Span {
+  Span { from, to: @skip_decoration_back(to) }
+}
 
 // Returns where the decoration that starts at `from` ends, or else its line does.
 pub inline fn Index.skip_decoration(self, from: Size) -> Size { next_bit(@ink, from) }

@@ -2,7 +2,7 @@
 
 import ../choose/lists as plain { Reading }
 import ../choose/reasons { NoChapters }
-import ../read/entries { Entry, Layouts }
+import ./entries { Layout, Layouts }
 import ./blocks { Block }
 import ./durations
 import ./noise
@@ -20,13 +20,8 @@ pub fn best(text: [u8], layouts: Layouts, video_seconds: Int) -> Choice fails No
   var reason = NoChapters.no_list, refused_size: Size = 0  // These are of the longest refused list.
 
   // In a tie, the layout that was tried first wins, and durations win over starts.
-  for entries in [
-    layouts.time_first[..],
-    layouts.time_last[..],
-    layouts.time_above[..],
-    layouts.time_below[..],
-    layouts.one_line[..],
-  ] {
+  for layout in Layout.all {
+    entries = layouts.entries(layout)
     if entries.size <= lines_explained { continue }
     blocks.cut(entries, edit cuts)
 
@@ -45,7 +40,7 @@ pub fn best(text: [u8], layouts: Layouts, video_seconds: Int) -> Choice fails No
 
     var next: Size = 0
     while next < cuts.size {
-      extent = starts.extent_of_list(text, entries, cuts, next, video_seconds)
+      extent = starts.extent_of_list(text, entries, cuts, next, layout is :time_last, video_seconds)
       list = entries[cuts[next].from..extent.end]
       next = extent.next
       if list.size <= lines_explained or (list.size == 1 and refused_size >= 1) { continue }
@@ -63,5 +58,10 @@ pub fn best(text: [u8], layouts: Layouts, video_seconds: Int) -> Choice fails No
     }
   }
 
-  best else fail reason
+  best
+    else fail if refused_size == 0 and not layouts.may_have_other_times {
+      NoChapters.no_times
+    } else {
+      reason
+    }
 }

@@ -5,7 +5,7 @@ import ../read/books
 import ../read/lookalikes as plain { Lookalike, fits_a_clock, is_ambiguous, score_words }
 import ../read/stamps { Stamp }
 import ../scan/scan { Span }
-import ./search { is_letter, mask_before, mask_from, min_size }
+import ./search { is_between, is_letter, mask_before, mask_from, min_size }
 
 pub inline fn of(text: [u8], stamp: Stamp) -> Lookalike? {
   require text.size >= min_size, stamp.span.to <= text.size
@@ -17,13 +17,25 @@ pub inline fn of(text: [u8], stamp: Stamp) -> Lookalike? {
   }
 }
 
+pub inline fn is_scripture(text: [u8], stamp: Stamp) -> Bool {
+  has_word_before(text, stamp) and judge_words(text, stamp) == :scripture
+}
+
+pub inline fn is_time_of_day(text: [u8], stamp: Stamp) -> Bool {
+  may_have_clock_word(text, stamp) and judge_words(text, stamp) == :time_of_day
+}
+
 inline fn has_word_before(text: [u8], stamp: Stamp) -> Bool {
   at = stamp.span.from
   at >= 2 and text[at - 1] == ' ' and is_in_word(text[at - 2])
 }
 
+// Most titles start with a capital and a small letter, and of the clock words only "Uhr" does.
 inline fn may_have_clock_word(text: [u8], stamp: Stamp) -> Bool {
-  is_ambiguous(stamp) and fits_a_clock(stamp) and 1 <= word_after(text, stamp.span.to).size <= 5
+  at = stamp.span.to + Int(text.get(stamp.span.to) == ' ')
+  (first, second) = (text.get(at) else 0, text.get(at + 1) else 0)
+  is_capitalized = is_between(first, 'A', 'Z') & (first != 'U') & is_between(second, 'a', 'z')
+  is_letter(first) & (not is_capitalized)
 }
 
 simd fn judge_words(text: [u8], stamp: Stamp) -> Lookalike? {

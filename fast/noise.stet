@@ -2,7 +2,8 @@
 
 import ../choose/noise as plain
 import ../choose/reasons { NoChapters }
-import ../read/entries { Entry }
+import ../read/lookalikes as plain_lookalikes { is_quarter_hour }
+import ./entries { Entry }
 import ./lookalikes
 
 // Drops the lookalikes at each end of a list.
@@ -29,7 +30,11 @@ pub fn reason_to_refuse(text: [u8], list: [Entry]) -> NoChapters? {
   none
 }
 
+pub inline fn is_timetable(list: [Entry]) -> Bool {
+  list.all(entry => is_quarter_hour(entry.stamp))
+}
+
 pub simd fn doubt_about(text: [u8], entry: Entry) -> NoChapters? {
   if lookalikes.of(text, entry.stamp) is some(lookalike) { return plain.reason_for(lookalike) }
-  if lookalikes.is_score(text, entry.words, entry.stamp) { :scores } else { none }
+  if lookalikes.is_score(text, entry.title, entry.stamp) { :scores } else { none }
 }

@@ -1,6 +1,6 @@
 // The entries of a list that become chapters. Most lists leave none out, and so needn't be copied.
 
-import ../read/entries { Entry }
+import ./entries { Entry }
 
 pub type Picks = all([Entry]) | only(List<Entry>)
 

@@ -1,4 +1,4 @@
-// Reads time stamps. The usual forms are read as one 64-bit word, and the rest by the plain rules.
+// Reads time stamps. Those in unusual forms or places are left to the plain rules.
 
 import arrays
 import hint
@@ -11,28 +11,36 @@ import ./search { min_size }
 pub inline fn stamp_at(text: [u8], colon: Size) -> Stamp? {
   require colon < text.size
 
-  if colon < 3 or colon + 8 > text.size { return unusual_stamp_at(text, colon) }
+  usual_stamp_at(text, colon) else unusual_stamp_at(text, colon)
+}
 
-  // Each byte of "hh:mm:ss" becomes a digit's value, or 0 for a colon. A missing digit becomes 0.
-  var digits = text.load_le64(colon - 2) ^ 0x3030_3a30_303a_3030
-  has_tens = digits & 0xff <= 9
-  has_hours = (digits >> 40) & 0xff == 0
-  digits &= ~(u64(not has_tens) * 0xff)
-  digits <<%= 24 * Int(not has_hours)
+// Reads m:ss, mm:ss, h:mm:ss or hh:mm:ss. If it returns none, there may still be a stamp.
+pub inline fn usual_stamp_at(text: [u8], colon: Size) -> Stamp? {
+  if colon < 3 or colon > text.size - 8 { return none }
 
-  // Adding these sets the top bit of a byte that's over 9, or over 5 for the tens of a 60th.
-  margins = 0x767a_0076_7600_7676 + (u64(has_hours) << 26)
-  from = colon - 1 - Int(has_tens)
-  to = colon + 3 + 3 * Int(has_hours)
-  is_usual = ((digits +% margins) | digits) & 0x8080_8080_8080_8080 == 0
-    and not may_continue[text[from - 1]]
-    and not (may_go_on[text[to]] and (text[to].is_digit() or text[to + 1].is_digit()))
-  if not is_usual { return unusual_stamp_at(text, colon) }
+  from = colon - 1 - Int(text[colon - 2].is_digit())
+  if may_continue[text[from - 1]] { return none }
 
-  pairs = digits *% 10 +% (digits >> 8)
-  seconds = Int(pairs & 0xff) * 3600 + Int((pairs >> 24) & 0xff) * 60 + Int((pairs >> 48) & 0xff)
+  first = Int(tens[text[colon - 2]]) + Int(text[colon - 1] & 15)
+  var seconds = first * 60 + try sixtieths_at(text, colon + 1), to = colon + 3
+  has_hours = text[to] == ':' and text[to + 1].is_digit()
+  if has_hours {
+    seconds = seconds * 60 + try sixtieths_at(text, to + 1)
+    to += 3
+  }
+
+  if may_go_on[text[to]] and (text[to].is_digit() or text[to + 1].is_digit()) { return none }
   Stamp { span: Span { from, to }, seconds, has_hours }
 }
+
+// Reads 00 to 59, given that the first byte is a digit.
+inline fn sixtieths_at(text: [u8], at: Size) -> Int? {
+  units = text[at + 1] -% '0'
+  value = Int(text[at] & 15) * 10 + Int(units)
+  if units <= 9 and value < 60 { value } else { none }
+}
+
+const tens: [u8; 256] = arrays.filled_by(byte => u8((u8(byte).to_digit(10) else 0) * 10))
 
 fn unusual_stamp_at(text: [u8], colon: Size) -> Stamp? {
   require colon < text.size
@@ -60,6 +68,6 @@ pub inline fn forms_range(text: [u8], start: Stamp, end: Stamp) -> Bool {
     and text[from..to] is "-" | "–" | "—" | "~" | "〜" | "～" | "to" | "->" | "-->" | "→"
     and start.seconds < end.seconds
     and not start.is_range
-    and lookalikes.of(text, start) != :scripture
-    and lookalikes.of(text, end) != :time_of_day
+    and not lookalikes.is_scripture(text, start)
+    and not lookalikes.is_time_of_day(text, end)
 }

@@ -1,12 +1,10 @@
 // Reads a list's times as the points where its chapters start.
 
-import ../choose/noise as plain_noise { is_timetable }
 import ../choose/reasons { NoChapters }
-import ../choose/sections { carries_on, is_afterthought }
-import ../choose/starts as plain { covers, is_opening, loses_too_many, without_end_marker }
-import ../read/entries { Entry }
+import ../choose/starts as plain { covers, is_opening, loses_too_many }
+import ./entries { Entry }
 import ./blocks { Block }
-import ./noise
+import ./noise { is_timetable }
 import ./picks { Picks }
 
 // A list's entries end at `end`, and the next list begins with the block `next`. If `is_rising`,
@@ -20,6 +18,7 @@ pub inline fn extent_of_list(
   entries: [Entry],
   blocks: [Block],
   first: Size,
+  ends_in_time: Bool,
   video_seconds: Int,
 ) -> Extent {
   require first < blocks.size
@@ -34,7 +33,7 @@ pub inline fn extent_of_list(
 
     is_round = is_round and is_timetable(entries[previous.from..previous.to])
     is_doubtful = (not is_round and is_timetable(added))
-      or (next == first + 1 and is_afterthought(list, added))
+      or (next == first + 1 and ends_in_time and list.size >= 2 and added.size == 1)
       or added.all(entry => noise.doubt_about(text, entry) is not none)
     if not is_doubtful { end = block.to }
     is_rising &= block.is_rising & (list[list.size - 1].stamp.seconds < added[0].stamp.seconds)
@@ -42,6 +41,17 @@ pub inline fn extent_of_list(
   }
 
   Extent { end, next, is_rising }
+}
+
+inline fn carries_on(list: [Entry], block: [Entry], video_seconds: Int) -> Bool {
+  (last, next) = (list[list.size - 1].stamp.seconds, block[0].stamp.seconds)
+  if block.size == 1 { return last < next < video_seconds }
+  last < next or (list is [.., _, before_last, _] and before_last.stamp.seconds < next)
+}
+
+inline fn without_end_marker(list: [Entry], video_seconds: Int) -> [Entry] {
+  has_marker = list is [.., last] and last.stamp.seconds - video_seconds is 0 | 1
+  if has_marker { list[..list.size - 1] } else { list }
 }
 
 pub inline fn picks_of(text: [u8], list: [Entry], is_rising: Bool, video_seconds: Int) -> Picks

@@ -1,6 +1,4 @@
-// Cuts a title out of the text beside a stamp.
-//
-// The spans here have words in them, and a stamp or a line's edge on each side.
+// Finishes a title that has had all of its decoration trimmed.
 
 import arrays
 import hint
@@ -8,23 +6,22 @@ import ../read/titles as plain { bracket_at, closing_after, opening_before }
 import ../scan/scan { Span }
 import ./index { Index }
 
-// Trims the decoration from a span, apart from the marks that belong to its words.
-pub inline fn title_in(index: Index, span: Span) -> Span {
-  words = Span { from: index.skip_decoration(span.from), to: index.skip_decoration_back(span.to) }
-  may_have_marks = may_be_prefix[index.text.get(words.from - 1) else 0]
-    | may_be_suffix[index.text.get(words.to) else 0]
-    | index.may_have_bracket(words)
-  if may_have_marks { with_marks(index, words, span) } else { words }
+// Takes back the marks that belong to a title's words.
+pub inline fn with_marks(index: Index, title: Span) -> Span {
+  may_have_marks = may_be_prefix[index.text.get(title.from - 1) else 0]
+    | may_be_suffix[index.text.get(title.to) else 0]
+    | index.may_have_bracket(title)
+  if may_have_marks { widened(index, title) } else { title }
 }
 
 const may_be_prefix: [Bool; 256] = arrays.filled_by(byte => u8(byte) is '#' | '@' | '.' | '-')
 const may_be_suffix: [Bool; 256] = arrays.filled_by(byte => u8(byte) is '+' | '#' | '.')
 
-// Widens a title within `limit` to take back a mark at each end, and then the other half of any
-// bracket inside it.
-inline fn with_marks(index: Index, words: Span, limit: Span) -> Span {
-  hint.cold_path()
+// Takes back a mark at each end of a title, and then the other half of any bracket inside it.
+simd fn widened(index: Index, words: Span) -> Span {
+  hint.no_inline()
 
+  limit = Span { from: index.skip_decoration_back(words.from), to: index.skip_decoration(words.to) }
   text = index.text
   var unopened = 0, unclosed = 0, at = index.next_bracket(words.from, words.to)
   while at < words.to {
@@ -45,25 +42,24 @@ inline fn with_marks(index: Index, words: Span, limit: Span) -> Span {
   Span { from, to }
 }
 
-// Removes a number such as "1.", "2)", "3 -" or "04" from the start of a span, unless there are no
-// words after it.
-pub inline fn without_list_number(index: Index, span: Span) -> Span {
+// Returns where the words start after a number such as "1.", "2)", "3 -" or "04". That's `from` if
+// there's no such number there, or nothing but decoration between it and `to`.
+pub inline fn after_list_number(index: Index, from: Size, to: Size) -> Size {
   text = index.text
-  from = index.skip_decoration(span.from)
-  var to = from
-  while to < span.to and text[to].is_digit() { to += 1 }
-  if to == from or to - from > 3 { return span }
+  if not text[from].is_digit() { return from }
 
-  words = index.skip_decoration(to)
-  if words == span.to { return span }
+  var end = from + 1
+  while end < to and text[end].is_digit() { end += 1 }
+  words = index.skip_decoration(end)
+  if end - from > 3 or words >= to { return from }
 
-  is_list_number = match text[to..words] {
+  is_list_number = match text[end..words] {
     [] => false
-    [' '] => text[from] == '0' and to - from > 1
+    [' '] => text[from] == '0' and end - from > 1
     [mark] => mark is '.' | ')' | ']' and not text[words].is_digit()
     [' ', '(' | '['] => false
     else => true
   }
 
-  if is_list_number { Span { from: to, to: span.to } } else { span }
+  if is_list_number { words } else { from }
 }

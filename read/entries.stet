@@ -40,10 +40,10 @@ pub fn by_layout(scan: any Scan, text: Str) -> Layouts? {
   layouts
 }
 
-pub data Line { span: Span, number: Size }
+data Line { span: Span, number: Size }
 
-pub fn Line.before(self, stamp: Stamp) -> Span { Span { from: @span.from, to: stamp.span.from } }
-pub fn Line.after(self, stamp: Stamp) -> Span { Span { from: stamp.span.to, to: @span.to } }
+fn Line.before(self, stamp: Stamp) -> Span { Span { from: @span.from, to: stamp.span.from } }
+fn Line.after(self, stamp: Stamp) -> Span { Span { from: stamp.span.to, to: @span.to } }
 
 fn Layouts.add_line(edit self, scan: any Scan, text: Str, line: Line, stamps: [Stamp]) {
   require not stamps.is_empty()
