@@ -38,7 +38,8 @@ pub inline fn Layouts.entries(self, layout: Layout) -> [Entry] {
 pub simd fn by_layout(index: Index) -> Layouts {
   hint.no_inline()
 
-  var layouts = Layouts {}, line_from = index.first_line, number = 0, at = index.first_line
+  var layouts = Layouts {}, number = 0, at = index.first_colon
+  var line_from = index.line_start(at) else panic("there's no earlier colon")
   while at <= index.last_colon {
     // Pass over the lines before the next colon, or as far as one read of the index reaches.
     step = (index.colons_from(at) | (1 << reach)).trailing_zeros()

@@ -7,13 +7,13 @@ import ./classify { Block, block_size, classify, lookahead }
 import ./search { min_size }
 
 // Each bitmap has a word of margin at each end, and so has bit 64 + i for text[i]. They're only
-// filled in from the line before the first colon. The text counts as having a line feed on each
-// side.
-pub type Bitmaps { bytes: List<u8>, first_line: Size, last_colon: Size }
+// filled in from the line before the first colon to the line after the last. The text counts as
+// having a line feed on each side.
+pub type Bitmaps { bytes: List<u8>, first_colon: Size, last_colon: Size }
 
 pub type Index {
   pub readonly text: [u8],
-  pub readonly first_line: Size,  // Where the line of the first colon starts
+  pub readonly first_colon: Size,
   pub readonly last_colon: Size,
   stops: [u8],  // Line feeds, and colons between digits
   colons: [u8],
@@ -33,47 +33,47 @@ pub simd fn Bitmaps.of(text: [u8], first_colon: Size) -> Bitmaps {
 
   hint.no_inline()
 
-  (size, first_line) = (bitmap_size(text), search.line_start(text, first_colon))
-  var bitmaps = Bitmaps { bytes: List.filled(4 * size, u8(0)), first_line, last_colon: first_colon }
-  store(edit bitmaps, size, -block_size, Block { line_feeds: 1 << 63 })
+  size = bitmap_size(text)
+  var bytes = List.filled(4 * size, u8(0))
+  store(edit bytes, size, -block_size, Block { line_feeds: 1 << 63 })
 
-  line_before = search.line_start(text, max(first_line - 1, 0))
-  var at = max(line_before - 1, 0) & ~63, block = Block {}
-  while at + block_size + lookahead <= text.size {
-    text.prefetch(at + search.prefetch_distance)
+  last_colon = search.last_colon(text)
+  end = search.two_lines_on(text, last_colon)
+  var at = search.two_lines_back(text, first_colon) & ~7, block = Block {}
+  while at <= min(end, text.size - block_size - lookahead) {
     block = classify(text, at, block)
-    store(edit bitmaps, size, at, block)
+    store(edit bytes, size, at, block)
     at += block_size
   }
 
-  // The rest is read from a copy, which has line feeds after it.
-  var tail = [u8('\n'); 2 * min_size]
-  tail_start = text.size - min_size
-  for k in 0..min_size { tail[k] = text[tail_start + k] }
-  while at <= text.size {
-    block = classify(tail, at - tail_start, block)
-    store(edit bitmaps, size, at, block)
-    at += block_size
+  if at <= end {
+    // The rest is read from a copy, which has line feeds after it.
+    var tail = [u8('\n'); 2 * min_size]
+    tail_start = text.size - min_size
+    for k in 0..min_size { tail[k] = text[tail_start + k] }
+    while at <= end {
+      block = classify(tail, at - tail_start, block)
+      store(edit bytes, size, at, block)
+      at += block_size
+    }
   }
 
-  bitmaps
+  Bitmaps { bytes, first_colon, last_colon }
 }
 
-inline fn store(edit bitmaps: Bitmaps, size: Size, at: Int, block: Block) {
+inline fn store(edit bytes: [u8], size: Size, at: Int, block: Block) {
   offset = (at >> 3) + 8
-  bitmaps.bytes.store_le64(offset, block.line_feeds | block.colons)
-  bitmaps.bytes.store_le64(offset + size, block.colons)
-  bitmaps.bytes.store_le64(offset + 2 * size, block.line_feeds | block.content)
-  bitmaps.bytes.store_le64(offset + 3 * size, block.brackets)
-  bitmaps.last_colon =
-    max(bitmaps.last_colon, (at + block.colons.bit_width() - 1) * Int(block.colons != 0))
+  bytes.store_le64(offset, block.line_feeds | block.colons)
+  bytes.store_le64(offset + size, block.colons)
+  bytes.store_le64(offset + 2 * size, block.line_feeds | block.content)
+  bytes.store_le64(offset + 3 * size, block.brackets)
 }
 
 pub inline fn Bitmaps.index(self, text: [u8]) -> Index {
   size = bitmap_size(text)
   Index {
     text,
-    first_line: @first_line,
+    first_colon: @first_colon,
     last_colon: @last_colon,
     stops: @bytes[..size],
     colons: @bytes[size..2 * size],

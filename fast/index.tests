@@ -1,17 +1,32 @@
 import ../read/titles { bracket_at }
 import ../scan/plain { PlainScan }
 
-// Compares the searches from a position in a text.
-fn expect_scans_agree(unpadded: Str, at: Size) {
-  (text, plain) = (unpadded.pad_end(min_size, '\n'), PlainScan {})
-  bitmaps = Bitmaps.of(text, 0)
+// Compares the searches from a position in a text. It's put between two times, since the rest of a
+// text isn't indexed.
+fn expect_scans_agree(inside: Str, offset: Size) {
+  (text, at, plain) = ("1:1\n{inside}\n1:1".pad_end(min_size), offset + 4, PlainScan {})
+  bitmaps = Bitmaps.of(text, 1)
   (index, line) = (bitmaps.index(text), plain.line_around(text, at))
   (before, after) = (Span { from: line.from, to: at }, Span { from: at, to: line.to })
   expect index.skip_decoration(at) == plain.skip_decoration(text, after)
   expect index.skip_decoration_back(at) == plain.skip_decoration_back(text, before)
   expect index.next_stop(at) == min(plain.next_colon(text, at), line.to)
-  expect search.line_start(text, at) == line.from
-  expect (search.first_colon(text) else text.size) == plain.next_colon(text, 0)
+}
+
+test "the index covers the lines on each side of the only time, wherever that is" {
+  for margin in 0..140 {
+    for size in [0, 1, 30, 63, 64, 130] {
+      (prose, line) = ("a".repeat(margin), "-".repeat(size))
+      text = "{prose}\n{line}\n1:2\n{line}\n{prose}".pad_end(min_size)
+      colon = margin + size + 3
+      expect search.first_colon(text) == colon and search.last_colon(text) == colon
+
+      bitmaps = Bitmaps.of(text, colon)
+      index = bitmaps.index(text)
+      expect index.line_start(colon - 2) == margin + 1
+      expect index.line_end(colon + 3) == colon + 3 + size
+    }
+  }
 }
 
 test "the scans agree wherever a match falls in a block" {
@@ -27,14 +42,15 @@ test "the scans agree wherever a match falls in a block" {
 
 test "the scans agree on which characters are decoration or brackets" {
   first = each(0, 0x10000, 0xe0000)
-  var text = "", starts = List<Size>()
+  var text = "1:1", starts = List<Size>()
   for code in first..first + 0x10000 {
     c = Char.of(u32(code)) else continue
     starts.push(text.size)
     text.add("{c}a")
   }
 
-  bitmaps = Bitmaps.of(text, 0)
+  text.add("1:1")
+  bitmaps = Bitmaps.of(text, 1)
   index = bitmaps.index(text)
   for at in starts {
     line = Span { from: at, to: if text[at] == '\n' { at } else { text.size } }

@@ -28,15 +28,14 @@ pub inline fn mask_before(text: [u8], end: Size, matches: fn(u8) -> Bool) -> u32
 pub inline fn is_letter(byte: u8) -> Bool { is_between(byte | 0x20, 'a', 'z') }
 pub inline fn is_between(byte: u8, low: u8, high: u8) -> Bool { byte -% low <= high -% low }
 
-// Bit k says whether text[at + k] is a colon with a digit on each side.
+// Bit k says whether text[at + k] is a colon with a digit on each side. Most windows have no colon
+// before a digit, and so are spared the last test.
 inline fn colons_at(text: [u8], at: Size) -> u64 {
   require 1 <= at, at + 64 < text.size
 
-  masks.bitmask_x64(k => {
-    (text[at + k] == ':')
-      & is_between(text[at + k - 1], '0', '9')
-      & is_between(text[at + k + 1], '0', '9')
-  })
+  found = masks.bitmask_x64(k => (text[at + k] == ':') & is_between(text[at + k + 1], '0', '9'))
+  if found == 0 { return 0 }
+  found & masks.bitmask_x64(k => is_between(text[at + k - 1], '0', '9'))
 }
 
 // How far ahead of a search the text is fetched from memory.
@@ -61,17 +60,47 @@ pub inline fn first_colon(text: [u8]) -> Size? {
   if colons != 0 { last + colons.trailing_zeros() } else { none }
 }
 
-// Returns where the line that `at` is in starts.
-pub inline fn line_start(text: [u8], at: Size) -> Size {
+// Returns the last colon with a digit on each side, or 0 if there's none.
+pub inline fn last_colon(text: [u8]) -> Size {
+  require text.size >= min_size
+
+  var at = text.size - 65
+  while at > 1 {
+    colons = colons_at(text, at)
+    if colons != 0 { return at + colons.bit_width() - 1 }
+    at -= 64
+  }
+
+  colons_at(text, 1).bit_width()
+}
+
+// Returns a place that has two line feeds between it and `at`, or else the start of the text.
+pub inline fn two_lines_back(text: [u8], at: Size) -> Size {
   require text.size >= min_size, at <= text.size
 
-  var end = at
-  while end > 0 {
-    start = max(end - 64, 0)
-    found = masks.bitmask_x64(k => text[start + k] == '\n') <<% (start + 64 - end)
-    if found != 0 { return end - found.leading_zeros() }
-    end = start
+  var start = at, found = 0
+  while start >= 64 {
+    start -= 64
+    found += line_feeds_at(text, start).count_ones()
+    if found >= 2 { return start }
   }
 
   0
+}
+
+inline fn line_feeds_at(text: [u8], at: Size) -> u64 {
+  masks.bitmask_x64(k => text[at + k] == '\n')
+}
+
+// Returns a place that has two line feeds between `at` and it, or else the end of the text.
+pub inline fn two_lines_on(text: [u8], at: Size) -> Size {
+  var end = at, found = 0
+  while end + 64 <= text.size {
+    line_feeds = line_feeds_at(text, end)
+    found += line_feeds.count_ones()
+    end += 64
+    if found >= 2 { return end - line_feeds.leading_zeros() }
+  }
+
+  text.size
 }
