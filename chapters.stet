@@ -5,10 +5,11 @@
 
 pub module
 
+import hint
 import ./choose/lists
 import ./choose/reasons
-import ./fast/entries as fast_entries
-import ./fast/index as fast_index { Bitmaps }
+import ./fast/entries as fast_entries { Entry }
+import ./fast/index as fast_index { Bitmaps, Index }
 import ./fast/lists as fast_lists
 import ./fast/search { min_size }
 import ./fast/titles as fast_titles { with_marks }
@@ -64,30 +65,51 @@ simd fn find_in(description: Str, text: [u8], video_seconds: Int) -> ChapterList
   choice = fast_lists.best(text, layouts, video_seconds)
 
   picked = choice.picks.entries()
-  var chapters = List<Chapter>()
-  var start = if choice.reading is :starts { picked[0].stamp.seconds } else { 0 }
-  chapters.reserve(picked.size)
-  for i, entry in picked {
-    end = if i + 1 == picked.size {
-      video_seconds
-    } else if choice.reading is :starts {
-      picked[i + 1].stamp.seconds
-    } else {
-      start + entry.stamp.seconds
-    }
-
-    span = with_marks(index, entry.title)
-    chapters.push(Chapter {
-      start,
-      end,
-      title: description[span.from..span.to],
-      title_at: span.from,
-    })
-
-    start = end
+  chapters = match choice.reading {
+    :starts => chapters_of(
+      description,
+      index,
+      picked,
+      picked[0].seconds,
+      video_seconds,
+      (i, _) => picked[i + 1].seconds,
+    )
+    :durations => chapters_of(
+      description,
+      index,
+      picked,
+      0,
+      video_seconds,
+      (i, start) => start + picked[i].seconds,
+    )
   }
 
   ChapterList { reading: choice.reading, chapters, skipped: choice.skipped }
+}
+
+simd fn chapters_of(
+  description: Str,
+  index: Index,
+  entries: [Entry],
+  first_start: Int,
+  video_seconds: Int,
+  end_of: fn(Size, Int) -> Int,
+) -> List<Chapter> {
+  from description
+
+  hint.no_inline()
+
+  var start = first_start
+  List.filled_by(entries.size, i => {
+    end = if i + 1 < entries.size { end_of(i, start) } else { video_seconds }
+    span = with_marks(index, description, entries[i].title)
+    Chapter {
+      start: replace(edit start, end),
+      end,
+      title: description[span.from..span.to],
+      title_at: span.from,
+    }
+  })
 }
 
 // Gives the same answers as `find`, without SIMD. It's here to check and time `find` against.

@@ -8,7 +8,7 @@ pub data Block {
   from: Size,
   to: Size,
   starts_list: Bool,  // It can't be in the same list as the block before it.
-  is_rising: Bool,
+  is_rising: Bool,    // If this is false, it may be rising all the same.
 } where from < to
 
 pub inline fn cut(entries: [Entry], edit blocks: List<Block>) {
@@ -24,30 +24,36 @@ pub inline fn cut(entries: [Entry], edit blocks: List<Block>) {
 inline fn block_at(entries: [Entry], from: Size) -> Block {
   require from < entries.size
 
-  widest = max_lines_between + 1
-  var to = from + 1, is_rising = true, seconds = entries[from].stamp.seconds
-  var gap = gap_before(entries, to, widest), limit = min(gap_before(entries, from, widest), widest)
-  while to < entries.size {
-    (next_gap, next_seconds) = (gap_before(entries, to + 1, widest), entries[to].stamp.seconds)
-    if gap > min(limit, next_gap) or (next_seconds == 0 and seconds > 0) { break }
-    is_rising &= seconds < next_seconds
-    (limit, gap, seconds) = (gap, next_gap, next_seconds)
-    to += 1
+  starts_list = from == 0 or must_start_list(entries[from - 1], entries[from])
+  single = Block { from, to: from + 1, starts_list, is_rising: true }
+  if from + 1 == entries.size { return single }
+
+  // No gap inside a block is wider than the one before or after it, so they're all the same.
+  gap = entries[from + 1].line - entries[from].line
+  if gap > widest_gap or (from > 0 and gap > entries[from].line - entries[from - 1].line) {
+    return single
   }
 
-  Block {
-    from,
-    to,
-    starts_list: from == 0 or must_start_list(entries[from - 1], entries[from]),
-    is_rising,
+  var is_rising = true
+  for i in from + 1..entries.size {
+    (previous, entry) = (entries[i - 1], entries[i])
+    next_gap = entry.line - previous.line
+    if next_gap != gap or goes_back_to_zero(previous, entry) {
+      return Block { from, to: if next_gap < gap { i - 1 } else { i }, starts_list, is_rising }
+    }
+
+    is_rising &= previous.seconds < entry.seconds
   }
+
+  Block { from, to: entries.size, starts_list, is_rising }
 }
+
+const widest_gap = max_lines_between + 1
 
 inline fn must_start_list(previous: Entry, entry: Entry) -> Bool {
-  goes_back_to_zero = entry.stamp.seconds == 0 and previous.stamp.seconds > 0
-  goes_back_to_zero or entry.line - previous.line > max_lines_between + 1
+  goes_back_to_zero(previous, entry) or entry.line - previous.line > widest_gap
 }
 
-inline fn gap_before(entries: [Entry], i: Size, at_ends: Int) -> Int {
-  if 0 < i < entries.size { entries[i].line - entries[i - 1].line } else { at_ends }
+inline fn goes_back_to_zero(previous: Entry, entry: Entry) -> Bool {
+  entry.seconds == 0 and previous.seconds > 0
 }

@@ -15,7 +15,7 @@ pub inline fn find_list(entries: [Entry], blocks: [Block], video_seconds: Int) -
   for i, block in blocks {
     if block.starts_list { (oldest, total) = (i, 0) }
     added = entries[block.from..block.to]
-    if added.any(entry => entry.stamp.seconds == 0 or entry.stamp.is_range) {
+    if added.any(entry => entry.seconds == 0 or entry.is_range) {
       (oldest, total) = (i + 1, 0)
       continue
     }
@@ -42,7 +42,7 @@ pub fn tracks_of(list: [Entry], video_seconds: Int) -> Picks? {
   var count = 0, last_start = 0, end = 0
   for entry in list {
     if not is_track(entry, video_seconds) { continue }
-    (count, last_start, end) = (count + 1, end, end + entry.stamp.seconds)
+    (count, last_start, end) = (count + 1, end, end + entry.seconds)
   }
 
   if count < 2 or last_start >= video_seconds { return none }
@@ -54,10 +54,10 @@ pub fn tracks_of(list: [Entry], video_seconds: Int) -> Picks? {
 }
 
 inline fn total_of(block: [Entry], video_seconds: Int) -> Int {
-  block.sum(entry => if is_track(entry, video_seconds) { entry.stamp.seconds } else { 0 })
+  block.sum(entry => if is_track(entry, video_seconds) { entry.seconds } else { 0 })
 }
 
 // A time within 5% of the video's length is the list's total, and not one of its tracks.
 inline fn is_track(entry: Entry, video_seconds: Int) -> Bool {
-  (entry.stamp.seconds - video_seconds).abs() > video_seconds / 20
+  (entry.seconds - video_seconds).abs() > video_seconds / 20
 }

@@ -1,18 +1,34 @@
 // Finds the lines that could belong to a chapter list, in one pass over the index.
 //
-// The main loop only handles a line with one time in a usual form. Everything else is in functions
-// that aren't inlined, which leaves that loop enough registers.
+// The main loop only handles a short line with one time in a usual form, which it reads from masks
+// in registers. Everything else is in functions that aren't inlined.
 
 import hint
 import ../read/entries as plain { Place }
 import ../read/stamps { Stamp }
 import ../scan/scan { Span }
-import ./index { Index, reach }
+import ./index { Index, Window }
 import ./stamps as fast_stamps { forms_range, stamp_at, usual_stamp_at }
-import ./titles { after_list_number }
+import ./titles { without_list_number }
 
-// `title` has no decoration at its ends. Only differences between `line`s matter.
-pub data Entry { stamp: Stamp, title: Span, line: Int }
+// `title` has no decoration at its ends. Only differences between `line`s matter. The stamp's
+// fields are spelled out, since that packs them closer.
+pub data Entry { time: Span, title: Span, line: Int, seconds: u32, has_hours: Bool, is_range: Bool }
+
+inline fn Entry.new(stamp: Stamp, title: Span, line: Int) -> Entry {
+  Entry {
+    time: stamp.span,
+    title,
+    line,
+    seconds: u32(stamp.seconds),
+    has_hours: stamp.has_hours,
+    is_range: stamp.is_range,
+  }
+}
+
+pub inline fn Entry.stamp(self) -> Stamp {
+  Stamp { span: @time, seconds: @seconds, has_hours: @has_hours, is_range: @is_range }
+}
 
 pub data Layouts {
   time_first: List<Entry> = [],
@@ -38,32 +54,67 @@ pub inline fn Layouts.entries(self, layout: Layout) -> [Entry] {
 pub simd fn by_layout(index: Index) -> Layouts {
   hint.no_inline()
 
-  var layouts = Layouts {}, number = 0, at = index.first_colon
-  var line_from = index.line_start(at) else panic("there's no earlier colon")
+  var layouts = Layouts {}, number = 0
+  var at = index.line_start(index.first_colon) else panic("there's no earlier colon")
   while at <= index.last_colon {
-    // Pass over the lines before the next colon, or as far as one read of the index reaches.
-    step = (index.colons_from(at) | (1 << reach)).trailing_zeros()
-    line_feeds = index.stops_from(at) & ((u64(1) << step) - 1)
-    if line_feeds != 0 {
-      number += line_feeds.count_ones()
-      line_from = at + line_feeds.bit_width()
+    head = index.window(at)
+    stop = head.stops.trailing_zeros()
+    if head.colons.trailing_zeros() != stop or stop == 64 {
+      // There's no colon near the start of this line, so go on to the next line that has one.
+      (colon, line_feeds) = index.next_colon(at)
+      number += line_feeds
+      if line_feeds > 0 {
+        at = index.line_start(colon) else panic("there's no earlier colon")
+      } else {
+        at = add_any_line(edit layouts, index, at, colon, number) + 1
+        number += 1
+      }
+
+      continue
     }
 
-    at += step
-    if step == reach { continue }
-
-    if usual_stamp_at(index.text, at) is some(stamp)
-        and index.line_end(stamp.span.to) is some(line_to) {
-      add_line(edit layouts, index, Line { from: line_from, to: line_to, number }, stamp)
-      at = line_to + 1
-    } else {
-      at = add_any_line(edit layouts, index, line_from, at, number) + 1
-    }
-
-    (line_from, number) = (at, number + 1)
+    at = (add_short_line(edit layouts, index, at, head, number)
+        else add_any_line(edit layouts, index, at, at + stop, number))
+      + 1
+    number += 1
   }
 
   layouts
+}
+
+// Adds the line that starts at `from`, and returns where it ends. It returns none, and adds
+// nothing, unless the line has one usual stamp and each side of that fits in a window.
+inline fn add_short_line(
+  edit layouts: Layouts,
+  index: Index,
+  from: Size,
+  head: Window,
+  number: Int,
+) -> Size? {
+  stamp = try usual_stamp_at(index.text, from + head.stops.trailing_zeros())
+  tail = index.window(stamp.span.to)
+  tail_size = tail.stops.trailing_zeros()
+  if tail.colons.trailing_zeros() == tail_size { return none }  // They're both 64 in a long line.
+
+  line = Line { from, to: stamp.span.to + tail_size, number }
+  before = head.ink & ((u64(1) << (stamp.span.from - from)) - 1)
+  after = tail.ink & ((u64(1) << tail_size) - 1)
+  if before == 0 and after != 0 {
+    push(edit layouts.time_first, stamp, span_of(after, stamp.span.to), line)
+  } else if before != 0 and after == 0 {
+    push(edit layouts.time_last, stamp, without_list_number(index, span_of(before, from)), line)
+  } else if before == 0 {
+    add_neighbors(edit layouts, index, line, stamp)
+  } else {
+    add_among_words(edit layouts, index, line, stamp)
+  }
+
+  line.to
+}
+
+// Returns the span from a mask's first set bit to its last.
+inline fn span_of(mask: u64, at: Size) -> Span {
+  Span { from: at + mask.trailing_zeros(), to: at + mask.bit_width() }
 }
 
 data Line { from: Size, to: Size, number: Int }
@@ -82,15 +133,16 @@ inline fn add_line(edit layouts: Layouts, index: Index, line: Line, stamp: Stamp
   }
 }
 
-const room_for_most_lists = 40
+// A list of this many entries is still small enough for the allocator's quick path.
+const room_for_most_lists = 42
 
 inline fn push(edit list: List<Entry>, stamp: Stamp, title: Span, line: Line) {
   if list.is_empty() { list.reserve(room_for_most_lists) }
-  list.push(Entry { stamp, title, line: line.number })
+  list.push(Entry(stamp, title, line.number))
 }
 
 inline fn title_after_number(index: Index, from: Size, to: Size) -> Span {
-  index.trimmed_back(after_list_number(index, from, to), to)
+  without_list_number(index, index.trimmed_back(from, to))
 }
 
 // Offers the line on each side of a bare time as its title, if it has words but no time.
@@ -206,11 +258,7 @@ simd fn add_crowded_line(edit layouts: Layouts, index: Index, line: Line, stamps
       return
     }
 
-    layouts.one_line.push(Entry {
-      stamp,
-      title: Span { from: title.from, to: end },
-      line: line.number,
-    })
+    layouts.one_line.push(Entry(stamp, Span { from: title.from, to: end }, line.number))
   }
 }
 

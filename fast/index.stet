@@ -83,10 +83,28 @@ pub inline fn Bitmaps.index(self, text: [u8]) -> Index {
 }
 
 // One read of a bitmap gives at least this many bits.
-pub const reach = 56
+const reach = 56
 
-pub inline fn Index.colons_from(self, at: Size) -> u64 { bits_from(@colons, at) }
-pub inline fn Index.stops_from(self, at: Size) -> u64 { bits_from(@stops, at) }
+// Bit k of each mask is about text[at + k]. Those from `reach` on may have been cleared.
+pub data Window { stops: u64, colons: u64, ink: u64 }
+
+pub inline fn Index.window(self, at: Size) -> Window {
+  Window { stops: bits_from(@stops, at), colons: bits_from(@colons, at), ink: bits_from(@ink, at) }
+}
+
+// Returns the first colon between digits at or after `from`, and how many line feeds come before
+// it. There has to be one.
+pub inline fn Index.next_colon(self, from: Size) -> (Size, Int) {
+  var at = from, line_feeds = 0, window = @window(at)
+  while window.colons == 0 {
+    line_feeds += (window.stops & ((1 << reach) - 1)).count_ones()
+    at += reach
+    window = @window(at)
+  }
+
+  before_colon = (window.colons - 1) & ~window.colons
+  (at + window.colons.trailing_zeros(), line_feeds + (window.stops & before_colon).count_ones())
+}
 
 // Returns the first line feed or colon between digits at or after `from`.
 pub inline fn Index.next_stop(self, from: Size) -> Size { next_bit(@stops, from) }

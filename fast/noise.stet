@@ -11,8 +11,8 @@ pub simd fn trimmed(text: [u8], list: [Entry]) -> [Entry] {
   from list
 
   var from: Size = 0, to = list.size
-  while from < to and lookalikes.of(text, list[from].stamp) is not none { from += 1 }
-  while from + 1 < to and lookalikes.of(text, list[to - 1].stamp) is not none { to -= 1 }
+  while from < to and lookalikes.of(text, list[from].stamp()) is not none { from += 1 }
+  while from + 1 < to and lookalikes.of(text, list[to - 1].stamp()) is not none { to -= 1 }
   list[from..to]
 }
 
@@ -31,10 +31,10 @@ pub fn reason_to_refuse(text: [u8], list: [Entry]) -> NoChapters? {
 }
 
 pub inline fn is_timetable(list: [Entry]) -> Bool {
-  list.all(entry => is_quarter_hour(entry.stamp))
+  list.all(entry => is_quarter_hour(entry.stamp()))
 }
 
 pub simd fn doubt_about(text: [u8], entry: Entry) -> NoChapters? {
-  if lookalikes.of(text, entry.stamp) is some(lookalike) { return plain.reason_for(lookalike) }
-  if lookalikes.is_score(text, entry.title, entry.stamp) { :scores } else { none }
+  if lookalikes.of(text, entry.stamp()) is some(lookalike) { return plain.reason_for(lookalike) }
+  if lookalikes.is_score(text, entry.title, entry.stamp()) { :scores } else { none }
 }

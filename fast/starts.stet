@@ -36,7 +36,7 @@ pub inline fn extent_of_list(
       or (next == first + 1 and ends_in_time and list.size >= 2 and added.size == 1)
       or added.all(entry => noise.doubt_about(text, entry) is not none)
     if not is_doubtful { end = block.to }
-    is_rising &= block.is_rising & (list[list.size - 1].stamp.seconds < added[0].stamp.seconds)
+    is_rising &= block.is_rising & (list[list.size - 1].seconds < added[0].seconds)
     next += 1
   }
 
@@ -44,13 +44,13 @@ pub inline fn extent_of_list(
 }
 
 inline fn carries_on(list: [Entry], block: [Entry], video_seconds: Int) -> Bool {
-  (last, next) = (list[list.size - 1].stamp.seconds, block[0].stamp.seconds)
+  (last, next) = (list[list.size - 1].seconds, block[0].seconds)
   if block.size == 1 { return last < next < video_seconds }
-  last < next or (list is [.., _, before_last, _] and before_last.stamp.seconds < next)
+  last < next or (list is [.., _, before_last, _] and before_last.seconds < next)
 }
 
 inline fn without_end_marker(list: [Entry], video_seconds: Int) -> [Entry] {
-  has_marker = list is [.., last] and last.stamp.seconds - video_seconds is 0 | 1
+  has_marker = list is [.., last] and last.seconds - video_seconds is 0 | 1
   if has_marker { list[..list.size - 1] } else { list }
 }
 
@@ -60,19 +60,19 @@ pub inline fn picks_of(text: [u8], list: [Entry], is_rising: Bool, video_seconds
   require video_seconds > 0
 
   listed = without_end_marker(noise.trimmed(text, list), video_seconds)
-  has_opening = listed is [first, _, ..] and is_opening(first.stamp.seconds)
+  has_opening = listed is [first, _, ..] and is_opening(first.seconds)
   if not has_opening and noise.reason_to_refuse(text, list) is some(reason) { fail reason }
   if listed.size < 2 { fail :no_list }
   if not has_opening and is_timetable(listed) { fail :times_of_day }
 
-  picks: Picks = if is_rising and listed[listed.size - 1].stamp.seconds < video_seconds {
+  picks: Picks = if is_rising and listed[listed.size - 1].seconds < video_seconds {
     :all(listed)
   } else {
     :only(without_mistakes(listed, video_seconds))
   }
 
   kept = picks.entries()
-  (first, last) = (kept[0].stamp.seconds, kept[kept.size - 1].stamp.seconds)
+  (first, last) = (kept[0].seconds, kept[kept.size - 1].seconds)
   if kept.size == 2 and first != 0 { fail :no_list }
 
   is_trusted = first == 0 or (is_opening(first) and kept.size == listed.size)
@@ -88,7 +88,7 @@ fn without_mistakes(list: [Entry], video_seconds: Int) -> List<Entry> fails NoCh
   var longest = List.filled(list.size, 0), latest = List<Int>(), inside: Size = 0
   latest.reserve(list.size)
   for i, entry in reverse list {
-    start = entry.stamp.seconds
+    start = entry.seconds
     if start >= video_seconds { continue }
     inside += 1
     if latest is [.., earliest] and earliest <= start {
@@ -106,7 +106,7 @@ fn without_mistakes(list: [Entry], video_seconds: Int) -> List<Entry> fails NoCh
   var kept = List<Entry>(), previous = -1
   kept.reserve(latest.size)
   for i, entry in list {
-    start = entry.stamp.seconds
+    start = entry.seconds
     if previous < start < video_seconds and kept.size + longest[i] == latest.size {
       kept.push(entry)
       previous = start

@@ -7,9 +7,9 @@ import ../scan/scan { Span }
 import ./index { Index }
 
 // Takes back the marks that belong to a title's words.
-pub inline fn with_marks(index: Index, title: Span) -> Span {
-  may_have_marks = may_be_prefix[index.text.get(title.from - 1) else 0]
-    | may_be_suffix[index.text.get(title.to) else 0]
+pub inline fn with_marks(index: Index, text: [u8], title: Span) -> Span {
+  may_have_marks = may_be_prefix[text.get(title.from - 1) else 0]
+    | may_be_suffix[text.get(title.to) else 0]
     | index.may_have_bracket(title)
   if may_have_marks { widened(index, title) } else { title }
 }
@@ -42,16 +42,16 @@ simd fn widened(index: Index, words: Span) -> Span {
   Span { from, to }
 }
 
-// Returns where the words start after a number such as "1.", "2)", "3 -" or "04". That's `from` if
-// there's no such number there, or nothing but decoration between it and `to`.
-pub inline fn after_list_number(index: Index, from: Size, to: Size) -> Size {
-  text = index.text
-  if not text[from].is_digit() { return from }
+// Removes a number such as "1.", "2)", "3 -" or "04" from the start of a title, unless there are no
+// words after it.
+pub inline fn without_list_number(index: Index, title: Span) -> Span {
+  (text, from) = (index.text, title.from)
+  if not text[from].is_digit() { return title }
 
   var end = from + 1
-  while end < to and text[end].is_digit() { end += 1 }
+  while end < title.to and text[end].is_digit() { end += 1 }
   words = index.skip_decoration(end)
-  if end - from > 3 or words >= to { return from }
+  if end - from > 3 or words >= title.to { return title }
 
   is_list_number = match text[end..words] {
     [] => false
@@ -61,5 +61,5 @@ pub inline fn after_list_number(index: Index, from: Size, to: Size) -> Size {
     else => true
   }
 
-  if is_list_number { words } else { from }
+  if is_list_number { Span { from: words, to: title.to } } else { title }
 }
