@@ -30,25 +30,18 @@ pub inline fn Entry.stamp(self) -> Stamp {
   Stamp { span: @time, seconds: @seconds, has_hours: @has_hours, is_range: @is_range }
 }
 
-pub data Layouts {
-  time_first: List<Entry> = [],
-  time_last: List<Entry> = [],
-  time_above: List<Entry> = [],
-  time_below: List<Entry> = [],
-  one_line: List<Entry> = [],
-  may_have_other_times: Bool = false,  // If this is false, every line with a time made an entry.
-}
-
 pub type Layout = time_first | time_last | time_above | time_below | one_line
 
-pub inline fn Layouts.entries(self, layout: Layout) -> [Entry] {
-  match layout {
-    :time_first => @time_first
-    :time_last => @time_last
-    :time_above => @time_above
-    :time_below => @time_below
-    :one_line => @one_line
-  }
+// If `may_have_other_times` is false, every line with a time made an entry.
+pub data Layouts {
+  lists: [List<Entry>; 5] = [[], [], [], [], []],
+  may_have_other_times: Bool = false,
+}
+
+inline fn Layouts.add(edit self, layout: Layout, stamp: Stamp, title: Span, line: Line) {
+  edit list = @lists[Int(layout)]
+  if list.is_empty() { list = with_room(room_for_most_lists) }
+  list.push(Entry(stamp, title, line.number))
 }
 
 pub simd fn by_layout(index: Index) -> Layouts {
@@ -100,9 +93,9 @@ inline fn add_short_line(
   before = head.ink & ((u64(1) << (stamp.span.from - from)) - 1)
   after = tail.ink & ((u64(1) << tail_size) - 1)
   if before == 0 and after != 0 {
-    push(edit layouts.time_first, stamp, span_of(after, stamp.span.to), line)
+    layouts.add(:time_first, stamp, span_of(after, stamp.span.to), line)
   } else if before != 0 and after == 0 {
-    push(edit layouts.time_last, stamp, without_list_number(index, span_of(before, from)), line)
+    layouts.add(:time_last, stamp, without_list_number(index, span_of(before, from)), line)
   } else if before == 0 {
     add_neighbors(edit layouts, index, line, stamp)
   } else {
@@ -123,9 +116,9 @@ data Line { from: Size, to: Size, number: Int }
 inline fn add_line(edit layouts: Layouts, index: Index, line: Line, stamp: Stamp) {
   (before, after) = (index.skip_decoration(line.from), index.skip_decoration(stamp.span.to))
   if before == stamp.span.from and after != line.to {
-    push(edit layouts.time_first, stamp, index.trimmed_back(after, line.to), line)
+    layouts.add(:time_first, stamp, index.trimmed_back(after, line.to), line)
   } else if before != stamp.span.from and after == line.to {
-    push(edit layouts.time_last, stamp, title_after_number(index, before, stamp.span.from), line)
+    layouts.add(:time_last, stamp, title_after_number(index, before, stamp.span.from), line)
   } else if before == stamp.span.from {
     add_neighbors(edit layouts, index, line, stamp)
   } else {
@@ -136,9 +129,11 @@ inline fn add_line(edit layouts: Layouts, index: Index, line: Line, stamp: Stamp
 // A list of this many entries is still small enough for the allocator's quick path.
 const room_for_most_lists = 42
 
-inline fn push(edit list: List<Entry>, stamp: Stamp, title: Span, line: Line) {
-  if list.is_empty() { list.reserve(room_for_most_lists) }
-  list.push(Entry(stamp, title, line.number))
+// Reserving room in a list that's known to be new is quicker than in any list.
+inline fn with_room<T>(size: Size) -> List<T> {
+  var list = List<T>()
+  list.reserve(size)
+  list
 }
 
 inline fn title_after_number(index: Index, from: Size, to: Size) -> Span {
@@ -153,14 +148,14 @@ simd fn add_neighbors(edit layouts: Layouts, index: Index, line: Line, stamp: St
   if line.to < index.text.size and index.line_end(line.to + 1) is some(to) {
     from = index.skip_decoration(line.to + 1)
     if from < to {
-      push(edit layouts.time_above, stamp, title_after_number(index, from, to), line)
+      layouts.add(:time_above, stamp, title_after_number(index, from, to), line)
     }
   }
 
   if line.from > 0 and index.line_start(line.from - 1) is some(start) {
     (from, to) = (index.skip_decoration(start), line.from - 1)
     if from < to {
-      push(edit layouts.time_below, stamp, title_after_number(index, from, to), line)
+      layouts.add(:time_below, stamp, title_after_number(index, from, to), line)
     }
   }
 }
@@ -178,12 +173,12 @@ simd fn add_among_words(edit layouts: Layouts, index: Index, line: Line, stamp: 
 
 inline fn add_time_first(edit layouts: Layouts, index: Index, line: Line, stamp: Stamp) {
   title = index.trimmed_back(index.skip_decoration(stamp.span.to), line.to)
-  push(edit layouts.time_first, stamp, title, line)
+  layouts.add(:time_first, stamp, title, line)
 }
 
 inline fn add_time_last(edit layouts: Layouts, index: Index, line: Line, stamp: Stamp) {
   title = title_after_number(index, index.skip_decoration(line.from), stamp.span.from)
-  push(edit layouts.time_last, stamp, title, line)
+  layouts.add(:time_last, stamp, title, line)
 }
 
 // Adds the line that starts at `from`, given its first colon, and returns where it ends.
@@ -205,7 +200,7 @@ simd fn add_any_line(
     }
 
     stop = index.next_stop(stamp.span.to)
-    if latest is some(start) and forms_range(text, start, stamp) {
+    if latest is some(start) and forms_range(index, start, stamp) {
       latest = Stamp {
         ..start,
         span: Span { from: start.span.from, to: stamp.span.to },
@@ -213,7 +208,7 @@ simd fn add_any_line(
       }
     } else {
       if latest is some(previous) {
-        if earlier.is_empty() { earlier.reserve(room_for_most_lists) }
+        if earlier.is_empty() { earlier = with_room(room_for_most_lists) }
         earlier.push(previous)
       }
 
@@ -246,19 +241,18 @@ simd fn add_crowded_line(edit layouts: Layouts, index: Index, line: Line, stamps
   if stamps.size < 3 { return }
 
   // A list on one line needs a title for every time, with a separator before the next time.
-  size_before = layouts.one_line.size
-  layouts.one_line.reserve(stamps.size)
+  size_before = layouts.lists[Int(Layout.one_line)].size
   for i, stamp in stamps {
     is_last = i + 1 == stamps.size
     to = if is_last { line.to } else { stamps[i + 1].span.from }
     title = Span { from: index.skip_decoration(stamp.span.to), to }
     end = index.skip_decoration_back(to)
     if title.from == to or (not is_last and is_blank(index.text[end..to])) {
-      layouts.one_line.truncate(size_before)
+      layouts.lists[Int(Layout.one_line)].truncate(size_before)
       return
     }
 
-    layouts.one_line.push(Entry(stamp, Span { from: title.from, to: end }, line.number))
+    layouts.add(:one_line, stamp, Span { from: title.from, to: end }, line)
   }
 }
 

@@ -33,6 +33,7 @@ pub simd fn Bitmaps.of(text: [u8], first_colon: Size) -> Bitmaps {
 
   hint.no_inline()
 
+  for ahead in 1..=8 { text.prefetch(text.size - 64 * ahead + 63) }
   size = bitmap_size(text)
   var bytes = List.filled(4 * size, u8(0))
   store(edit bytes, size, -block_size, Block { line_feeds: 1 << 63 })
@@ -41,6 +42,7 @@ pub simd fn Bitmaps.of(text: [u8], first_colon: Size) -> Bitmaps {
   end = search.two_lines_on(text, last_colon)
   var at = search.two_lines_back(text, first_colon) & ~7, block = Block {}
   while at <= min(end, text.size - block_size - lookahead) {
+    text.prefetch(at + 2 * search.prefetch_distance)
     block = classify(text, at, block)
     store(edit bytes, size, at, block)
     at += block_size

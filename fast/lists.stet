@@ -12,16 +12,19 @@ import ./starts
 // `skipped` counts the list's entries that weren't picked.
 pub data Choice { reading: Reading, picks: Picks, skipped: Size }
 
-pub fn best(text: [u8], layouts: Layouts, video_seconds: Int) -> Choice fails NoChapters {
+const room_for_most_blocks = 16
+
+pub simd fn best(text: [u8], layouts: Layouts, video_seconds: Int) -> Choice fails NoChapters {
   from layouts
   require video_seconds > 0
 
   var best: Choice? = none, lines_explained: Size = 0, cuts = List<Block>()
   var reason = NoChapters.no_list, refused_size: Size = 0  // These are of the longest refused list.
 
+  cuts.reserve(room_for_most_blocks)
+
   // In a tie, the layout that was tried first wins, and durations win over starts.
-  for layout in Layout.all {
-    entries = layouts.entries(layout)
+  for layout, entries in layouts.lists {
     if entries.size <= lines_explained { continue }
     blocks.cut(entries, edit cuts)
 
@@ -40,7 +43,14 @@ pub fn best(text: [u8], layouts: Layouts, video_seconds: Int) -> Choice fails No
 
     var next: Size = 0
     while next < cuts.size {
-      extent = starts.extent_of_list(text, entries, cuts, next, layout is :time_last, video_seconds)
+      extent = starts.extent_of_list(
+        text,
+        entries,
+        cuts,
+        next,
+        layout == Int(Layout.time_last),
+        video_seconds,
+      )
       list = entries[cuts[next].from..extent.end]
       next = extent.next
       if list.size <= lines_explained or (list.size == 1 and refused_size >= 1) { continue }

@@ -7,7 +7,7 @@ import ./entries { Entry }
 import ./lookalikes
 
 // Drops the lookalikes at each end of a list.
-pub simd fn trimmed(text: [u8], list: [Entry]) -> [Entry] {
+pub inline fn trimmed(text: [u8], list: [Entry]) -> [Entry] {
   from list
 
   var from: Size = 0, to = list.size

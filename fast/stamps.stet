@@ -5,7 +5,7 @@ import hint
 import ../read/stamps as plain { Stamp }
 import ../scan/scan { Span }
 import ./lookalikes
-import ./search { min_size }
+import ./index { Index }
 
 // Reads the stamp whose first colon is at `colon`, which has a digit on each side.
 pub inline fn stamp_at(text: [u8], colon: Size) -> Stamp? {
@@ -58,16 +58,18 @@ const may_continue: [Bool; 256] = arrays.filled_by(byte => {
 const may_go_on: [Bool; 256] = arrays.filled_by(byte => u8(byte) is '0'..='9' | ':' | '.')
 
 // Says whether two stamps of one line, with none between them, are the ends of a range.
-pub inline fn forms_range(text: [u8], start: Stamp, end: Stamp) -> Bool {
-  require text.size >= min_size, start.span.to <= end.span.from, end.span.to <= text.size
-
-  var from = start.span.to, to = end.span.from
-  while from < to and text[from] == ' ' { from += 1 }
-  while from < to and text[to - 1] == ' ' { to -= 1 }
-  to - from <= 3
-    and text[from..to] is "-" | "–" | "—" | "~" | "〜" | "～" | "to" | "->" | "-->" | "→"
+pub inline fn forms_range(index: Index, start: Stamp, end: Stamp) -> Bool {
+  text = index.text
+  between = text[start.span.to..end.span.from]
+  (between is " - " | "-" or is_range_mark(index, between, start.span.to))
     and start.seconds < end.seconds
     and not start.is_range
     and not lookalikes.is_scripture(text, start)
     and not lookalikes.is_time_of_day(text, end)
+}
+
+inline fn is_range_mark(index: Index, between: [u8], at: Size) -> Bool {
+  words = index.skip_decoration(at) - at
+  (words == between.size or between[words..].starts_with("to"))
+    and between.trim_chars(" ") is "-" | "–" | "—" | "~" | "〜" | "～" | "to" | "->" | "-->" | "→"
 }

@@ -59,6 +59,8 @@ pub inline fn picks_of(text: [u8], list: [Entry], is_rising: Bool, video_seconds
   from list
   require video_seconds > 0
 
+  if list is [only] { fail noise.doubt_about(text, only) else :no_list }
+
   listed = without_end_marker(noise.trimmed(text, list), video_seconds)
   has_opening = listed is [first, _, ..] and is_opening(first.seconds)
   if not has_opening and noise.reason_to_refuse(text, list) is some(reason) { fail reason }

@@ -17,8 +17,28 @@ pub inline fn with_marks(index: Index, text: [u8], title: Span) -> Span {
 const may_be_prefix: [Bool; 256] = arrays.filled_by(byte => u8(byte) is '#' | '@' | '.' | '-')
 const may_be_suffix: [Bool; 256] = arrays.filled_by(byte => u8(byte) is '+' | '#' | '.')
 
-// Takes back a mark at each end of a title, and then the other half of any bracket inside it.
 simd fn widened(index: Index, words: Span) -> Span {
+  hint.no_inline()
+
+  // Usually there's no mark before the title, and at most one pair of round brackets at its end.
+  text = index.text
+  if not may_be_prefix[text.get(words.from - 1) else 0] {
+    first = index.next_bracket(words.from, words.to)
+    if first >= words.to {
+      return Span { from: words.from, to: words.to + plain.size_of_suffix(text[words.to..]) }
+    }
+
+    is_one_pair = text[first] == '('
+      and text.get(words.to) == ')'
+      and index.next_bracket(first + 1, words.to) >= words.to
+    if is_one_pair { return Span { from: words.from, to: words.to + 1 } }
+  }
+
+  with_any_marks(index, words)
+}
+
+// Takes back a mark at each end of a title, and then the other half of any bracket inside it.
+simd fn with_any_marks(index: Index, words: Span) -> Span {
   hint.no_inline()
 
   limit = Span { from: index.skip_decoration_back(words.from), to: index.skip_decoration(words.to) }
@@ -49,7 +69,7 @@ pub inline fn without_list_number(index: Index, title: Span) -> Span {
   if not text[from].is_digit() { return title }
 
   var end = from + 1
-  while end < title.to and text[end].is_digit() { end += 1 }
+  for _ in 0..3 { end += Int(text.get(end) is some('0'..='9')) }
   words = index.skip_decoration(end)
   if end - from > 3 or words >= title.to { return title }
 
