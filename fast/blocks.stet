@@ -1,6 +1,6 @@
 // Cuts a layout's entries into blocks, in one pass. Both readings then work a block at a time.
 
-import ../choose/blocks as plain_blocks { max_lines_between }
+import ../plain/choose/blocks as plain_blocks { max_lines_between }
 import ./entries { Entry }
 
 // The entries in from..to are evenly spaced, and don't go back to 0:00.

@@ -2,7 +2,7 @@
 
 import arrays
 import masks
-import ../scan/scan { is_ornament }
+import ../plain/scan { is_ornament }
 import ./search { is_between }
 
 pub const block_size = 64

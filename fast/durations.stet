@@ -1,6 +1,6 @@
 // Reads a list's times as how long its chapters last.
 
-import ../choose/durations as plain { slack }
+import ../plain/choose/durations as plain { slack }
 import ./entries { Entry }
 import ./blocks { Block }
 import ./picks { Picks }

@@ -4,9 +4,9 @@
 // in registers. Everything else is in functions that aren't inlined.
 
 import hint
-import ../read/entries as plain { Place }
-import ../read/stamps { Stamp }
-import ../scan/scan { Span }
+import ../plain/read/entries as plain { Place }
+import ../plain/read/stamps { Stamp }
+import ../plain/scan { Span }
 import ./index { Index, Window }
 import ./stamps as fast_stamps { forms_range, stamp_at, usual_stamp_at }
 import ./titles { without_list_number }
@@ -56,20 +56,19 @@ pub simd fn by_layout(index: Index) -> Layouts {
       // There's no colon near the start of this line, so go on to the next line that has one.
       (colon, line_feeds) = index.next_colon(at)
       number += line_feeds
-      if line_feeds > 0 {
-        at = index.line_start(colon) else panic("there's no earlier colon")
+      start = index.line_start(colon) else panic("there's no earlier colon")
+      if start > at {
+        at = start
       } else {
-        at = add_any_line(edit layouts, index, at, colon, number) + 1
-        number += 1
+        (at, number) = (add_any_line(edit layouts, index, at, colon, number) + 1, number + 1)
       }
 
       continue
     }
 
-    at = (add_short_line(edit layouts, index, at, head, number)
-        else add_any_line(edit layouts, index, at, at + stop, number))
-      + 1
-    number += 1
+    end = add_short_line(edit layouts, index, at, head, number)
+      else add_any_line(edit layouts, index, at, at + stop, number)
+    (at, number) = (end + 1, number + 1)
   }
 
   layouts

@@ -2,7 +2,7 @@
 // zeros, with no branch on what language or decoration the text has.
 
 import hint
-import ../scan/scan { Span }
+import ../plain/scan { Span }
 import ./classify { Block, block_size, classify, lookahead }
 import ./search { min_size }
 

@@ -1,16 +1,15 @@
-import ../read/titles { bracket_at }
-import ../scan/plain { PlainScan }
+import ../plain/read/titles { bracket_at }
 
 // Compares the searches from a position in a text. It's put between two times, since the rest of a
 // text isn't indexed.
 fn expect_scans_agree(inside: Str, offset: Size) {
-  (text, at, plain) = ("1:1\n{inside}\n1:1".pad_end(min_size), offset + 4, PlainScan {})
+  (text, at) = ("1:1\n{inside}\n1:1".pad_end(min_size), offset + 4)
   bitmaps = Bitmaps.of(text, 1)
-  (index, line) = (bitmaps.index(text), plain.line_around(text, at))
+  (index, line) = (bitmaps.index(text), scan.line_around(text, at))
   (before, after) = (Span { from: line.from, to: at }, Span { from: at, to: line.to })
-  expect index.skip_decoration(at) == plain.skip_decoration(text, after)
-  expect index.skip_decoration_back(at) == plain.skip_decoration_back(text, before)
-  expect index.next_stop(at) == min(plain.next_colon(text, at), line.to)
+  expect index.skip_decoration(at) == scan.skip_decoration(text, after)
+  expect index.skip_decoration_back(at) == scan.skip_decoration_back(text, before)
+  expect index.next_stop(at) == min(scan.next_colon(text, at), line.to)
 }
 
 test "the index covers the lines on each side of the only time, wherever that is" {
@@ -54,7 +53,7 @@ test "the scans agree on which characters are decoration or brackets" {
   index = bitmaps.index(text)
   for at in starts {
     line = Span { from: at, to: if text[at] == '\n' { at } else { text.size } }
-    expect index.skip_decoration(at) == PlainScan {}.skip_decoration(text, line)
+    expect index.skip_decoration(at) == scan.skip_decoration(text, line)
     if bracket_at(text, at) is not none { expect index.next_bracket(at, at + 1) == at }
   }
 }

@@ -1,7 +1,7 @@
 // Tries each way to read a description's entries, and keeps the one that explains the most lines.
 
-import ../choose/lists as plain { Reading }
-import ../choose/reasons { NoChapters }
+import ../plain/choose/lists as plain { Reading }
+import ../plain/choose/reasons { NoChapters }
 import ./entries { Layout, Layouts }
 import ./blocks { Block }
 import ./durations

@@ -1,10 +1,10 @@
 // Recognizes, from the words beside it, a stamp that probably isn't a position in the video.
 
 import hint
-import ../read/books
-import ../read/lookalikes as plain { Lookalike, fits_a_clock, is_ambiguous, score_words }
-import ../read/stamps { Stamp }
-import ../scan/scan { Span }
+import ../plain/read/books
+import ../plain/read/lookalikes as plain { Lookalike, fits_a_clock, is_ambiguous, score_words }
+import ../plain/read/stamps { Stamp }
+import ../plain/scan { Span }
 import ./search { is_between, is_letter, mask_before, mask_from, min_size }
 
 pub inline fn of(text: [u8], stamp: Stamp) -> Lookalike? {

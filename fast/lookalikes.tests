@@ -1,10 +1,9 @@
-import ../read/stamps
-import ../scan/plain as plain_scan { PlainScan }
+import ../plain/read/stamps
 
 fn expect_agreement(text: Str) {
   padded = text.pad_end(min_size, '\n')
   all = Span { from: 0, to: text.size }
-  for stamp in stamps.all_stamps(PlainScan {}, text) {
+  for stamp in stamps.all_stamps(text) {
     expect of(padded, stamp) == plain.of(text, stamp)
     expect is_score(padded, all, stamp) == plain.is_score(text, stamp)
   }

@@ -1,8 +1,8 @@
 // Weighs the lookalikes in a list.
 
-import ../choose/noise as plain
-import ../choose/reasons { NoChapters }
-import ../read/lookalikes as plain_lookalikes { is_quarter_hour }
+import ../plain/choose/noise as plain
+import ../plain/choose/reasons { NoChapters }
+import ../plain/read/lookalikes as plain_lookalikes { is_quarter_hour }
 import ./entries { Entry }
 import ./lookalikes
 

@@ -2,8 +2,8 @@
 
 import arrays
 import hint
-import ../read/stamps as plain { Stamp }
-import ../scan/scan { Span }
+import ../plain/read/stamps as plain { Stamp }
+import ../plain/scan { Span }
 import ./lookalikes
 import ./index { Index }
 

@@ -1,7 +1,7 @@
 // Reads a list's times as the points where its chapters start.
 
-import ../choose/reasons { NoChapters }
-import ../choose/starts as plain { covers, is_opening, loses_too_many }
+import ../plain/choose/reasons { NoChapters }
+import ../plain/choose/starts as plain { covers, is_opening, loses_too_many }
 import ./entries { Entry }
 import ./blocks { Block }
 import ./noise { is_timetable }

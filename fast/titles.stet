@@ -2,8 +2,8 @@
 
 import arrays
 import hint
-import ../read/titles as plain { bracket_at, closing_after, opening_before }
-import ../scan/scan { Span }
+import ../plain/read/titles as plain { bracket_at, closing_after, opening_before }
+import ../plain/scan { Span }
 import ./index { Index }
 
 // Takes back the marks that belong to a title's words.

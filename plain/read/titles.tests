@@ -1,12 +1,10 @@
-import ../scan/vector { VectorScan }
-
 fn title(text: Str) -> Str {
-  span = title_in(VectorScan {}, text, Span { from: 0, to: text.size })
+  span = title_in(text, Span { from: 0, to: text.size })
   text[span.from..span.to]
 }
 
 fn unnumbered(text: Str) -> Str {
-  span = without_list_number(VectorScan {}, text, Span { from: 0, to: text.size })
+  span = without_list_number(text, Span { from: 0, to: text.size })
   title(text[span.from..span.to])
 }
 

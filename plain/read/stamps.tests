@@ -1,8 +1,4 @@
-import ../scan/vector { VectorScan }
-
-fn times_in(text: Str) -> List<Int> {
-  all_stamps(VectorScan {}, text).map(stamp => Int(stamp.seconds))
-}
+fn times_in(text: Str) -> List<Int> { all_stamps(text).map(stamp => Int(stamp.seconds)) }
 
 test "reads minutes and hours" {
   expect times_in("0:00 4:05 (75:00) 120:59") == [0, 245, 4500, 7259]

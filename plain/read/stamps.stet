@@ -1,6 +1,6 @@
 // Reads time stamps, such as 4:05, 75:00 or 1:02:03.
 
-import ../scan/scan { Scan, Span }
+import ../scan { Span }
 import ./lookalikes
 
 // A stamp's first number has at most three digits.
@@ -11,7 +11,7 @@ pub data Stamp { span: Span, seconds: Seconds, has_hours: Bool, is_range: Bool =
 
 const room_for_most_lists = 24
 
-pub fn all_stamps(scan: any Scan, text: Str) -> List<Stamp> {
+pub fn all_stamps(text: Str) -> List<Stamp> {
   var stamps = List<Stamp>(), from: Size = 0
   loop {
     decreases text.size - from

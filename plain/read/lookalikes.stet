@@ -1,6 +1,6 @@
 // Recognizes, from the words beside it, a stamp that probably isn't a position in the video.
 
-import ../scan/scan { Span }
+import ../scan { Span }
 import ./books
 import ./stamps { Stamp }
 

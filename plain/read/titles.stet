@@ -1,9 +1,9 @@
 // Cuts a title out of the text beside a stamp.
 
-import ../scan/scan { Scan, Span }
+import ../scan { Span }
 
 // Trims the decoration from a span, apart from the marks that belong to its words.
-pub fn title_in(scan: any Scan, text: Str, span: Span) -> Span {
+pub fn title_in(text: Str, span: Span) -> Span {
   require span.is_in(text)
 
   from = scan.skip_decoration(text, span)
@@ -18,7 +18,7 @@ pub fn title_in(scan: any Scan, text: Str, span: Span) -> Span {
 
 // Removes a number such as "1.", "2)", "3 -" or "04" from the start of a span, unless there are no
 // words after it.
-pub fn without_list_number(scan: any Scan, text: Str, span: Span) -> Span {
+pub fn without_list_number(text: Str, span: Span) -> Span {
   require span.is_in(text)
 
   from = scan.skip_decoration(text, span)

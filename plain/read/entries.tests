@@ -1,12 +1,8 @@
-import ../scan/vector { VectorScan }
-
-fn layouts_of(text: Str) -> Layouts {
-  by_layout(VectorScan {}, text) else panic("each test has a time")
-}
+fn layouts_of(text: Str) -> Layouts { by_layout(text) else panic("each test has a time") }
 
 fn shown(text: Str, entries: [Entry]) -> List<Text> {
   entries.map(entry => {
-    title = titles.title_in(VectorScan {}, text, entry.words)
+    title = titles.title_in(text, entry.words)
     "{entry.stamp.seconds} {text[title.from..title.to]}"
   })
 }

@@ -1,6 +1,6 @@
 // Marks are chapters whose titles haven't been trimmed yet.
 
-import ../scan/scan { Span }
+import ../scan { Span }
 
 pub data Mark { start: Int, words: Span }
 

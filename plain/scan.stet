@@ -1,0 +1,75 @@
+// The obvious way to search a description, a character at a time.
+
+// The bytes of a description from `from` up to, but not including, `to`.
+pub data Span { from: Size, to: Size } where from <= to
+
+// A span only means something in the text that it was found in.
+pub fn Span.is_in(self, text: Str) -> Bool { text.is_boundary(@from) and text.is_boundary(@to) }
+
+// Returns the first colon at or after `from` that has a digit on each side, or the text's size.
+pub fn next_colon(text: Str, from: Size) -> Size {
+  for at in max(from, 1)..text.size - 1 {
+    if text[at] == ':' and text[at - 1].is_digit() and text[at + 1].is_digit() { return at }
+  }
+
+  text.size
+}
+
+// Returns the line that `at` is in, without its line feed.
+pub fn line_around(text: Str, at: Size) -> Span {
+  require at <= text.size
+
+  var from = at, to = at
+  while from > 0 and text[from - 1] != '\n' { from -= 1 }
+  while to < text.size and text[to] != '\n' { to += 1 }
+  Span { from, to }
+}
+
+pub fn count_line_feeds(text: Str, span: Span) -> Size {
+  require span.is_in(text)
+
+  text.bytes[span.from..span.to].count(byte => byte == '\n')
+}
+
+// Returns where the decoration at the start of a span ends.
+pub fn skip_decoration(text: Str, span: Span) -> Size {
+  require span.is_in(text)
+
+  var rest = text[span.from..span.to], at = span.from
+  while rest.next_char() is some(c) and is_decoration(c) { at += c.utf8_size() }
+  at
+}
+
+// Returns where the decoration at the end of a span starts.
+pub fn skip_decoration_back(text: Str, span: Span) -> Size {
+  require span.is_in(text)
+
+  var rest = text[span.from..span.to], at = span.to
+  while rest.next_back() is some(c) and is_decoration(c) { at -= c.utf8_size() }
+  at
+}
+
+const punctuation = ascii_set("#()*+,-./:;<=>@[\\]^_`\{|}~")
+
+fn is_decoration(c: Char) -> Bool {
+  code = Int(c)
+  if code >= 128 { return is_ornament(code) }
+  code <= 32 or code == 127 or punctuation.has(u8(code))
+}
+
+// Says whether a character beyond ASCII is decoration. Quotation marks and currency signs aren't,
+// since they belong to the words beside them.
+pub table is_ornament(code_point: Int) -> Bool {
+  0xa0 or 0xb7                        => true  // The no-break space and the middle dot
+  0x2000..=0x2017 or 0x2020..=0x206f  => true  // Spaces, dashes, bullets and direction marks
+  0x20e3                              => true  // The keycap around a digit
+  0x2190..=0x21ff or 0x2300..=0x2bff  => true  // Arrows, boxes, shapes and dingbats
+  0x3000..=0x3002 or 0x3010 or 0x3011 => true  // The CJK space, stops and heavy brackets
+  0x301c or 0x30fb                    => true  // The wave dash and the katakana middle dot
+  0xfe00..=0xfe0f or 0xfeff           => true  // Variation selectors and the byte order mark
+  0xff08..=0xff0f or 0xff1a..=0xff1e  => true  // Full-width punctuation
+  0xff5c or 0xff5e                    => true  // The full-width bar and tilde
+  0x1f000..=0x1faff                   => true  // Emoji
+  0xe0020..=0xe007f                   => true  // The tags in a regional flag
+  else                                => false
+}
