@@ -25,9 +25,9 @@ pub type NoChapters = reasons.NoChapters
 
 // Returns the chapters that a description lists, for a video that lasts `video_seconds`.
 pub fn find(description: Str, video_seconds: Int) -> ChapterList fails NoChapters {
-  tested claim if succeeds { result.chapters.size >= 2 }
+  claim if succeeds { result.chapters.size >= 2 }
   tested claim if succeeds { divide_the_video(result.chapters, video_seconds) }
-  tested claim if succeeds {
+  claim if succeeds {
     every chapter in result.chapters { is_titled_from(chapter, description) }
   }
 

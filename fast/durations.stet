@@ -12,6 +12,7 @@ pub inline fn find_list(entries: [Entry], blocks: [Block], video_seconds: Int) -
   require video_seconds > 0
 
   var best = entries[..0], oldest: Size = 0, total = 0
+  if entries.size < 2 { return best }
   for i, block in blocks {
     if block.starts_list { (oldest, total) = (i, 0) }
     added = entries[block.from..block.to]
@@ -38,19 +39,18 @@ pub inline fn find_list(entries: [Entry], blocks: [Block], video_seconds: Int) -
 // Returns none if a chapter would start after the video has ended.
 pub fn tracks_of(list: [Entry], video_seconds: Int) -> Picks? {
   from list
+  claim if result is some(picks) { picks.entries().size >= 2 }
 
-  var count = 0, last_start = 0, end = 0
-  for entry in list {
-    if not is_track(entry, video_seconds) { continue }
-    (count, last_start, end) = (count + 1, end, end + entry.seconds)
-  }
-
-  if count < 2 or last_start >= video_seconds { return none }
-  if count == list.size {
+  picks: Picks = if list.all(entry => is_track(entry, video_seconds)) {
     :all(list)
   } else {
     :only(list.filter(entry => is_track(entry, video_seconds)))
   }
+
+  tracks = picks.entries()
+  if tracks.size < 2 { return none }
+  last_start = tracks[..tracks.size - 1].sum(entry => Int(entry.seconds))
+  if last_start < video_seconds { picks } else { none }
 }
 
 inline fn total_of(block: [Entry], video_seconds: Int) -> Int {

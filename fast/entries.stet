@@ -50,6 +50,8 @@ pub simd fn by_layout(index: Index) -> Layouts {
   var layouts = Layouts {}, number = 0
   var at = index.line_start(index.first_colon) else panic("there's no earlier colon")
   while at <= index.last_colon {
+    decreases index.last_colon - at
+
     head = index.window(at)
     stop = head.stops.trailing_zeros()
     if head.colons.trailing_zeros() != stop or stop == 64 {
@@ -188,11 +190,15 @@ simd fn add_any_line(
   colon: Size,
   number: Int,
 ) -> Size {
+  claim result >= colon
+
   hint.no_inline()
 
   text = index.text
   var earlier = List<Stamp>(), latest: Stamp? = none, stop = colon
   while text.get(stop) == ':' {
+    decreases text.size - stop
+
     stamp = stamp_at(text, stop) else {
       stop = index.next_stop(stop + 1)
       continue

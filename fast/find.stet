@@ -2,7 +2,7 @@
 // where it's explained.
 
 import hint
-import ../chapters { Chapter, ChapterList, NoChapters }
+import ../chapters { Chapter, ChapterList, NoChapters, Reading, is_titled_from }
 import ./entries { Entry }
 import ./index { Bitmaps, Index }
 import ./lists
@@ -10,6 +10,11 @@ import ./search { min_size }
 import ./titles { with_marks }
 
 pub fn find(description: Str, video_seconds: Int) -> ChapterList fails NoChapters {
+  claim if succeeds { result.chapters.size >= 2 }
+  claim if succeeds {
+    every chapter in result.chapters { is_titled_from(chapter, description) }
+  }
+
   if video_seconds < 1 { fail :invalid_length }
   if description.size >= min_size {
     return find_in(description, description.bytes, video_seconds)
@@ -25,6 +30,10 @@ pub fn find(description: Str, video_seconds: Int) -> ChapterList fails NoChapter
 simd fn find_in(description: Str, text: [u8], video_seconds: Int) -> ChapterList fails NoChapters {
   from description
   require text.size >= min_size, video_seconds > 0
+  claim if succeeds { result.chapters.size >= 2 }
+  claim if succeeds {
+    every chapter in result.chapters { is_titled_from(chapter, description) }
+  }
 
   colon = search.first_colon(text) else fail :no_times
   bitmaps = Bitmaps.of(text, colon)
@@ -32,26 +41,7 @@ simd fn find_in(description: Str, text: [u8], video_seconds: Int) -> ChapterList
   layouts = entries.by_layout(index)
   choice = lists.best(text, layouts, video_seconds)
 
-  picked = choice.picks.entries()
-  chapters = match choice.reading {
-    :starts => chapters_of(
-      description,
-      index,
-      picked,
-      picked[0].seconds,
-      video_seconds,
-      (i, _) => picked[i + 1].seconds,
-    )
-    :durations => chapters_of(
-      description,
-      index,
-      picked,
-      0,
-      video_seconds,
-      (i, start) => start + picked[i].seconds,
-    )
-  }
-
+  chapters = chapters_of(description, index, choice.picks.entries(), choice.reading, video_seconds)
   ChapterList { reading: choice.reading, chapters, skipped: choice.skipped }
 }
 
@@ -59,23 +49,33 @@ simd fn chapters_of(
   description: Str,
   index: Index,
   picked: [Entry],
-  first_start: Int,
+  reading: Reading,
   video_seconds: Int,
-  end_of: fn(Size, Int) -> Int,
 ) -> List<Chapter> {
   from description
+  require not picked.is_empty()
+  claim result.size == picked.size
+  claim every chapter in result { is_titled_from(chapter, description) }
 
   hint.no_inline()
 
-  var start = first_start
-  List.filled_by(picked.size, i => {
-    end = if i + 1 < picked.size { end_of(i, start) } else { video_seconds }
-    span = with_marks(index, description, picked[i].title)
-    Chapter {
-      start: replace(edit start, end),
-      end,
-      title: description[span.from..span.to],
-      title_at: span.from,
+  var chapters = List<Chapter>()
+  var start = if reading is :starts { Int(picked[0].seconds) } else { 0 }
+  chapters.reserve(picked.size)
+  for i, entry in picked {
+    end = if i + 1 == picked.size {
+      video_seconds
+    } else if reading is :starts {
+      Int(picked[i + 1].seconds)
+    } else {
+      start + entry.seconds
     }
-  })
+
+    span = with_marks(index, description, entry.title)
+    title = description[span.from..span.to]
+    chapters.push(Chapter { start, end, title, title_at: span.from })
+    start = end
+  }
+
+  chapters
 }

@@ -21,6 +21,7 @@ pub type Index {
   brackets: [u8],
 }
   where text.size >= min_size
+    and last_colon < text.size
     and stops.size == bitmap_size(text)
     and colons.size == stops.size
     and ink.size == stops.size
@@ -97,8 +98,12 @@ pub inline fn Index.window(self, at: Size) -> Window {
 // Returns the first colon between digits at or after `from`, and how many line feeds come before
 // it. There has to be one.
 pub inline fn Index.next_colon(self, from: Size) -> (Size, Int) {
+  claim result.0 >= from
+
   var at = from, line_feeds = 0, window = @window(at)
   while window.colons == 0 {
+    decreases 8 * @colons.size - at
+
     line_feeds += (window.stops & ((1 << reach) - 1)).count_ones()
     at += reach
     window = @window(at)
@@ -155,8 +160,12 @@ inline fn bits_from(bitmap: [u8], at: Size) -> u64 { bitmap.load_le64((at >> 3) 
 
 // These two rely on the line feed at each end of the text.
 inline fn next_bit(bitmap: [u8], from: Size) -> Size {
+  claim result >= from
+
   var at = from, bits = bits_from(bitmap, at)
   while bits == 0 {
+    decreases 8 * bitmap.size - at
+
     hint.cold_path()
     at += reach
     bits = bits_from(bitmap, at)

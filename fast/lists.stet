@@ -10,7 +10,7 @@ import ./picks { Picks }
 import ./starts
 
 // `skipped` counts the list's entries that weren't picked.
-pub data Choice { reading: Reading, picks: Picks, skipped: Size }
+pub data Choice { reading: Reading, picks: Picks, skipped: Size } where picks.entries().size >= 2
 
 const room_for_most_blocks = 16
 
@@ -19,21 +19,18 @@ pub simd fn best(text: [u8], layouts: Layouts, video_seconds: Int) -> Choice fai
   require video_seconds > 0
 
   var best: Choice? = none, lines_explained: Size = 0, cuts = List<Block>()
-  var reason = NoChapters.no_list, refused_size: Size = 0  // These are of the longest refused list.
-
   cuts.reserve(room_for_most_blocks)
+
+  // These are about the longest list that has been refused.
+  var reason: NoChapters = if layouts.may_have_other_times { :no_list } else { :no_times }
+  var refused_size: Size = 0
 
   // In a tie, the layout that was tried first wins, and durations win over starts.
   for layout, entries in layouts.lists {
     if entries.size <= lines_explained { continue }
     blocks.cut(entries, edit cuts)
 
-    tracks = if entries.size < 2 {
-      entries
-    } else {
-      durations.find_list(entries, cuts, video_seconds)
-    }
-
+    tracks = durations.find_list(entries, cuts, video_seconds)
     if tracks.size > max(lines_explained, 1)
         and noise.trimmed(text, tracks).size >= 2
         and durations.tracks_of(tracks, video_seconds) is some(picks) {
@@ -41,16 +38,10 @@ pub simd fn best(text: [u8], layouts: Layouts, video_seconds: Int) -> Choice fai
       best = Choice { reading: :durations, skipped: tracks.size - picks.entries().size, picks }
     }
 
+    ends_in_time = layout == Int(Layout.time_last)
     var next: Size = 0
     while next < cuts.size {
-      extent = starts.extent_of_list(
-        text,
-        entries,
-        cuts,
-        next,
-        layout == Int(Layout.time_last),
-        video_seconds,
-      )
+      extent = starts.extent_of_list(text, entries, cuts, next, ends_in_time, video_seconds)
       list = entries[cuts[next].from..extent.end]
       next = extent.next
       if list.size <= lines_explained or (list.size == 1 and refused_size >= 1) { continue }
@@ -62,16 +53,11 @@ pub simd fn best(text: [u8], layouts: Layouts, video_seconds: Int) -> Choice fai
 
       size = picks.entries().size
       if size > lines_explained {
-        (best, lines_explained) =
-          (Choice { reading: :starts, picks, skipped: list.size - size }, size)
+        best = Choice { reading: :starts, picks, skipped: list.size - size }
+        lines_explained = size
       }
     }
   }
 
-  best
-    else fail if refused_size == 0 and not layouts.may_have_other_times {
-      NoChapters.no_times
-    } else {
-      reason
-    }
+  best else fail reason
 }

@@ -10,12 +10,15 @@ import ./index { Index }
 // Reads the stamp whose first colon is at `colon`, which has a digit on each side.
 pub inline fn stamp_at(text: [u8], colon: Size) -> Stamp? {
   require colon < text.size
+  claim if result is some(stamp) { colon < stamp.span.to }
 
   usual_stamp_at(text, colon) else unusual_stamp_at(text, colon)
 }
 
 // Reads m:ss, mm:ss, h:mm:ss or hh:mm:ss. If it returns none, there may still be a stamp.
 pub inline fn usual_stamp_at(text: [u8], colon: Size) -> Stamp? {
+  claim if result is some(stamp) { colon < stamp.span.to }
+
   if colon < 3 or colon > text.size - 8 { return none }
 
   from = colon - 1 - Int(text[colon - 2].is_digit())
@@ -44,6 +47,7 @@ const tens: [u8; 256] = arrays.filled_by(byte => u8((u8(byte).to_digit(10) else 
 
 fn unusual_stamp_at(text: [u8], colon: Size) -> Stamp? {
   require colon < text.size
+  claim if result is some(stamp) { colon < stamp.span.to }
 
   hint.no_inline()
 

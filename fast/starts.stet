@@ -58,6 +58,7 @@ pub inline fn picks_of(text: [u8], list: [Entry], is_rising: Bool, video_seconds
     fails NoChapters {
   from list
   require video_seconds > 0
+  claim if succeeds { result.entries().size >= 2 }
 
   if list is [only] { fail noise.doubt_about(text, only) else :no_list }
 
@@ -74,6 +75,7 @@ pub inline fn picks_of(text: [u8], list: [Entry], is_rising: Bool, video_seconds
   }
 
   kept = picks.entries()
+  if loses_too_many(kept.size, listed.size) { fail :inconsistent }
   (first, last) = (kept[0].seconds, kept[kept.size - 1].seconds)
   if kept.size == 2 and first != 0 { fail :no_list }
 
@@ -103,7 +105,6 @@ fn without_mistakes(list: [Entry], video_seconds: Int) -> List<Entry> fails NoCh
   }
 
   if loses_too_many(inside, list.size) { fail :past_the_end }
-  if loses_too_many(latest.size, list.size) { fail :inconsistent }
 
   var kept = List<Entry>(), previous = -1
   kept.reserve(latest.size)
