@@ -26,7 +26,7 @@ pub type NoChapters = reasons.NoChapters
 // Returns the chapters that a description lists, for a video that lasts `video_seconds`.
 pub fn find(description: Str, video_seconds: Int) -> ChapterList fails NoChapters {
   claim if succeeds { result.chapters.size >= 2 }
-  tested claim if succeeds { divide_the_video(result.chapters, video_seconds) }
+  claim if succeeds { divide_the_video(result.chapters, video_seconds) }
   claim if succeeds {
     every chapter in result.chapters { is_titled_from(chapter, description) }
   }

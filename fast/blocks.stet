@@ -2,6 +2,7 @@
 
 import ../plain/choose/blocks as plain_blocks { max_lines_between }
 import ./entries { Entry }
+import ./picks { are_rising }
 
 // The entries in from..to are evenly spaced, and don't go back to 0:00.
 pub data Block {
@@ -11,10 +12,23 @@ pub data Block {
   is_rising: Bool,    // If this is false, it may be rising all the same.
 } where from < to
 
+// Each block starts where the one before it ends, and is in order if it says so.
+pub spec fn are_blocks_of(blocks: [Block], entries: [Entry]) -> Bool {
+  (every k in 1..blocks.size { blocks[k - 1].to == blocks[k].from })
+    and (every block in blocks {
+      not block.is_rising or are_rising(entries, block.from, block.to)
+    })
+}
+
 pub inline fn cut(entries: [Entry], edit blocks: List<Block>) {
+  claim are_blocks_of(blocks, entries)
+
   blocks.clear()
   var from: Size = 0
   while from < entries.size {
+    invariant are_blocks_of(blocks, entries)
+    invariant blocks.is_empty() or blocks[blocks.size - 1].to == from
+
     block = block_at(entries, from)
     blocks.push(block)
     from = block.to
@@ -23,6 +37,8 @@ pub inline fn cut(entries: [Entry], edit blocks: List<Block>) {
 
 inline fn block_at(entries: [Entry], from: Size) -> Block {
   require from < entries.size
+  claim result.from == from
+  claim if result.is_rising { are_rising(entries, from, result.to) }
 
   starts_list = from == 0 or must_start_list(entries[from - 1], entries[from])
   single = Block { from, to: from + 1, starts_list, is_rising: true }
@@ -36,6 +52,8 @@ inline fn block_at(entries: [Entry], from: Size) -> Block {
 
   var is_rising = true
   for i in from + 1..entries.size {
+    invariant if is_rising { are_rising(entries, from, i) }
+
     (previous, entry) = (entries[i - 1], entries[i])
     next_gap = entry.line - previous.line
     if next_gap != gap or goes_back_to_zero(previous, entry) {

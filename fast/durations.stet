@@ -3,7 +3,7 @@
 import ../plain/choose/durations as plain { slack }
 import ./entries { Entry }
 import ./blocks { Block }
-import ./picks { Picks }
+import ./picks { Picks, fit }
 
 // Returns the longest stretch of whole blocks that adds up to the video's length, which may be
 // empty.
@@ -40,6 +40,7 @@ pub inline fn find_list(entries: [Entry], blocks: [Block], video_seconds: Int) -
 pub fn tracks_of(list: [Entry], video_seconds: Int) -> Picks? {
   from list
   claim if result is some(picks) { picks.entries().size >= 2 }
+  claim if result is some(picks) { fit(picks.entries(), :durations, video_seconds) }
 
   picks: Picks = if list.all(entry => is_track(entry, video_seconds)) {
     :all(list)
@@ -59,5 +60,5 @@ inline fn total_of(block: [Entry], video_seconds: Int) -> Int {
 
 // A time within 5% of the video's length is the list's total, and not one of its tracks.
 inline fn is_track(entry: Entry, video_seconds: Int) -> Bool {
-  (entry.seconds - video_seconds).abs() > video_seconds / 20
+  entry.seconds > 0 and (entry.seconds - video_seconds).abs() > video_seconds / 20
 }

@@ -2,15 +2,17 @@
 // where it's explained.
 
 import hint
-import ../chapters { Chapter, ChapterList, NoChapters, Reading, is_titled_from }
+import ../chapters { Chapter, ChapterList, NoChapters, Reading, divide_the_video, is_titled_from }
 import ./entries { Entry }
 import ./index { Bitmaps, Index }
 import ./lists
+import ./picks { fit, sum_of }
 import ./search { min_size }
 import ./titles { with_marks }
 
 pub fn find(description: Str, video_seconds: Int) -> ChapterList fails NoChapters {
   claim if succeeds { result.chapters.size >= 2 }
+  claim if succeeds { divide_the_video(result.chapters, video_seconds) }
   claim if succeeds {
     every chapter in result.chapters { is_titled_from(chapter, description) }
   }
@@ -31,6 +33,7 @@ simd fn find_in(description: Str, text: [u8], video_seconds: Int) -> ChapterList
   from description
   require text.size >= min_size, video_seconds > 0
   claim if succeeds { result.chapters.size >= 2 }
+  claim if succeeds { divide_the_video(result.chapters, video_seconds) }
   claim if succeeds {
     every chapter in result.chapters { is_titled_from(chapter, description) }
   }
@@ -54,7 +57,9 @@ simd fn chapters_of(
 ) -> List<Chapter> {
   from description
   require not picked.is_empty()
+  proved require fit(picked, reading, video_seconds)
   claim result.size == picked.size
+  claim divide_the_video(result, video_seconds)
   claim every chapter in result { is_titled_from(chapter, description) }
 
   hint.no_inline()
@@ -63,6 +68,17 @@ simd fn chapters_of(
   var start = if reading is :starts { Int(picked[0].seconds) } else { 0 }
   chapters.reserve(picked.size)
   for i, entry in picked {
+    invariant chapters.size == i
+    invariant i == picked.size or 0 <= start < video_seconds
+    invariant i == picked.size
+      or start == if reading is :starts { Int(picked[i].seconds) } else { sum_of(picked[..i]) }
+    invariant i < picked.size or start == video_seconds
+    invariant every k, chapter in chapters {
+      0 <= chapter.start < chapter.end <= video_seconds
+        and chapter.end == if k + 1 < i { chapters[k + 1].start } else { start }
+    }
+
+    prove sum_of(picked[..i + 1]) == sum_of(picked[..i]) + entry.seconds
     end = if i + 1 == picked.size {
       video_seconds
     } else if reading is :starts {

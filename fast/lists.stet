@@ -6,7 +6,7 @@ import ./entries { Layout, Layouts }
 import ./blocks { Block }
 import ./durations
 import ./noise
-import ./picks { Picks }
+import ./picks { Picks, fit }
 import ./starts
 
 // `skipped` counts the list's entries that weren't picked.
@@ -17,6 +17,7 @@ const room_for_most_blocks = 16
 pub simd fn best(text: [u8], layouts: Layouts, video_seconds: Int) -> Choice fails NoChapters {
   from layouts
   require video_seconds > 0
+  claim if succeeds { fit(result.picks.entries(), result.reading, video_seconds) }
 
   var best: Choice? = none, lines_explained: Size = 0, cuts = List<Block>()
   cuts.reserve(room_for_most_blocks)
@@ -27,6 +28,8 @@ pub simd fn best(text: [u8], layouts: Layouts, video_seconds: Int) -> Choice fai
 
   // In a tie, the layout that was tried first wins, and durations win over starts.
   for layout, entries in layouts.lists {
+    invariant if best is some(choice) { fit(choice.picks.entries(), choice.reading, video_seconds) }
+
     if entries.size <= lines_explained { continue }
     blocks.cut(entries, edit cuts)
 
@@ -41,6 +44,10 @@ pub simd fn best(text: [u8], layouts: Layouts, video_seconds: Int) -> Choice fai
     ends_in_time = layout == Int(Layout.time_last)
     var next: Size = 0
     while next < cuts.size {
+      invariant if best is some(choice) {
+        fit(choice.picks.entries(), choice.reading, video_seconds)
+      }
+
       extent = starts.extent_of_list(text, entries, cuts, next, ends_in_time, video_seconds)
       list = entries[cuts[next].from..extent.end]
       next = extent.next

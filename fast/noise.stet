@@ -5,10 +5,12 @@ import ../plain/choose/reasons { NoChapters }
 import ../plain/read/lookalikes as plain_lookalikes { is_quarter_hour }
 import ./entries { Entry }
 import ./lookalikes
+import ./picks { are_rising }
 
 // Drops the lookalikes at each end of a list.
 pub inline fn trimmed(text: [u8], list: [Entry]) -> [Entry] {
   from list
+  claim if are_rising(list, 0, list.size) { are_rising(result, 0, result.size) }
 
   var from: Size = 0, to = list.size
   while from < to and lookalikes.of(text, list[from].stamp()) is not none { from += 1 }

@@ -3,9 +3,9 @@
 import ../plain/choose/reasons { NoChapters }
 import ../plain/choose/starts as plain { covers, is_opening, loses_too_many }
 import ./entries { Entry }
-import ./blocks { Block }
+import ./blocks { Block, are_blocks_of }
 import ./noise { is_timetable }
-import ./picks { Picks }
+import ./picks { Picks, are_rising, fit }
 
 // A list's entries end at `end`, and the next list begins with the block `next`. If `is_rising`,
 // the list is known to be in order.
@@ -22,11 +22,16 @@ pub inline fn extent_of_list(
   video_seconds: Int,
 ) -> Extent {
   require first < blocks.size
+  proved require are_blocks_of(blocks, entries)
   claim first < result.next
+  claim if result.is_rising { are_rising(entries, blocks[first].from, result.end) }
 
   from = blocks[first].from
   var end = blocks[first].to, next = first + 1, is_rising = blocks[first].is_rising, is_round = true
   while next < blocks.size and not blocks[next].starts_list {
+    invariant first < next <= blocks.size and from < end <= blocks[next - 1].to
+    invariant if is_rising { are_rising(entries, from, blocks[next - 1].to) }
+
     (previous, block) = (blocks[next - 1], blocks[next])
     (list, added) = (entries[from..block.from], entries[block.from..block.to])
     if not carries_on(list, added, video_seconds) { break }
@@ -58,7 +63,9 @@ pub inline fn picks_of(text: [u8], list: [Entry], is_rising: Bool, video_seconds
     fails NoChapters {
   from list
   require video_seconds > 0
+  proved require not is_rising or are_rising(list, 0, list.size)
   claim if succeeds { result.entries().size >= 2 }
+  claim if succeeds { fit(result.entries(), :starts, video_seconds) }
 
   if list is [only] { fail noise.doubt_about(text, only) else :no_list }
 
@@ -87,6 +94,8 @@ pub inline fn picks_of(text: [u8], list: [Entry], is_rising: Bool, video_seconds
 // Leaves out as few entries as it can, so that the rest start in order inside the video. Where
 // there's a choice, it keeps those that were written first.
 fn without_mistakes(list: [Entry], video_seconds: Int) -> List<Entry> fails NoChapters {
+  claim if succeeds { fit(result, :starts, video_seconds) }
+
   // longest[i] is the size of the longest rising sequence that begins with list[i], and latest[k]
   // is the latest start that begins one of k + 1 entries.
   var longest = List.filled(list.size, 0), latest = List<Int>(), inside: Size = 0
@@ -109,6 +118,9 @@ fn without_mistakes(list: [Entry], video_seconds: Int) -> List<Entry> fails NoCh
   var kept = List<Entry>(), previous = -1
   kept.reserve(latest.size)
   for i, entry in list {
+    invariant fit(kept, :starts, video_seconds)
+    invariant kept.is_empty() or kept[kept.size - 1].seconds == previous
+
     start = entry.seconds
     if previous < start < video_seconds and kept.size + longest[i] == latest.size {
       kept.push(entry)
