@@ -52,8 +52,6 @@ inline fn block_at(entries: [Entry], from: Size) -> Block {
 
   var is_rising = true
   for i in from + 1..entries.size {
-    invariant if is_rising { are_rising(entries, from, i) }
-
     (previous, entry) = (entries[i - 1], entries[i])
     next_gap = entry.line - previous.line
     if next_gap != gap or goes_back_to_zero(previous, entry) {

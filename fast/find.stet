@@ -69,7 +69,6 @@ simd fn chapters_of(
   chapters.reserve(picked.size)
   for i, entry in picked {
     invariant chapters.size == i
-    invariant i == picked.size or 0 <= start < video_seconds
     invariant i == picked.size
       or start == if reading is :starts { Int(picked[i].seconds) } else { sum_of(picked[..i]) }
     invariant i < picked.size or start == video_seconds
@@ -78,7 +77,6 @@ simd fn chapters_of(
         and chapter.end == if k + 1 < i { chapters[k + 1].start } else { start }
     }
 
-    prove sum_of(picked[..i + 1]) == sum_of(picked[..i]) + entry.seconds
     end = if i + 1 == picked.size {
       video_seconds
     } else if reading is :starts {

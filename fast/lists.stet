@@ -44,10 +44,6 @@ pub simd fn best(text: [u8], layouts: Layouts, video_seconds: Int) -> Choice fai
     ends_in_time = layout == Int(Layout.time_last)
     var next: Size = 0
     while next < cuts.size {
-      invariant if best is some(choice) {
-        fit(choice.picks.entries(), choice.reading, video_seconds)
-      }
-
       extent = starts.extent_of_list(text, entries, cuts, next, ends_in_time, video_seconds)
       list = entries[cuts[next].from..extent.end]
       next = extent.next

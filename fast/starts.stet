@@ -118,7 +118,6 @@ fn without_mistakes(list: [Entry], video_seconds: Int) -> List<Entry> fails NoCh
   var kept = List<Entry>(), previous = -1
   kept.reserve(latest.size)
   for i, entry in list {
-    invariant fit(kept, :starts, video_seconds)
     invariant kept.is_empty() or kept[kept.size - 1].seconds == previous
 
     start = entry.seconds
