@@ -22,6 +22,8 @@ pub fn find(description: Str, video_seconds: Int) -> ChapterList fails NoChapter
     return find_in(description, description.bytes, video_seconds)
   }
 
+  if not description.has(':') { fail :no_times }
+
   // Blank lines at the end change nothing, and give the masks a whole window to read.
   var padded = [u8('\n'); min_size]
   padded[..description.size].copy_from(description.bytes)

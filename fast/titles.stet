@@ -2,7 +2,7 @@
 
 import arrays
 import hint
-import ../plain/read/titles as plain { bracket_at, closing_after, opening_before }
+import ../plain/read/titles as plain
 import ../plain/scan { Span }
 import ./index { Index }
 
@@ -43,23 +43,13 @@ simd fn with_any_marks(index: Index, words: Span) -> Span {
 
   limit = Span { from: index.skip_decoration_back(words.from), to: index.skip_decoration(words.to) }
   text = index.text
-  var unopened = 0, unclosed = 0, at = index.next_bracket(words.from, words.to)
-  while at < words.to {
-    match bracket_at(text, at) {
-      some(:opening) => unclosed += 1
-      some(:closing(_)) => if unclosed > 0 { unclosed -= 1 } else { unopened += 1 }
-      none => {}
-    }
-
-    at = index.next_bracket(at + 1, words.to)
+  title = Span {
+    from: words.from
+      - plain.size_of_prefix(text[limit.from..words.from], text[words.from..words.to]),
+    to: words.to + plain.size_of_suffix(text[words.to..limit.to]),
   }
 
-  var from =
-    words.from - plain.size_of_prefix(text[limit.from..words.from], text[words.from..words.to])
-  var to = words.to + plain.size_of_suffix(text[words.to..limit.to])
-  for _ in 0..unopened { from = opening_before(text, from, limit.from) else break }
-  for _ in 0..unclosed { to = closing_after(text, to, limit.to) else break }
-  Span { from, to }
+  plain.with_brackets_balanced(text, title, limit)
 }
 
 // Removes a number such as "1.", "2)", "3 -" or "04" from the start of a title, unless there are no

@@ -61,7 +61,7 @@ pub fn size_of_suffix(margin: [u8]) -> Size {
 }
 
 // Widens a title within `limit` to take back the other half of any bracket inside it.
-fn with_brackets_balanced(text: [u8], title: Span, limit: Span) -> Span {
+pub fn with_brackets_balanced(text: [u8], title: Span, limit: Span) -> Span {
   // Most titles have no such bracket beside them, and their bytes needn't be read.
   first = opening_before(text, title.from, limit.from)
   if first is none and closing_after(text, title.to, limit.to) is none { return title }
@@ -82,7 +82,7 @@ fn with_brackets_balanced(text: [u8], title: Span, limit: Span) -> Span {
 }
 
 // Returns the start of the nearest opening bracket in limit..end.
-pub fn opening_before(text: [u8], end: Size, limit: Size) -> Size? {
+fn opening_before(text: [u8], end: Size, limit: Size) -> Size? {
   for at in reverse limit..end {
     if bracket_at(text, at) is some(:opening) { return at }
   }
@@ -91,7 +91,7 @@ pub fn opening_before(text: [u8], end: Size, limit: Size) -> Size? {
 }
 
 // Returns the end of the nearest closing bracket in start..limit.
-pub fn closing_after(text: [u8], start: Size, limit: Size) -> Size? {
+fn closing_after(text: [u8], start: Size, limit: Size) -> Size? {
   for at in start..limit {
     if bracket_at(text, at) is some(:closing(size)) { return at + size }
   }
