@@ -1,9 +1,9 @@
 // Sorts a block of 64 bytes into SIMD masks, which have a bit for each byte.
 
-import arrays
 import masks
 import ../plain/scan { is_ornament }
 import ./search { is_between }
+import ./tables
 
 pub const block_size = 64
 
@@ -84,8 +84,8 @@ table ByteClass | high: List<Int> | low: List<Int> {
 const content_classes: u8 = 0b0001_1111
 const bracket_classes: u8 = 0b1110_0000
 
-const by_high_half: [u8; 16] = arrays.filled_by(n => bits(k => ByteClass.all[k].high.has(n)))
-const by_low_half: [u8; 16] = arrays.filled_by(n => bits(k => ByteClass.all[k].low.has(n)))
+const by_high_half: [u8; 16] = tables.filled_by(n => bits(k => ByteClass.all[k].high.has(n)))
+const by_low_half: [u8; 16] = tables.filled_by(n => bits(k => ByteClass.all[k].low.has(n)))
 
 // Here they're the first three bytes of a wide character. Seven classes hold the common ornaments.
 // The last holds the rest, among other characters, so those are looked up one at a time.
@@ -104,9 +104,9 @@ const wide_brackets: u8 = 0b0110_0000
 const doubtful: u8 = 0b1000_0000
 
 // These are indexed by a byte's low six bits.
-const by_first: [u8; 64] = arrays.filled_by(n => bits(k => WideClass.all[k].first.has(0xc0 + n)))
-const by_second: [u8; 64] = arrays.filled_by(n => bits(k => WideClass.all[k].second.has(0x80 + n)))
-const by_third: [u8; 64] = arrays.filled_by(n => bits(k => WideClass.all[k].third.has(0x80 + n)))
+const by_first: [u8; 64] = tables.filled_by(n => bits(k => WideClass.all[k].first.has(0xc0 + n)))
+const by_second: [u8; 64] = tables.filled_by(n => bits(k => WideClass.all[k].second.has(0x80 + n)))
+const by_third: [u8; 64] = tables.filled_by(n => bits(k => WideClass.all[k].third.has(0x80 + n)))
 
 fn bits(is_set: fn(Int) -> Bool) -> u8 { u8(masks.bitmask_x16(k => k < 8 and is_set(k))) }
 

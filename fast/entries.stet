@@ -1,9 +1,8 @@
 // Finds the lines that could belong to a chapter list, in one pass over the index.
 //
 // The main loop only handles a short line with one time in a usual form, which it reads from masks
-// in registers. Everything else is in functions that aren't inlined.
+// in registers. Everything else is in functions of its own.
 
-import hint
 import ../plain/read/entries as plain { Place }
 import ../plain/read/stamps { Stamp }
 import ../plain/scan { Span }
@@ -45,8 +44,6 @@ inline fn Layouts.add(edit self, layout: Layout, stamp: Stamp, title: Span, line
 }
 
 pub simd fn by_layout(index: Index) -> Layouts {
-  hint.no_inline()
-
   var layouts = Layouts {}, number = 0
   var at = index.line_start(index.first_colon) else panic("there's no earlier colon")
   while at <= index.last_colon {
@@ -143,8 +140,6 @@ inline fn title_after_number(index: Index, from: Size, to: Size) -> Span {
 
 // Offers the line on each side of a bare time as its title, if it has words but no time.
 simd fn add_neighbors(edit layouts: Layouts, index: Index, line: Line, stamp: Stamp) {
-  hint.no_inline()
-
   layouts.may_have_other_times = true
   if line.to < index.text.size and index.line_end(line.to + 1) is some(to) {
     from = index.skip_decoration(line.to + 1)
@@ -162,8 +157,6 @@ simd fn add_neighbors(edit layouts: Layouts, index: Index, line: Line, stamp: St
 }
 
 simd fn add_among_words(edit layouts: Layouts, index: Index, line: Line, stamp: Stamp) {
-  hint.no_inline()
-
   layouts.may_have_other_times = true
   match place_of(index, line, stamp) {
     :start => add_time_first(edit layouts, index, line, stamp)
@@ -191,8 +184,6 @@ simd fn add_any_line(
   number: Int,
 ) -> Size {
   claim result >= colon
-
-  hint.no_inline()
 
   text = index.text
   var earlier = List<Stamp>(), latest: Stamp? = none, stop = colon
@@ -235,8 +226,6 @@ simd fn add_any_line(
 
 simd fn add_crowded_line(edit layouts: Layouts, index: Index, line: Line, stamps: [Stamp]) {
   require stamps.size >= 2
-
-  hint.no_inline()
 
   layouts.may_have_other_times = true
   (first, last) = (stamps[0], stamps[stamps.size - 1])

@@ -1,7 +1,6 @@
 // Gives the answers of plain/, quickly. Where a rule has a function of the same name there, that's
 // where it's explained.
 
-import hint
 import ../chapters { Chapter, ChapterList, NoChapters, Reading, divide_the_video, is_titled_from }
 import ./entries { Entry }
 import ./index { Bitmaps, Index }
@@ -63,8 +62,6 @@ simd fn chapters_of(
   claim result.size == picked.size
   claim divide_the_video(result, video_seconds)
   claim every chapter in result { is_titled_from(chapter, description) }
-
-  hint.no_inline()
 
   var chapters = List<Chapter>()
   var start = if reading is :starts { Int(picked[0].seconds) } else { 0 }

@@ -1,7 +1,6 @@
 // Keeps a description's masks as bitmaps, so that any search is a load, a shift and a count of
 // zeros, with no branch on what language or decoration the text has.
 
-import hint
 import ../plain/scan { Span }
 import ./classify { Block, block_size, classify, lookahead }
 import ./search { min_size }
@@ -31,8 +30,6 @@ inline fn bitmap_size(text: [u8]) -> Size { (text.size >> 3) + 24 }
 
 pub simd fn Bitmaps.of(text: [u8], first_colon: Size) -> Bitmaps {
   require text.size >= min_size, first_colon < text.size
-
-  hint.no_inline()
 
   for ahead in 1..=8 { text.prefetch(text.size - 64 * ahead + 63) }
   size = bitmap_size(text)
@@ -166,7 +163,6 @@ inline fn next_bit(bitmap: [u8], from: Size) -> Size {
   while bits == 0 {
     decreases 8 * bitmap.size - at
 
-    hint.cold_path()
     at += reach
     bits = bits_from(bitmap, at)
   }
@@ -177,7 +173,6 @@ inline fn next_bit(bitmap: [u8], from: Size) -> Size {
 inline fn after_previous_bit(bitmap: [u8], to: Size) -> Size {
   var end = to, bits = bits_before(bitmap, end)
   while bits == 0 {
-    hint.cold_path()
     end -= reach
     bits = bits_before(bitmap, end)
   }

@@ -1,6 +1,5 @@
 // Recognizes, from the words beside it, a stamp that probably isn't a position in the video.
 
-import hint
 import ../plain/read/books
 import ../plain/read/lookalikes as plain { Lookalike, fits_a_clock, is_ambiguous, score_words }
 import ../plain/read/stamps { Stamp }
@@ -40,8 +39,6 @@ inline fn may_have_clock_word(text: [u8], stamp: Stamp) -> Bool {
 
 simd fn judge_words(text: [u8], stamp: Stamp) -> Lookalike? {
   require text.size >= min_size, stamp.span.to <= text.size
-
-  hint.no_inline()
 
   word = if has_word_before(text, stamp) {
     word_before(text, stamp.span.from - 1)

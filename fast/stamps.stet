@@ -1,11 +1,10 @@
 // Reads time stamps. Those in unusual forms or places are left to the plain rules.
 
-import arrays
-import hint
 import ../plain/read/stamps as plain { Stamp }
 import ../plain/scan { Span }
 import ./lookalikes
 import ./index { Index }
+import ./tables
 
 // Reads the stamp whose first colon is at `colon`, which has a digit on each side.
 pub inline fn stamp_at(text: [u8], colon: Size) -> Stamp? {
@@ -43,23 +42,21 @@ inline fn sixtieths_at(text: [u8], at: Size) -> Int? {
   if units <= 9 and value < 60 { value } else { none }
 }
 
-const tens: [u8; 256] = arrays.filled_by(byte => u8((u8(byte).to_digit(10) else 0) * 10))
+const tens: [u8; 256] = tables.filled_by(byte => u8((u8(byte).to_digit(10) else 0) * 10))
 
 fn unusual_stamp_at(text: [u8], colon: Size) -> Stamp? {
   require colon < text.size
   claim if result is some(stamp) { colon < stamp.span.to }
 
-  hint.no_inline()
-
   plain.stamp_at(text, colon)
 }
 
 // The bytes that can make a time part of something longer, before it and after it.
-const may_continue: [Bool; 256] = arrays.filled_by(byte => {
+const may_continue: [Bool; 256] = tables.filled_by(byte => {
   u8(byte) is '0'..='9' | 'a'..='z' | 'A'..='Z' | ':' | '.' | '/' | '='
 })
 
-const may_go_on: [Bool; 256] = arrays.filled_by(byte => u8(byte) is '0'..='9' | ':' | '.')
+const may_go_on: [Bool; 256] = tables.filled_by(byte => u8(byte) is '0'..='9' | ':' | '.')
 
 // Says whether two stamps of one line, with none between them, are the ends of a range.
 pub inline fn forms_range(index: Index, start: Stamp, end: Stamp) -> Bool {

@@ -1,10 +1,9 @@
 // Finishes a title that has had all of its decoration trimmed.
 
-import arrays
-import hint
 import ../plain/read/titles as plain
 import ../plain/scan { Span }
 import ./index { Index }
+import ./tables
 
 // Takes back the marks that belong to a title's words.
 pub inline fn with_marks(index: Index, text: [u8], title: Span) -> Span {
@@ -14,12 +13,10 @@ pub inline fn with_marks(index: Index, text: [u8], title: Span) -> Span {
   if may_have_marks { widened(index, title) } else { title }
 }
 
-const may_be_prefix: [Bool; 256] = arrays.filled_by(byte => u8(byte) is '#' | '@' | '.' | '-')
-const may_be_suffix: [Bool; 256] = arrays.filled_by(byte => u8(byte) is '+' | '#' | '.')
+const may_be_prefix: [Bool; 256] = tables.filled_by(byte => u8(byte) is '#' | '@' | '.' | '-')
+const may_be_suffix: [Bool; 256] = tables.filled_by(byte => u8(byte) is '+' | '#' | '.')
 
 simd fn widened(index: Index, words: Span) -> Span {
-  hint.no_inline()
-
   // Usually there's no mark before the title, and at most one pair of round brackets at its end.
   text = index.text
   if not may_be_prefix[text.get(words.from - 1) else 0] {
@@ -39,8 +36,6 @@ simd fn widened(index: Index, words: Span) -> Span {
 
 // Takes back a mark at each end of a title, and then the other half of any bracket inside it.
 simd fn with_any_marks(index: Index, words: Span) -> Span {
-  hint.no_inline()
-
   limit = Span { from: index.skip_decoration_back(words.from), to: index.skip_decoration(words.to) }
   text = index.text
   title = Span {
