@@ -55,13 +55,17 @@ If there are no chapters, it fails with a `NoChapters`:
 It reads `0:00 Intro`, `1. Intro (0:00)`, `0:00 - 1:30 Intro`, a time on the line above or below its title, and `0:00 Intro | 1:30 Soup | 4:10 Pie`, with bullets, brackets, dashes or emoji around them. NOTES.md has the rules that it decides by.
 
 ## Speed
-SIMD masks find colons between digits, line edges and decoration, 32 bytes at a time. A description with no time in it costs one pass and no allocation. `stet build bench/main.stet -o tmp/bench && tmp/bench` times two million made-up descriptions of each kind, of about 1 KB each. On one core of a noisy 2.1 GHz Xeon, each took about:
+SIMD masks find colons between digits, 64 bytes at a time. A description with no such colon costs one pass and no allocation. In any other, the lines around the times are classified once, into bitmaps of colons, line edges, decoration and brackets, and the list is read from those.
 
-| Descriptions | `find` | `find_by_plain_scan` |
-|-|-|-|
-| None has a list | 0.2 µs | 0.6 µs |
-| 15% have one | 0.55 µs | 1.0 µs |
-| All have one | 1.8 µs | 2.6 µs |
+`stet build bench/main.stet -o tmp/bench && tmp/bench` times a day's uploads: 200,000 made-up descriptions of about 1 KB each, read from main memory. It can also time one kind of description, as in `tmp/bench starts`, and the plain scan, with `tmp/bench plain`. On one core of a 2.1 GHz Xeon, each took about this long in a quiet moment, and up to twice as long in a busy one:
+
+| Descriptions | `find` | `find` without AVX-512 | `find_by_plain_scan` |
+|-|-|-|-|
+| A day's uploads, which mix the rest | 0.45 µs | 0.6 µs | 2.0 µs |
+| No time (55%) | 0.07 µs | 0.09 µs | 0.4 µs |
+| Only stray times (15%) | 0.35 µs | 0.55 µs | 1.0 µs |
+| About 22 starting points (25%) | 1.2 µs | 1.6 µs | 6 µs |
+| About 14 durations (5%) | 0.9 µs | 1.2 µs | 4 µs |
 
 ## What's proved and what's tested
 These are proved of `find`, for every description and length:
@@ -73,8 +77,14 @@ These are proved of `find`, for every description and length:
 These are only tested:
 - That it finds the right list, times and titles, and refuses the right ones. The tests use written and generated descriptions, and none from real uploaders.
 - That a lone time never becomes a list, whatever is around it.
-- That `find_by_plain_scan` gives the same answers. It has its own searches, and shares the rules that judge what they find.
+- That `find_by_plain_scan` gives the same answers. It has its own searches and its own copy of most rules. The two share the lists of words and ornaments, some thresholds, and the code for unusual times and for marks around a title.
 - That no description makes it panic, and that hostile ones of several megabytes don't stall it. Indexes and sums that aren't proved safe are checked at run time.
 
 ## The code
-chapters.stet is the interface. scan/ has the vector and plain searches, read/ turns what they find into stamps, titles and entries, and choose/ decides which entries are a list.
+chapters.stet is the interface.
+
+plain/ is `find_by_plain_scan`, and is the place to read the rules. There scan.stet searches the text, read/ turns what it finds into stamps, titles and entries, and choose/ decides which entries are a list.
+
+fast/ is `find`. There classify.stet makes the masks, index.stet keeps them as bitmaps, entries.stet reads the lines, and lists.stet chooses among them.
+
+To change a rule, change it in plain/ and then in fast/, and give bench/oddities.stet some text that it applies to. `stet test --scripts` compares the two on 550,000 descriptions.

@@ -30,6 +30,7 @@ pub fn is_score(words: Str, stamp: Stamp) -> Bool {
   score_words.any(word => lower.contains(word))
 }
 
+// fast/lookalikes.stet searches for the first three letters of each.
 pub const score_words: List<Text> = [
   "score", "halftime", "half-time", "half time", "full-time", "full time",
 ]
@@ -42,7 +43,8 @@ pub fn is_ambiguous(stamp: Stamp) -> Bool { not stamp.has_hours and stamp.second
 
 pub fn fits_a_clock(stamp: Stamp) -> Bool { not stamp.has_hours and stamp.seconds / 60 < 24 }
 
-// Case matters, since a title may begin with "Am" or "Est".
+// Case matters, since a title may begin with "Am" or "Est". fast/lookalikes.stet counts on "Uhr"
+// being the only one that starts with a capital and a small letter.
 pub table is_clock_word(word: [u8]) -> Bool {
   "am" or "AM" or "a.m" or "A.M" or "pm" or "PM" or "p.m" or "P.M" => true
   "UTC" or "GMT" or "BST" or "CET" or "CEST" or "EET" or "MSK" => true
