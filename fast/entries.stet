@@ -241,7 +241,7 @@ simd fn add_crowded_line(edit layouts: Layouts, index: Index, line: Line, stamps
     to = if is_last { line.to } else { stamps[i + 1].span.from }
     title = Span { from: index.skip_decoration(stamp.span.to), to }
     end = index.skip_decoration_back(to)
-    if title.from == to or (not is_last and is_blank(index.text[end..to])) {
+    if title.from == to or (not is_last and is_blank(index.text.bytes[end..to])) {
       layouts.lists[Int(Layout.one_line)].truncate(size_before)
       return
     }
@@ -263,7 +263,7 @@ inline fn place_of(index: Index, line: Line, stamp: Stamp) -> Place {
 
   if after == line.to { return :end }
 
-  text = index.text
+  text = index.text.bytes
   if plain.is_remark(text[stamp.span.to..after], text[after..line.to]) { return :end }
 
   end = index.skip_decoration_back(stamp.span.from)

@@ -29,21 +29,23 @@ pub fn find(description: Str, video_seconds: Int) -> ChapterList fails NoChapter
   find_in(description, padded, video_seconds)
 }
 
-// `text` is the description, with any padding.
-simd fn find_in(description: Str, text: [u8], video_seconds: Int) -> ChapterList fails NoChapters {
+// Only the search for colons and the bitmaps read `padded`, which is the description with any
+// padding.
+simd fn find_in(description: Str, padded: [u8], video_seconds: Int) -> ChapterList
+    fails NoChapters {
   from description
-  require text.size >= min_size, video_seconds > 0
+  require padded.size >= min_size, video_seconds > 0
   claim if succeeds { result.chapters.size >= 2 }
   claim if succeeds { divide_the_video(result.chapters, video_seconds) }
   claim if succeeds {
     every chapter in result.chapters { is_titled_from(chapter, description) }
   }
 
-  colon = search.first_colon(text) else fail :no_times
-  bitmaps = Bitmaps.of(text, colon)
-  index = bitmaps.index(text)
+  colon = search.first_colon(padded) else fail :no_times
+  bitmaps = Bitmaps.of(padded, colon)
+  index = bitmaps.index(description)
   layouts = entries.by_layout(index)
-  choice = lists.best(text, layouts, video_seconds)
+  choice = lists.best(description, layouts, video_seconds)
 
   chapters = chapters_of(description, index, choice.picks.entries(), choice.reading, video_seconds)
   ChapterList { reading: choice.reading, chapters, skipped: choice.skipped }
@@ -84,7 +86,7 @@ simd fn chapters_of(
       start + entry.seconds
     }
 
-    span = with_marks(index, description, entry.title)
+    span = with_marks(index, entry.title)
     title = description[span.from..span.to]
     chapters.push(Chapter { start, end, title, title_at: span.from })
     start = end

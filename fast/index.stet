@@ -11,7 +11,7 @@ import ./search { min_size }
 pub type Bitmaps { bytes: List<u8>, first_colon: Size, last_colon: Size }
 
 pub type Index {
-  pub readonly text: [u8],
+  pub readonly text: Str,
   pub readonly first_colon: Size,
   pub readonly last_colon: Size,
   stops: [u8],  // Line feeds, and colons between digits
@@ -19,14 +19,13 @@ pub type Index {
   ink: [u8],  // Line feeds, and all that isn't decoration
   brackets: [u8],
 }
-  where text.size >= min_size
-    and last_colon < text.size
+  where last_colon < text.size
     and stops.size == bitmap_size(text)
     and colons.size == stops.size
     and ink.size == stops.size
     and brackets.size == stops.size
 
-inline fn bitmap_size(text: [u8]) -> Size { (text.size >> 3) + 24 }
+inline fn bitmap_size(text: [u8]) -> Size { (max(text.size, min_size) >> 3) + 24 }
 
 pub simd fn Bitmaps.of(text: [u8], first_colon: Size) -> Bitmaps {
   require text.size >= min_size, first_colon < text.size
@@ -69,7 +68,7 @@ inline fn store(edit bytes: [u8], size: Size, at: Int, block: Block) {
   bytes.store_le64(offset + 3 * size, block.brackets)
 }
 
-pub inline fn Bitmaps.index(self, text: [u8]) -> Index {
+pub inline fn Bitmaps.index(self, text: Str) -> Index {
   size = bitmap_size(text)
   Index {
     text,

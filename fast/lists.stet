@@ -14,7 +14,7 @@ pub data Choice { reading: Reading, picks: Picks, skipped: Size } where picks.en
 
 const room_for_most_blocks = 16
 
-pub simd fn best(text: [u8], layouts: Layouts, video_seconds: Int) -> Choice fails NoChapters {
+pub simd fn best(text: Str, layouts: Layouts, video_seconds: Int) -> Choice fails NoChapters {
   from layouts
   require video_seconds > 0
   claim if succeeds { fit(result.picks.entries(), result.reading, video_seconds) }

@@ -4,10 +4,10 @@ import ../plain/read/books
 import ../plain/read/lookalikes as plain { Lookalike, fits_a_clock, is_ambiguous, score_words }
 import ../plain/read/stamps { Stamp }
 import ../plain/scan { Span }
-import ./search { is_between, is_letter, mask_before, mask_from, min_size }
+import ./search { is_between, is_letter, mask_before, mask_from, window_of_short }
 
-pub inline fn of(text: [u8], stamp: Stamp) -> Lookalike? {
-  require text.size >= min_size, stamp.span.to <= text.size
+pub inline fn of(text: Str, stamp: Stamp) -> Lookalike? {
+  require stamp.span.to <= text.size
 
   if has_word_before(text, stamp) or may_have_clock_word(text, stamp) {
     judge_words(text, stamp)
@@ -16,34 +16,34 @@ pub inline fn of(text: [u8], stamp: Stamp) -> Lookalike? {
   }
 }
 
-pub inline fn is_scripture(text: [u8], stamp: Stamp) -> Bool {
+pub inline fn is_scripture(text: Str, stamp: Stamp) -> Bool {
   has_word_before(text, stamp) and judge_words(text, stamp) == :scripture
 }
 
-pub inline fn is_time_of_day(text: [u8], stamp: Stamp) -> Bool {
+pub inline fn is_time_of_day(text: Str, stamp: Stamp) -> Bool {
   may_have_clock_word(text, stamp) and judge_words(text, stamp) == :time_of_day
 }
 
-inline fn has_word_before(text: [u8], stamp: Stamp) -> Bool {
+inline fn has_word_before(text: Str, stamp: Stamp) -> Bool {
   at = stamp.span.from
   at >= 2 and text[at - 1] == ' ' and is_in_word(text[at - 2])
 }
 
 // Most titles start with a capital and a small letter, and of the clock words only "Uhr" does.
-inline fn may_have_clock_word(text: [u8], stamp: Stamp) -> Bool {
+inline fn may_have_clock_word(text: Str, stamp: Stamp) -> Bool {
   at = stamp.span.to + Int(text.get(stamp.span.to) == ' ')
   (first, second) = (text.get(at) else 0, text.get(at + 1) else 0)
   is_capitalized = is_between(first, 'A', 'Z') & (first != 'U') & is_between(second, 'a', 'z')
   is_letter(first) & (not is_capitalized)
 }
 
-simd fn judge_words(text: [u8], stamp: Stamp) -> Lookalike? {
-  require text.size >= min_size, stamp.span.to <= text.size
+simd fn judge_words(text: Str, stamp: Stamp) -> Lookalike? {
+  require stamp.span.to <= text.size
 
   word = if has_word_before(text, stamp) {
     word_before(text, stamp.span.from - 1)
   } else {
-    text[..0]
+    text.bytes[..0]
   }
 
   if word is "at" | "to" | "from" | "until" | "till" | "around" | "is" | "was" { return :sentence }
@@ -57,7 +57,7 @@ simd fn judge_words(text: [u8], stamp: Stamp) -> Lookalike? {
   is_verse = stamp.seconds / 60
       <= chapter_count(text, stamp.span.from - 1 - word.size, without_stop(word).size)
     and stamp.seconds % 60 > 0
-  if is_verse and not text[..stamp.span.from - 1 - word.size].ends_with("with ") {
+  if is_verse and not text.bytes[..stamp.span.from - 1 - word.size].ends_with("with ") {
     :scripture
   } else {
     none
@@ -68,9 +68,15 @@ simd fn judge_words(text: [u8], stamp: Stamp) -> Lookalike? {
 inline fn chapter_count(text: [u8], from: Size, size: Size) -> Int {
   require size <= 32
 
-  start = min(from, text.size - 32)
+  start = max(min(from, text.size - 32), 0)
   var lower = [u8(0); 32]
-  for k in 0..32 { lower[k] = text[start + k] | 0x20 }  // This leaves a full stop as it is.
+  if text.size < 32 {
+    lower = window_of_short(text)
+  } else {
+    for k in 0..32 { lower[k] = text[start + k] }
+  }
+
+  for k in 0..32 { lower[k] |= 0x20 }  // This leaves a full stop as it is.
   books.chapter_count(lower[from - start..from - start + size])
 }
 
@@ -92,8 +98,8 @@ inline fn is_in_word(byte: u8) -> Bool { is_letter(byte) | (byte == '.') }
 inline fn without_stop(word: [u8]) -> [u8] { word.strip_suffix(".") else word }
 
 // Says whether the words beside a stamp call it a score.
-pub simd fn is_score(text: [u8], words: Span, stamp: Stamp) -> Bool {
-  require text.size >= min_size, words.to <= text.size
+pub simd fn is_score(text: Str, words: Span, stamp: Stamp) -> Bool {
+  require words.to <= text.size
 
   if not is_ambiguous(stamp) { return false }
   for window in words.from..words.to by 30 {
@@ -104,7 +110,10 @@ pub simd fn is_score(text: [u8], words: Span, stamp: Stamp) -> Bool {
     while found != 0 {
       at = window + found.trailing_zeros()
       if at >= words.to { break }
-      if score_words.any(word => text[at..words.to].starts_with_no_case_ascii(word)) { return true }
+      if score_words.any(word => text.bytes[at..words.to].starts_with_no_case_ascii(word)) {
+        return true
+      }
+
       found &= found - 1
     }
   }
@@ -112,6 +121,6 @@ pub simd fn is_score(text: [u8], words: Span, stamp: Stamp) -> Bool {
   false
 }
 
-inline fn letters_at(text: [u8], at: Size, a: u8, b: u8, c: u8) -> u32 {
+inline fn letters_at(text: Str, at: Size, a: u8, b: u8, c: u8) -> u32 {
   mask_from(text, at, byte => (byte | 0x20 == a) | (byte | 0x20 == b) | (byte | 0x20 == c))
 }

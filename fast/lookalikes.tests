@@ -1,11 +1,10 @@
 import ../plain/read/stamps
 
 fn expect_agreement(text: Str) {
-  padded = text.pad_end(min_size, '\n')
   all = Span { from: 0, to: text.size }
   for stamp in stamps.all_stamps(text) {
-    expect of(padded, stamp) == plain.of(text, stamp)
-    expect is_score(padded, all, stamp) == plain.is_score(text, stamp)
+    expect of(text, stamp) == plain.of(text, stamp)
+    expect is_score(text, all, stamp) == plain.is_score(text, stamp)
   }
 }
 

@@ -8,7 +8,7 @@ import ./lookalikes
 import ./picks { are_rising }
 
 // Drops the lookalikes at each end of a list.
-pub inline fn trimmed(text: [u8], list: [Entry]) -> [Entry] {
+pub inline fn trimmed(text: Str, list: [Entry]) -> [Entry] {
   from list
   claim if are_rising(list, 0, list.size) { are_rising(result, 0, result.size) }
 
@@ -20,7 +20,7 @@ pub inline fn trimmed(text: [u8], list: [Entry]) -> [Entry] {
 
 // Refuses a list if a quarter or more of its lines look like something else, and says what the
 // first of those looks like.
-pub fn reason_to_refuse(text: [u8], list: [Entry]) -> NoChapters? {
+pub fn reason_to_refuse(text: Str, list: [Entry]) -> NoChapters? {
   var first: NoChapters? = none, doubts = 0
   for entry in list {
     doubt = doubt_about(text, entry) else continue
@@ -36,7 +36,7 @@ pub inline fn is_timetable(list: [Entry]) -> Bool {
   list.all(entry => is_quarter_hour(entry.stamp()))
 }
 
-pub simd fn doubt_about(text: [u8], entry: Entry) -> NoChapters? {
+pub simd fn doubt_about(text: Str, entry: Entry) -> NoChapters? {
   if lookalikes.of(text, entry.stamp()) is some(lookalike) { return plain.reason_for(lookalike) }
   if lookalikes.is_score(text, entry.title, entry.stamp()) { :scores } else { none }
 }

@@ -1,7 +1,7 @@
 // Searches a description with SIMD masks, which have a bit for each byte in a window of the text.
 // Masks are made on demand and never stored.
 //
-// These functions are inlined into a `simd fn`, and need a text of at least `min_size` bytes.
+// These functions are inlined into a `simd fn`.
 
 import masks
 
@@ -10,18 +10,35 @@ pub const min_size = 96
 
 // Bit k says whether text[at + k] matches, and is 0 past the end of the text.
 pub inline fn mask_from(text: [u8], at: Size, matches: fn(u8) -> Bool) -> u32 {
-  require text.size >= min_size, at < text.size
+  require at < text.size
 
+  if text.size < 32 { return mask_of_short(text, matches) >> at }
   start = min(at, text.size - 32)
   masks.bitmask_x32(k => matches(text[start + k])) >> (at - start)
 }
 
 // The top bit says whether text[end - 1] matches, and bits before the start of the text are 0.
 pub inline fn mask_before(text: [u8], end: Size, matches: fn(u8) -> Bool) -> u32 {
-  require text.size >= min_size, 0 < end <= text.size
+  require 0 < end <= text.size
 
+  if text.size < 32 { return mask_of_short(text, matches) <<% (32 - end) }
   start = max(end - 32, 0)
   masks.bitmask_x32(k => matches(text[start + k])) <<% (start + 32 - end)
+}
+
+inline fn mask_of_short(text: [u8], matches: fn(u8) -> Bool) -> u32 {
+  require text.size < 32
+
+  window = window_of_short(text)
+  masks.bitmask_x32(k => matches(window[k])) & ((u32(1) << text.size) - 1)
+}
+
+pub fn window_of_short(text: [u8]) -> [u8; 32] {
+  require text.size < 32
+
+  var window = [u8(0); 32]
+  window[..text.size].copy_from(text)
+  window
 }
 
 // Tests for masks use & and |, since `and` and `or` would branch.

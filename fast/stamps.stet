@@ -61,7 +61,7 @@ const may_go_on: [Bool; 256] = tables.filled_by(byte => u8(byte) is '0'..='9' | 
 // Says whether two stamps of one line, with none between them, are the ends of a range.
 pub inline fn forms_range(index: Index, start: Stamp, end: Stamp) -> Bool {
   text = index.text
-  between = text[start.span.to..end.span.from]
+  between = text.bytes[start.span.to..end.span.from]
   (between is " - " | "-" or is_range_mark(index, between, start.span.to))
     and start.seconds < end.seconds
     and not start.is_range

@@ -14,7 +14,7 @@ pub data Extent { end: Size, next: Size, is_rising: Bool }
 // Finds the end of the list that begins with blocks[first]. It takes in each block that carries on
 // from it, but a doubtful block only counts if a sound one comes after it.
 pub inline fn extent_of_list(
-  text: [u8],
+  text: Str,
   entries: [Entry],
   blocks: [Block],
   first: Size,
@@ -59,7 +59,7 @@ inline fn without_end_marker(list: [Entry], video_seconds: Int) -> [Entry] {
   if has_marker { list[..list.size - 1] } else { list }
 }
 
-pub inline fn picks_of(text: [u8], list: [Entry], is_rising: Bool, video_seconds: Int) -> Picks
+pub inline fn picks_of(text: Str, list: [Entry], is_rising: Bool, video_seconds: Int) -> Picks
     fails NoChapters {
   from list
   require video_seconds > 0

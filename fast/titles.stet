@@ -6,7 +6,8 @@ import ./index { Index }
 import ./tables
 
 // Takes back the marks that belong to a title's words.
-pub inline fn with_marks(index: Index, text: [u8], title: Span) -> Span {
+pub inline fn with_marks(index: Index, title: Span) -> Span {
+  text = index.text
   may_have_marks = may_be_prefix[text.get(title.from - 1) else 0]
     | may_be_suffix[text.get(title.to) else 0]
     | index.may_have_bracket(title)
@@ -18,7 +19,7 @@ const may_be_suffix: [Bool; 256] = tables.filled_by(byte => u8(byte) is '+' | '#
 
 simd fn widened(index: Index, words: Span) -> Span {
   // Usually there's no mark before the title, and at most one pair of round brackets at its end.
-  text = index.text
+  text = index.text.bytes
   if not may_be_prefix[text.get(words.from - 1) else 0] {
     first = index.next_bracket(words.from, words.to)
     if first >= words.to {
@@ -37,7 +38,7 @@ simd fn widened(index: Index, words: Span) -> Span {
 // Takes back a mark at each end of a title, and then the other half of any bracket inside it.
 simd fn with_any_marks(index: Index, words: Span) -> Span {
   limit = Span { from: index.skip_decoration_back(words.from), to: index.skip_decoration(words.to) }
-  text = index.text
+  text = index.text.bytes
   title = Span {
     from: words.from
       - plain.size_of_prefix(text[limit.from..words.from], text[words.from..words.to]),
@@ -50,7 +51,7 @@ simd fn with_any_marks(index: Index, words: Span) -> Span {
 // Removes a number such as "1.", "2)", "3 -" or "04" from the start of a title, unless there are no
 // words after it.
 pub inline fn without_list_number(index: Index, title: Span) -> Span {
-  (text, from) = (index.text, title.from)
+  (text, from) = (index.text.bytes, title.from)
   if not text[from].is_digit() { return title }
 
   var end = from + 1
