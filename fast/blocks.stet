@@ -1,7 +1,7 @@
 // Cuts a layout's entries into blocks, in one pass. Both readings then work a block at a time.
 
 import ../plain/choose/blocks as plain_blocks { max_lines_between }
-import ./entries { Entry }
+import ../plain/read/entry { Entry }
 import ./picks { are_rising }
 
 // The entries in from..to are evenly spaced, and don't go back to 0:00.

@@ -1,7 +1,7 @@
 // Reads a list's times as how long its chapters last.
 
 import ../plain/choose/durations as plain { slack }
-import ./entries { Entry }
+import ../plain/read/entry { Entry }
 import ./blocks { Block }
 import ./picks { Picks, fit }
 

@@ -4,32 +4,12 @@
 // in registers. Everything else is in functions of its own.
 
 import ../plain/read/entries as plain { Place }
+import ../plain/read/entry { Entry, Layout }
 import ../plain/read/stamps { Stamp }
 import ../plain/scan { Span }
 import ./index { Index, Window }
 import ./stamps as fast_stamps { forms_range, stamp_at, usual_stamp_at }
 import ./titles { without_list_number }
-
-// `title` has no decoration at its ends. Only differences between `line`s matter. The stamp's
-// fields are spelled out, since that packs them closer.
-pub data Entry { time: Span, title: Span, line: Int, seconds: u32, has_hours: Bool, is_range: Bool }
-
-inline fn Entry.new(stamp: Stamp, title: Span, line: Int) -> Entry {
-  Entry {
-    time: stamp.span,
-    title,
-    line,
-    seconds: u32(stamp.seconds),
-    has_hours: stamp.has_hours,
-    is_range: stamp.is_range,
-  }
-}
-
-pub inline fn Entry.stamp(self) -> Stamp {
-  Stamp { span: @time, seconds: @seconds, has_hours: @has_hours, is_range: @is_range }
-}
-
-pub type Layout = time_first | time_last | time_above | time_below | one_line
 
 // If `may_have_other_times` is false, every line with a time made an entry.
 pub data Layouts {
@@ -44,7 +24,7 @@ inline fn Layouts.add(edit self, layout: Layout, stamp: Stamp, title: Span, line
 }
 
 pub simd fn by_layout(index: Index) -> Layouts {
-  var layouts = Layouts {}, number = 0
+  var layouts = Layouts {}, number: Size = 0
   var at = index.line_start(index.first_colon) else panic("there's no earlier colon")
   while at <= index.last_colon {
     decreases index.last_colon - at
@@ -80,7 +60,7 @@ inline fn add_short_line(
   index: Index,
   from: Size,
   head: Window,
-  number: Int,
+  number: Size,
 ) -> Size? {
   stamp = try usual_stamp_at(index.text, from + head.stops.trailing_zeros())
   tail = index.window(stamp.span.to)
@@ -108,7 +88,7 @@ inline fn span_of(mask: u64, at: Size) -> Span {
   Span { from: at + mask.trailing_zeros(), to: at + mask.bit_width() }
 }
 
-data Line { from: Size, to: Size, number: Int }
+data Line { from: Size, to: Size, number: Size }
 
 // Adds a line that has one stamp.
 inline fn add_line(edit layouts: Layouts, index: Index, line: Line, stamp: Stamp) {
@@ -181,7 +161,7 @@ simd fn add_any_line(
   index: Index,
   from: Size,
   colon: Size,
-  number: Int,
+  number: Size,
 ) -> Size {
   claim result >= colon
 

@@ -2,7 +2,8 @@
 // where it's explained.
 
 import ../chapters { Chapter, ChapterList, NoChapters, Reading, divide_the_video, is_titled_from }
-import ./entries { Entry }
+import ../plain/read/entry { Entry }
+import ./entries
 import ./index { Bitmaps, Index }
 import ./lists
 import ./picks { fit, sum_of }

@@ -6,10 +6,10 @@ fn expect_scans_agree(inside: Str, offset: Size) {
   (text, at) = ("1:1\n{inside}\n1:1".pad_end(min_size), offset + 4)
   bitmaps = Bitmaps.of(text, 1)
   (index, line) = (bitmaps.index(text), scan.line_around(text, at))
-  (before, after) = (Span { from: line.from, to: at }, Span { from: at, to: line.to })
-  expect index.skip_decoration(at) == scan.skip_decoration(text, after)
-  expect index.skip_decoration_back(at) == scan.skip_decoration_back(text, before)
-  expect index.next_stop(at) == min(scan.next_colon(text, at), line.to)
+  after = Span { from: at, to: line.to }
+  expect index.skip_decoration(at) == scan.skip_decoration(text, at)
+  expect index.skip_decoration_back(at) == scan.skip_decoration_back(text, at)
+  expect index.next_stop(at) == (scan.first_colon(text, after) else line.to)
 }
 
 test "the index covers the lines on each side of the only time, wherever that is" {
@@ -52,8 +52,7 @@ test "the scans agree on which characters are decoration or brackets" {
   bitmaps = Bitmaps.of(text, 1)
   index = bitmaps.index(text)
   for at in starts {
-    line = Span { from: at, to: if text[at] == '\n' { at } else { text.size } }
-    expect index.skip_decoration(at) == scan.skip_decoration(text, line)
+    expect index.skip_decoration(at) == scan.skip_decoration(text, at)
     if bracket_at(text, at) is not none { expect index.next_bracket(at, at + 1) == at }
   }
 }

@@ -2,7 +2,8 @@
 
 import ../plain/choose/lists as plain { Reading }
 import ../plain/choose/reasons { NoChapters }
-import ./entries { Layout, Layouts }
+import ../plain/read/entry { Layout }
+import ./entries { Layouts }
 import ./blocks { Block }
 import ./durations
 import ./noise

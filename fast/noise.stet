@@ -3,7 +3,7 @@
 import ../plain/choose/noise as plain
 import ../plain/choose/reasons { NoChapters }
 import ../plain/read/lookalikes as plain_lookalikes { is_quarter_hour }
-import ./entries { Entry }
+import ../plain/read/entry { Entry }
 import ./lookalikes
 import ./picks { are_rising }
 

@@ -2,7 +2,7 @@
 
 import ../plain/choose/reasons { NoChapters }
 import ../plain/choose/starts as plain { covers, is_opening, loses_too_many }
-import ./entries { Entry }
+import ../plain/read/entry { Entry }
 import ./blocks { Block, are_blocks_of }
 import ./noise { is_timetable }
 import ./picks { Picks, are_rising, fit }

@@ -18,7 +18,7 @@ pub fn find(description: Str, video_seconds: Int) -> ChapterList fails NoChapter
   chapters.reserve(marks.size)
   for i, mark in marks {
     end = if i + 1 < marks.size { marks[i + 1].start } else { video_seconds }
-    span = titles.title_in(description, mark.words)
+    span = titles.with_marks(description, mark.title)
     title = description[span.from..span.to]
     chapters.push(Chapter { start: mark.start, end, title, title_at: span.from })
   }

@@ -6,13 +6,13 @@ pub data Span { from: Size, to: Size } where from <= to
 // A span only means something in the text that it was found in.
 pub fn Span.is_in(self, text: Str) -> Bool { text.is_boundary(@from) and text.is_boundary(@to) }
 
-// Returns the first colon at or after `from` that has a digit on each side, or the text's size.
-pub fn next_colon(text: Str, from: Size) -> Size {
-  for at in max(from, 1)..text.size - 1 {
+// Returns the first colon in a span that has a digit on each side.
+pub fn first_colon(text: Str, span: Span) -> Size? {
+  for at in max(span.from, 1)..min(span.to, text.size - 1) {
     if text[at] == ':' and text[at - 1].is_digit() and text[at + 1].is_digit() { return at }
   }
 
-  text.size
+  none
 }
 
 // Returns the line that `at` is in, without its line feed.
@@ -31,21 +31,21 @@ pub fn count_line_feeds(text: Str, span: Span) -> Size {
   text.bytes[span.from..span.to].count(byte => byte == '\n')
 }
 
-// Returns where the decoration at the start of a span ends.
-pub fn skip_decoration(text: Str, span: Span) -> Size {
-  require span.is_in(text)
+// Returns where the decoration that starts at `from` ends, or else its line does.
+pub fn skip_decoration(text: Str, from: Size) -> Size {
+  require text.is_boundary(from)
 
-  var rest = text[span.from..span.to], at = span.from
-  while rest.next_char() is some(c) and is_decoration(c) { at += c.utf8_size() }
+  var rest = text[from..], at = from
+  while rest.next_char() is some(c) and c != '\n' and is_decoration(c) { at += c.utf8_size() }
   at
 }
 
-// Returns where the decoration at the end of a span starts.
-pub fn skip_decoration_back(text: Str, span: Span) -> Size {
-  require span.is_in(text)
+// Returns where the decoration that ends at `to` starts, or else its line does.
+pub fn skip_decoration_back(text: Str, to: Size) -> Size {
+  require text.is_boundary(to)
 
-  var rest = text[span.from..span.to], at = span.to
-  while rest.next_back() is some(c) and is_decoration(c) { at -= c.utf8_size() }
+  var rest = text[..to], at = to
+  while rest.next_back() is some(c) and c != '\n' and is_decoration(c) { at -= c.utf8_size() }
   at
 }
 

@@ -1,7 +1,7 @@
 // A block is a stretch of entries that look like one list on the page: they're evenly spaced, and
 // don't go back to 0:00. A list may be several blocks, with headings or blank lines between them.
 
-import ../read/entries { Entry }
+import ../read/entry { Entry }
 
 // This leaves room for a heading, or for a chapter's summary and links.
 pub const max_lines_between = 8
@@ -25,7 +25,7 @@ pub fn end_of(entries: [Entry], from: Size) -> Size {
 pub fn must_start_list(entries: [Entry], i: Size) -> Bool {
   require 1 <= i < entries.size
 
-  goes_back_to_zero = entries[i].stamp.seconds == 0 and entries[i - 1].stamp.seconds > 0
+  goes_back_to_zero = entries[i].seconds == 0 and entries[i - 1].seconds > 0
   goes_back_to_zero or gap_before(entries, i) > max_lines_between + 1
 }
 

@@ -1,7 +1,7 @@
 // Reads a list's times as how long its chapters last, as on an album. The evidence for that reading
 // is that they add up to the video's length.
 
-import ../read/entries { Entry }
+import ../read/entry { Entry }
 import ./blocks
 import ./marks { Mark, are_in_order_within }
 
@@ -15,7 +15,7 @@ pub fn find_list(entries: [Entry], video_seconds: Int) -> [Entry] {
     if end > 0 and blocks.must_start_list(entries, end) { (from, total) = (end, 0) }
     block = entries[end..blocks.end_of(entries, end)]
     end += block.size
-    if block.any(entry => entry.stamp.seconds == 0 or entry.stamp.is_range) {
+    if block.any(entry => entry.seconds == 0 or entry.is_range) {
       (from, total) = (end, 0)
       continue
     }
@@ -44,8 +44,8 @@ pub fn marks_of(list: [Entry], video_seconds: Int) -> List<Mark>? {
   for entry in list {
     if not is_track(entry, video_seconds) { continue }
     if start >= video_seconds { return none }
-    marks.push(Mark { start, words: entry.words })
-    start += entry.stamp.seconds
+    marks.push(Mark { start, title: entry.title })
+    start += entry.seconds
   }
 
   if marks.size >= 2 { marks } else { none }
@@ -55,11 +55,11 @@ pub fn marks_of(list: [Entry], video_seconds: Int) -> List<Mark>? {
 pub fn slack(tracks: Int, video_seconds: Int) -> Int { min(3 * tracks, video_seconds / 20) }
 
 fn total_of(block: [Entry], video_seconds: Int) -> Int {
-  block.sum(entry => if is_track(entry, video_seconds) { entry.stamp.seconds } else { 0 })
+  block.sum(entry => if is_track(entry, video_seconds) { entry.seconds } else { 0 })
 }
 
 // A time within 5% of the video's length is the list's total, and not one of its tracks.
 fn is_track(entry: Entry, video_seconds: Int) -> Bool {
-  seconds = entry.stamp.seconds
+  seconds = entry.seconds
   seconds > 0 and (seconds - video_seconds).abs() > video_seconds / 20
 }

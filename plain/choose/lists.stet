@@ -1,6 +1,7 @@
 // Tries each way to read a description's entries, and keeps the one that explains the most lines.
 
-import ../read/entries { Entry, Layouts }
+import ../read/entries { Layouts }
+import ../read/entry { Entry, Layout }
 import ./durations
 import ./marks { Mark, are_in_order_within }
 import ./noise
@@ -22,11 +23,10 @@ pub fn best(text: Str, layouts: Layouts, video_seconds: Int) -> Choice fails NoC
 
   // In a tie, the layout that was tried first wins.
   var search = Search { text, video_seconds }
-  search.try_layout(layouts.time_first)
-  search.try_layout(layouts.time_last)
-  search.try_layout(layouts.time_above)
-  search.try_layout(layouts.time_below)
-  search.try_layout(layouts.one_line)
+  for layout in Layout.all {
+    search.try_layout(layouts.entries(layout), layout is :time_last)
+  }
+
   if search.best.marks.is_empty() { fail search.reason }
   search.best
 }
@@ -41,14 +41,14 @@ type Search {
 } where video_seconds > 0
   claim @best.marks.size != 1 and are_in_order_within(@best.marks, @video_seconds)
 
-fn Search.try_layout(edit self, entries: [Entry]) {
+fn Search.try_layout(edit self, entries: [Entry], ends_in_time: Bool) {
   // Durations go first, to win a tie. A few times often rise by chance, but seldom add up by
   // chance.
   @try_durations(durations.find_list(entries, @video_seconds))
 
   var from: Size = 0
   while from < entries.size {
-    extent = sections.extent_of_list(@text, entries, from, @video_seconds)
+    extent = sections.extent_of_list(@text, entries, from, ends_in_time, @video_seconds)
     @try_starts(entries[from..extent.end])
     from = extent.next
   }

@@ -2,7 +2,7 @@
 
 import ../scan { Span }
 
-pub data Mark { start: Int, words: Span }
+pub data Mark { start: Int, title: Span }
 
 pub spec fn are_in_order_within(marks: [Mark], video_seconds: Int) -> Bool {
   (every mark in marks { 0 <= mark.start < video_seconds })

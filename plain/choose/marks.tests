@@ -1,5 +1,5 @@
 fn rising(starts: [Int]) -> List<Int> {
-  marks = starts.map(start => Mark { start, words: Span { from: 0, to: 0 } })
+  marks = starts.map(start => Mark { start, title: Span { from: 0, to: 0 } })
   longest_rising(marks).map(mark => mark.start)
 }
 

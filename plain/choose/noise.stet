@@ -1,7 +1,7 @@
 // Weighs the lookalikes in a list. One by itself proves little: "John 3:16" between two chapters,
 // in order, is a chapter about John.
 
-import ../read/entries { Entry }
+import ../read/entry { Entry }
 import ../read/lookalikes { Lookalike }
 import ./reasons { NoChapters }
 
@@ -10,8 +10,8 @@ pub fn trimmed(text: Str, list: [Entry]) -> [Entry] {
   from list
 
   var rest = list
-  while rest is [first, ..] and lookalikes.of(text, first.stamp) is not none { rest = rest[1..] }
-  while rest is [.., last] and lookalikes.of(text, last.stamp) is not none {
+  while rest is [first, ..] and lookalikes.of(text, first.stamp()) is not none { rest = rest[1..] }
+  while rest is [.., last] and lookalikes.of(text, last.stamp()) is not none {
     rest = rest[..rest.size - 1]
   }
 
@@ -26,12 +26,12 @@ pub fn reason_to_refuse(text: Str, list: [Entry]) -> NoChapters? {
 }
 
 pub fn is_timetable(list: [Entry]) -> Bool {
-  list.all(entry => lookalikes.is_quarter_hour(entry.stamp))
+  list.all(entry => lookalikes.is_quarter_hour(entry.stamp()))
 }
 
 pub fn doubt_about(text: Str, entry: Entry) -> NoChapters? {
-  if lookalikes.of(text, entry.stamp) is some(lookalike) { return reason_for(lookalike) }
-  if lookalikes.is_score(text[entry.words.from..entry.words.to], entry.stamp) {
+  if lookalikes.of(text, entry.stamp()) is some(lookalike) { return reason_for(lookalike) }
+  if lookalikes.is_score(text[entry.title.from..entry.title.to], entry.stamp()) {
     :scores
   } else {
     none

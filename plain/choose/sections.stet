@@ -1,6 +1,6 @@
 // Joins the blocks that are sections of one list of starting points.
 
-import ../read/entries { Entry }
+import ../read/entry { Entry }
 import ./blocks
 import ./noise
 
@@ -9,7 +9,13 @@ pub data Extent { end: Size, next: Size }
 
 // Finds the end of the list that starts at `from`. It takes in each block that carries on from it,
 // but a doubtful block only counts if a sound one comes after it.
-pub fn extent_of_list(text: Str, entries: [Entry], from: Size, video_seconds: Int) -> Extent {
+pub fn extent_of_list(
+  text: Str,
+  entries: [Entry],
+  from: Size,
+  ends_in_time: Bool,
+  video_seconds: Int,
+) -> Extent {
   require from < entries.size
   claim from < result.end <= result.next <= entries.size
 
@@ -21,7 +27,7 @@ pub fn extent_of_list(text: Str, entries: [Entry], from: Size, video_seconds: In
 
     is_doubtful = block.all(entry => noise.doubt_about(text, entry) is not none)
       or (noise.is_timetable(block) and not is_round)
-      or (next == first_end and is_afterthought(entries[from..next], block))
+      or (next == first_end and is_afterthought(entries[from..next], block, ends_in_time))
     is_round = is_round and noise.is_timetable(block)
     next += block.size
     if not is_doubtful { end = next }
@@ -33,15 +39,15 @@ pub fn extent_of_list(text: Str, entries: [Entry], from: Size, video_seconds: In
 fn carries_on(list: [Entry], block: [Entry], video_seconds: Int) -> Bool {
   require not list.is_empty(), not block.is_empty()
 
-  (last, next) = (list[list.size - 1].stamp.seconds, block[0].stamp.seconds)
+  (last, next) = (list[list.size - 1].seconds, block[0].seconds)
   if block.size == 1 { return last < next < video_seconds }
 
   // Several lines are enough to carry on past a mistake in the list's last line.
-  last < next or (list is [.., _, before_last, _] and before_last.stamp.seconds < next)
+  last < next or (list is [.., _, before_last, _] and before_last.seconds < next)
 }
 
 // One line that ends in a time, set apart from a list with no other breaks, is likelier to be a
 // result such as "Kiel - Flensburg 28:25" than a chapter.
-fn is_afterthought(list: [Entry], block: [Entry]) -> Bool {
-  list.size >= 2 and block is [entry] and entry.words.to == entry.stamp.span.from
+fn is_afterthought(list: [Entry], block: [Entry], ends_in_time: Bool) -> Bool {
+  list.size >= 2 and block.size == 1 and ends_in_time
 }

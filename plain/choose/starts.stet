@@ -1,6 +1,6 @@
 // Reads a list's times as the points where its chapters start.
 
-import ../read/entries { Entry }
+import ../read/entry { Entry }
 import ./marks { Mark, are_in_order_within, longest_rising }
 import ./noise
 import ./reasons { NoChapters }
@@ -12,7 +12,7 @@ pub fn marks_of(text: Str, list: [Entry], video_seconds: Int) -> List<Mark> fail
   }
 
   listed = without_end_marker(noise.trimmed(text, list), video_seconds)
-  has_opening = listed is [first, _, ..] and is_opening(first.stamp.seconds)
+  has_opening = listed is [first, _, ..] and is_opening(first.seconds)
   if not has_opening and noise.reason_to_refuse(text, list) is some(reason) { fail reason }
   if listed.size < 2 { fail :no_list }
   if not has_opening and noise.is_timetable(listed) { fail :times_of_day }
@@ -20,8 +20,8 @@ pub fn marks_of(text: Str, list: [Entry], video_seconds: Int) -> List<Mark> fail
   var inside = List<Mark>()
   inside.reserve(listed.size)
   for entry in listed {
-    start = entry.stamp.seconds
-    if start < video_seconds { inside.push(Mark { start, words: entry.words }) }
+    start = entry.seconds
+    if start < video_seconds { inside.push(Mark { start, title: entry.title }) }
   }
 
   if loses_too_many(inside.size, listed.size) { fail :past_the_end }
@@ -51,6 +51,6 @@ pub fn loses_too_many(kept: Size, listed: Size) -> Bool { kept * 4 < listed * 3 
 
 // A last line such as "10:00 End" isn't a mistake. Its writer may have rounded the length up.
 fn without_end_marker(list: [Entry], video_seconds: Int) -> [Entry] {
-  has_marker = list is [.., last] and last.stamp.seconds - video_seconds is 0 | 1
+  has_marker = list is [.., last] and last.seconds - video_seconds is 0 | 1
   if has_marker { list[..list.size - 1] } else { list }
 }

@@ -2,14 +2,10 @@
 // entry, so nothing later can turn it into a chapter.
 
 import ../scan { Span }
-import ./stamps { Stamp, all_stamps }
+import ./entry { Entry, Layout }
+import ./stamps { Stamp, stamps_in }
 import ./titles
 
-// `words` holds the title, with its decoration still on. Only differences between `line`s matter.
-pub data Entry { stamp: Stamp, words: Span, line: Size }
-
-// An uploader keeps to one layout in a list, so each layout's entries are judged apart. A line such
-// as "0:00 John 3:16" is in two of them.
 pub data Layouts {
   time_first: List<Entry> = [],  // 0:00 Intro
   time_last: List<Entry> = [],   // Intro 0:00
@@ -18,26 +14,32 @@ pub data Layouts {
   one_line: List<Entry> = [],  // 0:00 Intro | 1:30 Soup | 4:00 Pie
 }
 
+pub fn Layouts.entries(self, layout: Layout) -> [Entry] {
+  match layout {
+    :time_first => @time_first
+    :time_last => @time_last
+    :time_above => @time_above
+    :time_below => @time_below
+    :one_line => @one_line
+  }
+}
+
 // Returns none if the text has no times at all.
 pub fn by_layout(text: Str) -> Layouts? {
-  stamps = all_stamps(text)
-  if stamps.is_empty() { return none }
+  top = scan.line_around(text, try scan.first_colon(text, Span { from: 0, to: text.size })).from
+  var layouts = Layouts {}, has_times = false, number: Size = 0, at = top
+  while scan.first_colon(text, Span { from: at, to: text.size }) is some(colon) {
+    span = scan.line_around(text, colon)
+    number += scan.count_line_feeds(text, Span { from: at, to: span.from })
+    at = span.to
 
-  var layouts = Layouts {}, number: Size = 0, counted_to: Size = 0, first: Size = 0
-  layouts.time_first.reserve(stamps.size)
-  layouts.time_last.reserve(stamps.size)
-  while first < stamps.size {
-    span = scan.line_around(text, stamps[first].span.from)
-    number += scan.count_line_feeds(text, Span { from: counted_to, to: span.from })
-    counted_to = span.to
-
-    var end = first + 1
-    while end < stamps.size and stamps[end].span.from < span.to { end += 1 }
-    layouts.add_line(text, Line { span, number }, stamps[first..end])
-    first = end
+    stamps = stamps_in(text, span)
+    if stamps.is_empty() { continue }
+    layouts.add_line(text, Line { span, number }, stamps)
+    has_times = true
   }
 
-  layouts
+  if has_times { layouts } else { none }
 }
 
 data Line { span: Span, number: Size }
@@ -52,12 +54,12 @@ fn Layouts.add_line(edit self, text: Str, line: Line, stamps: [Stamp]) {
   first_place = place_of(text, line, first)
   last_place = if stamps.size == 1 { first_place } else { place_of(text, line, last) }
   if first_place is :start {
-    @time_first.push(Entry { stamp: first, words: line.after(first), line: line.number })
+    @time_first.push(Entry(first, titles.trimmed(text, line.after(first)), line.number))
   }
 
   if last_place is :end {
-    words = titles.without_list_number(text, line.before(last))
-    @time_last.push(Entry { stamp: last, words, line: line.number })
+    title = titles.without_list_number(text, titles.trimmed(text, line.before(last)))
+    @time_last.push(Entry(last, title, line.number))
   }
 
   if first_place is :alone { @add_neighbors(text, line, first) }
@@ -66,22 +68,23 @@ fn Layouts.add_line(edit self, text: Str, line: Line, stamps: [Stamp]) {
 
 // Offers the line on each side of a bare time as its title.
 fn Layouts.add_neighbors(edit self, text: Str, line: Line, stamp: Stamp) {
-  if title_line(text, line.span.to + 1) is some(words) {
-    @time_above.push(Entry { stamp, words, line: line.number })
+  if title_line(text, line.span.to + 1) is some(title) {
+    @time_above.push(Entry(stamp, title, line.number))
   }
 
-  if title_line(text, line.span.from - 1) is some(words) {
-    @time_below.push(Entry { stamp, words, line: line.number })
+  if title_line(text, line.span.from - 1) is some(title) {
+    @time_below.push(Entry(stamp, title, line.number))
   }
 }
 
-// Returns the line at a position, if there is one, and it has words but no time of its own.
+// Returns the title on the line at a position, if there is such a line, and it has words but no
+// time of its own.
 fn title_line(text: Str, at: Int) -> Span? {
   if at < 0 or at > text.size { return none }
   span = scan.line_around(text, at)
-  has_time = scan.next_colon(text[..span.to], span.from) < span.to
+  has_time = scan.first_colon(text, span) is not none
   if has_time or not has_words(text, span) { return none }
-  titles.without_list_number(text, span)
+  titles.without_list_number(text, titles.trimmed(text, span))
 }
 
 // Adds nothing unless every time has a title, with a separator between that and the next time.
@@ -91,24 +94,24 @@ fn Layouts.add_one_line_list(edit self, text: Str, line: Line, stamps: [Stamp]) 
     words = Span { from: stamp.span.to, to: stamps.get(i + 1)?.span.from else line.span.to }
     if not has_words(text, words) { return }
     if i + 1 < stamps.size and not ends_with_separator(text, words) { return }
-    found.push(Entry { stamp, words, line: line.number })
+    found.push(Entry(stamp, titles.trimmed(text, words), line.number))
   }
 
   @one_line.append(found)
 }
 
-fn has_words(text: Str, span: Span) -> Bool { scan.skip_decoration(text, span) < span.to }
+fn has_words(text: Str, span: Span) -> Bool { scan.skip_decoration(text, span.from) < span.to }
 
 fn ends_with_separator(text: Str, span: Span) -> Bool {
-  not text[scan.skip_decoration_back(text, span)..span.to].is_blank()
+  not text[scan.skip_decoration_back(text, span.to)..span.to].is_blank()
 }
 
 // Where a stamp stands in its line, if decoration is ignored.
 pub type Place = alone | start | end | middle
 
 fn place_of(text: Str, line: Line, stamp: Stamp) -> Place {
-  before = scan.skip_decoration(text, line.before(stamp))
-  after = scan.skip_decoration(text, line.after(stamp))
+  before = scan.skip_decoration(text, line.span.from)
+  after = scan.skip_decoration(text, stamp.span.to)
   if before == stamp.span.from {
     return if after == line.span.to { :alone } else { :start }
   }
@@ -128,7 +131,7 @@ pub fn is_remark(margin: [u8], words: [u8]) -> Bool {
 // Recognizes what may come before a time at the start of a line: "2.", "Part 2 -", or a heading
 // such as "Chapters:" before 0:00.
 fn is_label(text: Str, span: Span, stamp: Stamp) -> Bool {
-  end = scan.skip_decoration_back(text, span)
+  end = scan.skip_decoration_back(text, span.to)
   words = text.bytes[span.from..end]
   is_numbered = words is [.., '0'..='9'] and words.count(byte => byte == ' ') <= 1
   is_numbered or (stamp.seconds == 0 and text.bytes[end..span.to].has(':'))

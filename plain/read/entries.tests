@@ -2,8 +2,8 @@ fn layouts_of(text: Str) -> Layouts { by_layout(text) else panic("each test has 
 
 fn shown(text: Str, entries: [Entry]) -> List<Text> {
   entries.map(entry => {
-    title = titles.title_in(text, entry.words)
-    "{entry.stamp.seconds} {text[title.from..title.to]}"
+    title = titles.with_marks(text, entry.title)
+    "{entry.seconds} {text[title.from..title.to]}"
   })
 }
 

@@ -1,4 +1,6 @@
-fn lookalike(text: Str) -> Lookalike? { of(text, stamps.all_stamps(text)[0]) }
+fn lookalike(text: Str) -> Lookalike? {
+  of(text, stamps.stamps_in(text, scan.line_around(text, 0))[0])
+}
 
 test "times of day" {
   text = each("8:00 PM", "8:05pm!", "Doors 7:30 p.m.", "18:00 CET Keynote", "20:15 Uhr", "21:00h")

@@ -4,20 +4,18 @@ import ../scan { Span }
 import ./lookalikes
 
 // A stamp's first number has at most three digits.
-pub type Seconds = Int where 0 <= it < 1000 * 3600
+pub const seconds_limit = 1000 * 3600
+pub type Seconds = Int where 0 <= it < seconds_limit
 
 // A range, such as 1:00 - 2:30, is one stamp with the time of its start.
 pub data Stamp { span: Span, seconds: Seconds, has_hours: Bool, is_range: Bool = false }
 
-const room_for_most_lists = 24
-
-pub fn all_stamps(text: Str) -> List<Stamp> {
-  var stamps = List<Stamp>(), from: Size = 0
+pub fn stamps_in(text: Str, line: Span) -> List<Stamp> {
+  var stamps = List<Stamp>(), from = line.from
   loop {
     decreases text.size - from
 
-    colon = scan.next_colon(text, from)
-    if colon == text.size { return stamps }
+    colon = scan.first_colon(text, Span { from, to: line.to }) else return stamps
     from = colon + 1
     stamp = stamp_at(text, colon) else continue
     from = stamp.span.to
@@ -25,15 +23,12 @@ pub fn all_stamps(text: Str) -> List<Stamp> {
       span = Span { from: start.span.from, to: stamp.span.to }
       stamps[stamps.size - 1] = Stamp { ..start, span, is_range: true }
     } else {
-      if stamps.is_empty() { stamps.reserve(room_for_most_lists) }
       stamps.push(stamp)
     }
   }
 }
 
 fn forms_range(text: Str, start: Stamp, end: Stamp) -> Bool {
-  if text[end.span.from - 1] == '\n' { return false }  // This is only a shortcut.
-
   between = text[start.span.to..end.span.from].trim_chars(" ")
   between is "-" | "–" | "—" | "~" | "〜" | "～" | "to" | "->" | "-->" | "→"
     and start.seconds < end.seconds

@@ -1,4 +1,13 @@
-fn times_in(text: Str) -> List<Int> { all_stamps(text).map(stamp => Int(stamp.seconds)) }
+fn times_in(text: Str) -> List<Int> {
+  var times = List<Int>(), at: Size = 0
+  while at <= text.size {
+    line = scan.line_around(text, at)
+    for stamp in stamps_in(text, line) { times.push(stamp.seconds) }
+    at = line.to + 1
+  }
+
+  times
+}
 
 test "reads minutes and hours" {
   expect times_in("0:00 4:05 (75:00) 120:59") == [0, 245, 4500, 7259]

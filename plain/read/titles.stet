@@ -2,33 +2,43 @@
 
 import ../scan { Span }
 
-// Trims the decoration from a span, apart from the marks that belong to its words.
-pub fn title_in(text: Str, span: Span) -> Span {
+// Trims all of the decoration from the ends of a span that has words in it.
+pub fn trimmed(text: Str, span: Span) -> Span {
   require span.is_in(text)
 
-  from = scan.skip_decoration(text, span)
-  to = scan.skip_decoration_back(text, Span { from, to: span.to })
-  words = Span {
-    from: from - size_of_prefix(text.bytes[span.from..from], text.bytes[from..to]),
-    to: to + size_of_suffix(text.bytes[to..span.to]),
-  }
-
-  with_brackets_balanced(text, words, span)
+  Span { from: scan.skip_decoration(text, span.from), to: scan.skip_decoration_back(text, span.to) }
 }
 
-// Removes a number such as "1.", "2)", "3 -" or "04" from the start of a span, unless there are no
-// words after it.
-pub fn without_list_number(text: Str, span: Span) -> Span {
-  require span.is_in(text)
+// Takes back the marks that belong to a trimmed title's words, from the decoration around it.
+pub fn with_marks(text: Str, words: Span) -> Span {
+  require words.is_in(text)
 
-  from = scan.skip_decoration(text, span)
+  limit = Span {
+    from: scan.skip_decoration_back(text, words.from),
+    to: scan.skip_decoration(text, words.to),
+  }
+
+  title = Span {
+    from: words.from
+      - size_of_prefix(text.bytes[limit.from..words.from], text.bytes[words.from..words.to]),
+    to: words.to + size_of_suffix(text.bytes[words.to..limit.to]),
+  }
+
+  with_brackets_balanced(text, title, limit)
+}
+
+// Removes a number such as "1.", "2)", "3 -" or "04" from the start of a trimmed title, unless
+// there are no words after it.
+pub fn without_list_number(text: Str, title: Span) -> Span {
+  require title.is_in(text)
+
+  from = title.from
   var to = from
-  while to < span.to and text[to].is_digit() { to += 1 }
-  if to == from or to - from > 3 { return span }
+  while to < title.to and text[to].is_digit() { to += 1 }
+  if to == from or to - from > 3 { return title }
 
-  rest = Span { from: to, to: span.to }
-  words = scan.skip_decoration(text, rest)
-  if words == span.to { return span }
+  words = scan.skip_decoration(text, to)
+  if words >= title.to { return title }
 
   is_list_number = match text.bytes[to..words] {
     [] => false
@@ -38,7 +48,7 @@ pub fn without_list_number(text: Str, span: Span) -> Span {
     else => true
   }
 
-  if is_list_number { rest } else { span }
+  if is_list_number { Span { from: words, to: title.to } } else { title }
 }
 
 // Keeps the first mark of "#1", "@name", ".NET" or "-5".

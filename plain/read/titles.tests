@@ -1,11 +1,11 @@
 fn title(text: Str) -> Str {
-  span = title_in(text, Span { from: 0, to: text.size })
+  span = with_marks(text, trimmed(text, Span { from: 0, to: text.size }))
   text[span.from..span.to]
 }
 
 fn unnumbered(text: Str) -> Str {
-  span = without_list_number(text, Span { from: 0, to: text.size })
-  title(text[span.from..span.to])
+  span = with_marks(text, without_list_number(text, trimmed(text, Span { from: 0, to: text.size })))
+  text[span.from..span.to]
 }
 
 test "decoration is trimmed" {

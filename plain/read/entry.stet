@@ -1,0 +1,34 @@
+// What both scans make of a line that could belong to a chapter list.
+
+import ../scan { Span }
+import ./stamps { Stamp, seconds_limit }
+
+// `title` has no decoration at its ends, and `line` counts from the first line that has a colon
+// between digits. The stamp's fields are spelled out, since that packs them closer.
+pub data Entry {
+  time: Span,
+  title: Span,
+  line: Size,
+  seconds: u32,
+  has_hours: Bool,
+  is_range: Bool,
+} where seconds < seconds_limit
+
+pub inline fn Entry.new(stamp: Stamp, title: Span, line: Size) -> Entry {
+  Entry {
+    time: stamp.span,
+    title,
+    line,
+    seconds: u32(stamp.seconds),
+    has_hours: stamp.has_hours,
+    is_range: stamp.is_range,
+  }
+}
+
+pub inline fn Entry.stamp(self) -> Stamp {
+  Stamp { span: @time, seconds: @seconds, has_hours: @has_hours, is_range: @is_range }
+}
+
+// An uploader keeps to one layout in a list, so each layout's entries are judged apart. A line such
+// as "0:00 John 3:16" is in two of them.
+pub type Layout = time_first | time_last | time_above | time_below | one_line
