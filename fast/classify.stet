@@ -1,7 +1,13 @@
 // Sorts a block of 64 bytes into SIMD masks, which have a bit for each byte.
 
+part proofs/classify
+
 import masks
 import ../plain/scan { is_ornament }
+import ../terms/text as terms {
+  is_ascii_word, is_bracket_at, is_colon_at, is_in_ornament, is_ink_at, starts_ornament,
+  is_inside_char, is_digit_at, byte_at, is_line_feed_at,
+}
 import ./search { is_between }
 import ./tables
 
@@ -19,12 +25,48 @@ pub data Block {
   ornaments: u64 = 0,  // Every byte of the decoration beyond ASCII
 }
 
+// Bit k of each mask is right about text[at].
+pub spec fn Block.describes(self, k: Int, text: [u8], at: Int) -> Bool {
+  has_bit(@line_feeds, k) == is_line_feed_at(text, at)
+    and has_bit(@colons, k) == is_colon_at(text, at)
+    and (has_bit(@line_feeds, k) or has_bit(@content, k)) == is_ink_at(text, at)
+    and (has_bit(@brackets, k) or not is_bracket_at(text, at))
+    and has_bit(@digits, k) == is_digit_at(text, at)
+    and has_bit(@ornaments, k) == is_in_ornament(text, at)
+}
+
+// Bit k of each mask is right about text[at], provided that the bit before it is right.
+pub spec fn Block.follows(self, previous: Block, k: Int, text: [u8], at: Int) -> Bool {
+  byte = byte_at(text, at)
+  is_after_digit = if k == 0 { has_bit(previous.digits, 63) } else { has_bit(@digits, k - 1) }
+  is_after_ornament = if k == 0 {
+    has_bit(previous.ornaments, 63)
+  } else {
+    has_bit(@ornaments, k - 1)
+  }
+
+  has_bit(@line_feeds, k) == is_line_feed_at(text, at)
+    and has_bit(@colons, k) == (is_after_digit and byte == ':' and is_digit_at(text, at + 1))
+    and has_bit(@content, k)
+      == ((byte >= 0x80 or is_ascii_word(byte)) and not has_bit(@ornaments, k))
+    and (has_bit(@brackets, k) or not is_bracket_at(text, at))
+    and has_bit(@digits, k) == is_digit_at(text, at)
+    and has_bit(@ornaments, k)
+      == if is_inside_char(text, at) { is_after_ornament } else { starts_ornament(text, at) }
+}
+
 // `previous` is the block before, since a number or a character may have started there.
 pub inline fn classify(text: [u8], at: Size, previous: Block) -> Block {
   require at + block_size + lookahead <= text.size
+  proved require every i in at..at + block_size { text[i] < 0xc0 or utf8_whole(text, i) }
+  claim every k in 0..64 { result.follows(previous, k, text, at + k) }
+  claim never panics
 
   var ascii = [u8(0); 64], wide = [u8(0); 64]
   for k in 0..64 {
+    invariant every j in 0..k { are_classes_of(text, at + j, ascii[j], wide[j]) }
+
+    proof tables_are_right(text, at + k)
     byte = text[at + k]
     ascii[k] = by_high_half[byte >> 4] & by_low_half[byte & 15]
     shapes =
@@ -36,16 +78,16 @@ pub inline fn classify(text: [u8], at: Size, previous: Block) -> Block {
   doubts = masks.bitmask_x64(k => wide[k] == doubtful)
   if doubts != 0 { ornament_starts |= ornaments_among(text, at, doubts) }
 
-  // Adding a bit to a run of continuation bytes carries through the run, and so flips all of it.
   continuations = masks.bitmask_x64(k => i8.wrap(text[at + k]) < -64)
-  second_bytes = ((ornament_starts <<% 1) | (previous.ornaments >> 63)) & continuations
-  ornaments = ornament_starts | (continuations & ~(continuations +% second_bytes))
+  prove every k in 0..64 { has_bit(ornament_starts, k) == starts_ornament(text, at + k) }
+  prove every k in 0..64 { has_bit(continuations, k) == is_inside_char(text, at + k) }
+  ornaments = whole_chars(ornament_starts, continuations, previous.ornaments)
 
   digits = masks.bitmask_x64(k => is_between(text[at + k], '0', '9'))
   colons = masks.bitmask_x64(k => (text[at + k] == ':') & is_between(text[at + k + 1], '0', '9'))
   Block {
     line_feeds: masks.bitmask_x64(k => text[at + k] == '\n'),
-    colons: colons & ((digits <<% 1) | (previous.digits >> 63)),
+    colons: colons & moved_on(digits, previous.digits),
     content: masks.bitmask_x64(k => ascii[k] & content_classes != 0) & ~ornaments,
     brackets: masks.bitmask_x64(k => (ascii[k] & bracket_classes) | (wide[k] & wide_brackets) != 0),
     digits,
@@ -53,13 +95,61 @@ pub inline fn classify(text: [u8], at: Size, previous: Block) -> Block {
   }
 }
 
+// Moves a mask on by one byte, and takes its first bit from the end of the mask before it.
+inline fn moved_on(mask: u64, previous: u64) -> u64 {
+  claim every k in 0..64 {
+    has_bit(result, k) == if k == 0 { has_bit(previous, 63) } else { has_bit(mask, k - 1) }
+  }
+
+  (mask <<% 1) | (previous >> 63)
+}
+
+// Spreads the bit of each character's first byte over its other bytes.
+inline fn whole_chars(starts: u64, continuations: u64, previous: u64) -> u64 {
+  proved require every k in 0..64 { not (has_bit(starts, k) and has_bit(continuations, k)) }
+  claim every k in 0..64 {
+    has_bit(result, k)
+      == if not has_bit(continuations, k) {
+        has_bit(starts, k)
+      } else if k == 0 {
+        has_bit(previous, 63)
+      } else {
+        has_bit(result, k - 1)
+      }
+  } by bits
+
+  // Adding a bit to a run of continuation bytes carries through the run, and so flips all of it.
+  second_bytes = moved_on(starts, previous) & continuations
+  starts | (continuations & ~(continuations +% second_bytes))
+}
+
 inline fn ornaments_among(text: [u8], at: Size, candidates: u64) -> u64 {
+  proved require every k in 0..64 {
+    if has_bit(candidates, k) { byte_at(text, at + k) >= 0xc0 and utf8_whole(text, at + k) }
+  }
+
+  claim every k in 0..64 {
+    has_bit(result, k) == (has_bit(candidates, k) and starts_ornament(text, at + k))
+  }
+
+  claim never panics
+
   var found: u64 = 0, left = candidates
   while left != 0 {
-    k = left.trailing_zeros()
-    (c, _) = text.decode_char(at + k) else panic("a character starts here")
+    invariant every j in 0..64 {
+      if has_bit(left, j) { has_bit(candidates, j) }
+    }
+
+    invariant every j in 0..64 {
+      has_bit(found, j)
+        == (has_bit(candidates, j) and not has_bit(left, j) and starts_ornament(text, at + j))
+    }
+
+    k = masks.first_set_bit(left)
+    (c, _) = text.decode_char(at + k) else never
+    proof decodes_code_point(text, at + k)
     if is_ornament(Int(c)) { found |= u64(1) << k }
-    left &= left - 1
+    left = masks.clear_first_set_bit(left)
   }
 
   found

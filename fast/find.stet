@@ -43,7 +43,7 @@ simd fn find_in(description: Str, padded: [u8], video_seconds: Int) -> ChapterLi
   }
 
   colon = search.first_colon(padded) else fail :no_times
-  bitmaps = Bitmaps.of(padded, colon)
+  bitmaps = Bitmaps.of(padded, colon, proof_only(description))
   index = bitmaps.index(description)
   layouts = entries.by_layout(index)
   choice = lists.best(description, layouts, video_seconds)

@@ -1,5 +1,10 @@
 // The obvious way to search a description, a character at a time.
 
+import ../terms/text as terms {
+  chars_are_whole, has_no_colon, ink_before, ink_from, is_colon_at, is_ink_at, is_ascii_word,
+  is_in_ornament, is_on_one_line, line_end, line_start,
+}
+
 // The bytes of a description from `from` up to, but not including, `to`.
 pub data Span { from: Size, to: Size } where from <= to
 
@@ -8,6 +13,9 @@ pub fn Span.is_in(self, text: Str) -> Bool { text.is_boundary(@from) and text.is
 
 // Returns the first colon in a span that has a digit on each side.
 pub fn first_colon(text: Str, span: Span) -> Size? {
+  claim has_no_colon(text, span.from, result else span.to)
+  claim if result is some(colon) { span.from <= colon < span.to and is_colon_at(text, colon) }
+
   for at in max(span.from, 1)..min(span.to, text.size - 1) {
     if text[at] == ':' and text[at - 1].is_digit() and text[at + 1].is_digit() { return at }
   }
@@ -18,6 +26,7 @@ pub fn first_colon(text: Str, span: Span) -> Size? {
 // Returns the line that `at` is in, without its line feed.
 pub fn line_around(text: Str, at: Size) -> Span {
   require at <= text.size
+  claim result.from == line_start(text, at), result.to == line_end(text, at)
 
   var from = at, to = at
   while from > 0 and text[from - 1] != '\n' { from -= 1 }
@@ -26,7 +35,7 @@ pub fn line_around(text: Str, at: Size) -> Span {
 }
 
 pub fn count_line_feeds(text: Str, span: Span) -> Size {
-  require span.is_in(text)
+  require span.to <= text.size
 
   text.bytes[span.from..span.to].count(byte => byte == '\n')
 }
@@ -34,24 +43,46 @@ pub fn count_line_feeds(text: Str, span: Span) -> Size {
 // Returns where the decoration that starts at `from` ends, or else its line does.
 pub fn skip_decoration(text: Str, from: Size) -> Size {
   require text.is_boundary(from)
+  claim result == ink_from(text, from), text.is_boundary(result)
 
   var rest = text[from..], at = from
-  while rest.next_char() is some(c) and c != '\n' and is_decoration(c) { at += c.utf8_size() }
+  while rest.next_char() is some(c) and c != '\n' and is_decoration(c) {
+    invariant from <= at and text.is_boundary(at) and rest == text.bytes[at..]
+    invariant every i in from..at { not is_ink_at(text, i) }
+
+    proof ink_of_char(text, at)
+    at += c.utf8_size()
+  }
+
+  proof if at < text.size { ink_of_char(text, at) }
+  prove is_ink_at(text, at)
   at
 }
 
 // Returns where the decoration that ends at `to` starts, or else its line does.
 pub fn skip_decoration_back(text: Str, to: Size) -> Size {
   require text.is_boundary(to)
+  claim result == ink_before(text, to), text.is_boundary(result)
 
   var rest = text[..to], at = to
-  while rest.next_back() is some(c) and c != '\n' and is_decoration(c) { at -= c.utf8_size() }
+  while rest.next_back() is some(c) and c != '\n' and is_decoration(c) {
+    invariant at <= to and text.is_boundary(at) and rest == text.bytes[..at]
+    invariant every i in at..to { not is_ink_at(text, i) }
+
+    proof ink_of_char(text, rest.size)
+    at -= c.utf8_size()
+  }
+
+  proof if at > 0 { ink_of_char(text, rest.size) }
+  prove is_ink_at(text, at - 1)
   at
 }
 
 const punctuation = ascii_set("#()*+,-./:;<=>@[\\]^_`\{|}~")
 
 fn is_decoration(c: Char) -> Bool {
+  claim result == if Int(c) < 128 { not is_ascii_word(u8(Int(c))) } else { is_ornament(Int(c)) }
+
   code = Int(c)
   if code >= 128 { return is_ornament(code) }
   code <= 32 or code == 127 or punctuation.has(u8(code))
@@ -72,4 +103,18 @@ pub table is_ornament(code_point: Int) -> Bool {
   0x1f000..=0x1faff                   => true  // Emoji
   0xe0020..=0xe007f                   => true  // The tags in a regional flag
   else                                => false
+}
+
+proof fn ink_of_char(text: Str, at: Int) {
+  require 0 <= at < text.size, utf8_whole(text, at)
+
+  spec code = utf8_point(text, at)
+  claim every i in at..at + utf8_width(text[at]) {
+    is_ink_at(text, i)
+      == if code < 128 { code == '\n' or is_ascii_word(u8(code)) } else { not is_ornament(code) }
+  }
+
+  prove every i in at..at + utf8_width(text[at]) {
+    is_in_ornament(text, i) == is_in_ornament(text, at)
+  }
 }
