@@ -31,3 +31,21 @@ pub proof fn count_one_more(mask: u64, count: Int) {
   claim (mask & lowest(count)).count_ones()
     == (mask & lowest(count - 1)).count_ones() + Int(has_bit(mask, count - 1)) by bits
 }
+
+pub proof fn runs_at_ends(mask: u32) {
+  spec low = (~mask).trailing_zeros()
+  spec high = (~mask).leading_zeros()
+  claim low <= 32, not has_bit(mask, low), every k in 0..low { has_bit(mask, k) }
+  claim high <= 32, not has_bit(mask, 31 - high), every k in 32 - high..32 { has_bit(mask, k) }
+}
+
+pub proof fn without_first(mask: u32) {
+  require mask != 0
+  claim every k in 0..32 {
+    if has_bit(mask, k) { mask.trailing_zeros() <= k }
+  }
+
+  claim every k in 0..32 {
+    has_bit(mask & (mask - 1), k) == (has_bit(mask, k) and k != mask.trailing_zeros())
+  }
+}

@@ -4,7 +4,7 @@ fn expect_agreement(text: Str) {
   all = Span { from: 0, to: text.size }
   for stamp in stamps.stamps_in(text, all) {
     expect of(text, stamp) == plain.of(text, stamp)
-    expect is_score(text, all, stamp) == plain.is_score(text, stamp)
+    expect is_score(text, all, stamp) == plain.is_score(text, all, stamp)
   }
 }
 

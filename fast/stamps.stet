@@ -2,6 +2,8 @@
 
 import ../plain/read/stamps as plain { Stamp }
 import ../plain/scan { Span }
+import ../terms/text as terms { is_colon_at, is_digit_at }
+import ../terms/times { digits_end, digits_start, number_in, time_at, time_end }
 import ./lookalikes
 import ./index { Index }
 import ./tables
@@ -9,14 +11,18 @@ import ./tables
 // Reads the stamp whose first colon is at `colon`, which has a digit on each side.
 pub inline fn stamp_at(text: [u8], colon: Size) -> Stamp? {
   require colon < text.size
-  claim if result is some(stamp) { colon < stamp.span.to }
+  proved require is_colon_at(text, colon)
+  claim result == plain.stamp_at(text, colon)
+  claim never panics
 
   usual_stamp_at(text, colon) else unusual_stamp_at(text, colon)
 }
 
 // Reads m:ss, mm:ss, h:mm:ss or hh:mm:ss. If it returns none, there may still be a stamp.
 pub inline fn usual_stamp_at(text: [u8], colon: Size) -> Stamp? {
-  claim if result is some(stamp) { colon < stamp.span.to }
+  proved require is_colon_at(text, colon)
+  claim result is none or result == plain.stamp_at(text, colon)
+  claim never panics
 
   if colon < 3 or colon > text.size - 8 { return none }
 
@@ -24,6 +30,8 @@ pub inline fn usual_stamp_at(text: [u8], colon: Size) -> Stamp? {
   if may_continue[text[from - 1]] { return none }
 
   first = Int(tens[text[colon - 2]]) + Int(text[colon - 1] & 15)
+  prove from == digits_start(text, colon) and digits_end(text, from) == colon
+  prove first == number_in(text, from, colon) by { unfold number_in(text, from, colon) 3 }
   var seconds = first * 60 + try sixtieths_at(text, colon + 1), to = colon + 3
   has_hours = text[to] == ':' and text[to + 1].is_digit()
   if has_hours {
@@ -32,11 +40,21 @@ pub inline fn usual_stamp_at(text: [u8], colon: Size) -> Stamp? {
   }
 
   if may_go_on[text[to]] and (text[to].is_digit() or text[to + 1].is_digit()) { return none }
+  prove digits_end(text, colon + 1) == colon + 3 and digits_end(text, to - 2) == to
+  prove time_at(text, from) == seconds
+  prove time_end(text, from) == to
   Stamp { span: Span { from, to }, seconds, has_hours }
 }
 
 // Reads 00 to 59, given that the first byte is a digit.
 inline fn sixtieths_at(text: [u8], at: Size) -> Int? {
+  proved require is_digit_at(text, at)
+  claim if result is some(n) {
+    0 <= n < 60 and is_digit_at(text, at + 1) and n == number_in(text, at, at + 2)
+  } by {
+    unfold number_in(text, at, at + 2) 3
+  }
+
   units = text[at + 1] -% '0'
   value = Int(text[at] & 15) * 10 + Int(units)
   if units <= 9 and value < 60 { value } else { none }
@@ -46,7 +64,7 @@ const tens: [u8; 256] = tables.filled_by(byte => u8((u8(byte).to_digit(10) else 
 
 fn unusual_stamp_at(text: [u8], colon: Size) -> Stamp? {
   require colon < text.size
-  claim if result is some(stamp) { colon < stamp.span.to }
+  proved require is_colon_at(text, colon)
 
   plain.stamp_at(text, colon)
 }

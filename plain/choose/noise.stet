@@ -31,11 +31,7 @@ pub fn is_timetable(list: [Entry]) -> Bool {
 
 pub fn doubt_about(text: Str, entry: Entry) -> NoChapters? {
   if lookalikes.of(text, entry.stamp()) is some(lookalike) { return reason_for(lookalike) }
-  if lookalikes.is_score(text[entry.title.from..entry.title.to], entry.stamp()) {
-    :scores
-  } else {
-    none
-  }
+  if lookalikes.is_score(text, entry.title, entry.stamp()) { :scores } else { none }
 }
 
 pub table reason_for(lookalike: Lookalike) -> NoChapters {

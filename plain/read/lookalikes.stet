@@ -9,6 +9,8 @@ pub type Lookalike = time_of_day | scripture | sentence
 // Only the nearest word on each side is read, so this is cheap on a line of any length.
 pub fn of(text: Str, stamp: Stamp) -> Lookalike? {
   require stamp.span.is_in(text)
+  claim never panics
+  claim terminates
 
   before = word_before(text, stamp.span.from)
   word = text[before.from..before.to]
@@ -24,9 +26,12 @@ pub fn of(text: Str, stamp: Stamp) -> Lookalike? {
 }
 
 // Says whether the words beside a stamp call it a score.
-pub fn is_score(words: Str, stamp: Stamp) -> Bool {
+pub fn is_score(text: Str, words: Span, stamp: Stamp) -> Bool {
+  require words.is_in(text)
+  claim never panics
+
   if not is_ambiguous(stamp) { return false }
-  lower = words.lower_ascii()
+  lower = text[words.from..words.to].lower_ascii()
   score_words.any(word => lower.contains(word))
 }
 
@@ -54,10 +59,10 @@ pub table is_clock_word(word: [u8]) -> Bool {
   else => false
 }
 
-const word_byte = ascii_set_where(c => c is 'a'..='z' | 'A'..='Z' | '.')
+pub const word_byte = ascii_set_where(c => c is 'a'..='z' | 'A'..='Z' | '.')
 
 // The word may touch the stamp, as in 8:00pm.
-fn word_after(text: Str, at: Size) -> Str {
+pub fn word_after(text: Str, at: Size) -> Str {
   from = if text.get(at) == ' ' { at + 1 } else { at }
   to = text.bytes.skip(from, word_byte)
   goes_on = text.get(to) is some(0xc3..=0xc9)  // An accented letter follows, as in "hôtel".
@@ -65,7 +70,19 @@ fn word_after(text: Str, at: Size) -> Str {
 }
 
 // The span is empty unless exactly one space follows the word, so "John - 3:16" isn't a verse.
-fn word_before(text: Str, at: Size) -> Span {
+pub fn word_before(text: Str, at: Size) -> Span {
+  require text.is_boundary(at)
+  claim result.is_in(text)
+  claim if text.get(at - 1) == ' ' {
+    result.to == at - 1 and (result.from == 0 or not word_byte.has(text[result.from - 1]))
+  } else {
+    result.from == result.to
+  }
+
+  claim every i in result.from..result.to { word_byte.has(text[i]) }
+  claim never panics
+  claim terminates
+
   if text.get(at - 1) != ' ' { return Span { from: at, to: at } }
   var from = at - 1
   while from > 0 and word_byte.has(text[from - 1]) { from -= 1 }

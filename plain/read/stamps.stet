@@ -1,5 +1,7 @@
 // Reads time stamps, such as 4:05, 75:00 or 1:02:03.
 
+import ../../terms/text as terms { byte_at, is_colon_at, is_digit_at, is_on_one_line }
+import ../../terms/times { digits_end, digits_start, has_word_after, number_in, time_at, time_end }
 import ../scan { Span }
 import ./lookalikes
 
@@ -9,6 +11,31 @@ pub type Seconds = Int where 0 <= it < seconds_limit
 
 // A range, such as 1:00 - 2:30, is one stamp with the time of its start.
 pub data Stamp { span: Span, seconds: Seconds, has_hours: Bool, is_range: Bool = false }
+
+// The text really has this stamp's time, where the stamp says.
+pub spec fn Stamp.is_in(self, text: [u8]) -> Bool {
+  (from, to) = (@span.from, @span.to)
+  from < to
+    and time_at(text, from) == @seconds
+    and is_digit_at(text, from)
+    and is_digit_at(text, to - 1)
+    and is_on_one_line(text, from, to)
+    and if @is_range {
+      not has_word_after(text, time_end(text, from))
+    } else {
+      to == time_end(text, from)
+    }
+}
+
+pub spec fn Stamp.is_around(self, text: [u8], colon: Int) -> Bool {
+  @is_in(text) and not @is_range and @span.from < colon < @span.to
+}
+
+// The digits before `at` follow the likes of ":30.".
+pub spec fn ends_fraction(text: [u8], at: Int) -> Bool {
+  from = digits_start(text, at)
+  byte_at(text, from - 1) == '.' and is_digit_at(text, from - 2) and is_colon_at(text, from - 4)
+}
 
 pub fn stamps_in(text: Str, line: Span) -> List<Stamp> {
   var stamps = List<Stamp>(), from = line.from
@@ -41,11 +68,28 @@ fn forms_range(text: Str, start: Stamp, end: Stamp) -> Bool {
 // the digits aren't a time, or are only a part of something longer.
 pub fn stamp_at(text: [u8], colon: Size) -> Stamp? {
   require colon < text.size
-  claim if result is some(stamp) { stamp.span.from <= colon < stamp.span.to <= text.size }
+  proved require is_colon_at(text, colon)
+  spec start = digits_start(text, colon)
+  claim (result is none) == (time_at(text, start) is none or continues_a_word(text, start))
+  claim if result is some(stamp) { stamp.span.from == start and stamp.is_around(text, colon) }
+  claim if result is some(stamp) {
+    stamp.has_hours == is_colon_at(text, digits_end(text, colon + 1))
+  }
+
+  // A stamp never starts inside the one before it.
+  claim if result is some(stamp) {
+    not ends_fraction(text, colon)
+      and (ends_fraction(text, stamp.span.to) or not is_colon_at(text, stamp.span.to))
+  }
+
+  claim never panics
+  claim terminates
 
   var from = colon
   while from > 0 and text[from - 1].is_digit() { from -= 1 }
+  prove from == start and digits_end(text, from) == colon
   if continues_a_word(text, from) { return none }
+  prove not is_colon_at(text, from - 1)
 
   first = try number_at(text, from)
   var last = try number_at(text, colon + 1), minutes = first.value
@@ -60,6 +104,9 @@ pub fn stamp_at(text: [u8], colon: Size) -> Stamp? {
 
   // Editing programs export fractions of a second, which are part of the stamp but don't count.
   to = if has_digit_after(text, last.end, '.') { text.skip(last.end + 1, digit) } else { last.end }
+  prove to == time_end(text, from)
+  prove time_at(text, from) == minutes * 60 + last.value
+  prove is_on_one_line(text, from, to) and is_digit_at(text, to - 1)
   Stamp { span: Span { from, to }, seconds: minutes * 60 + last.value, has_hours }
 }
 
@@ -69,8 +116,22 @@ data Number { value: Int, digits: Int, end: Size }
 
 // Returns none for a number of more than three digits.
 fn number_at(text: [u8], from: Size) -> Number? {
+  require from <= text.size
+  claim (result is none) == (digits_end(text, from) > from + 3)
+  claim if result is some(number) {
+    number.end == digits_end(text, from)
+      and number.digits == number.end - from
+      and number.value == number_in(text, from, number.end)
+      and 0 <= number.value < 1000
+  }
+
+  claim never panics
+
   var value = 0, end = from
   while end < text.size and text[end].is_digit() {
+    invariant from <= end <= from + 3 and digits_end(text, end) == digits_end(text, from)
+    invariant value == number_in(text, from, end) and 0 <= value < [1, 10, 100, 1000][end - from]
+
     if end - from == 3 { return none }
     value = value * 10 + Int(text[end] - '0')
     end += 1

@@ -1,0 +1,91 @@
+// The words that claims use for the times in a description. They share no code with either scan.
+
+import ./text as terms { byte_at, ink_before, ink_from, is_colon_at, is_digit_at, is_line_feed_at }
+
+// Returns the seconds of the time that's written from `at` on, as m:ss or h:mm:ss. The end of a
+// longer time isn't a time of its own.
+pub spec fn time_at(text: [u8], at: Int) -> Int? {
+  opaque
+
+  colon = digits_end(text, at)
+  if is_digit_at(text, at - 1) or is_colon_at(text, at - 1) { return none }
+  if colon - at is not 1..=3 or not is_colon_at(text, colon) { return none }
+
+  (first, end) = (number_in(text, at, colon), digits_end(text, colon + 1))
+  if not is_colon_at(text, end) { return first * 60 + try seconds_after(text, colon) }
+
+  minutes = number_in(text, colon + 1, end)
+  if end > colon + 3 or minutes >= 60 { return none }
+  first * 3600 + minutes * 60 + try seconds_after(text, end)
+}
+
+// Returns where the time at `at` ends, with any fraction of a second.
+pub spec fn time_end(text: [u8], at: Int) -> Int {
+  opaque
+
+  second_end = digits_end(text, digits_end(text, at) + 1)
+  end = if is_colon_at(text, second_end) { digits_end(text, second_end + 1) } else { second_end }
+  if byte_at(text, end) == '.' and is_digit_at(text, end + 1) {
+    digits_end(text, end + 1)
+  } else {
+    end
+  }
+}
+
+// The time at `at` has a word on each side of it in its line, with or without decoration between. A
+// heading such as "Chapters:" before 0:00 doesn't count.
+pub spec fn is_in_sentence(text: [u8], at: Int) -> Bool {
+  before = ink_before(text, at)
+  has_heading = time_at(text, at) == 0 and (any i in before..at { byte_at(text, i) == ':' })
+  is_word_edge(text, before - 1) and not has_heading and has_word_after(text, time_end(text, at))
+}
+
+// A link, a note in brackets and the "to" of a range don't count.
+pub spec fn has_word_after(text: [u8], end: Int) -> Bool {
+  at = ink_from(text, end)
+  is_word_edge(text, at)
+    and byte_at(text, at - 1) is not '(' | '['
+    and not appears_at(text, "http", at)
+    and not (appears_at(text, "to", at) and is_digit_at(text, ink_from(text, at + 2)))
+}
+
+// `at` is ink, so it's part of a word unless it's part of a number or the end of the line.
+spec fn is_word_edge(text: [u8], at: Int) -> Bool {
+  not is_digit_at(text, at) and not is_line_feed_at(text, at)
+}
+
+spec fn seconds_after(text: [u8], colon: Int) -> Int? {
+  end = digits_end(text, colon + 1)
+  seconds = number_in(text, colon + 1, end)
+  if end == colon + 3 and seconds < 60 and not is_colon_at(text, end) { seconds } else { none }
+}
+
+pub spec fn number_in(text: [u8], from: Int, to: Int) -> Int {
+  decreases max(to - from, 0)
+
+  if to <= from {
+    0
+  } else {
+    number_in(text, from, to - 1) * 10 + byte_at(text, to - 1) - '0'
+  }
+}
+
+pub spec fn digits_end(text: [u8], from: Int) -> Int {
+  opaque
+
+  decreases max(text.size - from, 0)
+  claim from <= result <= max(from, text.size), not is_digit_at(text, result)
+  claim every at in from..result { is_digit_at(text, at) }
+
+  if is_digit_at(text, from) { digits_end(text, from + 1) } else { from }
+}
+
+pub spec fn digits_start(text: [u8], to: Int) -> Int {
+  opaque
+
+  decreases max(to, 0)
+  claim min(to, 0) <= result <= to, not is_digit_at(text, result - 1)
+  claim every at in result..to { is_digit_at(text, at) }
+
+  if is_digit_at(text, to - 1) { digits_start(text, to - 1) } else { to }
+}
