@@ -1,12 +1,22 @@
 // Finishes a title that has had all of its decoration trimmed.
 
-import ../plain/read/titles as plain
+import ../plain/read/titles as plain { is_title }
 import ../plain/scan { Span }
+import ../terms/text as terms { ink_before, ink_from }
+import ../terms/times { digits_end }
 import ./index { Index }
 import ./tables
 
+pub spec fn is_indexed_title(index: Index, title: Span) -> Bool {
+  is_title(index.text, title) and index.covers(title.from) and index.covers(title.to)
+}
+
 // Takes back the marks that belong to a title's words.
 pub inline fn with_marks(index: Index, title: Span) -> Span {
+  proved require is_indexed_title(index, title)
+  claim result == plain.with_marks(index.text, title)
+  claim never panics
+
   text = index.text
   may_have_marks = may_be_prefix[text.get(title.from - 1) else 0]
     | may_be_suffix[text.get(title.to) else 0]
@@ -18,9 +28,20 @@ const may_be_prefix: [Bool; 256] = tables.filled_by(byte => u8(byte) is '#' | '@
 const may_be_suffix: [Bool; 256] = tables.filled_by(byte => u8(byte) is '+' | '#' | '.')
 
 simd fn widened(index: Index, words: Span) -> Span {
+  proved require is_indexed_title(index, words)
+  claim result == plain.with_marks(index.text, words)
+  claim never panics
+
   // Usually there's no mark before the title, and at most one pair of round brackets at its end.
   text = index.text.bytes
   if not may_be_prefix[text.get(words.from - 1) else 0] {
+    prove plain.size_of_prefix(
+      text[ink_before(text, words.from)..words.from],
+      text[words.from..words.to],
+    ) == 0
+    prove plain.size_of_suffix(text[words.to..ink_from(text, words.to)])
+      == plain.size_of_suffix(text[words.to..])
+
     first = index.next_bracket(words.from, words.to)
     if first >= words.to {
       return Span { from: words.from, to: words.to + plain.size_of_suffix(text[words.to..]) }
@@ -29,6 +50,7 @@ simd fn widened(index: Index, words: Span) -> Span {
     is_one_pair = text[first] == '('
       and text.get(words.to) == ')'
       and index.next_bracket(first + 1, words.to) >= words.to
+    prove if is_one_pair { plain.opens_only_pair(text, words, first) }
     if is_one_pair { return Span { from: words.from, to: words.to + 1 } }
   }
 
@@ -37,6 +59,10 @@ simd fn widened(index: Index, words: Span) -> Span {
 
 // Takes back a mark at each end of a title, and then the other half of any bracket inside it.
 simd fn with_any_marks(index: Index, words: Span) -> Span {
+  proved require is_indexed_title(index, words)
+  claim result == plain.with_marks(index.text, words)
+  claim never panics
+
   limit = Span { from: index.skip_decoration_back(words.from), to: index.skip_decoration(words.to) }
   text = index.text.bytes
   title = Span {
@@ -45,17 +71,22 @@ simd fn with_any_marks(index: Index, words: Span) -> Span {
     to: words.to + plain.size_of_suffix(text[words.to..limit.to]),
   }
 
-  plain.with_brackets_balanced(text, title, limit)
+  plain.with_brackets_balanced(index.text, title, limit)
 }
 
 // Removes a number such as "1.", "2)", "3 -" or "04" from the start of a title, unless there are no
 // words after it.
 pub inline fn without_list_number(index: Index, title: Span) -> Span {
+  proved require is_indexed_title(index, title)
+  claim result == plain.without_list_number(index.text, title)
+  claim never panics
+
   (text, from) = (index.text.bytes, title.from)
   if not text[from].is_digit() { return title }
 
   var end = from + 1
   for _ in 0..3 { end += Int(text.get(end) is some('0'..='9')) }
+  prove end == min(digits_end(text, from), from + 4)
   words = index.skip_decoration(end)
   if end - from > 3 or words >= title.to { return title }
 

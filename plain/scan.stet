@@ -44,6 +44,8 @@ pub fn count_line_feeds(text: Str, span: Span) -> Size {
 pub fn skip_decoration(text: Str, from: Size) -> Size {
   require text.is_boundary(from)
   claim result == ink_from(text, from), text.is_boundary(result)
+  claim never panics
+  claim terminates
 
   var rest = text[from..], at = from
   while rest.next_char() is some(c) and c != '\n' and is_decoration(c) {
@@ -63,6 +65,8 @@ pub fn skip_decoration(text: Str, from: Size) -> Size {
 pub fn skip_decoration_back(text: Str, to: Size) -> Size {
   require text.is_boundary(to)
   claim result == ink_before(text, to), text.is_boundary(result)
+  claim never panics
+  claim terminates
 
   var rest = text[..to], at = to
   while rest.next_back() is some(c) and c != '\n' and is_decoration(c) {

@@ -1,10 +1,28 @@
 // Cuts a title out of the text beside a stamp.
 
+import ../../terms/text as terms {
+  byte_at, ink_before, ink_from, is_bracket_at, is_digit_at, is_ink_at, is_on_one_line,
+}
+import ../../terms/times { digits_end }
 import ../scan { Span }
+
+// A trimmed title is whole characters on one line, and neither starts nor ends with decoration.
+pub spec fn is_title(text: Str, span: Span) -> Bool {
+  span.from < span.to
+    and span.is_in(text)
+    and is_on_one_line(text, span.from, span.to)
+    and is_ink_at(text, span.from)
+    and is_ink_at(text, span.to - 1)
+}
 
 // Trims all of the decoration from the ends of a span that has words in it.
 pub fn trimmed(text: Str, span: Span) -> Span {
   require span.is_in(text)
+  proved require is_on_one_line(text, span.from, span.to), ink_from(text, span.from) < span.to
+  claim result.from == ink_from(text, span.from), result.to == ink_before(text, span.to)
+  claim is_title(text, result)
+  claim never panics
+  claim terminates
 
   Span { from: scan.skip_decoration(text, span.from), to: scan.skip_decoration_back(text, span.to) }
 }
@@ -12,6 +30,13 @@ pub fn trimmed(text: Str, span: Span) -> Span {
 // Takes back the marks that belong to a trimmed title's words, from the decoration around it.
 pub fn with_marks(text: Str, words: Span) -> Span {
   require words.is_in(text)
+  claim ink_before(text, words.from) <= result.from <= words.from
+  claim words.to <= result.to <= ink_from(text, words.to)
+  claim result.is_in(text)
+  claim result.from == words.from or byte_at(text, result.from) > ' '
+  claim result.to == words.to or byte_at(text, result.to - 1) > ' '
+  claim never panics
+  claim terminates
 
   limit = Span {
     from: scan.skip_decoration_back(text, words.from),
@@ -31,10 +56,13 @@ pub fn with_marks(text: Str, words: Span) -> Span {
 // there are no words after it.
 pub fn without_list_number(text: Str, title: Span) -> Span {
   require title.is_in(text)
+  proved require is_title(text, title)
+  claim is_title(text, result), title.from <= result.from, result.to == title.to
+  claim never panics
+  claim terminates
 
   from = title.from
-  var to = from
-  while to < title.to and text[to].is_digit() { to += 1 }
+  to = skip_digits(text, from)
   if to == from or to - from > 3 { return title }
 
   words = scan.skip_decoration(text, to)
@@ -49,6 +77,15 @@ pub fn without_list_number(text: Str, title: Span) -> Span {
   }
 
   if is_list_number { Span { from: words, to: title.to } } else { title }
+}
+
+fn skip_digits(text: Str, from: Size) -> Size {
+  require text.is_boundary(from)
+  claim result == digits_end(text, from), text.is_boundary(result)
+
+  var to = from
+  while to < text.size and text[to].is_digit() { to += 1 }
+  to
 }
 
 // Keeps the first mark of "#1", "@name", ".NET" or "-5".
@@ -71,13 +108,83 @@ pub fn size_of_suffix(margin: [u8]) -> Size {
 }
 
 // Widens a title within `limit` to take back the other half of any bracket inside it.
-pub fn with_brackets_balanced(text: [u8], title: Span, limit: Span) -> Span {
+pub fn with_brackets_balanced(text: Str, title: Span, limit: Span) -> Span {
+  proved require limit.from <= title.from,
+    title.to <= limit.to,
+    title.is_in(text),
+    limit.is_in(text)
+  claim limit.from <= result.from <= title.from,
+    title.to <= result.to <= limit.to,
+    result.is_in(text)
+  claim result.from == title.from or byte_at(text, result.from) > ' '
+  claim result.to == title.to or byte_at(text, result.to - 1) > ' '
+  claim if has_no_bracket(text, title.from, title.to) { result == title }
+  claim every at in title.from..title.to {
+    if opens_only_pair(text, title, at) and title.to < limit.to {
+      result.from == title.from and result.to == title.to + 1
+    }
+  }
+
+  claim never panics
+  claim terminates
+
   // Most titles have no such bracket beside them, and their bytes needn't be read.
   first = opening_before(text, title.from, limit.from)
   if first is none and closing_after(text, title.to, limit.to) is none { return title }
 
+  (unopened, unclosed) = count_unpaired(text, title)
+  var from = title.from, to = title.to
+  for _ in 0..unopened {
+    invariant limit.from <= from <= title.from and (from == title.from or is_bracket_at(text, from))
+
+    from = opening_before(text, from, limit.from) else break
+  }
+
+  for i in 0..unclosed {
+    invariant title.to <= to <= limit.to and text.is_boundary(to)
+    invariant to == title.to or byte_at(text, to - 1) > ' '
+    invariant if i == 0 {
+      to == title.to
+    } else {
+      i > 1 or byte_at(text, title.to) != ')' or to == title.to + 1
+    }
+
+    to = closing_after(text, to, limit.to) else break
+  }
+
+  Span { from, to }
+}
+
+pub spec fn has_no_bracket(text: [u8], from: Int, to: Int) -> Bool {
+  every at in from..to { not is_bracket_at(text, at) }
+}
+
+// The title's only bracket is a round one at `at`, whose other half comes right after the title.
+pub spec fn opens_only_pair(text: [u8], title: Span, at: Int) -> Bool {
+  byte_at(text, at) == '('
+    and byte_at(text, title.to) == ')'
+    and has_no_bracket(text, title.from, at)
+    and has_no_bracket(text, at + 1, title.to)
+}
+
+// Returns how many of a title's brackets are never opened, and how many are never closed.
+inline fn count_unpaired(text: [u8], title: Span) -> (Int, Int) {
+  proved require title.to <= text.size
+  claim if has_no_bracket(text, title.from, title.to) { result == (0, 0) }
+  claim every at in title.from..title.to {
+    if opens_only_pair(text, title, at) { result == (0, 1) }
+  }
+
+  claim never panics
+
   var unopened = 0, unclosed = 0
   for at in title.from..title.to {
+    invariant 0 <= unopened <= at and 0 <= unclosed <= at
+    invariant if has_no_bracket(text, title.from, at) { unopened == 0 and unclosed == 0 }
+    invariant every i in title.from..at {
+      if opens_only_pair(text, title, i) { unopened == 0 and unclosed == 1 }
+    }
+
     match bracket_at(text, at) {
       some(:opening) => unclosed += 1
       some(:closing(_)) => if unclosed > 0 { unclosed -= 1 } else { unopened += 1 }
@@ -85,14 +192,15 @@ pub fn with_brackets_balanced(text: [u8], title: Span, limit: Span) -> Span {
     }
   }
 
-  var from = title.from, to = title.to
-  for _ in 0..unopened { from = opening_before(text, from, limit.from) else break }
-  for _ in 0..unclosed { to = closing_after(text, to, limit.to) else break }
-  Span { from, to }
+  (unopened, unclosed)
 }
 
 // Returns the start of the nearest opening bracket in limit..end.
 fn opening_before(text: [u8], end: Size, limit: Size) -> Size? {
+  proved require end <= text.size
+  claim if result is some(at) { limit <= at < end and is_bracket_at(text, at) }
+  claim never panics
+
   for at in reverse limit..end {
     if bracket_at(text, at) is some(:opening) { return at }
   }
@@ -101,7 +209,16 @@ fn opening_before(text: [u8], end: Size, limit: Size) -> Size? {
 }
 
 // Returns the end of the nearest closing bracket in start..limit.
-fn closing_after(text: [u8], start: Size, limit: Size) -> Size? {
+fn closing_after(text: Str, start: Size, limit: Size) -> Size? {
+  proved require text.is_boundary(limit)
+  claim if result is some(end) {
+    start < end <= limit and text.is_boundary(end) and byte_at(text, end - 1) > ' '
+  }
+
+  claim if start < limit and byte_at(text, start) == ')' { result == start + 1 }
+  claim never panics
+
+  prove is_utf8(text)
   for at in start..limit {
     if bracket_at(text, at) is some(:closing(size)) { return at + size }
   }
