@@ -78,6 +78,11 @@ const may_go_on: [Bool; 256] = tables.filled_by(byte => u8(byte) is '0'..='9' | 
 
 // Says whether two stamps of one line, with none between them, are the ends of a range.
 pub inline fn forms_range(index: Index, start: Stamp, end: Stamp) -> Bool {
+  proved require plain.are_neighbors(index.text, start, end), index.covers(start.span.to)
+  claim result == plain.forms_range(index.text, start, end)
+  claim never panics
+
+  proof plain.range_marks_are_not_words(index.text, start.span.to, end.span.from)
   text = index.text
   between = text.bytes[start.span.to..end.span.from]
   (between is " - " | "-" or is_range_mark(index, between, start.span.to))
@@ -90,5 +95,5 @@ pub inline fn forms_range(index: Index, start: Stamp, end: Stamp) -> Bool {
 inline fn is_range_mark(index: Index, between: [u8], at: Size) -> Bool {
   words = index.skip_decoration(at) - at
   (words == between.size or between[words..].starts_with("to"))
-    and between.trim_chars(" ") is "-" | "–" | "—" | "~" | "〜" | "～" | "to" | "->" | "-->" | "→"
+    and plain.is_range_mark(between.trim_chars(" "))
 }

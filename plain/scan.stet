@@ -15,6 +15,7 @@ pub fn Span.is_in(self, text: Str) -> Bool { text.is_boundary(@from) and text.is
 pub fn first_colon(text: Str, span: Span) -> Size? {
   claim has_no_colon(text, span.from, result else span.to)
   claim if result is some(colon) { span.from <= colon < span.to and is_colon_at(text, colon) }
+  claim never panics
 
   for at in max(span.from, 1)..min(span.to, text.size - 1) {
     if text[at] == ':' and text[at - 1].is_digit() and text[at + 1].is_digit() { return at }
@@ -27,6 +28,9 @@ pub fn first_colon(text: Str, span: Span) -> Size? {
 pub fn line_around(text: Str, at: Size) -> Span {
   require at <= text.size
   claim result.from == line_start(text, at), result.to == line_end(text, at)
+  claim result.is_in(text)
+  claim never panics
+  claim terminates
 
   var from = at, to = at
   while from > 0 and text[from - 1] != '\n' { from -= 1 }

@@ -1,6 +1,6 @@
 // The words that claims use for a description's bytes, lines and decoration. None of this is built.
 
-import ../plain/scan { is_ornament }
+import ../plain/scan { Span, is_ornament }
 
 // A text counts as having line feeds all around it, so that no rule needs a case for its ends.
 pub spec fn byte_at(text: [u8], at: Int) -> u8 {
@@ -82,6 +82,17 @@ pub spec fn stop_from(text: [u8], from: Int) -> Int {
   if is_stop_at(text, from) { from } else { stop_from(text, from + 1) }
 }
 
+// This is the text's size if there's none.
+pub spec fn colon_from(text: [u8], from: Int) -> Int {
+  opaque
+
+  decreases max(text.size - from, 0)
+  claim from <= result <= max(from, text.size), has_no_colon(text, from, result)
+  claim result >= text.size or is_colon_at(text, result)
+
+  if from >= text.size or is_colon_at(text, from) { from } else { colon_from(text, from + 1) }
+}
+
 pub spec fn line_end(text: [u8], from: Int) -> Int {
   opaque
 
@@ -108,6 +119,13 @@ pub spec fn start_of_line_above(text: [u8], at: Int) -> Int {
 
 pub spec fn end_of_line_below(text: [u8], at: Int) -> Int {
   min(line_end(text, line_end(text, at) + 1), text.size)
+}
+
+pub spec fn is_line(text: Str, span: Span) -> Bool {
+  span.is_in(text)
+    and is_line_feed_at(text, span.from - 1)
+    and is_line_feed_at(text, span.to)
+    and is_on_one_line(text, span.from, span.to)
 }
 
 pub spec fn is_on_one_line(text: [u8], from: Int, to: Int) -> Bool {

@@ -1,8 +1,10 @@
 // Finds the lines that could belong to a chapter list. A time in the middle of a sentence makes no
 // entry, so nothing later can turn it into a chapter.
 
+import ../../terms/text as terms { ink_before, ink_from, line_end, line_start }
 import ../scan { Span }
-import ./entry { Entry, Layout }
+import ./entry { Entry, Layout, Line }
+import ./model { are_items, are_stamps_of, entries_before, entries_of, is_stamp_of }
 import ./stamps { Stamp, stamps_in }
 import ./titles
 
@@ -26,29 +28,57 @@ pub fn Layouts.entries(self, layout: Layout) -> [Entry] {
 
 // Returns none if the text has no times at all.
 pub fn by_layout(text: Str) -> Layouts? {
+  claim (result is not none) == model.has_times(text)
+  claim if result is some(layouts) {
+    every layout: Layout { layouts.entries(layout) == model.all_entries(text, layout) }
+  }
+
+  claim never panics
+  claim terminates
+
+  proof if terms.colon_from(text, 0) == text.size { model.skips_lines(text, 0, text.size + 1) }
   top = scan.line_around(text, try scan.first_colon(text, Span { from: 0, to: text.size })).from
   var layouts = Layouts {}, has_times = false, number: Size = 0, at = top
-  while scan.first_colon(text, Span { from: at, to: text.size }) is some(colon) {
+  prove top == model.top_of(text)
+  proof model.skips_lines(text, 0, top)
+  while at <= text.size
+      and scan.first_colon(text, Span { from: at, to: text.size }) is some(colon) {
+    decreases text.size - at
+    invariant top <= at and model.starts_line(text, at)
+    invariant at > text.size or number == model.line_number(text, at)
+    invariant has_times == model.has_times_before(text, at)
+    invariant every layout: Layout { layouts.entries(layout) == entries_before(text, at, layout) }
+
     span = scan.line_around(text, colon)
     number += scan.count_line_feeds(text, Span { from: at, to: span.from })
-    at = span.to
+    line = Line { from: span.from, to: span.to, number }
+    proof {
+      terms.line_feeds_add_up(text, top, at, line.from)
+      model.skips_lines(text, at, line.from)
+      model.reads_line(text, line)
+    }
+
+    (at, number) = (line.to + 1, number + 1)
 
     stamps = stamps_in(text, span)
     if stamps.is_empty() { continue }
-    layouts.add_line(text, Line { span, number }, stamps)
+    layouts.add_line(text, line, stamps)
     has_times = true
   }
 
+  proof model.skips_lines(text, at, text.size + 1)
   if has_times { layouts } else { none }
 }
 
-data Line { span: Span, number: Size }
-
-fn Line.before(self, stamp: Stamp) -> Span { Span { from: @span.from, to: stamp.span.from } }
-fn Line.after(self, stamp: Stamp) -> Span { Span { from: stamp.span.to, to: @span.to } }
-
 fn Layouts.add_line(edit self, text: Str, line: Line, stamps: [Stamp]) {
   require not stamps.is_empty()
+  proved require are_stamps_of(text, line.span(), stamps)
+  claim every layout: Layout {
+    @entries(layout) == (old self).entries(layout) + entries_of(text, line, stamps, layout)
+  }
+
+  claim never panics
+  claim terminates
 
   (first, last) = (stamps[0], stamps[stamps.size - 1])
   first_place = place_of(text, line, first)
@@ -63,23 +93,35 @@ fn Layouts.add_line(edit self, text: Str, line: Line, stamps: [Stamp]) {
   }
 
   if first_place is :alone { @add_neighbors(text, line, first) }
-  if first_place is :start and stamps.size >= 3 { @add_one_line_list(text, line, stamps) }
+  if first_place is :start and stamps.size >= 3 {
+    @one_line.append(one_line_list(text, line, stamps))
+  }
 }
 
 // Offers the line on each side of a bare time as its title.
 fn Layouts.add_neighbors(edit self, text: Str, line: Line, stamp: Stamp) {
-  if title_line(text, line.span.to + 1) is some(title) {
+  if title_line(text, line.to + 1) is some(title) {
     @time_above.push(Entry(stamp, title, line.number))
   }
 
-  if title_line(text, line.span.from - 1) is some(title) {
+  if title_line(text, line.from - 1) is some(title) {
     @time_below.push(Entry(stamp, title, line.number))
   }
 }
 
 // Returns the title on the line at a position, if there is such a line, and it has words but no
 // time of its own.
-fn title_line(text: Str, at: Int) -> Span? {
+pub fn title_line(text: Str, at: Int) -> Span? {
+  claim if result is some(title) {
+    0 <= at <= text.size
+      and titles.is_title(text, title)
+      and line_start(text, at) <= title.from
+      and title.to <= line_end(text, at)
+  }
+
+  claim never panics
+  claim terminates
+
   if at < 0 or at > text.size { return none }
   span = scan.line_around(text, at)
   has_time = scan.first_colon(text, span) is not none
@@ -87,37 +129,68 @@ fn title_line(text: Str, at: Int) -> Span? {
   titles.without_list_number(text, titles.trimmed(text, span))
 }
 
-// Adds nothing unless every time has a title, with a separator between that and the next time.
-fn Layouts.add_one_line_list(edit self, text: Str, line: Line, stamps: [Stamp]) {
+// Returns nothing unless every time has a title, with a separator between that and the next time.
+fn one_line_list(text: Str, line: Line, stamps: [Stamp]) -> List<Entry> {
+  proved require are_stamps_of(text, line.span(), stamps)
+  claim result == model.one_line_list(text, line, stamps)
+  claim never panics
+  claim terminates
+
   var found = List<Entry>()
   for i, stamp in stamps {
-    words = Span { from: stamp.span.to, to: stamps.get(i + 1)?.span.from else line.span.to }
-    if not has_words(text, words) { return }
-    if i + 1 < stamps.size and not ends_with_separator(text, words) { return }
+    invariant are_items(text, line, stamps, i) and found == model.items(text, line, stamps, i)
+
+    words = Span { from: stamp.span.to, to: stamps.get(i + 1)?.span.from else line.to }
+    prove words == model.words_after(text, line, stamps, i)
+    proof unfold model.is_item(text, line, stamps, i)
+    if not has_words(text, words) { return [] }
+    if i + 1 < stamps.size and not ends_with_separator(text, words) { return [] }
     found.push(Entry(stamp, titles.trimmed(text, words), line.number))
   }
 
-  @one_line.append(found)
+  found
 }
 
-fn has_words(text: Str, span: Span) -> Bool { scan.skip_decoration(text, span.from) < span.to }
+pub fn has_words(text: Str, span: Span) -> Bool {
+  require span.is_in(text)
 
-fn ends_with_separator(text: Str, span: Span) -> Bool {
+  scan.skip_decoration(text, span.from) < span.to
+}
+
+pub fn ends_with_separator(text: Str, span: Span) -> Bool {
+  require span.is_in(text)
+  claim never panics
+  claim terminates
+
   not text[scan.skip_decoration_back(text, span.to)..span.to].is_blank()
 }
 
 // Where a stamp stands in its line, if decoration is ignored.
 pub type Place = alone | start | end | middle
 
-fn place_of(text: Str, line: Line, stamp: Stamp) -> Place {
-  before = scan.skip_decoration(text, line.span.from)
-  after = scan.skip_decoration(text, stamp.span.to)
-  if before == stamp.span.from {
-    return if after == line.span.to { :alone } else { :start }
+pub fn place_of(text: Str, line: Line, stamp: Stamp) -> Place {
+  proved require is_stamp_of(text, line.span(), stamp)
+  spec is_first = ink_from(text, line.from) == stamp.span.from
+  spec is_last = ink_from(text, stamp.span.to) == line.to
+  claim if is_first {
+    result == if is_last { :alone } else { :start }
+  } else if is_last {
+    result is :end
+  } else {
+    result is not :alone
   }
 
-  if after == line.span.to { return :end }
-  if is_remark(text[stamp.span.to..after], text[after..line.span.to]) { return :end }
+  claim never panics
+  claim terminates
+
+  before = scan.skip_decoration(text, line.from)
+  after = scan.skip_decoration(text, stamp.span.to)
+  if before == stamp.span.from {
+    return if after == line.to { :alone } else { :start }
+  }
+
+  if after == line.to { return :end }
+  if is_remark(text[stamp.span.to..after], text[after..line.to]) { return :end }
   if is_label(text, Span { from: before, to: stamp.span.from }, stamp) { :start } else { :middle }
 }
 

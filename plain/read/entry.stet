@@ -32,3 +32,19 @@ pub inline fn Entry.stamp(self) -> Stamp {
 // An uploader keeps to one layout in a list, so each layout's entries are judged apart. A line such
 // as "0:00 John 3:16" is in two of them.
 pub type Layout = time_first | time_last | time_above | time_below | one_line
+
+pub data Line { from: Size, to: Size, number: Size } where from <= to
+
+pub spec fn Line.span(self) -> Span { Span { from: @from, to: @to } }
+
+pub fn Line.before(self, stamp: Stamp) -> Span {
+  require @from <= stamp.span.from
+
+  Span { from: @from, to: stamp.span.from }
+}
+
+pub fn Line.after(self, stamp: Stamp) -> Span {
+  require stamp.span.to <= @to
+
+  Span { from: stamp.span.to, to: @to }
+}

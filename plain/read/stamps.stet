@@ -1,9 +1,12 @@
 // Reads time stamps, such as 4:05, 75:00 or 1:02:03.
 
-import ../../terms/text as terms { byte_at, is_colon_at, is_digit_at, is_on_one_line }
+import ../../terms/text as terms {
+  byte_at, ink_from, is_ink_at, is_line, stop_from, is_colon_at, is_digit_at, is_on_one_line,
+}
 import ../../terms/times { digits_end, digits_start, has_word_after, number_in, time_at, time_end }
 import ../scan { Span }
 import ./lookalikes
+import ./model { are_stamps_before, stamps_from, stamps_of, with_stamp }
 
 // A stamp's first number has at most three digits.
 pub const seconds_limit = 1000 * 3600
@@ -19,6 +22,8 @@ pub spec fn Stamp.is_in(self, text: [u8]) -> Bool {
     and time_at(text, from) == @seconds
     and is_digit_at(text, from)
     and is_digit_at(text, to - 1)
+    and not is_digit_at(text, to)
+    and (ends_fraction(text, to) or not is_colon_at(text, to))
     and is_on_one_line(text, from, to)
     and if @is_range {
       not has_word_after(text, time_end(text, from))
@@ -38,26 +43,60 @@ pub spec fn ends_fraction(text: [u8], at: Int) -> Bool {
 }
 
 pub fn stamps_in(text: Str, line: Span) -> List<Stamp> {
+  proved require is_line(text, line)
+  claim result == stamps_of(text, line)
+  claim never panics
+  claim terminates
+
   var stamps = List<Stamp>(), from = line.from
   loop {
     decreases text.size - from
+    invariant are_stamps_before(text, line, from, stamps)
+    invariant stamps_from(text, line, from, stamps) == stamps_of(text, line)
 
     colon = scan.first_colon(text, Span { from, to: line.to }) else return stamps
+    prove colon == stop_from(text, from)
     from = colon + 1
     stamp = stamp_at(text, colon) else continue
     from = stamp.span.to
+    spec expected = with_stamp(text, line, stamps, stamp)
     if stamps.last() is some(start) and forms_range(text, start, stamp) {
-      span = Span { from: start.span.from, to: stamp.span.to }
-      stamps[stamps.size - 1] = Stamp { ..start, span, is_range: true }
+      stamps[stamps.size - 1] = start.until(stamp)
     } else {
       stamps.push(stamp)
     }
+
+    prove stamps == expected
   }
 }
 
-fn forms_range(text: Str, start: Stamp, end: Stamp) -> Bool {
-  between = text[start.span.to..end.span.from].trim_chars(" ")
-  between is "-" | "–" | "—" | "~" | "〜" | "～" | "to" | "->" | "-->" | "→"
+pub inline fn Stamp.until(self, end: Stamp) -> Stamp {
+  require @span.from <= end.span.to
+
+  Stamp { ..self, span: Span { from: @span.from, to: end.span.to }, is_range: true }
+}
+
+pub inline fn is_range_mark(mark: [u8]) -> Bool {
+  mark is "-" | "–" | "—" | "~" | "〜" | "～" | "to" | "->" | "-->" | "→"
+}
+
+pub spec fn are_neighbors(text: Str, start: Stamp, end: Stamp) -> Bool {
+  start.is_in(text)
+    and end.is_in(text)
+    and start.span.is_in(text)
+    and end.span.is_in(text)
+    and start.span.to < end.span.from
+    and is_on_one_line(text, start.span.from, end.span.to)
+}
+
+pub fn forms_range(text: Str, start: Stamp, end: Stamp) -> Bool {
+  proved require are_neighbors(text, start, end)
+  claim if result { start.until(end).is_in(text) }
+  claim never panics
+  claim terminates
+
+  proof range_marks_are_not_words(text, start.span.to, end.span.from)
+  is_range_mark(text.bytes[start.span.to..end.span.from].trim_chars(" "))
     and start.seconds < end.seconds
     and not start.is_range
     and lookalikes.of(text, start) != :scripture
@@ -77,11 +116,7 @@ pub fn stamp_at(text: [u8], colon: Size) -> Stamp? {
   }
 
   // A stamp never starts inside the one before it.
-  claim if result is some(stamp) {
-    not ends_fraction(text, colon)
-      and (ends_fraction(text, stamp.span.to) or not is_colon_at(text, stamp.span.to))
-  }
-
+  claim result is none or not ends_fraction(text, colon)
   claim never panics
   claim terminates
 
@@ -153,4 +188,35 @@ fn continues_a_word(text: [u8], from: Size) -> Bool {
     [.., before] => before.is_letter()
     [] => false
   }
+}
+
+// Between the ends of a range, there's only decoration, or decoration and "to".
+pub proof fn range_marks_are_not_words(text: Str, from: Int, to: Int) {
+  require 0 <= from <= to, is_digit_at(text, to)
+
+  spec mark = text.bytes[from..to].trim_chars(" ")
+  spec at = ink_from(text, from)
+  claim if is_range_mark(mark) {
+    at == to or (at + 2 <= to and appears_at(text, "to", at) and ink_from(text, at + 2) == to)
+  }
+
+  if not is_range_mark(mark) { return }
+  end = from + text.bytes[from..to].trim_end_chars(" ").size
+  start = end - mark.size
+  prove from <= start < end <= to and mark == text.bytes[start..end]
+  prove every i in from..start { text[i] == ' ' } by {
+    prove text.bytes[from..to].trim_end_chars(" ")[i - from] == ' '
+  }
+
+  prove every i in end..to { text[i] == ' ' } by { prove text.bytes[from..to][i - from] == ' ' }
+  if mark != "to" { dashes_are_decoration(text, start, end) } else { prove at == start }
+}
+
+proof fn dashes_are_decoration(text: [u8], from: Int, to: Int) {
+  require 0 <= from < to <= text.size, is_range_mark(text[from..to]), text[from..to] != "to"
+  claim every at in from..to { not is_ink_at(text, at) }
+
+  prove to <= from + 3 and not is_ink_at(text, from)
+  prove to <= from + 1 or not is_ink_at(text, from + 1)
+  prove to <= from + 2 or not is_ink_at(text, from + 2)
 }
