@@ -134,7 +134,6 @@ pub spec fn words_after(text: Str, line: Line, stamps: [Stamp], i: Int) -> Span 
 
 pub spec fn stamps_of(text: Str, line: Span) -> [Stamp] {
   require is_line(text, line)
-  claim are_stamps_of(text, line, result) by { finds_stamps_of_line(text, line, line.from, []) }
 
   stamps_from(text, line, line.from, [])
 }
@@ -191,6 +190,8 @@ pub spec fn is_stamp_of(text: Str, line: Span, stamp: Stamp) -> Bool {
 proof fn finds_stamps_of_line(text: Str, line: Span, at: Int, found: [Stamp]) {
   require are_stamps_before(text, line, at, found)
   decreases line.to - at
+
+  about stamps_from(text, line, at, found)
   claim are_stamps_of(text, line, stamps_from(text, line, at, found))
 
   colon = stop_from(text, at)
