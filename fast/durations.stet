@@ -2,7 +2,7 @@
 
 import ../plain/choose/durations as plain { slack }
 import ../plain/read/entry { Entry }
-import ./blocks { Block }
+import ./blocks { Block, are_blocks_of, end_of_first }
 import ./picks { Picks, fit }
 
 // Returns the longest stretch of whole blocks that adds up to the video's length, which may be
@@ -10,10 +10,30 @@ import ./picks { Picks, fit }
 pub inline fn find_list(entries: [Entry], blocks: [Block], video_seconds: Int) -> [Entry] {
   from entries
   require video_seconds > 0
+  proved require are_blocks_of(blocks, entries)
+  claim if entries.size < 2 {
+    result.is_empty()
+  } else {
+    result == plain.find_list(entries, video_seconds)
+  }
 
-  var best = entries[..0], oldest: Size = 0, total = 0
+  claim never panics
+  claim terminates
+
+  var best = entries[..0], oldest: Size = 0, total: i128 = 0
   if entries.size < 2 { return best }
   for i, block in blocks {
+    invariant oldest <= i
+    invariant plain.find_list.given(entries, video_seconds).after(i).end == end_of_first(blocks, i)
+    invariant plain.find_list.given(entries, video_seconds).after(i).from
+      == end_of_first(blocks, oldest)
+    invariant plain.find_list.given(entries, video_seconds).after(i).total == total
+    invariant plain.find_list.given(entries, video_seconds).after(i).best == best
+    invariant total == plain.total_of(
+      entries[end_of_first(blocks, oldest)..end_of_first(blocks, i)],
+      video_seconds,
+    )
+
     if block.starts_list { (oldest, total) = (i, 0) }
     added = entries[block.from..block.to]
     if added.any(entry => entry.seconds == 0 or entry.is_range) {
@@ -23,7 +43,14 @@ pub inline fn find_list(entries: [Entry], blocks: [Block], video_seconds: Int) -
 
     total += total_of(added, video_seconds)
     var from = blocks[oldest].from
+    spec first = oldest
     while oldest <= i and total - video_seconds > slack(block.to - from, video_seconds) {
+      invariant first <= oldest <= i + 1 and from == end_of_first(blocks, oldest)
+      invariant plain.find_list.given(entries, video_seconds).after(i, oldest - first).from == from
+      invariant plain.find_list.given(entries, video_seconds).after(i, oldest - first).total
+        == total
+      invariant total == plain.total_of(entries[from..block.to], video_seconds)
+
       total -= total_of(entries[from..blocks[oldest].to], video_seconds)
       from = blocks[oldest].to
       oldest += 1
@@ -54,8 +81,12 @@ pub fn tracks_of(list: [Entry], video_seconds: Int) -> Picks? {
   if last_start < video_seconds { picks } else { none }
 }
 
-inline fn total_of(block: [Entry], video_seconds: Int) -> Int {
-  block.sum(entry => if is_track(entry, video_seconds) { entry.seconds } else { 0 })
+inline fn total_of(block: [Entry], video_seconds: Int) -> i128 {
+  require video_seconds > 0
+  claim result == plain.total_of(block, video_seconds)
+  claim never panics
+
+  block.sum(entry => if is_track(entry, video_seconds) { i128(entry.seconds) } else { 0 })
 }
 
 // A time within 5% of the video's length is the list's total, and not one of its tracks.

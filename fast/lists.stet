@@ -2,7 +2,7 @@
 
 import ../plain/choose/lists as plain { Reading }
 import ../plain/choose/reasons { NoChapters }
-import ../plain/read/entry { Layout }
+import ../plain/read/entry { Layout, are_in }
 import ./entries { Layouts }
 import ./blocks { Block }
 import ./durations
@@ -18,6 +18,7 @@ const room_for_most_blocks = 16
 pub simd fn best(text: Str, layouts: Layouts, video_seconds: Int) -> Choice fails NoChapters {
   from layouts
   require video_seconds > 0
+  proved require every list in layouts.lists { are_in(list, text) }
   claim if succeeds { fit(result.picks.entries(), result.reading, video_seconds) }
 
   var best: Choice? = none, lines_explained: Size = 0, cuts = List<Block>()

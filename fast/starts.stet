@@ -1,8 +1,10 @@
 // Reads a list's times as the points where its chapters start.
 
+import ../plain/choose/noise as plain_noise
 import ../plain/choose/reasons { NoChapters }
+import ../plain/choose/sections
 import ../plain/choose/starts as plain { covers, is_opening, loses_too_many }
-import ../plain/read/entry { Entry }
+import ../plain/read/entry { Entry, are_in }
 import ./blocks { Block, are_blocks_of }
 import ./noise { is_timetable }
 import ./picks { Picks, are_rising, fit }
@@ -23,32 +25,59 @@ pub inline fn extent_of_list(
 ) -> Extent {
   require first < blocks.size
   proved require are_blocks_of(blocks, entries)
-  claim first < result.next
+  proved require are_in(entries, text)
+  spec expected =
+    sections.extent_of_list(text, entries, blocks[first].from, ends_in_time, video_seconds)
+  claim first < result.next <= blocks.size
+  claim result.end == expected.end, blocks[result.next - 1].to == expected.next
+  claim never panics
+  claim terminates
   claim if result.is_rising { are_rising(entries, blocks[first].from, result.end) }
 
   from = blocks[first].from
+  prove blocks[first].is_of(entries)
   var end = blocks[first].to, next = first + 1, is_rising = blocks[first].is_rising, is_round = true
   while next < blocks.size and not blocks[next].starts_list {
     invariant first < next <= blocks.size and from < end <= blocks[next - 1].to
     invariant if is_rising { are_rising(entries, from, blocks[next - 1].to) }
+    invariant sections.extent_of_list.given(text, entries, from, ends_in_time, video_seconds)
+        .after(next - first - 1).end
+      == end
+    invariant sections.extent_of_list.given(text, entries, from, ends_in_time, video_seconds)
+        .after(next - first - 1).next
+      == blocks[next - 1].to
+    invariant sections.extent_of_list.given(text, entries, from, ends_in_time, video_seconds)
+        .after(next - first - 1).is_round
+      == (is_round and is_timetable(entries[blocks[next - 1].from..blocks[next - 1].to]))
 
     (previous, block) = (blocks[next - 1], blocks[next])
     (list, added) = (entries[from..block.from], entries[block.from..block.to])
+    prove block.is_of(entries)
+      and previous.is_of(entries)
+      and block.from == previous.to
+      and are_in(added, text)
     if not carries_on(list, added, video_seconds) { break }
 
     is_round = is_round and is_timetable(entries[previous.from..previous.to])
     is_doubtful = (not is_round and is_timetable(added))
       or (next == first + 1 and ends_in_time and list.size >= 2 and added.size == 1)
-      or added.all(entry => noise.doubt_about(text, entry) is not none)
+      or noise.are_all_doubtful(text, added)
+    prove noise.are_all_doubtful(text, added) == plain_noise.are_all_doubtful(text, added)
+    prove is_timetable(added) == plain_noise.is_timetable(added)
     if not is_doubtful { end = block.to }
     is_rising &= block.is_rising & (list[list.size - 1].seconds < added[0].seconds)
     next += 1
   }
 
+  prove next == blocks.size
+    or (blocks[next].is_of(entries) and blocks[next].from == blocks[next - 1].to)
   Extent { end, next, is_rising }
 }
 
 inline fn carries_on(list: [Entry], block: [Entry], video_seconds: Int) -> Bool {
+  proved require not list.is_empty(), not block.is_empty()
+  claim result == sections.carries_on(list, block, video_seconds)
+
   (last, next) = (list[list.size - 1].seconds, block[0].seconds)
   if block.size == 1 { return last < next < video_seconds }
   last < next or (list is [.., _, before_last, _] and before_last.seconds < next)

@@ -10,6 +10,8 @@ pub const max_lines_between = 8
 pub fn end_of(entries: [Entry], from: Size) -> Size {
   require from < entries.size
   claim from < result <= entries.size
+  claim is_block(entries, from, result)
+  claim never panics
 
   for i in from + 1..entries.size {
     if must_start_list(entries, i) { return i }
@@ -19,6 +21,20 @@ pub fn end_of(entries: [Entry], from: Size) -> Size {
   }
 
   entries.size
+}
+
+pub spec fn is_block(entries: [Entry], from: Int, to: Int) -> Bool {
+  0 <= from < to <= entries.size
+    and (to == entries.size or starts_block(entries, to))
+    and (every i in from + 1..to { not starts_block(entries, i) })
+}
+
+pub spec fn starts_block(entries: [Entry], i: Int) -> Bool {
+  require 1 <= i < entries.size
+
+  must_start_list(entries, i)
+    or (i >= 2 and gap_before(entries, i) > gap_before(entries, i - 1))
+    or (i + 1 < entries.size and gap_before(entries, i) > gap_before(entries, i + 1))
 }
 
 // Says whether entries[i] can't be in the same list as the entry before it.

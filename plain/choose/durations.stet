@@ -1,7 +1,7 @@
 // Reads a list's times as how long its chapters last, as on an album. The evidence for that reading
 // is that they add up to the video's length.
 
-import ../read/entry { Entry }
+import ../read/entry { Entry, is_part_of, slice_is_part }
 import ./blocks
 import ./marks { Mark, are_in_order_within }
 
@@ -9,9 +9,21 @@ import ./marks { Mark, are_in_order_within }
 // empty. A part of a block won't do, since too many of those would add up by chance.
 pub fn find_list(entries: [Entry], video_seconds: Int) -> [Entry] {
   require video_seconds > 0
+  claim is_part_of(result, entries)
+  claim result.is_empty()
+    or (total_of(result, video_seconds) - video_seconds).abs() <= video_seconds / 20
+  claim never panics
+  claim terminates
 
-  var best = entries[..0], from: Size = 0, end: Size = 0, total = 0
+  var best = entries[..0], from: Size = 0, end: Size = 0, total: i128 = 0
+  proof slice_is_part(entries, 0, 0)
   while end < entries.size {
+    invariant from <= end <= entries.size and total == total_of(entries[from..end], video_seconds)
+    invariant end is 0 or end == entries.size or blocks.starts_block(entries, end)
+    invariant is_part_of(best, entries)
+    invariant best.is_empty()
+      or (total_of(best, video_seconds) - video_seconds).abs() <= video_seconds / 20
+
     if end > 0 and blocks.must_start_list(entries, end) { (from, total) = (end, 0) }
     block = entries[end..blocks.end_of(entries, end)]
     end += block.size
@@ -22,12 +34,15 @@ pub fn find_list(entries: [Entry], video_seconds: Int) -> [Entry] {
 
     total += total_of(block, video_seconds)
     while from < end and total - video_seconds > slack(end - from, video_seconds) {
+      invariant from <= end and total == total_of(entries[from..end], video_seconds)
+
       oldest = entries[from..blocks.end_of(entries, from)]
       total -= total_of(oldest, video_seconds)
       from += oldest.size
     }
 
     adds_up = video_seconds - total <= slack(end - from, video_seconds)
+    proof slice_is_part(entries, from, end)
     if adds_up and end - from > best.size { best = entries[from..end] }
   }
 
@@ -54,12 +69,18 @@ pub fn marks_of(list: [Entry], video_seconds: Int) -> List<Mark>? {
 // Each track may be off by a second of rounding and two of silence, up to 5% of the video in all.
 pub fn slack(tracks: Int, video_seconds: Int) -> Int { min(3 * tracks, video_seconds / 20) }
 
-fn total_of(block: [Entry], video_seconds: Int) -> Int {
-  block.sum(entry => if is_track(entry, video_seconds) { entry.seconds } else { 0 })
+pub fn total_of(block: [Entry], video_seconds: Int) -> i128 {
+  require video_seconds > 0
+  claim 0 <= result <= block.size * u32.max_value()
+  claim never panics
+
+  block.sum(entry => if is_track(entry, video_seconds) { i128(entry.seconds) } else { 0 })
 }
 
 // A time within 5% of the video's length is the list's total, and not one of its tracks.
-fn is_track(entry: Entry, video_seconds: Int) -> Bool {
+pub fn is_track(entry: Entry, video_seconds: Int) -> Bool {
+  require video_seconds > 0
+
   seconds = entry.seconds
   seconds > 0 and (seconds - video_seconds).abs() > video_seconds / 20
 }

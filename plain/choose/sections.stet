@@ -1,6 +1,6 @@
 // Joins the blocks that are sections of one list of starting points.
 
-import ../read/entry { Entry }
+import ../read/entry { Entry, are_in }
 import ./blocks
 import ./noise
 
@@ -17,7 +17,10 @@ pub fn extent_of_list(
   video_seconds: Int,
 ) -> Extent {
   require from < entries.size
+  proved require are_in(entries, text)
   claim from < result.end <= result.next <= entries.size
+  claim never panics
+  claim terminates
 
   first_end = blocks.end_of(entries, from)
   var end = first_end, next = first_end, is_round = noise.is_timetable(entries[from..first_end])
@@ -25,7 +28,7 @@ pub fn extent_of_list(
     block = entries[next..blocks.end_of(entries, next)]
     if not carries_on(entries[from..next], block, video_seconds) { break }
 
-    is_doubtful = block.all(entry => noise.doubt_about(text, entry) is not none)
+    is_doubtful = noise.are_all_doubtful(text, block)
       or (noise.is_timetable(block) and not is_round)
       or (next == first_end and is_afterthought(entries[from..next], block, ends_in_time))
     is_round = is_round and noise.is_timetable(block)
@@ -36,7 +39,7 @@ pub fn extent_of_list(
   Extent { end, next }
 }
 
-fn carries_on(list: [Entry], block: [Entry], video_seconds: Int) -> Bool {
+pub fn carries_on(list: [Entry], block: [Entry], video_seconds: Int) -> Bool {
   require not list.is_empty(), not block.is_empty()
 
   (last, next) = (list[list.size - 1].seconds, block[0].seconds)

@@ -1,6 +1,6 @@
 // Reads a list's times as the points where its chapters start.
 
-import ../read/entry { Entry }
+import ../read/entry { Entry, are_in }
 import ./marks { Mark, are_in_order_within, longest_rising }
 import ./noise
 import ./reasons { NoChapters }

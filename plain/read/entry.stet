@@ -29,6 +29,28 @@ pub inline fn Entry.stamp(self) -> Stamp {
   Stamp { span: @time, seconds: @seconds, has_hours: @has_hours, is_range: @is_range }
 }
 
+pub spec fn Entry.is_in(self, text: Str) -> Bool { @time.is_in(text) and @title.is_in(text) }
+
+pub spec fn are_in(entries: [Entry], text: Str) -> Bool {
+  every entry in entries { entry.is_in(text) }
+}
+
+pub spec fn is_part_of(part: [Entry], entries: [Entry]) -> Bool {
+  any from in 0..entries.size - part.size + 1 { is_part_at(part, entries, from) }
+}
+
+spec fn is_part_at(part: [Entry], entries: [Entry], from: Int) -> Bool {
+  opaque
+  0 <= from and from + part.size <= entries.size and part == entries[from..from + part.size]
+}
+
+pub proof fn slice_is_part(entries: [Entry], from: Int, to: Int) {
+  require 0 <= from <= to <= entries.size
+  claim is_part_of(entries[from..to], entries)
+
+  prove is_part_at(entries[from..to], entries, from)
+}
+
 // An uploader keeps to one layout in a list, so each layout's entries are judged apart. A line such
 // as "0:00 John 3:16" is in two of them.
 pub type Layout = time_first | time_last | time_above | time_below | one_line
