@@ -1,6 +1,7 @@
 // Reads a list's times as how long its chapters last.
 
 import ../plain/choose/durations as plain { slack }
+import ../plain/choose/marks { sum_of }
 import ../plain/read/entry { Entry }
 import ./blocks { Block, are_blocks_of, end_of_first }
 import ./picks { Picks, fit }
@@ -66,6 +67,11 @@ pub inline fn find_list(entries: [Entry], blocks: [Block], video_seconds: Int) -
 // Returns none if a chapter would start after the video has ended.
 pub fn tracks_of(list: [Entry], video_seconds: Int) -> Picks? {
   from list
+  require video_seconds > 0
+  claim (result is none) == (plain.marks_of(list, video_seconds) is none)
+  claim if result is some(picks) { picks.entries() == plain.tracks_in(list, video_seconds) }
+  claim never panics
+  claim terminates
   claim if result is some(picks) { picks.entries().size >= 2 }
   claim if result is some(picks) { fit(picks.entries(), :durations, video_seconds) }
 
@@ -76,8 +82,10 @@ pub fn tracks_of(list: [Entry], video_seconds: Int) -> Picks? {
   }
 
   tracks = picks.entries()
+  prove tracks == plain.tracks_in(list, video_seconds)
   if tracks.size < 2 { return none }
-  last_start = tracks[..tracks.size - 1].sum(entry => Int(entry.seconds))
+  last_start = tracks[..tracks.size - 1].sum(entry => i128(entry.seconds))
+  prove last_start == sum_of(tracks[..tracks.size - 1])
   if last_start < video_seconds { picks } else { none }
 }
 

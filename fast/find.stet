@@ -2,11 +2,12 @@
 // where it's explained.
 
 import ../chapters { Chapter, ChapterList, NoChapters, Reading, divide_the_video, is_titled_from }
+import ../plain/choose/marks { are_marks_of, start_of, sum_of }
 import ../plain/read/entry { Entry }
 import ./entries
 import ./index { Bitmaps, Index }
 import ./lists
-import ./picks { fit, sum_of }
+import ./picks { fit }
 import ./search { min_size }
 import ./titles { with_marks }
 

@@ -1,6 +1,7 @@
 // The entries of a list that become chapters. Most lists leave none out, and so needn't be copied.
 
 import ../plain/choose/lists as plain { Reading }
+import ../plain/choose/marks { sum_of }
 import ../plain/read/entry { Entry }
 
 pub type Picks = all([Entry]) | only(List<Entry>)
@@ -11,8 +12,6 @@ pub inline fn Picks.entries(self) -> [Entry] {
     :only(entries) => entries
   }
 }
-
-pub spec fn sum_of(entries: [Entry]) -> Int { entries.sum(entry => Int(entry.seconds)) }
 
 pub spec fn are_rising(entries: [Entry], from: Int, to: Int) -> Bool {
   0 <= from

@@ -1,9 +1,11 @@
 // Reads a list's times as the points where its chapters start.
 
+import ../plain/choose/marks as plain_marks { are_marks_of }
 import ../plain/choose/noise as plain_noise
 import ../plain/choose/reasons { NoChapters }
+import ../plain/choose/rising { are_latest, longest_after }
 import ../plain/choose/sections
-import ../plain/choose/starts as plain { covers, is_opening, loses_too_many }
+import ../plain/choose/starts as plain { covers, inside_from, is_opening, loses_too_many, mark_at }
 import ../plain/read/entry { Entry, are_in }
 import ./blocks { Block, are_blocks_of }
 import ./noise { is_timetable }
@@ -93,6 +95,14 @@ pub inline fn picks_of(text: Str, list: [Entry], is_rising: Bool, video_seconds:
   from list
   require video_seconds > 0
   proved require not is_rising or are_rising(list, 0, list.size)
+  proved require are_in(list, text)
+  claim if plain.marks_of(text, list, video_seconds) returns marks {
+    succeeds and are_marks_of(marks, result.entries(), :starts)
+  }
+
+  claim if plain.marks_of(text, list, video_seconds) fails reason { fails reason }
+  claim never panics
+  claim terminates
   claim if succeeds { result.entries().size >= 2 }
   claim if succeeds { fit(result.entries(), :starts, video_seconds) }
 
@@ -103,6 +113,12 @@ pub inline fn picks_of(text: Str, list: [Entry], is_rising: Bool, video_seconds:
   if not has_opening and noise.reason_to_refuse(text, list) is some(reason) { fail reason }
   if listed.size < 2 { fail :no_list }
   if not has_opening and is_timetable(listed) { fail :times_of_day }
+
+  prove listed == plain.without_end_marker(plain_noise.trimmed(text, list), video_seconds)
+  proof if is_rising and listed[listed.size - 1].seconds < video_seconds {
+    all_are_inside(listed, 0, video_seconds)
+    rising.is_rising_part(inside_from(listed, 0, video_seconds), -1)
+  }
 
   picks: Picks = if is_rising and listed[listed.size - 1].seconds < video_seconds {
     :all(listed)
@@ -123,20 +139,39 @@ pub inline fn picks_of(text: Str, list: [Entry], is_rising: Bool, video_seconds:
 // Leaves out as few entries as it can, so that the rest start in order inside the video. Where
 // there's a choice, it keeps those that were written first.
 fn without_mistakes(list: [Entry], video_seconds: Int) -> List<Entry> fails NoChapters {
+  spec marks = inside_from(list, 0, video_seconds)
   claim if succeeds { fit(result, :starts, video_seconds) }
+  claim if marks.size * 4 < list.size * 3 { fails :past_the_end } else { succeeds }
+  claim if succeeds { are_marks_of(longest_after(marks, -1), result, :starts) }
+  claim never panics
+  claim terminates
 
   // longest[i] is the size of the longest rising sequence that begins with list[i], and latest[k]
   // is the latest start that begins one of k + 1 entries.
   var longest = List.filled(list.size, 0), latest = List<Int>(), inside: Size = 0
   latest.reserve(list.size)
   for i, entry in reverse list {
+    invariant longest.size == list.size and latest.size <= inside <= list.size - i
+    invariant inside == inside_from(list, i, video_seconds).size
+      and are_latest(latest, inside_from(list, i, video_seconds))
+    invariant every j in i..list.size {
+      list[j].seconds >= video_seconds
+        or longest[j]
+          == longest_after(inside_from(list, j + 1, video_seconds), list[j].seconds).size + 1
+    }
+
+    invariant every size in longest { 0 <= size <= list.size }
+
+    spec rest = inside_from(list, i + 1, video_seconds)
     start = entry.seconds
     if start >= video_seconds { continue }
     inside += 1
     if latest is [.., earliest] and earliest <= start {
       k = latest.partition_point(other => other > start)
+      proof rising.takes_place(latest, mark_at(entry), rest, k)
       (latest[k], longest[i]) = (start, k + 1)
     } else {
+      proof rising.takes_place(latest, mark_at(entry), rest, latest.size)
       latest.push(start)
       longest[i] = latest.size
     }
@@ -144,17 +179,37 @@ fn without_mistakes(list: [Entry], video_seconds: Int) -> List<Entry> fails NoCh
 
   if loses_too_many(inside, list.size) { fail :past_the_end }
 
+  proof rising.counts_longest(latest, marks)
+  spec var kept_marks = marks[..0]
   var kept = List<Entry>(), previous = -1
   kept.reserve(latest.size)
   for i, entry in list {
     invariant kept.is_empty() or kept[kept.size - 1].seconds == previous
+    invariant kept.size <= i and are_marks_of(kept_marks, kept, :starts)
+    invariant kept_marks + longest_after(inside_from(list, i, video_seconds), previous)
+      == longest_after(marks, -1)
 
+    proof rising.keeps_or_drops(mark_at(entry), inside_from(list, i + 1, video_seconds), previous)
     start = entry.seconds
     if previous < start < video_seconds and kept.size + longest[i] == latest.size {
       kept.push(entry)
+      spec kept_marks = kept_marks + [mark_at(entry)]
       previous = start
     }
   }
 
   kept
+}
+
+proof fn all_are_inside(list: [Entry], from: Int, video_seconds: Int) {
+  require 0 <= from < list.size,
+    are_rising(list, 0, list.size),
+    list[list.size - 1].seconds < video_seconds
+  decreases list.size - from
+
+  spec marks = inside_from(list, from, video_seconds)
+  claim list[from].seconds < video_seconds, marks.size == list.size - from
+  claim every i, mark in marks { mark == mark_at(list[from + i]) }
+
+  if from + 1 < list.size { all_are_inside(list, from + 1, video_seconds) }
 }

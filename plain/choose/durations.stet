@@ -3,7 +3,7 @@
 
 import ../read/entry { Entry, is_part_of, slice_is_part }
 import ./blocks
-import ./marks { Mark, are_in_order_within }
+import ./marks { Mark, are_in_order_within, are_marks_of, sum_of }
 
 // Returns the longest stretch of whole blocks that adds up to the video's length, which may be
 // empty. A part of a block won't do, since too many of those would add up by chance.
@@ -51,19 +51,59 @@ pub fn find_list(entries: [Entry], video_seconds: Int) -> [Entry] {
 
 // Returns none if a chapter would start after the video has ended.
 pub fn marks_of(list: [Entry], video_seconds: Int) -> List<Mark>? {
+  require video_seconds > 0
+  spec tracks = tracks_in(list, video_seconds)
+  claim (result is not none)
+    == (tracks.size >= 2 and sum_of(tracks[..tracks.size - 1]) < video_seconds)
+  claim if result is some(marks) { are_marks_of(marks, tracks, :durations) }
+  claim never panics
+  claim terminates
   claim if result is some(marks) {
     marks.size >= 2 and are_in_order_within(marks, video_seconds)
   }
 
-  var marks = List<Mark>(), start = 0
-  for entry in list {
+  var marks = List<Mark>(), start: i128 = 0
+  for i, entry in list {
+    spec done = tracks_in(list[..i], video_seconds)
+
+    invariant start == sum_of(done) and start >= 0 and are_marks_of(marks, done, :durations)
+
+    proof tracks_are_in_order(list, i, video_seconds)
     if not is_track(entry, video_seconds) { continue }
     if start >= video_seconds { return none }
-    marks.push(Mark { start, title: entry.title })
+    marks.push(Mark { start: Int(start), title: entry.title })
     start += entry.seconds
   }
 
+  prove list[..list.size] == list
+  prove marks.size < 2 or marks[marks.size - 1].start < video_seconds
   if marks.size >= 2 { marks } else { none }
+}
+
+pub spec fn tracks_in(list: [Entry], video_seconds: Int) -> [Entry] {
+  require video_seconds > 0
+
+  list.filter(entry => is_track(entry, video_seconds))
+}
+
+proof fn tracks_are_in_order(list: [Entry], i: Int, video_seconds: Int) {
+  require 0 <= i < list.size, video_seconds > 0
+
+  spec done = tracks_in(list[..i], video_seconds)
+  spec all = tracks_in(list, video_seconds)
+  claim tracks_in(list[..i + 1], video_seconds)
+    == if is_track(list[i], video_seconds) { done + [list[i]] } else { done }
+  claim if is_track(list[i], video_seconds) {
+    done.size < all.size and sum_of(done) <= sum_of(all[..all.size - 1])
+  }
+
+  prove list == list[..i] + list[i..]
+  rest = tracks_in(list[i..], video_seconds)
+  prove all == done + rest
+  if is_track(list[i], video_seconds) {
+    prove rest.size > 0 by { prove list[i..] == [list[i]] + list[i + 1..] }
+    prove all[..all.size - 1] == done + rest[..rest.size - 1]
+  }
 }
 
 // Each track may be off by a second of rounding and two of silence, up to 5% of the video in all.

@@ -7,6 +7,13 @@ import ./reasons { NoChapters }
 
 pub fn marks_of(text: Str, list: [Entry], video_seconds: Int) -> List<Mark> fails NoChapters {
   require video_seconds > 0
+  proved require are_in(list, text)
+  claim if succeeds {
+    result.size <= list.size and marks.are_titled_in(result, text)
+  }
+
+  claim never panics
+  claim terminates
   claim if succeeds {
     result.size >= 2 and are_in_order_within(result, video_seconds)
   }
@@ -17,19 +24,13 @@ pub fn marks_of(text: Str, list: [Entry], video_seconds: Int) -> List<Mark> fail
   if listed.size < 2 { fail :no_list }
   if not has_opening and noise.is_timetable(listed) { fail :times_of_day }
 
-  var inside = List<Mark>()
-  inside.reserve(listed.size)
-  for entry in listed {
-    start = entry.seconds
-    if start < video_seconds { inside.push(Mark { start, title: entry.title }) }
-  }
-
+  inside = marks_inside(listed, video_seconds)
   if loses_too_many(inside.size, listed.size) { fail :past_the_end }
   kept = longest_rising(inside)
   if loses_too_many(kept.size, listed.size) { fail :inconsistent }
 
   // Any two times are in order half the time, so they only count if the first is 0:00.
-  (first, last) = (kept[0].start, kept[kept.size - 1].start)
+  (first, last) = (u32(kept[0].start), u32(kept[kept.size - 1].start))
   if kept.size == 2 and first != 0 { fail :no_list }
 
   // Tracks after a short intro can seem to rise too, once a few of them have been left out.
@@ -38,19 +39,56 @@ pub fn marks_of(text: Str, list: [Entry], video_seconds: Int) -> List<Mark> fail
   kept
 }
 
+pub fn marks_inside(list: [Entry], video_seconds: Int) -> List<Mark> {
+  claim result == inside_from(list, 0, video_seconds), result.size <= list.size
+  claim every mark in result {
+    mark.start < video_seconds and (any entry in list { mark == mark_at(entry) })
+  }
+
+  claim never panics
+  claim terminates
+
+  var inside = List<Mark>()
+  inside.reserve(list.size)
+  for i, entry in list {
+    invariant inside.size <= i
+      and inside + inside_from(list, i, video_seconds) == inside_from(list, 0, video_seconds)
+    invariant every mark in inside {
+      mark.start < video_seconds and (any earlier in list { mark == mark_at(earlier) })
+    }
+
+    if entry.seconds < video_seconds { inside.push(mark_at(entry)) }
+  }
+
+  inside
+}
+
+pub spec fn inside_from(list: [Entry], from: Int, video_seconds: Int) -> [Mark] {
+  require 0 <= from <= list.size
+  decreases list.size - from
+
+  entry = list.get(from) else return []
+  rest = inside_from(list, from + 1, video_seconds)
+  if entry.seconds < video_seconds { [mark_at(entry)] + rest } else { rest }
+}
+
+pub fn mark_at(entry: Entry) -> Mark { Mark { start: entry.seconds, title: entry.title } }
+
 // A time in the first minute is the best sign of a chapter list, since verses, scores and shows
 // hardly ever have one.
 pub fn is_opening(seconds: Int) -> Bool { seconds < 60 }
 
-pub fn covers(first: Int, last: Int, video_seconds: Int) -> Bool {
-  first * 4 <= video_seconds and last * 2 >= video_seconds
+pub fn covers(first: u32, last: u32, video_seconds: Int) -> Bool {
+  Int(first) * 4 <= video_seconds and Int(last) * 2 >= video_seconds
 }
 
 // Up to a quarter of a list may be typing mistakes.
 pub fn loses_too_many(kept: Size, listed: Size) -> Bool { kept * 4 < listed * 3 }
 
 // A last line such as "10:00 End" isn't a mistake. Its writer may have rounded the length up.
-fn without_end_marker(list: [Entry], video_seconds: Int) -> [Entry] {
+pub fn without_end_marker(list: [Entry], video_seconds: Int) -> [Entry] {
+  require video_seconds > 0
+
   has_marker = list is [.., last] and last.seconds - video_seconds is 0 | 1
   if has_marker { list[..list.size - 1] } else { list }
 }
