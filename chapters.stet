@@ -31,14 +31,18 @@ pub fn find(description: Str, video_seconds: Int) -> ChapterList fails NoChapter
     every chapter in result.chapters { is_titled_from(chapter, description) }
   }
 
+  claim never panics
   claim terminates
-  tested claim same as find_by_plain_scan
+  claim same as find_by_plain_scan
 
   fast.find(description, video_seconds)
 }
 
 // Gives the same answers as `find`, without SIMD. It's here to check and time `find` against.
 pub fn find_by_plain_scan(description: Str, video_seconds: Int) -> ChapterList fails NoChapters {
+  claim never panics
+  claim terminates
+
   plain.find(description, video_seconds)
 }
 

@@ -3,15 +3,22 @@
 
 import ../chapters { Chapter, ChapterList, NoChapters, Reading, divide_the_video, is_titled_from }
 import ../plain/choose/marks { are_marks_of, start_of, sum_of }
+import ../plain/find as plain { has_title, is_answer, refusal_of }
 import ../plain/read/entry { Entry }
+import ../plain/read/model
+import ../plain/read/sound { are_sound, is_sound }
+import ../terms/text as terms { is_padded }
+import ../terms/times
 import ./entries
 import ./index { Bitmaps, Index }
 import ./lists
 import ./picks { fit }
 import ./search { min_size }
-import ./titles { with_marks }
+import ./titles { is_indexed_title, with_marks }
 
 pub fn find(description: Str, video_seconds: Int) -> ChapterList fails NoChapters {
+  claim same as plain.find
+  claim never panics
   claim if succeeds { result.chapters.size >= 2 }
   claim if succeeds { divide_the_video(result.chapters, video_seconds) }
   claim if succeeds {
@@ -23,7 +30,10 @@ pub fn find(description: Str, video_seconds: Int) -> ChapterList fails NoChapter
     return find_in(description, description.bytes, video_seconds)
   }
 
-  if not description.has(':') { fail :no_times }
+  if not description.has(':') {
+    proof model.skips_lines(description, 0, description.size + 1)
+    fail :no_times
+  }
 
   // Blank lines at the end change nothing, and give the masks a whole window to read.
   var padded = [u8('\n'); min_size]
@@ -37,13 +47,23 @@ simd fn find_in(description: Str, padded: [u8], video_seconds: Int) -> ChapterLi
     fails NoChapters {
   from description
   require padded.size >= min_size, video_seconds > 0
+  proved require is_padded(padded, description), padded.size == max(description.size, min_size)
+  claim (if fails reason { some(reason) } else { none }) == refusal_of(description, video_seconds)
+  claim if succeeds { is_answer(result, description, video_seconds) }
+  claim never panics
+  claim terminates
   claim if succeeds { result.chapters.size >= 2 }
   claim if succeeds { divide_the_video(result.chapters, video_seconds) }
   claim if succeeds {
     every chapter in result.chapters { is_titled_from(chapter, description) }
   }
 
-  colon = search.first_colon(padded) else fail :no_times
+  proof terms.padding_changes_no_byte(padded, description)
+  colon = search.first_colon(padded) else {
+    proof model.skips_lines(description, 0, description.size + 1)
+    fail :no_times
+  }
+
   bitmaps = Bitmaps.of(padded, colon, proof_only(description))
   index = bitmaps.index(description)
   layouts = entries.by_layout(index)
@@ -63,7 +83,15 @@ simd fn chapters_of(
   from description
   require not picked.is_empty()
   proved require fit(picked, reading, video_seconds)
+  proved require index.text == description, are_sound(description, picked)
   claim result.size == picked.size
+  claim every i, chapter in result {
+    chapter.start == start_of(picked, i, reading)
+      and has_title(chapter, description, picked[i].title)
+  }
+
+  claim never panics
+  claim terminates
   claim divide_the_video(result, video_seconds)
   claim every chapter in result { is_titled_from(chapter, description) }
 
@@ -72,6 +100,11 @@ simd fn chapters_of(
   chapters.reserve(picked.size)
   for i, entry in picked {
     invariant chapters.size == i
+    invariant every k, chapter in chapters {
+      chapter.start == start_of(picked, k, reading)
+        and has_title(chapter, description, picked[k].title)
+    }
+
     invariant i == picked.size
       or start == if reading is :starts { Int(picked[i].seconds) } else { sum_of(picked[..i]) }
     invariant i < picked.size or start == video_seconds
@@ -88,6 +121,7 @@ simd fn chapters_of(
       start + entry.seconds
     }
 
+    proof title_is_indexed(index, entry)
     span = with_marks(index, entry.title)
     title = description[span.from..span.to]
     chapters.push(Chapter { start, end, title, title_at: span.from })
@@ -95,4 +129,15 @@ simd fn chapters_of(
   }
 
   chapters
+}
+
+proof fn title_is_indexed(index: Index, entry: Entry) {
+  require is_sound(index.text, entry)
+  claim is_indexed_title(index, entry.title)
+
+  (text, at) = (index.text, entry.time.from)
+  colon = times.digits_end(text, at)
+  prove terms.is_colon_at(text, colon) and index.first_colon <= colon <= index.last_colon
+  prove terms.line_start(text, index.first_colon) <= terms.line_start(text, at)
+  prove terms.line_end(text, at) <= terms.line_end(text, index.last_colon)
 }

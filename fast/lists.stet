@@ -1,10 +1,15 @@
 // Tries each way to read a description's entries, and keeps the one that explains the most lines.
 
-import ../plain/choose/lists as plain { Reading }
+import ../plain/choose/lists as plain { Reading, Search, search_of }
+import ../plain/choose/durations as plain_durations
+import ../plain/choose/marks { are_marks_of }
+import ../plain/choose/sections
+import ../plain/read/model
+import ../plain/read/sound { are_sound }
 import ../plain/choose/reasons { NoChapters }
-import ../plain/read/entry { Layout, are_in }
+import ../plain/read/entry { Entry, Layout, are_in }
 import ./entries { Layouts }
-import ./blocks { Block }
+import ./blocks { Block, end_of_first }
 import ./durations
 import ./noise
 import ./picks { Picks, fit }
@@ -13,12 +18,48 @@ import ./starts
 // `skipped` counts the list's entries that weren't picked.
 pub data Choice { reading: Reading, picks: Picks, skipped: Size } where picks.entries().size >= 2
 
+pub spec fn Choice.is_like(self, other: plain.Choice) -> Bool {
+  @reading == other.reading
+    and @skipped == other.skipped
+    and are_marks_of(other.marks, @picks.entries(), @reading)
+}
+
+// The variables of `best` say what the plain scan's search does.
+spec fn keeps_step(
+  search: Search,
+  best: Choice?,
+  lines_explained: Int,
+  reason: NoChapters,
+  refused_size: Int,
+) -> Bool {
+  (if best is some(choice) {
+    choice.is_like(search.best)
+  } else {
+    search.best.marks.is_empty() and lines_explained == 0
+  })
+    and lines_explained == search.best.lines_explained()
+    and refused_size == search.refused_size
+    and search.reason == if refused_size == 0 { :no_list } else { reason }
+}
+
 const room_for_most_blocks = 16
 
 pub simd fn best(text: Str, layouts: Layouts, video_seconds: Int) -> Choice fails NoChapters {
   from layouts
   require video_seconds > 0
-  proved require every list in layouts.lists { are_in(list, text) }
+  proved require layouts.are_of(text)
+  spec last = search_of(text, video_seconds, Layout.all.size)
+  claim if not model.has_times(text) {
+    fails :no_times
+  } else if last.best.marks.is_empty() {
+    fails why and why == last.reason
+  } else {
+    succeeds and result.is_like(last.best)
+  }
+
+  claim never panics
+  claim terminates
+  claim if succeeds { are_sound(text, result.picks.entries()) }
   claim if succeeds { fit(result.picks.entries(), result.reading, video_seconds) }
 
   var best: Choice? = none, lines_explained: Size = 0, cuts = List<Block>()
@@ -31,24 +72,53 @@ pub simd fn best(text: Str, layouts: Layouts, video_seconds: Int) -> Choice fail
   // In a tie, the layout that was tried first wins, and durations win over starts.
   for layout, entries in layouts.lists {
     invariant if best is some(choice) { fit(choice.picks.entries(), choice.reading, video_seconds) }
+    invariant if best is some(choice) { are_sound(text, choice.picks.entries()) }
 
-    if entries.size <= lines_explained { continue }
+    spec before = search_of(text, video_seconds, layout)
+
+    invariant before.text == text and before.video_seconds == video_seconds
+    invariant keeps_step(before, best, lines_explained, reason, refused_size)
+    invariant refused_size > 0
+      or reason == if layouts.may_have_other_times { :no_list } else { :no_times }
+    invariant (best is none and refused_size == 0)
+      == every k in 0..layout { layouts.lists[k].is_empty() }
+
+    ends_in_time = layout == Int(Layout.time_last)
+    prove entries == model.all_entries(text, Layout.all[layout])
+    proof sound.entries_are_sound(text, Layout.all[layout])
+    spec after = search_of(text, video_seconds, layout + 1)
+    prove after == before.after_layout(entries, ends_in_time)
+    if entries.size <= lines_explained {
+      proof short_layout_changes_nothing(before, entries, ends_in_time)
+      continue
+    }
+
     blocks.cut(entries, edit cuts)
 
     tracks = durations.find_list(entries, cuts, video_seconds)
     if tracks.size > max(lines_explained, 1)
         and noise.trimmed(text, tracks).size >= 2
         and durations.tracks_of(tracks, video_seconds) is some(picks) {
+      proof sound.parts_are_sound(text, tracks, entries)
       lines_explained = tracks.size
       best = Choice { reading: :durations, skipped: tracks.size - picks.entries().size, picks }
     }
 
-    ends_in_time = layout == Int(Layout.time_last)
+    spec var search = before.after_durations(plain_durations.find_list(entries, video_seconds))
     var next: Size = 0
     while next < cuts.size {
+      invariant next <= cuts.size and search.text == text and search.video_seconds == video_seconds
+      invariant search.after_lists(entries, end_of_first(cuts, next), ends_in_time) == after
+      invariant keeps_step(search, best, lines_explained, reason, refused_size)
+      invariant refused_size > 0
+        or reason == if layouts.may_have_other_times { :no_list } else { :no_times }
+      invariant if best is some(choice) { are_sound(text, choice.picks.entries()) }
+      invariant next == 0 or best is not none or refused_size > 0
+
       extent = starts.extent_of_list(text, entries, cuts, next, ends_in_time, video_seconds)
       list = entries[cuts[next].from..extent.end]
       next = extent.next
+      spec search = search.after_starts(list)
       if list.size <= lines_explained or (list.size == 1 and refused_size >= 1) { continue }
 
       picks = starts.picks_of(text, list, extent.is_rising, video_seconds) catch refusal {
@@ -65,4 +135,29 @@ pub simd fn best(text: Str, layouts: Layouts, video_seconds: Int) -> Choice fail
   }
 
   best else fail reason
+}
+
+proof fn short_layout_changes_nothing(search: Search, entries: [Entry], ends_in_time: Bool) {
+  require are_in(entries, search.text), entries.size <= search.best.lines_explained()
+  claim search.after_layout(entries, ends_in_time) == search
+
+  prove search.after_durations(plain_durations.find_list(entries, search.video_seconds)) == search
+
+  short_lists_change_nothing(search, entries, 0, ends_in_time)
+}
+
+proof fn short_lists_change_nothing(
+  search: Search,
+  entries: [Entry],
+  from: Size,
+  ends_in_time: Bool,
+) {
+  require are_in(entries, search.text), entries.size <= search.best.lines_explained()
+  decreases max(entries.size - from, 0)
+  claim search.after_lists(entries, from, ends_in_time) == search
+
+  if from >= entries.size { return }
+  extent = sections.extent_of_list(search.text, entries, from, ends_in_time, search.video_seconds)
+  prove search.after_starts(entries[from..extent.end]) == search
+  short_lists_change_nothing(search, entries, extent.next, ends_in_time)
 }

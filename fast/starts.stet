@@ -7,6 +7,7 @@ import ../plain/choose/rising { are_latest, longest_after }
 import ../plain/choose/sections
 import ../plain/choose/starts as plain { covers, inside_from, is_opening, loses_too_many, mark_at }
 import ../plain/read/entry { Entry, are_in }
+import ../plain/read/sound { are_sound, comes_before }
 import ./blocks { Block, are_blocks_of }
 import ./noise { is_timetable }
 import ./picks { Picks, are_rising, fit }
@@ -95,7 +96,8 @@ pub inline fn picks_of(text: Str, list: [Entry], is_rising: Bool, video_seconds:
   from list
   require video_seconds > 0
   proved require not is_rising or are_rising(list, 0, list.size)
-  proved require are_in(list, text)
+  proved require are_in(list, text), are_sound(text, list)
+  claim if succeeds { are_sound(text, result.entries()) }
   claim if plain.marks_of(text, list, video_seconds) returns marks {
     succeeds and are_marks_of(marks, result.entries(), :starts)
   }
@@ -109,6 +111,7 @@ pub inline fn picks_of(text: Str, list: [Entry], is_rising: Bool, video_seconds:
   if list is [only] { fail noise.doubt_about(text, only) else :no_list }
 
   listed = without_end_marker(noise.trimmed(text, list), video_seconds)
+  prove are_sound(text, listed) by { sound.parts_are_sound(text, noise.trimmed(text, list), list) }
   has_opening = listed is [first, _, ..] and is_opening(first.seconds)
   if not has_opening and noise.reason_to_refuse(text, list) is some(reason) { fail reason }
   if listed.size < 2 { fail :no_list }
@@ -123,7 +126,7 @@ pub inline fn picks_of(text: Str, list: [Entry], is_rising: Bool, video_seconds:
   picks: Picks = if is_rising and listed[listed.size - 1].seconds < video_seconds {
     :all(listed)
   } else {
-    :only(without_mistakes(listed, video_seconds))
+    :only(without_mistakes(listed, video_seconds, proof_only(text)))
   }
 
   kept = picks.entries()
@@ -138,7 +141,10 @@ pub inline fn picks_of(text: Str, list: [Entry], is_rising: Bool, video_seconds:
 
 // Leaves out as few entries as it can, so that the rest start in order inside the video. Where
 // there's a choice, it keeps those that were written first.
-fn without_mistakes(list: [Entry], video_seconds: Int) -> List<Entry> fails NoChapters {
+fn without_mistakes(list: [Entry], video_seconds: Int, text: ProofOnly<Str>) -> List<Entry>
+    fails NoChapters {
+  proved require text.size <= Size.max_items(), are_sound(text, list)
+  claim if succeeds { are_sound(text, result) }
   spec marks = inside_from(list, 0, video_seconds)
   claim if succeeds { fit(result, :starts, video_seconds) }
   claim if marks.size * 4 < list.size * 3 { fails :past_the_end } else { succeeds }
@@ -185,6 +191,11 @@ fn without_mistakes(list: [Entry], video_seconds: Int) -> List<Entry> fails NoCh
   kept.reserve(latest.size)
   for i, entry in list {
     invariant kept.is_empty() or kept[kept.size - 1].seconds == previous
+    invariant are_sound(text, kept)
+    invariant every earlier in kept {
+      every j in i..list.size { comes_before(text, earlier, list[j]) }
+    }
+
     invariant kept.size <= i and are_marks_of(kept_marks, kept, :starts)
     invariant kept_marks + longest_after(inside_from(list, i, video_seconds), previous)
       == longest_after(marks, -1)

@@ -2,12 +2,20 @@
 // first.
 
 import ../chapters { Chapter, ChapterList, NoChapters }
-import ./choose/lists
+import ./choose/lists { search_of }
+import ./choose/marks as plain_marks { Mark }
 import ./read/entries
+import ./read/entry { Layout }
+import ./read/model
 import ./read/titles
+import ./scan { Span }
 
 pub fn find(description: Str, video_seconds: Int) -> ChapterList fails NoChapters {
   from description
+  claim (if fails reason { some(reason) } else { none }) == refusal_of(description, video_seconds)
+  claim if succeeds { is_answer(result, description, video_seconds) }
+  claim never panics
+  claim terminates
 
   if video_seconds < 1 { fail :invalid_length }
   layouts = entries.by_layout(description) else fail :no_times
@@ -17,6 +25,11 @@ pub fn find(description: Str, video_seconds: Int) -> ChapterList fails NoChapter
   var chapters = List<Chapter>()
   chapters.reserve(marks.size)
   for i, mark in marks {
+    invariant chapters.size == i
+      and (every k, chapter in chapters {
+        is_chapter(chapter, description, marks, k, video_seconds)
+      })
+
     end = if i + 1 < marks.size { marks[i + 1].start } else { video_seconds }
     span = titles.with_marks(description, mark.title)
     title = description[span.from..span.to]
@@ -24,4 +37,45 @@ pub fn find(description: Str, video_seconds: Int) -> ChapterList fails NoChapter
   }
 
   ChapterList { reading: choice.reading, chapters, skipped: choice.skipped }
+}
+
+// These say what `find` answers, and are claimed of fast/ too.
+
+pub spec fn refusal_of(description: Str, video_seconds: Int) -> NoChapters? {
+  if video_seconds < 1 { return :invalid_length }
+  if not model.has_times(description) { return :no_times }
+  search = search_of(description, video_seconds, Layout.all.size)
+  if search.best.marks.is_empty() { search.reason } else { none }
+}
+
+pub spec fn is_answer(list: ChapterList, description: Str, video_seconds: Int) -> Bool {
+  require video_seconds > 0
+
+  choice = search_of(description, video_seconds, Layout.all.size).best
+  list.reading == choice.reading
+    and list.skipped == choice.skipped
+    and list.chapters.size == choice.marks.size
+    and (every i, chapter in list.chapters {
+      is_chapter(chapter, description, choice.marks, i, video_seconds)
+    })
+}
+
+pub spec fn is_chapter(
+  chapter: Chapter,
+  description: Str,
+  marks: [Mark],
+  i: Int,
+  video_seconds: Int,
+) -> Bool {
+  require 0 <= i < marks.size
+
+  chapter.start == marks[i].start
+    and chapter.end == (if i + 1 < marks.size { marks[i + 1].start } else { video_seconds })
+    and has_title(chapter, description, marks[i].title)
+}
+
+pub spec fn has_title(chapter: Chapter, description: Str, words: Span) -> Bool {
+  if not words.is_in(description) { return false }
+  span = titles.with_marks(description, words)
+  chapter.title_at == span.from and chapter.title == description[span.from..span.to]
 }

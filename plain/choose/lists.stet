@@ -1,9 +1,11 @@
 // Tries each way to read a description's entries, and keeps the one that explains the most lines.
 
 import ../read/entries { Layouts }
-import ../read/entry { Entry, Layout }
+import ../read/entry { Entry, Layout, are_in }
+import ../read/model { all_entries }
+import ../read/sound
 import ./durations
-import ./marks { Mark, are_in_order_within }
+import ./marks { Mark, are_in_order_within, are_titled_in }
 import ./noise
 import ./reasons { NoChapters }
 import ./sections
@@ -17,13 +19,26 @@ pub data Choice { reading: Reading = :starts, marks: List<Mark> = [], skipped: S
 
 pub fn best(text: Str, layouts: Layouts, video_seconds: Int) -> Choice fails NoChapters {
   require video_seconds > 0
+  proved require every layout: Layout { layouts.entries(layout) == all_entries(text, layout) }
+  spec last = search_of(text, video_seconds, Layout.all.size)
+  claim if last.best.marks.is_empty() {
+    fails reason and reason == last.reason
+  } else {
+    succeeds and result == last.best
+  }
+
+  claim never panics
+  claim terminates
   claim if succeeds {
     result.marks.size >= 2 and are_in_order_within(result.marks, video_seconds)
   }
 
   // In a tie, the layout that was tried first wins.
   var search = Search { text, video_seconds }
-  for layout in Layout.all {
+  for i, layout in Layout.all {
+    invariant search == search_of(text, video_seconds, i)
+
+    proof sound.entries_are_sound(text, layout)
     search.try_layout(layouts.entries(layout), layout is :time_last)
   }
 
@@ -32,22 +47,32 @@ pub fn best(text: Str, layouts: Layouts, video_seconds: Int) -> Choice fails NoC
 }
 
 // Holds the best list so far, and why the longest of the refused ones was refused.
-type Search {
-  text: Str,
-  video_seconds: Int,
-  best: Choice = Choice {},
-  reason: NoChapters = :no_list,
-  refused_size: Size = 0,
+pub type Search {
+  pub readonly text: Str,
+  pub readonly video_seconds: Int,
+  pub readonly best: Choice = Choice {},
+  pub readonly reason: NoChapters = :no_list,
+  pub readonly refused_size: Size = 0,
 } where video_seconds > 0
   claim @best.marks.size != 1 and are_in_order_within(@best.marks, @video_seconds)
+  claim are_titled_in(@best.marks, @text)
 
 fn Search.try_layout(edit self, entries: [Entry], ends_in_time: Bool) {
+  proved require are_in(entries, @text)
+  claim self == (old self).after_layout(entries, ends_in_time)
+  claim never panics
+  claim terminates
+
   // Durations go first, to win a tie. A few times often rise by chance, but seldom add up by
   // chance.
   @try_durations(durations.find_list(entries, @video_seconds))
 
   var from: Size = 0
   while from < entries.size {
+    invariant @text == old @text
+      and @after_lists(entries, from, ends_in_time)
+        == (old self).after_layout(entries, ends_in_time)
+
     extent = sections.extent_of_list(@text, entries, from, ends_in_time, @video_seconds)
     @try_starts(entries[from..extent.end])
     from = extent.next
@@ -55,6 +80,10 @@ fn Search.try_layout(edit self, entries: [Entry], ends_in_time: Bool) {
 }
 
 fn Search.try_durations(edit self, list: [Entry]) {
+  proved require are_in(list, @text)
+  claim never panics
+  claim terminates
+
   // Adding up is strong evidence, so it's only overruled if hardly anything but lookalikes is
   // listed.
   if noise.trimmed(@text, list).size < 2 { return }
@@ -63,6 +92,10 @@ fn Search.try_durations(edit self, list: [Entry]) {
 }
 
 fn Search.try_starts(edit self, list: [Entry]) {
+  proved require are_in(list, @text)
+  claim never panics
+  claim terminates
+
   if list.size <= @best.lines_explained() { return }
 
   found = starts.marks_of(@text, list, @video_seconds) catch reason {
@@ -75,11 +108,60 @@ fn Search.try_starts(edit self, list: [Entry]) {
 
 fn Search.offer(edit self, take choice: Choice) {
   proved require choice.marks.size >= 2 and are_in_order_within(choice.marks, @video_seconds)
+  proved require are_titled_in(choice.marks, @text)
 
   if choice.lines_explained() > @best.lines_explained() { @best = choice }
 }
 
 // A list of durations only skips its total, which counts in its favor.
-fn Choice.lines_explained(self) -> Int {
+pub fn Choice.lines_explained(self) -> Int {
   if @reading is :durations { @marks.size + @skipped } else { @marks.size }
+}
+
+// The rest names the states of a search, so that fast/lists.stet can be proved to keep step with
+// it.
+
+// Returns the search after its first `count` layouts.
+pub spec fn search_of(text: Str, video_seconds: Int, count: Int) -> Search {
+  require video_seconds > 0, 0 <= count <= Layout.all.size
+  decreases count
+
+  if count == 0 { return Search { text, video_seconds } }
+  layout = Layout.all[count - 1]
+  search_of(text, video_seconds, count - 1)
+    .after_layout(all_entries(text, layout), layout is :time_last)
+}
+
+pub spec fn Search.after_layout(self, entries: [Entry], ends_in_time: Bool) -> Search {
+  if not are_in(entries, @text) { return self }
+  @after_durations(durations.find_list(entries, @video_seconds))
+    .after_lists(entries, 0, ends_in_time)
+}
+
+pub spec fn Search.after_lists(self, entries: [Entry], from: Size, ends_in_time: Bool) -> Search {
+  opaque
+
+  decreases max(entries.size - from, 0)
+
+  if from >= entries.size or not are_in(entries, @text) { return self }
+  extent = sections.extent_of_list(@text, entries, from, ends_in_time, @video_seconds)
+  @after_starts(entries[from..extent.end]).after_lists(entries, extent.next, ends_in_time)
+}
+
+pub fn Search.after_durations(self, list: [Entry]) -> Search {
+  proved require are_in(list, @text)
+  claim result.text == @text, result.video_seconds == @video_seconds
+
+  var next = copy self
+  next.try_durations(list)
+  next
+}
+
+pub fn Search.after_starts(self, list: [Entry]) -> Search {
+  proved require are_in(list, @text)
+  claim result.text == @text, result.video_seconds == @video_seconds
+
+  var next = copy self
+  next.try_starts(list)
+  next
 }

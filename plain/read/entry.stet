@@ -32,7 +32,7 @@ pub inline fn Entry.stamp(self) -> Stamp {
 pub spec fn Entry.is_in(self, text: Str) -> Bool { @time.is_in(text) and @title.is_in(text) }
 
 pub spec fn are_in(entries: [Entry], text: Str) -> Bool {
-  every entry in entries { entry.is_in(text) }
+  entries.size <= text.size and (every entry in entries { entry.is_in(text) })
 }
 
 pub spec fn is_part_of(part: [Entry], entries: [Entry]) -> Bool {
