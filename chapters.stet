@@ -9,6 +9,8 @@ import ./fast/find as fast
 import ./plain/choose/lists
 import ./plain/choose/reasons
 import ./plain/find as plain
+import ./terms/text { end_of_line_below, start_of_line_above }
+import ./terms/times { is_in_sentence, time_at }
 
 // `start` and `end` are seconds into the video. The title borrows from the description, in which it
 // begins at the byte `title_at`.
@@ -30,6 +32,14 @@ pub fn find(description: Str, video_seconds: Int) -> ChapterList fails NoChapter
   claim if succeeds {
     every chapter in result.chapters { is_titled_from(chapter, description) }
   }
+
+  claim if succeeds { have_their_own_titles(result.chapters) }
+  claim if succeeds {
+    have_their_own_times(result.chapters, result.reading, description, video_seconds)
+  }
+
+  // A lone time never becomes a list, and nor do any number of times in sentences.
+  claim if has_one_listable_time_at_most(description) { fails }
 
   claim never panics
   claim terminates
@@ -57,4 +67,81 @@ pub spec fn divide_the_video(chapters: [Chapter], video_seconds: Int) -> Bool {
 pub spec fn is_titled_from(chapter: Chapter, description: Str) -> Bool {
   end = chapter.title_at + chapter.title.size
   end <= description.size and chapter.title.bytes == description.bytes[chapter.title_at..end]
+}
+
+// Each title is a part of one line, with no space at its ends, and comes after the one before it.
+pub spec fn have_their_own_titles(chapters: [Chapter]) -> Bool {
+  (every chapter in chapters { is_tidy(chapter.title) })
+    and (every i in 1..chapters.size {
+      chapters[i - 1].title_at + chapters[i - 1].title.size < chapters[i].title_at
+    })
+}
+
+pub spec fn is_tidy(title: [u8]) -> Bool {
+  title.size > 0 and title[0] > ' ' and title[title.size - 1] > ' ' and not title.has('\n')
+}
+
+// Each chapter comes from a different time that's written in the description, in the same order.
+pub spec fn have_their_own_times(
+  chapters: [Chapter],
+  reading: Reading,
+  description: Str,
+  video_seconds: Int,
+) -> Bool {
+  any places: List<Size> {
+    are_timed_at(places, chapters, reading, description, video_seconds)
+  }
+}
+
+pub spec fn are_timed_at(
+  places: [Size],
+  chapters: [Chapter],
+  reading: Reading,
+  description: Str,
+  video_seconds: Int,
+) -> Bool {
+  places.size == chapters.size
+    and (every i in 1..places.size { places[i - 1] < places[i] })
+    and (every at in places { has_listable_time(description, at) })
+    and (every i, at in places { is_titled_beside(chapters[i], description, at) })
+    and (every i, at in places {
+      time_at(description, at) is some(seconds)
+        and is_timed_by(seconds, chapters, i, reading, video_seconds)
+    })
+}
+
+// Durations run on from 0:00, and the last chapter absorbs a difference of up to 5% of the video.
+spec fn is_timed_by(
+  seconds: Int,
+  chapters: [Chapter],
+  i: Int,
+  reading: Reading,
+  video_seconds: Int,
+) -> Bool {
+  require 0 <= i < chapters.size
+
+  if reading is :starts { return chapters[i].start == seconds }
+  slack = if i + 1 == chapters.size { video_seconds / 20 } else { 0 }
+  chapters[0].start == 0 and (chapters[i].end - chapters[i].start - seconds).abs() <= slack
+}
+
+// The title is on the line of the time at `at`, or on a line next to it, and doesn't hold that
+// time.
+pub spec fn is_titled_beside(chapter: Chapter, description: Str, at: Int) -> Bool {
+  (from, to) = (chapter.title_at, chapter.title_at + chapter.title.size)
+  start_of_line_above(description, at) <= from
+    and to <= end_of_line_below(description, at)
+    and not from <= at < to
+}
+
+spec fn has_one_listable_time_at_most(description: Str) -> Bool {
+  every second in 0..description.size {
+    every first in 0..second {
+      not (has_listable_time(description, first) and has_listable_time(description, second))
+    }
+  }
+}
+
+spec fn has_listable_time(description: Str, at: Int) -> Bool {
+  time_at(description, at) is not none and not is_in_sentence(description, at)
 }

@@ -1,7 +1,10 @@
 // Gives the answers of plain/, quickly. Where a rule has a function of the same name there, that's
 // where it's explained.
 
-import ../chapters { Chapter, ChapterList, NoChapters, Reading, divide_the_video, is_titled_from }
+import ../chapters {
+  Chapter, ChapterList, NoChapters, Reading, are_timed_at, divide_the_video, have_their_own_times,
+  have_their_own_titles, is_tidy, is_titled_beside, is_titled_from,
+}
 import ../plain/choose/marks { are_marks_of, start_of, sum_of }
 import ../plain/find as plain { has_title, is_answer, refusal_of }
 import ../plain/read/entry { Entry }
@@ -12,7 +15,7 @@ import ../terms/times
 import ./entries
 import ./index { Bitmaps, Index }
 import ./lists
-import ./picks { fit }
+import ./picks { add_up, fit }
 import ./search { min_size }
 import ./titles { is_indexed_title, with_marks }
 
@@ -23,6 +26,11 @@ pub fn find(description: Str, video_seconds: Int) -> ChapterList fails NoChapter
   claim if succeeds { divide_the_video(result.chapters, video_seconds) }
   claim if succeeds {
     every chapter in result.chapters { is_titled_from(chapter, description) }
+  }
+
+  claim if succeeds { have_their_own_titles(result.chapters) }
+  claim if succeeds {
+    have_their_own_times(result.chapters, result.reading, description, video_seconds)
   }
 
   if video_seconds < 1 { fail :invalid_length }
@@ -58,6 +66,11 @@ simd fn find_in(description: Str, padded: [u8], video_seconds: Int) -> ChapterLi
     every chapter in result.chapters { is_titled_from(chapter, description) }
   }
 
+  claim if succeeds { have_their_own_titles(result.chapters) }
+  claim if succeeds {
+    have_their_own_times(result.chapters, result.reading, description, video_seconds)
+  }
+
   proof terms.padding_changes_no_byte(padded, description)
   colon = search.first_colon(padded) else {
     proof model.skips_lines(description, 0, description.size + 1)
@@ -70,6 +83,13 @@ simd fn find_in(description: Str, padded: [u8], video_seconds: Int) -> ChapterLi
   choice = lists.best(description, layouts, video_seconds)
 
   chapters = chapters_of(description, index, choice.picks.entries(), choice.reading, video_seconds)
+  proof chapters_keep_rules(
+    chapters,
+    choice.picks.entries(),
+    choice.reading,
+    description,
+    video_seconds,
+  )
   ChapterList { reading: choice.reading, chapters, skipped: choice.skipped }
 }
 
@@ -140,4 +160,47 @@ proof fn title_is_indexed(index: Index, entry: Entry) {
   prove terms.is_colon_at(text, colon) and index.first_colon <= colon <= index.last_colon
   prove terms.line_start(text, index.first_colon) <= terms.line_start(text, at)
   prove terms.line_end(text, at) <= terms.line_end(text, index.last_colon)
+}
+
+proof fn chapters_keep_rules(
+  chapters: [Chapter],
+  picked: [Entry],
+  reading: Reading,
+  description: Str,
+  video_seconds: Int,
+) {
+  require are_sound(description, picked), add_up(picked, reading, video_seconds)
+  require chapters.size == picked.size,
+    picked.size <= Size.max_items(),
+    divide_the_video(chapters, video_seconds)
+  require every i, chapter in chapters {
+    chapter.start == start_of(picked, i, reading)
+      and has_title(chapter, description, picked[i].title)
+  }
+
+  claim have_their_own_titles(chapters)
+  claim have_their_own_times(chapters, reading, description, video_seconds)
+
+  prove every i, chapter in chapters {
+    is_tidy(chapter.title) and is_titled_beside(chapter, description, picked[i].time.from)
+  } by {
+    title_keeps_rules(chapter, picked[i], description)
+  }
+
+  prove every i, entry in picked {
+    sum_of(picked[..i + 1]) == sum_of(picked[..i]) + entry.seconds
+  }
+
+  prove are_timed_at(
+    picked.map(entry => entry.time.from),
+    chapters,
+    reading,
+    description,
+    video_seconds,
+  )
+}
+
+proof fn title_keeps_rules(chapter: Chapter, entry: Entry, description: Str) {
+  require is_sound(description, entry), has_title(chapter, description, entry.title)
+  claim is_tidy(chapter.title), is_titled_beside(chapter, description, entry.time.from)
 }

@@ -12,11 +12,15 @@ import ./entries { Layouts }
 import ./blocks { Block, end_of_first }
 import ./durations
 import ./noise
-import ./picks { Picks, fit }
+import ./picks { Picks, add_up, fit }
 import ./starts
 
 // `skipped` counts the list's entries that weren't picked.
 pub data Choice { reading: Reading, picks: Picks, skipped: Size } where picks.entries().size >= 2
+
+pub spec fn Choice.is_sound(self, text: Str, video_seconds: Int) -> Bool {
+  are_sound(text, @picks.entries()) and add_up(@picks.entries(), @reading, video_seconds)
+}
 
 pub spec fn Choice.is_like(self, other: plain.Choice) -> Bool {
   @reading == other.reading
@@ -59,7 +63,7 @@ pub simd fn best(text: Str, layouts: Layouts, video_seconds: Int) -> Choice fail
 
   claim never panics
   claim terminates
-  claim if succeeds { are_sound(text, result.picks.entries()) }
+  claim if succeeds { result.is_sound(text, video_seconds) }
   claim if succeeds { fit(result.picks.entries(), result.reading, video_seconds) }
 
   var best: Choice? = none, lines_explained: Size = 0, cuts = List<Block>()
@@ -72,7 +76,7 @@ pub simd fn best(text: Str, layouts: Layouts, video_seconds: Int) -> Choice fail
   // In a tie, the layout that was tried first wins, and durations win over starts.
   for layout, entries in layouts.lists {
     invariant if best is some(choice) { fit(choice.picks.entries(), choice.reading, video_seconds) }
-    invariant if best is some(choice) { are_sound(text, choice.picks.entries()) }
+    invariant if best is some(choice) { choice.is_sound(text, video_seconds) }
 
     spec before = search_of(text, video_seconds, layout)
 
@@ -100,6 +104,7 @@ pub simd fn best(text: Str, layouts: Layouts, video_seconds: Int) -> Choice fail
         and noise.trimmed(text, tracks).size >= 2
         and durations.tracks_of(tracks, video_seconds) is some(picks) {
       proof sound.parts_are_sound(text, tracks, entries)
+      proof plain_durations.total_is_of_tracks(tracks, video_seconds)
       lines_explained = tracks.size
       best = Choice { reading: :durations, skipped: tracks.size - picks.entries().size, picks }
     }
@@ -112,7 +117,7 @@ pub simd fn best(text: Str, layouts: Layouts, video_seconds: Int) -> Choice fail
       invariant keeps_step(search, best, lines_explained, reason, refused_size)
       invariant refused_size > 0
         or reason == if layouts.may_have_other_times { :no_list } else { :no_times }
-      invariant if best is some(choice) { are_sound(text, choice.picks.entries()) }
+      invariant if best is some(choice) { choice.is_sound(text, video_seconds) }
       invariant next == 0 or best is not none or refused_size > 0
 
       extent = starts.extent_of_list(text, entries, cuts, next, ends_in_time, video_seconds)

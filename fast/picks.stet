@@ -28,3 +28,8 @@ pub spec fn fit(entries: [Entry], reading: Reading, video_seconds: Int) -> Bool 
       and (every i in 0..entries.size { sum_of(entries[..i]) < video_seconds })
   }
 }
+
+// Durations add up to the video's length, within 5%.
+pub spec fn add_up(entries: [Entry], reading: Reading, video_seconds: Int) -> Bool {
+  reading is :starts or (sum_of(entries) - video_seconds).abs() <= video_seconds / 20
+}

@@ -1,6 +1,11 @@
 // The words that claims use for the times in a description. They share no code with either scan.
 
-import ./text as terms { byte_at, ink_before, ink_from, is_colon_at, is_digit_at, is_line_feed_at }
+part examples
+
+import ./text as terms {
+  byte_at, has_no_colon, line_start, ink_before, ink_from, is_colon_at, is_digit_at,
+  is_line_feed_at,
+}
 
 // Returns the seconds of the time that's written from `at` on, as m:ss or h:mm:ss. The end of a
 // longer time isn't a time of its own.
@@ -32,12 +37,19 @@ pub spec fn time_end(text: [u8], at: Int) -> Int {
   }
 }
 
-// The time at `at` has a word on each side of it in its line, with or without decoration between. A
-// heading such as "Chapters:" before 0:00 doesn't count.
+// The time at `at` has a word on each side of it in its line, with or without decoration between.
 pub spec fn is_in_sentence(text: [u8], at: Int) -> Bool {
-  before = ink_before(text, at)
-  has_heading = time_at(text, at) == 0 and (any i in before..at { byte_at(text, i) == ':' })
-  is_word_edge(text, before - 1) and not has_heading and has_word_after(text, time_end(text, at))
+  has_word_before(text, at) and has_word_after(text, time_end(text, at))
+}
+
+// A heading such as "Chapters:" before 0:00 doesn't count. Nor does what may be a title in a list
+// on one line, since it has a time before it and punctuation after it.
+pub spec fn has_word_before(text: [u8], at: Int) -> Bool {
+  end = ink_before(text, at)
+  is_heading = time_at(text, at) == 0 and (any i in end..at { byte_at(text, i) == ':' })
+  may_be_title = not has_no_colon(text, line_start(text, at), at)
+    and (any i in end..at { byte_at(text, i) != ' ' })
+  is_word_edge(text, end - 1) and not is_heading and not may_be_title
 }
 
 // A link, a note in brackets and the "to" of a range don't count.

@@ -71,6 +71,33 @@ test "one time is never a list, whatever is around it" (seconds: u16, video_seco
   expect chapters.find(text, seconds) fails _
 }
 
+// T stands for the time.
+const sentences: List<Text> = [
+  "From T we chop.",
+  "By T, it boils.",
+  "🍲 Our soup (T) is hot!",
+  "Go to T to see why.",
+  "В T мы едим.",
+  "配信はTから",
+  "He falls at T",
+  "For the end, skip to T.",
+]
+
+// The times rise from 0:00 or add up to the video's length, so only the words give them away.
+test "sentences with a time in each are never a list" (as_durations: Bool, with_hours: Bool) {
+  var lines = List<Text>(), start = 0
+  for _ in 0..2 + Sim.below(12) {
+    duration = 60 + Sim.below(900)
+    seconds = if as_durations { duration } else { start }
+    lines.push(
+      sim.one_of(sentences).replace("T", if with_hours { hours(seconds) } else { minutes(seconds) })
+    )
+    start += duration
+  }
+
+  expect answer(lines.join(sim.one_of([" ", "\n", "\r\n", "\n\n"])), start) == "no_list"
+}
+
 test "the rules hold for a messy list" (size: u8) {
   var text = "", seconds = 0, total = 0
   for _ in 0..size % 12 {

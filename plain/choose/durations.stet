@@ -124,3 +124,8 @@ pub fn is_track(entry: Entry, video_seconds: Int) -> Bool {
   seconds = entry.seconds
   seconds > 0 and (seconds - video_seconds).abs() > video_seconds / 20
 }
+
+pub proof fn total_is_of_tracks(list: [Entry], video_seconds: Int) {
+  require video_seconds > 0
+  claim total_of(list, video_seconds) == sum_of(tracks_in(list, video_seconds))
+}

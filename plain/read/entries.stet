@@ -2,6 +2,7 @@
 // entry, so nothing later can turn it into a chapter.
 
 import ../../terms/text as terms { ink_before, ink_from, line_end, line_start }
+import ../../terms/times { is_in_sentence }
 import ../scan { Span }
 import ./entry { Entry, Layout, Line }
 import ./model { are_items, are_stamps_of, entries_before, entries_of, is_stamp_of }
@@ -170,6 +171,7 @@ pub type Place = alone | start | end | middle
 
 pub fn place_of(text: Str, line: Line, stamp: Stamp) -> Place {
   proved require is_stamp_of(text, line.span(), stamp)
+  claim if is_in_sentence(text, stamp.span.from) { result is :middle }
   spec is_first = ink_from(text, line.from) == stamp.span.from
   spec is_last = ink_from(text, stamp.span.to) == line.to
   claim if is_first {

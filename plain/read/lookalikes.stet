@@ -63,6 +63,10 @@ pub const word_byte = ascii_set_where(c => c is 'a'..='z' | 'A'..='Z' | '.')
 
 // The word may touch the stamp, as in 8:00pm.
 pub fn word_after(text: Str, at: Size) -> Str {
+  require text.is_boundary(at)
+  claim never panics
+  claim terminates
+
   from = if text.get(at) == ' ' { at + 1 } else { at }
   to = text.bytes.skip(from, word_byte)
   goes_on = text.get(to) is some(0xc3..=0xc9)  // An accented letter follows, as in "hôtel".

@@ -4,7 +4,8 @@ import ../../terms/text as terms {
   byte_at, end_of_line_below, ink_before, ink_from, line_end, line_start, start_of_line_above,
 }
 import ../../terms/times { is_in_sentence, time_at }
-import ./entries { place_of }
+import ../scan { Span }
+import ./entries { ends_with_separator, place_of }
 import ./entry { Entry, Layout, Line, are_in, is_part_of }
 import ./model {
   all_entries, are_items, are_stamps_of, entries_before, entries_of, is_stamp_of, starts_line,
@@ -18,6 +19,7 @@ pub spec fn is_sound(text: Str, entry: Entry) -> Bool {
   (at, title) = (entry.time.from, entry.title)
   entry.is_in(text)
     and time_at(text, at) == entry.seconds
+    and not is_in_sentence(text, at)
     and is_title(text, title)
     and start_of_line_above(text, at) <= title.from
     and title.to <= end_of_line_below(text, at)
@@ -105,6 +107,7 @@ proof fn items_are_sound(text: Str, line: Line, stamps: [Stamp], count: Int) {
   require are_stamps_of(text, line.span(), stamps),
     0 <= count <= stamps.size,
     are_items(text, line, stamps, count)
+  require stamps.size > 0, place_of(text, line, stamps[0]) is :start
   decreases count
 
   spec found = model.items(text, line, stamps, count)
@@ -121,5 +124,30 @@ proof fn items_are_sound(text: Str, line: Line, stamps: [Stamp], count: Int) {
   last = model.item(text, line, stamps, count - 1)
   prove line_start(text, last.time.from) == line.from and line_end(text, last.time.from) == line.to
   prove last.time.to <= ink_before(text, last.title.from) and ink_from(text, last.title.to) <= end
+  if count > 1 {
+    prove model.is_item(text, line, stamps, count - 2)
+    separator_is_not_spaces(text, model.words_after(text, line, stamps, count - 2))
+    prove terms.is_colon_at(text, times.digits_end(text, stamps[0].span.from))
+    prove not times.has_word_before(text, last.time.from)
+  }
+
   prove is_sound(text, last)
+}
+
+proof fn separator_is_not_spaces(text: Str, words: Span) {
+  require words.is_in(text), ends_with_separator(text, words)
+
+  spec from = ink_before(text, words.to)
+  claim any at in from..words.to { byte_at(text, at) != ' ' }
+
+  spaces_are_blank(text.bytes[from..words.to])
+}
+
+proof fn spaces_are_blank(bytes: [u8]) {
+  decreases bytes.size
+  claim if every byte in bytes { byte == ' ' } {
+    every code in utf8_chars(bytes) { code == ' ' }
+  }
+
+  if not bytes.is_empty() { spaces_are_blank(bytes[1..]) }
 }
