@@ -5,6 +5,10 @@
 
 pub module
 
+// One description must never crash or hang a batch.
+must not panic
+must terminate
+
 import ./fast/find as fast
 import ./plain/choose/lists
 import ./plain/choose/reasons

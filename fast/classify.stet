@@ -200,4 +200,6 @@ const by_third: [u8; 64] = tables.filled_by(n => bits(k => WideClass.all[k].thir
 
 fn bits(is_set: fn(Int) -> Bool) -> u8 { u8(masks.bitmask_x16(k => k < 8 and is_set(k))) }
 
-fn span(first: Int, last: Int) -> List<Int> { List.filled_by(last + 1 - first, i => first + i) }
+fn span(first: u8, last: u8) -> List<Int> {
+  List.filled_by(256, n => n).filter(n => first <= n <= last)
+}

@@ -13,7 +13,7 @@ import ../plain/read/model {
 }
 import ../plain/read/titles as plain_titles { trimmed }
 import ../plain/read/stamps { Stamp }
-import ../plain/scan { Span }
+import ../plain/scan { Span, advance }
 import ../terms/text as terms {
   has_no_colon, ink_before, ink_from, is_colon_at, is_ink_at, is_line, is_stop_at, line_end,
   line_start, stop_from,
@@ -78,7 +78,9 @@ pub simd fn by_layout(index: Index) -> Layouts {
       if start > at {
         at = start
       } else {
-        (at, number) = (add_any_line(edit layouts, index, at, colon, number) + 1, number + 1)
+        end = add_any_line(edit layouts, index, at, colon, number)
+        advance(edit at, end + 1)
+        number += 1
       }
 
       continue
@@ -86,7 +88,8 @@ pub simd fn by_layout(index: Index) -> Layouts {
 
     end = add_short_line(edit layouts, index, at, head, number)
       else add_any_line(edit layouts, index, at, at + stop, number)
-    (at, number) = (end + 1, number + 1)
+    advance(edit at, end + 1)
+    number += 1
   }
 
   proof model.skips_lines(index.text, at, index.text.size + 1)
@@ -302,14 +305,14 @@ simd fn add_any_line(
     prove stop == stop_from(text, stop)
     stamp = stamp_at(text, stop) else {
       proof passes_to_stop(text, span, stop + 1, found)
-      stop = index.next_stop(stop + 1)
+      advance(edit stop, index.next_stop(stop + 1))
       continue
     }
 
     spec expected = model.with_stamp(text, span, found, stamp)
     prove stamps_from(text, span, stamp.span.to, expected) == stamps_of(text, span)
     proof passes_to_stop(text, span, stamp.span.to, expected)
-    stop = index.next_stop(stamp.span.to)
+    advance(edit stop, index.next_stop(stamp.span.to))
     if latest is some(start) and forms_range(index, start, stamp) {
       latest = start.until(stamp)
     } else {

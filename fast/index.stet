@@ -236,6 +236,7 @@ pub spec fn Window.is_at(self, index: Index, at: Int) -> Bool {
 pub inline fn Index.window(self, at: Size) -> Window {
   proved require @covers(at)
   claim result.is_at(self, at)
+  claim never panics
 
   Window { stops: bits_from(@stops, at), colons: bits_from(@colons, at), ink: bits_from(@ink, at) }
 }
@@ -311,7 +312,8 @@ pub inline fn Index.line_start(self, at: Size) -> Size? {
 
 // Returns from..to without the decoration at its end. There has to be something else in it.
 pub inline fn Index.trimmed_back(self, from: Size, to: Size) -> Span {
-  proved require @covers(to)
+  proved require @covers(to), from <= ink_before(@text, to)
+  claim never panics
 
   Span { from, to: @skip_decoration_back(to) }
 }

@@ -11,6 +11,14 @@ pub data Span { from: Size, to: Size } where from <= to
 // A span only means something in the text that it was found in.
 pub fn Span.is_in(self, text: Str) -> Bool { text.is_boundary(@from) and text.is_boundary(@to) }
 
+// Moves a loop's position on. `stet add` doesn't use claims to show that a loop ends, but it can
+// use this test.
+pub inline fn advance(edit at: Size, next: Size) {
+  require at < next
+
+  at = next
+}
+
 // Returns the first colon in a span that has a digit on each side.
 pub fn first_colon(text: Str, span: Span) -> Size? {
   claim has_no_colon(text, span.from, result else span.to)

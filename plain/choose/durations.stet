@@ -107,7 +107,7 @@ proof fn tracks_are_in_order(list: [Entry], i: Int, video_seconds: Int) {
 }
 
 // Each track may be off by a second of rounding and two of silence, up to 5% of the video in all.
-pub fn slack(tracks: Int, video_seconds: Int) -> Int { min(3 * tracks, video_seconds / 20) }
+pub fn slack(tracks: Size, video_seconds: Int) -> Int { min(3 * tracks, video_seconds / 20) }
 
 pub fn total_of(block: [Entry], video_seconds: Int) -> i128 {
   require video_seconds > 0

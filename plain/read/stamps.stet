@@ -43,6 +43,7 @@ pub spec fn ends_fraction(text: [u8], at: Int) -> Bool {
 }
 
 pub fn stamps_in(text: Str, line: Span) -> List<Stamp> {
+  require line.is_in(text), line.to == text.size or text[line.to] == '\n'
   proved require is_line(text, line)
   claim result == stamps_of(text, line)
   claim never panics
@@ -56,9 +57,12 @@ pub fn stamps_in(text: Str, line: Span) -> List<Stamp> {
 
     colon = scan.first_colon(text, Span { from, to: line.to }) else return stamps
     prove colon == stop_from(text, from)
-    from = colon + 1
-    stamp = stamp_at(text, colon) else continue
-    from = stamp.span.to
+    stamp = stamp_at(text, colon) else {
+      scan.advance(edit from, colon + 1)
+      continue
+    }
+
+    scan.advance(edit from, stamp.span.to)
     spec expected = with_stamp(text, line, stamps, stamp)
     if stamps.last() is some(start) and forms_range(text, start, stamp) {
       stamps[stamps.size - 1] = start.until(stamp)

@@ -15,16 +15,21 @@ pub spec fn is_title(text: Str, span: Span) -> Bool {
     and is_ink_at(text, span.to - 1)
 }
 
-// Trims all of the decoration from the ends of a span that has words in it.
+// Trims all of the decoration from the ends of a span. It's left empty if it has no words.
 pub fn trimmed(text: Str, span: Span) -> Span {
   require span.is_in(text)
-  proved require is_on_one_line(text, span.from, span.to), ink_from(text, span.from) < span.to
-  claim result.from == ink_from(text, span.from), result.to == ink_before(text, span.to)
-  claim is_title(text, result)
+  spec has_words = is_on_one_line(text, span.from, span.to) and ink_from(text, span.from) < span.to
+  claim if has_words {
+    result.from == ink_from(text, span.from)
+      and result.to == ink_before(text, span.to)
+      and is_title(text, result)
+  }
+
   claim never panics
   claim terminates
 
-  Span { from: scan.skip_decoration(text, span.from), to: scan.skip_decoration_back(text, span.to) }
+  (from, to) = (scan.skip_decoration(text, span.from), scan.skip_decoration_back(text, span.to))
+  if from < to { Span { from, to } } else { Span { from: span.to, to: span.to } }
 }
 
 // Takes back the marks that belong to a trimmed title's words, from the decoration around it.
@@ -233,6 +238,8 @@ const may_start_bracket: List<Bool> = List.filled_by(256, byte => {
 })
 
 pub inline fn bracket_at(text: [u8], at: Size) -> Bracket? {
+  require at < text.size
+
   if not may_start_bracket[text[at]] { return none }
 
   match text[at..] {
