@@ -314,7 +314,11 @@ simd fn add_any_line(
     proof passes_to_stop(text, span, stamp.span.to, expected)
     advance(edit stop, index.next_stop(stamp.span.to))
     if latest is some(start) and forms_range(index, start, stamp) {
-      latest = start.until(stamp)
+      latest = Stamp {
+        ..start,
+        span: Span { from: start.span.from, to: stamp.span.to },
+        is_range: true,
+      }
     } else {
       if latest is some(previous) {
         if earlier.is_empty() { earlier = with_room(room_for_most_lists) }

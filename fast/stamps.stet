@@ -95,5 +95,5 @@ pub inline fn forms_range(index: Index, start: Stamp, end: Stamp) -> Bool {
 inline fn is_range_mark(index: Index, between: [u8], at: Size) -> Bool {
   words = index.skip_decoration(at) - at
   (words == between.size or between[words..].starts_with("to"))
-    and plain.is_range_mark(between.trim_chars(" "))
+    and between.trim_chars(" ") is "-" | "–" | "—" | "~" | "〜" | "～" | "to" | "->" | "-->" | "→"
 }

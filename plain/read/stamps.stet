@@ -80,7 +80,7 @@ pub inline fn Stamp.until(self, end: Stamp) -> Stamp {
   Stamp { ..self, span: Span { from: @span.from, to: end.span.to }, is_range: true }
 }
 
-pub inline fn is_range_mark(mark: [u8]) -> Bool {
+inline fn is_range_mark(mark: [u8]) -> Bool {
   mark is "-" | "–" | "—" | "~" | "〜" | "～" | "to" | "->" | "-->" | "→"
 }
 
