@@ -46,3 +46,7 @@ test "a time of day runs from 1:00 to 23:59" {
   time = each("0:59", "24:00")
   expect answer("{list}\n{time} CET", 2400) == "0:00 A; 0:10 B; {time} CET"
 }
+
+test "a time with hours is never a verse, a score or a time of day" {
+  expect answer(each("Psalm 1:03:16", "Score 1:03:16", "0:08:05 PM"), 600) == "no_list"
+}

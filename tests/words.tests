@@ -77,6 +77,10 @@ test "the marks that only resemble those are trimmed" {
   expect answer("0:00 A\n4:10 {title}", 600) == "0:00 A; 4:10 Pie"
 }
 
+test "brackets around a title are trimmed if those inside it are paired" {
+  expect answer("0:00 A\n4:10 (a (b) c)", 600) == "0:00 A; 4:10 a (b) c"
+}
+
 test "a time isn't read out of a word, a number or a link" {
   joined = each("a", "B 1.", "a/", "1/", "t=", "1=")
   expect answer("Soup {joined}4:10", 600) == "no_times"
