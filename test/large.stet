@@ -1,13 +1,13 @@
 // Gives the package descriptions that are thousands of times longer than real ones, and shaped to
 // make a careless search go over the same text again and again.
 
-import chapters
+import chapters { ChapterList, NoChapters }
 
-const count = 300_000
+const count = 1_000_000
 
-// Each case takes well under a second. Work that grew with the square of the size would take
-// minutes.
-const time_limit = 30s
+// Each case takes about a second at most. Work that grew with the square of the size would take
+// minutes, even at 64 bytes a step.
+const time_limit = 20s
 
 fn main() {
   check("a long list", lines(i => "{hours(i)} Part"), count, "{count} chapters")
@@ -35,20 +35,39 @@ fn main() {
     "2 chapters",
   )
   check("brackets", "0:00 A{"(".repeat(count)}a{")".repeat(count)}\n1:00 B", 600, "2 chapters")
+  check(
+    "a long list on one line",
+    List.filled_by(count, i => "{hours(i)} Part").join(" | "),
+    count,
+    "{count} chapters",
+  )
+  check(
+    "times above their titles",
+    lines(i => "{hours(i)}\n{i % 999}. #Part (b"),
+    count,
+    "{count} chapters",
+  )
+  check("bare times", lines(i => hours(i)), count, "no_list")
+  check("one line of ranges", "0:10 to 0:20, ".repeat(count), 600, "no_list")
+  check("a long album", lines(_ => "Part 0:01"), count, "{count} chapters")
+  check("long numbers", "{"1".repeat(count)}:1 0:00.{"1".repeat(count)}:10", 600, "no_list")
+  check("near misses of a score", "2:10 {"scor".repeat(count)}", 600, "no_list")
+  check("blank lines", "0:00 A{"\n".repeat(count * 10)}1:00 B", 600, "no_list")
 }
 
 fn check(name: Str, description: Str, video_seconds: Int, expected: Str) {
-  start = Clock.monotonic()
-  actual = answer(description, video_seconds)
-  elapsed = Clock.monotonic() - start
-  Console.print("{name}: {description.size} bytes gave {actual} in {elapsed}")
-  if actual != expected { panic("that's the wrong answer") }
-  if elapsed > time_limit { panic("that's too slow") }
+  Console.print("{name}, in {description.size} bytes:")
+  check_scan(expected, () => chapters.find(description, video_seconds))
+  check_scan(expected, () => chapters.find_by_plain_scan(description, video_seconds))
 }
 
-fn answer(description: Str, video_seconds: Int) -> Text {
-  found = chapters.find(description, video_seconds) catch reason { return reason.name }
-  "{found.chapters.size} chapters"
+fn check_scan(expected: Str, find: fn() -> ChapterList fails NoChapters) {
+  start = Clock.monotonic()
+  actual = ("{find().chapters.size} chapters") catch reason { reason.name }
+  elapsed = Clock.monotonic() - start
+  Console.print("  {actual} in {elapsed}")
+  if actual != expected { panic("that's the wrong answer") }
+  if elapsed > time_limit { panic("that's too slow") }
 }
 
 fn lines(line: fn(Int) -> Text) -> Text { List.filled_by(count, i => line(i)).join("\n") }
