@@ -35,6 +35,7 @@ pub inline fn find_list(entries: [Entry], blocks: [Block], video_seconds: Int) -
       video_seconds,
     )
 
+    prove block.is_of(entries) and block.from == end_of_first(blocks, i)
     if block.starts_list { (oldest, total) = (i, 0) }
     added = entries[block.from..block.to]
     if added.any(entry => entry.seconds == 0 or entry.is_range) {
@@ -52,6 +53,9 @@ pub inline fn find_list(entries: [Entry], blocks: [Block], video_seconds: Int) -
         == total
       invariant total == plain.total_of(entries[from..block.to], video_seconds)
 
+      prove blocks[oldest].is_of(entries)
+        and blocks[oldest].from == from
+        and blocks[oldest].to <= block.to
       total -= total_of(entries[from..blocks[oldest].to], video_seconds)
       from = blocks[oldest].to
       oldest += 1

@@ -1,5 +1,7 @@
 // Tries each way to read a description's entries, and keeps the one that explains the most lines.
 
+part proofs/lists
+
 import ../plain/choose/lists as plain { Reading, Search, search_of }
 import ../plain/choose/durations as plain_durations
 import ../plain/choose/marks { are_marks_of }
@@ -26,24 +28,6 @@ pub spec fn Choice.is_like(self, other: plain.Choice) -> Bool {
   @reading == other.reading
     and @skipped == other.skipped
     and are_marks_of(other.marks, @picks.entries(), @reading)
-}
-
-// The variables of `best` say what the plain scan's search does.
-spec fn keeps_step(
-  search: Search,
-  best: Choice?,
-  lines_explained: Int,
-  reason: NoChapters,
-  refused_size: Int,
-) -> Bool {
-  (if best is some(choice) {
-    choice.is_like(search.best)
-  } else {
-    search.best.marks.is_empty() and lines_explained == 0
-  })
-    and lines_explained == search.best.lines_explained()
-    and refused_size == search.refused_size
-    and search.reason == if refused_size == 0 { :no_list } else { reason }
 }
 
 const room_for_most_blocks = 16
@@ -140,29 +124,4 @@ pub simd fn best(text: Str, layouts: Layouts, video_seconds: Int) -> Choice fail
   }
 
   best else fail reason
-}
-
-proof fn short_layout_changes_nothing(search: Search, entries: [Entry], ends_in_time: Bool) {
-  require are_in(entries, search.text), entries.size <= search.best.lines_explained()
-  claim search.after_layout(entries, ends_in_time) == search
-
-  prove search.after_durations(plain_durations.find_list(entries, search.video_seconds)) == search
-
-  short_lists_change_nothing(search, entries, 0, ends_in_time)
-}
-
-proof fn short_lists_change_nothing(
-  search: Search,
-  entries: [Entry],
-  from: Size,
-  ends_in_time: Bool,
-) {
-  require are_in(entries, search.text), entries.size <= search.best.lines_explained()
-  decreases max(entries.size - from, 0)
-  claim search.after_lists(entries, from, ends_in_time) == search
-
-  if from >= entries.size { return }
-  extent = sections.extent_of_list(search.text, entries, from, ends_in_time, search.video_seconds)
-  prove search.after_starts(entries[from..extent.end]) == search
-  short_lists_change_nothing(search, entries, extent.next, ends_in_time)
 }

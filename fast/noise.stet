@@ -1,5 +1,7 @@
 // Weighs the lookalikes in a list.
 
+part proofs/noise
+
 import ../plain/choose/noise as plain { is_lookalike, without_lookalike_ends }
 import ../plain/choose/reasons { NoChapters }
 import ../plain/read/lookalikes as plain_lookalikes { is_quarter_hour }
@@ -87,12 +89,4 @@ pub simd fn doubt_about(text: Str, entry: Entry) -> NoChapters? {
 
   if lookalikes.of(text, entry.stamp()) is some(lookalike) { return plain.reason_for(lookalike) }
   if lookalikes.is_score(text, entry.title, entry.stamp()) { :scores } else { none }
-}
-
-proof fn doubts_only_grow(text: Str, list: [Entry], fewer: Int, more: Int) {
-  require are_in(list, text), 0 <= fewer <= more <= list.size
-  decreases more
-  claim plain.doubts_about(text, list, fewer).is_prefix_of(plain.doubts_about(text, list, more))
-
-  if fewer < more { doubts_only_grow(text, list, fewer, more - 1) }
 }

@@ -3,6 +3,8 @@
 //
 // These functions are inlined into a `simd fn`.
 
+part proofs/search
+
 import masks
 import ../terms/text as terms { has_no_colon, is_colon_at, is_line_feed_at, line_end, line_start }
 import ./bits
@@ -155,20 +157,4 @@ pub inline fn two_lines_on(text: [u8], at: Size) -> Size {
   }
 
   text.size
-}
-
-proof fn line_feeds_in_window(text: [u8], at: Size) {
-  require at + 64 <= text.size
-
-  spec mask = line_feeds_at(text, at)
-  spec first = at + mask.trailing_zeros()
-  spec last = at + 63 - mask.leading_zeros()
-  claim if mask.count_ones() >= 1 {
-    at <= first <= last < at + 64 and is_line_feed_at(text, first) and is_line_feed_at(text, last)
-  }
-
-  claim if mask.count_ones() >= 2 { first < last }
-
-  bits.ends(mask)
-  bits.ends_of_several(mask)
 }

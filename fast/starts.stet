@@ -1,5 +1,7 @@
 // Reads a list's times as the points where its chapters start.
 
+part proofs/starts
+
 import ../plain/choose/marks as plain_marks { are_marks_of }
 import ../plain/choose/noise as plain_noise
 import ../plain/choose/reasons { NoChapters }
@@ -210,17 +212,4 @@ fn without_mistakes(list: [Entry], video_seconds: Int, text: ProofOnly<Str>) -> 
   }
 
   kept
-}
-
-proof fn all_are_inside(list: [Entry], from: Int, video_seconds: Int) {
-  require 0 <= from < list.size,
-    are_rising(list, 0, list.size),
-    list[list.size - 1].seconds < video_seconds
-  decreases list.size - from
-
-  spec marks = inside_from(list, from, video_seconds)
-  claim list[from].seconds < video_seconds, marks.size == list.size - from
-  claim every i, mark in marks { mark == mark_at(list[from + i]) }
-
-  if from + 1 < list.size { all_are_inside(list, from + 1, video_seconds) }
 }

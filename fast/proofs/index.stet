@@ -160,6 +160,6 @@ proof fn loads_bit(bitmap: [u8], offset: Int, at: Int) {
 
   prove (at + 64) / 8 == offset + k / 8 and (at + 64) % 8 == k % 8
   prove has_bit(bitmap.load_le64(offset), k) == has_bit(bitmap[offset + k / 8], k % 8) by {
-    cases k
+    cases k / 8
   }
 }

@@ -1,6 +1,8 @@
 // Reads a list's times as how long its chapters last, as on an album. The evidence for that reading
 // is that they add up to the video's length.
 
+part proofs/durations
+
 import ../read/entry { Entry, is_part_of, slice_is_part }
 import ./blocks
 import ./marks { Mark, are_in_order_within, are_marks_of, sum_of }
@@ -86,26 +88,6 @@ pub spec fn tracks_in(list: [Entry], video_seconds: Int) -> [Entry] {
   list.filter(entry => is_track(entry, video_seconds))
 }
 
-proof fn tracks_are_in_order(list: [Entry], i: Int, video_seconds: Int) {
-  require 0 <= i < list.size, video_seconds > 0
-
-  spec done = tracks_in(list[..i], video_seconds)
-  spec all = tracks_in(list, video_seconds)
-  claim tracks_in(list[..i + 1], video_seconds)
-    == if is_track(list[i], video_seconds) { done + [list[i]] } else { done }
-  claim if is_track(list[i], video_seconds) {
-    done.size < all.size and sum_of(done) <= sum_of(all[..all.size - 1])
-  }
-
-  prove list == list[..i] + list[i..]
-  rest = tracks_in(list[i..], video_seconds)
-  prove all == done + rest
-  if is_track(list[i], video_seconds) {
-    prove rest.size > 0 by { prove list[i..] == [list[i]] + list[i + 1..] }
-    prove all[..all.size - 1] == done + rest[..rest.size - 1]
-  }
-}
-
 // Each track may be off by a second of rounding and two of silence, up to 5% of the video in all.
 pub fn slack(tracks: Size, video_seconds: Int) -> Int { min(3 * tracks, video_seconds / 20) }
 
@@ -123,9 +105,4 @@ pub fn is_track(entry: Entry, video_seconds: Int) -> Bool {
 
   seconds = entry.seconds
   seconds > 0 and (seconds - video_seconds).abs() > video_seconds / 20
-}
-
-pub proof fn total_is_of_tracks(list: [Entry], video_seconds: Int) {
-  require video_seconds > 0
-  claim total_of(list, video_seconds) == sum_of(tracks_in(list, video_seconds))
 }

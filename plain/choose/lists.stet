@@ -1,5 +1,7 @@
 // Tries each way to read a description's entries, and keeps the one that explains the most lines.
 
+part proofs/lists
+
 import ../read/entries { Layouts }
 import ../read/entry { Entry, Layout, are_in }
 import ../read/model { all_entries }
@@ -116,52 +118,4 @@ fn Search.offer(edit self, take choice: Choice) {
 // A list of durations only skips its total, which counts in its favor.
 pub fn Choice.lines_explained(self) -> Int {
   if @reading is :durations { @marks.size + @skipped } else { @marks.size }
-}
-
-// The rest names the states of a search, so that fast/lists.stet can be proved to keep step with
-// it.
-
-// Returns the search after its first `count` layouts.
-pub spec fn search_of(text: Str, video_seconds: Int, count: Int) -> Search {
-  require video_seconds > 0, 0 <= count <= Layout.all.size
-  decreases count
-
-  if count == 0 { return Search { text, video_seconds } }
-  layout = Layout.all[count - 1]
-  search_of(text, video_seconds, count - 1)
-    .after_layout(all_entries(text, layout), layout is :time_last)
-}
-
-pub spec fn Search.after_layout(self, entries: [Entry], ends_in_time: Bool) -> Search {
-  if not are_in(entries, @text) { return self }
-  @after_durations(durations.find_list(entries, @video_seconds))
-    .after_lists(entries, 0, ends_in_time)
-}
-
-pub spec fn Search.after_lists(self, entries: [Entry], from: Size, ends_in_time: Bool) -> Search {
-  opaque
-
-  decreases max(entries.size - from, 0)
-
-  if from >= entries.size or not are_in(entries, @text) { return self }
-  extent = sections.extent_of_list(@text, entries, from, ends_in_time, @video_seconds)
-  @after_starts(entries[from..extent.end]).after_lists(entries, extent.next, ends_in_time)
-}
-
-pub fn Search.after_durations(self, list: [Entry]) -> Search {
-  proved require are_in(list, @text)
-  claim result.text == @text, result.video_seconds == @video_seconds
-
-  var next = copy self
-  next.try_durations(list)
-  next
-}
-
-pub fn Search.after_starts(self, list: [Entry]) -> Search {
-  proved require are_in(list, @text)
-  claim result.text == @text, result.video_seconds == @video_seconds
-
-  var next = copy self
-  next.try_starts(list)
-  next
 }

@@ -1,5 +1,7 @@
 // Reads time stamps, such as 4:05, 75:00 or 1:02:03.
 
+part proofs/stamps
+
 import ../../terms/text as terms {
   byte_at, ink_from, is_ink_at, is_line, stop_from, is_colon_at, is_digit_at, is_on_one_line,
 }
@@ -192,35 +194,4 @@ fn continues_a_word(text: [u8], from: Size) -> Bool {
     [.., before] => before.is_letter()
     [] => false
   }
-}
-
-// Between the ends of a range, there's only decoration, or decoration and "to".
-pub proof fn range_marks_are_not_words(text: Str, from: Int, to: Int) {
-  require 0 <= from <= to, is_digit_at(text, to)
-
-  spec mark = text.bytes[from..to].trim_chars(" ")
-  spec at = ink_from(text, from)
-  claim if is_range_mark(mark) {
-    at == to or (at + 2 <= to and appears_at(text, "to", at) and ink_from(text, at + 2) == to)
-  }
-
-  if not is_range_mark(mark) { return }
-  end = from + text.bytes[from..to].trim_end_chars(" ").size
-  start = end - mark.size
-  prove from <= start < end <= to and mark == text.bytes[start..end]
-  prove every i in from..start { text[i] == ' ' } by {
-    prove text.bytes[from..to].trim_end_chars(" ")[i - from] == ' '
-  }
-
-  prove every i in end..to { text[i] == ' ' } by { prove text.bytes[from..to][i - from] == ' ' }
-  if mark != "to" { dashes_are_decoration(text, start, end) } else { prove at == start }
-}
-
-proof fn dashes_are_decoration(text: [u8], from: Int, to: Int) {
-  require 0 <= from < to <= text.size, is_range_mark(text[from..to]), text[from..to] != "to"
-  claim every at in from..to { not is_ink_at(text, at) }
-
-  prove to <= from + 3 and not is_ink_at(text, from)
-  prove to <= from + 1 or not is_ink_at(text, from + 1)
-  prove to <= from + 2 or not is_ink_at(text, from + 2)
 }
