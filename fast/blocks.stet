@@ -1,6 +1,6 @@
 // Cuts a layout's entries into blocks, in one pass. Both readings then work a block at a time.
 
-import ../plain/choose/blocks as plain_blocks { is_block, max_lines_between, starts_block }
+import ../plain/choose/blocks as plain_blocks { is_block, max_lines_between }
 import ../plain/read/entry { Entry }
 import ./picks { are_rising }
 
@@ -74,11 +74,11 @@ inline fn block_at(entries: [Entry], from: Size) -> Block {
 
   var is_rising = true
   for i in from + 1..entries.size {
+    // Every gap so far is the same, so the plain scan has started no block yet.
     invariant every j in from + 1..i {
       entries[j].line - entries[j - 1].line == gap and not plain_blocks.must_start_list(entries, j)
     }
 
-    invariant every j in from + 1..i - 1 { not starts_block(entries, j) }
     invariant not is_rising or are_rising(entries, from, i)
 
     (previous, entry) = (entries[i - 1], entries[i])

@@ -80,7 +80,6 @@ pub inline fn classify(text: [u8], at: Size, previous: Block) -> Block {
 
   continuations = masks.bitmask_x64(k => i8.wrap(text[at + k]) < -64)
   prove every k in 0..64 { has_bit(ornament_starts, k) == starts_ornament(text, at + k) }
-  prove every k in 0..64 { has_bit(continuations, k) == is_inside_char(text, at + k) }
   ornaments = whole_chars(ornament_starts, continuations, previous.ornaments)
 
   digits = masks.bitmask_x64(k => is_between(text[at + k], '0', '9'))

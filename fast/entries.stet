@@ -8,15 +8,13 @@ part proofs/entries
 import ../plain/read/entries as plain { Place }
 import ../plain/read/entry { Entry, Layout, Line }
 import ../plain/read/model {
-  are_items, are_stamps_before, are_stamps_of, entries_before, entries_of, is_stamp_of, stamps_from,
-  stamps_of,
+  are_stamps_before, are_stamps_of, entries_before, entries_of, is_stamp_of, stamps_from, stamps_of,
 }
 import ../plain/read/titles as plain_titles { trimmed }
 import ../plain/read/stamps { Stamp }
 import ../plain/scan { Span, advance }
 import ../terms/text as terms {
-  has_no_colon, ink_before, ink_from, is_colon_at, is_ink_at, is_line, is_stop_at, line_end,
-  line_start, stop_from,
+  ink_before, ink_from, is_colon_at, is_line, is_stop_at, line_end, line_start, stop_from,
 }
 import ./bits
 import ./index { Index, Window }
@@ -298,7 +296,6 @@ simd fn add_any_line(
     invariant colon <= stop
       and is_stop_at(text, stop)
       and (latest is not none or earlier.is_empty())
-    invariant are_stamps_before(text, span, stop, joined(earlier, latest))
     invariant stamps_from(text, span, stop, joined(earlier, latest)) == stamps_of(text, span)
 
     spec found = joined(earlier, latest)
@@ -339,11 +336,9 @@ simd fn add_any_line(
   }
 
   if earlier.is_empty() {
-    prove stamps_of(text, span) == [last]
     add_line(edit layouts, index, line, last)
   } else {
     earlier.push(last)
-    prove stamps_of(text, span) == earlier
     add_crowded_line(edit layouts, index, line, earlier)
   }
 
@@ -373,7 +368,6 @@ inline fn add_one_line_list(edit layouts: Layouts, index: Index, line: Line, sta
 
   size_before = layouts.lists[Int(Layout.one_line)].size
   for i, stamp in stamps {
-    invariant are_items(index.text, line, stamps, i)
     invariant adds_entries(
       old layouts,
       layouts,

@@ -7,7 +7,7 @@ import ../chapters {
   Chapter, ChapterList, NoChapters, Reading, are_timed_at, divide_the_video, have_their_own_times,
   have_their_own_titles, is_tidy, is_titled_beside, is_titled_from,
 }
-import ../plain/choose/marks { are_marks_of, start_of, sum_of }
+import ../plain/choose/marks { start_of, sum_of }
 import ../plain/find as plain { has_title, is_answer, refusal_of }
 import ../plain/read/entry { Entry }
 import ../plain/read/model
@@ -73,7 +73,6 @@ simd fn find_in(description: Str, padded: [u8], video_seconds: Int) -> ChapterLi
     have_their_own_times(result.chapters, result.reading, description, video_seconds)
   }
 
-  proof terms.padding_changes_no_byte(padded, description)
   colon = search.first_colon(padded) else {
     proof model.skips_lines(description, 0, description.size + 1)
     fail :no_times
@@ -121,12 +120,6 @@ simd fn chapters_of(
   var start = if reading is :starts { Int(picked[0].seconds) } else { 0 }
   chapters.reserve(picked.size)
   for i, entry in picked {
-    invariant chapters.size == i
-    invariant every k, chapter in chapters {
-      chapter.start == start_of(picked, k, reading)
-        and has_title(chapter, description, picked[k].title)
-    }
-
     invariant i == picked.size
       or start == if reading is :starts { Int(picked[i].seconds) } else { sum_of(picked[..i]) }
     invariant i < picked.size or start == video_seconds

@@ -7,7 +7,7 @@ import ../plain/scan { Span }
 import ../terms/text as terms {
   byte_at, end_of_line_below, start_of_line_above, has_no_colon, ink_before, ink_from,
   is_bracket_at, is_colon_at, is_ink_at, is_line_feed_at, is_padded, is_stop_at, line_end,
-  line_feeds_in, line_start, starts_ornament, stop_from,
+  line_feeds_in, line_start, stop_from,
 }
 import ./bits as bit_counts
 import ./classify { Block, block_size, classify, lookahead }
@@ -94,19 +94,14 @@ pub simd fn Bitmaps.of(padded: [u8], first_colon: Size, text: ProofOnly<Str>) ->
     terms.padding_changes_no_byte(padded, text)
   }
 
-  prove at == 0 or at < top by {
-    terms.padding_moves_no_line(padded, text, first_colon)
-    terms.padding_moves_no_line(padded, text, line_start(text, first_colon) - 1)
-  }
+  prove at == 0 or at < top by { terms.padding_moves_no_line(padded, text, first_colon) }
 
-  prove end >= end_of_line_below(text, last_colon) by {
-    terms.padding_moves_no_line(padded, text, last_colon)
-    terms.padding_moves_no_line(padded, text, line_end(text, last_colon) + 1)
-  }
+  prove end >= end_of_line_below(text, last_colon)
 
   prove block.describes(63, text, -1)
 
   while at <= min(end, padded.size - block_size - lookahead) {
+    // The first block may start inside a character, so the bits are only right from `top` on.
     invariant is_filled_to(bytes, size, block, text, top, at)
 
     padded.prefetch(at + 2 * search.prefetch_distance)
@@ -118,17 +113,9 @@ pub simd fn Bitmaps.of(padded: [u8], first_colon: Size, text: ProofOnly<Str>) ->
     // The rest is read from a copy, which has line feeds after it.
     var tail = [u8('\n'); 2 * min_size]
     tail_start = padded.size - min_size
-    for k in 0..min_size {
-      invariant every j in 0..2 * min_size {
-        tail[j] == if j < k { byte_at(text, tail_start + j) } else { '\n' }
-      }
-
-      tail[k] = padded[tail_start + k]
-    }
+    for k in 0..min_size { tail[k] = padded[tail_start + k] }
 
     while at <= end {
-      invariant is_filled_to(bytes, size, block, text, top, at)
-
       block = add_block(edit bytes, size, at, tail, at - tail_start, block, text, proof_only(top))
       at += block_size
     }
@@ -174,7 +161,6 @@ inline fn store(edit bytes: [u8], size: Size, at: Int, block: Block, text: Proof
   }
 
   offset = (at >> 3) + 8
-  prove 8 * offset - 64 == at
   store_word(edit bytes, offset, block.line_feeds | block.colons)
   store_word(edit bytes, offset + size, block.colons)
   store_word(edit bytes, offset + 2 * size, block.line_feeds | block.content)
@@ -198,7 +184,6 @@ pub inline fn Bitmaps.index(self, text: Str) -> Index {
   proof {
     bits_of_slice(@bytes, 0, size)
     bits_of_slice(@bytes, size, 2 * size)
-    bits_of_slice(@bytes, 2 * size, 3 * size)
     bits_of_slice(@bytes, 3 * size, 4 * size)
   }
 
@@ -257,9 +242,7 @@ pub inline fn Index.next_colon(self, from: Size) -> (Size, Int) {
     invariant from <= at <= @last_colon and window.is_at(self, at) and has_no_colon(@text, from, at)
     invariant line_feeds == line_feeds_in(@text, from, at)
 
-    prove every i in at..min(at + reach, @last_colon + 1) { not is_colon_at(@text, i) } by {
-      prove not has_bit(window.colons, i - at)
-    }
+    prove every i in at..min(at + reach, @last_colon + 1) { not is_colon_at(@text, i) }
 
     proof counts_line_feeds(self, window, from, at, reach)
     line_feeds += (window.stops & ((1 << reach) - 1)).count_ones()
@@ -271,9 +254,7 @@ pub inline fn Index.next_colon(self, from: Size) -> (Size, Int) {
   spec size = window.colons.trailing_zeros()
   proof bit_counts.ends(window.colons)
   proof bit_counts.below_first(window.colons)
-  prove every i in at..min(at + size, @last_colon + 1) { not is_colon_at(@text, i) } by {
-    prove not has_bit(window.colons, i - at)
-  }
+  prove every i in at..min(at + size, @last_colon + 1) { not is_colon_at(@text, i) }
 
   proof counts_line_feeds(self, window, from, at, size)
   (at + window.colons.trailing_zeros(), line_feeds + (window.stops & before_colon).count_ones())
@@ -342,13 +323,6 @@ pub inline fn Index.may_have_bracket(self, span: Span) -> Bool {
   claim result or every at in span.from..span.to { not is_bracket_at(@text, at) }
   claim never panics
 
-  spec bits = bits_from(@brackets, span.from)
-  proof bit_counts.ends(bits | (1 << reach))
-  prove has_bit(bits | (1 << reach), reach)
-  prove every at in span.from..min(span.to, span.from + reach) {
-    has_bit(bits | (1 << reach), at - span.from) or not is_bracket_at(@text, at)
-  }
-
   span.from + (bits_from(@brackets, span.from) | (1 << reach)).trailing_zeros() < span.to
 }
 
@@ -393,12 +367,10 @@ inline fn next_bit(bitmap: [u8], from: Size, limit: ProofOnly<Int>) -> Size {
     invariant from <= at <= limit and bits == bits_from(bitmap, at)
     invariant every i in from..at { not bit_at(bitmap, i) }
 
-    proof first_bit_from(bitmap, at)
     at += reach
     bits = bits_from(bitmap, at)
   }
 
-  proof first_bit_from(bitmap, at)
   at + bits.trailing_zeros()
 }
 

@@ -26,7 +26,6 @@ pub inline fn is_scripture(text: Str, stamp: Stamp) -> Bool {
   proved require stamp.span.is_in(text)
   claim result == (plain.of(text, stamp) == :scripture)
 
-  proof shortcuts_are_safe(text, stamp)
   has_word_before(text, stamp) and judge_words(text, stamp) == :scripture
 }
 
@@ -72,8 +71,6 @@ simd fn judge_words(text: Str, stamp: Stamp) -> Lookalike? {
   if not is_ambiguous(stamp) { return none }
   if fits_a_clock(stamp) and has_clock_word(text, stamp.span.to) { return :time_of_day }
 
-  proof book_names_are_short(without_stop(whole_word).lower_ascii())
-  proof book_names_are_short(without_stop(word).lower_ascii())
   if word.is_empty() { return none }
   spec word_at = stamp.span.from - 1 - word.size
   prove without_stop(word) == text.bytes[word_at..word_at + without_stop(word).size]
@@ -126,10 +123,6 @@ inline fn word_before(text: [u8], end: Size) -> [u8] {
   letters = mask_before(text, end, byte => is_in_word(byte))
   size = (~letters).leading_zeros()
   proof bits.runs_at_ends(letters)
-  prove size == 0 or has_bit(letters, 32 - size)
-  prove every i in end - size..end { is_in_word(text[i]) } by {
-    prove has_bit(letters, i + 32 - end)
-  }
 
   text[end - size..end]
 }
@@ -144,10 +137,8 @@ inline fn word_after(text: Str, at: Size) -> [u8] {
   if from == text.size { return text.bytes[..0] }
   letters = mask_from(text, from, byte => is_in_word(byte))
   to = from + (~letters).trailing_zeros()
-  proof bits.runs_at_ends(letters)
   prove to == from or has_bit(letters, to - from - 1)
   prove every i in from..to { is_in_word(text[i]) } by { prove has_bit(letters, i - from) }
-  prove to == min(text.bytes.skip(from, plain.word_byte), from + 32)
   goes_on = text.get(to) is some(0xc3..=0xc9)  // An accented letter follows, as in "hôtel".
   if goes_on { text.bytes[..0] } else { text.bytes[from..to] }
 }
@@ -174,9 +165,6 @@ pub simd fn is_score(text: Str, words: Span, stamp: Stamp) -> Bool {
     invariant every i in words.from..min(window, words.to) { not has_score_word(text, i, words.to) }
 
     var found = likely_score_words(text, window)
-    prove every i in window..min(window + 30, words.to) {
-      has_bit(found, i - window) or not has_score_word(text, i, words.to)
-    }
 
     while found != 0 {
       decreases found

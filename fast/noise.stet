@@ -2,7 +2,7 @@
 
 part proofs/noise
 
-import ../plain/choose/noise as plain { is_lookalike, without_lookalike_ends }
+import ../plain/choose/noise as plain { without_lookalike_ends }
 import ../plain/choose/reasons { NoChapters }
 import ../plain/read/lookalikes as plain_lookalikes { is_quarter_hour }
 import ../plain/read/entry { Entry, are_in, is_part_of, slice_is_part }
@@ -24,12 +24,10 @@ pub inline fn trimmed(text: Str, list: [Entry]) -> [Entry] {
     invariant from <= to
       and without_lookalike_ends(text, list[from..to]) == without_lookalike_ends(text, list)
 
-    prove list[from..to][1..] == list[from + 1..to]
     from += 1
   }
 
   while from + 1 < to and lookalikes.of(text, list[to - 1].stamp()) is not none {
-    invariant from <= to <= list.size and (from == to or not is_lookalike(text, list[from]))
     invariant without_lookalike_ends(text, list[from..to]) == without_lookalike_ends(text, list)
 
     prove list[from..to][..to - from - 1] == list[from..to - 1]
@@ -77,7 +75,6 @@ pub inline fn are_all_doubtful(text: Str, list: [Entry]) -> Bool {
   claim never panics
   claim terminates
 
-  prove every entry in list { doubt_about(text, entry) == plain.doubt_about(text, entry) }
   list.all(entry => doubt_about(text, entry) is not none)
 }
 

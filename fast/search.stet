@@ -86,13 +86,11 @@ pub inline fn first_colon(text: [u8]) -> Size? {
 
     text.prefetch(at + prefetch_distance)
     colons = colons_at(text, at)
-    proof bits.ends(colons)
     if colons != 0 { return at + colons.trailing_zeros() }
     at += 64
   }
 
   colons = colons_at(text, last)
-  proof bits.ends(colons)
   if colons != 0 { last + colons.trailing_zeros() } else { none }
 }
 

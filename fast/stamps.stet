@@ -31,7 +31,7 @@ pub inline fn usual_stamp_at(text: [u8], colon: Size) -> Stamp? {
 
   first = Int(tens[text[colon - 2]]) + Int(text[colon - 1] & 15)
   prove from == digits_start(text, colon) and digits_end(text, from) == colon
-  prove first == number_in(text, from, colon) by { unfold number_in(text, from, colon) 3 }
+  prove first == number_in(text, from, colon)
   var seconds = first * 60 + try sixtieths_at(text, colon + 1), to = colon + 3
   has_hours = text[to] == ':' and text[to + 1].is_digit()
   if has_hours {
@@ -51,8 +51,6 @@ inline fn sixtieths_at(text: [u8], at: Size) -> Int? {
   proved require is_digit_at(text, at)
   claim if result is some(n) {
     0 <= n < 60 and is_digit_at(text, at + 1) and n == number_in(text, at, at + 2)
-  } by {
-    unfold number_in(text, at, at + 2) 3
   }
 
   units = text[at + 1] -% '0'

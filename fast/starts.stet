@@ -113,7 +113,7 @@ pub inline fn picks_of(text: Str, list: [Entry], is_rising: Bool, video_seconds:
   if list is [only] { fail noise.doubt_about(text, only) else :no_list }
 
   listed = without_end_marker(noise.trimmed(text, list), video_seconds)
-  prove are_sound(text, listed) by { sound.parts_are_sound(text, noise.trimmed(text, list), list) }
+  prove are_sound(text, listed)
   has_opening = listed is [first, _, ..] and is_opening(first.seconds)
   if not has_opening and noise.reason_to_refuse(text, list) is some(reason) { fail reason }
   if listed.size < 2 { fail :no_list }
@@ -159,7 +159,6 @@ fn without_mistakes(list: [Entry], video_seconds: Int, text: ProofOnly<Str>) -> 
   var longest = List.filled(list.size, 0), latest = List<Int>(), inside: Size = 0
   latest.reserve(list.size)
   for i, entry in reverse list {
-    invariant longest.size == list.size and latest.size <= inside <= list.size - i
     invariant inside == inside_from(list, i, video_seconds).size
       and are_latest(latest, inside_from(list, i, video_seconds))
     invariant every j in i..list.size {
@@ -167,8 +166,6 @@ fn without_mistakes(list: [Entry], video_seconds: Int, text: ProofOnly<Str>) -> 
         or longest[j]
           == longest_after(inside_from(list, j + 1, video_seconds), list[j].seconds).size + 1
     }
-
-    invariant every size in longest { 0 <= size <= list.size }
 
     spec rest = inside_from(list, i + 1, video_seconds)
     start = entry.seconds
@@ -179,7 +176,6 @@ fn without_mistakes(list: [Entry], video_seconds: Int, text: ProofOnly<Str>) -> 
       proof rising.takes_place(latest, mark_at(entry), rest, k)
       (latest[k], longest[i]) = (start, k + 1)
     } else {
-      proof rising.takes_place(latest, mark_at(entry), rest, latest.size)
       latest.push(start)
       longest[i] = latest.size
     }
@@ -187,13 +183,11 @@ fn without_mistakes(list: [Entry], video_seconds: Int, text: ProofOnly<Str>) -> 
 
   if loses_too_many(inside, list.size) { fail :past_the_end }
 
-  proof rising.counts_longest(latest, marks)
   spec var kept_marks = marks[..0]
   var kept = List<Entry>(), previous = -1
   kept.reserve(latest.size)
   for i, entry in list {
     invariant kept.is_empty() or kept[kept.size - 1].seconds == previous
-    invariant are_sound(text, kept)
     invariant every earlier in kept {
       every j in i..list.size { comes_before(text, earlier, list[j]) }
     }
@@ -202,7 +196,6 @@ fn without_mistakes(list: [Entry], video_seconds: Int, text: ProofOnly<Str>) -> 
     invariant kept_marks + longest_after(inside_from(list, i, video_seconds), previous)
       == longest_after(marks, -1)
 
-    proof rising.keeps_or_drops(mark_at(entry), inside_from(list, i + 1, video_seconds), previous)
     start = entry.seconds
     if previous < start < video_seconds and kept.size + longest[i] == latest.size {
       kept.push(entry)

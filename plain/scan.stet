@@ -1,8 +1,7 @@
 // The obvious way to search a description, a character at a time.
 
 import ../terms/text as terms {
-  chars_are_whole, has_no_colon, ink_before, ink_from, is_colon_at, is_ink_at, is_ascii_word,
-  is_in_ornament, is_on_one_line, line_end, line_start,
+  has_no_colon, ink_before, ink_from, is_colon_at, is_ink_at, is_ascii_word, line_end, line_start,
 }
 
 // The bytes of a description from `from` up to, but not including, `to`.
@@ -64,12 +63,9 @@ pub fn skip_decoration(text: Str, from: Size) -> Size {
     invariant from <= at and text.is_boundary(at) and rest == text.bytes[at..]
     invariant every i in from..at { not is_ink_at(text, i) }
 
-    proof ink_of_char(text, at)
     at += c.utf8_size()
   }
 
-  proof if at < text.size { ink_of_char(text, at) }
-  prove is_ink_at(text, at)
   at
 }
 
@@ -85,12 +81,10 @@ pub fn skip_decoration_back(text: Str, to: Size) -> Size {
     invariant at <= to and text.is_boundary(at) and rest == text.bytes[..at]
     invariant every i in at..to { not is_ink_at(text, i) }
 
-    proof ink_of_char(text, rest.size)
     at -= c.utf8_size()
   }
 
   proof if at > 0 { ink_of_char(text, rest.size) }
-  prove is_ink_at(text, at - 1)
   at
 }
 
@@ -128,9 +122,5 @@ proof fn ink_of_char(text: Str, at: Int) {
   claim every i in at..at + utf8_width(text[at]) {
     is_ink_at(text, i)
       == if code < 128 { code == '\n' or is_ascii_word(u8(code)) } else { not is_ornament(code) }
-  }
-
-  prove every i in at..at + utf8_width(text[at]) {
-    is_in_ornament(text, i) == is_in_ornament(text, at)
   }
 }

@@ -136,13 +136,6 @@ pub spec fn has_no_colon(text: [u8], from: Int, to: Int) -> Bool {
   every at in from..to { not is_colon_at(text, at) }
 }
 
-// Ink never starts or ends inside a character.
-pub proof fn chars_are_whole(text: Str, at: Int) {
-  claim if is_inside_char(text, at) {
-    byte_at(text, at - 1) >= 0x80 and is_ink_at(text, at) == is_ink_at(text, at - 1)
-  }
-}
-
 // `padded` is the text, with any number of line feeds after it.
 pub spec fn is_padded(padded: [u8], text: [u8]) -> Bool {
   text.size <= padded.size and (every at, byte in padded { byte == byte_at(text, at) })

@@ -26,9 +26,7 @@ proof fn tables_are_right(text: [u8], at: Int) {
   claim are_classes_of(text, at, ascii_classes(text[at]), wide_classes(text, at))
 
   (ascii, wide) = (ascii_classes(text[at]), wide_classes(text, at))
-  prove (ascii & content_classes != 0) == (text[at] >= 0x80 or is_ascii_word(text[at]))
   prove if wide != doubtful { (wide != 0) == starts_ornament(text, at) }
-  prove if is_bracket_at(text, at) { (ascii & bracket_classes) | (wide & wide_brackets) != 0 }
 }
 
 proof fn decodes_code_point(text: [u8], at: Int) {

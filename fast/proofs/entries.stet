@@ -51,9 +51,6 @@ proof fn lines_are_covered(index: Index, from: Int) {
 
   spec line = Line { from, to: line_end(index.text, from), number: 0 }
   claim is_indexed(index, line)
-
-  prove terms.colon_from(index.text, 0) == index.first_colon
-  terms.chars_are_whole(index.text, from)
 }
 
 proof fn finds_stop(index: Index, window: Window, at: Int) {
@@ -93,9 +90,6 @@ proof fn has_one_stamp(text: Str, line: Span, colon: Size, stamp: Stamp) {
   require is_stamp_of(text, line, stamp), is_first_colon(text, line.from, colon)
   require stamps.stamp_at(text, colon) == stamp, stop_from(text, stamp.span.to) == line.to
   claim stamps_of(text, line) == [stamp]
-
-  prove model.with_stamp(text, line, [], stamp) == [stamp]
-  prove stamps_from(text, line, stamp.span.to, [stamp]) == [stamp]
 }
 
 spec fn joined(earlier: [Stamp], latest: Stamp?) -> [Stamp] {
@@ -106,8 +100,6 @@ proof fn passes_to_stop(text: Str, line: Span, at: Int, found: [Stamp]) {
   require are_stamps_before(text, line, at, found)
   claim stop_from(text, at) <= line.to
   claim stamps_from(text, line, stop_from(text, at), found) == stamps_from(text, line, at, found)
-
-  prove stop_from(text, stop_from(text, at)) == stop_from(text, at)
 }
 
 proof fn is_read_past(before: Layouts, after: Layouts, text: Str, line: Line) {
@@ -124,10 +116,5 @@ proof fn ascii_is_a_char(text: Str, at: Int) {
 
   if text[at] is not '!'..='~' { return }
   (before, rest) = (text.bytes[..at], text.bytes[at..])
-  utf8_part(text, 0, at)
-  utf8_part(text, at, text.size)
   utf8_chars_join(before, rest)
-  prove before + rest == text.bytes
-  prove utf8_chars(rest).size > 0 and utf8_chars(rest)[0] == text[at]
-  prove utf8_chars(text)[utf8_chars(before).size] == text[at]
 }

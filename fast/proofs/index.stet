@@ -35,12 +35,6 @@ proof fn block_is_right(
   prove every k in 0..64 { block.follows(previous, k, text, at + k) } by {
     follows_same_bytes(block, previous, k, source, offset + k, text, at + k)
   }
-
-  prove every k in 0..64 {
-    if at + k >= line - 1 { block.describes(k, text, at + k) }
-  } by {
-    bit_is_right(block, previous, k, text, at + k)
-  }
 }
 
 proof fn follows_same_bytes(
@@ -54,8 +48,6 @@ proof fn follows_same_bytes(
 ) {
   require have_same_char(source, offset, text, at), block.follows(previous, k, source, offset)
   claim block.follows(previous, k, text, at)
-
-  prove starts_ornament(source, offset) == starts_ornament(text, at)
 }
 
 spec fn have_same_char(a: [u8], i: Int, b: [u8], j: Int) -> Bool {
@@ -63,18 +55,6 @@ spec fn have_same_char(a: [u8], i: Int, b: [u8], j: Int) -> Bool {
     and byte_at(a, i + 1) == byte_at(b, j + 1)
     and byte_at(a, i + 2) == byte_at(b, j + 2)
     and byte_at(a, i + 3) == byte_at(b, j + 3)
-}
-
-proof fn bit_is_right(block: Block, previous: Block, k: Int, text: [u8], at: Int) {
-  require block.follows(previous, k, text, at)
-
-  spec is_after_right_bit = if k == 0 {
-    previous.describes(63, text, at - 1)
-  } else {
-    block.describes(k - 1, text, at - 1)
-  }
-
-  claim if is_after_right_bit or is_line_feed_at(text, at) { block.describes(k, text, at) }
 }
 
 proof fn copied_chars_are_whole(source: [u8], offset: Int, text: Str, at: Int) {
@@ -90,7 +70,6 @@ proof fn copied_char_is_whole(source: [u8], offset: Int, text: Str, at: Int) {
   claim byte_at(source, offset) < 0xc0 or utf8_whole(source, offset)
 
   prove is_utf8(text)
-  prove if byte_at(text, at) >= 0xc0 { utf8_whole(text, at) }
 }
 
 // The bitmaps are right from the line that starts at `top` up to `at`, where `block` ends.
@@ -118,9 +97,6 @@ proof fn first_bit_from(bitmap: [u8], from: Size) {
   spec end = from + if bits == 0 { reach } else { bits.trailing_zeros() }
   claim bits == 0 or bit_at(bitmap, end)
   claim every at in from..end { not bit_at(bitmap, at) }
-
-  bit_counts.ends(bits)
-  prove every at in from..end { not bit_at(bitmap, at) } by { prove not has_bit(bits, at - from) }
 }
 
 proof fn last_bit_before(bitmap: [u8], to: Size) {
@@ -132,9 +108,6 @@ proof fn last_bit_before(bitmap: [u8], to: Size) {
   claim every at in start..to { not bit_at(bitmap, at) }
 
   bit_counts.ends(bits)
-  prove every at in start..to { not bit_at(bitmap, at) } by {
-    prove not has_bit(bits, at + 64 - to)
-  }
 }
 
 // Where there's no colon, the stops are the line feeds.
@@ -159,7 +132,5 @@ proof fn loads_bit(bitmap: [u8], offset: Int, at: Int) {
   claim bit_at(bitmap, at) == has_bit(bitmap.load_le64(offset), k)
 
   prove (at + 64) / 8 == offset + k / 8 and (at + 64) % 8 == k % 8
-  prove has_bit(bitmap.load_le64(offset), k) == has_bit(bitmap[offset + k / 8], k % 8) by {
-    cases k / 8
-  }
+  prove has_bit(bitmap.load_le64(offset), k) == has_bit(bitmap[offset + k / 8], k % 8)
 }

@@ -4,16 +4,6 @@ proof fn shortcuts_are_safe(text: Str, stamp: Stamp) {
   require stamp.span.is_in(text)
   claim has_word_before(text, stamp) or plain.of(text, stamp) is none | some(:time_of_day)
   claim may_have_clock_word(text, stamp) or plain.of(text, stamp) != :time_of_day
-
-  before = plain.word_before(text, stamp.span.from)
-  prove has_word_before(text, stamp) or before.from == before.to
-  prove may_have_clock_word(text, stamp)
-    or not plain.is_clock_word(plain.word_after(text, stamp.span.to))
-  book_names_are_short(without_stop(text.bytes[before.from..before.to]).lower_ascii())
-}
-
-proof fn book_names_are_short(name: [u8]) {
-  claim name.size is 1..=30 or books.chapter_count(name) == 0
 }
 
 spec fn may_start_score_word(text: [u8], at: Int) -> Bool {
@@ -45,9 +35,5 @@ proof fn is_found_in_any_case(text: [u8], from: Int, to: Int, word: [u8]) {
 
   prove every at in from..to {
     text[at..to].starts_with_no_case_ascii(word) == appears_at(lower, word, at - from)
-  }
-
-  prove every i in 0..to - from {
-    if appears_at(lower, word, i) { text[from + i..to].starts_with_no_case_ascii(word) }
   }
 }

@@ -18,13 +18,8 @@ pub fn find_list(entries: [Entry], video_seconds: Int) -> [Entry] {
   claim terminates
 
   var best = entries[..0], from: Size = 0, end: Size = 0, total: i128 = 0
-  proof slice_is_part(entries, 0, 0)
   while end < entries.size {
     invariant from <= end <= entries.size and total == total_of(entries[from..end], video_seconds)
-    invariant end is 0 or end == entries.size or blocks.starts_block(entries, end)
-    invariant is_part_of(best, entries)
-    invariant best.is_empty()
-      or (total_of(best, video_seconds) - video_seconds).abs() <= video_seconds / 20
 
     if end > 0 and blocks.must_start_list(entries, end) { (from, total) = (end, 0) }
     block = entries[end..blocks.end_of(entries, end)]
@@ -77,8 +72,6 @@ pub fn marks_of(list: [Entry], video_seconds: Int) -> List<Mark>? {
     start += entry.seconds
   }
 
-  prove list[..list.size] == list
-  prove marks.size < 2 or marks[marks.size - 1].start < video_seconds
   if marks.size >= 2 { marks } else { none }
 }
 

@@ -56,8 +56,6 @@ pub fn longest_rising(take marks: List<Mark>) -> List<Mark> {
     }
 
     k = latest.partition_point(start => start > mark.start)
-    proof rising.takes_place(latest, mark, marks[i + 1..], k)
-    prove marks[i..] == [mark] + marks[i + 1..]
     if k == latest.size { latest.push(mark.start) } else { latest[k] = mark.start }
     longest[i] = k + 1
   }
@@ -69,8 +67,6 @@ pub fn longest_rising(take marks: List<Mark>) -> List<Mark> {
 
     invariant kept.size <= i and kept + longest_after(marks[i..], after) == longest_after(marks, -1)
 
-    proof rising.keeps_or_drops(mark, marks[i + 1..], after)
-    prove marks[i..] == [mark] + marks[i + 1..]
     if kept.last() is some(last) and last.start >= mark.start { continue }
     if kept.size + longest[i] == latest.size { kept.push(mark) }
   }

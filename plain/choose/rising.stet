@@ -40,8 +40,6 @@ pub proof fn keeps_or_drops(mark: Mark, rest: [Mark], after: Int) {
   spec dropped = longest_after(rest, after)
   claim longest_after([mark] + rest, after)
     == if mark.start > after and kept.size >= dropped.size { kept } else { dropped }
-
-  prove ([mark] + rest)[1..] == rest
 }
 
 pub proof fn takes_place(latest: [Int], mark: Mark, rest: [Mark], k: Int) {
@@ -56,16 +54,11 @@ pub proof fn takes_place(latest: [Int], mark: Mark, rest: [Mark], k: Int) {
   claim k == longest_after(rest, mark.start).size
   claim are_latest(next, [mark] + rest)
 
-  unfold are_latest(latest, rest)
-  prove k == longest_after(rest, mark.start).size
+  // Whatever a sequence has to come after, the new mark either begins its longest or is left out.
   prove every after: Int {
     is_place_of(next, after, longest_after([mark] + rest, after).size)
   } by {
     keeps_or_drops(mark, rest, after)
-  }
-
-  prove every j in 0..next.size {
-    every i in 0..j { next[i] > next[j] }
   }
 }
 

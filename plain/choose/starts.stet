@@ -50,13 +50,7 @@ pub fn marks_inside(list: [Entry], video_seconds: Int) -> List<Mark> {
 
   var inside = List<Mark>()
   inside.reserve(list.size)
-  for i, entry in list {
-    invariant inside.size <= i
-      and inside + inside_from(list, i, video_seconds) == inside_from(list, 0, video_seconds)
-    invariant every mark in inside {
-      mark.start < video_seconds and (any earlier in list { mark == mark_at(earlier) })
-    }
-
+  for entry in list {
     if entry.seconds < video_seconds { inside.push(mark_at(entry)) }
   }
 

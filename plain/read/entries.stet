@@ -1,7 +1,7 @@
 // Finds the lines that could belong to a chapter list. A time in the middle of a sentence makes no
 // entry, so nothing later can turn it into a chapter.
 
-import ../../terms/text as terms { ink_before, ink_from, line_end, line_start }
+import ../../terms/text as terms { ink_from, line_end, line_start }
 import ../../terms/times { is_in_sentence }
 import ../scan { Span }
 import ./entry { Entry, Layout, Line }
@@ -142,8 +142,6 @@ fn one_line_list(text: Str, line: Line, stamps: [Stamp]) -> List<Entry> {
     invariant are_items(text, line, stamps, i) and found == model.items(text, line, stamps, i)
 
     words = Span { from: stamp.span.to, to: stamps.get(i + 1)?.span.from else line.to }
-    prove words == model.words_after(text, line, stamps, i)
-    proof unfold model.is_item(text, line, stamps, i)
     if not has_words(text, words) { return [] }
     if i + 1 < stamps.size and not ends_with_separator(text, words) { return [] }
     found.push(Entry(stamp, titles.trimmed(text, words), line.number))

@@ -47,8 +47,6 @@ spec fn is_part_at(part: [Entry], entries: [Entry], from: Int) -> Bool {
 pub proof fn slice_is_part(entries: [Entry], from: Int, to: Int) {
   require 0 <= from <= to <= entries.size
   claim is_part_of(entries[from..to], entries)
-
-  prove is_part_at(entries[from..to], entries, from)
 }
 
 // An uploader keeps to one layout in a list, so each layout's entries are judged apart. A line such

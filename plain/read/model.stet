@@ -220,9 +220,6 @@ pub proof fn reads_line(text: Str, line: Line) {
 
   prove line_before(text, line.to + 1) == line
   terms.line_feeds_add_up(text, top_of(text), line.from, line.to)
-  if line.to < text.size {
-    terms.line_feeds_add_up(text, top_of(text), line.to, line.to + 1)
-  }
 }
 
 pub proof fn skips_lines(text: Str, from: Int, to: Int) {
@@ -236,7 +233,6 @@ pub proof fn skips_lines(text: Str, from: Int, to: Int) {
 
   if from < to {
     line = line_before(text, to)
-    prove stamps_of(text, line.span()).is_empty()
     skips_lines(text, from, line.from)
   }
 }

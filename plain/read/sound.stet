@@ -7,9 +7,7 @@ import ../../terms/times { is_in_sentence, time_at }
 import ../scan { Span }
 import ./entries { ends_with_separator, place_of }
 import ./entry { Entry, Layout, Line, are_in, is_part_of }
-import ./model {
-  all_entries, are_items, are_stamps_of, entries_before, entries_of, is_stamp_of, starts_line,
-}
+import ./model { all_entries, are_items, are_stamps_of, entries_before, entries_of, starts_line }
 import ./stamps { Stamp }
 import ./titles { is_title }
 
@@ -122,13 +120,9 @@ proof fn items_are_sound(text: Str, line: Line, stamps: [Stamp], count: Int) {
   if count == 0 { return }
   items_are_sound(text, line, stamps, count - 1)
   last = model.item(text, line, stamps, count - 1)
-  prove line_start(text, last.time.from) == line.from and line_end(text, last.time.from) == line.to
   prove last.time.to <= ink_before(text, last.title.from) and ink_from(text, last.title.to) <= end
   if count > 1 {
-    prove model.is_item(text, line, stamps, count - 2)
     separator_is_not_spaces(text, model.words_after(text, line, stamps, count - 2))
-    prove terms.is_colon_at(text, times.digits_end(text, stamps[0].span.from))
-    prove not times.has_word_before(text, last.time.from)
   }
 
   prove is_sound(text, last)

@@ -130,7 +130,6 @@ pub fn stamp_at(text: [u8], colon: Size) -> Stamp? {
   while from > 0 and text[from - 1].is_digit() { from -= 1 }
   prove from == start and digits_end(text, from) == colon
   if continues_a_word(text, from) { return none }
-  prove not is_colon_at(text, from - 1)
 
   first = try number_at(text, from)
   var last = try number_at(text, colon + 1), minutes = first.value
@@ -146,8 +145,6 @@ pub fn stamp_at(text: [u8], colon: Size) -> Stamp? {
   // Editing programs export fractions of a second, which are part of the stamp but don't count.
   to = if has_digit_after(text, last.end, '.') { text.skip(last.end + 1, digit) } else { last.end }
   prove to == time_end(text, from)
-  prove time_at(text, from) == minutes * 60 + last.value
-  prove is_on_one_line(text, from, to) and is_digit_at(text, to - 1)
   Stamp { span: Span { from, to }, seconds: minutes * 60 + last.value, has_hours }
 }
 

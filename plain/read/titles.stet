@@ -1,7 +1,7 @@
 // Cuts a title out of the text beside a stamp.
 
 import ../../terms/text as terms {
-  byte_at, ink_before, ink_from, is_bracket_at, is_digit_at, is_ink_at, is_on_one_line,
+  byte_at, ink_before, ink_from, is_bracket_at, is_ink_at, is_on_one_line,
 }
 import ../../terms/times { digits_end }
 import ../scan { Span }
@@ -139,15 +139,9 @@ pub fn with_brackets_balanced(text: Str, title: Span, limit: Span) -> Span {
 
   (unopened, unclosed) = count_unpaired(text, title)
   var from = title.from, to = title.to
-  for _ in 0..unopened {
-    invariant limit.from <= from <= title.from and (from == title.from or is_bracket_at(text, from))
-
-    from = opening_before(text, from, limit.from) else break
-  }
+  for _ in 0..unopened { from = opening_before(text, from, limit.from) else break }
 
   for i in 0..unclosed {
-    invariant title.to <= to <= limit.to and text.is_boundary(to)
-    invariant to == title.to or byte_at(text, to - 1) > ' '
     invariant if i == 0 {
       to == title.to
     } else {
@@ -184,11 +178,7 @@ inline fn count_unpaired(text: [u8], title: Span) -> (Int, Int) {
 
   var unopened = 0, unclosed = 0
   for at in title.from..title.to {
-    invariant 0 <= unopened <= at and 0 <= unclosed <= at
     invariant if has_no_bracket(text, title.from, at) { unopened == 0 and unclosed == 0 }
-    invariant every i in title.from..at {
-      if opens_only_pair(text, title, i) { unopened == 0 and unclosed == 1 }
-    }
 
     match bracket_at(text, at) {
       some(:opening) => unclosed += 1

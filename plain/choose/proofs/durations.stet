@@ -11,13 +11,8 @@ proof fn tracks_are_in_order(list: [Entry], i: Int, video_seconds: Int) {
     done.size < all.size and sum_of(done) <= sum_of(all[..all.size - 1])
   }
 
-  prove list == list[..i] + list[i..]
   rest = tracks_in(list[i..], video_seconds)
-  prove all == done + rest
-  if is_track(list[i], video_seconds) {
-    prove rest.size > 0 by { prove list[i..] == [list[i]] + list[i + 1..] }
-    prove all[..all.size - 1] == done + rest[..rest.size - 1]
-  }
+  if is_track(list[i], video_seconds) { prove all[..all.size - 1] == done + rest[..rest.size - 1] }
 }
 
 pub proof fn total_is_of_tracks(list: [Entry], video_seconds: Int) {

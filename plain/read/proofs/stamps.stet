@@ -14,19 +14,12 @@ pub proof fn range_marks_are_not_words(text: Str, from: Int, to: Int) {
   end = from + text.bytes[from..to].trim_end_chars(" ").size
   start = end - mark.size
   prove from <= start < end <= to and mark == text.bytes[start..end]
-  prove every i in from..start { text[i] == ' ' } by {
-    prove text.bytes[from..to].trim_end_chars(" ")[i - from] == ' '
-  }
+  prove every i in from..start { text[i] == ' ' }
 
-  prove every i in end..to { text[i] == ' ' } by { prove text.bytes[from..to][i - from] == ' ' }
   if mark != "to" { dashes_are_decoration(text, start, end) } else { prove at == start }
 }
 
 proof fn dashes_are_decoration(text: [u8], from: Int, to: Int) {
   require 0 <= from < to <= text.size, is_range_mark(text[from..to]), text[from..to] != "to"
   claim every at in from..to { not is_ink_at(text, at) }
-
-  prove to <= from + 3 and not is_ink_at(text, from)
-  prove to <= from + 1 or not is_ink_at(text, from + 1)
-  prove to <= from + 2 or not is_ink_at(text, from + 2)
 }
