@@ -1,5 +1,6 @@
 #!/bin/sh
 # Adds the package to a new program, as a user would, and runs README.md's example there.
+# It's slow because `stet add` proves that the package can't panic. Run it from the project's top.
 set -e
 
 package=$PWD
@@ -9,7 +10,8 @@ trap 'rm -r "$program"' EXIT
 cd "$program"
 cp "$package/package.stet" .
 sed -n '/^```stet$/,/^```$/p' "$package/README.md" | grep -v '^```' > main.stet
-stet add "$package" video/chapters
+report=$(stet add "$package" video/chapters)
+if echo "$report" | grep -E 'panic|unproved|terminate'; then exit 1; fi
 stet build main.stet -o example
 test "$(./example)" = "0 to 90: Intro
 90 to 250: Soup
