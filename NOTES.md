@@ -3,14 +3,15 @@
 ## Open questions
 - **What counts as a real list?** SPEC.md doesn't say, and came with no real descriptions. The thresholds below are judgment, and prefer missing a list to inventing one. They should be checked on a labeled sample.
 - **Which languages matter?** Titles may be in any, but the words that give away verses, scores and sentences are English. So `Juan 3:16`, `Romanos 8:28`, `Mateo 11:28` become chapters if they happen to rise and cover the video. Times need ASCII digits and colons, so `1：30` isn't one.
+- **Are several sentences a list, if each starts or ends with a time?** `0:00 was slow.` above `4:10 was fun.` has the shape of one, and so do `We chop by 0:00.` and `In 2019 0:00 was slow.` For now such lines become chapters, unless a word such as `at` comes before the time. One alone never does.
 - **Should one mistake spoil a list?** For now its line is left out, and counted in `skipped`.
 - **Should a list that starts after 0:00 get an opening chapter?** For now it doesn't, since no span of the description could be its title.
 
 ## Rules that must always hold
 1. Each chapter starts later than the one before it.
-2. Every chapter starts inside the video, on a whole second.
-3. A lone time in a sentence never becomes a chapter list.
-4. Every title is a span of the description, exactly as the uploader wrote it.
+2. Every chapter starts inside the video, on a whole second, and comes from a time of its own in the description.
+3. A lone time in a sentence never becomes a chapter list, and nor do several times in the middle of sentences.
+4. Every title is a span of the description, exactly as the uploader wrote it. It's a part of one line, isn't empty, and overlaps no other.
 5. A plain scan gives the same chapters, or the same reason for finding none.
 6. No description, however odd or long, crashes or stalls a batch.
 

@@ -61,24 +61,26 @@ SIMD masks find colons between digits, 64 bytes at a time. A description with no
 
 | Descriptions | `find` | `find` without AVX-512 | `find_by_plain_scan` |
 |-|-|-|-|
-| A day's uploads, which mix the rest | 0.45 µs | 0.6 µs | 2.0 µs |
+| A day's uploads, which mix the rest | 0.45 µs | 0.6 µs | 2.3 µs |
 | No time (55%) | 0.07 µs | 0.09 µs | 0.4 µs |
 | Only stray times (15%) | 0.35 µs | 0.55 µs | 1.0 µs |
-| About 22 starting points (25%) | 1.2 µs | 1.6 µs | 6 µs |
-| About 14 durations (5%) | 0.9 µs | 1.2 µs | 4 µs |
+| About 22 starting points (25%) | 1.2 µs | 1.6 µs | 7 µs |
+| About 14 durations (5%) | 0.9 µs | 1.2 µs | 4.5 µs |
 
 ## What's proved and what's tested
 These are proved of `find`, for every description and length:
-- Any chapters that it returns start in strictly increasing order, on whole seconds inside the video. Each ends where the next starts, and the last ends with the video.
-- It never returns fewer than two chapters.
-- Every title is exactly the description's bytes at `title_at`.
-- It never loops forever.
+- **Order.** It never returns fewer than two chapters. They start in strictly increasing order, on whole seconds inside the video. Each ends where the next starts, and the last ends with the video.
+- **Times.** Each chapter comes from a different time that's written in the description, in the same order. Read as starts, a chapter starts at its time. Read as durations, the chapters run on from 0:00 and each lasts for its time, though the last may be off by 5% of the video.
+- **Titles.** Every title is exactly the description's bytes at `title_at`. It isn't empty, has no line feed, and has no ASCII whitespace at its ends. It's on its time's line or one next to that, and starts after the title before it has ended.
+- **Sentences.** A time in the middle of a sentence never makes a chapter, and a description is refused unless it has two other times. "In the middle" means that the time has a word on each side in its line. A number, a link, a note in brackets or the "to" of a range isn't a word. Nor is a heading before 0:00, or what could be the previous title in a list on one line.
+- **The plain scan.** `find_by_plain_scan` gives the same chapters, or the same reason.
+- **Crashes.** Neither scan panics or loops forever. `stet add` proves the part about panics again on your machine, which takes a minute or two.
 
-These are only tested:
-- That it finds the right list, times and titles, and refuses the right ones. The tests use written and generated descriptions, and none from real uploaders.
-- That a lone time never becomes a list, whatever is around it.
-- That `find_by_plain_scan` gives the same answers. It has its own searches and its own copy of most rules. The two share the lists of words and ornaments, some thresholds, and the code for unusual times and for marks around a title.
-- That no description makes it panic, and that hostile ones of several megabytes don't stall it. Indexes and sums that aren't proved safe are checked at run time.
+The proofs stop there, and these are only tested:
+- That it finds a list where there is one, chooses the right list and reading, trims titles to the right words, and gives the right reason. Two scans that refused everything would keep every rule above. The tests use written and generated descriptions, and none from real uploaders.
+- That sentences such as `He falls at 1:12`, which end in their times, are refused. Only a few English words give those away (see NOTES.md).
+- What the two scans share: the lists of words and ornaments, most thresholds, and the rules for remarks, for marks around a title and for digits that are part of a word. A slip there would change both alike, so tests/words.tests and tests/limits.tests spell them out again.
+- That hostile descriptions of up to 20 MB don't stall either scan. No limit on time or memory is proved.
 
 ## The code
 chapters.stet is the interface.
@@ -87,4 +89,6 @@ plain/ is `find_by_plain_scan`, and is the place to read the rules. There scan.s
 
 fast/ is `find`. There classify.stet makes the masks, index.stet keeps them as bitmaps, entries.stet reads the lines, and lists.stet chooses among them.
 
-To change a rule, change it in plain/ and then in fast/, and give bench/oddities.stet some text that it applies to. `stet test --scripts` compares the two on 550,000 descriptions.
+terms/ defines the words that the claims use, such as a time, a line and a sentence. plain/read/model.stet and plain/choose/rising.stet say which entries both scans find and keep, and plain/read/sound.stet proves what's true of those entries. Other lemmas are in each folder's proofs/. To read a file without its proofs, run `stet doc FILE --code`.
+
+To change a rule, change it in plain/ and then in fast/, and give bench/oddities.stet some text that it applies to. `stet test --scripts` compares the two on 550,000 descriptions, and `stet prove` fails until they agree on all. slow/importing.sh tries the package as a caller would, and isn't part of the gate.

@@ -42,7 +42,7 @@ pub fn find(description: Str, video_seconds: Int) -> ChapterList fails NoChapter
     have_their_own_times(result.chapters, result.reading, description, video_seconds)
   }
 
-  // A lone time never becomes a list, and nor do any number of times in sentences.
+  // A lone time never becomes a list, and nor do any number of times in the middle of sentences.
   claim if has_one_listable_time_at_most(description) { fails }
 
   claim never panics

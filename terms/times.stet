@@ -1,4 +1,5 @@
-// The words that claims use for the times in a description. They share no code with either scan.
+// The words that claims use for the times in a description. All that they share with the
+// scans is the list of ornaments.
 
 part examples
 

@@ -1,5 +1,5 @@
-// Compares the two scans on many made-up descriptions. Unlike the tests, this runs the machine's
-// vector instructions.
+// Compares the two scans on many made-up descriptions. Unlike the proofs and tests, this runs the
+// machine's vector instructions.
 
 import chapters { ChapterList, NoChapters }
 import random
