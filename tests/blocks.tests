@@ -34,3 +34,9 @@ test "a mistake before a heading doesn't cut the list short" {
 test "a clip doesn't get the first section of the full video's chapters" {
   expect answer("0:00 A\n0:40 B\n\nPart two\n12:10 C\n31:05 D", 58) == "past_the_end"
 }
+
+test "nor does a mistake after a heading, or on a line by itself" {
+  kept = "0:00 A; 1:10 B; 4:10 D; 5:10 E; 6:10 F"
+  expect answer("0:00 A\n1:10 B\n\nDay two\n0:20 C\n4:10 D\n5:10 E\n6:10 F", 600) == kept
+  expect answer("0:00 A\n1:10 B\n\n52:10 C\n\n4:10 D\n5:10 E\n6:10 F", 600) == kept
+}
