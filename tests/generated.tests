@@ -120,3 +120,18 @@ test "the rules hold for a messy list" (size: u8) {
     expect not chapter.title.is_blank() and not chapter.title.has('\n')
   }
 }
+
+test "a mistake with three lines after it costs one chapter, wherever the list has breaks" {
+  size = 5 + Sim.below(8)
+  (wrong, video_seconds) = (1 + Sim.below(size - 4), 60 * size)
+  var text = "0:00 Intro"
+  for i in 1..size {
+    // None of these is a quarter hour, which would be doubted after a break.
+    seconds = 60 * (if i == wrong { Sim.below(2 * size) } else { i }) + 7
+    text.add("{sim.one_of(["\n", "\n", "\n\n", "\n\nDay two\n"])}{minutes(seconds)} Soup")
+  }
+
+  _ = answer(text, video_seconds)  // This compares the two scans.
+  found = chapters.find(text, video_seconds)
+  expect found.skipped <= 1 and found.chapters.size + found.skipped == size
+}
