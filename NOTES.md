@@ -32,6 +32,7 @@ Lists:
 Starting points:
 - A list needs three chapters, or two if it starts at 0:00.
 - Up to a quarter of its lines may be out of order or past the end. A last line at the video's length, or a second more, is dropped without counting toward that.
+- Where a blank line or a heading sets a list's lines apart, the list carries on if the times still rise. It carries on past a mistake there if the next three lines rise from the one before it. Two evenly spaced lines are enough if the mistake comes before the break, on the list's third line or later.
 - It has to start in the video's first quarter and reach its second half, unless it starts at 0:00, or starts in the first minute and has no mistakes.
 
 Durations:

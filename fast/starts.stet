@@ -61,10 +61,12 @@ pub inline fn extent_of_list(
       and previous.is_of(entries)
       and block.from == previous.to
       and are_in(added, text)
-    if not carries_on(list, added, video_seconds) { break }
+    is_in_order = carries_on(list, added, video_seconds)
+    if not is_in_order and not sections.has_mistake_at_break(entries, from, block.from) { break }
 
     is_round = is_round and is_timetable(entries[previous.from..previous.to])
     is_doubtful = (not is_round and is_timetable(added))
+      or (added.size == 1 and not is_in_order)
       or (next == first + 1 and ends_in_time and list.size >= 2 and added.size == 1)
       or noise.are_all_doubtful(text, added)
     prove noise.are_all_doubtful(text, added) == plain_noise.are_all_doubtful(text, added)

@@ -40,3 +40,16 @@ test "nor does a mistake after a heading, or on a line by itself" {
   expect answer("0:00 A\n1:10 B\n\nDay two\n0:20 C\n4:10 D\n5:10 E\n6:10 F", 600) == kept
   expect answer("0:00 A\n1:10 B\n\n52:10 C\n\n4:10 D\n5:10 E\n6:10 F", 600) == kept
 }
+
+test "fewer than three lines after such a mistake, or lines far away, are another list" {
+  list = "0:00 A\n1:10 B\n2:10 C\n3:10 D\n\n0:20 X\n4:10 Y\n5:10 Z"
+  more = each("", "\n5:10 Z", "\n".repeat(10) + "6:10 Z")
+  expect answer(list + more, 600) == "0:00 A; 1:10 B; 2:10 C; 3:10 D"
+}
+
+test "a stray time isn't taken for such a mistake" {
+  list = "0:10 A\n4:20 B\n5:10 C\n6:10 D"
+  expect answer("0:45 is the best bit\n\n{list}", 600) == "0:10 A; 4:20 B; 5:10 C; 6:10 D"
+  show = "18:00 Doors\n19:30 Show\n21:00 Party"
+  expect answer("0:00 A\n2:10 B\n\n1:05 is the best bit\n\n{show}", 1800) == "0:00 A; 2:10 B"
+}

@@ -26,9 +26,11 @@ pub fn extent_of_list(
   var end = first_end, next = first_end, is_round = noise.is_timetable(entries[from..first_end])
   while next < entries.size and not blocks.must_start_list(entries, next) {
     block = entries[next..blocks.end_of(entries, next)]
-    if not carries_on(entries[from..next], block, video_seconds) { break }
+    is_in_order = carries_on(entries[from..next], block, video_seconds)
+    if not is_in_order and not has_mistake_at_break(entries, from, next) { break }
 
     is_doubtful = noise.are_all_doubtful(text, block)
+      or (block.size == 1 and not is_in_order)
       or (noise.is_timetable(block) and not is_round)
       or (next == first_end and is_afterthought(entries[from..next], block, ends_in_time))
     is_round = is_round and noise.is_timetable(block)
@@ -47,6 +49,37 @@ pub fn carries_on(list: [Entry], block: [Entry], video_seconds: Int) -> Bool {
 
   // Several lines are enough to carry on past a mistake in the list's last line.
   last < next or (list is [.., _, before_last, _] and before_last.seconds < next)
+}
+
+// Says whether the list that starts at `from` goes on past the break before `next`, but for one
+// line beside that break. A list of one line may be a stray itself, so it has to come first in
+// time.
+pub fn has_mistake_at_break(entries: [Entry], from: Size, next: Size) -> Bool {
+  require from < next < entries.size
+  claim never panics
+
+  if next - from == 1 {
+    entries[from].seconds < entries[next].seconds and resumes_after(entries, next)
+  } else {
+    resumes_after(entries, next - 1) or resumes_after(entries, next)
+  }
+}
+
+// Fewer lines than this could well be strays, or the last of some highlights.
+const lines_to_resume = 3
+
+// Says whether the lines after entries[mistake] rise from the one before it.
+fn resumes_after(entries: [Entry], mistake: Size) -> Bool {
+  require 1 <= mistake < entries.size
+
+  if mistake + lines_to_resume >= entries.size { return false }
+  var previous = entries[mistake - 1].seconds
+  for i in mistake + 1..=mistake + lines_to_resume {
+    if blocks.must_start_list(entries, i) or entries[i].seconds <= previous { return false }
+    previous = entries[i].seconds
+  }
+
+  true
 }
 
 // One line that ends in a time, set apart from a list with no other breaks, is likelier to be a
