@@ -54,3 +54,9 @@ test "a title may hold a verse, a score or a time of day" {
   expect answer("0:00 - Hi\n4:10 - {title}", 1800) == "0:00 Hi; 4:10 {title}"
   expect answer("Hi - 0:00\n{title} - 4:10", 1800) == "0:00 Hi; 4:10 {title}"
 }
+
+test "a no-break space doesn't hide a time of day or a verse" {
+  show = "2:05\u{202f}PM Doors\n5:10\u{202f}PM Support\n9:20\u{202f}PM Show"
+  expect answer(show, 900) == "times_of_day"
+  expect answer("John\u{a0}3:16\nRomans\u{a0}8:28\nMatthew\u{a0}11:28", 900) == "scripture"
+}
