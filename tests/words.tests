@@ -1,7 +1,7 @@
 // Both scans share their lists of words and marks, so their agreeing says nothing about those.
 // They're written out again here, so that a slip in one is noticed.
 
-import ./helpers { answer }
+import ./helpers { answer, spaces }
 
 test "each word for a time of day" {
   words = "am AM a.m. A.M. pm PM p.m. P.M. Uhr hrs h UTC GMT BST CET CEST EET MSK ET EST EDT "
@@ -17,6 +17,25 @@ test "each word for a score" {
 test "each word that ends a sentence in a time" {
   word = each("at", "to", "from", "until", "till", "around", "is", "was")
   expect answer("Soup {word} 0:00\nPie {word} 4:10", 600) == "no_list"
+}
+
+test "each kind of space means the same beside a time" {
+  line = each(
+    "T_PM Show",
+    "T_p.m. Show",
+    "T_Uhr",
+    "Luke_T",
+    "1 Cor._T",
+    "Go to_T",
+    "with_Luke_T",
+    "T_Pie",
+    "Pie_T",
+  )
+  text = ["2:05", "5:10", "9:20"].map(time => line.replace("T", time)).join("\n")
+  for space in spaces {
+    found = answer(text.replace("_", "{space}"), 900)
+    expect found.replace("{space}", " ") == answer(text.replace("_", " "), 900)
+  }
 }
 
 // Each book's names come before the number of its chapters.
