@@ -41,7 +41,7 @@ Durations:
 - A time within 5% of the video's length is the total, and not a chapter.
 
 Lookalikes:
-- A time is a lookalike if it's before `PM` or a time zone, or directly after a book of the Bible or a word such as `at`. Lookalikes are dropped from the ends of a list of starts, and kept in its middle.
+- A time is a lookalike if it's before `PM` or a time zone, or directly after a book of the Bible or a word such as `at`. One space of any kind may come between, but not a tab. Lookalikes are dropped from the ends of a list of starts, and kept in its middle.
 - A list of starts that begins after the first minute is refused if a quarter of its lines are lookalikes or mention a score, or if all its times could be quarter hours of the day.
 - Lines that are set apart at the end of a list are dropped if they're all lookalikes or scores, or all quarter hours when the list's times aren't. So is a single line that ends in a time, if the list has no other breaks.
 - Durations are refused if all their lines, or all but one, are lookalikes.

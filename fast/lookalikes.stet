@@ -15,7 +15,7 @@ pub inline fn of(text: Str, stamp: Stamp) -> Lookalike? {
   claim never panics
 
   proof shortcuts_are_safe(text, stamp)
-  if has_word_before(text, stamp) or may_have_clock_word(text, stamp) {
+  if may_have_word_before(text, stamp) or may_have_clock_word(text, stamp) {
     judge_words(text, stamp)
   } else {
     none
@@ -26,7 +26,7 @@ pub inline fn is_scripture(text: Str, stamp: Stamp) -> Bool {
   proved require stamp.span.is_in(text)
   claim result == (plain.of(text, stamp) == :scripture)
 
-  has_word_before(text, stamp) and judge_words(text, stamp) == :scripture
+  may_have_word_before(text, stamp) and judge_words(text, stamp) == :scripture
 }
 
 pub inline fn is_time_of_day(text: Str, stamp: Stamp) -> Bool {
@@ -36,6 +36,13 @@ pub inline fn is_time_of_day(text: Str, stamp: Stamp) -> Bool {
   proof shortcuts_are_safe(text, stamp)
   may_have_clock_word(text, stamp) and judge_words(text, stamp) == :time_of_day
 }
+
+inline fn may_have_word_before(text: Str, stamp: Stamp) -> Bool {
+  has_word_before(text, stamp) or is_unusual(text.get(stamp.span.from - 1))
+}
+
+// This byte beside a stamp may be part of a wide space, which is left to the plain rules.
+inline fn is_unusual(neighbor: u8?) -> Bool { neighbor is some(0x80..=0xff) }
 
 inline fn has_word_before(text: Str, stamp: Stamp) -> Bool {
   at = stamp.span.from
@@ -47,7 +54,7 @@ inline fn may_have_clock_word(text: Str, stamp: Stamp) -> Bool {
   at = stamp.span.to + Int(text.get(stamp.span.to) == ' ')
   (first, second) = (text.get(at) else 0, text.get(at + 1) else 0)
   is_capitalized = is_between(first, 'A', 'Z') & (first != 'U') & is_between(second, 'a', 'z')
-  is_letter(first) & (not is_capitalized)
+  (is_letter(first) & (not is_capitalized)) | is_unusual(text.get(stamp.span.to))
 }
 
 simd fn judge_words(text: Str, stamp: Stamp) -> Lookalike? {
@@ -55,6 +62,10 @@ simd fn judge_words(text: Str, stamp: Stamp) -> Lookalike? {
   proved require stamp.span.is_in(text)
   claim result == plain.of(text, stamp)
   claim never panics
+
+  if is_unusual(text.get(stamp.span.from - 1)) or is_unusual(text.get(stamp.span.to)) {
+    return plain.of(text, stamp)
+  }
 
   word = if has_word_before(text, stamp) {
     word_before(text, stamp.span.from - 1)
@@ -77,7 +88,7 @@ simd fn judge_words(text: Str, stamp: Stamp) -> Lookalike? {
   is_verse = stamp.seconds / 60
       <= chapter_count(text, stamp.span.from - 1 - word.size, without_stop(word).size)
     and stamp.seconds % 60 > 0
-  if is_verse and not text.bytes[..stamp.span.from - 1 - word.size].ends_with("with ") {
+  if is_verse and not plain.is_guest(text, stamp.span.from - 1 - word.size) {
     :scripture
   } else {
     none
@@ -85,7 +96,7 @@ simd fn judge_words(text: Str, stamp: Stamp) -> Lookalike? {
 }
 
 inline fn has_clock_word(text: Str, at: Size) -> Bool {
-  proved require text.is_boundary(at)
+  proved require text.is_boundary(at), not is_unusual(text.get(at))
   claim result == plain.is_clock_word(plain.word_after(text, at))
 
   plain.is_clock_word(without_stop(word_after(text, at)))
@@ -128,7 +139,7 @@ inline fn word_before(text: [u8], end: Size) -> [u8] {
 }
 
 inline fn word_after(text: Str, at: Size) -> [u8] {
-  proved require text.is_boundary(at)
+  proved require text.is_boundary(at), not is_unusual(text.get(at))
   claim without_stop(result) == plain.word_after(text, at)
     or (result.size == 32 and plain.word_after(text, at).size is not 1..=30)
   claim never panics

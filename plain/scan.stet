@@ -88,6 +88,33 @@ pub fn skip_decoration_back(text: Str, to: Size) -> Size {
   at
 }
 
+// Returns where the space that starts at `from` ends, or `from` if there's none.
+pub fn skip_space(text: Str, from: Size) -> Size {
+  require text.is_boundary(from)
+  claim from <= result, text.is_boundary(result)
+  claim if text.get(from) is not some(0x80..=0xff) { result == from + Int(text.get(from) == ' ') }
+  claim never panics
+
+  var rest = text[from..]
+  if rest.next_char() is some(c) and is_space(c) { from + c.utf8_size() } else { from }
+}
+
+// Returns where the space that ends at `to` starts, or `to` if there's none.
+pub fn skip_space_back(text: Str, to: Size) -> Size {
+  require text.is_boundary(to)
+  claim result <= to, text.is_boundary(result)
+  claim if text.get(to - 1) is not some(0x80..=0xff) { result == to - Int(text.get(to - 1) == ' ') }
+  claim never panics
+
+  var rest = text[..to]
+  if rest.next_back() is some(c) and is_space(c) { to - c.utf8_size() } else { to }
+}
+
+// These go between words. A tab doesn't, since it sets columns apart.
+fn is_space(c: Char) -> Bool {
+  Int(c) is 0x20 | 0xa0 | 0x2000..=0x200a | 0x202f | 0x205f | 0x3000
+}
+
 const punctuation = ascii_set("#()*+,-./:;<=>@[\\]^_`\{|}~")
 
 fn is_decoration(c: Char) -> Bool {

@@ -19,5 +19,7 @@ pub fn answer(description: Str, video_seconds: Int) -> Text {
 pub fn minutes(seconds: Int) -> Text { "{seconds / 60}:{(seconds % 60).zero_pad(2)}" }
 
 // These are all of Unicode's spaces, apart from Ogham's, which is drawn as a line.
-pub const spaces: List<Char> = (" \u{a0}\u{2000}\u{2001}\u{2002}\u{2003}\u{2004}\u{2005}\u{2006}"
-  + "\u{2007}\u{2008}\u{2009}\u{200a}\u{202f}\u{205f}\u{3000}").char_list()
+pub const spaces: List<Char> = (
+  " \u{a0}\u{2000}\u{2001}\u{2002}\u{2003}\u{2004}\u{2005}\u{2006}"
+    + "\u{2007}\u{2008}\u{2009}\u{200a}\u{202f}\u{205f}\u{3000}"
+).char_list()

@@ -2,7 +2,7 @@ part of lookalikes
 
 proof fn shortcuts_are_safe(text: Str, stamp: Stamp) {
   require stamp.span.is_in(text)
-  claim has_word_before(text, stamp) or plain.of(text, stamp) is none | some(:time_of_day)
+  claim may_have_word_before(text, stamp) or plain.of(text, stamp) is none | some(:time_of_day)
   claim may_have_clock_word(text, stamp) or plain.of(text, stamp) != :time_of_day
 }
 

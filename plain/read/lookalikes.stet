@@ -21,8 +21,14 @@ pub fn of(text: Str, stamp: Stamp) -> Lookalike? {
 
   is_verse = stamp.seconds / 60 <= books.chapter_count(word.trim_suffix(".").lower_ascii())
     and stamp.seconds % 60 > 0
-  is_guest = text.bytes[..before.from].ends_with("with ")
-  if is_verse and not is_guest { :scripture } else { none }
+  if is_verse and not is_guest(text, before.from) { :scripture } else { none }
+}
+
+// Recognizes the name in "Chat with John 3:16".
+pub fn is_guest(text: Str, name_at: Size) -> Bool {
+  require text.is_boundary(name_at)
+
+  text.bytes[..scan.skip_space_back(text, name_at)].ends_with("with")
 }
 
 // Says whether the words beside a stamp call it a score.
@@ -67,7 +73,7 @@ pub fn word_after(text: Str, at: Size) -> Str {
   claim never panics
   claim terminates
 
-  from = if text.get(at) == ' ' { at + 1 } else { at }
+  from = scan.skip_space(text, at)
   to = text.bytes.skip(from, word_byte)
   goes_on = text.get(to) is some(0xc3..=0xc9)  // An accented letter follows, as in "hôtel".
   if goes_on { "" } else { text[from..to].trim_suffix(".") }
@@ -77,8 +83,9 @@ pub fn word_after(text: Str, at: Size) -> Str {
 pub fn word_before(text: Str, at: Size) -> Span {
   require text.is_boundary(at)
   claim result.is_in(text)
-  claim if text.get(at - 1) == ' ' {
-    result.to == at - 1 and (result.from == 0 or not word_byte.has(text[result.from - 1]))
+  claim result.to == scan.skip_space_back(text, at)
+  claim if result.to < at {
+    result.from == 0 or not word_byte.has(text[result.from - 1])
   } else {
     result.from == result.to
   }
@@ -87,8 +94,9 @@ pub fn word_before(text: Str, at: Size) -> Span {
   claim never panics
   claim terminates
 
-  if text.get(at - 1) != ' ' { return Span { from: at, to: at } }
-  var from = at - 1
+  to = scan.skip_space_back(text, at)
+  if to == at { return Span { from: at, to } }
+  var from = to
   while from > 0 and word_byte.has(text[from - 1]) { from -= 1 }
-  Span { from, to: at - 1 }
+  Span { from, to }
 }
