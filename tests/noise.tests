@@ -60,3 +60,8 @@ test "a no-break space doesn't hide a time of day or a verse" {
   expect answer(show, 900) == "times_of_day"
   expect answer("John\u{a0}3:16\nRomans\u{a0}8:28\nMatthew\u{a0}11:28", 900) == "scripture"
 }
+
+test "a range of hours or of verses isn't a chapter" {
+  expect answer("2:05-2:50pm Keynote\n5:10-5:50pm Panel\n9:05-9:50pm Party", 900) == "times_of_day"
+  expect answer("John 3:16-4:10\nRomans 8:28-9:10\nMatthew 11:28-12:10", 1000) == "scripture"
+}
