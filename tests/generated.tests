@@ -135,3 +135,23 @@ test "a mistake with three lines after it costs one chapter, wherever the list h
   found = chapters.find(text, video_seconds)
   expect found.skipped <= 1 and found.chapters.size + found.skipped == size
 }
+
+// T stands for a time, and U for a later one.
+table Notation | reason: Str    | lines: List<Text> {
+  hours        | "times_of_day" | ["T PM Show", "T-U PM Show", "T–Upm", "T-U hrs", "T-1:00 p.m. Show", "T-23:59 MSK"]
+  verses       | "scripture"    | ["Luke T", "Luke T-U", "Luke T–U", "Luke 1:1-T", "Luke T, U", "Luke 1:5-9,12; T", "Read 1 Cor. 1:18–T;U"]
+}
+
+test "no way to write hours or verses makes a chapter" (notation: Notation) {
+  line = sim.one_of(notation.lines)
+  noise = [140, 320, 560]
+    .map(about => {
+      seconds = about + Sim.below(30)
+      line.replace("T", minutes(seconds)).replace("U", minutes(seconds + 61))
+    })
+    .join("\n")
+
+  expect answer(noise, 960) == notation.reason
+  list = sim.one_of(["0:00 A\n1:10 B\n", "A 0:00\nB 1:10\n"])
+  expect answer(list + sim.one_of(["", "\n"]) + noise, 960) == "0:00 A; 1:10 B"
+}
