@@ -42,6 +42,7 @@ Durations:
 
 Lookalikes:
 - A time is a lookalike if it's before `PM` or a time zone, or directly after a book of the Bible or a word such as `at`. One space of any kind may come between, but not a tab. Lookalikes are dropped from the ends of a list of starts, and kept in its middle.
+- So are all the times in `8:00-9:30 PM`, `John 3:16-4:10` and `John 3:16-18, 4:10`, up to a reference's 17th number. With spaces around the dash, the time of day or the verse is read as a title.
 - A list of starts that begins after the first minute is refused if a quarter of its lines are lookalikes or mention a score, or if all its times could be quarter hours of the day.
 - Lines that are set apart at the end of a list are dropped if they're all lookalikes or scores, or all quarter hours when the list's times aren't. So is a single line that ends in a time, if the list has no other breaks.
 - Durations are refused if all their lines, or all but one, are lookalikes.

@@ -10,7 +10,7 @@ const pieces: List<Text> = [
   "0;1;5;04;12;123;1234;2. ;3) ;Part 2;a;Soup;Pie;?;1:2;16:9;.500;https://a;http://",
   "John ;with Mark ;1 COR. ;thessalonians. ;Psalm ; at ;around ;is ; PM;pm; p.m.; AEST; h; hô",
   "Score;half-time;FULL TIME;halftime;\u{a0};\u{3000};\u{200b};\u{b}",
-  "\u{202f}PM;Luke\u{a0};with\u{a0}Luke ; at\u{3000}",
+  "\u{202f}PM;Luke\u{a0};with\u{a0}Luke ; at\u{3000};Luke 1:1-;Luke 1:5–9, ;-9:30pm;–10:00 CET",
 ].flat_map(row => row.split(';').map(piece => "{piece}"))
 
 pub fn video(edit rng: Rng) -> Video {

@@ -38,11 +38,15 @@ pub inline fn is_time_of_day(text: Str, stamp: Stamp) -> Bool {
 }
 
 inline fn may_have_word_before(text: Str, stamp: Stamp) -> Bool {
-  has_word_before(text, stamp) or is_unusual(text.get(stamp.span.from - 1))
+  has_word_before(text, stamp) or is_unusual_before(text, stamp.span.from)
 }
 
-// This byte beside a stamp may be part of a wide space, which is left to the plain rules.
-inline fn is_unusual(neighbor: u8?) -> Bool { neighbor is some(0x80..=0xff) }
+// A stamp is left to the plain rules if it may have a wide space or more numbers beside it.
+inline fn is_unusual_before(text: [u8], at: Size) -> Bool {
+  text[..at] is [.., 0x80..=0xff] or plain.size_of_joiner(text[..at]) is not none
+}
+
+inline fn is_unusual_after(text: [u8], at: Size) -> Bool { text.get(at) is some('-' | 0x80..=0xff) }
 
 inline fn has_word_before(text: Str, stamp: Stamp) -> Bool {
   at = stamp.span.from
@@ -54,7 +58,7 @@ inline fn may_have_clock_word(text: Str, stamp: Stamp) -> Bool {
   at = stamp.span.to + Int(text.get(stamp.span.to) == ' ')
   (first, second) = (text.get(at) else 0, text.get(at + 1) else 0)
   is_capitalized = is_between(first, 'A', 'Z') & (first != 'U') & is_between(second, 'a', 'z')
-  (is_letter(first) & (not is_capitalized)) | is_unusual(text.get(stamp.span.to))
+  (is_letter(first) & (not is_capitalized)) | is_unusual_after(text, stamp.span.to)
 }
 
 simd fn judge_words(text: Str, stamp: Stamp) -> Lookalike? {
@@ -63,7 +67,7 @@ simd fn judge_words(text: Str, stamp: Stamp) -> Lookalike? {
   claim result == plain.of(text, stamp)
   claim never panics
 
-  if is_unusual(text.get(stamp.span.from - 1)) or is_unusual(text.get(stamp.span.to)) {
+  if is_unusual_before(text, stamp.span.from) or is_unusual_after(text, stamp.span.to) {
     return plain.of(text, stamp)
   }
 
@@ -96,7 +100,7 @@ simd fn judge_words(text: Str, stamp: Stamp) -> Lookalike? {
 }
 
 inline fn has_clock_word(text: Str, at: Size) -> Bool {
-  proved require text.is_boundary(at), not is_unusual(text.get(at))
+  proved require text.is_boundary(at), not is_unusual_after(text, at)
   claim result == plain.is_clock_word(plain.word_after(text, at))
 
   plain.is_clock_word(without_stop(word_after(text, at)))
@@ -139,7 +143,7 @@ inline fn word_before(text: [u8], end: Size) -> [u8] {
 }
 
 inline fn word_after(text: Str, at: Size) -> [u8] {
-  proved require text.is_boundary(at), not is_unusual(text.get(at))
+  proved require text.is_boundary(at), not is_unusual_after(text, at)
   claim without_stop(result) == plain.word_after(text, at)
     or (result.size == 32 and plain.word_after(text, at).size is not 1..=30)
   claim never panics

@@ -49,6 +49,7 @@ fn main() {
   )
   check("bare times", lines(i => hours(i)), count, "no_list")
   check("one line of ranges", "0:10 to 0:20, ".repeat(count), 600, "no_list")
+  check("one reference", "John {"3:16-4:10,".repeat(count)}", 600, "no_list")
   check("a long album", lines(_ => "Part 0:01"), count, "{count} chapters")
   check("long numbers", "{"1".repeat(count)}:1 0:00.{"1".repeat(count)}:10", 600, "no_list")
   check("near misses of a score", "2:10 {"scor".repeat(count)}", 600, "no_list")

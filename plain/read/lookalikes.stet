@@ -17,11 +17,70 @@ pub fn of(text: Str, stamp: Stamp) -> Lookalike? {
   if word is "at" | "to" | "from" | "until" | "till" | "around" | "is" | "was" { return :sentence }
 
   if not is_ambiguous(stamp) { return none }
-  if fits_a_clock(stamp) and is_clock_word(word_after(text, stamp.span.to)) { return :time_of_day }
+  if fits_a_clock(stamp) and is_clock_word(word_after(text, end_of_hours(text, stamp.span.to))) {
+    return :time_of_day
+  }
 
-  is_verse = stamp.seconds / 60 <= books.chapter_count(word.trim_suffix(".").lower_ascii())
-    and stamp.seconds % 60 > 0
-  if is_verse and not is_guest(text, before.from) { :scripture } else { none }
+  book = word_before(text, start_of_reference(text, stamp.span.from))
+  name = text[book.from..book.to].trim_suffix(".").lower_ascii()
+  is_verse = stamp.seconds / 60 <= books.chapter_count(name) and stamp.seconds % 60 > 0
+  if is_verse and not is_guest(text, book.from) { :scripture } else { none }
+}
+
+// Skips the second half of "8:00-9:30", given the end of the first. With spaces around the dash,
+// that half could start a title, as in "4:10 - 5:00 AM alarm".
+fn end_of_hours(text: Str, at: Size) -> Size {
+  require text.is_boundary(at)
+  claim text.is_boundary(result)
+  claim result == at or text.get(at) is some('-' | 0xe2)
+  claim never panics
+
+  from = match text.bytes[at..] {
+    ['-', ..] => at + 1
+    [0xe2, 0x80, 0x93, ..] => at + 3  // –
+    else => return at
+  }
+
+  match text.bytes[from..] {
+    ['0'..='9', ':', '0'..='5', '0'..='9', ..] => from + 4
+    ['0'..='2', '0'..='9', ':', '0'..='5', '0'..='9', ..] => from + 5
+    else => at
+  }
+}
+
+// Without a limit, each time in a long run of them would go back over all the others.
+const max_numbers_before = 16
+
+// Goes back to the first chapter and verse of "1:1-2:25" or "3:16-18, 4:10", from a later one.
+fn start_of_reference(text: Str, at: Size) -> Size {
+  require text.is_boundary(at)
+  claim text.is_boundary(result)
+  claim result == at or size_of_joiner(text.bytes[..at]) is not none
+  claim never panics
+  claim terminates
+
+  var start = at, from = at
+  for _ in 0..max_numbers_before {
+    invariant from <= at and text.is_boundary(start)
+    invariant (from == at and start == at) or size_of_joiner(text.bytes[..at]) is not none
+
+    from -= size_of_joiner(text.bytes[..from]) else break
+    is_chapter = text[from] == ':'
+    while from > 0 and text[from - 1].is_digit() { from -= 1 }
+    if is_chapter { start = from }
+  }
+
+  start
+}
+
+// Measures the mark that ends these bytes, if it could join two numbers of a reference.
+pub inline fn size_of_joiner(before: [u8]) -> Size? {
+  match before {
+    [.., '0'..='9', ':' | '-' | ',' | ';'] => 1
+    [.., '0'..='9', ',' | ';', ' '] => 2
+    [.., '0'..='9', 0xe2, 0x80, 0x93] => 3  // –
+    else => none
+  }
 }
 
 // Recognizes the name in "Chat with John 3:16".

@@ -40,3 +40,12 @@ test "titles that only resemble those" {
   )
   expect lookalike(text) is none
 }
+
+test "a time after a chapter with no verse, or after a score, isn't a verse" {
+  expect lookalike(each("John 3-4:10", "John 3, 4:10", "Goal 1:0-12:25")) is none
+}
+
+test "a reference may have sixteen numbers before its last chapter" {
+  expect lookalike("John {"1:1, ".repeat(8)}4:10") == :scripture
+  expect lookalike("John {"1:1, ".repeat(8)}2, 4:10") is none
+}
