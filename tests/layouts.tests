@@ -32,3 +32,8 @@ test "no kind of space separates the chapters of a list on one line" {
 test "a line with a start and a duration is read by its start" {
   expect answer("0:00 Intro (1:30)\n1:30 Soup (8:30)", 600) == "0:00 Intro (1:30); 1:30 Soup (8:30)"
 }
+
+test "a range in brackets, or with tabs, counts as its start" {
+  expect answer("Intro [0:00] - [1:30]\nSoup [1:30] - [4:10]\nPie [4:10] - [9:50]", 600) == menu
+  expect answer("Intro\t0:00\t-\t1:30\nSoup\t1:30\t-\t4:10\nPie\t4:10\t-\t9:50", 600) == menu
+}
