@@ -112,9 +112,17 @@ test "a list's number of one or two digits may touch its time" {
   expect answer("{first}.0:00 A\n{second}.4:10 B", 600) == "0:00 A; 4:10 B"
 }
 
-test "each mark between the ends of a range" {
-  mark = each("-", "–", "—", "~", "〜", "～", "to", "->", "-->", "→")
-  expect answer("0:00 {mark} 4:10 A\n4:10 {mark} 10:00 B", 600) == "0:00 A; 4:10 B"
+test "each way to write a range, before or after its title" {
+  mark =
+    each("-", "--", "‐", "‑", "‒", "–", "—", "―", "－", "~", "〜", "～", "to", "->", "-->", "→")
+  line = each("T_U W", "W T_U", "(T)_(U) W", "W [T]_[U]", "W (T_U)")
+  for gap in spaces.map(space => "{space}") + ["", "  ", "\t", "\u{200b} ", " \u{200f}"] {
+    if mark == "to" and gap == "" { continue }  // A time isn't read out of a word.
+    style = line.replace("_", gap + mark + gap)
+    first = style.replace("T", "0:00").replace("U", "4:10").replace("W", "A")
+    second = style.replace("T", "4:10").replace("U", "10:00").replace("W", "B")
+    expect answer("{first}\n{second}", 600) == "0:00 A; 4:10 B"
+  }
 }
 
 const ornaments: List<(u32, u32)> = [
