@@ -60,6 +60,7 @@ fn any_pattern(edit rng: Rng) -> Text {
     "T W\u{3000}",
     "T - T W\n",
     "W T?T\n",
+    "W [T]\t―\u{a0}[T]\n",
     "T W T\n",
     "W T (W)\n",
     "2 T W\n",

@@ -82,16 +82,19 @@ pub inline fn forms_range(index: Index, start: Stamp, end: Stamp) -> Bool {
 
   proof plain.range_marks_are_not_words(index.text, start.span.to, end.span.from)
   text = index.text
-  between = text.bytes[start.span.to..end.span.from]
-  (between is " - " | "-" or is_range_mark(index, between, start.span.to))
+  gap = Span { from: start.span.to, to: end.span.from }
+  (text.bytes[gap.from..gap.to] is " - " | "-" or has_range_mark(index, gap))
     and start.seconds < end.seconds
     and not start.is_range
     and not lookalikes.is_scripture(text, start)
     and not lookalikes.is_time_of_day(text, end)
 }
 
-inline fn is_range_mark(index: Index, between: [u8], at: Size) -> Bool {
-  words = index.skip_decoration(at) - at
-  (words == between.size or between[words..].starts_with("to"))
-    and between.trim_chars(" ") is "-" | "–" | "—" | "~" | "〜" | "～" | "to" | "->" | "-->" | "→"
+inline fn has_range_mark(index: Index, gap: Span) -> Bool {
+  (text, words) = (index.text, index.skip_decoration(gap.from))
+  if words != gap.to and not text.bytes[words..gap.to].starts_with("to") { return false }
+  span = plain.mark_in(text, gap)
+  mark = text.bytes[span.from..span.to]
+  mark is "-" | "--" | "－" | "~" | "〜" | "～" | "to" | "->" | "-->" | "→"
+    or mark is [0xe2, 0x80, 0x90..=0x95]
 }

@@ -111,7 +111,7 @@ pub fn skip_space_back(text: Str, to: Size) -> Size {
 }
 
 // These go between words. A tab doesn't, since it sets columns apart.
-fn is_space(c: Char) -> Bool {
+pub fn is_space(c: Char) -> Bool {
   Int(c) is 0x20 | 0xa0 | 0x2000..=0x200a | 0x202f | 0x205f | 0x3000
 }
 

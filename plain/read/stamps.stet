@@ -83,8 +83,43 @@ pub inline fn Stamp.until(self, end: Stamp) -> Stamp {
 }
 
 inline fn is_range_mark(mark: [u8]) -> Bool {
-  mark is "-" | "–" | "—" | "~" | "〜" | "～" | "to" | "->" | "-->" | "→"
+  mark is "-" | "--" | "－" | "~" | "〜" | "～" | "to" | "->" | "-->" | "→"
+    or mark is [0xe2, 0x80, 0x90..=0x95]  // The hyphens and dashes from ‐ to ―
 }
+
+// Trims the gap between two stamps of its padding, and of the brackets in "[1:00] - [2:30]". One
+// pair of those would set its time apart, as in "Song (3:45) - 12:10".
+pub fn mark_in(text: Str, gap: Span) -> Span {
+  require gap.is_in(text)
+  claim gap.from <= result.from, result.to <= gap.to
+  claim every at in gap.from..result.from { not is_ink_at(text, at) }
+  claim every at in result.to..gap.to { not is_ink_at(text, at) }
+  claim if text.bytes[gap.from..gap.to] is " - " | "-" { text.bytes[result.from..result.to] == "-" }
+  claim never panics
+  claim terminates
+
+  brackets = Int(text.bytes[gap.from..gap.to] is [')', .., '('] | [']', .., '['])
+  var from = gap.from + brackets, to = gap.to - brackets, rest = text[from..to]
+  while rest.next_char() is some(c) and is_padding(c) {
+    invariant gap.from <= from <= to and text.is_boundary(from) and rest == text.bytes[from..to]
+    invariant every at in gap.from..from { not is_ink_at(text, at) and text[at] != '-' }
+
+    from += c.utf8_size()
+  }
+
+  rest = text[from..to]
+  while rest.next_back() is some(c) and is_padding(c) {
+    invariant from <= to <= gap.to and text.is_boundary(to) and rest == text.bytes[from..to]
+    invariant every at in to..gap.to { not is_ink_at(text, at) and text[at] != '-' }
+
+    to -= c.utf8_size()
+  }
+
+  Span { from, to }
+}
+
+// Pasted times often have a zero-width space or a direction mark beside them.
+fn is_padding(c: Char) -> Bool { scan.is_space(c) or c == '\t' or Int(c) is 0x200b..=0x200f }
 
 pub spec fn are_neighbors(text: Str, start: Stamp, end: Stamp) -> Bool {
   start.is_in(text)
@@ -102,7 +137,8 @@ pub fn forms_range(text: Str, start: Stamp, end: Stamp) -> Bool {
   claim terminates
 
   proof range_marks_are_not_words(text, start.span.to, end.span.from)
-  is_range_mark(text.bytes[start.span.to..end.span.from].trim_chars(" "))
+  mark = mark_in(text, Span { from: start.span.to, to: end.span.from })
+  is_range_mark(text.bytes[mark.from..mark.to])
     and start.seconds < end.seconds
     and not start.is_range
     and lookalikes.of(text, start) != :scripture

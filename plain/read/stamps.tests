@@ -36,6 +36,10 @@ test "a range counts as its start" {
   expect times_in("2:00 - 1:00\n3:00 -\n4:00") == [120, 60, 180, 240]
 }
 
+test "brackets around only one of two times set it apart" {
+  expect times_in("Song (3:45) - 12:10\n[0:10] - 5:00 rule") == [225, 730, 10, 300]
+}
+
 test "a verse or a time of day in a title isn't half of a range" {
   expect times_in("John 3:16 - 12:30") == [196, 750]
   expect times_in("0:10 - 5:00 AM alarm") == [10, 300]

@@ -2,21 +2,17 @@ part of stamps
 
 // Between the ends of a range, there's only decoration, or decoration and "to".
 pub proof fn range_marks_are_not_words(text: Str, from: Int, to: Int) {
-  require 0 <= from <= to, is_digit_at(text, to)
+  require 0 <= from <= to, text.is_boundary(from), is_digit_at(text, to)
 
-  spec mark = text.bytes[from..to].trim_chars(" ")
+  spec span = mark_in(text, Span { from, to })
+  spec mark = text.bytes[span.from..span.to]
   spec at = ink_from(text, from)
   claim if is_range_mark(mark) {
     at == to or (at + 2 <= to and appears_at(text, "to", at) and ink_from(text, at + 2) == to)
   }
 
   if not is_range_mark(mark) { return }
-  end = from + text.bytes[from..to].trim_end_chars(" ").size
-  start = end - mark.size
-  prove from <= start < end <= to and mark == text.bytes[start..end]
-  prove every i in from..start { text[i] == ' ' }
-
-  if mark != "to" { dashes_are_decoration(text, start, end) } else { prove at == start }
+  if mark != "to" { dashes_are_decoration(text, span.from, span.to) } else { prove at == span.from }
 }
 
 proof fn dashes_are_decoration(text: [u8], from: Int, to: Int) {
