@@ -37,3 +37,8 @@ test "a range in brackets, or with tabs, counts as its start" {
   expect answer("Intro [0:00] - [1:30]\nSoup [1:30] - [4:10]\nPie [4:10] - [9:50]", 600) == menu
   expect answer("Intro\t0:00\t-\t1:30\nSoup\t1:30\t-\t4:10\nPie\t4:10\t-\t9:50", 600) == menu
 }
+
+test "a title in brackets may follow a numbered time" {
+  expect answer("1. 0:00 Intro\n2. 1:30 [Soup]\n3. 4:10 Pie", 600) == menu
+  expect answer("1. 0:00 [Intro]\n2. 1:30 [Soup]\n3. 4:10 [Pie]", 600) == menu
+}
