@@ -56,6 +56,20 @@ test "a list that was written from known chapters gives them back" (
   expect answer(text, start) == expected.join("; ")
 }
 
+test "labels before a list's times don't change its chapters" {
+  label = sim.one_of(["N. ", "N) ", "N ", "#N - ", "Part N: "])
+  var bare = "", labeled = ""
+  for i in 0..2 + Sim.below(6) {
+    title = sim.one_of(["W", "(W)", "[W]", "(Not) W (live)"]).replace("W", "Soup")
+    line = "{minutes(70 * i)}{sim.one_of([" ", " - "])}{title}\n"
+    bare.add(line)
+    is_heading = i == 0 and Sim.below(2) == 0
+    labeled.add((if is_heading { "Chapters: " } else { label.replace("N", "{i + 1}") }) + line)
+  }
+
+  expect answer(labeled, 600) == answer(bare, 600)
+}
+
 const words: List<Text> = [
   " ", " ", "\n", "\n", "\r\n", " - ", "|", "(", ")", "【", "）", ".", "#", "+", "🍲", "—", "é",
   "Soup", "John ", " PM", " at ", "score", "https://", "========================================",
