@@ -64,6 +64,7 @@ fn any_pattern(edit rng: Rng) -> Text {
     "T W T\n",
     "W T (W)\n",
     "2 T W\n",
+    "2 T (W)\n",
     "T?\n",
   ])
 }

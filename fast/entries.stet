@@ -242,11 +242,9 @@ simd fn add_among_words(edit layouts: Layouts, index: Index, line: Line, stamp: 
   claim never panics
 
   layouts.may_have_other_times = true
-  match place_of(index, line, stamp) {
-    :start => add_time_first(edit layouts, index, line, stamp)
-    :end => add_time_last(edit layouts, index, line, stamp)
-    :alone | :middle => {}
-  }
+  place = place_of(index, line, stamp)
+  if place is :start | :either { add_time_first(edit layouts, index, line, stamp) }
+  if place is :end | :either { add_time_last(edit layouts, index, line, stamp) }
 }
 
 inline fn add_time_first(edit layouts: Layouts, index: Index, line: Line, stamp: Stamp) {
@@ -354,8 +352,11 @@ simd fn add_crowded_line(edit layouts: Layouts, index: Index, line: Line, stamps
 
   layouts.may_have_other_times = true
   (first, last) = (stamps[0], stamps[stamps.size - 1])
-  if place_of(index, line, last) is :end { add_time_last(edit layouts, index, line, last) }
-  if place_of(index, line, first) is not :start { return }
+  if place_of(index, line, last) is :end | :either {
+    add_time_last(edit layouts, index, line, last)
+  }
+
+  if place_of(index, line, first) is not :start | :either { return }
   add_time_first(edit layouts, index, line, first)
   if stamps.size >= 3 { add_one_line_list(edit layouts, index, line, stamps) }
 }
@@ -411,10 +412,9 @@ inline fn place_of(index: Index, line: Line, stamp: Stamp) -> Place {
   if after == line.to { return :end }
 
   text = index.text.bytes
-  if plain.is_remark(text[stamp.span.to..after], text[after..line.to]) { return :end }
-
   end = index.skip_decoration_back(stamp.span.from)
   is_numbered = text[end - 1].is_digit() and text[before..end].count(byte => byte == ' ') <= 1
   is_heading = stamp.seconds == 0 and text[end..stamp.span.from].has(':')
-  if is_numbered or is_heading { :start } else { :middle }
+  remark = plain.remark_in(text[stamp.span.to..after], text[after..line.to])
+  plain.place_between(is_numbered or is_heading, remark)
 }

@@ -42,3 +42,9 @@ test "a title in brackets may follow a numbered time" {
   expect answer("1. 0:00 Intro\n2. 1:30 [Soup]\n3. 4:10 Pie", 600) == menu
   expect answer("1. 0:00 [Intro]\n2. 1:30 [Soup]\n3. 4:10 [Pie]", 600) == menu
 }
+
+test "a title that looks like a label may still have a remark after its time" {
+  expect answer("Intro 0:00\nTake 5 1:30 (live)", 600) == "0:00 Intro; 1:30 Take 5"
+  remark = each("(1999)", "https://a.example")
+  expect answer("Part 1 0:00 {remark}\nPart 2 1:30 {remark}", 600) == "0:00 Part 1; 1:30 Part 2"
+}

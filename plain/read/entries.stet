@@ -84,17 +84,17 @@ fn Layouts.add_line(edit self, text: Str, line: Line, stamps: [Stamp]) {
   (first, last) = (stamps[0], stamps[stamps.size - 1])
   first_place = place_of(text, line, first)
   last_place = if stamps.size == 1 { first_place } else { place_of(text, line, last) }
-  if first_place is :start {
+  if first_place is :start | :either {
     @time_first.push(Entry(first, titles.trimmed(text, line.after(first)), line.number))
   }
 
-  if last_place is :end {
+  if last_place is :end | :either {
     title = titles.without_list_number(text, titles.trimmed(text, line.before(last)))
     @time_last.push(Entry(last, title, line.number))
   }
 
   if first_place is :alone { @add_neighbors(text, line, first) }
-  if first_place is :start and stamps.size >= 3 {
+  if first_place is :start | :either and stamps.size >= 3 {
     @one_line.append(one_line_list(text, line, stamps))
   }
 }
@@ -164,8 +164,9 @@ pub fn ends_with_separator(text: Str, span: Span) -> Bool {
   not text[scan.skip_decoration_back(text, span.to)..span.to].is_blank()
 }
 
-// Where a stamp stands in its line, if decoration is ignored.
-pub type Place = alone | start | end | middle
+// Where a stamp stands in its line, if decoration is ignored. In "Part 2 1:30 (Soup)", the title
+// could be on either side.
+pub type Place = alone | start | end | either | middle
 
 pub fn place_of(text: Str, line: Line, stamp: Stamp) -> Place {
   proved require is_stamp_of(text, line.span(), stamp)
@@ -190,15 +191,25 @@ pub fn place_of(text: Str, line: Line, stamp: Stamp) -> Place {
   }
 
   if after == line.to { return :end }
-  if is_remark(text[stamp.span.to..after], text[after..line.to]) { return :end }
-  if is_label(text, Span { from: before, to: stamp.span.from }, stamp) { :start } else { :middle }
+  has_label = is_label(text, Span { from: before, to: stamp.span.from }, stamp)
+  place_between(has_label, remark_in(text[stamp.span.to..after], text[after..line.to]))
 }
 
-// Recognizes what may follow a time at the end of a line: a link, or a note in brackets.
-pub fn is_remark(margin: [u8], words: [u8]) -> Bool {
-  words.starts_with("https://")
-    or words.starts_with("http://")
-    or (margin is [.., '(' | '['] and words.trim_end() is [.., ')' | ']'])
+pub table place_between(has_label: Bool, remark: Remark?) -> Place {
+  true  | some(:words) => :either
+  _     | some(_)      => :end
+  true  | none         => :start
+  false | none         => :middle
+}
+
+// What may follow a time at the end of a line: a link, or a note in brackets. Only a note that
+// starts with a word, unlike "(1999)" or "(3:45)", could be a title instead.
+pub type Remark = link | number | words
+
+pub fn remark_in(margin: [u8], rest: [u8]) -> Remark? {
+  if rest.starts_with("https://") or rest.starts_with("http://") { return :link }
+  if margin is not [.., '(' | '['] or rest.trim_end() is not [.., ')' | ']'] { return none }
+  if rest is ['0'..='9', ..] { :number } else { :words }
 }
 
 // Recognizes what may come before a time at the start of a line: "2.", "Part 2 -", or a heading

@@ -105,7 +105,7 @@ proof fn items_are_sound(text: Str, line: Line, stamps: [Stamp], count: Int) {
   require are_stamps_of(text, line.span(), stamps),
     0 <= count <= stamps.size,
     are_items(text, line, stamps, count)
-  require stamps.size > 0, place_of(text, line, stamps[0]) is :start
+  require stamps.size > 0, place_of(text, line, stamps[0]) is :start | :either
   decreases count
 
   spec found = model.items(text, line, stamps, count)
