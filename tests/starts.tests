@@ -65,3 +65,7 @@ test "the lines that were left out are counted" {
   expect chapters.find("0:00 A\n1:00 B\n2:00 C\n3:00 D", 600).skipped == 0
   expect chapters.find("0:00 A\n1:00 B\n0:20 C\n3:00 D\n8:00 PM Live", 600).skipped == 2
 }
+
+test "a title keeps its key" {
+  expect answer("0:00 Sonata in B♭\n4:10 Waltz", 600) == "0:00 Sonata in B♭; 4:10 Waltz"
+}
