@@ -56,6 +56,15 @@ test "a list that was written from known chapters gives them back" (
   expect answer(text, start) == expected.join("; ")
 }
 
+test "a sign that's part of a title's last word stays, in every style" {
+  title = "Air in C" + each("♭", "♮", "♯", "#", "+", "++")
+  for style in styles {
+    line = style.replace("N", "1").replace("W", title)
+    text = line.replace("T", "0:00") + "\n" + line.replace("T", "4:10")
+    expect answer(text, 600) == "0:00 {title}; 4:10 {title}"
+  }
+}
+
 test "labels before a list's times don't change its chapters" {
   label = sim.one_of(["N. ", "N) ", "N ", "#N - ", "Part N: "])
   var bare = "", labeled = ""
