@@ -25,7 +25,7 @@ pub inline fn with_marks(index: Index, title: Span) -> Span {
 }
 
 const may_be_prefix: [Bool; 256] = tables.filled_by(byte => u8(byte) is '#' | '@' | '.' | '-')
-const may_be_suffix: [Bool; 256] = tables.filled_by(byte => u8(byte) is '+' | '#' | '.')
+const may_be_suffix: [Bool; 256] = tables.filled_by(byte => u8(byte) is '+' | '#' | '.' | 0xe2)
 
 simd fn widened(index: Index, words: Span) -> Span {
   proved require is_indexed_title(index, words)
@@ -39,8 +39,7 @@ simd fn widened(index: Index, words: Span) -> Span {
       text[ink_before(text, words.from)..words.from],
       text[words.from..words.to],
     ) == 0
-    prove plain.size_of_suffix(text[words.to..ink_from(text, words.to)])
-      == plain.size_of_suffix(text[words.to..])
+    proof plain.suffix_is_decoration(index.text, words.to)
 
     first = index.next_bracket(words.from, words.to)
     if first >= words.to {
@@ -71,6 +70,7 @@ simd fn with_any_marks(index: Index, words: Span) -> Span {
     to: words.to + plain.size_of_suffix(text[words.to..limit.to]),
   }
 
+  proof plain.suffix_is_decoration(index.text, words.to)
   plain.with_brackets_balanced(index.text, title, limit)
 }
 

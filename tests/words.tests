@@ -92,7 +92,7 @@ test "each mark that stays on a title" {
 }
 
 test "the marks that only resemble those are trimmed" {
-  title = each("-Pie", "--Pie", "...Pie", "Pie...", "##Pie", "(Pie)")
+  title = each("-Pie", "--Pie", "...Pie", "Pie...", "##Pie", "(Pie)", "Pie♬", "Pie♰", "Pie ♯")
   expect answer("0:00 A\n4:10 {title}", 600) == "0:00 A; 4:10 Pie"
 }
 

@@ -102,14 +102,26 @@ pub fn size_of_prefix(margin: [u8], words: [u8]) -> Size {
   }
 }
 
-// Keeps the last marks of "C++", "C#" or "U.S.".
+// Keeps the last marks of "C++", "C#", "B♭" or "U.S.".
 pub fn size_of_suffix(margin: [u8]) -> Size {
   match margin {
     ['+', '+', ..] => 2
     ['.', '.', ..] => 0
     ['+' | '#' | '.', ..] => 1
+    [0xe2, 0x99, 0xad..=0xaf, ..] => 3  // ♭, ♮ and ♯
     else => 0
   }
+}
+
+// A suffix is whole characters of decoration, so it doesn't matter how much text is read for it.
+pub proof fn suffix_is_decoration(text: Str, at: Int) {
+  require 0 <= at, text.is_boundary(at)
+
+  spec size = size_of_suffix(text.bytes[at..])
+  claim size_of_suffix(text.bytes[at..ink_from(text, at)]) == size, text.is_boundary(at + size)
+
+  prove is_utf8(text)
+  prove every i in at..at + size { not is_ink_at(text, i) }
 }
 
 // Widens a title within `limit` to take back the other half of any bracket inside it.
