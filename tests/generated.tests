@@ -104,6 +104,13 @@ const sentences: List<Text> = [
   "配信はTから",
   "He falls at T",
   "For the end, skip to T.",
+
+  // The claims about sentences don't cover a time beside a number, a bracket or "http".
+  "See T - 9:59:59 for the soup.",
+  "See T, 2:00 and so on.",
+  "We met in 2019, T was fun.",
+  "By T (or so) we eat.",
+  "By T httpd is up.",
 ]
 
 // The times rise from 0:00 or add up to the video's length, so only the words give them away.
