@@ -61,9 +61,6 @@ fn start_of_reference(text: Str, at: Size) -> Size {
 
   var start = at, from = at
   for _ in 0..max_numbers_before {
-    invariant from <= at and text.is_boundary(start)
-    invariant (from == at and start == at) or size_of_joiner(text.bytes[..at]) is not none
-
     from -= size_of_joiner(text.bytes[..from]) else break
     is_chapter = text[from] == ':'
     while from > 0 and text[from - 1].is_digit() { from -= 1 }

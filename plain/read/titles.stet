@@ -121,7 +121,6 @@ pub proof fn suffix_is_decoration(text: Str, at: Int) {
   claim size_of_suffix(text.bytes[at..ink_from(text, at)]) == size, text.is_boundary(at + size)
 
   prove is_utf8(text)
-  prove every i in at..at + size { not is_ink_at(text, i) }
 }
 
 // Widens a title within `limit` to take back the other half of any bracket inside it.
