@@ -36,7 +36,7 @@ Or try the demo, which takes a video's length in seconds and reads its descripti
 `find(description, video_seconds)` keeps no state and uses no ports. Its answer has:
 - `chapters`, each with a `start` and an `end` in seconds, a `title` that borrows from the description, and `title_at`, the title's byte offset there.
 - `reading`, which says whether the times were `:starts` or `:durations`.
-- `skipped`, the number of the list's lines that were left out, such as a mistyped time or an album's total.
+- `skipped`, the number of the list's lines that were left out, such as a mistyped time or an album's total. Lines that are set apart after the list, and taken for something else, aren't counted.
 
 If there are no chapters, it fails with a `NoChapters`:
 
@@ -72,14 +72,15 @@ These are proved of `find`, for every description and length:
 - **Order.** It never returns fewer than two chapters. They start in strictly increasing order, on whole seconds inside the video. Each ends where the next starts, and the last ends with the video.
 - **Times.** Each chapter comes from a different time that's written in the description, in the same order. Read as starts, a chapter starts at its time. Read as durations, the chapters run on from 0:00 and each lasts for its time, though the last may be off by 5% of the video.
 - **Titles.** Every title is exactly the description's bytes at `title_at`. It isn't empty, has no line feed, and has no ASCII whitespace at its ends. It's on its time's line or one next to that, and starts after the title before it has ended.
-- **Sentences.** A time in the middle of a sentence never makes a chapter, and a description is refused unless it has two other times. "In the middle" means that the time has a word on each side in its line. A number, a link, a note in brackets or the "to" of a range isn't a word. Nor is a heading before 0:00, or what could be the previous title in a list on one line.
+- **Sentences.** A time in the middle of a sentence never makes a chapter, and a description is refused unless it has two other times. "In the middle" means that the time has a word on each side in its line. A number isn't a word, and after the time nor is the "to" of a range, or anything that starts with "http" or an opening bracket. Nor is a heading before 0:00, or what could be the previous title in a list on one line.
 - **The plain scan.** `find_by_plain_scan` gives the same chapters, or the same reason.
 - **Crashes.** Neither scan panics or loops forever. `stet add` proves the part about panics again on your machine, which takes a minute or two.
 
 The proofs stop there, and these are only tested:
 - That it finds a list where there is one, chooses the right list and reading, trims titles to the right words, and gives the right reason. Two scans that refused everything would keep every rule above. The tests use written and generated descriptions, and none from real uploaders.
-- That sentences such as `He falls at 1:12`, which end in their times, are refused. Only a few English words give those away (see NOTES.md).
-- What the two scans share: the lists of words and ornaments, most thresholds, and the rules for remarks, for marks around a title and for digits that are part of a word. A slip there would change both alike, so tests/words.tests and tests/limits.tests spell them out again.
+- That sentences such as `He falls at 1:12`, which end in their times, are refused. Only a few English words give those away, and nothing gives away one that starts with its time (see NOTES.md).
+- That `See 1:30 - 2:00 for the soup` and `By 1:30 (or so) we eat` make no chapter, and that a range's chapter starts at its first time.
+- What the two scans share: the lists of words and ornaments, most thresholds, and the rules for remarks, for spaces, for ranges of hours or verses, for a mistake beside a break, for marks around a title and for digits that are part of a word. A slip there would change both alike, so tests/words.tests and tests/limits.tests spell them out again.
 - That hostile descriptions of up to 20 MB don't stall either scan. No limit on time or memory is proved.
 
 ## The code

@@ -24,7 +24,7 @@ pub data Chapter { start: Int, end: Int, title: Str, title_at: Size }
 pub type Reading = lists.Reading
 
 // `skipped` counts the list's lines that had a time and a title but didn't become chapters, such as
-// one that was out of order.
+// one that was out of order. It leaves out any that were set apart and taken for something else.
 pub data ChapterList { reading: Reading, chapters: List<Chapter>, skipped: Size }
 
 pub type NoChapters = reasons.NoChapters

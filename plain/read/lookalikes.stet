@@ -6,7 +6,7 @@ import ./stamps { Stamp }
 
 pub type Lookalike = time_of_day | scripture | sentence
 
-// Only the nearest word on each side is read, so this is cheap on a line of any length.
+// Only a word and a few numbers on each side are read, so this is cheap on a line of any length.
 pub fn of(text: Str, stamp: Stamp) -> Lookalike? {
   require stamp.span.is_in(text)
   claim never panics
