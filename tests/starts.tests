@@ -69,3 +69,8 @@ test "the lines that were left out are counted" {
 test "a title keeps its key" {
   expect answer("0:00 Sonata in B♭\n4:10 Waltz", 600) == "0:00 Sonata in B♭; 4:10 Waltz"
 }
+
+test "a fraction after a comma isn't part of the title, if its time has hours" {
+  expect answer("00:00:00,000 Intro\n00:01:30,500 Soup", 900) == "0:00 Intro; 1:30 Soup"
+  expect answer("0:00,Intro\n1:30,500 Miles", 900) == "0:00 Intro; 1:30 500 Miles"
+}
