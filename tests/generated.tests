@@ -65,6 +65,20 @@ test "a sign that's part of a title's last word stays, in every style" {
   }
 }
 
+test "fractions of a second don't change a list's chapters, in any style" (is_range: Bool) {
+  (style, mark) = (sim.one_of(styles), sim.one_of([".", ","]))
+  var text = "", expected = List<Text>()
+  for i in 0..2 + Sim.below(4) {
+    (title, fraction) = (sim.one_of(titles), mark + Sim.below(1000).zero_pad(3))
+    var time = hours(70 * i) + fraction
+    if is_range { time.add(" --> {hours(70 * i + 70)}{fraction}") }
+    text.add(style.replace("N", "{i + 1}").replace("T", time).replace("W", title) + "\n")
+    expected.push("{minutes(70 * i)} {title}")
+  }
+
+  expect answer(text, 600) == expected.join("; ")
+}
+
 test "labels before a list's times don't change its chapters" {
   label = sim.one_of(["N. ", "N) ", "N ", "#N - ", "Part N: "])
   var bare = "", labeled = ""

@@ -50,3 +50,8 @@ test "a time of day runs from 1:00 to 23:59" {
 test "a time with hours is never a verse, a score or a time of day" {
   expect answer(each("Psalm 1:03:16", "Score 1:03:16", "0:08:05 PM"), 600) == "no_list"
 }
+
+test "a fraction after a comma has exactly three digits, which don't start another time" {
+  number = each("5", "50", "5000", " 500", "100:00")
+  expect answer("0:00:00 A\n0:01:30,{number} B", 600) == "0:00 A; 1:30 {number.trim()} B"
+}
