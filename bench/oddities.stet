@@ -7,7 +7,7 @@ import ./uploads { Video, pick }
 const pieces: List<Text> = [
   " ; ; ;  ;\t;\r;\n;\n;\r\n;\n\n;.;..;:;: ;,;/;=;-; - ; – ;—;~;〜;～; to ;->; --> ;→; | ",
   "#; #;@; .; -;+;++;♭;♬;(;);(;);[;];\{;};<;>;【;】;（;）;🍲;👉;❤️;·;é;’;の;。;я",
-  "0;1;5;04;12;123;1234;2. ;3) ;Part 2;a;Soup;Pie;?;1:2;16:9;.500;https://a;http://",
+  "0;1;5;04;12;123;1234;2. ;3) ;Part 2;a;Soup;Pie;?;1:2;16:9;.500;,500;https://a;http://",
   "John ;with Mark ;1 COR. ;thessalonians. ;Psalm ; at ;around ;is ; PM;pm; p.m.; AEST; h; hô",
   "Score;half-time;FULL TIME;halftime;\u{a0};\u{3000};\u{200b};\u{b}",
   "\u{202f}PM;Luke\u{a0};with\u{a0}Luke ; at\u{3000};Luke 1:1-;Luke 1:5–9, ;-9:30pm;–10:00 CET",
@@ -76,7 +76,8 @@ fn stamp(edit rng: Rng, time: Int) -> Text {
     1 => "{hours}:{minutes % 60}:{seconds}"
     2 => "{rng.below(120)}:{rng.below(100)}"
     3 => "{rng.below(120)}:{rng.below(100)}:{rng.below(100)}"
-    4..=9 => "{hours.zero_pad(1 + rng.below(2))}:{(minutes % 60).zero_pad(2)}:{seconds}"
+    4 => "{hours}:{(minutes % 60).zero_pad(2)}:{seconds},{rng.below(1200)}"
+    5..=9 => "{hours.zero_pad(1 + rng.below(2))}:{(minutes % 60).zero_pad(2)}:{seconds}"
     else => "{minutes.zero_pad(1 + rng.below(2))}:{seconds}"
   }
 }

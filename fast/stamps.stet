@@ -72,7 +72,7 @@ const may_continue: [Bool; 256] = tables.filled_by(byte => {
   u8(byte) is '0'..='9' | 'a'..='z' | 'A'..='Z' | ':' | '.' | '/' | '='
 })
 
-const may_go_on: [Bool; 256] = tables.filled_by(byte => u8(byte) is '0'..='9' | ':' | '.')
+const may_go_on: [Bool; 256] = tables.filled_by(byte => u8(byte) is '0'..='9' | ':' | '.' | ',')
 
 // Says whether two stamps of one line, with none between them, are the ends of a range.
 pub inline fn forms_range(index: Index, start: Stamp, end: Stamp) -> Bool {

@@ -5,6 +5,7 @@ part of times
 claim time_at("4:05", 0) == 245, time_at("(75:00)", 1) == 4500, time_at("1:02:03.5", 0) == 3723
 claim time_at("1:02:03", 2) is none, time_at("14:05", 1) is none
 claim time_at("16:9", 0) is none, time_at("1:60", 0) is none, time_at("1000:00", 0) is none
+claim time_end("1:02:03,500", 0) == 11, time_end("1:02:03,50", 0) == 7, time_end("2:03,500", 0) == 4
 
 claim is_in_sentence("Skip to 1:30 for the soup.", 8)
 claim is_in_sentence("At 0:00, we chop.", 3)

@@ -30,12 +30,16 @@ pub spec fn time_end(text: [u8], at: Int) -> Int {
   opaque
 
   second_end = digits_end(text, digits_end(text, at) + 1)
-  end = if is_colon_at(text, second_end) { digits_end(text, second_end + 1) } else { second_end }
-  if byte_at(text, end) == '.' and is_digit_at(text, end + 1) {
-    digits_end(text, end + 1)
-  } else {
-    end
+  has_hours = is_colon_at(text, second_end)
+  end = if has_hours { digits_end(text, second_end + 1) } else { second_end }
+  fraction_end = digits_end(text, end + 1)
+  has_fraction = match byte_at(text, end) {
+    '.' => is_digit_at(text, end + 1)
+    ',' => has_hours and fraction_end == end + 4 and not is_colon_at(text, fraction_end)
+    else => false
   }
+
+  if has_fraction { fraction_end } else { end }
 }
 
 // The time at `at` has a word on each side of it in its line, with or without decoration between.

@@ -179,7 +179,9 @@ pub fn stamp_at(text: [u8], colon: Size) -> Stamp? {
   if last.digits != 2 or last.value >= 60 or has_digit_after(text, last.end, ':') { return none }
 
   // Editing programs export fractions of a second, which are part of the stamp but don't count.
-  to = if has_digit_after(text, last.end, '.') { text.skip(last.end + 1, digit) } else { last.end }
+  has_fraction =
+    has_digit_after(text, last.end, '.') or (has_hours and starts_with_millis(text[last.end..]))
+  to = if has_fraction { text.skip(last.end + 1, digit) } else { last.end }
   prove to == time_end(text, from)
   Stamp { span: Span { from, to }, seconds: minutes * 60 + last.value, has_hours }
 }
@@ -216,6 +218,12 @@ fn number_at(text: [u8], from: Size) -> Number? {
 
 fn has_digit_after(text: [u8], at: Size, mark: u8) -> Bool {
   at + 1 < text.size and text[at] == mark and text[at + 1].is_digit()
+}
+
+// Recognizes the ",500" of a subtitle's time, but not a longer number or the next time in a list.
+fn starts_with_millis(rest: [u8]) -> Bool {
+  rest is [',', '0'..='9', '0'..='9', '0'..='9', ..]
+    and rest[4..] is not ['0'..='9', ..] | [':', '0'..='9', ..]
 }
 
 // Recognizes digits inside a date, an address or a link: T10:00:00, 10.0.0.1:22 or ?t=1:30.
