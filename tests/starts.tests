@@ -74,3 +74,9 @@ test "a fraction after a comma isn't part of the title, if its time has hours" {
   expect answer("00:00:00,000 Intro\n00:01:30,500 Soup", 900) == "0:00 Intro; 1:30 Soup"
   expect answer("0:00,Intro\n1:30,500 Miles", 900) == "0:00 Intro; 1:30 500 Miles"
 }
+
+test "a title keeps the empty brackets that touch its last word" {
+  expect answer("0:00 main()\n1:30 map() and filter()\n4:10 int[]\n5:10 Soup ()", 900)
+    == "0:00 main(); 1:30 map() and filter(); 4:10 int[]; 5:10 Soup"
+  expect answer("main() (0:00)\ninterface\{} (1:30)", 900) == "0:00 main(); 1:30 interface\{}"
+}
