@@ -65,6 +65,19 @@ test "a sign that's part of a title's last word stays, in every style" {
   }
 }
 
+test "empty brackets stay on a title's last word, but not after a space, in every style" {
+  pair = each("()", "[]", "\{}", "<>", "【】", "（）")
+  for shape in ["f_", "f__", "f_ and g_", "f++_", "f<a>_", "a (f_)", "a (f<b>_)", "a (f _)"] {
+    title = shape.replace("_", pair)
+    for style in styles {
+      line = style.replace("N", "1")
+      first = line.replace("T", "0:00").replace("W", title)
+      second = line.replace("T", "4:10").replace("W", "{title} {pair}")
+      expect answer("{first}\n{second}", 600) == "0:00 {title}; 4:10 {title}"
+    }
+  }
+}
+
 test "fractions of a second don't change a list's chapters, in any style" (is_range: Bool) {
   (style, mark) = (sim.one_of(styles), sim.one_of([".", ","]))
   var text = "", expected = List<Text>()
