@@ -27,7 +27,7 @@ Times and titles:
 - Unless the whole list is on one line, a time has to start or end its line. A label such as `2.` or `Part 2:` may come before it, and a link or a note in brackets after it.
 - A line such as `Part 2 1:30 (Soup)` is read as the rest of its list is. If they're all like it, the titles are what's in brackets, unless that starts with a digit.
 - A list on one line needs three times, with punctuation after each title.
-- A title loses the decoration and emoji at its ends, and a number that starts its line. Paired brackets, and marks such as those of `C++`, `B♭` and `.NET`, stay.
+- A title loses the decoration and emoji at its ends, and a number that starts its line. Paired brackets, and marks such as those of `C++`, `B♭` and `.NET`, stay. So do empty pairs that touch its last word, as in `main()` and `int[][]`, but not one after a space.
 - A line whose title would be nothing but decoration or emoji is ignored, and isn't counted in `skipped`.
 
 Lists:

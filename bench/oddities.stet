@@ -6,7 +6,7 @@ import ./uploads { Video, pick }
 
 const pieces: List<Text> = [
   " ; ; ;  ;\t;\r;\n;\n;\r\n;\n\n;.;..;:;: ;,;/;=;-; - ; – ;—;~;〜;～; to ;->; --> ;→; | ",
-  "#; #;@; .; -;+;++;♭;♬;(;);(;);[;];\{;};<;>;【;】;（;）;🍲;👉;❤️;·;é;’;の;。;я",
+  "#; #;@; .; -;+;++;♭;♬;(;);(;);[;];\{;};<;>;();[];（）;【;】;（;）;🍲;👉;❤️;·;é;’;の;。;я",
   "0;1;5;04;12;123;1234;2. ;3) ;Part 2;a;Soup;Pie;?;1:2;16:9;.500;,500;https://a;http://",
   "John ;with Mark ;1 COR. ;thessalonians. ;Psalm ; at ;around ;is ; PM;pm; p.m.; AEST; h; hô",
   "Score;half-time;FULL TIME;halftime;\u{a0};\u{3000};\u{200b};\u{b}",

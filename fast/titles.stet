@@ -25,7 +25,10 @@ pub inline fn with_marks(index: Index, title: Span) -> Span {
 }
 
 const may_be_prefix: [Bool; 256] = tables.filled_by(byte => u8(byte) is '#' | '@' | '.' | '-')
-const may_be_suffix: [Bool; 256] = tables.filled_by(byte => u8(byte) is '+' | '#' | '.' | 0xe2)
+
+const may_be_suffix: [Bool; 256] = tables.filled_by(byte => {
+  u8(byte) is '+' | '#' | '.' | '(' | '[' | '{' | '<' | 0xe2 | 0xe3 | 0xef
+})
 
 simd fn widened(index: Index, words: Span) -> Span {
   proved require is_indexed_title(index, words)
@@ -43,20 +46,24 @@ simd fn widened(index: Index, words: Span) -> Span {
 
     first = index.next_bracket(words.from, words.to)
     if first >= words.to {
-      return Span { from: words.from, to: words.to + plain.size_of_suffix(text[words.to..]) }
+      to = words.to + plain.size_of_suffix(text[words.to..])
+      return plain.with_empty_pairs(index.text, Span { from: words.from, to })
     }
 
     is_one_pair = text[first] == '('
       and text.get(words.to) == ')'
       and index.next_bracket(first + 1, words.to) >= words.to
     prove if is_one_pair { plain.opens_only_pair(text, words, first) }
-    if is_one_pair { return Span { from: words.from, to: words.to + 1 } }
+    if is_one_pair {
+      return plain.with_empty_pairs(index.text, Span { from: words.from, to: words.to + 1 })
+    }
   }
 
   with_any_marks(index, words)
 }
 
-// Takes back a mark at each end of a title, and then the other half of any bracket inside it.
+// Takes back a mark at each end of a title, the other half of any bracket inside it, and then any
+// empty pairs.
 simd fn with_any_marks(index: Index, words: Span) -> Span {
   proved require is_indexed_title(index, words)
   claim result == plain.with_marks(index.text, words)
@@ -71,7 +78,7 @@ simd fn with_any_marks(index: Index, words: Span) -> Span {
   }
 
   proof plain.suffix_is_decoration(index.text, words.to)
-  plain.with_brackets_balanced(index.text, title, limit)
+  plain.with_empty_pairs(index.text, plain.with_brackets_balanced(index.text, title, limit))
 }
 
 // Removes a number such as "1.", "2)", "3 -" or "04" from the start of a title, unless there are no

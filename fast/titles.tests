@@ -7,7 +7,8 @@ test "agrees with the plain rules on a title's marks, brackets and number" {
     "", "#", ".", "-", "(", "【", "[a] ", "1. ", "04 ", "99 ", "3.", "21 (", "1999 - ",
   ] {
     for after in [
-      "", "++", "#", ".", "...", ")", " (b)", " (b).", " ((b))", "（b）", "<b>", " 🍲",
+      "", "++", "#", ".", "...", ")", " (b)", " (b).", " ((b))", "（b）", "<b>", " 🍲", "()",
+      "(b)[]",
     ] {
       title = "{before}5{padding}{after}"
       _ = answer("0:00 {title}\n1:30 - {title}", 600)

@@ -54,7 +54,31 @@ pub fn with_marks(text: Str, words: Span) -> Span {
     to: words.to + size_of_suffix(text.bytes[words.to..limit.to]),
   }
 
-  with_brackets_balanced(text, title, limit)
+  with_empty_pairs(text, with_brackets_balanced(text, title, limit))
+}
+
+// Keeps the brackets of "main()" or "int[][]".
+pub inline fn with_empty_pairs(text: Str, title: Span) -> Span {
+  proved require title.is_in(text)
+  claim result.from == title.from, title.to <= result.to <= ink_from(text, title.to)
+  claim result.is_in(text)
+  claim result == title or byte_at(text, result.to - 1) > ' '
+  claim result == title or size_of_empty_pair(text.bytes[title.to..]) is not none
+  claim never panics
+  claim terminates
+
+  var to = title.to
+  while size_of_empty_pair(text.bytes[to..]) is some(size) { to += size }
+  Span { from: title.from, to }
+}
+
+inline fn size_of_empty_pair(rest: [u8]) -> Size? {
+  match rest {
+    ['(', ')', ..] | ['[', ']', ..] | ['{', '}', ..] | ['<', '>', ..] => 2
+    [0xe3, 0x80, 0x90, 0xe3, 0x80, 0x91, ..] => 6  // 【】
+    [0xef, 0xbc, 0x88, 0xef, 0xbc, 0x89, ..] => 6  // （）
+    else => none
+  }
 }
 
 // Removes a number such as "1.", "2)", "3 -" or "04" from the start of a trimmed title, unless
@@ -214,7 +238,7 @@ fn opening_before(text: [u8], end: Size, limit: Size) -> Size? {
   none
 }
 
-// Returns the end of the nearest closing bracket in start..limit.
+// Returns the end of the nearest closing bracket in start..limit, apart from an empty pair's.
 fn closing_after(text: Str, start: Size, limit: Size) -> Size? {
   proved require text.is_boundary(limit)
   claim if result is some(end) {
@@ -225,8 +249,10 @@ fn closing_after(text: Str, start: Size, limit: Size) -> Size? {
   claim never panics
 
   prove is_utf8(text)
-  for at in start..limit {
+  var at = start
+  while at < limit {
     if bracket_at(text, at) is some(:closing(size)) { return at + size }
+    at += size_of_empty_pair(text.bytes[at..]) else 1
   }
 
   none
