@@ -16,6 +16,10 @@ pub fn answer(description: Str, video_seconds: Int) -> Text {
   found.chapters.map(chapter => "{minutes(chapter.start)} {chapter.title}").join("; ")
 }
 
+pub fn skipped(description: Str, video_seconds: Int) -> Size {
+  chapters.find(description, video_seconds).skipped
+}
+
 pub fn minutes(seconds: Int) -> Text { "{seconds / 60}:{(seconds % 60).zero_pad(2)}" }
 
 // These are all of Unicode's spaces, apart from Ogham's, which is drawn as a line.
