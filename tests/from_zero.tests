@@ -1,6 +1,7 @@
 // A list that starts at 0:00 keeps some lines that any other list would drop.
 
-import ./helpers { answer, skipped }
+import sim
+import ./helpers { answer, minutes, skipped }
 
 test "an ordinary word doesn't cost a chapter" {
   story = "Who she is 0:00\nSchool 1:32\nMoving 4:10\nMy new job 5:10"
@@ -19,4 +20,63 @@ test "a last lookalike on a quarter hour is dropped and counted" {
 test "nothing but lookalikes, or two lines with one, aren't a list" {
   expect answer("It starts at 0:00\nHe falls at 1:12\nSkip to 8:01", 1800) == "no_list"
   expect answer("Sale ends at 0:00\nLive Friday 20:00", 1800) == "no_list"
+}
+
+// T stands for a time and W for a title. A `misleading` title makes a lookalike of any time from
+// 1:00 to 23:59 that isn't a whole minute, and the first of them does on a whole minute too.
+table Style  | line: Str | misleading: List<Text> {
+  time_first | "T W"     | ["AM routine", "ET goes home"]
+  time_last  | "W T"     | ["Who she is", "My new job", "Matthew"]
+}
+
+fn Style.write(self, seconds: Int, title: Str) -> Text {
+  @line.replace("T", minutes(seconds)).replace("W", title)
+}
+
+data Line { seconds: Int, title: Text, is_lookalike: Bool }
+
+fn shown(lines: [Line]) -> Text {
+  lines.map(line => "{minutes(line.seconds)} {line.title}").join("; ")
+}
+
+fn any_line(style: Style, seconds: Int) -> Line {
+  is_lookalike = Sim.below(2) == 1 and (seconds > 0 or style is :time_last)
+  misleading = if seconds % 60 == 0 { style.misleading[0] } else { sim.one_of(style.misleading) }
+  Line { seconds, title: if is_lookalike { misleading } else { "Soup" }, is_lookalike }
+}
+
+test "even lines that rise from 0:00 lose only their last lookalikes on quarter hours" (
+  style: Style,
+) {
+  var lines = List.filled_by(3 + Sim.below(6), i => {
+    any_line(style, if i == 0 { 0 } else { 120 * i + sim.one_of([7, 0, 15, 52]) })
+  })
+
+  list = lines
+    .map(line => style.write(line.seconds, line.title))
+    .join(sim.one_of(["\n", "\r\n", "\n\n", "\nWe cook.\n\n"]))
+
+  // A stray time that touches the list moves the edges of its blocks.
+  stray = style.write(61, style.misleading[0])
+  before = sim.one_of(["", "{stray}\n", "Sale ends at 0:00\n"])
+  text = before + list + sim.one_of(["", "\n{stray}"])
+
+  size = lines.size
+  are_all_lookalikes = lines.all(line => line.is_lookalike)
+  while lines is [.., last] and last.is_lookalike and last.seconds % 15 == 0 { _ = lines.pop() }
+  if are_all_lookalikes or lines.size < 2 {
+    expect answer(text, 7200) == if style is :time_last { "no_list" } else { "times_of_day" }
+  } else {
+    expect answer(text, 7200) == shown(lines)
+    expect skipped(list, 7200) == size - lines.size
+  }
+}
+
+test "a last lookalike is dropped if it's set apart, doesn't rise or is past the end" {
+  last = each("\nJohn 5:16", "John 3:16", "John 4:10", "John 10:16")
+  expect answer("A 0:00\nB 1:32\nC 4:10\n{last}", 616) == "0:00 A; 1:32 B; 4:10 C"
+}
+
+test "a list that starts a second later drops its last lookalike" {
+  expect answer("A 0:01\nB 1:32\nC 4:10\nJohn 5:16", 600) == "0:01 A; 1:32 B; 4:10 C"
 }
