@@ -18,6 +18,7 @@
 4. Every title is a span of the description, exactly as the uploader wrote it. It's a part of one line, isn't empty, and overlaps no other.
 5. A plain scan gives the same chapters, or the same reason for finding none.
 6. No description, however odd or long, crashes or stalls a batch.
+7. Three or more evenly spaced lines that rise from 0:00 inside the video, and aren't all lookalikes, lose no chapter to a lookalike's word, except quarter hours at their end.
 
 ## Other rules
 Times and titles:
@@ -48,7 +49,8 @@ Durations:
 
 Lookalikes:
 - A time is a lookalike if it's before `PM` or a time zone, or directly after a book of the Bible or a word such as `at`. One space of any kind may come between, but not a tab. Lookalikes are dropped from the ends of a list of starts, and kept in its middle.
-- So are all the times in `8:00-9:30 PM`, `John 3:16-4:10` and `John 3:16-18, 4:10`, up to a reference's 17th number. With spaces around the dash, the time of day or the verse is read as a title.
+- Three or more evenly spaced lines that rise from 0:00 inside the video keep the lookalikes at their ends, unless they're all lookalikes. But those at their end whose times could be quarter hours of the day are dropped, and counted in `skipped`.
+- Lookalikes include all the times in `8:00-9:30 PM`, `John 3:16-4:10` and `John 3:16-18, 4:10`, up to a reference's 17th number. With spaces around the dash, the time of day or the verse is read as a title.
 - A list of starts that begins after the first minute is refused if a quarter of its lines are lookalikes or mention a score, or if all its times could be quarter hours of the day.
 - Lines that are set apart at the end of a list are dropped if they're all lookalikes or scores, or all quarter hours when the list's times aren't. So is a single line that ends in a time, if the list has no other breaks.
 - Durations are refused if all their lines, or all but one, are lookalikes.

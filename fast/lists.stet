@@ -5,7 +5,7 @@ part proofs/lists
 import ../plain/choose/lists as plain { Reading, Search, search_of }
 import ../plain/choose/durations as plain_durations
 import ../plain/choose/marks { are_marks_of }
-import ../plain/choose/sections
+import ../plain/choose/sections { Extent }
 import ../plain/read/model
 import ../plain/read/sound { are_sound }
 import ../plain/choose/reasons { NoChapters }
@@ -104,21 +104,25 @@ pub simd fn best(text: Str, layouts: Layouts, video_seconds: Int) -> Choice fail
       invariant if best is some(choice) { choice.is_sound(text, video_seconds) }
       invariant next == 0 or best is not none or refused_size > 0
 
-      extent = starts.extent_of_list(text, entries, cuts, next, ends_in_time, video_seconds)
-      list = entries[cuts[next].from..extent.end]
-      next = extent.next
-      spec search = search.after_starts(list)
-      if list.size <= lines_explained or (list.size == 1 and refused_size >= 1) { continue }
-
-      picks = starts.picks_of(text, list, extent.is_rising, video_seconds) catch refusal {
-        if list.size > refused_size { (reason, refused_size) = (refusal, list.size) }
+      found = starts.extent_of_list(text, entries, cuts, next, ends_in_time, video_seconds)
+      extent = Extent { from: cuts[next].from, end: found.end, next: cuts[found.next - 1].to }
+      next = found.next
+      spec search = search.after_starts(entries, extent)
+      if extent.reach() <= lines_explained or (extent.reach() == 1 and refused_size >= 1) {
         continue
       }
 
-      size = picks.entries().size
-      if size > lines_explained {
-        best = Choice { reading: :starts, picks, skipped: list.size - size }
-        lines_explained = size
+      choice = starts.choice_of(
+        text, entries, extent, found.is_rising, video_seconds,
+      ) catch refusal {
+        size = extent.end - extent.from
+        if size > refused_size { (reason, refused_size) = (refusal, size) }
+        continue
+      }
+
+      if choice.picks.entries().size > lines_explained {
+        lines_explained = choice.picks.entries().size
+        best = choice
       }
     }
   }

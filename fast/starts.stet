@@ -2,6 +2,7 @@
 
 part proofs/starts
 
+import ../plain/choose/lines
 import ../plain/choose/marks as plain_marks { are_marks_of }
 import ../plain/choose/noise as plain_noise
 import ../plain/choose/reasons { NoChapters }
@@ -11,6 +12,7 @@ import ../plain/choose/starts as plain { covers, inside_from, is_opening, loses_
 import ../plain/read/entry { Entry, are_in }
 import ../plain/read/sound { are_sound, comes_before }
 import ./blocks { Block, are_blocks_of }
+import ./lists { Choice }
 import ./noise { is_timetable }
 import ./picks { Picks, are_rising, fit }
 
@@ -95,40 +97,89 @@ inline fn without_end_marker(list: [Entry], video_seconds: Int) -> [Entry] {
   if has_marker { list[..list.size - 1] } else { list }
 }
 
-pub inline fn picks_of(text: Str, list: [Entry], is_rising: Bool, video_seconds: Int) -> Picks
-    fails NoChapters {
-  from list
+pub inline fn choice_of(
+  text: Str,
+  entries: [Entry],
+  extent: sections.Extent,
+  is_rising: Bool,
+  video_seconds: Int,
+) -> Choice fails NoChapters {
+  from entries
   require video_seconds > 0
-  proved require not is_rising or are_rising(list, 0, list.size)
-  proved require are_in(list, text), are_sound(text, list)
+  proved require extent.next <= entries.size, are_in(entries, text), are_sound(text, entries)
+  proved require not is_rising or are_rising(entries, extent.from, extent.end)
+  spec whole = entries[extent.from..extent.end]
+  spec expected = lines.of(text, entries, extent, video_seconds)
+  claim if plain.marks_of(text, whole, expected.listed, video_seconds) returns marks {
+    succeeds
+      and are_marks_of(marks, result.picks.entries(), :starts)
+      and result.skipped == expected.count - marks.size
+  }
+
+  claim if plain.marks_of(text, whole, expected.listed, video_seconds) fails reason { fails reason }
+  claim never panics
+  claim terminates
+  claim if succeeds {
+    result.reading is :starts and are_sound(text, result.picks.entries())
+  }
+
+  claim if succeeds { fit(result.picks.entries(), :starts, video_seconds) }
+
+  list = entries[extent.from..extent.end]
+  if extent.reach() == 1 { fail noise.doubt_about(text, list[0]) else :no_list }
+
+  // A list that starts at 0:00 seldom has lines to take back, so that's left to the plain rules.
+  trimmed = noise.trimmed(text, list)
+  is_usual = list[0].seconds > 0 or trimmed.size == extent.reach()
+  (candidates, count) = if is_usual {
+    (Picks.all(without_end_marker(trimmed, video_seconds)), list.size)
+  } else {
+    found = lines.of(text, entries, extent, video_seconds)
+    (Picks.only(found.listed), found.count)
+  }
+
+  picks = picks_of(text, list, candidates, is_usual and is_rising, video_seconds)
+  Choice { reading: :starts, skipped: count - picks.entries().size, picks }
+}
+
+inline fn picks_of(
+  text: Str,
+  list: [Entry],
+  take candidates: Picks,
+  is_rising: Bool,
+  video_seconds: Int,
+) -> Picks fails NoChapters {
+  from candidates
+  require video_seconds > 0
+  spec given = (old candidates).entries()
+  proved require not is_rising or are_rising(candidates.entries(), 0, candidates.entries().size)
+  proved require are_in(list, text),
+    are_in(candidates.entries(), text),
+    are_sound(text, candidates.entries())
   claim if succeeds { are_sound(text, result.entries()) }
-  claim if plain.marks_of(text, list, video_seconds) returns marks {
+  claim if plain.marks_of(text, list, given, video_seconds) returns marks {
     succeeds and are_marks_of(marks, result.entries(), :starts)
   }
 
-  claim if plain.marks_of(text, list, video_seconds) fails reason { fails reason }
+  claim if plain.marks_of(text, list, given, video_seconds) fails reason { fails reason }
   claim never panics
   claim terminates
-  claim if succeeds { result.entries().size >= 2 }
+  claim if succeeds { 2 <= result.entries().size <= given.size }
   claim if succeeds { fit(result.entries(), :starts, video_seconds) }
 
-  if list is [only] { fail noise.doubt_about(text, only) else :no_list }
-
-  listed = without_end_marker(noise.trimmed(text, list), video_seconds)
-  prove are_sound(text, listed)
+  listed = candidates.entries()
   has_opening = listed is [first, _, ..] and is_opening(first.seconds)
   if not has_opening and noise.reason_to_refuse(text, list) is some(reason) { fail reason }
   if listed.size < 2 { fail :no_list }
   if not has_opening and is_timetable(listed) { fail :times_of_day }
 
-  prove listed == plain.without_end_marker(plain_noise.trimmed(text, list), video_seconds)
   proof if is_rising and listed[listed.size - 1].seconds < video_seconds {
     all_are_inside(listed, 0, video_seconds)
     rising.is_rising_part(inside_from(listed, 0, video_seconds), -1)
   }
 
   picks: Picks = if is_rising and listed[listed.size - 1].seconds < video_seconds {
-    :all(listed)
+    candidates
   } else {
     :only(without_mistakes(listed, video_seconds, proof_only(text)))
   }

@@ -210,5 +210,9 @@ test "no way to write hours or verses makes a chapter" (notation: Notation) {
 
   expect answer(noise, 960) == notation.reason
   list = sim.one_of(["0:00 A\n1:10 B\n", "A 0:00\nB 1:10\n"])
-  expect answer(list + sim.one_of(["", "\n"]) + noise, 960) == "0:00 A; 1:10 B"
+  expect answer("{list}\n{noise}", 960) == "0:00 A; 1:10 B"
+
+  // With no break, they could join a list that starts at 0:00.
+  later = sim.one_of(["0:01 A\n0:30 B\n1:10 C\n", "A 0:01\nB 0:30\nC 1:10\n"])
+  expect answer(later + noise, 960) == "0:01 A; 0:30 B; 1:10 C"
 }

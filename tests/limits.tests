@@ -41,10 +41,10 @@ test "the day's quarter hours end at 23:45" {
 }
 
 test "a time of day runs from 1:00 to 23:59" {
-  list = "0:00 A\n0:10 B"
-  expect answer("{list}\n{each("1:00", "23:59")} CET", 2400) == "0:00 A; 0:10 B"
+  list = "0:01 A\n0:10 B\n0:20 C"
+  expect answer("{list}\n{each("1:00", "23:59")} CET", 2400) == "0:01 A; 0:10 B; 0:20 C"
   time = each("0:59", "24:00")
-  expect answer("{list}\n{time} CET", 2400) == "0:00 A; 0:10 B; {time} CET"
+  expect answer("{list}\n{time} CET", 2400) == "0:01 A; 0:10 B; 0:20 C; {time} CET"
 }
 
 test "a time with hours is never a verse, a score or a time of day" {

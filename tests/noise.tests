@@ -29,7 +29,10 @@ test "noise beside a list is left out" {
   gap = each("\n", "\n\n")
   expect answer("0:00 A\n2:10 B{gap}8:00 PM every Friday", 1800) == "0:00 A; 2:10 B"
   line = each("Matthew 28:19", "We're live at 20:00")
-  expect answer("{line}{gap}A 0:00\nB 2:10{gap}{line}", 1800) == "0:00 A; 2:10 B"
+
+  // A verse directly under the list can't be told from a chapter such as "My new job 5:10".
+  joined = if gap + line == "\nMatthew 28:19" { "; 28:19 Matthew" } else { "" }
+  expect answer("{line}{gap}A 0:00\nB 2:10{gap}{line}", 1800) == "0:00 A; 2:10 B{joined}"
 }
 
 test "a schedule or a result after a list is left out" {

@@ -7,10 +7,11 @@ import ../read/entry { Entry, Layout, are_in }
 import ../read/model { all_entries }
 import ../read/sound
 import ./durations
+import ./lines { Lines }
 import ./marks { Mark, are_in_order_within, are_titled_in }
 import ./noise
 import ./reasons { NoChapters }
-import ./sections
+import ./sections { Extent }
 import ./starts
 
 // What the times in a list turned out to mean.
@@ -76,7 +77,7 @@ fn Search.try_layout(edit self, entries: [Entry], ends_in_time: Bool) {
         == (old self).after_layout(entries, ends_in_time)
 
     extent = sections.extent_of_list(@text, entries, from, ends_in_time, @video_seconds)
-    @try_starts(entries[from..extent.end])
+    @try_starts(entries, extent)
     from = extent.next
   }
 }
@@ -93,19 +94,21 @@ fn Search.try_durations(edit self, list: [Entry]) {
   @offer(Choice { reading: :durations, marks: found, skipped: list.size - found.size })
 }
 
-fn Search.try_starts(edit self, list: [Entry]) {
-  proved require are_in(list, @text)
+fn Search.try_starts(edit self, entries: [Entry], extent: Extent) {
+  proved require are_in(entries, @text), extent.next <= entries.size
   claim never panics
   claim terminates
 
-  if list.size <= @best.lines_explained() { return }
+  if extent.reach() <= @best.lines_explained() { return }
 
-  found = starts.marks_of(@text, list, @video_seconds) catch reason {
+  list = entries[extent.from..extent.end]
+  Lines { listed, count } = lines.of(@text, entries, extent, @video_seconds)
+  found = starts.marks_of(@text, list, listed, @video_seconds) catch reason {
     if list.size > @refused_size { (@reason, @refused_size) = (reason, list.size) }
     return
   }
 
-  @offer(Choice { reading: :starts, marks: found, skipped: list.size - found.size })
+  @offer(Choice { reading: :starts, marks: found, skipped: count - found.size })
 }
 
 fn Search.offer(edit self, take choice: Choice) {

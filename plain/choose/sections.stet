@@ -4,8 +4,11 @@ import ../read/entry { Entry, are_in }
 import ./blocks
 import ./noise
 
-// The entries from `end` to `next` follow the list in order, but aren't chapters.
-pub data Extent { end: Size, next: Size }
+// A list's entries are in from..end. Those in end..next carry on from it, but are doubtful.
+pub data Extent { from: Size, end: Size, next: Size } where from < end <= next
+
+// The list has at most this many lines, even if the doubtful ones are taken back.
+pub inline fn Extent.reach(self) -> Size { @next - @from }
 
 // Finds the end of the list that starts at `from`. It takes in each block that carries on from it,
 // but a doubtful block only counts if a sound one comes after it.
@@ -18,7 +21,7 @@ pub fn extent_of_list(
 ) -> Extent {
   require from < entries.size
   proved require are_in(entries, text)
-  claim from < result.end <= result.next <= entries.size
+  claim result.from == from, result.next <= entries.size
   claim never panics
   claim terminates
 
@@ -38,7 +41,7 @@ pub fn extent_of_list(
     if not is_doubtful { end = next }
   }
 
-  Extent { end, next }
+  Extent { from, end, next }
 }
 
 pub fn carries_on(list: [Entry], block: [Entry], video_seconds: Int) -> Bool {

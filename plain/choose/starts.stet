@@ -5,11 +5,13 @@ import ./marks { Mark, are_in_order_within, longest_rising }
 import ./noise
 import ./reasons { NoChapters }
 
-pub fn marks_of(text: Str, list: [Entry], video_seconds: Int) -> List<Mark> fails NoChapters {
+// Judges the `listed` lines. The ones that were dropped from `list` may still count against it.
+pub fn marks_of(text: Str, list: [Entry], listed: [Entry], video_seconds: Int) -> List<Mark>
+    fails NoChapters {
   require video_seconds > 0
-  proved require are_in(list, text)
+  proved require are_in(list, text), are_in(listed, text)
   claim if succeeds {
-    result.size <= list.size and marks.are_titled_in(result, text)
+    result.size <= listed.size and marks.are_titled_in(result, text)
   }
 
   claim never panics
@@ -18,7 +20,6 @@ pub fn marks_of(text: Str, list: [Entry], video_seconds: Int) -> List<Mark> fail
     result.size >= 2 and are_in_order_within(result, video_seconds)
   }
 
-  listed = without_end_marker(noise.trimmed(text, list), video_seconds)
   has_opening = listed is [first, _, ..] and is_opening(first.seconds)
   if not has_opening and noise.reason_to_refuse(text, list) is some(reason) { fail reason }
   if listed.size < 2 { fail :no_list }

@@ -1,0 +1,108 @@
+// Says which of a list's lines are judged as starting points. Verses, scores and shows hardly ever
+// have a 0:00, so a list that starts there keeps some lines that any other would drop.
+
+import ../read/entry { Entry, are_in }
+import ../read/lookalikes { is_quarter_hour }
+import ../read/sound { are_sound }
+import ./noise
+import ./sections { Extent }
+import ./starts { without_end_marker }
+
+// `count` also counts the list's lines that were dropped, unless they were set apart.
+pub data Lines { listed: List<Entry>, count: Size } where listed.size <= count
+
+pub fn of(text: Str, entries: [Entry], extent: Extent, video_seconds: Int) -> Lines {
+  require video_seconds > 0, extent.next <= entries.size
+  proved require are_in(entries, text)
+  spec list = entries[extent.from..extent.end]
+  claim result.count <= extent.reach(), are_in(result.listed, text)
+  claim if are_sound(text, entries) { are_sound(text, result.listed) }
+
+  // A list gains no line unless it starts at 0:00, and one was going to be dropped.
+  claim if list[0].seconds > 0 or noise.trimmed(text, list).size == extent.reach() {
+    result.listed == without_end_marker(noise.trimmed(text, list), video_seconds)
+      and result.count == list.size
+  }
+
+  claim never panics
+  claim terminates
+
+  (lines, size) = (entries[extent.from..extent.next], extent.end - extent.from)
+  trusted = trusted_run(text, lines, video_seconds)
+  count = if trusted is some(run) { max(size, run.to) } else { size }
+  kept = if trusted is some(run) {
+    trimmed_around(text, lines[..count], run)
+  } else {
+    noise.trimmed(text, lines[..count])
+  }
+
+  Lines { listed: without_end_marker(kept, video_seconds), count }
+}
+
+// Some of a list's lines, by their places in it.
+data Run { from: Size, to: Size } where from < to
+
+// Any two times are in order half the time.
+const lines_to_trust = 3
+
+// In a steady run, a word such as "is" or "job" is just part of a title. Returns that run up to the
+// last lookalike that it speaks for, or none if there isn't one.
+fn trusted_run(text: Str, lines: [Entry], video_seconds: Int) -> Run? {
+  require not lines.is_empty()
+  proved require are_in(lines, text)
+  claim if result is some(run) { lines[0].seconds == 0 and run.to <= lines.size }
+  claim never panics
+  claim terminates
+
+  if lines[0].seconds > 0 { return none }
+  run = steady_run(lines, video_seconds)
+  steady = lines[run.from..run.to]
+  if steady.size < lines_to_trust or steady.all(line => is_lookalike(text, line)) { return none }
+
+  // "We're live at 20:00" often comes directly after a list.
+  last = try steady.find_last_where(line => {
+    not (is_lookalike(text, line) and is_quarter_hour(line.stamp()))
+  })
+
+  last_lookalike = try steady[..last + 1].find_last_where(line => is_lookalike(text, line))
+  Run { from: run.from, to: run.from + last_lookalike + 1 }
+}
+
+// Finds the evenly spaced lines that rise inside the video, from the last of a list's opening
+// 0:00s.
+fn steady_run(lines: [Entry], video_seconds: Int) -> Run {
+  require not lines.is_empty()
+  claim result.to <= lines.size
+  claim never panics
+  claim terminates
+
+  var from: Size = 0
+  while from + 1 < lines.size and lines[from + 1].seconds == 0 { from += 1 }
+  for to in from + 1..lines.size {
+    is_even = lines[to].line - lines[to - 1].line == lines[from + 1].line - lines[from].line
+    rises = lines[to - 1].seconds < lines[to].seconds < video_seconds
+    if not (is_even and rises) { return Run { from, to } }
+  }
+
+  Run { from, to: lines.size }
+}
+
+// Drops the lookalikes at each end of a list, as far as the run.
+fn trimmed_around(text: Str, list: [Entry], run: Run) -> [Entry] {
+  from list
+  require run.to <= list.size
+  proved require are_in(list, text)
+  claim never panics
+  claim terminates
+
+  var from: Size = 0, to = list.size
+  while from < run.from and is_lookalike(text, list[from]) { from += 1 }
+  while to > run.to and is_lookalike(text, list[to - 1]) { to -= 1 }
+  list[from..to]
+}
+
+fn is_lookalike(text: Str, line: Entry) -> Bool {
+  proved require line.is_in(text)
+
+  lookalikes.of(text, line.stamp()) is not none
+}
