@@ -80,3 +80,27 @@ test "a last lookalike is dropped if it's set apart, doesn't rise or is past the
 test "a list that starts a second later drops its last lookalike" {
   expect answer("A 0:01\nB 1:32\nC 4:10\nJohn 5:16", 600) == "0:01 A; 1:32 B; 4:10 C"
 }
+
+const menu = "0:00 Intro\n1:32 Soup\n4:10 Pie\n\n"
+const menu_chapters = "0:00 Intro; 1:32 Soup; 4:10 Pie"
+
+test "a round time after a break is a chapter, even if a schedule follows" {
+  text = menu + "6:00 Outro" + each("", "\n\n18:00 Doors\n19:30 Show", "\n18:00 Doors\n19:30 Show")
+  expect answer(text, 600) == "{menu_chapters}; 6:00 Outro"
+  expect skipped(text, 600) == 0
+}
+
+test "a workout keeps its sections of round times" {
+  text = "0:00 Intro\n0:42 Warm-up\n\nCircuit\n5:00 Squats\n10:00 Lunges\n15:00 Plank\n\n"
+    + "Cool down\n20:00 Stretch"
+  expect answer(text, 1400)
+    == "0:00 Intro; 0:42 Warm-up; 5:00 Squats; 10:00 Lunges; 15:00 Plank; 20:00 Stretch"
+  expect skipped(text, 1400) == 0
+}
+
+test "round times after a break have to start before 17:00, and not be lookalikes" {
+  expect answer("{menu}16:45 Outro", 1400) == "{menu_chapters}; 16:45 Outro"
+  text = menu + each("17:00 Doors", "6:00 PM Doors")
+  expect answer(text, 1400) == menu_chapters
+  expect skipped(text, 1400) == 0 and skipped("{menu}16:45 Outro", 1400) == 0
+}
