@@ -57,7 +57,7 @@ test "even lines that rise from 0:00 lose only their last lookalikes on quarter 
     .join(sim.one_of(["\n", "\r\n", "\n\n", "\nWe cook.\n\n"]))
 
   // A stray time that touches the list moves the edges of its blocks.
-  stray = style.write(61, style.misleading[0])
+  stray = style.write(sim.one_of([61, 75]), style.misleading[0])
   before = sim.one_of(["", "{stray}\n", "Sale ends at 0:00\n"])
   text = before + list + sim.one_of(["", "\n{stray}"])
 
@@ -103,4 +103,53 @@ test "round times after a break have to start before 17:00, and not be lookalike
   text = menu + each("17:00 Doors", "6:00 PM Doors")
   expect answer(text, 1400) == menu_chapters
   expect skipped(text, 1400) == 0 and skipped("{menu}16:45 Outro", 1400) == 0
+}
+
+test "a list from 0:00 keeps its round times, wherever it has breaks and whatever follows them" (
+  style: Style,
+) {
+  // The first two times after 0:00 aren't round, the last two are, and the rest may be.
+  size = 5 + Sim.below(6)
+  lines = List.filled_by(size, i => {
+    is_round = i == 0 or i >= size - 2 or (i > 2 and Sim.below(2) == 0)
+    Line { seconds: 120 * i + if is_round { 0 } else { 7 }, title: "Soup", is_lookalike: false }
+  })
+
+  var text = ""
+  for i, line in lines {
+    if i == size - 2 or (i > 2 and Sim.below(3) == 0) { text.add("\nNext part\n") }
+    text.add(style.write(line.seconds, line.title) + "\n")
+  }
+
+  // These are past the end of the video, or don't rise.
+  first = sim.one_of([1200, 1215, 15, 120 * (size - 1)])
+  text.add(sim.one_of(["", "\nTonight\n"]))
+  for _ in 0..Sim.below(9) { text.add(style.write(first, "Doors") + "\n") }
+
+  expect answer(text, 1200) == shown(lines)
+  expect skipped(text, 1200) == 0
+}
+
+test "round times after a break are chapters as far as they rise from the last chapter" {
+  expect answer("{menu}6:00 A\n5:00 B\n7:00 C", 600) == "{menu_chapters}; 6:00 A"
+  expect answer("{menu}3:00 A\n6:00 B", 600) == menu_chapters
+  text = "{menu.trim()}\n{each("0:20", "44:10", "10:00")} Oops\n\n5:00 A\n6:00 B"
+  expect answer(text, 600) == "{menu_chapters}; 5:00 A; 6:00 B"
+  expect skipped(text, 600) == 1
+}
+
+test "round times don't bring back a line that's dropped for another reason" {
+  dropped = each("\n\n6:00 PM Doors\n", "\n6:00 PM Doors\n\n", "\n\n6:00 Final score\n\n")
+  expect answer("{menu.trim()}{dropped}7:00 A\n8:00 B", 600) == "{menu_chapters}; 7:00 A; 8:00 B"
+  expect answer("{menu}5:00 A\n6:00 PM Doors", 600) == "{menu_chapters}; 5:00 A"
+  expect answer("Intro 0:00\nSoup 1:32\nPie 4:10\n\nKiel - Flensburg 6:15", 600) == menu_chapters
+}
+
+test "a lookalike in the middle of a round section is a chapter" {
+  expect answer("{menu}5:00 A\n6:00 PM routine\n7:00 B", 600)
+    == "{menu_chapters}; 5:00 A; 6:00 PM routine; 7:00 B"
+}
+
+test "a list that starts a second later drops its round ending" {
+  expect answer("0:01 A\n1:32 B\n4:10 C\n\n6:00 Outro", 600) == "0:01 A; 1:32 B; 4:10 C"
 }
