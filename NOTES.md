@@ -19,6 +19,7 @@
 5. A plain scan gives the same chapters, or the same reason for finding none.
 6. No description, however odd or long, crashes or stalls a batch.
 7. Three or more evenly spaced lines that rise from 0:00 inside the video, and aren't all lookalikes, lose no chapter to a lookalike's word, except quarter hours at their end.
+8. No rule that wins back a chapter or a title lets in a schedule, a reading list or a list of scores that has no 0:00 and would otherwise be refused.
 
 ## Other rules
 Times and titles:
@@ -53,4 +54,6 @@ Lookalikes:
 - Lookalikes include all the times in `8:00-9:30 PM`, `John 3:16-4:10` and `John 3:16-18, 4:10`, up to a reference's 17th number. With spaces around the dash, the time of day or the verse is read as a title.
 - A list of starts that begins after the first minute is refused if a quarter of its lines are lookalikes or mention a score, or if all its times could be quarter hours of the day.
 - Lines that are set apart at the end of a list are dropped if they're all lookalikes or scores, or all quarter hours when the list's times aren't. So is a single line that ends in a time, if the list has no other breaks.
+- If the list starts at 0:00, and the first of those quarter hours is before 17:00, they're chapters as far as they rise from its last chapter and lie inside the video. The rest aren't counted in `skipped`, and don't spoil the list.
+- That brings back no line that's dropped for another reason, and such a line doesn't count as the first. Those are a section of nothing but lookalikes or scores, a lookalike at the end of the list or at either end of a section, and the single line that ends in a time.
 - Durations are refused if all their lines, or all but one, are lookalikes.

@@ -107,13 +107,13 @@ pub simd fn best(text: Str, layouts: Layouts, video_seconds: Int) -> Choice fail
       found = starts.extent_of_list(text, entries, cuts, next, ends_in_time, video_seconds)
       extent = Extent { from: cuts[next].from, end: found.end, next: cuts[found.next - 1].to }
       next = found.next
-      spec search = search.after_starts(entries, extent)
+      spec search = search.after_starts(entries, extent, ends_in_time)
       if extent.reach() <= lines_explained or (extent.reach() == 1 and refused_size >= 1) {
         continue
       }
 
       choice = starts.choice_of(
-        text, entries, extent, found.is_rising, video_seconds,
+        text, entries, extent, found.is_rising, ends_in_time, video_seconds,
       ) catch refusal {
         size = extent.end - extent.from
         if size > refused_size { (reason, refused_size) = (refusal, size) }

@@ -102,6 +102,7 @@ pub inline fn choice_of(
   entries: [Entry],
   extent: sections.Extent,
   is_rising: Bool,
+  ends_in_time: Bool,
   video_seconds: Int,
 ) -> Choice fails NoChapters {
   from entries
@@ -109,7 +110,7 @@ pub inline fn choice_of(
   proved require extent.next <= entries.size, are_in(entries, text), are_sound(text, entries)
   proved require not is_rising or are_rising(entries, extent.from, extent.end)
   spec whole = entries[extent.from..extent.end]
-  spec expected = lines.of(text, entries, extent, video_seconds)
+  spec expected = lines.of(text, entries, extent, ends_in_time, video_seconds)
   claim if plain.marks_of(text, whole, expected.listed, video_seconds) returns marks {
     succeeds
       and are_marks_of(marks, result.picks.entries(), :starts)
@@ -134,7 +135,7 @@ pub inline fn choice_of(
   (candidates, count) = if is_usual {
     (Picks.all(without_end_marker(trimmed, video_seconds)), list.size)
   } else {
-    found = lines.of(text, entries, extent, video_seconds)
+    found = lines.of(text, entries, extent, ends_in_time, video_seconds)
     (Picks.only(found.listed), found.count)
   }
 

@@ -65,7 +65,12 @@ test "even lines that rise from 0:00 lose only their last lookalikes on quarter 
   are_all_lookalikes = lines.all(line => line.is_lookalike)
   while lines is [.., last] and last.is_lookalike and last.seconds % 15 == 0 { _ = lines.pop() }
   if are_all_lookalikes or lines.size < 2 {
-    expect answer(text, 7200) == if style is :time_last { "no_list" } else { "times_of_day" }
+    reason = answer(text, 7200)
+    expect if style is :time_last {
+      reason is "no_list" | "scripture"
+    } else {
+      reason == "times_of_day"
+    }
   } else {
     expect answer(text, 7200) == shown(lines)
     expect skipped(list, 7200) == size - lines.size
@@ -108,8 +113,9 @@ test "round times after a break have to start before 17:00, and not be lookalike
 test "a list from 0:00 keeps its round times, wherever it has breaks and whatever follows them" (
   style: Style,
 ) {
-  // The first two times after 0:00 aren't round, the last two are, and the rest may be.
-  size = 5 + Sim.below(6)
+  // The first two times after 0:00 aren't round, the last two are, and the rest may be. They're all
+  // before 17:00, and the last two are set apart together.
+  size = 5 + Sim.below(5)
   lines = List.filled_by(size, i => {
     is_round = i == 0 or i >= size - 2 or (i > 2 and Sim.below(2) == 0)
     Line { seconds: 120 * i + if is_round { 0 } else { 7 }, title: "Soup", is_lookalike: false }
@@ -117,17 +123,17 @@ test "a list from 0:00 keeps its round times, wherever it has breaks and whateve
 
   var text = ""
   for i, line in lines {
-    if i == size - 2 or (i > 2 and Sim.below(3) == 0) { text.add("\nNext part\n") }
+    if i == size - 2 or (2 < i < size - 2 and Sim.below(3) == 0) { text.add("\nNext part\n") }
     text.add(style.write(line.seconds, line.title) + "\n")
   }
 
-  // These are past the end of the video, or don't rise.
-  first = sim.one_of([1200, 1215, 15, 120 * (size - 1)])
+  // These are past the end of the video, or don't rise. No times add up to its length.
+  first = sim.one_of([1140, 1155, 120, 120 * (size - 1)])
   text.add(sim.one_of(["", "\nTonight\n"]))
   for _ in 0..Sim.below(9) { text.add(style.write(first, "Doors") + "\n") }
 
-  expect answer(text, 1200) == shown(lines)
-  expect skipped(text, 1200) == 0
+  expect answer(text, 1140) == shown(lines)
+  expect skipped(text, 1140) == 0
 }
 
 test "round times after a break are chapters as far as they rise from the last chapter" {
@@ -152,4 +158,11 @@ test "a lookalike in the middle of a round section is a chapter" {
 
 test "a list that starts a second later drops its round ending" {
   expect answer("0:01 A\n1:32 B\n4:10 C\n\n6:00 Outro", 600) == "0:01 A; 1:32 B; 4:10 C"
+}
+
+test "a single line that ends in a time stays, if it's not the last of its list" {
+  expect answer("Intro 0:00\nSoup 1:32\n\nPie 4:10\n\nA 5:00\nB 6:00", 600)
+    == "{menu_chapters}; 5:00 A; 6:00 B"
+  expect answer("Sale ends at 0:00\nA 0:00\n\nB 2:07\n\nLive at 4:00\nJohn 1:01", 600)
+    == "0:00 A; 2:07 B"
 }

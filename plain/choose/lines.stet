@@ -4,6 +4,7 @@
 import ../read/entry { Entry, are_in }
 import ../read/lookalikes { is_quarter_hour }
 import ../read/sound { are_sound }
+import ./endings
 import ./noise
 import ./sections { Extent }
 import ./starts { without_end_marker }
@@ -11,7 +12,13 @@ import ./starts { without_end_marker }
 // `count` also counts the list's lines that were dropped, unless they were set apart.
 pub data Lines { listed: List<Entry>, count: Size } where listed.size <= count
 
-pub fn of(text: Str, entries: [Entry], extent: Extent, video_seconds: Int) -> Lines {
+pub fn of(
+  text: Str,
+  entries: [Entry],
+  extent: Extent,
+  ends_in_time: Bool,
+  video_seconds: Int,
+) -> Lines {
   require video_seconds > 0, extent.next <= entries.size
   proved require are_in(entries, text)
   spec list = entries[extent.from..extent.end]
@@ -36,7 +43,12 @@ pub fn of(text: Str, entries: [Entry], extent: Extent, video_seconds: Int) -> Li
     noise.trimmed(text, lines[..count])
   }
 
-  Lines { listed: without_end_marker(kept, video_seconds), count }
+  listed = without_end_marker(kept, video_seconds)
+  if lines[0].seconds > 0 { return Lines { listed, count } }
+
+  widened = Extent { ..extent, end: extent.from + count }
+  ending = endings.round_times_after(listed, text, entries, widened, ends_in_time, video_seconds)
+  Lines { listed: listed + ending, count: count + ending.size }
 }
 
 // Some of a list's lines, by their places in it.
@@ -45,8 +57,8 @@ data Run { from: Size, to: Size } where from < to
 // Any two times are in order half the time.
 const lines_to_trust = 3
 
-// In a steady run, a word such as "is" or "job" is just part of a title. Returns that run up to the
-// last lookalike that it speaks for, or none if there isn't one.
+// In a steady run, a word such as "is" or "job" is just part of a title. Returns that run as far as
+// its last lookalike, since any lines after that may be doubtful for other reasons.
 fn trusted_run(text: Str, lines: [Entry], video_seconds: Int) -> Run? {
   require not lines.is_empty()
   proved require are_in(lines, text)
@@ -64,8 +76,8 @@ fn trusted_run(text: Str, lines: [Entry], video_seconds: Int) -> Run? {
     not (is_lookalike(text, line) and is_quarter_hour(line.stamp()))
   })
 
-  last_lookalike = try steady[..last + 1].find_last_where(line => is_lookalike(text, line))
-  Run { from: run.from, to: run.from + last_lookalike + 1 }
+  last_lookalike = try steady.find_last_where(line => is_lookalike(text, line))
+  Run { from: run.from, to: run.from + min(last, last_lookalike) + 1 }
 }
 
 // Finds the evenly spaced lines that rise inside the video, from the last of a list's opening

@@ -77,7 +77,7 @@ fn Search.try_layout(edit self, entries: [Entry], ends_in_time: Bool) {
         == (old self).after_layout(entries, ends_in_time)
 
     extent = sections.extent_of_list(@text, entries, from, ends_in_time, @video_seconds)
-    @try_starts(entries, extent)
+    @try_starts(entries, extent, ends_in_time)
     from = extent.next
   }
 }
@@ -94,7 +94,7 @@ fn Search.try_durations(edit self, list: [Entry]) {
   @offer(Choice { reading: :durations, marks: found, skipped: list.size - found.size })
 }
 
-fn Search.try_starts(edit self, entries: [Entry], extent: Extent) {
+fn Search.try_starts(edit self, entries: [Entry], extent: Extent, ends_in_time: Bool) {
   proved require are_in(entries, @text), extent.next <= entries.size
   claim never panics
   claim terminates
@@ -102,7 +102,7 @@ fn Search.try_starts(edit self, entries: [Entry], extent: Extent) {
   if extent.reach() <= @best.lines_explained() { return }
 
   list = entries[extent.from..extent.end]
-  Lines { listed, count } = lines.of(@text, entries, extent, @video_seconds)
+  Lines { listed, count } = lines.of(@text, entries, extent, ends_in_time, @video_seconds)
   found = starts.marks_of(@text, list, listed, @video_seconds) catch reason {
     if list.size > @refused_size { (@reason, @refused_size) = (reason, list.size) }
     return

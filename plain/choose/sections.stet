@@ -87,6 +87,6 @@ fn resumes_after(entries: [Entry], mistake: Size) -> Bool {
 
 // One line that ends in a time, set apart from a list with no other breaks, is likelier to be a
 // result such as "Kiel - Flensburg 28:25" than a chapter.
-fn is_afterthought(list: [Entry], block: [Entry], ends_in_time: Bool) -> Bool {
+pub fn is_afterthought(list: [Entry], block: [Entry], ends_in_time: Bool) -> Bool {
   list.size >= 2 and block.size == 1 and ends_in_time
 }

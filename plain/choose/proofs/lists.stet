@@ -26,7 +26,7 @@ pub spec fn Search.after_lists(self, entries: [Entry], from: Size, ends_in_time:
 
   if from >= entries.size or not are_in(entries, @text) { return self }
   extent = sections.extent_of_list(@text, entries, from, ends_in_time, @video_seconds)
-  @after_starts(entries, extent).after_lists(entries, extent.next, ends_in_time)
+  @after_starts(entries, extent, ends_in_time).after_lists(entries, extent.next, ends_in_time)
 }
 
 pub fn Search.after_durations(self, list: [Entry]) -> Search {
@@ -38,11 +38,11 @@ pub fn Search.after_durations(self, list: [Entry]) -> Search {
   next
 }
 
-pub fn Search.after_starts(self, entries: [Entry], extent: Extent) -> Search {
+pub fn Search.after_starts(self, entries: [Entry], extent: Extent, ends_in_time: Bool) -> Search {
   proved require are_in(entries, @text), extent.next <= entries.size
   claim result.text == @text, result.video_seconds == @video_seconds
 
   var next = copy self
-  next.try_starts(entries, extent)
+  next.try_starts(entries, extent, ends_in_time)
   next
 }
