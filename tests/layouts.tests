@@ -1,4 +1,4 @@
-import ./helpers { answer }
+import ./helpers { answer, skipped }
 
 const menu = "0:00 Intro; 1:30 Soup; 4:10 Pie"
 
@@ -47,4 +47,10 @@ test "a title that looks like a label may still have a remark after its time" {
   expect answer("Intro 0:00\nTake 5 1:30 (live)", 600) == "0:00 Intro; 1:30 Take 5"
   remark = each("(1999)", "https://a.example")
   expect answer("Part 1 0:00 {remark}\nPart 2 1:30 {remark}", 600) == "0:00 Part 1; 1:30 Part 2"
+}
+
+test "a numbered time takes its title from the line beside it, if there is one" {
+  text = "1. 0:00\nIntro\n2. 1:30\nSoup\n3. 4:10\nPie"
+  expect answer(text, 900) == menu and skipped(text, 900) == 0
+  expect answer("1. 0:00\n2. 1:30\n3. 4:10", 900) == "0:00 1.; 1:30 2.; 4:10 3."
 }
