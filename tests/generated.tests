@@ -106,6 +106,38 @@ test "labels before a list's times don't change its chapters" {
   expect answer(labeled, 600) == answer(bare, 600)
 }
 
+test "numbers before bare times don't change their chapters" (as_durations: Bool) {
+  label = sim.one_of(["N. ", "N) ", "0N ", "#N - ", "[N] ", "► N: "])
+  style = sim.one_of(["T\nW\n", "T\nW\n\n", "(T)\r\nW\r\n", "W\nT\n", "W\nT\n\n"])
+  var text: Text = sim.one_of(["", "Chapters:\n"]), expected = List<Text>(), start = 0
+  for i in 0..2 + Sim.below(12) {
+    (title, duration) = (sim.one_of(titles), 60 + Sim.below(900))
+
+    // An intro or an outro often has no number.
+    number = if as_durations or Sim.below(4) < 3 { label.replace("N", "{i + 1}") } else { "" }
+    time = minutes(if as_durations { duration } else { start })
+    text.add(style.replace("T", number + time).replace("W", title))
+    expected.push("{minutes(start)} {title}")
+    start += duration
+  }
+
+  expect answer(text, start) == expected.join("; ")
+}
+
+test "numbered times with no 0:00 that are refused are still refused with titles beside them" {
+  times = List.filled_by(2 + Sim.below(6), _ => 60 + Sim.below(900))
+  video_seconds = sim.one_of([600, 1000, times[1..].sum()])
+  var untitled = "", titled = ""
+  for i, seconds in times {
+    untitled.add("{i + 1}. {minutes(seconds)}\n\n")
+    titled.add("{i + 1}. {minutes(seconds)}\n{sim.one_of(["Talk", "Talk", "Talk", ""])}\n")
+  }
+
+  _ = chapters.find(untitled, video_seconds) catch reason {
+    expect answer(titled, video_seconds) == reason.name
+  }
+}
+
 const words: List<Text> = [
   " ", " ", "\n", "\n", "\r\n", " - ", "|", "(", ")", "【", "）", ".", "#", "+", "🍲", "—", "é",
   "Soup", "John ", " PM", " at ", "score", "https://", "========================================",

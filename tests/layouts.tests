@@ -54,3 +54,17 @@ test "a numbered time takes its title from the line beside it, if there is one" 
   expect answer(text, 900) == menu and skipped(text, 900) == 0
   expect answer("1. 0:00\n2. 1:30\n3. 4:10", 900) == "0:00 1.; 1:30 2.; 4:10 3."
 }
+
+test "numbered times keep their numbers, if only some have a line beside them" {
+  text = each("Chapters:\n", "") + "1. 0:00\n2. 1:30\n{each("", "Part two\n")}3. 4:10\n4. 5:10\nBye"
+  expect answer(text, 900) == "0:00 1.; 1:30 2.; 4:10 3.; 5:10 4."
+}
+
+test "a number may be a title among others, and a year is always one" {
+  expect answer("Intro 0:00\nHi\n22 1:30\nHo\nPie 4:10\nHa", 900) == "0:00 Intro; 1:30 22; 4:10 Pie"
+  expect answer("1999 0:00\nWe met\n2004 1:30\nWe wed", 900) == "0:00 1999; 1:30 2004"
+}
+
+test "times that end their lines still win a tie with bare times" {
+  expect answer("0:00\nUn\n1:30\nDeux\n\nA 0:00\nB 1:30", 900) == "0:00 A; 1:30 B"
+}
