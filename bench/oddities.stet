@@ -55,6 +55,8 @@ fn any_pattern(edit rng: Rng) -> Text {
     "1. W (T)\n",
     "T\nW?\n",
     "W\n?T?\n\n",
+    "1. T\nW?\n",
+    "W\n?2)?T\n",
     "T W? | ",
     "T W? ",
     "T W\u{3000}",

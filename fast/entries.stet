@@ -10,7 +10,7 @@ import ../plain/read/entry { Entry, Layout, Line }
 import ../plain/read/model {
   are_stamps_before, are_stamps_of, entries_before, entries_of, is_stamp_of, stamps_from, stamps_of,
 }
-import ../plain/read/titles as plain_titles { trimmed }
+import ../plain/read/titles as plain_titles { is_list_number, trimmed }
 import ../plain/read/stamps { Stamp }
 import ../plain/scan { Span, advance }
 import ../terms/text as terms {
@@ -151,7 +151,7 @@ inline fn add_from_masks(
   proof trims_ink(index, tail, line.after(stamp), after)
   if before == 0 and after != 0 {
     layouts.add(:time_first, stamp, span_of(after, stamp.span.to), line)
-  } else if before != 0 and after == 0 {
+  } else if before != 0 and after == 0 and not is_list_number(index.text, span_of(before, from)) {
     layouts.add(:time_last, stamp, without_list_number(index, span_of(before, from)), line)
   } else if before == 0 {
     add_neighbors(edit layouts, index, line, stamp)
@@ -174,7 +174,9 @@ inline fn add_line(edit layouts: Layouts, index: Index, line: Line, stamp: Stamp
   (before, after) = (index.skip_decoration(line.from), index.skip_decoration(stamp.span.to))
   if before == stamp.span.from and after != line.to {
     layouts.add(:time_first, stamp, index.trimmed_back(after, line.to), line)
-  } else if before != stamp.span.from and after == line.to {
+  } else if before != stamp.span.from
+      and after == line.to
+      and not is_list_number(index.text, index.trimmed_back(before, stamp.span.from)) {
     layouts.add(:time_last, stamp, title_after_number(index, before, stamp.span.from), line)
   } else if before == stamp.span.from {
     add_neighbors(edit layouts, index, line, stamp)
@@ -203,8 +205,14 @@ inline fn title_after_number(index: Index, from: Size, to: Size) -> Span {
 // Offers the line on each side of a bare time as its title, if it has words but no time.
 simd fn add_neighbors(edit layouts: Layouts, index: Index, line: Line, stamp: Stamp) {
   proved require is_indexed(index, line), is_stamp_of(index.text, line.span(), stamp)
-  proved require plain.place_of(index.text, line, stamp) is :alone
-  claim adds_line(old layouts, layouts, index.text, line, [stamp])
+  proved require plain.place_of(index.text, line, stamp) is :alone | :numbered
+  claim layouts.may_have_other_times
+  claim every layout: Layout {
+    layouts.lists[Int(layout)]
+      == (old layouts).lists[Int(layout)]
+        + if layout is :time_last { [] } else { entries_of(index.text, line, [stamp], layout) }
+  }
+
   claim never panics
 
   layouts.may_have_other_times = true
@@ -244,7 +252,8 @@ simd fn add_among_words(edit layouts: Layouts, index: Index, line: Line, stamp: 
   layouts.may_have_other_times = true
   place = place_of(index, line, stamp)
   if place is :start | :either { add_time_first(edit layouts, index, line, stamp) }
-  if place is :end | :either { add_time_last(edit layouts, index, line, stamp) }
+  if place is :end | :either | :numbered { add_time_last(edit layouts, index, line, stamp) }
+  if place is :numbered { add_neighbors(edit layouts, index, line, stamp) }
 }
 
 inline fn add_time_first(edit layouts: Layouts, index: Index, line: Line, stamp: Stamp) {
@@ -352,7 +361,7 @@ simd fn add_crowded_line(edit layouts: Layouts, index: Index, line: Line, stamps
 
   layouts.may_have_other_times = true
   (first, last) = (stamps[0], stamps[stamps.size - 1])
-  if place_of(index, line, last) is :end | :either {
+  if place_of(index, line, last) is :end | :either | :numbered {
     add_time_last(edit layouts, index, line, last)
   }
 
@@ -409,10 +418,12 @@ inline fn place_of(index: Index, line: Line, stamp: Stamp) -> Place {
     return if after == line.to { :alone } else { :start }
   }
 
-  if after == line.to { return :end }
-
   text = index.text.bytes
   end = index.skip_decoration_back(stamp.span.from)
+  if after == line.to {
+    return if is_list_number(text, Span { from: before, to: end }) { :numbered } else { :end }
+  }
+
   is_numbered = text[end - 1].is_digit() and text[before..end].count(byte => byte == ' ') <= 1
   is_heading = stamp.seconds == 0 and text[end..stamp.span.from].has(':')
   remark = plain.remark_in(text[stamp.span.to..after], text[after..line.to])

@@ -2,14 +2,16 @@
 
 part proofs/lists
 
-import ../plain/choose/lists as plain { Reading, Search, search_of }
+import ../plain/choose/lists as plain { Rank, Reading, Search, search_of }
 import ../plain/choose/durations as plain_durations
 import ../plain/choose/marks { are_marks_of }
+import ../plain/choose/numbers { is_second_try }
 import ../plain/choose/sections { Extent }
 import ../plain/read/model
 import ../plain/read/sound { are_sound }
 import ../plain/choose/reasons { NoChapters }
 import ../plain/read/entry { Entry, Layout, are_in }
+import ../plain/read/titles { is_list_number }
 import ./entries { Layouts }
 import ./blocks { Block, end_of_first }
 import ./durations
@@ -50,7 +52,7 @@ pub simd fn best(text: Str, layouts: Layouts, video_seconds: Int) -> Choice fail
   claim if succeeds { result.is_sound(text, video_seconds) }
   claim if succeeds { fit(result.picks.entries(), result.reading, video_seconds) }
 
-  var best: Choice? = none, lines_explained: Size = 0, cuts = List<Block>()
+  var best: Choice? = none, rank = Rank {}, cuts = List<Block>()
   cuts.reserve(room_for_most_blocks)
 
   // These are about the longest list that has been refused.
@@ -65,7 +67,7 @@ pub simd fn best(text: Str, layouts: Layouts, video_seconds: Int) -> Choice fail
     spec before = search_of(text, video_seconds, layout)
 
     invariant before.text == text and before.video_seconds == video_seconds
-    invariant keeps_step(before, best, lines_explained, reason, refused_size)
+    invariant keeps_step(before, best, rank, reason, refused_size)
     invariant refused_size > 0
       or reason == if layouts.may_have_other_times { :no_list } else { :no_times }
     invariant (best is none and refused_size == 0)
@@ -76,7 +78,7 @@ pub simd fn best(text: Str, layouts: Layouts, video_seconds: Int) -> Choice fail
     proof sound.entries_are_sound(text, Layout.all[layout])
     spec after = search_of(text, video_seconds, layout + 1)
     prove after == before.after_layout(entries, ends_in_time)
-    if entries.size <= lines_explained {
+    if not rank.may_lose_to(entries.size) {
       proof short_layout_changes_nothing(before, entries, ends_in_time)
       continue
     }
@@ -84,13 +86,16 @@ pub simd fn best(text: Str, layouts: Layouts, video_seconds: Int) -> Choice fail
     blocks.cut(entries, edit cuts)
 
     tracks = durations.find_list(entries, cuts, video_seconds)
-    if tracks.size > max(lines_explained, 1)
+    if tracks.size > 1
+        and rank.may_lose_to(tracks.size)
         and noise.trimmed(text, tracks).size >= 2
         and durations.tracks_of(tracks, video_seconds) is some(picks) {
       proof sound.parts_are_sound(text, tracks, entries)
       proof plain_durations.total_is_of_tracks(tracks, video_seconds)
-      lines_explained = tracks.size
-      best = Choice { reading: :durations, skipped: tracks.size - picks.entries().size, picks }
+      choice = Choice { reading: :durations, skipped: tracks.size - picks.entries().size, picks }
+      if winning_rank(text, choice, tracks, rank, refused_size) is some(higher) {
+        (best, rank) = (choice, higher)
+      }
     }
 
     spec var search = before.after_durations(plain_durations.find_list(entries, video_seconds))
@@ -98,7 +103,7 @@ pub simd fn best(text: Str, layouts: Layouts, video_seconds: Int) -> Choice fail
     while next < cuts.size {
       invariant next <= cuts.size and search.text == text and search.video_seconds == video_seconds
       invariant search.after_lists(entries, end_of_first(cuts, next), ends_in_time) == after
-      invariant keeps_step(search, best, lines_explained, reason, refused_size)
+      invariant keeps_step(search, best, rank, reason, refused_size)
       invariant refused_size > 0
         or reason == if layouts.may_have_other_times { :no_list } else { :no_times }
       invariant if best is some(choice) { choice.is_sound(text, video_seconds) }
@@ -108,24 +113,45 @@ pub simd fn best(text: Str, layouts: Layouts, video_seconds: Int) -> Choice fail
       extent = Extent { from: cuts[next].from, end: found.end, next: cuts[found.next - 1].to }
       next = found.next
       spec search = search.after_starts(entries, extent, ends_in_time)
-      if extent.reach() <= lines_explained or (extent.reach() == 1 and refused_size >= 1) {
+      if not rank.may_lose_to(extent.reach()) or (extent.reach() == 1 and refused_size >= 1) {
         continue
       }
 
+      list = entries[extent.from..extent.end]
       choice = starts.choice_of(
         text, entries, extent, found.is_rising, ends_in_time, video_seconds,
       ) catch refusal {
-        size = extent.end - extent.from
-        if size > refused_size { (reason, refused_size) = (refusal, size) }
+        if list.size > refused_size { (reason, refused_size) = (refusal, list.size) }
         continue
       }
 
-      if choice.picks.entries().size > lines_explained {
-        lines_explained = choice.picks.entries().size
-        best = choice
+      if winning_rank(text, choice, list, rank, refused_size) is some(higher) {
+        (best, rank) = (choice, higher)
       }
     }
   }
 
   best else fail reason
+}
+
+// Returns the rank of the choice that was made from `list`, if it replaces the best so far.
+inline fn winning_rank(
+  text: Str,
+  choice: Choice,
+  list: [Entry],
+  to_beat: Rank,
+  refused_size: Size,
+) -> Rank? {
+  proved require are_sound(text, choice.picks.entries()), are_in(list, text)
+  claim never panics
+  claim terminates
+
+  if refused_size > 0 and not to_beat.has_only_numbers and is_second_try(text, list) { return none }
+  picked = choice.picks.entries()
+  rank = Rank {
+    lines_explained: picked.size + if choice.reading is :durations { choice.skipped } else { 0 },
+    has_only_numbers: picked.all(entry => is_list_number(text, entry.title)),
+  }
+
+  if rank.beats(to_beat) { rank } else { none }
 }

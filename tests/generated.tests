@@ -124,9 +124,11 @@ test "numbers before bare times don't change their chapters" (as_durations: Bool
   expect answer(text, start) == expected.join("; ")
 }
 
-test "numbered times with no 0:00 that are refused are still refused with titles beside them" {
+test "titles don't let in a numbered list with no 0:00 that's refused without them" (
+  rest_adds_up: Bool,
+) {
   times = List.filled_by(2 + Sim.below(6), _ => 60 + Sim.below(900))
-  video_seconds = sim.one_of([600, 1000, times[1..].sum()])
+  video_seconds = if rest_adds_up { times[1..].sum() } else { sim.one_of([600, 1000]) }
   var untitled = "", titled = ""
   for i, seconds in times {
     untitled.add("{i + 1}. {minutes(seconds)}\n\n")

@@ -4,22 +4,18 @@ part of lists
 spec fn keeps_step(
   search: Search,
   best: Choice?,
-  lines_explained: Int,
+  rank: Rank,
   reason: NoChapters,
   refused_size: Int,
 ) -> Bool {
-  (if best is some(choice) {
-    choice.is_like(search.best)
-  } else {
-    search.best.marks.is_empty() and lines_explained == 0
-  })
-    and lines_explained == search.best.lines_explained()
+  (if best is some(choice) { choice.is_like(search.best) } else { search.best.marks.is_empty() })
+    and rank == search.rank()
     and refused_size == search.refused_size
     and search.reason == if refused_size == 0 { :no_list } else { reason }
 }
 
 proof fn short_layout_changes_nothing(search: Search, entries: [Entry], ends_in_time: Bool) {
-  require are_in(entries, search.text), entries.size <= search.best.lines_explained()
+  require are_in(entries, search.text), not search.rank().may_lose_to(entries.size)
   claim search.after_layout(entries, ends_in_time) == search
 
   prove search.after_durations(plain_durations.find_list(entries, search.video_seconds)) == search
@@ -33,7 +29,7 @@ proof fn short_lists_change_nothing(
   from: Size,
   ends_in_time: Bool,
 ) {
-  require are_in(entries, search.text), entries.size <= search.best.lines_explained()
+  require are_in(entries, search.text), not search.rank().may_lose_to(entries.size)
   decreases max(entries.size - from, 0)
   claim search.after_lists(entries, from, ends_in_time) == search
 

@@ -6,10 +6,12 @@ import ../read/entries { Layouts }
 import ../read/entry { Entry, Layout, are_in }
 import ../read/model { all_entries }
 import ../read/sound
+import ../read/titles { is_list_number }
 import ./durations
 import ./lines { Lines }
 import ./marks { Mark, are_in_order_within, are_titled_in }
 import ./noise
+import ./numbers
 import ./reasons { NoChapters }
 import ./sections { Extent }
 import ./starts
@@ -91,7 +93,7 @@ fn Search.try_durations(edit self, list: [Entry]) {
   // listed.
   if noise.trimmed(@text, list).size < 2 { return }
   found = durations.marks_of(list, @video_seconds) else return
-  @offer(Choice { reading: :durations, marks: found, skipped: list.size - found.size })
+  @offer(Choice { reading: :durations, marks: found, skipped: list.size - found.size }, list)
 }
 
 fn Search.try_starts(edit self, entries: [Entry], extent: Extent, ends_in_time: Bool) {
@@ -99,7 +101,7 @@ fn Search.try_starts(edit self, entries: [Entry], extent: Extent, ends_in_time: 
   claim never panics
   claim terminates
 
-  if extent.reach() <= @best.lines_explained() { return }
+  if not @rank().may_lose_to(extent.reach()) { return }
 
   list = entries[extent.from..extent.end]
   Lines { listed, count } = lines.of(@text, entries, extent, ends_in_time, @video_seconds)
@@ -108,17 +110,40 @@ fn Search.try_starts(edit self, entries: [Entry], extent: Extent, ends_in_time: 
     return
   }
 
-  @offer(Choice { reading: :starts, marks: found, skipped: count - found.size })
+  @offer(Choice { reading: :starts, marks: found, skipped: count - found.size }, list)
 }
 
-fn Search.offer(edit self, take choice: Choice) {
+fn Search.offer(edit self, take choice: Choice, list: [Entry]) {
   proved require choice.marks.size >= 2 and are_in_order_within(choice.marks, @video_seconds)
-  proved require are_titled_in(choice.marks, @text)
+  proved require are_titled_in(choice.marks, @text), are_in(list, @text)
 
-  if choice.lines_explained() > @best.lines_explained() { @best = choice }
+  may_have_been_refused = @refused_size > 0 and not @rank().has_only_numbers
+  if may_have_been_refused and numbers.is_second_try(@text, list) { return }
+  if choice.rank(@text).beats(@rank()) { @best = choice }
+}
+
+pub data Rank { lines_explained: Int = 0, has_only_numbers: Bool = false }
+
+// A list with only numbers for titles loses a tie, so that "1. 0:00" can take the title beside it.
+pub inline fn Rank.beats(self, other: Rank) -> Bool {
+  if @lines_explained != other.lines_explained { return @lines_explained > other.lines_explained }
+  other.has_only_numbers and not @has_only_numbers
+}
+
+pub inline fn Rank.may_lose_to(self, size: Size) -> Bool {
+  Rank { lines_explained: size }.beats(self)
+}
+
+pub fn Search.rank(self) -> Rank {
+  if @best.marks.is_empty() { Rank {} } else { @best.rank(@text) }
 }
 
 // A list of durations only skips its total, which counts in its favor.
-pub fn Choice.lines_explained(self) -> Int {
-  if @reading is :durations { @marks.size + @skipped } else { @marks.size }
+pub fn Choice.rank(self, text: Str) -> Rank {
+  proved require are_titled_in(@marks, text)
+
+  Rank {
+    lines_explained: if @reading is :durations { @marks.size + @skipped } else { @marks.size },
+    has_only_numbers: @marks.all(mark => is_list_number(text, mark.title)),
+  }
 }

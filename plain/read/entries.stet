@@ -88,12 +88,12 @@ fn Layouts.add_line(edit self, text: Str, line: Line, stamps: [Stamp]) {
     @time_first.push(Entry(first, titles.trimmed(text, line.after(first)), line.number))
   }
 
-  if last_place is :end | :either {
+  if last_place is :end | :either | :numbered {
     title = titles.without_list_number(text, titles.trimmed(text, line.before(last)))
     @time_last.push(Entry(last, title, line.number))
   }
 
-  if first_place is :alone { @add_neighbors(text, line, first) }
+  if first_place is :alone | :numbered { @add_neighbors(text, line, first) }
   if first_place is :start | :either and stamps.size >= 3 {
     @one_line.append(one_line_list(text, line, stamps))
   }
@@ -165,8 +165,8 @@ pub fn ends_with_separator(text: Str, span: Span) -> Bool {
 }
 
 // Where a stamp stands in its line, if decoration is ignored. In "Part 2 1:30 (Soup)", the title
-// could be on either side.
-pub type Place = alone | start | end | either | middle
+// could be on either side. In "2. 1:30", it could be the number, or on another line.
+pub type Place = alone | numbered | start | end | either | middle
 
 pub fn place_of(text: Str, line: Line, stamp: Stamp) -> Place {
   proved require is_stamp_of(text, line.span(), stamp)
@@ -176,9 +176,14 @@ pub fn place_of(text: Str, line: Line, stamp: Stamp) -> Place {
   claim if is_first {
     result == if is_last { :alone } else { :start }
   } else if is_last {
-    result is :end
+    result
+      == if titles.is_list_number(text, titles.trimmed(text, line.before(stamp))) {
+        :numbered
+      } else {
+        :end
+      }
   } else {
-    result is not :alone
+    result is not :alone | :numbered
   }
 
   claim never panics
@@ -190,7 +195,11 @@ pub fn place_of(text: Str, line: Line, stamp: Stamp) -> Place {
     return if after == line.to { :alone } else { :start }
   }
 
-  if after == line.to { return :end }
+  if after == line.to {
+    words = titles.trimmed(text, line.before(stamp))
+    return if titles.is_list_number(text, words) { :numbered } else { :end }
+  }
+
   has_label = is_label(text, Span { from: before, to: stamp.span.from }, stamp)
   place_between(has_label, remark_in(text[stamp.span.to..after], text[after..line.to]))
 }

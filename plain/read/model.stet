@@ -64,15 +64,16 @@ pub spec fn entries_of(text: Str, line: Line, stamps: [Stamp], layout: Layout) -
     :time_first if place is :start | :either => [
       Entry(first, trimmed(text, line.after(first)), line.number),
     ]
-    :time_last if place_of(text, line, last) is :end | :either => {
+    :time_last if place_of(text, line, last) is :end | :either | :numbered => {
       [Entry(last, without_list_number(text, trimmed(text, line.before(last))), line.number)]
     }
-    :time_above if place is :alone and title_line(text, line.to + 1) is some(title) => [
+    :time_above if place is :alone | :numbered and title_line(text, line.to + 1) is some(title) => [
       Entry(first, title, line.number),
     ]
-    :time_below if place is :alone and title_line(text, line.from - 1) is some(title) => [
-      Entry(first, title, line.number),
-    ]
+    :time_below
+      if place is :alone | :numbered and title_line(text, line.from - 1) is some(title) => [
+        Entry(first, title, line.number),
+      ]
     :one_line if place is :start | :either and stamps.size >= 3 => one_line_list(text, line, stamps)
     else => []
   }

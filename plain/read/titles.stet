@@ -108,6 +108,15 @@ pub fn without_list_number(text: Str, title: Span) -> Span {
   if is_list_number { Span { from: words, to: title.to } } else { title }
 }
 
+// Says whether a trimmed title is nothing but the number of a "1." or a "12)".
+pub inline fn is_list_number(text: [u8], title: Span) -> Bool {
+  proved require title.to <= text.size
+
+  text[title.from..title.to] is ['0'..='9']
+    | ['0'..='9', '0'..='9']
+    | ['0'..='9', '0'..='9', '0'..='9']
+}
+
 fn skip_digits(text: Str, from: Size) -> Size {
   require text.is_boundary(from)
   claim result == digits_end(text, from), text.is_boundary(result)
