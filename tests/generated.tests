@@ -92,14 +92,14 @@ test "fractions of a second don't change a list's chapters, in any style" (is_ra
   expect answer(text, 600) == expected.join("; ")
 }
 
-test "labels before a list's times don't change its chapters" {
+test "labels before a list's times don't change its chapters" (has_heading: Bool) {
   label = sim.one_of(["N. ", "N) ", "N ", "#N - ", "Part N: "])
   var bare = "", labeled = ""
   for i in 0..2 + Sim.below(6) {
     title = sim.one_of(["W", "(W)", "[W]", "(Not) W (live)"]).replace("W", "Soup")
     line = "{minutes(70 * i)}{sim.one_of([" ", " - "])}{title}\n"
     bare.add(line)
-    is_heading = i == 0 and Sim.below(2) == 0
+    is_heading = i == 0 and has_heading
     labeled.add((if is_heading { "Chapters: " } else { label.replace("N", "{i + 1}") }) + line)
   }
 
@@ -212,8 +212,10 @@ test "the rules hold for a messy list" (size: u8) {
   }
 }
 
-test "a mistake with three lines after it costs one chapter, wherever the list has breaks" {
-  size = 5 + Sim.below(8)
+test "a mistake with three lines after it costs one chapter, wherever the list has breaks" (
+  extra: u8,
+) {
+  size = 5 + Int(extra % 8)
   (wrong, video_seconds) = (1 + Sim.below(size - 4), 60 * size)
   var text = "0:00 Intro"
   for i in 1..size {
