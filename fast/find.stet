@@ -12,13 +12,12 @@ import ../plain/find as plain { has_title, is_answer, refusal_of }
 import ../plain/read/entry { Entry }
 import ../plain/read/model
 import ../plain/read/sound { are_sound, is_sound }
-import ../terms/text as terms { is_padded }
+import ../terms/text as terms
 import ../terms/times
 import ./entries
 import ./index { Bitmaps, Index }
 import ./lists
 import ./picks { add_up, fit }
-import ./search { min_size }
 import ./titles { is_indexed_title, with_marks }
 
 pub fn find(description: Str, video_seconds: Int) -> ChapterList fails NoChapters {
@@ -36,28 +35,12 @@ pub fn find(description: Str, video_seconds: Int) -> ChapterList fails NoChapter
   }
 
   if video_seconds < 1 { fail :invalid_length }
-  if description.size >= min_size {
-    return find_in(description, description.bytes, video_seconds)
-  }
-
-  if not description.has(':') {
-    proof model.skips_lines(description, 0, description.size + 1)
-    fail :no_times
-  }
-
-  // Blank lines at the end change nothing, and give the masks a whole window to read.
-  var padded = [u8('\n'); min_size]
-  padded[..description.size].copy_from(description.bytes)
-  find_in(description, padded, video_seconds)
+  find_in(description, video_seconds)
 }
 
-// Only the search for colons and the bitmaps read `padded`, which is the description with any
-// padding.
-simd fn find_in(description: Str, padded: [u8], video_seconds: Int) -> ChapterList
-    fails NoChapters {
+simd fn find_in(description: Str, video_seconds: Int) -> ChapterList fails NoChapters {
   from description
-  require padded.size >= min_size, video_seconds > 0
-  proved require is_padded(padded, description), padded.size == max(description.size, min_size)
+  require video_seconds > 0
   claim (if fails reason { some(reason) } else { none }) == refusal_of(description, video_seconds)
   claim if succeeds { is_answer(result, description, video_seconds) }
   claim never panics
@@ -73,12 +56,11 @@ simd fn find_in(description: Str, padded: [u8], video_seconds: Int) -> ChapterLi
     have_their_own_times(result.chapters, result.reading, description, video_seconds)
   }
 
-  colon = search.first_colon(padded) else {
+  bitmaps = Bitmaps.of(description) else {
     proof model.skips_lines(description, 0, description.size + 1)
     fail :no_times
   }
 
-  bitmaps = Bitmaps.of(padded, colon, proof_only(description))
   index = bitmaps.index(description)
   layouts = entries.by_layout(index)
   choice = lists.best(description, layouts, video_seconds)

@@ -72,7 +72,30 @@ pub spec fn Bitmaps.are_of(self, text: Str) -> Bool {
 
 inline fn bitmap_size(text: [u8]) -> Size { (max(text.size, min_size) >> 3) + 24 }
 
-pub simd fn Bitmaps.of(padded: [u8], first_colon: Size, text: ProofOnly<Str>) -> Bitmaps {
+// Returns none if the text has no colon between digits.
+pub inline fn Bitmaps.of(text: Str) -> Bitmaps? {
+  claim if result is some(bitmaps) {
+    bitmaps.are_of(text)
+  } else {
+    has_no_colon(text, 0, text.size)
+  }
+
+  claim never panics
+  claim terminates
+
+  if text.size >= min_size {
+    return Bitmaps.of_padded(text.bytes, try search.first_colon(text.bytes), proof_only(text))
+  }
+
+  if not text.has(':') { return none }
+
+  // Blank lines at the end change nothing, and give the masks a whole window to read.
+  var padded = [u8('\n'); min_size]
+  padded[..text.size].copy_from(text.bytes)
+  Bitmaps.of_padded(padded, try search.first_colon(padded), proof_only(text))
+}
+
+simd fn Bitmaps.of_padded(padded: [u8], first_colon: Size, text: ProofOnly<Str>) -> Bitmaps {
   require padded.size >= min_size, first_colon < padded.size
   proved require is_padded(padded, text), padded.size == max(text.size, min_size)
   proved require is_colon_at(text, first_colon), has_no_colon(text, 0, first_colon)

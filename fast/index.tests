@@ -4,7 +4,7 @@ import ../plain/read/titles { bracket_at }
 // text isn't indexed.
 fn expect_scans_agree(inside: Str, offset: Size) {
   (text, at) = ("1:1\n{inside}\n1:1".pad_end(min_size), offset + 4)
-  bitmaps = Bitmaps.of(text, 1, proof_only(text))
+  bitmaps = Bitmaps.of(text) else panic("the text has a time")
   (index, line) = (bitmaps.index(text), scan.line_around(text, at))
   after = Span { from: at, to: line.to }
   expect index.skip_decoration(at) == scan.skip_decoration(text, at)
@@ -20,7 +20,7 @@ test "the index covers the lines on each side of the only time, wherever that is
       colon = margin + size + 3
       expect search.first_colon(text) == colon and search.last_colon(text) == colon
 
-      bitmaps = Bitmaps.of(text, colon, proof_only(text))
+      bitmaps = Bitmaps.of(text) else panic("the text has a time")
       index = bitmaps.index(text)
       expect index.line_start(colon - 2) == margin + 1
       expect index.line_end(colon + 3) == colon + 3 + size
@@ -49,7 +49,7 @@ test "the scans agree on which characters are decoration or brackets" {
   }
 
   text.add("1:1")
-  bitmaps = Bitmaps.of(text, 1, proof_only(text))
+  bitmaps = Bitmaps.of(text) else panic("the text has a time")
   index = bitmaps.index(text)
   for at in starts {
     expect index.skip_decoration(at) == scan.skip_decoration(text, at)
