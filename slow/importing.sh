@@ -13,6 +13,5 @@ sed -n '/^```stet$/,/^```$/p' "$package/README.md" | grep -v '^```' > main.stet
 report=$(stet add "$package" video/chapters)
 if echo "$report" | grep -E 'panic|unproved|terminate'; then exit 1; fi
 stet build main.stet -o example
-test "$(./example)" = "0 to 90: Intro
-90 to 250: Soup
-250 to 600: Pie"
+cd "$package"
+sh test/readme.sh "$program/example"
