@@ -147,5 +147,9 @@ spec fn has_one_listable_time_at_most(description: Str) -> Bool {
 }
 
 spec fn has_listable_time(description: Str, at: Int) -> Bool {
+  opaque
+
+  claim if result { 0 <= at < description.size }
+
   time_at(description, at) is not none and not is_in_sentence(description, at)
 }

@@ -4,9 +4,12 @@ part proofs/lists
 
 import ../plain/choose/lists as plain { Rank, Reading, Search, search_of }
 import ../plain/choose/durations as plain_durations
+import ../plain/choose/lines
 import ../plain/choose/marks { are_marks_of }
+import ../plain/choose/noise as plain_noise
 import ../plain/choose/numbers { is_second_try }
 import ../plain/choose/sections { Extent }
+import ../plain/choose/starts as plain_starts
 import ../plain/read/model
 import ../plain/read/sound { are_sound }
 import ../plain/choose/reasons { NoChapters }
@@ -93,6 +96,7 @@ pub simd fn best(text: Str, layouts: Layouts, video_seconds: Int) -> Choice fail
       proof sound.parts_are_sound(text, tracks, entries)
       proof plain_durations.total_is_of_tracks(tracks, video_seconds)
       choice = Choice { reading: :durations, skipped: tracks.size - picks.entries().size, picks }
+      proof offers_durations(before, tracks, choice)
       if winning_rank(text, choice, tracks, rank, refused_size) is some(higher) {
         (best, rank) = (choice, higher)
       }
@@ -111,7 +115,11 @@ pub simd fn best(text: Str, layouts: Layouts, video_seconds: Int) -> Choice fail
 
       found = starts.extent_of_list(text, entries, cuts, next, ends_in_time, video_seconds)
       extent = Extent { from: cuts[next].from, end: found.end, next: cuts[found.next - 1].to }
+      prove extent
+        == sections.extent_of_list(text, entries, extent.from, ends_in_time, video_seconds)
+      prove extent.next <= entries.size
       next = found.next
+      spec previous = search
       spec search = search.after_starts(entries, extent, ends_in_time)
       if not rank.may_lose_to(extent.reach()) or (extent.reach() == 1 and refused_size >= 1) {
         continue
@@ -125,6 +133,7 @@ pub simd fn best(text: Str, layouts: Layouts, video_seconds: Int) -> Choice fail
         continue
       }
 
+      proof offers_starts(previous, entries, extent, ends_in_time, choice)
       if winning_rank(text, choice, list, rank, refused_size) is some(higher) {
         (best, rank) = (choice, higher)
       }
@@ -147,11 +156,17 @@ inline fn winning_rank(
   claim terminates
 
   if refused_size > 0 and not to_beat.has_only_numbers and is_second_try(text, list) { return none }
-  picked = choice.picks.entries()
-  rank = Rank {
-    lines_explained: picked.size + if choice.reading is :durations { choice.skipped } else { 0 },
+  rank = choice.rank(text)
+  if rank.beats(to_beat) { rank } else { none }
+}
+
+fn Choice.rank(self, text: Str) -> Rank {
+  proved require are_sound(text, @picks.entries())
+  claim never panics
+
+  picked = @picks.entries()
+  Rank {
+    lines_explained: if @reading is :durations { picked.size + @skipped } else { picked.size },
     has_only_numbers: picked.all(entry => is_list_number(text, entry.title)),
   }
-
-  if rank.beats(to_beat) { rank } else { none }
 }

@@ -14,6 +14,62 @@ spec fn keeps_step(
     and search.reason == if refused_size == 0 { :no_list } else { reason }
 }
 
+proof fn ranks_agree(text: Str, choice: Choice, other: plain.Choice) {
+  require choice.is_like(other), are_sound(text, choice.picks.entries())
+  claim marks.are_titled_in(other.marks, text), choice.rank(text) == other.rank(text)
+}
+
+spec fn is_after_offer(next: Search, search: Search, choice: Choice, list: [Entry]) -> Bool {
+  require are_in(list, search.text), are_sound(search.text, choice.picks.entries())
+
+  won = winning_rank(search.text, choice, list, search.rank(), search.refused_size)
+  rank = won else return next == search
+  choice.is_like(next.best)
+    and next.rank() == rank
+    and next.reason == search.reason
+    and next.refused_size == search.refused_size
+}
+
+proof fn offers_starts(
+  search: Search,
+  entries: [Entry],
+  extent: Extent,
+  ends_in_time: Bool,
+  choice: Choice,
+) {
+  require are_in(entries, search.text), extent.next <= entries.size
+  require are_sound(search.text, choice.picks.entries())
+
+  spec list = entries[extent.from..extent.end]
+  spec judged = lines.of(search.text, entries, extent, ends_in_time, search.video_seconds)
+
+  require plain_starts.marks_of(search.text, list, judged.listed, search.video_seconds) returns kept
+    and are_marks_of(kept, choice.picks.entries(), :starts)
+  require choice.reading is :starts, choice.skipped == judged.count - choice.picks.entries().size
+
+  claim is_after_offer(search.after_starts(entries, extent, ends_in_time), search, choice, list)
+
+  if plain_starts.marks_of(search.text, list, judged.listed, search.video_seconds) returns found {
+    ranks_agree(search.text, choice, plain.Choice { marks: found, skipped: choice.skipped })
+  }
+}
+
+proof fn offers_durations(search: Search, tracks: [Entry], choice: Choice) {
+  require are_in(tracks, search.text), are_sound(search.text, choice.picks.entries())
+  require plain_noise.trimmed(search.text, tracks).size >= 2
+  require plain_durations.marks_of(tracks, search.video_seconds) is not none
+  require choice.picks.entries() == plain_durations.tracks_in(tracks, search.video_seconds)
+  require choice.reading is :durations, choice.skipped == tracks.size - choice.picks.entries().size
+  claim is_after_offer(search.after_durations(tracks), search, choice, tracks)
+
+  found = plain_durations.marks_of(tracks, search.video_seconds) else return
+  ranks_agree(search.text, choice, plain.Choice {
+    reading: :durations,
+    marks: found,
+    skipped: choice.skipped,
+  })
+}
+
 proof fn short_layout_changes_nothing(search: Search, entries: [Entry], ends_in_time: Bool) {
   require are_in(entries, search.text), not search.rank().may_lose_to(entries.size)
   claim search.after_layout(entries, ends_in_time) == search

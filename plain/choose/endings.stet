@@ -3,7 +3,7 @@
 
 import ../read/entry { Entry, are_in }
 import ../read/lookalikes { is_quarter_hour }
-import ../read/sound { are_sound, comes_before }
+import ../read/sound { are_taken_from }
 import ./blocks
 import ./marks { longest_rising }
 import ./noise
@@ -55,7 +55,12 @@ fn candidates(text: Str, entries: [Entry], extent: Extent, video_seconds: Int) -
 
     block = entries[from..min(blocks.end_of(entries, from), extent.next)]
     fits = noise.is_timetable(block) or sections.carries_on(entries[..from], block, video_seconds)
-    if fits and not noise.are_all_doubtful(text, block) { found.extend(noise.trimmed(text, block)) }
+    if fits and not noise.are_all_doubtful(text, block) {
+      kept = noise.trimmed(text, block)
+      proof sound.part_is_taken(kept, text, entries, from, from + block.size)
+      proof sound.taken_parts_join(found, kept, text, entries, extent.end, from, from + block.size)
+      found.extend(kept)
+    }
 
     from += block.size
   }
@@ -81,21 +86,4 @@ fn is_afterthought(found: [Entry], entries: [Entry], from: Size, ends_in_time: B
   sections.is_afterthought(entries[from..first_end], found, ends_in_time)
     and first_end < entries.size
     and found == entries[first_end..blocks.end_of(entries, first_end)]
-}
-
-// These are some of the entries in from..to, in order.
-pub spec fn are_taken_from(
-  found: [Entry],
-  text: Str,
-  entries: [Entry],
-  from: Int,
-  to: Int,
-) -> Bool {
-  require 0 <= from <= to <= entries.size
-
-  found.size <= to - from
-    and (every entry in found {
-      any i in from..to { entry == entries[i] }
-    })
-    and (if are_sound(text, entries) { are_sound(text, found) })
 }

@@ -1,7 +1,7 @@
 // Says which of a list's lines are judged as starting points. Verses, scores and shows hardly ever
 // have a 0:00, so a list that starts there keeps some lines that any other would drop.
 
-import ../read/entry { Entry, are_in }
+import ../read/entry { Entry, are_in, is_part_of, slice_is_part }
 import ../read/lookalikes { is_quarter_hour }
 import ../read/sound { are_sound }
 import ./endings
@@ -35,19 +35,27 @@ pub fn of(
   claim terminates
 
   (lines, size) = (entries[extent.from..extent.next], extent.end - extent.from)
+  trimmed = noise.trimmed(text, entries[extent.from..extent.end])
+  if lines[0].seconds > 0 or trimmed.size == lines.size {
+    proof sound.part_is_taken(trimmed, text, entries, extent.from, extent.end)
+    return Lines { listed: without_end_marker(trimmed, video_seconds), count: size }
+  }
+
   trusted = trusted_run(text, lines, video_seconds)
   count = if trusted is some(run) { max(size, run.to) } else { size }
+  end = extent.from + count
   kept = if trusted is some(run) {
-    trimmed_around(text, lines[..count], run)
+    trimmed_around(text, entries[extent.from..end], run)
   } else {
-    noise.trimmed(text, lines[..count])
+    trimmed
   }
 
   listed = without_end_marker(kept, video_seconds)
-  if lines[0].seconds > 0 { return Lines { listed, count } }
 
-  widened = Extent { ..extent, end: extent.from + count }
+  widened = Extent { ..extent, end }
   ending = endings.round_times_after(listed, text, entries, widened, ends_in_time, video_seconds)
+  proof sound.part_is_taken(kept, text, entries, extent.from, end)
+  proof sound.taken_parts_join(listed, ending, text, entries, extent.from, end, extent.next)
   Lines { listed: listed + ending, count: count + ending.size }
 }
 
@@ -62,11 +70,10 @@ const lines_to_trust = 3
 fn trusted_run(text: Str, lines: [Entry], video_seconds: Int) -> Run? {
   require not lines.is_empty()
   proved require are_in(lines, text)
-  claim if result is some(run) { lines[0].seconds == 0 and run.to <= lines.size }
+  claim if result is some(run) { run.to <= lines.size }
   claim never panics
   claim terminates
 
-  if lines[0].seconds > 0 { return none }
   run = steady_run(lines, video_seconds)
   steady = lines[run.from..run.to]
   if steady.size < lines_to_trust or steady.all(line => is_lookalike(text, line)) { return none }
@@ -104,12 +111,14 @@ fn trimmed_around(text: Str, list: [Entry], run: Run) -> [Entry] {
   from list
   require run.to <= list.size
   proved require are_in(list, text)
+  claim is_part_of(result, list)
   claim never panics
   claim terminates
 
   var from: Size = 0, to = list.size
   while from < run.from and is_lookalike(text, list[from]) { from += 1 }
   while to > run.to and is_lookalike(text, list[to - 1]) { to -= 1 }
+  proof slice_is_part(list, from, to)
   list[from..to]
 }
 

@@ -1,7 +1,7 @@
 // Weighs the lookalikes in a list. One by itself proves little: "John 3:16" between two chapters,
 // in order, is a chapter about John.
 
-import ../read/entry { Entry, are_in }
+import ../read/entry { Entry, are_in, is_part_of, slice_is_part }
 import ../read/lookalikes { Lookalike }
 import ./reasons { NoChapters }
 
@@ -10,7 +10,7 @@ pub fn trimmed(text: Str, list: [Entry]) -> [Entry] {
   from list
   proved require are_in(list, text)
   claim result == without_lookalike_ends(text, list)
-  claim are_in(result, text), result.size <= list.size
+  claim are_in(result, text), result.size <= list.size, is_part_of(result, list)
   claim never panics
   claim terminates
 
@@ -31,6 +31,7 @@ pub fn trimmed(text: Str, list: [Entry]) -> [Entry] {
     rest = rest[..rest.size - 1]
   }
 
+  proof trimmed_is_part(text, list, 0, list.size)
   rest
 }
 
@@ -41,6 +42,20 @@ pub spec fn without_lookalike_ends(text: Str, list: [Entry]) -> [Entry] {
   if is_lookalike(text, list[0]) { return without_lookalike_ends(text, list[1..]) }
   last = list.size - 1
   if is_lookalike(text, list[last]) { without_lookalike_ends(text, list[..last]) } else { list }
+}
+
+proof fn trimmed_is_part(text: Str, list: [Entry], from: Int, to: Int) {
+  require 0 <= from <= to <= list.size
+  decreases to - from
+  claim is_part_of(without_lookalike_ends(text, list[from..to]), list)
+
+  slice_is_part(list, from, to)
+  if from < to {
+    prove list[from..to][1..] == list[from + 1..to]
+    prove list[from..to][..to - from - 1] == list[from..to - 1]
+    trimmed_is_part(text, list, from + 1, to)
+    trimmed_is_part(text, list, from, to - 1)
+  }
 }
 
 pub spec fn is_lookalike(text: Str, entry: Entry) -> Bool {

@@ -46,6 +46,46 @@ pub proof fn entries_are_sound(text: Str, layout: Layout) {
 pub proof fn parts_are_sound(text: Str, part: [Entry], entries: [Entry]) {
   require is_part_of(part, entries), are_sound(text, entries)
   claim are_sound(text, part)
+  claim if are_in(entries, text) { are_in(part, text) }
+}
+
+// Says what's true of any of the entries in from..to, if they're kept in order.
+pub spec fn are_taken_from(
+  taken: [Entry],
+  text: Str,
+  entries: [Entry],
+  from: Int,
+  to: Int,
+) -> Bool {
+  require 0 <= from <= to <= entries.size
+
+  taken.size <= to - from
+    and (every entry in taken {
+      any i in from..to { entry == entries[i] }
+    })
+    and (if are_sound(text, entries) { are_sound(text, taken) })
+}
+
+pub proof fn part_is_taken(part: [Entry], text: Str, entries: [Entry], from: Int, to: Int) {
+  require 0 <= from <= to <= entries.size,
+    are_in(entries, text),
+    is_part_of(part, entries[from..to])
+  claim are_taken_from(part, text, entries, from, to)
+}
+
+pub proof fn taken_parts_join(
+  first: [Entry],
+  second: [Entry],
+  text: Str,
+  entries: [Entry],
+  from: Int,
+  middle: Int,
+  to: Int,
+) {
+  require 0 <= from <= middle <= to <= entries.size
+  require are_taken_from(first, text, entries, from, middle)
+  require are_taken_from(second, text, entries, middle, to)
+  claim are_taken_from(first + second, text, entries, from, to)
 }
 
 // Returns where the titles start for the times in the line that starts at `at`.

@@ -68,7 +68,13 @@ pub inline fn with_empty_pairs(text: Str, title: Span) -> Span {
   claim terminates
 
   var to = title.to
-  while size_of_empty_pair(text.bytes[to..]) is some(size) { to += size }
+  while size_of_empty_pair(text.bytes[to..]) is some(size) {
+    invariant title.to <= to <= ink_from(text, title.to) and text.is_boundary(to)
+
+    prove is_utf8(text)
+    to += size
+  }
+
   Span { from: title.from, to }
 }
 
