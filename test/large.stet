@@ -47,6 +47,22 @@ fn main() {
     count,
     "{count} chapters",
   )
+  check("numbered times", lines(i => "{i % 999}. {hours(i)}\nPart"), count, "{count} chapters")
+  check("empty pairs", "0:00 a (b{"()".repeat(count * 10)}\n1:00 B", 600, "2 chapters")
+  check(
+    "a long run of lookalikes",
+    "A 0:00\n" + lines(i => "Go to {hours(i + 1)}"),
+    count + 1,
+    "{count + 1} chapters",
+  )
+  check("many openings", lines(i => "Go to 0:00" + "\n".repeat(i % 3)), 600, "no_list")
+  check(
+    "many round sections",
+    "0:00 A\n0:42 B\n" + lines(_ => "\n5:00 C\n6:00 D"),
+    600,
+    "4 chapters",
+  )
+  check("many round endings", lines(_ => "0:00 A\n0:42 B\n\n6:00 C"), 600, "3 chapters")
   check("bare times", lines(i => hours(i)), count, "no_list")
   check("one line of ranges", "0:10 to 0:20, ".repeat(count), 600, "no_list")
   check("one reference", "John {"3:16-4:10,".repeat(count)}", 600, "no_list")
