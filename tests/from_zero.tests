@@ -166,3 +166,14 @@ test "a single line that ends in a time stays, if it's not the last of its list"
   expect answer("Sale ends at 0:00\nA 0:00\n\nB 2:07\n\nLive at 4:00\nJohn 1:01", 600)
     == "0:00 A; 2:07 B"
 }
+
+test "a schedule doesn't spoil a list whose own times are all round" {
+  text = "0:00 Walk\n5:00 Run\n\n6:00 Rest\n\n18:00 Doors\n19:30 Show"
+  expect answer(text, 600) == "0:00 Walk; 5:00 Run; 6:00 Rest" and skipped(text, 600) == 0
+}
+
+test "such a list still carries on past a mistake, and counts it" {
+  text = "0:00 Walk\n5:00 Run\n\n6:00 Rest\n1:00 Oops\n8:00 Bye"
+  expect answer(text, 600) == "0:00 Walk; 5:00 Run; 6:00 Rest; 8:00 Bye"
+  expect skipped(text, 600) == 1
+}
