@@ -112,12 +112,12 @@ test "round times after a break have to start before 17:00, and not be lookalike
 
 test "a list from 0:00 keeps its round times, wherever it has breaks and whatever follows them" (
   style: Style,
+  is_all_round: Bool,
 ) {
-  // The first two times after 0:00 aren't round, the last two are, and the rest may be. They're all
-  // before 17:00, and the last two are set apart together.
+  // The last two times are round, before 17:00, and set apart together.
   size = 5 + Sim.below(5)
   lines = List.filled_by(size, i => {
-    is_round = i == 0 or i >= size - 2 or (i > 2 and Sim.below(2) == 0)
+    is_round = is_all_round or i == 0 or i >= size - 2 or (i > 2 and Sim.below(2) == 0)
     Line { seconds: 120 * i + if is_round { 0 } else { 7 }, title: "Soup", is_lookalike: false }
   })
 
@@ -133,7 +133,9 @@ test "a list from 0:00 keeps its round times, wherever it has breaks and whateve
   for _ in 0..Sim.below(9) { text.add(style.write(first, "Doors") + "\n") }
 
   expect answer(text, 1140) == shown(lines)
-  expect skipped(text, 1140) == 0
+
+  // A list of round times counts a few such lines as its mistakes.
+  expect is_all_round or skipped(text, 1140) == 0
 }
 
 test "round times after a break are chapters as far as they rise from the last chapter" {
