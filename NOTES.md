@@ -57,4 +57,5 @@ Lookalikes:
 - Lines that are set apart at the end of a list are dropped if they're all lookalikes or scores, or all quarter hours when the list's times aren't. So is a single line that ends in a time, if the list has no other breaks.
 - If the list starts at 0:00, and the first of those quarter hours is before 17:00, they're chapters as far as they rise from its last chapter and lie inside the video. The rest aren't counted in `skipped`, and don't spoil the list.
 - That brings back no line that's dropped for another reason, and such a line doesn't count as the first. Those are a section of nothing but lookalikes or scores, a lookalike at the end of the list or at either end of a section, and the single line that ends in a time.
+- A list whose own times are all quarter hours takes in any that follow it, and counts their mistakes as its own. If it starts at 0:00 and those would spoil it, all but its first section are treated as set apart.
 - Durations are refused if all their lines, or all but one, are lookalikes.

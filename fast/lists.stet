@@ -89,6 +89,10 @@ pub simd fn best(text: Str, layouts: Layouts, video_seconds: Int) -> Choice fail
     blocks.cut(entries, edit cuts)
 
     tracks = durations.find_list(entries, cuts, video_seconds)
+    prove are_in(tracks, text) by {
+      sound.parts_are_sound(text, plain_durations.find_list(entries, video_seconds), entries)
+    }
+
     if tracks.size > 1
         and rank.may_lose_to(tracks.size)
         and noise.trimmed(text, tracks).size >= 2

@@ -131,7 +131,7 @@ pub inline fn choice_of(
 
   // A list that starts at 0:00 seldom has lines to take back, so that's left to the plain rules.
   trimmed = noise.trimmed(text, list)
-  is_usual = list[0].seconds > 0 or trimmed.size == extent.reach()
+  is_usual = list[0].seconds > 0 or (trimmed.size == extent.reach() and not is_timetable(list))
   (candidates, count) = if is_usual {
     (Picks.all(without_end_marker(trimmed, video_seconds)), list.size)
   } else {

@@ -4,10 +4,12 @@
 import ../read/entry { Entry, are_in, is_part_of, slice_is_part }
 import ../read/lookalikes { is_quarter_hour }
 import ../read/sound { are_sound }
+import ./blocks
 import ./endings
+import ./marks { longest_rising }
 import ./noise
 import ./sections { Extent }
-import ./starts { without_end_marker }
+import ./starts { loses_too_many, marks_inside, without_end_marker }
 
 // `count` also counts the list's lines that were dropped, unless they were set apart.
 pub data Lines { listed: List<Entry>, count: Size } where listed.size <= count
@@ -25,12 +27,46 @@ pub fn of(
   claim result.count <= extent.reach(), are_in(result.listed, text)
   claim if are_sound(text, entries) { are_sound(text, result.listed) }
 
-  // A list gains no line unless it starts at 0:00, and one was going to be dropped.
-  claim if list[0].seconds > 0 or noise.trimmed(text, list).size == extent.reach() {
+  // A list gains no line unless it starts at 0:00, and is all round or was going to lose one.
+  claim if list[0].seconds > 0
+      or (noise.trimmed(text, list).size == extent.reach() and not noise.is_timetable(list)) {
     result.listed == without_end_marker(noise.trimmed(text, list), video_seconds)
       and result.count == list.size
   }
 
+  claim never panics
+  claim terminates
+
+  whole = taken_back(text, entries, extent, ends_in_time, video_seconds)
+  is_round =
+    entries[extent.from].seconds == 0 and noise.is_timetable(entries[extent.from..extent.end])
+  if not is_round or not is_spoiled(whole.listed, video_seconds) { return whole }
+
+  // A list of round times takes in any that follow it, even a schedule. So doubt them after all.
+  first_block = Extent { ..extent, end: min(blocks.end_of(entries, extent.from), extent.end) }
+  mended = taken_back(text, entries, first_block, ends_in_time, video_seconds)
+  if mended.count > first_block.end - extent.from { mended } else { whole }
+}
+
+fn is_spoiled(listed: [Entry], video_seconds: Int) -> Bool {
+  claim never panics
+  claim terminates
+
+  loses_too_many(longest_rising(marks_inside(listed, video_seconds)).size, listed.size)
+}
+
+// Trims a list, but takes back the lookalikes and the round ending that its 0:00 speaks for.
+fn taken_back(
+  text: Str,
+  entries: [Entry],
+  extent: Extent,
+  ends_in_time: Bool,
+  video_seconds: Int,
+) -> Lines {
+  require video_seconds > 0, extent.next <= entries.size
+  proved require are_in(entries, text)
+  claim result.count <= extent.reach(), are_in(result.listed, text)
+  claim if are_sound(text, entries) { are_sound(text, result.listed) }
   claim never panics
   claim terminates
 
