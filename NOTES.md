@@ -1,15 +1,8 @@
 # Notes
 
 ## Open questions
-- **What counts as a real list?** SPEC.md doesn't say, and came with no real descriptions. The thresholds below are judgment, and prefer missing a list to inventing one. They should be checked on a labeled sample.
-- **Which languages matter?** Titles may be in any, but the words that give away verses, scores and sentences are English. So `Juan 3:16`, `Romanos 8:28`, `Mateo 11:28` become chapters if they happen to rise and cover the video. Times need ASCII digits and colons, so `1：30` isn't one.
-- **Are several sentences a list, if each starts or ends with a time?** `0:00 was slow.` above `4:10 was fun.` has the shape of one, and so do `We chop by 0:00.` and `In 2019 0:00 was slow.` For now such lines become chapters, unless a word such as `at` comes before the time. One alone never does, but it can join a list, even one as short as `0:00 Intro`. Refusing `is` or `was` after a time would catch more, and lose titles such as `4:10 is it worth it?`. Those words only count in lower case, so `SKIP TO 8:01` is a chapter, as `As It Was 2:47` has to be.
-- **Should one mistake spoil a list?** For now its line is left out, and counted in `skipped`. But one that's beside a break, in a list's last three lines, may end the list there, since the rest can't be told from stray times.
-- **Should a list that starts at 0:00 be trusted to its end?** For now `6:00 Outro` after a blank line is taken for a show's time, and so is a whole section of round times, as in a workout. They aren't counted in `skipped`. A first or last chapter such as `Who she is 0:00` or `My new job 5:10` is dropped as a lookalike. Keeping these would let `18:00 Doors` and `Matthew 28:19` in too.
-- **Which time counts if a line has two?** For now `2:05 - 2:50 PM Keynote` starts at 2:05, as `4:10 - 5:00 AM alarm` does, so such a schedule is only refused if its times are round or don't cover the video. `Mark 1:31 - 4:10`, `Soup 1:30 / 4:10` and `Soup 1:30 (4:10)` are all read by 4:10. The alternative is to refuse such lists.
-- **Which side is the title on, if there are words on both?** For now it's after the time. So titles that are written above their times are all off by one if another line directly follows the list, and so are those of `Intro: 0:00, Soup: 1:30, Pie: 4:10, thanks`. The other choice would do that to a list directly under a heading.
-- **Is adding up enough?** For now `18:00 Doors`, `19:30 Show` are durations in a video of 37:30, and so are scores that add up. Refusing them would lose workouts and film scores. And a track that fills 95% of its video is taken for the total, so its list is refused.
-- **Should a list that starts after 0:00 get an opening chapter?** For now it doesn't, since no span of the description could be its title.
+- **Is `Outro 6:00` a chapter, by itself after the list's only break?** For now it's dropped and not counted, though `6:00 Outro` is kept. It would be dropped with any time, since it has the shape of the result `Kiel - Flensburg 28:25`.
+- **Should `1. 0:00` take the title beside it, if another line of its list has none?** For now the whole list keeps its numbers as titles. The alternative is to lose the untitled chapter, as a bare time does.
 
 ## Rules that must always hold
 1. Each chapter starts later than the one before it.

@@ -54,6 +54,19 @@ If there are no chapters, it fails with a `NoChapters`:
 
 It reads `0:00 Intro`, `1. Intro (0:00)`, `0:00 - 1:30 Intro`, a time on the line above or below its title, and `0:00 Intro | 1:30 Soup | 4:10 Pie`, with bullets, brackets, dashes or emoji around them. NOTES.md has the rules that it decides by.
 
+## Limits
+A description can't always settle what its writer meant. Here " / " separates lines.
+- **The thresholds are judgment,** and prefer missing a list to inventing one. `0:45 Soup / 7:10 Pie` is refused.
+- **The words that give lookalikes away are English,** though titles may be in any language. `Juan 3:16 / Romanos 8:28 / Mateo 11:28` is a list if it covers the video. Times need ASCII digits and colons, so `1：30` isn't one.
+- **A sentence that starts or ends with a time can be a chapter,** as in `0:00 Intro / 3:05 is the best bit`. A word such as `to` before the time only counts in lower case, so `SKIP TO 8:01` can be one too.
+- **A verse or a sentence directly under a list can join it,** if the list starts at 0:00, as in `Intro 0:00 / Soup 1:32 / John 3:16`. So can a time of day that isn't a quarter hour, such as `8:05 PM Live`.
+- **A schedule that starts before 17:00 can join a list** that starts at 0:00, as in `0:00 Intro / 1:32 Soup / (blank) / 9:00 Keynote / 12:30 Lunch`. From 17:00 on it's the other way round, and `17:00 Outro` in that place is dropped without being counted.
+- **A mistyped time costs its chapter,** and is counted in `skipped`. Beside a break in a list's last three lines it may end the list, and then isn't: `0:00 Intro / 1:32 Soup / 2:10 Pie / (blank) / 0:20 Tea / 5:10 Outro` ends with Pie.
+- **A line with two times may be read by the wrong one.** `2:05 - 2:50 PM Keynote` starts a chapter at 2:05, and both `Mark 1:31 - 4:10` and `Soup 1:30 (4:10)` start one at 4:10.
+- **With words on both sides of a time, its title is the later ones.** `Intro / 0:00 / Soup / 1:30 / Thanks` is titled Soup and Thanks.
+- **Adding up is enough for durations.** `18:00 Doors / 19:30 Show` is a list in a video of 37:30. And a track that fills 95% of its video is taken for the total, so `Suite 9:30 / Coda 0:31` is refused in one of 10:00.
+- **A list that starts after 0:00 gets no opening chapter,** since nothing could be its title. The first chapter of `0:45 Soup / 1:10 Pie / 2:00 Tea` starts at 0:45.
+
 ## Speed
 SIMD masks find colons between digits, 64 bytes at a time. A description with no such colon costs one pass and no allocation. In any other, the lines around the times are classified once, into bitmaps of colons, line edges, decoration and brackets, and the list is read from those.
 
@@ -78,9 +91,10 @@ These are proved of `find`, for every description and length:
 
 The proofs stop there, and these are only tested:
 - That it finds a list where there is one, chooses the right list and reading, trims titles to the right words, and gives the right reason. Two scans that refused everything would keep every rule above. The tests use written and generated descriptions, and none from real uploaders.
-- That sentences such as `He falls at 1:12`, which end in their times, are refused. Only a few English words give those away, and nothing gives away one that starts with its time (see NOTES.md).
+- That even lines which rise from 0:00 keep their lookalikes, that a list from 0:00 keeps its round ending, and that a numbered schedule is still refused with titles beside it.
+- That sentences such as `He falls at 1:12`, which end in their times, aren't a list by themselves. Only a few English words give those away, and they can still join a list (see Limits).
 - That `See 1:30 - 2:00 for the soup` and `By 1:30 (or so) we eat` make no chapter, and that a range's chapter starts at its first time.
-- What the two scans share: the lists of words and ornaments, most thresholds, and the rules for remarks, for spaces, for ranges of hours or verses, for a mistake beside a break, for marks around a title and for digits that are part of a word. A slip there would change both alike, so tests/words.tests and tests/limits.tests spell them out again.
+- What the two scans share: the lists of words and ornaments, most thresholds, and the rules for remarks, for spaces, for ranges of hours or verses, for a mistake beside a break, for what a list from 0:00 keeps, for numbered times, for fractions, for marks around a title and for digits that are part of a word. A slip there would change both alike, so the tests in tests/ spell them out again.
 - That hostile descriptions of up to 20 MB don't stall either scan. No limit on time or memory is proved.
 
 ## The code
@@ -92,4 +106,4 @@ fast/ is `find`. There classify.stet makes the masks, index.stet keeps them as b
 
 terms/ defines the words that the claims use, such as a time, a line and a sentence. plain/read/model.stet and plain/choose/rising.stet say which entries both scans find and keep, and plain/read/sound.stet proves what's true of those entries. Other lemmas are in each folder's proofs/. To read a file without its proofs, run `stet doc FILE --code`.
 
-To change a rule, change it in plain/ and then in fast/, and give bench/oddities.stet some text that it applies to. `stet test --scripts` compares the two on 550,000 descriptions, and `stet prove` fails until they agree on all. slow/importing.sh tries the package as a caller would, and isn't part of the gate.
+To change a rule, change it in plain/ and then in fast/, and give bench/oddities.stet some text that it applies to. `stet test --scripts` compares the two on 550,000 descriptions, and `stet prove` fails until they agree on all. test/readme.sh runs this page's first example, and compares its output with what's shown. slow/importing.sh does that after a real `stet add`, and isn't part of the gate.

@@ -1,0 +1,44 @@
+// These are the examples of README.md's limits. If one stops being true, change it there too.
+
+import ./helpers { answer }
+
+fn answer_to(lines: Str, video_seconds: Int) -> Text {
+  answer(lines.replace(" / ", "\n").replace("(blank)", ""), video_seconds)
+}
+
+test "a list may be missed" {
+  expect answer_to("0:45 Soup / 7:10 Pie", 600) == "no_list"
+  expect answer_to("1：30", 600) == "no_times"
+  expect answer_to("Suite 9:30 / Coda 0:31", 600) == "inconsistent"
+}
+
+test "verses or a schedule may be taken for a list" {
+  expect answer_to("Juan 3:16 / Romanos 8:28 / Mateo 11:28", 900)
+    == "3:16 Juan; 8:28 Romanos; 11:28 Mateo"
+  expect answer_to("18:00 Doors / 19:30 Show", 2250) == "0:00 Doors; 18:00 Show"
+}
+
+test "a sentence, a verse or a schedule may join a list" {
+  expect answer_to("0:00 Intro / 3:05 is the best bit", 600) == "0:00 Intro; 3:05 is the best bit"
+  expect answer_to("Intro 0:00 / SKIP TO 8:01", 600) == "0:00 Intro; 8:01 SKIP TO"
+  expect answer_to("Intro 0:00 / Soup 1:32 / John 3:16", 600) == "0:00 Intro; 1:32 Soup; 3:16 John"
+  expect answer_to("0:00 Intro / 1:32 Soup / 8:05 PM Live", 600)
+    == "0:00 Intro; 1:32 Soup; 8:05 PM Live"
+  expect answer_to("0:00 Intro / 1:32 Soup / (blank) / 9:00 Keynote / 12:30 Lunch", 900)
+    == "0:00 Intro; 1:32 Soup; 9:00 Keynote; 12:30 Lunch"
+}
+
+test "a list may end early, or start late" {
+  expect answer_to("0:00 Intro / 1:32 Soup / (blank) / 17:00 Outro", 1400)
+    == "0:00 Intro; 1:32 Soup"
+  expect answer_to("0:00 Intro / 1:32 Soup / 2:10 Pie / (blank) / 0:20 Tea / 5:10 Outro", 600)
+    == "0:00 Intro; 1:32 Soup; 2:10 Pie"
+  expect answer_to("0:45 Soup / 1:10 Pie / 2:00 Tea", 600) == "0:45 Soup; 1:10 Pie; 2:00 Tea"
+}
+
+test "the wrong time or title may be chosen" {
+  expect answer_to("0:00 Intro / 2:05 - 2:50 PM Keynote", 600) == "0:00 Intro; 2:05 2:50 PM Keynote"
+  expect answer_to("Intro 0:00 / Mark 1:31 - 4:10", 600) == "0:00 Intro; 4:10 Mark 1:31"
+  expect answer_to("Intro 0:00 / Soup 1:30 (4:10)", 600) == "0:00 Intro; 4:10 Soup 1:30"
+  expect answer_to("Intro / 0:00 / Soup / 1:30 / Thanks", 600) == "0:00 Soup; 1:30 Thanks"
+}
