@@ -13,7 +13,7 @@ import ../plain/choose/starts as plain_starts
 import ../plain/read/model
 import ../plain/read/sound { are_sound }
 import ../plain/choose/reasons { NoChapters }
-import ../plain/read/entry { Entry, Layout, are_in }
+import ../plain/read/entry { Entry, Layout, are_in, parts_are_in }
 import ../plain/read/titles { is_list_number }
 import ./entries { Layouts }
 import ./blocks { Block, end_of_first }
@@ -89,10 +89,7 @@ pub simd fn best(text: Str, layouts: Layouts, video_seconds: Int) -> Choice fail
     blocks.cut(entries, edit cuts)
 
     tracks = durations.find_list(entries, cuts, video_seconds)
-    prove are_in(tracks, text) by {
-      sound.parts_are_sound(text, plain_durations.find_list(entries, video_seconds), entries)
-    }
-
+    proof if tracks.size > 1 { parts_are_in(text, tracks, entries) }
     if tracks.size > 1
         and rank.may_lose_to(tracks.size)
         and noise.trimmed(text, tracks).size >= 2
@@ -118,10 +115,7 @@ pub simd fn best(text: Str, layouts: Layouts, video_seconds: Int) -> Choice fail
       invariant next == 0 or best is not none or refused_size > 0
 
       found = starts.extent_of_list(text, entries, cuts, next, ends_in_time, video_seconds)
-      extent = Extent { from: cuts[next].from, end: found.end, next: cuts[found.next - 1].to }
-      prove extent
-        == sections.extent_of_list(text, entries, extent.from, ends_in_time, video_seconds)
-      prove extent.next <= entries.size
+      extent = found.entries
       next = found.next
       spec previous = search
       spec search = search.after_starts(entries, extent, ends_in_time)
@@ -148,7 +142,7 @@ pub simd fn best(text: Str, layouts: Layouts, video_seconds: Int) -> Choice fail
 }
 
 // Returns the rank of the choice that was made from `list`, if it replaces the best so far.
-inline fn winning_rank(
+fn winning_rank(
   text: Str,
   choice: Choice,
   list: [Entry],
@@ -164,9 +158,10 @@ inline fn winning_rank(
   if rank.beats(to_beat) { rank } else { none }
 }
 
-fn Choice.rank(self, text: Str) -> Rank {
+inline fn Choice.rank(self, text: Str) -> Rank {
   proved require are_sound(text, @picks.entries())
   claim never panics
+  claim terminates
 
   picked = @picks.entries()
   Rank {

@@ -16,9 +16,8 @@ import ./lists { Choice }
 import ./noise { is_timetable }
 import ./picks { Picks, are_rising, fit }
 
-// A list's entries end at `end`, and the next list begins with the block `next`. If `is_rising`,
-// the list is known to be in order.
-pub data Extent { end: Size, next: Size, is_rising: Bool }
+// The next list begins with the block `next`. If `is_rising`, this one is known to be in order.
+pub data Extent { entries: sections.Extent, next: Size, is_rising: Bool }
 
 // Finds the end of the list that begins with blocks[first]. It takes in each block that carries on
 // from it, but a doubtful block only counts if a sound one comes after it.
@@ -36,10 +35,11 @@ pub inline fn extent_of_list(
   spec expected =
     sections.extent_of_list(text, entries, blocks[first].from, ends_in_time, video_seconds)
   claim first < result.next <= blocks.size
-  claim result.end == expected.end, blocks[result.next - 1].to == expected.next
+  claim result.entries == expected, result.entries.next <= entries.size
+  claim blocks[result.next - 1].to == expected.next
   claim never panics
   claim terminates
-  claim if result.is_rising { are_rising(entries, blocks[first].from, result.end) }
+  claim if result.is_rising { are_rising(entries, result.entries.from, result.entries.end) }
 
   from = blocks[first].from
   prove blocks[first].is_of(entries)
@@ -80,7 +80,7 @@ pub inline fn extent_of_list(
 
   prove next == blocks.size
     or (blocks[next].is_of(entries) and blocks[next].from == blocks[next - 1].to)
-  Extent { end, next, is_rising }
+  Extent { entries: sections.Extent { from, end, next: blocks[next - 1].to }, next, is_rising }
 }
 
 inline fn carries_on(list: [Entry], block: [Entry], video_seconds: Int) -> Bool {

@@ -21,6 +21,7 @@ pub inline fn with_marks(index: Index, title: Span) -> Span {
   may_have_marks = may_be_prefix[text.get(title.from - 1) else 0]
     | may_be_suffix[text.get(title.to) else 0]
     | index.may_have_bracket(title)
+  proof if not may_have_marks { has_no_marks(text, title) }
   if may_have_marks { widened(index, title) } else { title }
 }
 
@@ -106,4 +107,16 @@ pub inline fn without_list_number(index: Index, title: Span) -> Span {
   }
 
   if is_list_number { Span { from: words, to: title.to } } else { title }
+}
+
+proof fn has_no_marks(text: Str, title: Span) {
+  require is_title(text, title), plain.has_no_bracket(text, title.from, title.to)
+  require not may_be_prefix[text.get(title.from - 1) else 0]
+  require not may_be_suffix[text.get(title.to) else 0]
+  claim plain.with_marks(text, title) == title
+
+  margin = text.bytes[ink_before(text, title.from)..title.from]
+  prove plain.size_of_prefix(margin, text.bytes[title.from..title.to]) == 0
+  prove plain.size_of_suffix(text.bytes[title.to..ink_from(text, title.to)]) == 0
+  prove plain.with_empty_pairs(text, title) == title
 }

@@ -116,6 +116,8 @@ fn Search.try_starts(edit self, entries: [Entry], extent: Extent, ends_in_time: 
 fn Search.offer(edit self, take choice: Choice, list: [Entry]) {
   proved require choice.marks.size >= 2 and are_in_order_within(choice.marks, @video_seconds)
   proved require are_titled_in(choice.marks, @text), are_in(list, @text)
+  claim never panics
+  claim terminates
 
   may_have_been_refused = @refused_size > 0 and not @rank().has_only_numbers
   if may_have_been_refused and numbers.is_second_try(@text, list) { return }
@@ -141,6 +143,8 @@ pub fn Search.rank(self) -> Rank {
 // A list of durations only skips its total, which counts in its favor.
 pub fn Choice.rank(self, text: Str) -> Rank {
   proved require are_titled_in(@marks, text)
+  claim never panics
+  claim terminates
 
   Rank {
     lines_explained: if @reading is :durations { @marks.size + @skipped } else { @marks.size },

@@ -49,6 +49,11 @@ pub proof fn slice_is_part(entries: [Entry], from: Int, to: Int) {
   claim is_part_of(entries[from..to], entries)
 }
 
+pub proof fn parts_are_in(text: Str, part: [Entry], entries: [Entry]) {
+  require is_part_of(part, entries), are_in(entries, text)
+  claim are_in(part, text)
+}
+
 // An uploader keeps to one layout in a list, so each layout's entries are judged apart. A line such
 // as "0:00 John 3:16" is in two of them.
 pub type Layout = time_first | time_last | time_above | time_below | one_line

@@ -46,7 +46,6 @@ pub proof fn entries_are_sound(text: Str, layout: Layout) {
 pub proof fn parts_are_sound(text: Str, part: [Entry], entries: [Entry]) {
   require is_part_of(part, entries), are_sound(text, entries)
   claim are_sound(text, part)
-  claim if are_in(entries, text) { are_in(part, text) }
 }
 
 // Says what's true of any of the entries in from..to, if they're kept in order.
