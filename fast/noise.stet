@@ -5,7 +5,7 @@ part proofs/noise
 import ../plain/choose/noise as plain { without_lookalike_ends }
 import ../plain/choose/reasons { NoChapters }
 import ../plain/read/lookalikes as plain_lookalikes { is_quarter_hour }
-import ../plain/read/entry { Entry, are_in, is_part_of, slice_is_part }
+import ../plain/read/entry { Entry, are_in, is_part_of }
 import ./lookalikes
 import ./picks { are_rising }
 
@@ -30,11 +30,9 @@ pub inline fn trimmed(text: Str, list: [Entry]) -> [Entry] {
   while from + 1 < to and lookalikes.of(text, list[to - 1].stamp()) is not none {
     invariant without_lookalike_ends(text, list[from..to]) == without_lookalike_ends(text, list)
 
-    prove list[from..to][..to - from - 1] == list[from..to - 1]
     to -= 1
   }
 
-  proof slice_is_part(list, from, to)
   list[from..to]
 }
 

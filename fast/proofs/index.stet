@@ -32,22 +32,7 @@ proof fn block_is_right(
     if at + k >= line - 1 { block.describes(k, text, at + k) }
   }
 
-  prove every k in 0..64 { block.follows(previous, k, text, at + k) } by {
-    follows_same_bytes(block, previous, k, source, offset + k, text, at + k)
-  }
-}
-
-proof fn follows_same_bytes(
-  block: Block,
-  previous: Block,
-  k: Int,
-  source: [u8],
-  offset: Int,
-  text: [u8],
-  at: Int,
-) {
-  require have_same_char(source, offset, text, at), block.follows(previous, k, source, offset)
-  claim block.follows(previous, k, text, at)
+  prove every k in 0..64 { block.follows(previous, k, text, at + k) }
 }
 
 spec fn have_same_char(a: [u8], i: Int, b: [u8], j: Int) -> Bool {

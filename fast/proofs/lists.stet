@@ -91,6 +91,5 @@ proof fn short_lists_change_nothing(
 
   if from >= entries.size { return }
   extent = sections.extent_of_list(search.text, entries, from, ends_in_time, search.video_seconds)
-  prove search.after_starts(entries, extent, ends_in_time) == search
   short_lists_change_nothing(search, entries, extent.next, ends_in_time)
 }

@@ -50,17 +50,11 @@ fn candidates(text: Str, entries: [Entry], extent: Extent, video_seconds: Int) -
 
   var found = List<Entry>(), from = extent.end
   while from < extent.next {
-    invariant extent.end <= from <= extent.next
     invariant are_taken_from(found, text, entries, extent.end, from)
 
     block = entries[from..min(blocks.end_of(entries, from), extent.next)]
     fits = noise.is_timetable(block) or sections.carries_on(entries[..from], block, video_seconds)
-    if fits and not noise.are_all_doubtful(text, block) {
-      kept = noise.trimmed(text, block)
-      proof sound.part_is_taken(kept, text, entries, from, from + block.size)
-      proof sound.taken_parts_join(found, kept, text, entries, extent.end, from, from + block.size)
-      found.extend(kept)
-    }
+    if fits and not noise.are_all_doubtful(text, block) { found.extend(noise.trimmed(text, block)) }
 
     from += block.size
   }

@@ -1,7 +1,7 @@
 // Says which of a list's lines are judged as starting points. Verses, scores and shows hardly ever
 // have a 0:00, so a list that starts there keeps some lines that any other would drop.
 
-import ../read/entry { Entry, are_in, is_part_of, slice_is_part }
+import ../read/entry { Entry, are_in, is_part_of }
 import ../read/lookalikes { is_quarter_hour }
 import ../read/sound { are_sound }
 import ./blocks
@@ -73,7 +73,6 @@ fn taken_back(
   (lines, size) = (entries[extent.from..extent.next], extent.end - extent.from)
   trimmed = noise.trimmed(text, entries[extent.from..extent.end])
   if lines[0].seconds > 0 or trimmed.size == lines.size {
-    proof sound.part_is_taken(trimmed, text, entries, extent.from, extent.end)
     return Lines { listed: without_end_marker(trimmed, video_seconds), count: size }
   }
 
@@ -91,7 +90,6 @@ fn taken_back(
   widened = Extent { ..extent, end }
   ending = endings.round_times_after(listed, text, entries, widened, ends_in_time, video_seconds)
   proof sound.part_is_taken(kept, text, entries, extent.from, end)
-  proof sound.taken_parts_join(listed, ending, text, entries, extent.from, end, extent.next)
   Lines { listed: listed + ending, count: count + ending.size }
 }
 
@@ -154,7 +152,6 @@ fn trimmed_around(text: Str, list: [Entry], run: Run) -> [Entry] {
   var from: Size = 0, to = list.size
   while from < run.from and is_lookalike(text, list[from]) { from += 1 }
   while to > run.to and is_lookalike(text, list[to - 1]) { to -= 1 }
-  proof slice_is_part(list, from, to)
   list[from..to]
 }
 

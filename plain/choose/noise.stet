@@ -1,7 +1,7 @@
 // Weighs the lookalikes in a list. One by itself proves little: "John 3:16" between two chapters,
 // in order, is a chapter about John.
 
-import ../read/entry { Entry, are_in, is_part_of, slice_is_part }
+import ../read/entry { Entry, are_in, is_part_of }
 import ../read/lookalikes { Lookalike }
 import ./reasons { NoChapters }
 
@@ -49,10 +49,7 @@ proof fn trimmed_is_part(text: Str, list: [Entry], from: Int, to: Int) {
   decreases to - from
   claim is_part_of(without_lookalike_ends(text, list[from..to]), list)
 
-  slice_is_part(list, from, to)
   if from < to {
-    prove list[from..to][1..] == list[from + 1..to]
-    prove list[from..to][..to - from - 1] == list[from..to - 1]
     trimmed_is_part(text, list, from + 1, to)
     trimmed_is_part(text, list, from, to - 1)
   }

@@ -221,7 +221,6 @@ pub proof fn reads_line(text: Str, line: Line) {
     == (has_times_before(text, line.from) or not stamps.is_empty())
   claim line.to == text.size or line_number(text, line.to + 1) == line.number + 1
 
-  prove line_before(text, line.to + 1) == line
   terms.line_feeds_add_up(text, top_of(text), line.from, line.to)
 }
 

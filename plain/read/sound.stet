@@ -72,21 +72,6 @@ pub proof fn part_is_taken(part: [Entry], text: Str, entries: [Entry], from: Int
   claim are_taken_from(part, text, entries, from, to)
 }
 
-pub proof fn taken_parts_join(
-  first: [Entry],
-  second: [Entry],
-  text: Str,
-  entries: [Entry],
-  from: Int,
-  middle: Int,
-  to: Int,
-) {
-  require 0 <= from <= middle <= to <= entries.size
-  require are_taken_from(first, text, entries, from, middle)
-  require are_taken_from(second, text, entries, middle, to)
-  claim are_taken_from(first + second, text, entries, from, to)
-}
-
 // Returns where the titles start for the times in the line that starts at `at`.
 spec fn titles_start(text: Str, at: Int, layout: Layout) -> Int {
   match layout {

@@ -69,8 +69,6 @@ pub inline fn with_empty_pairs(text: Str, title: Span) -> Span {
 
   var to = title.to
   while size_of_empty_pair(text.bytes[to..]) is some(size) {
-    invariant title.to <= to <= ink_from(text, title.to) and text.is_boundary(to)
-
     prove is_utf8(text)
     to += size
   }
