@@ -1,18 +1,21 @@
 # Notes
 
 ## Open questions
-- **Is `Outro 6:00` a chapter, by itself after the list's only break?** For now it's dropped and not counted, though `6:00 Outro` is kept. It would be dropped with any time, since it has the shape of the result `Kiel - Flensburg 28:25`.
-- **Should `1. 0:00` take the title beside it, if another line of its list has none?** For now the whole list keeps its numbers as titles. The alternative is to lose the untitled chapter, as a bare time does.
+- **Do music or highlights carry on a list that they couldn't join?** For now they don't. If they're in another layout than the list from 0:00, or more than eight lines below it, they're a side list however late they begin. Otherwise their times would be neither chapters nor moments.
+- **Is a rule such as `-----` under a heading a blank line?** For now it isn't, so the list below the rule isn't directly under the heading.
 
 ## Rules that must always hold
 1. Each chapter starts later than the one before it.
 2. Every chapter starts inside the video, on a whole second, and comes from a time of its own in the description.
 3. A lone time in a sentence never becomes a chapter list, and nor do several times in the middle of sentences.
 4. Every title is a span of the description, exactly as the uploader wrote it. It's a part of one line, isn't empty, and overlaps no other.
-5. A plain scan gives the same chapters, or the same reason for finding none.
+5. A plain scan gives the same chapters and moments, or the same reason for finding none.
 6. No description, however odd or long, crashes or stalls a batch.
 7. Three or more evenly spaced lines that rise from 0:00 inside the video, and aren't all lookalikes, lose no chapter to a lookalike's word, except quarter hours at their end.
 8. No rule that wins back a chapter or a title lets in a schedule, a reading list or a list of scores that has no 0:00 and would otherwise be refused.
+9. No line gives both a chapter and a moment, and a line in a list of corrections is never a chapter.
+10. Every moment comes from a time written in the description, lies inside the video and inside the chapter that it names, and has a title that's a span of the description.
+11. A description with no heading has no moments, and the rules for headings and side lists don't change its answer.
 
 ## Other rules
 Times and titles:
@@ -28,8 +31,27 @@ Times and titles:
 
 Lists:
 - A list keeps to one layout, has at most eight other lines between two of its times, and ends where the times go back to 0:00.
-- Of several lists, the one with the most chapters wins, and an album's total counts as one. A tie goes against a list with only numbers for titles, and otherwise to times that start their lines, then to durations, and then to the earlier list.
+- A list that begins directly under a chapters heading, blank lines aside, beats any that doesn't. It begins with its first time, or with that time's title if that's above it. The heading doesn't cut a list that carries on past it.
+- Otherwise, of several lists, the one with the most chapters wins, and an album's total counts as one. A tie goes against a list with only numbers for titles, and otherwise to times that start their lines, then to durations, and then to the earlier list.
 - If every list is refused, the reason is the longest one's.
+
+Headings:
+- A heading is a line with only one of README.md's names, in any case, and any decoration around it. That's the decoration that a title loses, so `Music!` isn't a heading.
+- A blank line has nothing but whitespace.
+
+Side lists:
+- A heading for corrections, music or highlights heads a side list, which is made of timed lines. Those start or end with a time and hold their own title, so `1:32` and `2. 1:32` are untimed.
+- The first timed line is directly under the heading, blank lines aside, or follows the heading's colon. Otherwise the heading is ordinary text, and doesn't end a side list either.
+- A side list ends before the next heading, nine untimed lines in a row, or a later 0:00 that isn't in the middle of its line. After any untimed line, it goes on only if the next timed line is later than its last.
+- It may mix layouts. A line that fits both, such as `Part 2 1:30 (Soup)`, is read as most of the others are, and in a tie as starting with its time.
+- Music or highlights are just a section of the list above them, if that starts at 0:00 and they carry it on. They then begin later than its last time, in its layout, with at most eight lines between. Nothing carries on a side list, or a list on one line.
+- Chapters are found as if each side list were blank lines, from its heading to its last timed line. If that gives none, only the corrections are set aside. If that fails too, its reason stands, but `only_corrections` replaces `no_times` where corrections were set aside.
+- Lines that are set aside never count in `skipped`.
+
+Moments:
+- Each timed line that was set aside makes one moment, even if it holds several times. Its time is always a starting point.
+- Moments come in order of time, and as written in a tie.
+- A lookalike makes none, and nor does a time at or past the video's end. A music list makes none at all unless its times strictly rise, counting those too.
 
 Starting points:
 - A list needs three chapters, or two if it starts at 0:00.
