@@ -31,7 +31,7 @@ Times and titles:
 
 Lists:
 - A list keeps to one layout, has at most eight other lines between two of its times, and ends where the times go back to 0:00.
-- A list that begins directly under a chapters heading, blank lines aside, beats any that doesn't. It begins with its first time, or with that time's title if that's above it. The heading doesn't cut a list that carries on past it.
+- A list that begins directly under a chapters heading, blank lines aside, beats any that doesn't. It begins with its first time, or with that time's title if that's above it. The heading doesn't cut a list of starts that carries on past it.
 - Otherwise, of several lists, the one with the most chapters wins, and an album's total counts as one. A tie goes against a list with only numbers for titles, and otherwise to times that start their lines, then to durations, and then to the earlier list.
 - If every list is refused, the reason is the longest one's.
 

@@ -1,9 +1,10 @@
-// Tries each way to read a description's entries, and keeps the one that explains the most lines.
+// Tries each way to read a description's entries, and keeps the best.
 
 part proofs/lists
 
 import ../plain/choose/lists as plain { Rank, Reading, Search, search_of }
 import ../plain/choose/durations as plain_durations
+import ../plain/choose/headed
 import ../plain/choose/lines
 import ../plain/choose/marks { are_marks_of }
 import ../plain/choose/noise as plain_noise
@@ -81,24 +82,26 @@ pub simd fn best(text: Str, layouts: Layouts, video_seconds: Int) -> Choice fail
     proof sound.entries_are_sound(text, Layout.all[layout])
     spec after = search_of(text, video_seconds, layout + 1)
     prove after == before.after_layout(entries, ends_in_time)
-    if not rank.may_lose_to(entries.size) {
+    if not rank.may_lose_to(entries.size, entries.size > 1) {
       proof short_layout_changes_nothing(before, entries, ends_in_time)
       continue
     }
 
     blocks.cut(entries, edit cuts)
 
-    tracks = durations.find_list(entries, cuts, video_seconds)
+    longest = durations.find_list(entries, cuts, video_seconds)
+    tracks = plain_durations.prefer_headed(text, entries, longest, video_seconds)
     proof if tracks.size > 1 { parts_are_in(text, tracks, entries) }
     if tracks.size > 1
-        and rank.may_lose_to(tracks.size)
+        and rank.may_lose_to(tracks.size, true)
         and noise.trimmed(text, tracks).size >= 2
         and durations.tracks_of(tracks, video_seconds) is some(picks) {
       proof sound.parts_are_sound(text, tracks, entries)
       proof plain_durations.total_is_of_tracks(tracks, video_seconds)
       choice = Choice { reading: :durations, skipped: tracks.size - picks.entries().size, picks }
       proof offers_durations(before, tracks, choice)
-      if winning_rank(text, choice, tracks, rank, refused_size) is some(higher) {
+      is_headed = headed.is_headed(text, tracks[0])
+      if winning_rank(text, choice, is_headed, tracks, rank, refused_size) is some(higher) {
         (best, rank) = (choice, higher)
       }
     }
@@ -119,7 +122,9 @@ pub simd fn best(text: Str, layouts: Layouts, video_seconds: Int) -> Choice fail
       next = found.next
       spec previous = search
       spec search = search.after_starts(entries, extent, ends_in_time)
-      if not rank.may_lose_to(extent.reach()) or (extent.reach() == 1 and refused_size >= 1) {
+      is_headed = extent.reach() > 1 and headed.is_headed(text, entries[extent.from])
+      if not rank.may_lose_to(extent.reach(), is_headed)
+          or (extent.reach() == 1 and refused_size >= 1) {
         continue
       }
 
@@ -132,7 +137,7 @@ pub simd fn best(text: Str, layouts: Layouts, video_seconds: Int) -> Choice fail
       }
 
       proof offers_starts(previous, entries, extent, ends_in_time, choice)
-      if winning_rank(text, choice, list, rank, refused_size) is some(higher) {
+      if winning_rank(text, choice, is_headed, list, rank, refused_size) is some(higher) {
         (best, rank) = (choice, higher)
       }
     }
@@ -145,6 +150,7 @@ pub simd fn best(text: Str, layouts: Layouts, video_seconds: Int) -> Choice fail
 fn winning_rank(
   text: Str,
   choice: Choice,
+  is_headed: Bool,
   list: [Entry],
   to_beat: Rank,
   refused_size: Size,
@@ -154,17 +160,18 @@ fn winning_rank(
   claim terminates
 
   if refused_size > 0 and not to_beat.has_only_numbers and is_second_try(text, list) { return none }
-  rank = choice.rank(text)
+  rank = choice.rank(text, is_headed)
   if rank.beats(to_beat) { rank } else { none }
 }
 
-inline fn Choice.rank(self, text: Str) -> Rank {
+inline fn Choice.rank(self, text: Str, is_headed: Bool) -> Rank {
   proved require are_sound(text, @picks.entries())
   claim never panics
   claim terminates
 
   picked = @picks.entries()
   Rank {
+    is_headed,
     lines_explained: if @reading is :durations { picked.size + @skipped } else { picked.size },
     has_only_numbers: picked.all(entry => is_list_number(text, entry.title)),
   }

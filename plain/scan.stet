@@ -45,6 +45,28 @@ pub fn line_around(text: Str, at: Size) -> Span {
   Span { from, to }
 }
 
+pub inline fn start_of_line(text: Str, at: Size) -> Size {
+  require at <= text.size
+  claim result == line_start(text, at), text.is_boundary(result)
+  claim never panics
+
+  if text.bytes[..at].find_last('\n') is some(line_feed) { line_feed + 1 } else { 0 }
+}
+
+// Returns the start of the line that `at` is in, unless a colon between digits is nearer.
+pub fn start_of_timeless_line(text: Str, at: Size) -> Size? {
+  require at <= text.size
+  claim if result is some(from) { from <= at }
+  claim never panics
+
+  for i in reverse 0..at {
+    if text[i] == '\n' { return i + 1 }
+    if text[i] == ':' and first_colon(text, Span { from: i, to: i + 1 }) is not none { return none }
+  }
+
+  0
+}
+
 pub fn count_line_feeds(text: Str, span: Span) -> Size {
   require span.to <= text.size
 

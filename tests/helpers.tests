@@ -16,6 +16,11 @@ pub fn answer(description: Str, video_seconds: Int) -> Text {
   found.chapters.map(chapter => "{minutes(chapter.start)} {chapter.title}").join("; ")
 }
 
+// Takes a description as README.md writes one, with " / " between its lines.
+pub fn answer_to(lines: Str, video_seconds: Int) -> Text { answer(unfolded(lines), video_seconds) }
+
+pub fn unfolded(lines: Str) -> Text { lines.replace(" / ", "\n").replace("(blank)", "") }
+
 pub fn skipped(description: Str, video_seconds: Int) -> Size {
   chapters.find(description, video_seconds).skipped
 }

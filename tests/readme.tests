@@ -1,10 +1,6 @@
 // These are the examples of README.md's limits. If one stops being true, change it there too.
 
-import ./helpers { answer }
-
-fn answer_to(lines: Str, video_seconds: Int) -> Text {
-  answer(lines.replace(" / ", "\n").replace("(blank)", ""), video_seconds)
-}
+import ./helpers { answer_to }
 
 test "a list may be missed" {
   expect answer_to("0:45 Soup / 7:10 Pie", 600) == "no_list"

@@ -16,13 +16,15 @@ spec fn keeps_step(
 
 proof fn ranks_agree(text: Str, choice: Choice, other: plain.Choice) {
   require choice.is_like(other), are_sound(text, choice.picks.entries())
-  claim marks.are_titled_in(other.marks, text), choice.rank(text) == other.rank(text)
+  claim marks.are_titled_in(other.marks, text),
+    choice.rank(text, other.is_headed) == other.rank(text)
 }
 
 spec fn is_after_offer(next: Search, search: Search, choice: Choice, list: [Entry]) -> Bool {
   require are_in(list, search.text), are_sound(search.text, choice.picks.entries())
 
-  won = winning_rank(search.text, choice, list, search.rank(), search.refused_size)
+  is_headed = list is [first, ..] and headed.is_headed(search.text, first)
+  won = winning_rank(search.text, choice, is_headed, list, search.rank(), search.refused_size)
   rank = won else return next == search
   choice.is_like(next.best)
     and next.rank() == rank
@@ -71,7 +73,8 @@ proof fn offers_durations(search: Search, tracks: [Entry], choice: Choice) {
 }
 
 proof fn short_layout_changes_nothing(search: Search, entries: [Entry], ends_in_time: Bool) {
-  require are_in(entries, search.text), not search.rank().may_lose_to(entries.size)
+  require are_in(entries, search.text),
+    not search.rank().may_lose_to(entries.size, entries.size > 1)
   claim search.after_layout(entries, ends_in_time) == search
 
   prove search.after_durations(plain_durations.find_list(entries, search.video_seconds)) == search
@@ -85,7 +88,8 @@ proof fn short_lists_change_nothing(
   from: Size,
   ends_in_time: Bool,
 ) {
-  require are_in(entries, search.text), not search.rank().may_lose_to(entries.size)
+  require are_in(entries, search.text),
+    not search.rank().may_lose_to(entries.size, entries.size > 1)
   decreases max(entries.size - from, 0)
   claim search.after_lists(entries, from, ends_in_time) == search
 

@@ -3,9 +3,11 @@
 
 part proofs/durations
 
-import ../read/entry { Entry, is_part_of, slice_is_part }
+import ../read/entry { Entry, are_in, is_part_of, slice_is_part }
 import ./blocks
+import ./headed { is_headed }
 import ./marks { Mark, are_in_order_within, are_marks_of, sum_of }
+import ./noise
 
 // Returns the longest stretch of whole blocks that adds up to the video's length, which may be
 // empty. A part of a block won't do, since too many of those would add up by chance.
@@ -40,6 +42,48 @@ pub fn find_list(entries: [Entry], video_seconds: Int) -> [Entry] {
 
     adds_up = video_seconds - total <= slack(end - from, video_seconds)
     proof slice_is_part(entries, from, end)
+    if adds_up and end - from > best.size { best = entries[from..end] }
+  }
+
+  best
+}
+
+// Returns a stretch under a chapters heading in place of the `longest`, if one makes chapters.
+pub fn prefer_headed(text: Str, entries: [Entry], longest: [Entry], video_seconds: Int) -> [Entry] {
+  from entries, longest
+  require video_seconds > 0
+  proved require are_in(entries, text), are_in(longest, text)
+  claim never panics
+  claim terminates
+
+  if longest.size == entries.size or longest.is_empty() or is_headed(text, longest[0]) {
+    return longest
+  }
+
+  list = find_headed_list(text, entries, video_seconds)
+  is_list = noise.trimmed(text, list).size >= 2 and marks_of(list, video_seconds) is not none
+  if is_list { list } else { longest }
+}
+
+// Does what `find_list` does, for the stretches that begin under a chapters heading.
+fn find_headed_list(text: Str, entries: [Entry], video_seconds: Int) -> [Entry] {
+  from entries
+  require video_seconds > 0
+  proved require are_in(entries, text)
+  claim never panics
+  claim terminates
+
+  var best = entries[..0], start: Size? = none, end: Size = 0, total: i128 = 0
+  while end < entries.size {
+    if end > 0 and blocks.must_start_list(entries, end) { start = none }
+    if is_headed(text, entries[end]) { (start, total) = (end, 0) }
+    block = entries[end..blocks.end_of(entries, end)]
+    end += block.size
+    if block.any(entry => entry.seconds == 0 or entry.is_range) { start = none }
+    from = start else continue
+
+    total += total_of(block, video_seconds)
+    adds_up = (total - video_seconds).abs() <= slack(end - from, video_seconds)
     if adds_up and end - from > best.size { best = entries[from..end] }
   }
 

@@ -1,4 +1,5 @@
-// Tries each way to read a description's entries, and keeps the one that explains the most lines.
+// Tries each way to read a description's entries, and keeps the best. That's one under a chapters
+// heading, or else the one that explains the most lines.
 
 part proofs/lists
 
@@ -8,6 +9,7 @@ import ../read/model { all_entries }
 import ../read/sound
 import ../read/titles { is_list_number }
 import ./durations
+import ./headed
 import ./lines { Lines }
 import ./marks { Mark, are_in_order_within, are_titled_in }
 import ./noise
@@ -20,7 +22,12 @@ import ./starts
 pub type Reading = starts | durations
 
 // `skipped` counts the list's entries that made no mark.
-pub data Choice { reading: Reading = :starts, marks: List<Mark> = [], skipped: Size = 0 }
+pub data Choice {
+  reading: Reading = :starts,
+  marks: List<Mark> = [],
+  skipped: Size = 0,
+  is_headed: Bool = false,
+}
 
 pub fn best(text: Str, layouts: Layouts, video_seconds: Int) -> Choice fails NoChapters {
   require video_seconds > 0
@@ -70,7 +77,8 @@ fn Search.try_layout(edit self, entries: [Entry], ends_in_time: Bool) {
 
   // Durations go first, to win a tie. A few times often rise by chance, but seldom add up by
   // chance.
-  @try_durations(durations.find_list(entries, @video_seconds))
+  longest = durations.find_list(entries, @video_seconds)
+  @try_durations(durations.prefer_headed(@text, entries, longest, @video_seconds))
 
   var from: Size = 0
   while from < entries.size {
@@ -93,7 +101,11 @@ fn Search.try_durations(edit self, list: [Entry]) {
   // listed.
   if noise.trimmed(@text, list).size < 2 { return }
   found = durations.marks_of(list, @video_seconds) else return
-  @offer(Choice { reading: :durations, marks: found, skipped: list.size - found.size }, list)
+  is_headed = headed.is_headed(@text, list[0])
+  @offer(
+    Choice { reading: :durations, marks: found, skipped: list.size - found.size, is_headed },
+    list,
+  )
 }
 
 fn Search.try_starts(edit self, entries: [Entry], extent: Extent, ends_in_time: Bool) {
@@ -101,7 +113,8 @@ fn Search.try_starts(edit self, entries: [Entry], extent: Extent, ends_in_time: 
   claim never panics
   claim terminates
 
-  if not @rank().may_lose_to(extent.reach()) { return }
+  is_headed = extent.reach() > 1 and headed.is_headed(@text, entries[extent.from])
+  if not @rank().may_lose_to(extent.reach(), is_headed) { return }
 
   list = entries[extent.from..extent.end]
   Lines { listed, count } = lines.of(@text, entries, extent, ends_in_time, @video_seconds)
@@ -110,7 +123,7 @@ fn Search.try_starts(edit self, entries: [Entry], extent: Extent, ends_in_time: 
     return
   }
 
-  @offer(Choice { reading: :starts, marks: found, skipped: count - found.size }, list)
+  @offer(Choice { reading: :starts, marks: found, skipped: count - found.size, is_headed }, list)
 }
 
 fn Search.offer(edit self, take choice: Choice, list: [Entry]) {
@@ -124,16 +137,17 @@ fn Search.offer(edit self, take choice: Choice, list: [Entry]) {
   if choice.rank(@text).beats(@rank()) { @best = choice }
 }
 
-pub data Rank { lines_explained: Int = 0, has_only_numbers: Bool = false }
+pub data Rank { is_headed: Bool = false, lines_explained: Int = 0, has_only_numbers: Bool = false }
 
 // A list with only numbers for titles loses a tie, so that "1. 0:00" can take the title beside it.
 pub inline fn Rank.beats(self, other: Rank) -> Bool {
+  if @is_headed != other.is_headed { return @is_headed }
   if @lines_explained != other.lines_explained { return @lines_explained > other.lines_explained }
   other.has_only_numbers and not @has_only_numbers
 }
 
-pub inline fn Rank.may_lose_to(self, size: Size) -> Bool {
-  Rank { lines_explained: size }.beats(self)
+pub inline fn Rank.may_lose_to(self, size: Size, is_headed: Bool) -> Bool {
+  Rank { is_headed, lines_explained: size }.beats(self)
 }
 
 pub fn Search.rank(self) -> Rank {
@@ -147,6 +161,7 @@ pub fn Choice.rank(self, text: Str) -> Rank {
   claim terminates
 
   Rank {
+    is_headed: @is_headed,
     lines_explained: if @reading is :durations { @marks.size + @skipped } else { @marks.size },
     has_only_numbers: @marks.all(mark => is_list_number(text, mark.title)),
   }

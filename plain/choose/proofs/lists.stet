@@ -15,7 +15,8 @@ pub spec fn search_of(text: Str, video_seconds: Int, count: Int) -> Search {
 
 pub spec fn Search.after_layout(self, entries: [Entry], ends_in_time: Bool) -> Search {
   if not are_in(entries, @text) { return self }
-  @after_durations(durations.find_list(entries, @video_seconds))
+  longest = durations.find_list(entries, @video_seconds)
+  @after_durations(durations.prefer_headed(@text, entries, longest, @video_seconds))
     .after_lists(entries, 0, ends_in_time)
 }
 
