@@ -53,6 +53,14 @@ pub inline fn start_of_line(text: Str, at: Size) -> Size {
   if text.bytes[..at].find_last('\n') is some(line_feed) { line_feed + 1 } else { 0 }
 }
 
+pub inline fn end_of_line(text: Str, at: Size) -> Size {
+  require at <= text.size
+  claim result == line_end(text, at), text.is_boundary(result)
+  claim never panics
+
+  at + text.bytes[at..].find_or_end('\n')
+}
+
 // Returns the start of the line that `at` is in, unless a colon between digits is nearer.
 pub fn start_of_timeless_line(text: Str, at: Size) -> Size? {
   require at <= text.size

@@ -26,5 +26,5 @@ fn is_under_heading(text: Str, from: Size) -> Bool {
   claim never panics
   claim terminates
 
-  heading_above(text, from) is not none
+  heading_above(text, from) is some(heading) and heading.side is none
 }

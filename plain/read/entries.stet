@@ -189,6 +189,11 @@ pub fn place_of(text: Str, line: Line, stamp: Stamp) -> Place {
   claim never panics
   claim terminates
 
+  place_in(text, line, stamp)
+}
+
+// The line may have lost its start, such as the heading of "Correction: 5:12 I meant grams".
+pub inline fn place_in(text: Str, line: Line, stamp: Stamp) -> Place {
   before = scan.skip_decoration(text, line.from)
   after = scan.skip_decoration(text, stamp.span.to)
   if before == stamp.span.from {

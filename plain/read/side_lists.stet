@@ -1,0 +1,131 @@
+// Reads the lists that are headed as corrections, music or highlights.
+
+import ../choose/blocks { max_lines_between }
+import ../scan { Span }
+import ./entries { place_in }
+import ./entry { Line }
+import ./headings { SideKind, heading_above, heading_on }
+import ./stamps { Stamp, stamps_in }
+import ./titles
+
+// `title` has no decoration at its ends.
+pub data TimedLine { stamp: Stamp, title: Span }
+
+// The span runs from the start of the heading's line to the end of the last timed line.
+pub data SideList { kind: SideKind, span: Span, lines: List<TimedLine> }
+
+// The span holds a side list's heading and its first timed line, which has these readings.
+pub data Head { kind: SideKind, span: Span, first: Readings }
+
+// "Part 2 1:30 (Soup)" can be read either way.
+pub type Readings = time_first(TimedLine) | time_last(TimedLine) | either(TimedLine, TimedLine)
+
+fn Readings.pick(self, ends_in_time: Bool) -> TimedLine {
+  match self {
+    :time_first(line) | :time_last(line) => line
+    :either(first, last) => if ends_in_time { last } else { first }
+  }
+}
+
+// Returns a head if the line that starts at `from` is the first timed line of a side list.
+pub fn head_at(text: Str, from: Size) -> Head? {
+  claim never panics
+  claim terminates
+
+  if heading_on(text, from) is some(heading)
+      and heading.side is some(kind)
+      and head_of(text, kind, from, heading.span.to) is some(head) {
+    return head
+  }
+
+  above = try heading_above(text, from)
+  head_of(text, try above.side, above.span.from, from)
+}
+
+fn head_of(text: Str, kind: SideKind, from: Size, first_at: Size) -> Head? {
+  claim never panics
+  claim terminates
+
+  line = scan.line_around(text, first_at)
+  first = try readings_of(text, stamps_in(text, line), Span { from: first_at, to: line.to })
+  Head { kind, span: Span { from, to: line.to }, first }
+}
+
+// Returns none unless this part of a line starts or ends with a time, and holds its own title.
+fn readings_of(text: Str, stamps: [Stamp], part: Span) -> Readings? {
+  claim never panics
+  claim terminates
+
+  first = try stamps.first_where(stamp => stamp.span.from >= part.from)
+  (line, last) = (Line { from: part.from, to: part.to, number: 0 }, stamps[stamps.size - 1])
+  match (place_in(text, line, first), place_in(text, line, last)) {
+    (:start | :either, :end | :either) =>
+      :either(titled_after(text, line, first), titled_before(text, line, last))
+    (:start | :either, _) => :time_first(titled_after(text, line, first))
+    (_, :end | :either) => :time_last(titled_before(text, line, last))
+    else => none
+  }
+}
+
+fn titled_after(text: Str, line: Line, stamp: Stamp) -> TimedLine {
+  TimedLine { stamp, title: titles.trimmed(text, line.after(stamp)) }
+}
+
+fn titled_before(text: Str, line: Line, stamp: Stamp) -> TimedLine {
+  words = titles.trimmed(text, line.before(stamp))
+  TimedLine { stamp, title: titles.without_list_number(text, words) }
+}
+
+// Reads the list that a head begins. It ends before `limit`, where the next one's heading is.
+pub fn list_of(text: Str, head: Head, limit: Size) -> SideList {
+  claim never panics
+  claim terminates
+
+  // A line that can be read either way is read as most of the others are.
+  (list, ends_in_time) = read_as(text, head, limit, false)
+  if ends_in_time { read_as(text, head, limit, true).0 } else { list }
+}
+
+// Also says whether more of the list's lines end in a time than start with one.
+fn read_as(text: Str, head: Head, limit: Size, ends_in_time: Bool) -> (SideList, Bool) {
+  claim never panics
+  claim terminates
+
+  var lines: List<TimedLine> = [head.first.pick(ends_in_time)], votes = vote_of(head.first)
+  var end = head.span.to, at: Size = end + 1, untimed = 0
+  while at < limit and untimed <= max_lines_between {
+    line = Span { from: at, to: scan.end_of_line(text, at) }
+    scan.advance(edit at, line.to + 1)
+    stamps = stamps_in(text, line)
+    readings = readings_of(text, stamps, line) else {
+      if is_chapters_heading(text, line) or is_bare_opening(text, stamps, line) { break }
+      untimed += 1
+      continue
+    }
+
+    timed = readings.pick(ends_in_time)
+    earliest = if untimed > 0 { lines[lines.size - 1].stamp.seconds + 1 } else { 1 }
+    if timed.stamp.seconds < earliest { break }
+    lines.push(timed)
+    (end, untimed, votes) = (line.to, 0, votes + vote_of(readings))
+  }
+
+  (SideList { kind: head.kind, span: Span { from: head.span.from, to: end }, lines }, votes > 0)
+}
+
+table vote_of(readings: Readings) -> Int {
+  :time_first(_) => -1
+  :time_last(_)  => 1
+  :either(_, _)  => 0
+}
+
+fn is_chapters_heading(text: Str, line: Span) -> Bool {
+  heading_on(text, line.from) is some(heading) and heading.is_alone and heading.side is none
+}
+
+// Recognizes the "0:00" or "1. 0:00" of a list whose titles have their own lines.
+fn is_bare_opening(text: Str, stamps: [Stamp], line: Span) -> Bool {
+  stamps is [stamp]
+    and stamp.seconds == 0
+    and place_in(text, Line { from: line.from, to: line.to, number: 0 }, stamp) is not :middle
+}
