@@ -20,9 +20,14 @@ pub fn video(edit rng: Rng) -> Video {
   var description = noise(edit rng, 4), pattern = any_pattern(edit rng)
   var time = pick(edit rng, [0, 0, 30, 200, 900]), total = 0
   (is_rising, step) = (rng.below(3) > 0, pick(edit rng, [1, 1, 1, 15, 60]))
-  rarity = pick(edit rng, [3, 10, 40])
+  (rarity, has_headings) = (pick(edit rng, [3, 10, 40]), rng.below(3) == 0)
   for _ in 0..rng.below(pick(edit rng, [4, 8, 20])) {
     if rng.below(rarity) == 0 { description.add("Words\n".repeat(rng.below(11))) }
+    if has_headings and rng.below(4) == 0 {
+      description.add(heading(edit rng))
+      time = pick(edit rng, [time, time, 0, time / 2])
+    }
+
     if rng.below(2 * rarity) == 0 { pattern = any_pattern(edit rng) }
     for c in pattern.chars {
       if rng.below(4 * rarity) == 0 { description.add(piece(edit rng)) }
@@ -69,6 +74,22 @@ fn any_pattern(edit rng: Rng) -> Text {
     "2 T (W)\n",
     "T?\n",
   ])
+}
+
+const names: List<Text> = [
+  "Chapters", "TIMESTAMPS", "contents", "Correction", "corrections", "ERRATA", "Music",
+  "Music used", "Soundtrack", "Highlights", "Best moments", "Musical", "My songs",
+]
+
+fn heading(edit rng: Rng) -> Text {
+  end = pick(edit rng, ["\n", "\n", ":\n", ":\r\n\r\n", ": ", ":", " "])
+  (before, after) = if rng.below(3) == 0 {
+    (noise(edit rng, 3), noise(edit rng, 3))
+  } else {
+    ("", "")
+  }
+
+  "{before}{pick(edit rng, names)}{after}{end}"
 }
 
 fn stamp(edit rng: Rng, time: Int) -> Text {

@@ -5,11 +5,14 @@
 
 part proofs/entries
 
+import arrays
+import ../plain/choose/asides { entries_outside }
 import ../plain/read/entries as plain { Place }
 import ../plain/read/entry { Entry, Layout, Line }
 import ../plain/read/model {
   are_stamps_before, are_stamps_of, entries_before, entries_of, is_stamp_of, stamps_from, stamps_of,
 }
+import ../plain/read/side_lists { Head, SideList }
 import ../plain/read/titles as plain_titles { is_list_number, trimmed }
 import ../plain/read/stamps { Stamp }
 import ../plain/scan { Span, advance }
@@ -17,6 +20,7 @@ import ../terms/text as terms {
   ink_before, ink_from, is_colon_at, is_line, is_stop_at, line_end, line_start, stop_from,
 }
 import ./bits
+import ./headings { add_head }
 import ./index { Index, Window }
 import ./stamps as fast_stamps { forms_range, stamp_at, usual_stamp_at }
 import ./titles { without_list_number }
@@ -32,7 +36,7 @@ pub spec fn Layouts.are_of(self, text: Str) -> Bool {
     and (every layout: Layout { @lists[Int(layout)] == model.all_entries(text, layout) })
 }
 
-pub spec fn Layouts.has_times(self) -> Bool {
+pub inline fn Layouts.has_times(self) -> Bool {
   @may_have_other_times
     or @lists[0].size + @lists[1].size + @lists[2].size + @lists[3].size + @lists[4].size > 0
 }
@@ -45,12 +49,19 @@ inline fn Layouts.add(edit self, layout: Layout, stamp: Stamp, title: Span, line
   list.push(Entry(stamp, title, line.number))
 }
 
-pub simd fn by_layout(index: Index) -> Layouts {
+pub fn Layouts.without(self, asides: [SideList]) -> Layouts {
+  claim never panics
+  claim terminates
+
+  Layouts { ..self, lists: arrays.map(@lists, entries => entries_outside(entries, asides)) }
+}
+
+pub simd fn by_layout(index: Index, edit heads: List<Head>) -> Layouts {
   claim result.are_of(index.text)
   claim terminates
   claim never panics
 
-  var layouts = Layouts {}, number: Size = 0
+  var layouts = Layouts {}, number: Size = 0, is_after_gap = true
   var at = index.line_start(index.first_colon) else never
   prove at == model.top_of(index.text)
   proof model.skips_lines(index.text, 0, at)
@@ -59,6 +70,9 @@ pub simd fn by_layout(index: Index) -> Layouts {
     invariant is_read_to(layouts, index.text, at, number)
 
     proof lines_are_covered(index, at)
+    add_head(edit heads, index, at, is_after_gap)
+    is_after_gap = false
+
     head = index.window(at)
     proof finds_stop(index, head, at)
     stop = head.stops.trailing_zeros()
@@ -74,7 +88,7 @@ pub simd fn by_layout(index: Index) -> Layouts {
       }
 
       if start > at {
-        at = start
+        (at, is_after_gap) = (start, true)
       } else {
         end = add_any_line(edit layouts, index, at, colon, number)
         advance(edit at, end + 1)

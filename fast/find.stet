@@ -7,14 +7,16 @@ import ../chapters {
   Chapter, ChapterList, NoChapters, Reading, are_timed_at, divide_the_video, have_their_own_times,
   have_their_own_titles, is_tidy, is_titled_beside, is_titled_from,
 }
+import ../plain/choose/asides as plain_asides { corrections_in, reason_beside }
 import ../plain/choose/marks { start_of, sum_of }
 import ../plain/find as plain { has_title, is_answer, refusal_of }
-import ../plain/read/entry { Entry }
+import ../plain/read/entry { Entry, Layout }
 import ../plain/read/model
+import ../plain/read/side_lists { Head, SideList }
 import ../plain/read/sound { are_sound, is_sound }
 import ../terms/text as terms
 import ../terms/times
-import ./entries
+import ./entries { Layouts }
 import ./index { Bitmaps, Index }
 import ./lists
 import ./picks { add_up, fit }
@@ -62,9 +64,49 @@ simd fn find_in(description: Str, video_seconds: Int) -> ChapterList fails NoCha
   }
 
   index = bitmaps.index(description)
-  layouts = entries.by_layout(index)
-  choice = lists.best(description, layouts, video_seconds)
+  var heads = List<Head>()
+  layouts = entries.by_layout(index, edit heads)
+  if not layouts.has_times() { fail :no_times }
+  if heads.is_empty() {
+    return find_beside(description, index, layouts, [], video_seconds)
+  }
 
+  asides = plain_asides.of(
+    description,
+    heads,
+    layouts.lists[Int(Layout.time_first)],
+    layouts.lists[Int(Layout.time_last)],
+    layouts.lists[Int(Layout.one_line)],
+    video_seconds,
+  )
+  find_beside(description, index, layouts.without(asides), asides, video_seconds) catch _ {
+    corrections = corrections_in(asides)
+    find_beside(
+      description,
+      index,
+      layouts.without(corrections),
+      corrections,
+      video_seconds,
+    ) catch reason {
+      fail reason_beside(description, corrections, reason)
+    }
+  }
+}
+
+// The layouts have no entries from the side lists.
+simd fn find_beside(
+  description: Str,
+  index: Index,
+  layouts: Layouts,
+  asides: [SideList],
+  video_seconds: Int,
+) -> ChapterList fails NoChapters {
+  from description
+  require video_seconds > 0
+  claim never panics
+  claim terminates
+
+  choice = lists.best(description, layouts, asides, video_seconds)
   chapters = chapters_of(description, index, choice.picks.entries(), choice.reading, video_seconds)
   proof chapters_keep_rules(
     chapters,

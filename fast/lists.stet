@@ -12,6 +12,7 @@ import ../plain/choose/numbers { is_second_try }
 import ../plain/choose/sections { Extent }
 import ../plain/choose/starts as plain_starts
 import ../plain/read/model
+import ../plain/read/side_lists { SideList }
 import ../plain/read/sound { are_sound }
 import ../plain/choose/reasons { NoChapters }
 import ../plain/read/entry { Entry, Layout, are_in, parts_are_in }
@@ -38,14 +39,13 @@ pub spec fn Choice.is_like(self, other: plain.Choice) -> Bool {
 
 const room_for_most_blocks = 16
 
-pub simd fn best(text: Str, layouts: Layouts, video_seconds: Int) -> Choice fails NoChapters {
+pub simd fn best(text: Str, layouts: Layouts, asides: [SideList], video_seconds: Int) -> Choice
+    fails NoChapters {
   from layouts
   require video_seconds > 0
   proved require layouts.are_of(text)
-  spec last = search_of(text, video_seconds, Layout.all.size)
-  claim if not model.has_times(text) {
-    fails :no_times
-  } else if last.best.marks.is_empty() {
+  spec last = search_of(text, asides, video_seconds, Layout.all.size)
+  claim if last.best.marks.is_empty() {
     fails why and why == last.reason
   } else {
     succeeds and result.is_like(last.best)
@@ -60,7 +60,7 @@ pub simd fn best(text: Str, layouts: Layouts, video_seconds: Int) -> Choice fail
   cuts.reserve(room_for_most_blocks)
 
   // These are about the longest list that has been refused.
-  var reason: NoChapters = if layouts.may_have_other_times { :no_list } else { :no_times }
+  var reason: NoChapters = :no_list
   var refused_size: Size = 0
 
   // In a tie, the layout that was tried first wins, and durations win over starts.
@@ -68,19 +68,15 @@ pub simd fn best(text: Str, layouts: Layouts, video_seconds: Int) -> Choice fail
     invariant if best is some(choice) { fit(choice.picks.entries(), choice.reading, video_seconds) }
     invariant if best is some(choice) { choice.is_sound(text, video_seconds) }
 
-    spec before = search_of(text, video_seconds, layout)
+    spec before = search_of(text, asides, video_seconds, layout)
 
     invariant before.text == text and before.video_seconds == video_seconds
     invariant keeps_step(before, best, rank, reason, refused_size)
-    invariant refused_size > 0
-      or reason == if layouts.may_have_other_times { :no_list } else { :no_times }
-    invariant (best is none and refused_size == 0)
-      == every k in 0..layout { layouts.lists[k].is_empty() }
 
     ends_in_time = layout == Int(Layout.time_last)
     prove entries == model.all_entries(text, Layout.all[layout])
     proof sound.entries_are_sound(text, Layout.all[layout])
-    spec after = search_of(text, video_seconds, layout + 1)
+    spec after = search_of(text, asides, video_seconds, layout + 1)
     prove after == before.after_layout(entries, ends_in_time)
     if not rank.may_lose_to(entries.size, entries.size > 1) {
       proof short_layout_changes_nothing(before, entries, ends_in_time)
@@ -90,7 +86,7 @@ pub simd fn best(text: Str, layouts: Layouts, video_seconds: Int) -> Choice fail
     blocks.cut(entries, edit cuts)
 
     longest = durations.find_list(entries, cuts, video_seconds)
-    tracks = plain_durations.prefer_headed(text, entries, longest, video_seconds)
+    tracks = plain_durations.prefer_headed(text, entries, longest, asides, video_seconds)
     proof if tracks.size > 1 { parts_are_in(text, tracks, entries) }
     if tracks.size > 1
         and rank.may_lose_to(tracks.size, true)
@@ -100,7 +96,7 @@ pub simd fn best(text: Str, layouts: Layouts, video_seconds: Int) -> Choice fail
       proof plain_durations.total_is_of_tracks(tracks, video_seconds)
       choice = Choice { reading: :durations, skipped: tracks.size - picks.entries().size, picks }
       proof offers_durations(before, tracks, choice)
-      is_headed = headed.is_headed(text, tracks[0])
+      is_headed = headed.is_headed(text, tracks[0], asides)
       if winning_rank(text, choice, is_headed, tracks, rank, refused_size) is some(higher) {
         (best, rank) = (choice, higher)
       }
@@ -112,17 +108,14 @@ pub simd fn best(text: Str, layouts: Layouts, video_seconds: Int) -> Choice fail
       invariant next <= cuts.size and search.text == text and search.video_seconds == video_seconds
       invariant search.after_lists(entries, end_of_first(cuts, next), ends_in_time) == after
       invariant keeps_step(search, best, rank, reason, refused_size)
-      invariant refused_size > 0
-        or reason == if layouts.may_have_other_times { :no_list } else { :no_times }
       invariant if best is some(choice) { choice.is_sound(text, video_seconds) }
-      invariant next == 0 or best is not none or refused_size > 0
 
       found = starts.extent_of_list(text, entries, cuts, next, ends_in_time, video_seconds)
       extent = found.entries
       next = found.next
       spec previous = search
       spec search = search.after_starts(entries, extent, ends_in_time)
-      is_headed = extent.reach() > 1 and headed.is_headed(text, entries[extent.from])
+      is_headed = extent.reach() > 1 and headed.is_headed(text, entries[extent.from], asides)
       if not rank.may_lose_to(extent.reach(), is_headed)
           or (extent.reach() == 1 and refused_size >= 1) {
         continue

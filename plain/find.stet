@@ -2,11 +2,13 @@
 // first.
 
 import ../chapters { Chapter, ChapterList, NoChapters }
+import ./choose/asides as plain_asides { corrections_in, reason_beside }
 import ./choose/lists { search_of }
 import ./choose/marks as plain_marks { Mark }
-import ./read/entries
+import ./read/entries { Layouts }
 import ./read/entry { Layout }
 import ./read/model
+import ./read/side_lists { SideList }
 import ./read/titles
 import ./scan { Span }
 
@@ -19,8 +21,33 @@ pub fn find(description: Str, video_seconds: Int) -> ChapterList fails NoChapter
 
   if video_seconds < 1 { fail :invalid_length }
   layouts = entries.by_layout(description) else fail :no_times
-  choice = lists.best(description, layouts, video_seconds)
+  asides = plain_asides.of(
+    description, layouts.heads, layouts.time_first, layouts.time_last, layouts.one_line,
+    video_seconds,
+  )
+  find_beside(description, layouts, asides, video_seconds) catch first_reason {
+    if asides.is_empty() { fail first_reason }
 
+    // A mix may have no list but its music.
+    corrections = corrections_in(asides)
+    find_beside(description, layouts, corrections, video_seconds) catch reason {
+      fail reason_beside(description, corrections, reason)
+    }
+  }
+}
+
+fn find_beside(
+  description: Str,
+  layouts: Layouts,
+  asides: [SideList],
+  video_seconds: Int,
+) -> ChapterList fails NoChapters {
+  from description
+  require video_seconds > 0
+  claim never panics
+  claim terminates
+
+  choice = lists.best(description, layouts, asides, video_seconds)
   marks = choice.marks
   var chapters = List<Chapter>()
   chapters.reserve(marks.size)
@@ -44,14 +71,14 @@ pub fn find(description: Str, video_seconds: Int) -> ChapterList fails NoChapter
 pub spec fn refusal_of(description: Str, video_seconds: Int) -> NoChapters? {
   if video_seconds < 1 { return :invalid_length }
   if not model.has_times(description) { return :no_times }
-  search = search_of(description, video_seconds, Layout.all.size)
+  search = search_of(description, [], video_seconds, Layout.all.size)
   if search.best.marks.is_empty() { search.reason } else { none }
 }
 
 pub spec fn is_answer(list: ChapterList, description: Str, video_seconds: Int) -> Bool {
   require video_seconds > 0
 
-  choice = search_of(description, video_seconds, Layout.all.size).best
+  choice = search_of(description, [], video_seconds, Layout.all.size).best
   list.reading == choice.reading
     and list.skipped == choice.skipped
     and list.chapters.size == choice.marks.size

@@ -11,7 +11,7 @@ spec fn keeps_step(
   (if best is some(choice) { choice.is_like(search.best) } else { search.best.marks.is_empty() })
     and rank == search.rank()
     and refused_size == search.refused_size
-    and search.reason == if refused_size == 0 { :no_list } else { reason }
+    and search.reason == reason
 }
 
 proof fn ranks_agree(text: Str, choice: Choice, other: plain.Choice) {
@@ -23,7 +23,7 @@ proof fn ranks_agree(text: Str, choice: Choice, other: plain.Choice) {
 spec fn is_after_offer(next: Search, search: Search, choice: Choice, list: [Entry]) -> Bool {
   require are_in(list, search.text), are_sound(search.text, choice.picks.entries())
 
-  is_headed = list is [first, ..] and headed.is_headed(search.text, first)
+  is_headed = list is [first, ..] and headed.is_headed(search.text, first, search.asides)
   won = winning_rank(search.text, choice, is_headed, list, search.rank(), search.refused_size)
   rank = won else return next == search
   choice.is_like(next.best)

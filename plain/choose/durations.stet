@@ -4,6 +4,7 @@
 part proofs/durations
 
 import ../read/entry { Entry, are_in, is_part_of, slice_is_part }
+import ../read/side_lists { SideList }
 import ./blocks
 import ./headed { is_headed }
 import ./marks { Mark, are_in_order_within, are_marks_of, sum_of }
@@ -49,24 +50,35 @@ pub fn find_list(entries: [Entry], video_seconds: Int) -> [Entry] {
 }
 
 // Returns a stretch under a chapters heading in place of the `longest`, if one makes chapters.
-pub fn prefer_headed(text: Str, entries: [Entry], longest: [Entry], video_seconds: Int) -> [Entry] {
+pub fn prefer_headed(
+  text: Str,
+  entries: [Entry],
+  longest: [Entry],
+  asides: [SideList],
+  video_seconds: Int,
+) -> [Entry] {
   from entries, longest
   require video_seconds > 0
   proved require are_in(entries, text), are_in(longest, text)
   claim never panics
   claim terminates
 
-  if longest.size == entries.size or longest.is_empty() or is_headed(text, longest[0]) {
+  if longest.size == entries.size or longest.is_empty() or is_headed(text, longest[0], asides) {
     return longest
   }
 
-  list = find_headed_list(text, entries, video_seconds)
+  list = find_headed_list(text, entries, asides, video_seconds)
   is_list = noise.trimmed(text, list).size >= 2 and marks_of(list, video_seconds) is not none
   if is_list { list } else { longest }
 }
 
 // Does what `find_list` does, for the stretches that begin under a chapters heading.
-fn find_headed_list(text: Str, entries: [Entry], video_seconds: Int) -> [Entry] {
+fn find_headed_list(
+  text: Str,
+  entries: [Entry],
+  asides: [SideList],
+  video_seconds: Int,
+) -> [Entry] {
   from entries
   require video_seconds > 0
   proved require are_in(entries, text)
@@ -76,7 +88,7 @@ fn find_headed_list(text: Str, entries: [Entry], video_seconds: Int) -> [Entry] 
   var best = entries[..0], start: Size? = none, end: Size = 0, total: i128 = 0
   while end < entries.size {
     if end > 0 and blocks.must_start_list(entries, end) { start = none }
-    if is_headed(text, entries[end]) { (start, total) = (end, 0) }
+    if is_headed(text, entries[end], asides) { (start, total) = (end, 0) }
     block = entries[end..blocks.end_of(entries, end)]
     end += block.size
     if block.any(entry => entry.seconds == 0 or entry.is_range) { start = none }

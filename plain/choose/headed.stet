@@ -2,29 +2,39 @@
 
 import ../read/entries { title_line }
 import ../read/entry { Entry }
-import ../read/headings { heading_above }
+import ../read/headings { end_of_words, is_under_chapters_heading }
+import ../read/side_lists { SideList }
 import ../read/titles { is_list_number }
 import ../scan
+import ./asides { last_before }
 
-pub fn is_headed(text: Str, first: Entry) -> Bool {
+pub fn is_headed(text: Str, first: Entry, asides: [SideList]) -> Bool {
   proved require first.is_in(text)
   claim never panics
   claim terminates
 
   // Of several lists on one line, only the first is under the heading.
   from = scan.start_of_timeless_line(text, min(first.time.from, first.title.from)) else return false
-  if is_under_heading(text, from) { return true }
+  if is_under_heading(text, from, asides) { return true }
 
   // The readings of "1. 0:00" are ranked alike, since the first has to be judged before the second.
   is_list_number(text, first.title)
     and title_line(text, from - 1) is not none
-    and is_under_heading(text, scan.start_of_line(text, from - 1))
+    and is_under_heading(text, scan.start_of_line(text, from - 1), asides)
 }
 
-fn is_under_heading(text: Str, from: Size) -> Bool {
+// Side lists count as blank lines.
+fn is_under_heading(text: Str, from: Size, asides: [SideList]) -> Bool {
   require text.is_boundary(from)
   claim never panics
   claim terminates
 
-  heading_above(text, from) is some(heading) and heading.side is none
+  var top = from
+  while last_before(asides, top) is some(list)
+      and end_of_words(text, top) <= list.span.to
+      and text[list.span.to..top].is_blank() {
+    top = list.span.from
+  }
+
+  is_under_chapters_heading(text, top)
 }

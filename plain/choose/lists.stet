@@ -6,8 +6,10 @@ part proofs/lists
 import ../read/entries { Layouts }
 import ../read/entry { Entry, Layout, are_in }
 import ../read/model { all_entries }
+import ../read/side_lists { SideList }
 import ../read/sound
 import ../read/titles { is_list_number }
+import ./asides { entries_outside }
 import ./durations
 import ./headed
 import ./lines { Lines }
@@ -29,10 +31,11 @@ pub data Choice {
   is_headed: Bool = false,
 }
 
-pub fn best(text: Str, layouts: Layouts, video_seconds: Int) -> Choice fails NoChapters {
+pub fn best(text: Str, layouts: Layouts, asides: [SideList], video_seconds: Int) -> Choice
+    fails NoChapters {
   require video_seconds > 0
   proved require every layout: Layout { layouts.entries(layout) == all_entries(text, layout) }
-  spec last = search_of(text, video_seconds, Layout.all.size)
+  spec last = search_of(text, asides, video_seconds, Layout.all.size)
   claim if last.best.marks.is_empty() {
     fails reason and reason == last.reason
   } else {
@@ -46,12 +49,12 @@ pub fn best(text: Str, layouts: Layouts, video_seconds: Int) -> Choice fails NoC
   }
 
   // In a tie, the layout that was tried first wins.
-  var search = Search { text, video_seconds }
+  var search = Search { text, asides, video_seconds }
   for i, layout in Layout.all {
-    invariant search == search_of(text, video_seconds, i)
+    invariant search == search_of(text, asides, video_seconds, i)
 
     proof sound.entries_are_sound(text, layout)
-    search.try_layout(layouts.entries(layout), layout is :time_last)
+    search.try_layout(entries_outside(layouts.entries(layout), asides), layout is :time_last)
   }
 
   if search.best.marks.is_empty() { fail search.reason }
@@ -61,6 +64,7 @@ pub fn best(text: Str, layouts: Layouts, video_seconds: Int) -> Choice fails NoC
 // Holds the best list so far, and why the longest of the refused ones was refused.
 pub type Search {
   pub readonly text: Str,
+  pub readonly asides: [SideList],
   pub readonly video_seconds: Int,
   pub readonly best: Choice = Choice {},
   pub readonly reason: NoChapters = :no_list,
@@ -78,7 +82,7 @@ fn Search.try_layout(edit self, entries: [Entry], ends_in_time: Bool) {
   // Durations go first, to win a tie. A few times often rise by chance, but seldom add up by
   // chance.
   longest = durations.find_list(entries, @video_seconds)
-  @try_durations(durations.prefer_headed(@text, entries, longest, @video_seconds))
+  @try_durations(durations.prefer_headed(@text, entries, longest, @asides, @video_seconds))
 
   var from: Size = 0
   while from < entries.size {
@@ -101,7 +105,7 @@ fn Search.try_durations(edit self, list: [Entry]) {
   // listed.
   if noise.trimmed(@text, list).size < 2 { return }
   found = durations.marks_of(list, @video_seconds) else return
-  is_headed = headed.is_headed(@text, list[0])
+  is_headed = headed.is_headed(@text, list[0], @asides)
   @offer(
     Choice { reading: :durations, marks: found, skipped: list.size - found.size, is_headed },
     list,
@@ -113,7 +117,7 @@ fn Search.try_starts(edit self, entries: [Entry], extent: Extent, ends_in_time: 
   claim never panics
   claim terminates
 
-  is_headed = extent.reach() > 1 and headed.is_headed(@text, entries[extent.from])
+  is_headed = extent.reach() > 1 and headed.is_headed(@text, entries[extent.from], @asides)
   if not @rank().may_lose_to(extent.reach(), is_headed) { return }
 
   list = entries[extent.from..extent.end]

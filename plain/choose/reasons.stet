@@ -9,6 +9,7 @@ pub table NoChapters | message: Str {
   inconsistent       | "the times neither rise nor add up to the video's length"
   past_the_end       | "the times run past the end of the video"
   poor_coverage      | "the times leave out too much of the video"
+  only_corrections   | "the only times are in corrections"
 }
 
 pub NoChapters is Shown {

@@ -6,6 +6,7 @@ import ../../terms/times { is_in_sentence }
 import ../scan { Span }
 import ./entry { Entry, Layout, Line }
 import ./model { are_items, are_stamps_of, entries_before, entries_of, is_stamp_of }
+import ./side_lists { Head, head_at }
 import ./stamps { Stamp, stamps_in }
 import ./titles
 
@@ -15,6 +16,7 @@ pub data Layouts {
   time_above: List<Entry> = [],  // The time has its own line, and the title has the next.
   time_below: List<Entry> = [],
   one_line: List<Entry> = [],  // 0:00 Intro | 1:30 Soup | 4:00 Pie
+  heads: List<Head> = [],
 }
 
 pub fn Layouts.entries(self, layout: Layout) -> [Entry] {
@@ -64,6 +66,7 @@ pub fn by_layout(text: Str) -> Layouts? {
     stamps = stamps_in(text, span)
     if stamps.is_empty() { continue }
     layouts.add_line(text, line, stamps)
+    if head_at(text, line.from) is some(head) { layouts.heads.push(head) }
     has_times = true
   }
 

@@ -4,7 +4,7 @@ import ../choose/blocks { max_lines_between }
 import ../scan { Span }
 import ./entries { place_in }
 import ./entry { Line }
-import ./headings { SideKind, heading_above, heading_on }
+import ./headings { SideKind, heading_on, side_heading_above, side_heading_on }
 import ./stamps { Stamp, stamps_in }
 import ./titles
 
@@ -32,13 +32,13 @@ pub fn head_at(text: Str, from: Size) -> Head? {
   claim never panics
   claim terminates
 
-  if heading_on(text, from) is some(heading)
+  if side_heading_on(text, from) is some(heading)
       and heading.side is some(kind)
       and head_of(text, kind, from, heading.span.to) is some(head) {
     return head
   }
 
-  above = try heading_above(text, from)
+  above = try side_heading_above(text, from)
   head_of(text, try above.side, above.span.from, from)
 }
 

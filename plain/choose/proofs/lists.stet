@@ -3,20 +3,24 @@
 part of lists
 
 // Returns the search after its first `count` layouts.
-pub spec fn search_of(text: Str, video_seconds: Int, count: Int) -> Search {
+pub spec fn search_of(text: Str, asides: [SideList], video_seconds: Int, count: Int) -> Search {
   require video_seconds > 0, 0 <= count <= Layout.all.size
   decreases count
 
-  if count == 0 { return Search { text, video_seconds } }
+  if count == 0 { return Search { text, asides, video_seconds } }
   layout = Layout.all[count - 1]
-  search_of(text, video_seconds, count - 1)
-    .after_layout(all_entries(text, layout), layout is :time_last)
+  search_of(text, asides, video_seconds, count - 1)
+    .after_layout(entries_left(text, layout, asides), layout is :time_last)
+}
+
+pub spec fn entries_left(text: Str, layout: Layout, asides: [SideList]) -> [Entry] {
+  entries_outside(all_entries(text, layout), asides)
 }
 
 pub spec fn Search.after_layout(self, entries: [Entry], ends_in_time: Bool) -> Search {
   if not are_in(entries, @text) { return self }
   longest = durations.find_list(entries, @video_seconds)
-  @after_durations(durations.prefer_headed(@text, entries, longest, @video_seconds))
+  @after_durations(durations.prefer_headed(@text, entries, longest, @asides, @video_seconds))
     .after_lists(entries, 0, ends_in_time)
 }
 
@@ -32,7 +36,7 @@ pub spec fn Search.after_lists(self, entries: [Entry], from: Size, ends_in_time:
 
 pub fn Search.after_durations(self, list: [Entry]) -> Search {
   proved require are_in(list, @text)
-  claim result.text == @text, result.video_seconds == @video_seconds
+  claim result.text == @text, result.asides == @asides, result.video_seconds == @video_seconds
 
   var next = copy self
   next.try_durations(list)
@@ -41,7 +45,7 @@ pub fn Search.after_durations(self, list: [Entry]) -> Search {
 
 pub fn Search.after_starts(self, entries: [Entry], extent: Extent, ends_in_time: Bool) -> Search {
   proved require are_in(entries, @text), extent.next <= entries.size
-  claim result.text == @text, result.video_seconds == @video_seconds
+  claim result.text == @text, result.asides == @asides, result.video_seconds == @video_seconds
 
   var next = copy self
   next.try_starts(entries, extent, ends_in_time)

@@ -1,0 +1,118 @@
+// Decides which side lists are set aside, and leaves their lines out of the search for chapters.
+
+import ../read/entry { Entry, are_in }
+import ../read/side_lists { Head, SideList }
+import ../read/stamps { stamp_at }
+import ../scan { Span }
+import ./blocks { max_lines_between }
+import ./reasons { NoChapters }
+import ./sections
+
+// Returns the side lists that the heads begin, apart from those that are sections of another list.
+pub fn of(
+  text: Str,
+  heads: [Head],
+  time_first: [Entry],
+  time_last: [Entry],
+  one_line: [Entry],
+  video_seconds: Int,
+) -> List<SideList> {
+  claim never panics
+  claim terminates
+
+  var found = List<SideList>()
+  var starting = Reader { rest: time_first, ends_in_time: false }
+  var ending = Reader { rest: time_last, ends_in_time: true }
+  for i, head in heads {
+    starting.read_to(text, head.span.from, video_seconds)
+    ending.read_to(text, head.span.from, video_seconds)
+    is_section = starting.carries_on(head, one_line) or ending.carries_on(head, one_line)
+    if is_section and head.kind is not :correction { continue }
+
+    list = side_lists.list_of(text, head, heads.get(i + 1)?.span.from else text.size)
+    starting.skip_to(list.span.to)
+    ending.skip_to(list.span.to)
+    found.push(list)
+  }
+
+  found
+}
+
+// Goes down one layout's entries. `last` is the latest that it has read, if that's in a list that
+// starts at 0:00.
+type Reader { rest: [Entry], ends_in_time: Bool, last: Entry? = none }
+
+fn Reader.read_to(edit self, text: Str, at: Size, video_seconds: Int) {
+  claim never panics
+  claim terminates
+
+  entries = @rest[..count_before(@rest, at)]
+  @skip_to(at)
+
+  var from: Size = 0
+  while from < entries.size {
+    is_from_zero = entries[from].seconds == 0 or (from == 0 and @is_followed_by(entries[0]))
+    from = sections.extent_of_list(text, entries, from, @ends_in_time, video_seconds).next
+    @last = if is_from_zero { entries[from - 1] } else { none }
+  }
+}
+
+fn Reader.skip_to(edit self, at: Size) { @rest = @rest[count_before(@rest, at)..] }
+
+fn Reader.is_followed_by(self, entry: Entry) -> Bool {
+  @last is some(last)
+    and last.seconds < entry.seconds
+    and entry.line - last.line <= max_lines_between + 1
+}
+
+// Says whether the head's timed line carries on a list from 0:00. A list on one line is also an
+// entry that starts with its first time, but no other line can join it.
+fn Reader.carries_on(self, head: Head, one_line: [Entry]) -> Bool {
+  (last, next) = (@last else return false, @rest.first() else return false)
+  next.time.from < head.span.to
+    and @is_followed_by(next)
+    and one_line.get(count_before(one_line, last.time.from))?.line != last.line
+}
+
+fn count_before(entries: [Entry], at: Size) -> Size {
+  entries.partition_point(entry => entry.time.from < at)
+}
+
+pub fn corrections_in(asides: [SideList]) -> List<SideList> {
+  asides.filter(list => list.kind is :correction)
+}
+
+// Returns the entries that the text would have if the side lists were blank lines.
+pub fn entries_outside(entries: [Entry], asides: [SideList]) -> List<Entry> {
+  claim never panics
+  claim terminates
+
+  entries.filter(
+    entry => is_outside(entry.time.from, asides) and is_outside(entry.title.from, asides)
+  )
+}
+
+fn is_outside(at: Size, asides: [SideList]) -> Bool {
+  list = last_before(asides, at + 1) else return true
+  list.span.to < at
+}
+
+// Returns the last side list that starts before `at`.
+pub inline fn last_before(asides: [SideList], at: Int) -> read SideList? {
+  asides.get(asides.partition_point(list => list.span.from < at) - 1)
+}
+
+// Gives the reason for finding no chapters when the corrections have been set aside.
+pub fn reason_beside(text: Str, corrections: [SideList], reason: NoChapters) -> NoChapters {
+  claim never panics
+  claim terminates
+
+  if corrections.is_empty() { return reason }
+  var at: Size = 0
+  while scan.first_colon(text, Span { from: at, to: text.size }) is some(colon) {
+    if is_outside(colon, corrections) and stamp_at(text, colon) is not none { return reason }
+    scan.advance(edit at, colon + 1)
+  }
+
+  :only_corrections
+}
