@@ -31,6 +31,7 @@ Or try the demo, which takes a video's length in seconds and reads its descripti
     0:02:45 to 0:08:55  Magnificat (Luke 1:46)
     0:08:55 to 0:13:27  In the Bleak Midwinter
     0:13:27 to 0:16:47  Silent Night
+    0:09:05 correction, in chapter 3: The setting is Darke's, not Holst's
 
 ## What it returns
 `find(description, video_seconds)` keeps no state and uses no ports. Its answer has:

@@ -13,6 +13,7 @@ import ./fast/find as fast
 import ./plain/choose/lists
 import ./plain/choose/reasons
 import ./plain/find as plain
+import ./plain/read/headings
 import ./terms/text { end_of_line_below, start_of_line_above }
 import ./terms/times { is_in_sentence, time_at }
 
@@ -20,16 +21,31 @@ import ./terms/times { is_in_sentence, time_at }
 // begins at the byte `title_at`.
 pub data Chapter { start: Int, end: Int, title: Str, title_at: Size }
 
+// A moment is a `:correction`, some `:music` or a `:highlight`.
+pub type MomentKind = headings.SideKind
+
+// A timed line from a list beside the chapters. `start`, `title` and `title_at` are as for a
+// chapter. `chapter` is the position of the chapter that it falls in, or none if it's before the
+// first.
+pub data Moment { kind: MomentKind, start: Int, title: Str, title_at: Size, chapter: Size? }
+
 // Whether the description's times were `:starts` or `:durations`.
 pub type Reading = lists.Reading
 
 // `skipped` counts the list's lines that had a time and a title but didn't become chapters, such as
 // one that was out of order. It leaves out any that were set apart and taken for something else.
-pub data ChapterList { reading: Reading, chapters: List<Chapter>, skipped: Size }
+// `moments` are in order of time, and as written in a tie.
+pub data ChapterList {
+  reading: Reading,
+  chapters: List<Chapter>,
+  skipped: Size,
+  moments: List<Moment>,
+}
 
 pub type NoChapters = reasons.NoChapters
 
-// Returns the chapters that a description lists, for a video that lasts `video_seconds`.
+// Returns the chapters and moments that a description lists, for a video that lasts
+// `video_seconds`.
 pub fn find(description: Str, video_seconds: Int) -> ChapterList fails NoChapters {
   claim if succeeds { result.chapters.size >= 2 }
   claim if succeeds { divide_the_video(result.chapters, video_seconds) }

@@ -9,3 +9,5 @@ Don't miss the descant at 9:40! We sing live every Sunday at 7:30 PM EST.
 Total: 16:45
 
 In other news, the tenors beat the basses 25:21 at volleyball.
+
+Correction: 9:05 The setting is Darke's, not Holst's

@@ -1,4 +1,5 @@
-// Prints the chapters of the description on standard input, given the video's length in seconds.
+// Prints the chapters and moments of the description on standard input, given the video's length in
+// seconds.
 
 import chapters
 import io
@@ -16,6 +17,16 @@ fn main() -> u8 {
   Console.print("The times are {found.reading.name}. Lines skipped: {found.skipped}.")
   for chapter in found.chapters {
     Console.print("{clock(chapter.start)} to {clock(chapter.end)}  {chapter.title}")
+  }
+
+  for moment in found.moments {
+    place = if moment.chapter is some(i) {
+      "in chapter {i + 1}"
+    } else {
+      "before the first chapter"
+    }
+
+    Console.print("{clock(moment.start)} {moment.kind.name}, {place}: {moment.title}")
   }
 
   0

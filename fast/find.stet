@@ -10,6 +10,7 @@ import ../chapters {
 import ../plain/choose/asides as plain_asides { corrections_in, reason_beside }
 import ../plain/choose/marks { start_of, sum_of }
 import ../plain/find as plain { has_title, is_answer, refusal_of }
+import ../plain/moments as plain_moments
 import ../plain/read/entry { Entry, Layout }
 import ../plain/read/model
 import ../plain/read/side_lists { Head, SideList }
@@ -115,7 +116,8 @@ simd fn find_beside(
     description,
     video_seconds,
   )
-  ChapterList { reading: choice.reading, chapters, skipped: choice.skipped }
+  moments = plain_moments.of(description, asides, chapters, video_seconds)
+  ChapterList { reading: choice.reading, chapters, skipped: choice.skipped, moments }
 }
 
 simd fn chapters_of(

@@ -5,6 +5,7 @@ import ../chapters { Chapter, ChapterList, NoChapters }
 import ./choose/asides as plain_asides { corrections_in, reason_beside }
 import ./choose/lists { search_of }
 import ./choose/marks as plain_marks { Mark }
+import ./moments as plain_moments
 import ./read/entries { Layouts }
 import ./read/entry { Layout }
 import ./read/model
@@ -63,7 +64,8 @@ fn find_beside(
     chapters.push(Chapter { start: mark.start, end, title, title_at: span.from })
   }
 
-  ChapterList { reading: choice.reading, chapters, skipped: choice.skipped }
+  moments = plain_moments.of(description, asides, chapters, video_seconds)
+  ChapterList { reading: choice.reading, chapters, skipped: choice.skipped, moments }
 }
 
 // These say what `find` answers, and are claimed of fast/ too.

@@ -21,6 +21,18 @@ pub fn answer_to(lines: Str, video_seconds: Int) -> Text { answer(unfolded(lines
 
 pub fn unfolded(lines: Str) -> Text { lines.replace(" / ", "\n").replace("(blank)", "") }
 
+// Shows the moments as "correction 312 Grams 2", which ends with the chapter's position.
+pub fn moments_in(lines: Str, video_seconds: Int) -> List<Text> {
+  description = unfolded(lines)
+  found = chapters.find(description, video_seconds)
+  expect chapters.find_by_plain_scan(description, video_seconds) == found
+  found.moments.map(moment => {
+    expect description[moment.title_at..].starts_with(moment.title)
+    chapter = if moment.chapter is some(i) { "{i}" } else { "none" }
+    "{moment.kind.name} {moment.start} {moment.title} {chapter}"
+  })
+}
+
 pub fn skipped(description: Str, video_seconds: Int) -> Size {
   chapters.find(description, video_seconds).skipped
 }
