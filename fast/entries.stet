@@ -20,7 +20,7 @@ import ../terms/text as terms {
   ink_before, ink_from, is_colon_at, is_line, is_stop_at, line_end, line_start, stop_from,
 }
 import ./bits
-import ./headings { add_head }
+import ./headings { add_head_above, add_head_on }
 import ./index { Index, Window }
 import ./stamps as fast_stamps { forms_range, stamp_at, usual_stamp_at }
 import ./titles { without_list_number }
@@ -49,6 +49,16 @@ inline fn Layouts.add(edit self, layout: Layout, stamp: Stamp, title: Span, line
   list.push(Entry(stamp, title, line.number))
 }
 
+// Says whether the later layouts have too few entries to make a list.
+pub inline fn Layouts.are_short_after(self, layout: Size) -> Bool {
+  var longest = 0
+  for k in 0..5 {
+    longest = max(longest, if k > layout { @lists[k].size } else { 0 })
+  }
+
+  longest < 2
+}
+
 pub fn Layouts.without(self, asides: [SideList]) -> Layouts {
   claim never panics
   claim terminates
@@ -56,23 +66,22 @@ pub fn Layouts.without(self, asides: [SideList]) -> Layouts {
   Layouts { ..self, lists: arrays.map(@lists, entries => entries_outside(entries, asides)) }
 }
 
+// Also finds the heads of any side lists.
 pub simd fn by_layout(index: Index, edit heads: List<Head>) -> Layouts {
   claim result.are_of(index.text)
   claim terminates
   claim never panics
 
-  var layouts = Layouts {}, number: Size = 0, is_after_gap = true
+  var layouts = Layouts {}, number: Size = 0
   var at = index.line_start(index.first_colon) else never
   prove at == model.top_of(index.text)
   proof model.skips_lines(index.text, 0, at)
+  add_head_above(edit heads, index.text, at)
   while at <= index.last_colon {
     decreases index.last_colon - at
     invariant is_read_to(layouts, index.text, at, number)
 
     proof lines_are_covered(index, at)
-    add_head(edit heads, index, at, is_after_gap)
-    is_after_gap = false
-
     head = index.window(at)
     proof finds_stop(index, head, at)
     stop = head.stops.trailing_zeros()
@@ -88,8 +97,10 @@ pub simd fn by_layout(index: Index, edit heads: List<Head>) -> Layouts {
       }
 
       if start > at {
-        (at, is_after_gap) = (start, true)
+        at = start
+        add_head_above(edit heads, index.text, at)
       } else {
+        add_head_on(edit heads, index, at)
         end = add_any_line(edit layouts, index, at, colon, number)
         advance(edit at, end + 1)
         number += 1
@@ -98,6 +109,8 @@ pub simd fn by_layout(index: Index, edit heads: List<Head>) -> Layouts {
       continue
     }
 
+    // Most lines start with their time, and so leave no room for a heading.
+    if head.ink.trailing_zeros() + 3 < stop { add_head_on(edit heads, index, at) }
     end = add_short_line(edit layouts, index, at, head, number)
       else add_any_line(edit layouts, index, at, at + stop, number)
     advance(edit at, end + 1)

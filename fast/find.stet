@@ -72,6 +72,21 @@ simd fn find_in(description: Str, video_seconds: Int) -> ChapterList fails NoCha
     return find_beside(description, index, layouts, [], video_seconds)
   }
 
+  find_among_side_lists(description, index, layouts, heads, video_seconds)
+}
+
+simd fn find_among_side_lists(
+  description: Str,
+  index: Index,
+  layouts: Layouts,
+  heads: [Head],
+  video_seconds: Int,
+) -> ChapterList fails NoChapters {
+  from description
+  require video_seconds > 0
+  claim never panics
+  claim terminates
+
   asides = plain_asides.of(
     description,
     heads,
@@ -95,7 +110,7 @@ simd fn find_in(description: Str, video_seconds: Int) -> ChapterList fails NoCha
 }
 
 // The layouts have no entries from the side lists.
-simd fn find_beside(
+inline fn find_beside(
   description: Str,
   index: Index,
   layouts: Layouts,

@@ -1,20 +1,28 @@
 // Rules out nearly every line as the first of a side list. The rest are left to the plain rules.
 
 import ../plain/read/headings as plain { is_word_byte }
-import ../plain/read/side_lists { Head, head_at }
+import ../plain/read/side_lists { Head, head_above, head_on }
 import ./index { Index }
 import ./search { mask_before }
 
-// Adds any head whose timed line starts at `from`. Only a line that comes after others with no
-// time can be under a heading.
-pub inline fn add_head(edit heads: List<Head>, index: Index, from: Size, is_after_gap: Bool) {
+pub inline fn add_head_on(edit heads: List<Head>, index: Index, from: Size) {
   claim never panics
   claim terminates
 
-  text = index.text
-  may_be_head = plain.may_start_side_name(text, index.skip_decoration(from))
-    or (is_after_gap and plain.may_end_side_name(text, end_of_words(text, from)))
-  if may_be_head and head_at(text, from) is some(head) { heads.push(head) }
+  if plain.may_start_name(index.text, index.skip_decoration(from))
+      and head_on(index.text, from) is some(head) {
+    heads.push(head)
+  }
+}
+
+pub inline fn add_head_above(edit heads: List<Head>, text: Str, from: Size) {
+  claim never panics
+  claim terminates
+
+  if plain.may_end_side_name(text, end_of_words(text, from))
+      and head_above(text, from) is some(head) {
+    heads.push(head)
+  }
 }
 
 inline fn end_of_words(text: [u8], at: Size) -> Size {

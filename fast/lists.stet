@@ -96,6 +96,15 @@ pub simd fn best(text: Str, layouts: Layouts, asides: [SideList], video_seconds:
       proof plain_durations.total_is_of_tracks(tracks, video_seconds)
       choice = Choice { reading: :durations, skipped: tracks.size - picks.entries().size, picks }
       proof offers_durations(before, tracks, choice)
+
+      // As starting points, the same lines could only win if these have numbers for titles.
+      is_only_list = best is none
+        and refused_size == 0
+        and cuts.size == 1
+        and tracks.size == entries.size
+        and layouts.are_short_after(layout)
+      if is_only_list and not choice.rank(text, false).has_only_numbers { return choice }
+
       is_headed = headed.is_headed(text, tracks[0], asides)
       if winning_rank(text, choice, is_headed, tracks, rank, refused_size) is some(higher) {
         (best, rank) = (choice, higher)
@@ -115,8 +124,7 @@ pub simd fn best(text: Str, layouts: Layouts, asides: [SideList], video_seconds:
       next = found.next
       spec previous = search
       spec search = search.after_starts(entries, extent, ends_in_time)
-      is_headed = extent.reach() > 1 and headed.is_headed(text, entries[extent.from], asides)
-      if not rank.may_lose_to(extent.reach(), is_headed)
+      if not may_win(text, entries, extent, asides, rank)
           or (extent.reach() == 1 and refused_size >= 1) {
         continue
       }
@@ -130,6 +138,13 @@ pub simd fn best(text: Str, layouts: Layouts, asides: [SideList], video_seconds:
       }
 
       proof offers_starts(previous, entries, extent, ends_in_time, choice)
+
+      // Most descriptions have one list, and are spared a look at the lines above it.
+      is_only_list =
+        best is none and extent.next + 1 >= entries.size and layouts.are_short_after(layout)
+      if is_only_list and (refused_size == 0 or list[0].seconds == 0) { return choice }
+
+      is_headed = headed.is_headed(text, list[0], asides)
       if winning_rank(text, choice, is_headed, list, rank, refused_size) is some(higher) {
         (best, rank) = (choice, higher)
       }
@@ -137,6 +152,21 @@ pub simd fn best(text: Str, layouts: Layouts, asides: [SideList], video_seconds:
   }
 
   best else fail reason
+}
+
+// This only looks for a heading if the list would need one.
+inline fn may_win(
+  text: Str,
+  entries: [Entry],
+  extent: Extent,
+  asides: [SideList],
+  to_beat: Rank,
+) -> Bool {
+  size = extent.reach()
+  to_beat.may_lose_to(size, false)
+    or (size > 1
+      and to_beat.may_lose_to(size, true)
+      and to_beat.may_lose_to(size, headed.is_headed(text, entries[extent.from], asides)))
 }
 
 // Returns the rank of the choice that was made from `list`, if it replaces the best so far.

@@ -5,7 +5,7 @@ import ./read/lookalikes
 import ./read/side_lists { SideList, TimedLine }
 import ./read/titles
 
-pub fn of(
+pub inline fn of(
   description: Str,
   asides: [SideList],
   chapters: [Chapter],
@@ -16,6 +16,7 @@ pub fn of(
   claim terminates
 
   var moments = List<Moment>()
+  if asides.is_empty() { return moments }
   for list in asides {
     // These may be the songs' lengths.
     if list.kind is :music and not do_rise(list.lines) { continue }

@@ -50,7 +50,7 @@ pub fn find_list(entries: [Entry], video_seconds: Int) -> [Entry] {
 }
 
 // Returns a stretch under a chapters heading in place of the `longest`, if one makes chapters.
-pub fn prefer_headed(
+pub inline fn prefer_headed(
   text: Str,
   entries: [Entry],
   longest: [Entry],

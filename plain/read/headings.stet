@@ -1,5 +1,6 @@
 // Reads the lines that say what kind of list comes next.
 
+import masks
 import ../scan { Span }
 
 pub type SideKind = correction | music | highlight
@@ -32,7 +33,7 @@ pub fn heading_on(text: Str, from: Size) -> Heading? {
   claim terminates
 
   at = scan.skip_decoration(text, from)
-  name = try Name.all.first_where(name => text.bytes[at..].starts_with_no_case_ascii(name.words))
+  name = try name_at(text, at)
   end = at + name.words.size
   next = scan.skip_decoration(text, end)
   is_alone = text.get(next) is none | some('\n')
@@ -40,20 +41,13 @@ pub fn heading_on(text: Str, from: Size) -> Heading? {
   Heading { side: name.side, span: Span { from, to }, is_alone }
 }
 
-// Returns a side list's heading, if it starts the line at `from`.
-pub fn side_heading_on(text: Str, from: Size) -> Heading? {
-  require text.is_boundary(from)
-  claim never panics
-  claim terminates
-
-  if may_start_side_name(text, scan.skip_decoration(text, from)) {
-    heading_on(text, from)
-  } else {
-    none
-  }
+inline fn name_at(text: [u8], at: Size) -> Name? {
+  if not may_start_name(text, at) { return none }
+  likeliest = names_with(openings, text, at).trailing_zeros()
+  Name.all[likeliest..].first_where(name => text[at..].starts_with_no_case_ascii(name.words))
 }
 
-// These two look above the line that starts at `from`, with only blank lines between.
+// Returns a side list's heading, if only blank lines come between it and the line at `from`.
 pub fn side_heading_above(text: Str, from: Size) -> Heading? {
   require text.is_boundary(from)
   claim never panics
@@ -69,7 +63,7 @@ pub fn is_under_chapters_heading(text: Str, from: Size) -> Bool {
   claim terminates
 
   end = end_of_words(text, from)
-  has_letters(chapters_endings, text, end - 4)
+  may_end_chapters_name(text, end)
     and heading_between(text, end, from) is some(heading)
     and heading.side is none
 }
@@ -104,42 +98,32 @@ pub inline fn is_word_byte(byte: u8) -> Bool {
 }
 
 // Few lines are headings, and four letters at either end rule out nearly all the rest.
-pub inline fn may_start_side_name(text: [u8], at: Size) -> Bool {
-  has_letters(side_openings, text, at)
-}
+pub inline fn may_start_name(text: [u8], at: Size) -> Bool { names_with(openings, text, at) != 0 }
 
 pub inline fn may_end_side_name(text: [u8], end: Size) -> Bool {
-  has_letters(side_endings, text, end - 4)
+  names_with(endings, text, end - 4) & side_names != 0
 }
 
-// For each of four places, this has a bit for each name that has a given letter there. A letter is
-// looked up by its low five bits, which are the same in either case.
-type Letters = [[u16; 32]; 4]
+pub inline fn may_end_chapters_name(text: [u8], end: Size) -> Bool {
+  names_with(endings, text, end - 4) & ~side_names != 0
+}
 
-const side_names: List<Text> =
-  Name.all.filter(name => name.side is not none).map(name => "{name.words}")
+// This has a bit for each name.
+type Names = u16
 
-const chapters_names: List<Text> =
-  Name.all.filter(name => name.side is none).map(name => "{name.words}")
+const side_names: Names = masks.bitmask_x16(k => Name.all.get(k)?.side is not none)
 
-const side_openings: Letters = letters_of(side_names, _ => 0)
-const side_endings: Letters = letters_of(side_names, name => name.size - 4)
-const chapters_endings: Letters = letters_of(chapters_names, name => name.size - 4)
+// These hold four letters of each name, as a number.
+const openings: [u32; 16] = letters_from(_ => 0)
+const endings: [u32; 16] = letters_from(words => words.size - 4)
 
-fn letters_of(names: [Text], offset: fn(Str) -> Int) -> Letters {
-  var letters = [[u16(0); 32]; 4]
-  for i, name in names {
-    for place in 0..4 {
-      letters[place][name[offset(name) + place] & 31] |= u16(1) << i
-    }
-  }
-
+fn letters_from(offset: fn(Str) -> Int) -> [u32; 16] {
+  var letters = [u32(0); 16]
+  for i, name in Name.all { letters[i] = name.words.bytes.load_le32(offset(name.words)) }
   letters
 }
 
-inline fn has_letters(letters: Letters, text: [u8], at: Int) -> Bool {
-  if at < 0 or at > text.size - 4 { return false }
-  var found: u16 = 0xffff
-  for place in 0..4 { found &= letters[place][text[at + place] & 31] }
-  found != 0
+inline fn names_with(letters: [u32; 16], text: [u8], at: Int) -> Names {
+  lower_case = (text.le32(at) else 0) | 0x2020_2020
+  masks.bitmask_x16(k => letters[k] == lower_case)
 }

@@ -4,7 +4,7 @@ import ../choose/blocks { max_lines_between }
 import ../scan { Span }
 import ./entries { place_in }
 import ./entry { Line }
-import ./headings { SideKind, heading_on, side_heading_above, side_heading_on }
+import ./headings { SideKind, heading_on, side_heading_above }
 import ./stamps { Stamp, stamps_in }
 import ./titles
 
@@ -32,21 +32,32 @@ pub fn head_at(text: Str, from: Size) -> Head? {
   claim never panics
   claim terminates
 
-  if side_heading_on(text, from) is some(heading)
-      and heading.side is some(kind)
-      and head_of(text, kind, from, heading.span.to) is some(head) {
-    return head
-  }
+  head_on(text, from) else head_above(text, from)
+}
 
-  above = try side_heading_above(text, from)
-  head_of(text, try above.side, above.span.from, from)
+// The line has the heading too, as in "Correction: 5:12 I meant grams".
+pub fn head_on(text: Str, from: Size) -> Head? {
+  claim never panics
+  claim terminates
+
+  heading = try heading_on(text, from)
+  head_of(text, try heading.side, from, heading.span.to)
+}
+
+pub fn head_above(text: Str, from: Size) -> Head? {
+  claim never panics
+  claim terminates
+
+  heading = try side_heading_above(text, from)
+  if head_on(text, from) is not none { return none }
+  head_of(text, try heading.side, heading.span.from, from)
 }
 
 fn head_of(text: Str, kind: SideKind, from: Size, first_at: Size) -> Head? {
   claim never panics
   claim terminates
 
-  line = scan.line_around(text, first_at)
+  line = Span { from: scan.start_of_line(text, first_at), to: scan.end_of_line(text, first_at) }
   first = try readings_of(text, stamps_in(text, line), Span { from: first_at, to: line.to })
   Head { kind, span: Span { from, to: line.to }, first }
 }
@@ -58,7 +69,8 @@ fn readings_of(text: Str, stamps: [Stamp], part: Span) -> Readings? {
 
   first = try stamps.first_where(stamp => stamp.span.from >= part.from)
   (line, last) = (Line { from: part.from, to: part.to, number: 0 }, stamps[stamps.size - 1])
-  match (place_in(text, line, first), place_in(text, line, last)) {
+  first_place = place_in(text, line, first)
+  match (first_place, if last == first { first_place } else { place_in(text, line, last) }) {
     (:start | :either, :end | :either) =>
       :either(titled_after(text, line, first), titled_before(text, line, last))
     (:start | :either, _) => :time_first(titled_after(text, line, first))
