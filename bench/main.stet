@@ -32,11 +32,17 @@ fn load(name: Str) -> List<Video> {
   var rng = random.new(1)
   List.filled_by(videos_in_a_day, i => match name {
     "day" => uploads.video(edit rng, uploads.any_kind(edit rng))
+    "side_lists" => with_side_lists(uploads.video(edit rng, :starts))
     "odd" => oddities.video(edit rng)
     "tiny" => Video { description: tiny[i % tiny.size], seconds: 600 }
     "unusual" => Video { description: unusual[i % unusual.size].repeat(1 + i % 9), seconds: 600 }
     else => uploads.video(edit rng, Kind.from_name(name) else panic("there's no such load"))
   })
+}
+
+fn with_side_lists(video: Video) -> Video {
+  music = "Music used:\n0:00 Dawn\nhttps://a.example/dawn\n0:10 Noon\n0:20 Dusk"
+  Video { ..video, description: "{video.description}\n\n{music}\n\nCorrection: 0:15 I meant grams" }
 }
 
 const tiny: List<Text> = ["", "Hi!", "New video #shorts", "Live at 8:00", "0:00 A\n1:30 B"]
@@ -62,7 +68,7 @@ fn measure(name: Str, videos: [Video], run: fn(Video) -> u64) {
   Console.print("{name}: {size} bytes each, checksum {checksum.hex(16)}")
 }
 
-// Reads every chapter's start and title, as a program that indexes them would.
+// Reads every chapter's and moment's start and title, as a program that indexes them would.
 fn read_all(find: fn() -> ChapterList fails NoChapters) -> u64 {
   found = find() catch reason { return u64(Int(reason)) }
   var sum = found.skipped
@@ -70,6 +76,8 @@ fn read_all(find: fn() -> ChapterList fails NoChapters) -> u64 {
     title = chapter.title
     sum += chapter.start + chapter.title_at + title.size + title[0] + title[title.size - 1]
   }
+
+  for moment in found.moments { sum += moment.start + moment.title_at + moment.title.size }
 
   u64(sum)
 }

@@ -70,6 +70,62 @@ fn main() {
   check("long numbers", "{"1".repeat(count)}:1 0:00.{"1".repeat(count)}:10", 600, "no_list")
   check("near misses of a score", "2:10 {"scor".repeat(count)}", 600, "no_list")
   check("blank lines", "0:00 A{"\n".repeat(count * 10)}1:00 B", 600, "no_list")
+  check_headings()
+}
+
+fn check_headings() {
+  (list, blanks) = ("0:00 A\n1:01 B\n", "\n".repeat(count * 10))
+  check(
+    "many corrections",
+    list + "Errata\n" + lines(i => "{hours(count - i)} X"),
+    count + 1,
+    "2 chapters, {count} moments",
+  )
+  check("many side lists", list + lines(_ => "Music: 0:10 X"), 600, "2 chapters, {count} moments")
+  check(
+    "many sections",
+    "0:00 A\n" + lines(i => "Music\n{hours(i + 1)} B"),
+    count + 1,
+    "{count + 1} chapters",
+  )
+  check(
+    "side lists between chapters",
+    lines(i => "{hours(i)} A\nErrata: 999:00:00 X\n"),
+    count,
+    "{count} chapters",
+  )
+  check("only corrections", lines(_ => "Errata: 0:10 X"), 600, "only_corrections")
+  check("many headed lists", lines(_ => "Chapters\n0:00 A\n0:10 B"), 600, "2 chapters")
+  check(
+    "many lists far below a heading",
+    "Chapters{blanks}" + "0:00 A | 0:10 B | ".repeat(count),
+    600,
+    "2 chapters",
+  )
+  check(
+    "many lists far below a side list",
+    "Errata: 0:10 X{blanks}" + list.repeat(count),
+    600,
+    "2 chapters, 1 moments",
+  )
+  check(
+    "side lists under a heading",
+    "Chapters\n{lines(_ => "Errata: 0:10 X")}\n{list}{list}2:01 C",
+    600,
+    "2 chapters, {count} moments",
+  )
+  check(
+    "many albums",
+    "Tracklist{blanks}A 5:00\nB 5:00\n\n" + lines(_ => "C 3:20\nD 3:20\nE 3:20\n"),
+    600,
+    "2 chapters",
+  )
+  check(
+    "a decorated heading",
+    "{list}{"🍲".repeat(count)}Errata{"=".repeat(count)}{blanks}0:10 X",
+    600,
+    "2 chapters, 1 moments",
+  )
 }
 
 fn check(name: Str, description: Str, video_seconds: Int, expected: Str) {
@@ -80,11 +136,16 @@ fn check(name: Str, description: Str, video_seconds: Int, expected: Str) {
 
 fn check_scan(expected: Str, find: fn() -> ChapterList fails NoChapters) {
   start = Clock.monotonic()
-  actual = ("{find().chapters.size} chapters") catch reason { reason.name }
+  actual = summary_of(find()) catch reason { reason.name }
   elapsed = Clock.monotonic() - start
   Console.print("  {actual} in {elapsed}")
   if actual != expected { panic("that's the wrong answer") }
   if elapsed > time_limit { panic("that's too slow") }
+}
+
+fn summary_of(found: ChapterList) -> Text {
+  moments = if found.moments.is_empty() { "" } else { ", {found.moments.size} moments" }
+  "{found.chapters.size} chapters{moments}"
 }
 
 fn lines(line: fn(Int) -> Text) -> Text { List.filled_by(count, i => line(i)).join("\n") }

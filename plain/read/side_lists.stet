@@ -29,6 +29,7 @@ fn Readings.pick(self, ends_in_time: Bool) -> TimedLine {
 
 // Returns a head if the line that starts at `from` is the first timed line of a side list.
 pub fn head_at(text: Str, from: Size) -> Head? {
+  require text.is_boundary(from), text.get(from - 1) is none | some('\n')
   claim never panics
   claim terminates
 
@@ -37,6 +38,7 @@ pub fn head_at(text: Str, from: Size) -> Head? {
 
 // The line has the heading too, as in "Correction: 5:12 I meant grams".
 pub fn head_on(text: Str, from: Size) -> Head? {
+  require text.is_boundary(from), text.get(from - 1) is none | some('\n')
   claim never panics
   claim terminates
 
@@ -45,6 +47,7 @@ pub fn head_on(text: Str, from: Size) -> Head? {
 }
 
 pub fn head_above(text: Str, from: Size) -> Head? {
+  require text.is_boundary(from), text.get(from - 1) is none | some('\n')
   claim never panics
   claim terminates
 
@@ -90,6 +93,7 @@ fn titled_before(text: Str, line: Line, stamp: Stamp) -> TimedLine {
 
 // Reads the list that a head begins. It ends before `limit`, where the next one's heading is.
 pub fn list_of(text: Str, head: Head, limit: Size) -> SideList {
+  require head.span.is_in(text), text.get(head.span.to) is none | some('\n'), limit <= text.size + 1
   claim never panics
   claim terminates
 
