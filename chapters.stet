@@ -10,11 +10,12 @@ must not panic
 must terminate
 
 import ./fast/find as fast
+import ./plain/choose/asides { side_lists_of }
 import ./plain/choose/lists
 import ./plain/choose/reasons
 import ./plain/find as plain
 import ./plain/read/headings
-import ./terms/text { end_of_line_below, start_of_line_above }
+import ./terms/text { end_of_line_below, share_a_line, start_of_line_above }
 import ./terms/times { is_in_sentence, time_at }
 
 // `start` and `end` are seconds into the video. The title borrows from the description, in which it
@@ -57,6 +58,15 @@ pub fn find(description: Str, video_seconds: Int) -> ChapterList fails NoChapter
   claim if succeeds {
     have_their_own_times(result.chapters, result.reading, description, video_seconds)
   }
+
+  claim if succeeds { are_in_order(result.moments) }
+  claim if succeeds {
+    every moment in result.moments {
+      is_written_in(moment, description) and falls_in(moment, result.chapters, video_seconds)
+    }
+  }
+
+  claim if succeeds { keep_off_side_lines(result, description, video_seconds) }
 
   // A lone time never becomes a list, and nor do any number of times in the middle of sentences.
   claim if has_one_listable_time_at_most(description) { fails }
@@ -152,6 +162,55 @@ pub spec fn is_titled_beside(chapter: Chapter, description: Str, at: Int) -> Boo
   start_of_line_above(description, at) <= from
     and to <= end_of_line_below(description, at)
     and not from <= at < to
+}
+
+pub spec fn are_in_order(moments: [Moment]) -> Bool {
+  every i in 1..moments.size { moments[i - 1].start <= moments[i].start }
+}
+
+// The moment's title is a span of the description, and its time is written on the same line.
+pub spec fn is_written_in(moment: Moment, description: Str) -> Bool {
+  end = moment.title_at + moment.title.size
+  end <= description.size
+    and moment.title.bytes == description.bytes[moment.title_at..end]
+    and is_tidy(moment.title)
+    and (any at: Size {
+      time_at(description, at) == moment.start and share_a_line(description, at, moment.title_at)
+    })
+}
+
+pub spec fn falls_in(moment: Moment, chapters: [Chapter], video_seconds: Int) -> Bool {
+  0 <= moment.start < video_seconds
+    and if moment.chapter is some(i) {
+      i < chapters.size and chapters[i].start <= moment.start < chapters[i].end
+    } else {
+      chapters.size > 0 and moment.start < chapters[0].start
+    }
+}
+
+// No chapter has its time or its title on a moment's line, or in a list of corrections.
+pub spec fn keep_off_side_lines(list: ChapterList, description: Str, video_seconds: Int) -> Bool {
+  any places: List<Size> {
+    are_timed_at(places, list.chapters, list.reading, description, video_seconds)
+      and (every at in places {
+        is_off_side_lines(at, list.moments, description, video_seconds)
+      })
+      and (every chapter in list.chapters {
+        is_off_side_lines(chapter.title_at, list.moments, description, video_seconds)
+      })
+  }
+}
+
+pub spec fn is_off_side_lines(
+  at: Int,
+  moments: [Moment],
+  description: Str,
+  video_seconds: Int,
+) -> Bool {
+  (every moment in moments { not share_a_line(description, at, moment.title_at) })
+    and (every list in side_lists_of(description, video_seconds) {
+      list.kind is not :correction or not list.span.from <= at <= list.span.to
+    })
 }
 
 spec fn has_one_listable_time_at_most(description: Str) -> Bool {

@@ -6,13 +6,15 @@
 part proofs/entries
 
 import arrays
-import ../plain/choose/asides { entries_outside }
+import ../plain/choose/asides { are_in_order, entries_left, entries_outside, is_left }
 import ../plain/read/entries as plain { Place }
 import ../plain/read/entry { Entry, Layout, Line }
 import ../plain/read/model {
   are_stamps_before, are_stamps_of, entries_before, entries_of, is_stamp_of, stamps_from, stamps_of,
 }
-import ../plain/read/side_lists { Head, SideList }
+import ../plain/read/side_lists {
+  Head, SideList, all_heads, head_above, head_at, head_on, heads_before, listed,
+}
 import ../plain/read/titles as plain_titles { is_list_number, trimmed }
 import ../plain/read/stamps { Stamp }
 import ../plain/scan { Span, advance }
@@ -36,6 +38,11 @@ pub spec fn Layouts.are_of(self, text: Str) -> Bool {
     and (every layout: Layout { @lists[Int(layout)] == model.all_entries(text, layout) })
 }
 
+// The layouts have the text's entries, apart from those in the side lists.
+pub spec fn Layouts.are_left_of(self, text: Str, asides: [SideList]) -> Bool {
+  every layout: Layout { @lists[Int(layout)] == entries_left(text, layout, asides) }
+}
+
 pub inline fn Layouts.has_times(self) -> Bool {
   @may_have_other_times
     or @lists[0].size + @lists[1].size + @lists[2].size + @lists[3].size + @lists[4].size > 0
@@ -51,6 +58,8 @@ inline fn Layouts.add(edit self, layout: Layout, stamp: Stamp, title: Span, line
 
 // Says whether the later layouts have too few entries to make a list.
 pub inline fn Layouts.are_short_after(self, layout: Size) -> Bool {
+  claim result == every k in layout + 1..5 { @lists[k].size < 2 }
+
   var longest = 0
   for k in 0..5 {
     longest = max(longest, if k > layout { @lists[k].size } else { 0 })
@@ -60,6 +69,11 @@ pub inline fn Layouts.are_short_after(self, layout: Size) -> Bool {
 }
 
 pub fn Layouts.without(self, asides: [SideList]) -> Layouts {
+  proved require are_in_order(asides)
+  claim every k in 0..5 {
+    result.lists[k] == @lists[k].filter(entry => is_left(entry, asides))
+  }
+
   claim never panics
   claim terminates
 
@@ -68,7 +82,8 @@ pub fn Layouts.without(self, asides: [SideList]) -> Layouts {
 
 // Also finds the heads of any side lists.
 pub simd fn by_layout(index: Index, edit heads: List<Head>) -> Layouts {
-  claim result.are_of(index.text)
+  proved require heads.is_empty()
+  claim result.are_of(index.text), heads == all_heads(index.text)
   claim terminates
   claim never panics
 
@@ -76,10 +91,12 @@ pub simd fn by_layout(index: Index, edit heads: List<Head>) -> Layouts {
   var at = index.line_start(index.first_colon) else never
   prove at == model.top_of(index.text)
   proof model.skips_lines(index.text, 0, at)
+  proof side_lists.skips_heads(index.text, 0, at)
   add_head_above(edit heads, index.text, at)
   while at <= index.last_colon {
     decreases index.last_colon - at
     invariant is_read_to(layouts, index.text, at, number)
+    invariant heads == heads_to(index.text, at)
 
     proof lines_are_covered(index, at)
     head = index.window(at)
@@ -97,11 +114,13 @@ pub simd fn by_layout(index: Index, edit heads: List<Head>) -> Layouts {
       }
 
       if start > at {
+        proof skips_to_head(index.text, at, start)
         at = start
         add_head_above(edit heads, index.text, at)
       } else {
         add_head_on(edit heads, index, at)
         end = add_any_line(edit layouts, index, at, colon, number)
+        proof passes_head(index.text, at, colon)
         advance(edit at, end + 1)
         number += 1
       }
@@ -109,15 +128,19 @@ pub simd fn by_layout(index: Index, edit heads: List<Head>) -> Layouts {
       continue
     }
 
+    proof leaves_no_room(index, head, at)
+
     // Most lines start with their time, and so leave no room for a heading.
     if head.ink.trailing_zeros() + 3 < stop { add_head_on(edit heads, index, at) }
     end = add_short_line(edit layouts, index, at, head, number)
       else add_any_line(edit layouts, index, at, at + stop, number)
+    proof passes_head(index.text, at, at + stop)
     advance(edit at, end + 1)
     number += 1
   }
 
   proof model.skips_lines(index.text, at, index.text.size + 1)
+  proof skips_to_head(index.text, at, index.text.size + 1)
   layouts
 }
 
@@ -135,7 +158,9 @@ inline fn add_short_line(
     is_first_colon(index.text, from, colon)
   proved require head.is_at(index, from), colon < from + 64 - from % 8
   claim if result is some(end) {
-    end > from and is_read_to(layouts, index.text, end + 1, number + 1)
+    end > from
+      and end == line_end(index.text, from)
+      and is_read_to(layouts, index.text, end + 1, number + 1)
   } else {
     identical(layouts, old layouts)
   }
@@ -316,7 +341,9 @@ simd fn add_any_line(
 ) -> Size {
   proved require is_read_to(layouts, index.text, from, number),
     is_first_colon(index.text, from, colon)
-  claim result >= colon, is_read_to(layouts, index.text, result + 1, number + 1)
+  claim result >= colon,
+    result == line_end(index.text, from),
+    is_read_to(layouts, index.text, result + 1, number + 1)
   claim terminates
   claim never panics
 

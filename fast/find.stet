@@ -5,15 +5,18 @@ part proofs/find
 
 import ../chapters {
   Chapter, ChapterList, NoChapters, Reading, are_timed_at, divide_the_video, have_their_own_times,
-  have_their_own_titles, is_tidy, is_titled_beside, is_titled_from,
+  have_their_own_titles, is_tidy, is_titled_beside, is_titled_from, Moment, are_in_order, falls_in,
+  is_off_side_lines, is_written_in, keep_off_side_lines,
 }
-import ../plain/choose/asides as plain_asides { corrections_in, reason_beside }
+import ../plain/choose/asides as plain_asides {
+  are_asides_in, corrections_in, is_in_none, is_left, reason_beside, side_lists_of,
+}
 import ../plain/choose/marks { start_of, sum_of }
-import ../plain/find as plain { has_title, is_answer, refusal_of }
+import ../plain/find as plain { has_title, is_answer, is_answer_beside, refusal_beside, refusal_of }
 import ../plain/moments as plain_moments
 import ../plain/read/entry { Entry, Layout }
 import ../plain/read/model
-import ../plain/read/side_lists { Head, SideList }
+import ../plain/read/side_lists { Head, SideList, all_heads }
 import ../plain/read/sound { are_sound, is_sound }
 import ../terms/text as terms
 import ../terms/times
@@ -26,16 +29,7 @@ import ./titles { is_indexed_title, with_marks }
 pub fn find(description: Str, video_seconds: Int) -> ChapterList fails NoChapters {
   claim same as plain.find
   claim never panics
-  claim if succeeds { result.chapters.size >= 2 }
-  claim if succeeds { divide_the_video(result.chapters, video_seconds) }
-  claim if succeeds {
-    every chapter in result.chapters { is_titled_from(chapter, description) }
-  }
-
-  claim if succeeds { have_their_own_titles(result.chapters) }
-  claim if succeeds {
-    have_their_own_times(result.chapters, result.reading, description, video_seconds)
-  }
+  claim if succeeds { keeps_rules(result, description, video_seconds) }
 
   if video_seconds < 1 { fail :invalid_length }
   find_in(description, video_seconds)
@@ -48,16 +42,7 @@ simd fn find_in(description: Str, video_seconds: Int) -> ChapterList fails NoCha
   claim if succeeds { is_answer(result, description, video_seconds) }
   claim never panics
   claim terminates
-  claim if succeeds { result.chapters.size >= 2 }
-  claim if succeeds { divide_the_video(result.chapters, video_seconds) }
-  claim if succeeds {
-    every chapter in result.chapters { is_titled_from(chapter, description) }
-  }
-
-  claim if succeeds { have_their_own_titles(result.chapters) }
-  claim if succeeds {
-    have_their_own_times(result.chapters, result.reading, description, video_seconds)
-  }
+  claim if succeeds { keeps_rules(result, description, video_seconds) }
 
   bitmaps = Bitmaps.of(description) else {
     proof model.skips_lines(description, 0, description.size + 1)
@@ -69,6 +54,7 @@ simd fn find_in(description: Str, video_seconds: Int) -> ChapterList fails NoCha
   layouts = entries.by_layout(index, edit heads)
   if not layouts.has_times() { fail :no_times }
   if heads.is_empty() {
+    proof plain_asides.no_heads_change_nothing(description, video_seconds)
     return find_beside(description, index, layouts, [], video_seconds)
   }
 
@@ -84,9 +70,15 @@ simd fn find_among_side_lists(
 ) -> ChapterList fails NoChapters {
   from description
   require video_seconds > 0
+  proved require index.text == description, layouts.are_of(description), layouts.has_times()
+  proved require heads == all_heads(description)
+  claim (if fails reason { some(reason) } else { none }) == refusal_of(description, video_seconds)
+  claim if succeeds { is_answer(result, description, video_seconds) }
+  claim if succeeds { keeps_rules(result, description, video_seconds) }
   claim never panics
   claim terminates
 
+  proof plain_asides.can_read_side_lists(description)
   asides = plain_asides.of(
     description,
     heads,
@@ -96,6 +88,7 @@ simd fn find_among_side_lists(
     video_seconds,
   )
   find_beside(description, index, layouts.without(asides), asides, video_seconds) catch _ {
+    proof plain_asides.corrections_are_in(description, asides)
     corrections = corrections_in(asides)
     find_beside(
       description,
@@ -119,6 +112,13 @@ inline fn find_beside(
 ) -> ChapterList fails NoChapters {
   from description
   require video_seconds > 0
+  proved require index.text == description, layouts.are_left_of(description, asides)
+  proved require are_asides_in(asides, description),
+    have_all_corrections(asides, description, video_seconds)
+  claim (if fails reason { some(reason) } else { none })
+    == refusal_beside(description, asides, video_seconds)
+  claim if succeeds { is_answer_beside(result, description, asides, video_seconds) }
+  claim if succeeds { keeps_rules(result, description, video_seconds) }
   claim never panics
   claim terminates
 
@@ -132,7 +132,9 @@ inline fn find_beside(
     video_seconds,
   )
   moments = plain_moments.of(description, asides, chapters, video_seconds)
-  ChapterList { reading: choice.reading, chapters, skipped: choice.skipped, moments }
+  list = ChapterList { reading: choice.reading, chapters, skipped: choice.skipped, moments }
+  proof moments_keep_rules(list, choice.picks.entries(), description, asides, video_seconds)
+  list
 }
 
 simd fn chapters_of(

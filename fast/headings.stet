@@ -1,11 +1,15 @@
 // Rules out nearly every line as the first of a side list. The rest are left to the plain rules.
 
 import ../plain/read/headings as plain { is_word_byte }
-import ../plain/read/side_lists { Head, head_above, head_on }
+import ../plain/read/side_lists { Head, head_above, head_on, listed }
+import ../terms/text as terms { is_line_feed_at }
+import ./bits
 import ./index { Index }
 import ./search { mask_before }
 
 pub inline fn add_head_on(edit heads: List<Head>, index: Index, from: Size) {
+  proved require index.covers(from), is_line_feed_at(index.text, from - 1)
+  claim heads == old heads + listed(head_on(index.text, from))
   claim never panics
   claim terminates
 
@@ -16,6 +20,8 @@ pub inline fn add_head_on(edit heads: List<Head>, index: Index, from: Size) {
 }
 
 pub inline fn add_head_above(edit heads: List<Head>, text: Str, from: Size) {
+  proved require from <= text.size, is_line_feed_at(text, from - 1)
+  claim heads == old heads + listed(head_above(text, from))
   claim never panics
   claim terminates
 
@@ -33,7 +39,10 @@ inline fn end_of_words(text: [u8], at: Size) -> Size {
 
   var end = at
   while end > 0 {
+    invariant end <= at and every i in end..at { not is_word_byte(text[i]) }
+
     words = mask_before(text, end, byte => is_word_byte(byte))
+    proof bits.runs_at_ends(~words)
     if words != 0 { return end - words.leading_zeros() }
     end = max(end - 32, 0)
   }

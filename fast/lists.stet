@@ -3,6 +3,8 @@
 part proofs/lists
 
 import ../plain/choose/lists as plain { Rank, Reading, Search, search_of }
+import ../plain/choose/asides { are_asides_in, entries_left, entries_left_are_sound, is_left }
+import ../plain/choose/blocks as plain_blocks
 import ../plain/choose/durations as plain_durations
 import ../plain/choose/headed
 import ../plain/choose/lines
@@ -11,14 +13,13 @@ import ../plain/choose/noise as plain_noise
 import ../plain/choose/numbers { is_second_try }
 import ../plain/choose/sections { Extent }
 import ../plain/choose/starts as plain_starts
-import ../plain/read/model
 import ../plain/read/side_lists { SideList }
 import ../plain/read/sound { are_sound }
 import ../plain/choose/reasons { NoChapters }
-import ../plain/read/entry { Entry, Layout, are_in, parts_are_in }
+import ../plain/read/entry { Entry, Layout, are_among, are_in, parts_are_in }
 import ../plain/read/titles { is_list_number }
 import ./entries { Layouts }
-import ./blocks { Block, end_of_first }
+import ./blocks { Block, are_blocks_of, end_of_first }
 import ./durations
 import ./noise
 import ./picks { Picks, add_up, fit }
@@ -27,8 +28,10 @@ import ./starts
 // `skipped` counts the list's entries that weren't picked.
 pub data Choice { reading: Reading, picks: Picks, skipped: Size } where picks.entries().size >= 2
 
-pub spec fn Choice.is_sound(self, text: Str, video_seconds: Int) -> Bool {
-  are_sound(text, @picks.entries()) and add_up(@picks.entries(), @reading, video_seconds)
+pub spec fn Choice.is_sound(self, text: Str, asides: [SideList], video_seconds: Int) -> Bool {
+  are_sound(text, @picks.entries())
+    and add_up(@picks.entries(), @reading, video_seconds)
+    and (every entry in @picks.entries() { is_left(entry, asides) })
 }
 
 pub spec fn Choice.is_like(self, other: plain.Choice) -> Bool {
@@ -43,7 +46,7 @@ pub simd fn best(text: Str, layouts: Layouts, asides: [SideList], video_seconds:
     fails NoChapters {
   from layouts
   require video_seconds > 0
-  proved require layouts.are_of(text)
+  proved require layouts.are_left_of(text, asides), are_asides_in(asides, text)
   spec last = search_of(text, asides, video_seconds, Layout.all.size)
   claim if last.best.marks.is_empty() {
     fails why and why == last.reason
@@ -53,7 +56,7 @@ pub simd fn best(text: Str, layouts: Layouts, asides: [SideList], video_seconds:
 
   claim never panics
   claim terminates
-  claim if succeeds { result.is_sound(text, video_seconds) }
+  claim if succeeds { result.is_sound(text, asides, video_seconds) }
   claim if succeeds { fit(result.picks.entries(), result.reading, video_seconds) }
 
   var best: Choice? = none, rank = Rank {}, cuts = List<Block>()
@@ -66,16 +69,18 @@ pub simd fn best(text: Str, layouts: Layouts, asides: [SideList], video_seconds:
   // In a tie, the layout that was tried first wins, and durations win over starts.
   for layout, entries in layouts.lists {
     invariant if best is some(choice) { fit(choice.picks.entries(), choice.reading, video_seconds) }
-    invariant if best is some(choice) { choice.is_sound(text, video_seconds) }
+    invariant if best is some(choice) { choice.is_sound(text, asides, video_seconds) }
 
     spec before = search_of(text, asides, video_seconds, layout)
 
-    invariant before.text == text and before.video_seconds == video_seconds
+    invariant before.text == text
+      and before.asides == asides
+      and before.video_seconds == video_seconds
     invariant keeps_step(before, best, rank, reason, refused_size)
 
     ends_in_time = layout == Int(Layout.time_last)
-    prove entries == model.all_entries(text, Layout.all[layout])
-    proof sound.entries_are_sound(text, Layout.all[layout])
+    prove entries == entries_left(text, Layout.all[layout], asides)
+    proof entries_left_are_sound(text, Layout.all[layout], asides)
     spec after = search_of(text, asides, video_seconds, layout + 1)
     prove after == before.after_layout(entries, ends_in_time)
     if not rank.may_lose_to(entries.size, entries.size > 1) {
@@ -85,14 +90,11 @@ pub simd fn best(text: Str, layouts: Layouts, asides: [SideList], video_seconds:
 
     blocks.cut(entries, edit cuts)
 
-    longest = durations.find_list(entries, cuts, video_seconds)
-    tracks = plain_durations.prefer_headed(text, entries, longest, asides, video_seconds)
-    proof if tracks.size > 1 { parts_are_in(text, tracks, entries) }
+    tracks = find_tracks(text, entries, cuts, asides, video_seconds)
     if tracks.size > 1
         and rank.may_lose_to(tracks.size, true)
         and noise.trimmed(text, tracks).size >= 2
         and durations.tracks_of(tracks, video_seconds) is some(picks) {
-      proof sound.parts_are_sound(text, tracks, entries)
       proof plain_durations.total_is_of_tracks(tracks, video_seconds)
       choice = Choice { reading: :durations, skipped: tracks.size - picks.entries().size, picks }
       proof offers_durations(before, tracks, choice)
@@ -103,7 +105,12 @@ pub simd fn best(text: Str, layouts: Layouts, asides: [SideList], video_seconds:
         and cuts.size == 1
         and tracks.size == entries.size
         and layouts.are_short_after(layout)
-      if is_only_list and not choice.rank(text, false).has_only_numbers { return choice }
+      if is_only_list and not choice.rank(text, false).has_only_numbers {
+        prove cuts[0].is_of(entries)
+        proof only_block_changes_nothing(before.after_durations(tracks), entries, ends_in_time)
+        proof short_layouts_change_nothing(text, asides, video_seconds, layout + 1)
+        return choice
+      }
 
       is_headed = headed.is_headed(text, tracks[0], asides)
       if winning_rank(text, choice, is_headed, tracks, rank, refused_size) is some(higher) {
@@ -111,13 +118,16 @@ pub simd fn best(text: Str, layouts: Layouts, asides: [SideList], video_seconds:
       }
     }
 
-    spec var search = before.after_durations(plain_durations.find_list(entries, video_seconds))
+    spec var search = before.after_durations(tracks_of(text, entries, asides, video_seconds))
     var next: Size = 0
     while next < cuts.size {
-      invariant next <= cuts.size and search.text == text and search.video_seconds == video_seconds
+      invariant next <= cuts.size
+        and search.text == text
+        and search.asides == asides
+        and search.video_seconds == video_seconds
       invariant search.after_lists(entries, end_of_first(cuts, next), ends_in_time) == after
       invariant keeps_step(search, best, rank, reason, refused_size)
-      invariant if best is some(choice) { choice.is_sound(text, video_seconds) }
+      invariant if best is some(choice) { choice.is_sound(text, asides, video_seconds) }
 
       found = starts.extent_of_list(text, entries, cuts, next, ends_in_time, video_seconds)
       extent = found.entries
@@ -142,7 +152,11 @@ pub simd fn best(text: Str, layouts: Layouts, asides: [SideList], video_seconds:
       // Most descriptions have one list, and are spared a look at the lines above it.
       is_only_list =
         best is none and extent.next + 1 >= entries.size and layouts.are_short_after(layout)
-      if is_only_list and (refused_size == 0 or list[0].seconds == 0) { return choice }
+      if is_only_list and (refused_size == 0 or list[0].seconds == 0) {
+        proof short_lists_change_nothing(search, entries, extent.next, ends_in_time)
+        proof short_layouts_change_nothing(text, asides, video_seconds, layout + 1)
+        return choice
+      }
 
       is_headed = headed.is_headed(text, list[0], asides)
       if winning_rank(text, choice, is_headed, list, rank, refused_size) is some(higher) {
@@ -154,6 +168,39 @@ pub simd fn best(text: Str, layouts: Layouts, asides: [SideList], video_seconds:
   best else fail reason
 }
 
+inline fn find_tracks(
+  text: Str,
+  entries: [Entry],
+  cuts: [Block],
+  asides: [SideList],
+  video_seconds: Int,
+) -> [Entry] {
+  from entries
+  require video_seconds > 0
+  proved require are_blocks_of(cuts, entries), are_asides_in(asides, text)
+  proved require are_in(entries, text), are_sound(text, entries)
+  claim result.size <= entries.size,
+    are_in(result, text),
+    are_sound(text, result),
+    are_among(result, entries)
+  claim if result.size == entries.size { result == entries }
+  claim result.is_empty()
+    or (plain_durations.total_of(result, video_seconds) - video_seconds).abs() <= video_seconds / 20
+  claim if entries.size >= 2 { result == tracks_of(text, entries, asides, video_seconds) }
+  claim never panics
+  claim terminates
+
+  longest = durations.find_list(entries, cuts, video_seconds)
+  proof if not longest.is_empty() { parts_are_in(text, longest, entries) }
+  tracks = plain_durations.prefer_headed(text, entries, longest, asides, video_seconds)
+  proof if not tracks.is_empty() {
+    parts_are_in(text, tracks, entries)
+    sound.parts_are_sound(text, tracks, entries)
+  }
+
+  tracks
+}
+
 // This only looks for a heading if the list would need one.
 inline fn may_win(
   text: Str,
@@ -162,6 +209,14 @@ inline fn may_win(
   asides: [SideList],
   to_beat: Rank,
 ) -> Bool {
+  proved require extent.next <= entries.size, are_in(entries, text), are_asides_in(asides, text)
+  claim result == to_beat.may_lose_to(
+    extent.reach(),
+    extent.reach() > 1 and headed.is_headed(text, entries[extent.from], asides),
+  )
+  claim never panics
+  claim terminates
+
   size = extent.reach()
   to_beat.may_lose_to(size, false)
     or (size > 1

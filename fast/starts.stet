@@ -9,7 +9,7 @@ import ../plain/choose/reasons { NoChapters }
 import ../plain/choose/rising { are_latest, longest_after }
 import ../plain/choose/sections
 import ../plain/choose/starts as plain { covers, inside_from, is_opening, loses_too_many, mark_at }
-import ../plain/read/entry { Entry, are_in }
+import ../plain/read/entry { Entry, are_among, are_in }
 import ../plain/read/sound { are_sound, comes_before }
 import ./blocks { Block, are_blocks_of }
 import ./lists { Choice }
@@ -125,6 +125,7 @@ pub inline fn choice_of(
   }
 
   claim if succeeds { fit(result.picks.entries(), :starts, video_seconds) }
+  claim if succeeds { are_among(result.picks.entries(), entries) }
 
   list = entries[extent.from..extent.end]
   if extent.reach() == 1 { fail noise.doubt_about(text, list[0]) else :no_list }
@@ -157,7 +158,10 @@ inline fn picks_of(
   proved require are_in(list, text),
     are_in(candidates.entries(), text),
     are_sound(text, candidates.entries())
-  claim if succeeds { are_sound(text, result.entries()) }
+  claim if succeeds {
+    are_sound(text, result.entries()) and are_among(result.entries(), given)
+  }
+
   claim if plain.marks_of(text, list, given, video_seconds) returns marks {
     succeeds and are_marks_of(marks, result.entries(), :starts)
   }
@@ -200,7 +204,7 @@ inline fn picks_of(
 fn without_mistakes(list: [Entry], video_seconds: Int, text: ProofOnly<Str>) -> List<Entry>
     fails NoChapters {
   proved require text.size <= Size.max_items(), are_sound(text, list)
-  claim if succeeds { are_sound(text, result) }
+  claim if succeeds { are_sound(text, result) and are_among(result, list) }
   spec marks = inside_from(list, 0, video_seconds)
   claim if succeeds { fit(result, :starts, video_seconds) }
   claim if marks.size * 4 < list.size * 3 { fails :past_the_end } else { succeeds }

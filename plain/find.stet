@@ -2,7 +2,9 @@
 // first.
 
 import ../chapters { Chapter, ChapterList, NoChapters }
-import ./choose/asides as plain_asides { corrections_in, reason_beside }
+import ./choose/asides as plain_asides {
+  are_asides_in, corrections_in, reason_beside, side_lists_of,
+}
 import ./choose/lists { search_of }
 import ./choose/marks as plain_marks { Mark }
 import ./moments as plain_moments
@@ -22,6 +24,7 @@ pub fn find(description: Str, video_seconds: Int) -> ChapterList fails NoChapter
 
   if video_seconds < 1 { fail :invalid_length }
   layouts = entries.by_layout(description) else fail :no_times
+  proof plain_asides.can_read_side_lists(description)
   asides = plain_asides.of(
     description, layouts.heads, layouts.time_first, layouts.time_last, layouts.one_line,
     video_seconds,
@@ -30,6 +33,7 @@ pub fn find(description: Str, video_seconds: Int) -> ChapterList fails NoChapter
     if asides.is_empty() { fail first_reason }
 
     // A mix may have no list but its music.
+    proof plain_asides.corrections_are_in(description, asides)
     corrections = corrections_in(asides)
     find_beside(description, layouts, corrections, video_seconds) catch reason {
       fail reason_beside(description, corrections, reason)
@@ -45,6 +49,14 @@ fn find_beside(
 ) -> ChapterList fails NoChapters {
   from description
   require video_seconds > 0
+  proved require are_asides_in(asides, description)
+  proved require every layout: Layout {
+    layouts.entries(layout) == model.all_entries(description, layout)
+  }
+
+  claim (if fails reason { some(reason) } else { none })
+    == refusal_beside(description, asides, video_seconds)
+  claim if succeeds { is_answer_beside(result, description, asides, video_seconds) }
   claim never panics
   claim terminates
 
@@ -73,20 +85,51 @@ fn find_beside(
 pub spec fn refusal_of(description: Str, video_seconds: Int) -> NoChapters? {
   if video_seconds < 1 { return :invalid_length }
   if not model.has_times(description) { return :no_times }
-  search = search_of(description, [], video_seconds, Layout.all.size)
-  if search.best.marks.is_empty() { search.reason } else { none }
+  asides = set_aside(description, video_seconds)
+  reason_beside(description, asides, try refusal_beside(description, asides, video_seconds))
 }
 
 pub spec fn is_answer(list: ChapterList, description: Str, video_seconds: Int) -> Bool {
   require video_seconds > 0
 
-  choice = search_of(description, [], video_seconds, Layout.all.size).best
+  is_answer_beside(list, description, set_aside(description, video_seconds), video_seconds)
+}
+
+// Returns the side lists that are set aside in the end.
+pub spec fn set_aside(description: Str, video_seconds: Int) -> [SideList] {
+  require video_seconds > 0
+
+  all = side_lists_of(description, video_seconds)
+  if refusal_beside(description, all, video_seconds) is none { all } else { corrections_in(all) }
+}
+
+pub spec fn refusal_beside(
+  description: Str,
+  asides: [SideList],
+  video_seconds: Int,
+) -> NoChapters? {
+  require video_seconds > 0, are_asides_in(asides, description)
+
+  search = search_of(description, asides, video_seconds, Layout.all.size)
+  if search.best.marks.is_empty() { search.reason } else { none }
+}
+
+pub spec fn is_answer_beside(
+  list: ChapterList,
+  description: Str,
+  asides: [SideList],
+  video_seconds: Int,
+) -> Bool {
+  require video_seconds > 0, are_asides_in(asides, description)
+
+  choice = search_of(description, asides, video_seconds, Layout.all.size).best
   list.reading == choice.reading
     and list.skipped == choice.skipped
     and list.chapters.size == choice.marks.size
     and (every i, chapter in list.chapters {
       is_chapter(chapter, description, choice.marks, i, video_seconds)
     })
+    and list.moments == plain_moments.of(description, asides, list.chapters, video_seconds)
 }
 
 pub spec fn is_chapter(

@@ -1,6 +1,8 @@
 // Turns the timed lines that were set aside into moments.
 
-import ../chapters { Chapter, Moment }
+import ../chapters { Chapter, Moment, are_in_order, divide_the_video, falls_in, is_written_in }
+import ../terms/text as terms { share_a_line }
+import ./choose/asides { are_asides_in }
 import ./read/lookalikes
 import ./read/side_lists { SideList, TimedLine }
 import ./read/titles
@@ -12,31 +14,58 @@ pub inline fn of(
   video_seconds: Int,
 ) -> List<Moment> {
   from description
+  proved require are_asides_in(asides, description)
+  claim are_in_order(result)
+  claim every moment in result {
+    keeps_rules(moment, description, asides, chapters, video_seconds)
+  }
+
   claim never panics
   claim terminates
 
   var moments = List<Moment>()
   if asides.is_empty() { return moments }
   for list in asides {
+    invariant every moment in moments {
+      keeps_rules(moment, description, asides, chapters, video_seconds)
+    }
+
     // These may be the songs' lengths.
     if list.kind is :music and not do_rise(list.lines) { continue }
 
     for line in list.lines {
-      start = line.stamp.seconds
-      if start >= video_seconds or lookalikes.of(description, line.stamp) is not none { continue }
-      span = titles.with_marks(description, line.title)
-      moments.push(Moment {
-        kind: list.kind,
-        start,
-        title: description[span.from..span.to],
-        title_at: span.from,
-        chapter: chapter_at(chapters, start),
-      })
+      invariant every moment in moments {
+        keeps_rules(moment, description, asides, chapters, video_seconds)
+      }
+
+      is_inside = line.stamp.seconds < video_seconds
+      if is_inside and lookalikes.of(description, line.stamp) is none {
+        moments.push(moment_of(description, list, line, chapters))
+      }
     }
   }
 
   moments.sort_by_int(moment => moment.start)
   moments
+}
+
+fn moment_of(description: Str, list: SideList, line: TimedLine, chapters: [Chapter]) -> Moment {
+  from description
+  proved require list.is_in(description), line.is_in(description, list.span)
+  claim is_written_in(result, description), list.span.from <= result.title_at <= list.span.to
+  claim result.start == line.stamp.seconds, result.chapter == chapter_at(chapters, result.start)
+  claim never panics
+  claim terminates
+
+  (start, span) = (line.stamp.seconds, titles.with_marks(description, line.title))
+  prove share_a_line(description, line.stamp.span.from, span.from)
+  Moment {
+    kind: list.kind,
+    start,
+    title: description[span.from..span.to],
+    title_at: span.from,
+    chapter: chapter_at(chapters, start),
+  }
 }
 
 fn do_rise(lines: [TimedLine]) -> Bool {
@@ -49,4 +78,18 @@ fn do_rise(lines: [TimedLine]) -> Bool {
 
 fn chapter_at(chapters: [Chapter], seconds: Int) -> Size? {
   Size.of(chapters.partition_point(chapter => chapter.start <= seconds) - 1)
+}
+
+pub spec fn keeps_rules(
+  moment: Moment,
+  description: Str,
+  asides: [SideList],
+  chapters: [Chapter],
+  video_seconds: Int,
+) -> Bool {
+  is_written_in(moment, description)
+    and (any list in asides { list.span.from <= moment.title_at <= list.span.to })
+    and (chapters.is_empty()
+      or not divide_the_video(chapters, video_seconds)
+      or falls_in(moment, chapters, video_seconds))
 }

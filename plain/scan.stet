@@ -64,7 +64,7 @@ pub inline fn end_of_line(text: Str, at: Size) -> Size {
 // Returns the start of the line that `at` is in, unless a colon between digits is nearer.
 pub fn start_of_timeless_line(text: Str, at: Size) -> Size? {
   require at <= text.size
-  claim if result is some(from) { from <= at }
+  claim if result is some(from) { from <= at and terms.is_line_feed_at(text, from - 1) }
   claim never panics
 
   for i in reverse 0..at {

@@ -132,8 +132,21 @@ pub spec fn is_on_one_line(text: [u8], from: Int, to: Int) -> Bool {
   every at in from..to { not is_line_feed_at(text, at) }
 }
 
+pub spec fn share_a_line(text: [u8], first: Int, second: Int) -> Bool {
+  line_start(text, first) == line_start(text, second)
+}
+
 pub spec fn has_no_colon(text: [u8], from: Int, to: Int) -> Bool {
   every at in from..to { not is_colon_at(text, at) }
+}
+
+pub spec fn has_no_digit(text: [u8], from: Int, to: Int) -> Bool {
+  every at in from..to { not is_digit_at(text, at) }
+}
+
+// The span starts and ends at the edges of lines.
+pub spec fn are_whole_lines(text: Str, span: Span) -> Bool {
+  span.is_in(text) and is_line_feed_at(text, span.from - 1) and is_line_feed_at(text, span.to)
 }
 
 // `padded` is the text, with any number of line feeds after it.

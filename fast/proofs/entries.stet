@@ -118,3 +118,44 @@ proof fn ascii_is_a_char(text: Str, at: Int) {
   (before, rest) = (text.bytes[..at], text.bytes[at..])
   utf8_chars_join(before, rest)
 }
+
+// These are the heads before the line at `at`, and any whose heading is above that line.
+spec fn heads_to(text: Str, at: Int) -> [Head] {
+  opaque
+
+  require model.starts_line(text, at)
+
+  heads_before(text, at) + if at > text.size { [] } else { listed(head_above(text, at)) }
+}
+
+proof fn skips_to_head(text: Str, from: Int, to: Int) {
+  require model.starts_line(text, from), model.starts_line(text, to), from <= to
+  require terms.has_no_colon(text, from, to), from < to or to > text.size
+  claim heads_to(text, to)
+    == heads_to(text, from) + if to > text.size { [] } else { listed(head_above(text, to)) }
+  claim to <= text.size or heads_to(text, to) == all_heads(text)
+
+  side_lists.skips_heads(text, from, to)
+}
+
+// No heading is above a line that comes directly after a time.
+proof fn passes_head(text: Str, from: Int, colon: Int) {
+  require model.starts_line(text, from), is_first_colon(text, from, colon)
+  claim heads_to(text, line_end(text, from) + 1)
+    == heads_to(text, from) + listed(head_on(text, from))
+
+  side_lists.reads_head(text, from)
+  next = line_end(text, from) + 1
+  prove next > text.size or head_above(text, next) is none
+}
+
+proof fn leaves_no_room(index: Index, window: Window, from: Int) {
+  spec stop = window.stops.trailing_zeros()
+
+  require index.covers(from), model.starts_line(index.text, from), window.is_at(index, from)
+  require stop < 64 - from % 8, is_first_colon(index.text, from, from + stop)
+
+  claim window.ink.trailing_zeros() + 3 < stop or head_on(index.text, from) is none
+
+  bits.ends(window.ink)
+}

@@ -1,5 +1,90 @@
 part of find
 
+// These are the claims that chapters.stet makes of an answer.
+pub spec fn keeps_rules(list: ChapterList, description: Str, video_seconds: Int) -> Bool {
+  list.chapters.size >= 2
+    and divide_the_video(list.chapters, video_seconds)
+    and (every chapter in list.chapters { is_titled_from(chapter, description) })
+    and have_their_own_titles(list.chapters)
+    and have_their_own_times(list.chapters, list.reading, description, video_seconds)
+    and keeps_moment_rules(list, description, video_seconds)
+}
+
+spec fn keeps_moment_rules(list: ChapterList, description: Str, video_seconds: Int) -> Bool {
+  are_in_order(list.moments)
+    and (every moment in list.moments {
+      is_written_in(moment, description) and falls_in(moment, list.chapters, video_seconds)
+    })
+    and keep_off_side_lines(list, description, video_seconds)
+}
+
+spec fn have_all_corrections(asides: [SideList], description: Str, video_seconds: Int) -> Bool {
+  every list in side_lists_of(description, video_seconds) {
+    list.kind is not :correction or asides.has(list)
+  }
+}
+
+proof fn moments_keep_rules(
+  list: ChapterList,
+  picked: [Entry],
+  description: Str,
+  asides: [SideList],
+  video_seconds: Int,
+) {
+  spec places = picked.map(entry => entry.time.from)
+
+  require are_asides_in(asides, description),
+    have_all_corrections(asides, description, video_seconds)
+  require picked.size <= Size.max_items(),
+    are_sound(description, picked),
+    every entry in picked { is_left(entry, asides) }
+  require are_timed_at(places, list.chapters, list.reading, description, video_seconds)
+  require every i, chapter in list.chapters { has_title(chapter, description, picked[i].title) }
+  require every moment in list.moments { not is_in_none(moment.title_at, asides) }
+
+  claim keep_off_side_lines(list, description, video_seconds)
+
+  prove every i, chapter in list.chapters { is_in_none(chapter.title_at, asides) } by {
+    lines_are_whole(description, asides, picked[i].title.from, chapter.title_at)
+  }
+
+  prove every at in places {
+    is_off_side_lines(at, list.moments, description, video_seconds)
+  } by {
+    is_off_lines(at, list.moments, description, asides, video_seconds)
+  }
+
+  prove every chapter in list.chapters {
+    is_off_side_lines(chapter.title_at, list.moments, description, video_seconds)
+  } by {
+    is_off_lines(chapter.title_at, list.moments, description, asides, video_seconds)
+  }
+}
+
+proof fn is_off_lines(
+  at: Int,
+  moments: [Moment],
+  description: Str,
+  asides: [SideList],
+  video_seconds: Int,
+) {
+  require are_asides_in(asides, description),
+    have_all_corrections(asides, description, video_seconds)
+  require is_in_none(at, asides),
+    every moment in moments { not is_in_none(moment.title_at, asides) }
+  claim is_off_side_lines(at, moments, description, video_seconds)
+
+  prove every moment in moments { not terms.share_a_line(description, at, moment.title_at) } by {
+    lines_are_whole(description, asides, at, moment.title_at)
+  }
+}
+
+// A side list has all of a line or none of it.
+proof fn lines_are_whole(text: Str, asides: [SideList], outside: Int, other: Int) {
+  require are_asides_in(asides, text), is_in_none(outside, asides)
+  claim if terms.share_a_line(text, outside, other) { is_in_none(other, asides) }
+}
+
 proof fn title_is_indexed(index: Index, entry: Entry) {
   require is_sound(index.text, entry)
   claim is_indexed_title(index, entry.title)
@@ -29,6 +114,13 @@ proof fn chapters_keep_rules(
 
   claim have_their_own_titles(chapters)
   claim have_their_own_times(chapters, reading, description, video_seconds)
+  claim are_timed_at(
+    picked.map(entry => entry.time.from),
+    chapters,
+    reading,
+    description,
+    video_seconds,
+  )
 
   prove every i, chapter in chapters {
     is_tidy(chapter.title) and is_titled_beside(chapter, description, picked[i].time.from)

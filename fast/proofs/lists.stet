@@ -52,7 +52,11 @@ proof fn offers_starts(
   claim is_after_offer(search.after_starts(entries, extent, ends_in_time), search, choice, list)
 
   if plain_starts.marks_of(search.text, list, judged.listed, search.video_seconds) returns found {
-    ranks_agree(search.text, choice, plain.Choice { marks: found, skipped: choice.skipped })
+    ranks_agree(search.text, choice, plain.Choice {
+      marks: found,
+      skipped: choice.skipped,
+      is_headed: headed.is_headed(search.text, list[0], search.asides),
+    })
   }
 }
 
@@ -69,6 +73,7 @@ proof fn offers_durations(search: Search, tracks: [Entry], choice: Choice) {
     reading: :durations,
     marks: found,
     skipped: choice.skipped,
+    is_headed: headed.is_headed(search.text, tracks[0], search.asides),
   })
 }
 
@@ -77,7 +82,8 @@ proof fn short_layout_changes_nothing(search: Search, entries: [Entry], ends_in_
     not search.rank().may_lose_to(entries.size, entries.size > 1)
   claim search.after_layout(entries, ends_in_time) == search
 
-  prove search.after_durations(plain_durations.find_list(entries, search.video_seconds)) == search
+  prove search.after_durations(tracks_of(search.text, entries, search.asides, search.video_seconds))
+    == search
 
   short_lists_change_nothing(search, entries, 0, ends_in_time)
 }
@@ -89,11 +95,59 @@ proof fn short_lists_change_nothing(
   ends_in_time: Bool,
 ) {
   require are_in(entries, search.text),
-    not search.rank().may_lose_to(entries.size, entries.size > 1)
+    from <= entries.size,
+    not search.rank().may_lose_to(entries.size - from, entries.size - from > 1)
   decreases max(entries.size - from, 0)
   claim search.after_lists(entries, from, ends_in_time) == search
 
   if from >= entries.size { return }
   extent = sections.extent_of_list(search.text, entries, from, ends_in_time, search.video_seconds)
   short_lists_change_nothing(search, entries, extent.next, ends_in_time)
+}
+
+spec fn tracks_of(text: Str, entries: [Entry], asides: [SideList], video_seconds: Int) -> [Entry] {
+  require video_seconds > 0, are_in(entries, text), are_asides_in(asides, text)
+  claim are_in(result, text), result.size <= entries.size
+
+  longest = plain_durations.find_list(entries, video_seconds)
+  plain_durations.prefer_headed(text, entries, longest, asides, video_seconds)
+}
+
+proof fn short_layouts_change_nothing(
+  text: Str,
+  asides: [SideList],
+  video_seconds: Int,
+  count: Int,
+) {
+  require video_seconds > 0, 0 <= count <= Layout.all.size, are_asides_in(asides, text)
+  require every k in count..Layout.all.size { entries_left(text, Layout.all[k], asides).size < 2 }
+
+  spec search = search_of(text, asides, video_seconds, count)
+
+  require search.text == text, not search.best.marks.is_empty()
+  decreases Layout.all.size - count
+
+  claim search_of(text, asides, video_seconds, Layout.all.size) == search
+
+  if count == Layout.all.size { return }
+  layout = Layout.all[count]
+  entries_left_are_sound(text, layout, asides)
+  short_layout_changes_nothing(search, entries_left(text, layout, asides), layout is :time_last)
+  short_layouts_change_nothing(text, asides, video_seconds, count + 1)
+}
+
+proof fn only_block_changes_nothing(search: Search, entries: [Entry], ends_in_time: Bool) {
+  require are_in(entries, search.text),
+    not entries.is_empty(),
+    plain_blocks.end_of(entries, 0) == entries.size
+  require search.rank() == Rank {
+    is_headed: headed.is_headed(search.text, entries[0], search.asides),
+    lines_explained: entries.size,
+  }
+
+  claim search.after_lists(entries, 0, ends_in_time) == search
+
+  extent = sections.extent_of_list(search.text, entries, 0, ends_in_time, search.video_seconds)
+  prove extent.next == entries.size
+  prove search.after_starts(entries, extent, ends_in_time) == search
 }

@@ -1,7 +1,11 @@
 // Decides which side lists are set aside, and leaves their lines out of the search for chapters.
 
-import ../read/entry { Entry, are_in }
-import ../read/side_lists { Head, SideList }
+part proofs/asides
+
+import ../read/entry { Entry, Layout, are_in }
+import ../read/model { all_entries }
+import ../read/side_lists { Head, SideList, all_heads, are_heads_in }
+import ../read/sound { are_sound }
 import ../read/stamps { stamp_at }
 import ../scan { Span }
 import ./blocks { max_lines_between }
@@ -17,6 +21,8 @@ pub fn of(
   one_line: [Entry],
   video_seconds: Int,
 ) -> List<SideList> {
+  proved require are_heads_in(heads, text), are_in(time_first, text), are_in(time_last, text)
+  claim are_asides_in(result, text), result.size <= heads.size
   claim never panics
   claim terminates
 
@@ -24,12 +30,16 @@ pub fn of(
   var starting = Reader { rest: time_first, ends_in_time: false }
   var ending = Reader { rest: time_last, ends_in_time: true }
   for i, head in heads {
+    invariant are_in(starting.rest, text) and are_in(ending.rest, text)
+    invariant found.size <= i and are_lists_in(found, text)
+    invariant every list in found { i == heads.size or list.span.to < heads[i].span.from }
+
     starting.read_to(text, head.span.from, video_seconds)
     ending.read_to(text, head.span.from, video_seconds)
     is_section = starting.carries_on(head, one_line) or ending.carries_on(head, one_line)
     if is_section and head.kind is not :correction { continue }
 
-    list = side_lists.list_of(text, head, heads.get(i + 1)?.span.from else text.size)
+    list = side_lists.list_of(text, head, heads.get(i + 1)?.span.from else (text.size + 1))
     starting.skip_to(list.span.to)
     ending.skip_to(list.span.to)
     found.push(list)
@@ -43,6 +53,8 @@ pub fn of(
 type Reader { rest: [Entry], ends_in_time: Bool, last: Entry? = none }
 
 fn Reader.read_to(edit self, text: Str, at: Size, video_seconds: Int) {
+  proved require are_in(@rest, text)
+  claim are_in(@rest, text)
   claim never panics
   claim terminates
 
@@ -79,11 +91,16 @@ fn count_before(entries: [Entry], at: Size) -> Size {
 }
 
 pub fn corrections_in(asides: [SideList]) -> List<SideList> {
+  claim never panics
+  claim terminates
+
   asides.filter(list => list.kind is :correction)
 }
 
 // Returns the entries that the text would have if the side lists were blank lines.
 pub fn entries_outside(entries: [Entry], asides: [SideList]) -> List<Entry> {
+  proved require are_in_order(asides)
+  claim result == entries.filter(entry => is_left(entry, asides))
   claim never panics
   claim terminates
 
@@ -93,6 +110,10 @@ pub fn entries_outside(entries: [Entry], asides: [SideList]) -> List<Entry> {
 }
 
 fn is_outside(at: Size, asides: [SideList]) -> Bool {
+  proved require are_in_order(asides)
+  claim result == is_in_none(at, asides)
+  claim never panics
+
   list = last_before(asides, at + 1) else return true
   list.span.to < at
 }
@@ -104,6 +125,7 @@ pub inline fn last_before(asides: [SideList], at: Int) -> read SideList? {
 
 // Gives the reason for finding no chapters when the corrections have been set aside.
 pub fn reason_beside(text: Str, corrections: [SideList], reason: NoChapters) -> NoChapters {
+  proved require are_in_order(corrections)
   claim never panics
   claim terminates
 

@@ -5,6 +5,7 @@ part proofs/durations
 
 import ../read/entry { Entry, are_in, is_part_of, slice_is_part }
 import ../read/side_lists { SideList }
+import ./asides { are_asides_in }
 import ./blocks
 import ./headed { is_headed }
 import ./marks { Mark, are_in_order_within, are_marks_of, sum_of }
@@ -59,7 +60,12 @@ pub inline fn prefer_headed(
 ) -> [Entry] {
   from entries, longest
   require video_seconds > 0
-  proved require are_in(entries, text), are_in(longest, text)
+  proved require are_in(entries, text), are_in(longest, text), are_asides_in(asides, text)
+  claim result == longest
+    or (result.size >= 2
+      and is_part_of(result, entries)
+      and (total_of(result, video_seconds) - video_seconds).abs() <= video_seconds / 20)
+  claim if longest.is_empty() or longest.size == entries.size { result == longest }
   claim never panics
   claim terminates
 
@@ -81,12 +87,20 @@ fn find_headed_list(
 ) -> [Entry] {
   from entries
   require video_seconds > 0
-  proved require are_in(entries, text)
+  proved require are_in(entries, text), are_asides_in(asides, text)
+  claim is_part_of(result, entries)
+  claim result.is_empty()
+    or (total_of(result, video_seconds) - video_seconds).abs() <= video_seconds / 20
   claim never panics
   claim terminates
 
   var best = entries[..0], start: Size? = none, end: Size = 0, total: i128 = 0
   while end < entries.size {
+    invariant end <= entries.size
+    invariant if start is some(first) {
+      first <= end and total == total_of(entries[first..end], video_seconds)
+    }
+
     if end > 0 and blocks.must_start_list(entries, end) { start = none }
     if is_headed(text, entries[end], asides) { (start, total) = (end, 0) }
     block = entries[end..blocks.end_of(entries, end)]
@@ -96,6 +110,7 @@ fn find_headed_list(
 
     total += total_of(block, video_seconds)
     adds_up = (total - video_seconds).abs() <= slack(end - from, video_seconds)
+    proof slice_is_part(entries, from, end)
     if adds_up and end - from > best.size { best = entries[from..end] }
   }
 

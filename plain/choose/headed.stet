@@ -1,15 +1,16 @@
 // Says whether a list begins directly under a chapters heading.
 
+import ../../terms/text as terms { is_line_feed_at }
 import ../read/entries { title_line }
 import ../read/entry { Entry }
 import ../read/headings { end_of_words, is_under_chapters_heading }
 import ../read/side_lists { SideList }
 import ../read/titles { is_list_number }
 import ../scan
-import ./asides { last_before }
+import ./asides { are_asides_in, last_before }
 
 pub fn is_headed(text: Str, first: Entry, asides: [SideList]) -> Bool {
-  proved require first.is_in(text)
+  proved require first.is_in(text), are_asides_in(asides, text)
   claim never panics
   claim terminates
 
@@ -25,14 +26,17 @@ pub fn is_headed(text: Str, first: Entry, asides: [SideList]) -> Bool {
 
 // Side lists count as blank lines.
 fn is_under_heading(text: Str, from: Size, asides: [SideList]) -> Bool {
-  require text.is_boundary(from)
+  proved require from <= text.size, is_line_feed_at(text, from - 1), are_asides_in(asides, text)
   claim never panics
   claim terminates
 
   var top = from
   while last_before(asides, top) is some(list)
+      and list.span.to < top
       and end_of_words(text, top) <= list.span.to
       and text[list.span.to..top].is_blank() {
+    invariant top <= text.size and is_line_feed_at(text, top - 1)
+
     top = list.span.from
   }
 

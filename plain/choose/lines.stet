@@ -1,7 +1,7 @@
 // Says which of a list's lines are judged as starting points. Verses, scores and shows hardly ever
 // have a 0:00, so a list that starts there keeps some lines that any other would drop.
 
-import ../read/entry { Entry, are_in, is_part_of }
+import ../read/entry { Entry, are_among, are_in, is_part_of }
 import ../read/lookalikes { is_quarter_hour }
 import ../read/sound { are_sound }
 import ./blocks
@@ -24,7 +24,9 @@ pub fn of(
   require video_seconds > 0, extent.next <= entries.size
   proved require are_in(entries, text)
   spec list = entries[extent.from..extent.end]
-  claim result.count <= extent.reach(), are_in(result.listed, text)
+  claim result.count <= extent.reach(),
+    are_in(result.listed, text),
+    are_among(result.listed, entries)
   claim if are_sound(text, entries) { are_sound(text, result.listed) }
 
   // A list gains no line unless it starts at 0:00, and is all round or was going to lose one.
@@ -65,7 +67,9 @@ fn taken_back(
 ) -> Lines {
   require video_seconds > 0, extent.next <= entries.size
   proved require are_in(entries, text)
-  claim result.count <= extent.reach(), are_in(result.listed, text)
+  claim result.count <= extent.reach(),
+    are_in(result.listed, text),
+    are_among(result.listed, entries)
   claim if are_sound(text, entries) { are_sound(text, result.listed) }
   claim never panics
   claim terminates

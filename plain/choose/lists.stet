@@ -7,9 +7,8 @@ import ../read/entries { Layouts }
 import ../read/entry { Entry, Layout, are_in }
 import ../read/model { all_entries }
 import ../read/side_lists { SideList }
-import ../read/sound
 import ../read/titles { is_list_number }
-import ./asides { entries_outside }
+import ./asides { are_asides_in, entries_left, entries_left_are_sound, entries_outside }
 import ./durations
 import ./headed
 import ./lines { Lines }
@@ -35,6 +34,7 @@ pub fn best(text: Str, layouts: Layouts, asides: [SideList], video_seconds: Int)
     fails NoChapters {
   require video_seconds > 0
   proved require every layout: Layout { layouts.entries(layout) == all_entries(text, layout) }
+  proved require are_asides_in(asides, text)
   spec last = search_of(text, asides, video_seconds, Layout.all.size)
   claim if last.best.marks.is_empty() {
     fails reason and reason == last.reason
@@ -48,12 +48,14 @@ pub fn best(text: Str, layouts: Layouts, asides: [SideList], video_seconds: Int)
     result.marks.size >= 2 and are_in_order_within(result.marks, video_seconds)
   }
 
+  claim if succeeds { are_titled_in(result.marks, text) }
+
   // In a tie, the layout that was tried first wins.
   var search = Search { text, asides, video_seconds }
   for i, layout in Layout.all {
     invariant search == search_of(text, asides, video_seconds, i)
 
-    proof sound.entries_are_sound(text, layout)
+    proof entries_left_are_sound(text, layout, asides)
     search.try_layout(entries_outside(layouts.entries(layout), asides), layout is :time_last)
   }
 
@@ -71,7 +73,7 @@ pub type Search {
   pub readonly refused_size: Size = 0,
 } where video_seconds > 0
   claim @best.marks.size != 1 and are_in_order_within(@best.marks, @video_seconds)
-  claim are_titled_in(@best.marks, @text)
+  claim are_titled_in(@best.marks, @text), are_asides_in(@asides, @text)
 
 fn Search.try_layout(edit self, entries: [Entry], ends_in_time: Bool) {
   proved require are_in(entries, @text)

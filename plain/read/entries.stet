@@ -6,7 +6,7 @@ import ../../terms/times { is_in_sentence }
 import ../scan { Span }
 import ./entry { Entry, Layout, Line }
 import ./model { are_items, are_stamps_of, entries_before, entries_of, is_stamp_of }
-import ./side_lists { Head, head_at }
+import ./side_lists { Head, all_heads, head_at, heads_before, reads_head, skips_heads }
 import ./stamps { Stamp, stamps_in }
 import ./titles
 
@@ -36,6 +36,7 @@ pub fn by_layout(text: Str) -> Layouts? {
     every layout: Layout { layouts.entries(layout) == model.all_entries(text, layout) }
   }
 
+  claim if result is some(layouts) { layouts.heads == all_heads(text) }
   claim never panics
   claim terminates
 
@@ -44,6 +45,7 @@ pub fn by_layout(text: Str) -> Layouts? {
   var layouts = Layouts {}, has_times = false, number: Size = 0, at = top
   prove top == model.top_of(text)
   proof model.skips_lines(text, 0, top)
+  proof skips_heads(text, 0, top)
   while at <= text.size
       and scan.first_colon(text, Span { from: at, to: text.size }) is some(colon) {
     decreases text.size - at
@@ -51,6 +53,7 @@ pub fn by_layout(text: Str) -> Layouts? {
     invariant at > text.size or number == model.line_number(text, at)
     invariant has_times == model.has_times_before(text, at)
     invariant every layout: Layout { layouts.entries(layout) == entries_before(text, at, layout) }
+    invariant layouts.heads == heads_before(text, at)
 
     span = scan.line_around(text, colon)
     number += scan.count_line_feeds(text, Span { from: at, to: span.from })
@@ -59,18 +62,21 @@ pub fn by_layout(text: Str) -> Layouts? {
       terms.line_feeds_add_up(text, top, at, line.from)
       model.skips_lines(text, at, line.from)
       model.reads_line(text, line)
+      skips_heads(text, at, line.from)
+      reads_head(text, line.from)
     }
 
     (at, number) = (line.to + 1, number + 1)
 
+    if head_at(text, line.from) is some(head) { layouts.heads.push(head) }
     stamps = stamps_in(text, span)
     if stamps.is_empty() { continue }
     layouts.add_line(text, line, stamps)
-    if head_at(text, line.from) is some(head) { layouts.heads.push(head) }
     has_times = true
   }
 
   proof model.skips_lines(text, at, text.size + 1)
+  proof skips_heads(text, at, text.size + 1)
   if has_times { layouts } else { none }
 }
 
@@ -81,6 +87,7 @@ fn Layouts.add_line(edit self, text: Str, line: Line, stamps: [Stamp]) {
     @entries(layout) == (old self).entries(layout) + entries_of(text, line, stamps, layout)
   }
 
+  claim @heads == old @heads
   claim never panics
   claim terminates
 
@@ -197,6 +204,13 @@ pub fn place_of(text: Str, line: Line, stamp: Stamp) -> Place {
 
 // The line may have lost its start, such as the heading of "Correction: 5:12 I meant grams".
 pub inline fn place_in(text: Str, line: Line, stamp: Stamp) -> Place {
+  proved require line.span().is_in(text), stamp.span.is_in(text), stamp.is_in(text)
+  proved require line.from <= stamp.span.from,
+    stamp.span.to <= line.to,
+    line.to == line_end(text, line.from)
+  claim never panics
+  claim terminates
+
   before = scan.skip_decoration(text, line.from)
   after = scan.skip_decoration(text, stamp.span.to)
   if before == stamp.span.from {

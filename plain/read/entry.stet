@@ -35,6 +35,10 @@ pub spec fn are_in(entries: [Entry], text: Str) -> Bool {
   entries.size <= text.size and (every entry in entries { entry.is_in(text) })
 }
 
+pub spec fn are_among(some_of: [Entry], entries: [Entry]) -> Bool {
+  every entry in some_of { entries.has(entry) }
+}
+
 pub spec fn is_part_of(part: [Entry], entries: [Entry]) -> Bool {
   any from in 0..entries.size - part.size + 1 { is_part_at(part, entries, from) }
 }
@@ -51,7 +55,7 @@ pub proof fn slice_is_part(entries: [Entry], from: Int, to: Int) {
 
 pub proof fn parts_are_in(text: Str, part: [Entry], entries: [Entry]) {
   require is_part_of(part, entries), are_in(entries, text)
-  claim are_in(part, text)
+  claim are_in(part, text), are_among(part, entries)
 }
 
 // An uploader keeps to one layout in a list, so each layout's entries are judged apart. A line such

@@ -1,6 +1,9 @@
 // Reads the lines that say what kind of list comes next.
 
 import masks
+import ../../terms/text as terms {
+  byte_at, has_no_digit, ink_from, is_line, is_line_feed_at, is_on_one_line, line_start,
+}
 import ../scan { Span }
 
 pub type SideKind = correction | music | highlight
@@ -29,6 +32,16 @@ pub data Heading { side: SideKind?, span: Span, is_alone: Bool }
 // Reads the start of the line at `from`.
 pub fn heading_on(text: Str, from: Size) -> Heading? {
   require text.is_boundary(from)
+  claim if result is some(heading) {
+    heading.span.from == from
+      and heading.span.is_in(text)
+      and ink_from(text, from) + 5 <= heading.span.to
+      and is_on_one_line(text, from, heading.span.to)
+      and has_no_digit(text, from, heading.span.to)
+      and (not heading.is_alone or is_line_feed_at(text, heading.span.to))
+  }
+
+  claim result is none or may_start_name(text, ink_from(text, from))
   claim never panics
   claim terminates
 
@@ -42,14 +55,46 @@ pub fn heading_on(text: Str, from: Size) -> Heading? {
 }
 
 inline fn name_at(text: [u8], at: Size) -> Name? {
+  proved require at <= text.size
+  claim if result is some(name) {
+    may_start_name(text, at) and is_name_at(text, at, name.words.size)
+  }
+
+  claim never panics
+
   if not may_start_name(text, at) { return none }
   likeliest = names_with(openings, text, at).trailing_zeros()
-  Name.all[likeliest..].first_where(name => text[at..].starts_with_no_case_ascii(name.words))
+  found = try Name.all.last_items(max(Name.all.size - likeliest, 0))
+    .first_where(name => text[at..].starts_with_no_case_ascii(name.words))
+  proof names_are_words(text, at, found)
+  found
+}
+
+spec fn is_name_at(text: [u8], at: Int, size: Int) -> Bool {
+  size >= 5
+    and at + size <= text.size
+    and (every i in at..at + size { byte_at(text, i) is 'a'..='z' | 'A'..='Z' | ' ' })
+}
+
+proof fn names_are_words(text: [u8], at: Int, name: Name) {
+  require 0 <= at <= text.size, text[at..].starts_with_no_case_ascii(name.words)
+  claim is_name_at(text, at, name.words.size)
+
+  prove name.words.size >= 5 and (every byte in name.words.bytes { byte is 'a'..='z' | ' ' }) by {
+    cases name
+  }
 }
 
 // Returns a side list's heading, if only blank lines come between it and the line at `from`.
 pub fn side_heading_above(text: Str, from: Size) -> Heading? {
-  require text.is_boundary(from)
+  proved require from <= text.size, is_line_feed_at(text, from - 1)
+  claim if result is some(heading) {
+    is_line(text, heading.span)
+      and heading.span.to < from
+      and has_no_digit(text, heading.span.from, from)
+      and may_end_side_name(text, end_of_words(text, from))
+  }
+
   claim never panics
   claim terminates
 
@@ -58,7 +103,7 @@ pub fn side_heading_above(text: Str, from: Size) -> Heading? {
 }
 
 pub fn is_under_chapters_heading(text: Str, from: Size) -> Bool {
-  require text.is_boundary(from)
+  proved require from <= text.size, is_line_feed_at(text, from - 1)
   claim never panics
   claim terminates
 
@@ -70,6 +115,13 @@ pub fn is_under_chapters_heading(text: Str, from: Size) -> Bool {
 
 // Returns the heading that `at` is in, if the lines after it are blank as far as `to`.
 fn heading_between(text: Str, at: Size, to: Size) -> Heading? {
+  proved require at < to <= text.size, is_line_feed_at(text, to - 1)
+  claim if result is some(heading) {
+    is_line(text, heading.span)
+      and heading.span.from <= at <= heading.span.to < to
+      and has_no_digit(text, heading.span.from, heading.span.to)
+  }
+
   claim never panics
   claim terminates
 
@@ -80,6 +132,8 @@ fn heading_between(text: Str, at: Size, to: Size) -> Heading? {
 // Goes back from `at` over any blank lines and decoration, and perhaps a few other characters.
 pub fn end_of_words(text: [u8], at: Size) -> Size {
   require at <= text.size
+  claim result <= at, result == 0 or is_word_byte(text[result - 1])
+  claim every i in result..at { not is_word_byte(text[i]) }
   claim never panics
   claim terminates
 
@@ -124,6 +178,6 @@ fn letters_from(offset: fn(Str) -> Int) -> [u32; 16] {
 }
 
 inline fn names_with(letters: [u32; 16], text: [u8], at: Int) -> Names {
-  lower_case = (text.le32(at) else 0) | 0x2020_2020
+  lower_case = (text.le32(at) else return 0) | 0x2020_2020
   masks.bitmask_x16(k => letters[k] == lower_case)
 }

@@ -1,12 +1,19 @@
 // Reads the lists that are headed as corrections, music or highlights.
 
+part proofs/side_lists
+
+import ../../terms/text as terms {
+  are_whole_lines, has_no_colon, has_no_digit, ink_from, is_line, is_line_feed_at, line_end,
+  line_start,
+}
 import ../choose/blocks { max_lines_between }
 import ../scan { Span }
 import ./entries { place_in }
 import ./entry { Line }
 import ./headings { SideKind, heading_on, side_heading_above }
+import ./model { are_stamps_of, is_stamp_of, starts_line }
 import ./stamps { Stamp, stamps_in }
-import ./titles
+import ./titles { is_title }
 
 // `title` has no decoration at its ends.
 pub data TimedLine { stamp: Stamp, title: Span }
@@ -29,7 +36,8 @@ fn Readings.pick(self, ends_in_time: Bool) -> TimedLine {
 
 // Returns a head if the line that starts at `from` is the first timed line of a side list.
 pub fn head_at(text: Str, from: Size) -> Head? {
-  require text.is_boundary(from), text.get(from - 1) is none | some('\n')
+  require from <= text.size, from == 0 or text[from - 1] == '\n'
+  claim if result is some(head) { head.is_found_at(text, from) }
   claim never panics
   claim terminates
 
@@ -38,7 +46,8 @@ pub fn head_at(text: Str, from: Size) -> Head? {
 
 // The line has the heading too, as in "Correction: 5:12 I meant grams".
 pub fn head_on(text: Str, from: Size) -> Head? {
-  require text.is_boundary(from), text.get(from - 1) is none | some('\n')
+  proved require from <= text.size, is_line_feed_at(text, from - 1)
+  claim if result is some(head) { head.is_found_at(text, from) }
   claim never panics
   claim terminates
 
@@ -47,7 +56,8 @@ pub fn head_on(text: Str, from: Size) -> Head? {
 }
 
 pub fn head_above(text: Str, from: Size) -> Head? {
-  require text.is_boundary(from), text.get(from - 1) is none | some('\n')
+  proved require from <= text.size, is_line_feed_at(text, from - 1)
+  claim if result is some(head) { head.is_found_at(text, from) }
   claim never panics
   claim terminates
 
@@ -57,6 +67,9 @@ pub fn head_above(text: Str, from: Size) -> Head? {
 }
 
 fn head_of(text: Str, kind: SideKind, from: Size, first_at: Size) -> Head? {
+  proved require from <= first_at, text.is_boundary(first_at), is_line_feed_at(text, from - 1)
+  proved require has_no_digit(text, from, first_at)
+  claim if result is some(head) { head.is_found_at(text, line_start(text, first_at)) }
   claim never panics
   claim terminates
 
@@ -67,6 +80,13 @@ fn head_of(text: Str, kind: SideKind, from: Size, first_at: Size) -> Head? {
 
 // Returns none unless this part of a line starts or ends with a time, and holds its own title.
 fn readings_of(text: Str, stamps: [Stamp], part: Span) -> Readings? {
+  proved require text.is_boundary(part.from), part.to == line_end(text, part.from)
+  proved require are_stamps_of(
+    text,
+    Span { from: line_start(text, part.from), to: part.to },
+    stamps,
+  )
+  claim if result is some(readings) { readings.are_in(text, part) }
   claim never panics
   claim terminates
 
@@ -83,17 +103,31 @@ fn readings_of(text: Str, stamps: [Stamp], part: Span) -> Readings? {
 }
 
 fn titled_after(text: Str, line: Line, stamp: Stamp) -> TimedLine {
+  proved require is_stamp_in_part(text, line.span(), stamp), ink_from(text, stamp.span.to) < line.to
+  claim result.is_in(text, line.span())
+  claim never panics
+  claim terminates
+
   TimedLine { stamp, title: titles.trimmed(text, line.after(stamp)) }
 }
 
 fn titled_before(text: Str, line: Line, stamp: Stamp) -> TimedLine {
+  proved require is_stamp_in_part(text, line.span(), stamp),
+    ink_from(text, line.from) < stamp.span.from
+  claim result.is_in(text, line.span())
+  claim never panics
+  claim terminates
+
   words = titles.trimmed(text, line.before(stamp))
   TimedLine { stamp, title: titles.without_list_number(text, words) }
 }
 
 // Reads the list that a head begins. It ends before `limit`, where the next one's heading is.
 pub fn list_of(text: Str, head: Head, limit: Size) -> SideList {
-  require head.span.is_in(text), text.get(head.span.to) is none | some('\n'), limit <= text.size + 1
+  require head.span.is_in(text), limit <= text.size + 1
+  require head.span.to == text.size or text[head.span.to] == '\n'
+  proved require head.is_in(text), starts_line(text, limit), head.span.to < limit
+  claim result.is_in(text), result.span.from == head.span.from, result.span.to < limit
   claim never panics
   claim terminates
 
@@ -104,12 +138,19 @@ pub fn list_of(text: Str, head: Head, limit: Size) -> SideList {
 
 // Also says whether more of the list's lines end in a time than start with one.
 fn read_as(text: Str, head: Head, limit: Size, ends_in_time: Bool) -> (SideList, Bool) {
+  proved require head.is_in(text), starts_line(text, limit), head.span.to < limit
+  claim result.0.is_in(text), result.0.span.from == head.span.from, result.0.span.to < limit
   claim never panics
   claim terminates
 
   var lines: List<TimedLine> = [head.first.pick(ends_in_time)], votes = vote_of(head.first)
   var end = head.span.to, at: Size = end + 1, untimed = 0
   while at < limit and untimed <= max_lines_between {
+    invariant head.span.to <= end < limit and end < at and starts_line(text, at)
+    invariant is_line_feed_at(text, end) and not lines.is_empty() and lines.size <= end + 1
+    invariant -end - 1 <= votes <= end + 1
+    invariant every timed in lines { timed.is_in(text, Span { from: head.span.from, to: end }) }
+
     line = Span { from: at, to: scan.end_of_line(text, at) }
     scan.advance(edit at, line.to + 1)
     stamps = stamps_in(text, line)
@@ -136,11 +177,17 @@ table vote_of(readings: Readings) -> Int {
 }
 
 fn is_chapters_heading(text: Str, line: Span) -> Bool {
+  require line.is_in(text)
+
   heading_on(text, line.from) is some(heading) and heading.is_alone and heading.side is none
 }
 
 // Recognizes the "0:00" or "1. 0:00" of a list whose titles have their own lines.
 fn is_bare_opening(text: Str, stamps: [Stamp], line: Span) -> Bool {
+  proved require are_stamps_of(text, line, stamps)
+  claim never panics
+  claim terminates
+
   stamps is [stamp]
     and stamp.seconds == 0
     and place_in(text, Line { from: line.from, to: line.to, number: 0 }, stamp) is not :middle

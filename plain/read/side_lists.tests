@@ -4,7 +4,7 @@ fn first_list(lines: Str) -> Text {
   var from = 0
   for line in text.split('\n') {
     if head_at(text, from) is some(head) {
-      list = list_of(text, head, text.size)
+      list = list_of(text, head, text.size + 1)
       timed = list.lines.map(each => "{each.stamp.seconds} {text[each.title.from..each.title.to]}")
       return "{list.kind.name}: {timed.join("; ")}"
     }

@@ -4,7 +4,7 @@ part of lists
 
 // Returns the search after its first `count` layouts.
 pub spec fn search_of(text: Str, asides: [SideList], video_seconds: Int, count: Int) -> Search {
-  require video_seconds > 0, 0 <= count <= Layout.all.size
+  require video_seconds > 0, 0 <= count <= Layout.all.size, are_asides_in(asides, text)
   decreases count
 
   if count == 0 { return Search { text, asides, video_seconds } }
@@ -13,11 +13,9 @@ pub spec fn search_of(text: Str, asides: [SideList], video_seconds: Int, count: 
     .after_layout(entries_left(text, layout, asides), layout is :time_last)
 }
 
-pub spec fn entries_left(text: Str, layout: Layout, asides: [SideList]) -> [Entry] {
-  entries_outside(all_entries(text, layout), asides)
-}
-
 pub spec fn Search.after_layout(self, entries: [Entry], ends_in_time: Bool) -> Search {
+  claim result.text == @text, result.asides == @asides, result.video_seconds == @video_seconds
+
   if not are_in(entries, @text) { return self }
   longest = durations.find_list(entries, @video_seconds)
   @after_durations(durations.prefer_headed(@text, entries, longest, @asides, @video_seconds))
@@ -28,6 +26,7 @@ pub spec fn Search.after_lists(self, entries: [Entry], from: Size, ends_in_time:
   opaque
 
   decreases max(entries.size - from, 0)
+  claim result.text == @text, result.asides == @asides, result.video_seconds == @video_seconds
 
   if from >= entries.size or not are_in(entries, @text) { return self }
   extent = sections.extent_of_list(@text, entries, from, ends_in_time, @video_seconds)
