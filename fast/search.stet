@@ -69,7 +69,7 @@ inline fn colons_at(text: [u8], at: Size) -> u64 {
 }
 
 // How far ahead of a search the text is fetched from memory.
-pub const prefetch_distance = 1024
+pub const prefetch_distance = 2048
 
 // Returns the first colon with a digit on each side. For most descriptions, this is all the work.
 pub inline fn first_colon(text: [u8]) -> Size? {
