@@ -138,15 +138,13 @@ proof fn skips_to_head(text: Str, from: Int, to: Int) {
   side_lists.skips_heads(text, from, to)
 }
 
-// No heading is above a line that comes directly after a time.
 proof fn passes_head(text: Str, from: Int, colon: Int) {
   require model.starts_line(text, from), is_first_colon(text, from, colon)
   claim heads_to(text, line_end(text, from) + 1)
     == heads_to(text, from) + listed(head_on(text, from))
 
   side_lists.reads_head(text, from)
-  next = line_end(text, from) + 1
-  prove next > text.size or head_above(text, next) is none
+  side_lists.time_is_no_heading(text, colon)
 }
 
 proof fn leaves_no_room(index: Index, window: Window, from: Int) {

@@ -104,6 +104,7 @@ pub fn entries_outside(entries: [Entry], asides: [SideList]) -> List<Entry> {
   claim never panics
   claim terminates
 
+  if asides.is_empty() { return entries }
   entries.filter(
     entry => is_outside(entry.time.from, asides) and is_outside(entry.title.from, asides)
   )

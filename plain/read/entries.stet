@@ -6,7 +6,9 @@ import ../../terms/times { is_in_sentence }
 import ../scan { Span }
 import ./entry { Entry, Layout, Line }
 import ./model { are_items, are_stamps_of, entries_before, entries_of, is_stamp_of }
-import ./side_lists { Head, all_heads, head_at, heads_before, reads_head, skips_heads }
+import ./side_lists {
+  Head, all_heads, head_above, head_at, head_on, heads_before, reads_head, skips_heads,
+}
 import ./stamps { Stamp, stamps_in }
 import ./titles
 
@@ -54,6 +56,7 @@ pub fn by_layout(text: Str) -> Layouts? {
     invariant has_times == model.has_times_before(text, at)
     invariant every layout: Layout { layouts.entries(layout) == entries_before(text, at, layout) }
     invariant layouts.heads == heads_before(text, at)
+    invariant at == top or at > text.size or head_above(text, at) is none
 
     span = scan.line_around(text, colon)
     number += scan.count_line_feeds(text, Span { from: at, to: span.from })
@@ -64,11 +67,14 @@ pub fn by_layout(text: Str) -> Layouts? {
       model.reads_line(text, line)
       skips_heads(text, at, line.from)
       reads_head(text, line.from)
+      side_lists.time_is_no_heading(text, colon)
     }
 
+    is_after_gap = at == top or at < line.from
+    head = if is_after_gap { head_at(text, line.from) } else { head_on(text, line.from) }
+    if head is some(found) { layouts.heads.push(found) }
     (at, number) = (line.to + 1, number + 1)
 
-    if head_at(text, line.from) is some(head) { layouts.heads.push(head) }
     stamps = stamps_in(text, span)
     if stamps.is_empty() { continue }
     layouts.add_line(text, line, stamps)

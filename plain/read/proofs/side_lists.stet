@@ -86,6 +86,14 @@ pub proof fn reads_head(text: Str, from: Int) {
   prove line_start(text, line_end(text, from)) == from
 }
 
+// No heading is above a line that comes directly after a time.
+pub proof fn time_is_no_heading(text: Str, colon: Int) {
+  require terms.is_colon_at(text, colon)
+
+  spec next = line_end(text, colon) + 1
+  claim next > text.size or head_above(text, next) is none
+}
+
 pub proof fn skips_heads(text: Str, from: Int, to: Int) {
   require starts_line(text, from), starts_line(text, to), from <= to, has_no_colon(text, from, to)
   decreases to
