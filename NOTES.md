@@ -1,7 +1,7 @@
 # Notes
 
 ## Open questions
-- **Do music or highlights carry on a list that they couldn't join?** For now they don't. If they're in another layout than the list from 0:00, or more than eight lines below it, they're a side list however late they begin. Otherwise their times would be neither chapters nor moments.
+- **Do music or highlights carry on a list that they couldn't join?** For now they don't. If they're in another layout than the list from 0:00, or more than eight lines below it, or start as `Highlights: 5:30 Cat` does, they're a side list however late they begin. Otherwise their times would be neither chapters nor moments.
 - **Is a rule such as `-----` under a heading a blank line?** For now it isn't, so the list below the rule isn't directly under the heading.
 
 ## Rules that must always hold
@@ -31,7 +31,7 @@ Times and titles:
 
 Lists:
 - A list keeps to one layout, has at most eight other lines between two of its times, and ends where the times go back to 0:00.
-- A list that begins directly under a chapters heading, blank lines aside, beats any that doesn't. It begins with its first time, or with that time's title if that's above it. The heading doesn't cut a list of starts that carries on past it.
+- A list that begins directly under a chapters heading, blank lines aside, beats any that doesn't. It begins with its first time, or with that time's title if that's above it. A list of `1. 0:00` lines may begin with the title above it, even if it keeps its numbers. The heading doesn't cut a list of starts that carries on past it.
 - Otherwise, of several lists, the one with the most chapters wins, and an album's total counts as one. A tie goes against a list with only numbers for titles, and otherwise to times that start their lines, then to durations, and then to the earlier list.
 - If every list is refused, the reason is the longest one's.
 
@@ -44,7 +44,7 @@ Side lists:
 - The first timed line is directly under the heading, blank lines aside, or follows the heading's colon. Otherwise the heading is ordinary text, and doesn't end a side list either.
 - A side list ends before the next heading, nine untimed lines in a row, or a later 0:00 that isn't in the middle of its line. After any untimed line, it goes on only if the next timed line is later than its last.
 - It may mix layouts. A line that fits both, such as `Part 2 1:30 (Soup)`, is read as most of the others are, and in a tie as starting with its time.
-- Music or highlights are just a section of the list above them, if that starts at 0:00 and they carry it on. They then begin later than its last time, in its layout, with at most eight lines between. Nothing carries on a side list, or a list on one line.
+- Music or highlights are just a section of the list above them, if that starts at 0:00 and they carry it on. They then begin later than its last time, on a line that could be one of its own, with at most eight lines between. Nothing carries on a side list, or a list on one line.
 - Chapters are found as if each side list were blank lines, from its heading to its last timed line. If that gives none, only the corrections are set aside. If that fails too, its reason stands, but `only_corrections` replaces `no_times` where corrections were set aside.
 - Lines that are set aside never count in `skipped`.
 

@@ -1,6 +1,6 @@
 # chapters
 
-A Stet package that finds the chapter list in a video's description. It tells chapter times from show times, scores and scripture references, works out from the video's length whether they're starting points or durations, and returns titled chapters or a reason for finding none.
+A Stet package that finds the chapter list in a video's description. It tells chapter times from show times, scores and scripture references, works out from the video's length whether they're starting points or durations, and returns titled chapters or a reason for finding none. Corrections, music credits and highlights come back beside the chapters, as moments.
 
 Add it to your program with `stet add PATH_TO_THIS_FOLDER video/chapters`, and then:
 
@@ -8,19 +8,25 @@ Add it to your program with `stet add PATH_TO_THIS_FOLDER video/chapters`, and t
 import video/chapters
 
 fn main() {
-  description = "We're live at 8:00 PM!\n\n0:00 Intro\n1:30 – Soup\n4:10 – Pie 🥧"
+  description = "We're live at 8:00 PM!\n\n0:00 Intro\n1:30 – Soup\n4:10 – Pie 🥧\n\n"
+    + "Correction: 5:12 I meant 200 g"
   found = chapters.find(description, 600) catch reason {
     Console.print("No chapters: {reason}")
     return
   }
 
   for chapter in found.chapters { Console.print("{chapter.start} to {chapter.end}: {chapter.title}") }
+  for moment in found.moments {
+    place = if moment.chapter is some(i) { found.chapters[i].title } else { "no chapter" }
+    Console.print("{moment.kind.name} at {moment.start}, in {place}: {moment.title}")
+  }
 }
 ```
 
     0 to 90: Intro
     90 to 250: Soup
     250 to 600: Pie
+    correction at 312, in Pie: I meant 200 g
 
 Or try the demo, which takes a video's length in seconds and reads its description:
 
@@ -37,7 +43,8 @@ Or try the demo, which takes a video's length in seconds and reads its descripti
 `find(description, video_seconds)` keeps no state and uses no ports. Its answer has:
 - `chapters`, each with a `start` and an `end` in seconds, a `title` that borrows from the description, and `title_at`, the title's byte offset there.
 - `reading`, which says whether the times were `:starts` or `:durations`.
-- `skipped`, the number of the list's lines that were left out, such as a mistyped time or an album's total. Lines that are set apart after the list, and taken for something else, aren't counted.
+- `skipped`, the number of the list's lines that were left out, such as a mistyped time or an album's total. Lines that are set apart after the list, and taken for something else, aren't counted, and nor are those of a side list.
+- `moments`, one for each timed line of a side list that was set aside, in order of time. Each has a `kind`, a `start` in seconds, a `title` and `title_at` as a chapter does, and `chapter`, the position from 0 of the chapter that it falls in, or none if it's before the first.
 
 If there are no chapters, it fails with a `NoChapters`:
 
@@ -52,8 +59,21 @@ If there are no chapters, it fails with a `NoChapters`:
 | `:inconsistent` | The times neither rise nor add up to the video's length. |
 | `:past_the_end` | A clip has the full video's description. |
 | `:poor_coverage` | The times run from 25:19 to 25:23 in a video of two hours. |
+| `:only_corrections` | `Correction: 5:12 I meant grams`, with no other time |
 
 It reads `0:00 Intro`, `1. Intro (0:00)`, `0:00 - 1:30 Intro`, a time on the line above or below its title, and `0:00 Intro | 1:30 Soup | 4:10 Pie`, with bullets, brackets, dashes or emoji around them. NOTES.md has the rules that it decides by.
+
+## Headings
+A heading is a line with only one of these names, in any case and with any decoration around it.
+
+| Names | The list under it |
+|-|-|
+| `Chapters`, `Timestamps`, `Timecodes`, `Contents`, `Tracklist` | beats any list that isn't under one, however long |
+| `Correction`, `Corrections`, `Errata` | gives moments of the kind `:correction`, and never chapters |
+| `Music`, `Music used`, `Songs`, `Soundtrack` | gives moments of the kind `:music` |
+| `Highlights`, `Best moments` | gives moments of the kind `:highlight` |
+
+The last three head a side list, whose first line may also follow the heading's colon. Side lists are set aside before the chapters are looked for. If that leaves none, music and highlights are read like any other lines, since a mix may have no list but its music. Music makes no moments unless its times rise, since they may be the songs' lengths.
 
 ## Limits
 A description can't always settle what its writer meant. Here " / " separates lines.
@@ -66,6 +86,11 @@ A description can't always settle what its writer meant. Here " / " separates li
 - **A line with two times may be read by the wrong one.** `2:05 - 2:50 PM Keynote` starts a chapter at 2:05, and both `Mark 1:31 - 4:10` and `Soup 1:30 (4:10)` start one at 4:10.
 - **With words on both sides of a time, its title is the later ones.** `Intro / 0:00 / Soup / 1:30 / Thanks` is titled Soup and Thanks.
 - **Adding up is enough for durations.** `18:00 Doors / 19:30 Show` is a list in a video of 37:30. And a track that fills 95% of its video is taken for the total, so `Suite 9:30 / Coda 0:31` is refused in one of 10:00.
+- **A last line that ends in a time is dropped after a list's only break,** and isn't counted, since it has the shape of a result such as `Kiel - Flensburg 28:25`. `Intro 0:00 / Soup 1:32 / (blank) / Outro 6:00` ends with Soup, though `6:00 Outro` would be kept.
+- **A numbered list keeps its numbers as titles if one of its lines has no other.** `1. 0:00 / Intro / 2. 1:32 / 3. 4:10 / Pie` is titled `1.`, `2.` and `3.`.
+- **The headings are English.** Under `Korrektur`, `5:12 Gramm` joins the list above it.
+- **Highlights that begin after the last chapter's time still join a list** from 0:00, as in `0:00 Intro / 1:32 Soup / Highlights / 5:30 Cat`. So does music.
+- **A heading is taken at its word.** `Chapters / Part one / 0:00 / Intro / 1:32 / Soup` is titled Part one and Intro, since that reading begins directly under the heading.
 - **A list that starts after 0:00 gets no opening chapter,** since nothing could be its title. The first chapter of `0:45 Soup / 1:10 Pie / 2:00 Tea` starts at 0:45.
 
 ## Speed
@@ -81,29 +106,35 @@ SIMD masks find colons between digits, 64 bytes at a time. A description with no
 | About 22 starting points (25%) | 1.2 µs | 1.6 µs | 7 µs |
 | About 14 durations (5%) | 0.9 µs | 1.2 µs | 4.5 µs |
 
+Those times are from before headings were read. On an AMD EPYC, reading them made a day's uploads take about 6% longer, or 8% without AVX-512, and about a tenth longer by the plain scan. The day has no side lists to speak of. Adding two to a list of starting points, as `tmp/bench side_lists` does, a little more than doubles its time.
+
 ## What's proved and what's tested
 These are proved of `find`, for every description and length:
 - **Order.** It never returns fewer than two chapters. They start in strictly increasing order, on whole seconds inside the video. Each ends where the next starts, and the last ends with the video.
 - **Times.** Each chapter comes from a different time that's written in the description, in the same order. Read as starts, a chapter starts at its time. Read as durations, the chapters run on from 0:00 and each lasts for its time, though the last may be off by 5% of the video.
 - **Titles.** Every title is exactly the description's bytes at `title_at`. It isn't empty, has no line feed, and has no ASCII whitespace at its ends. It's on its time's line or one next to that, and starts after the title before it has ended.
 - **Sentences.** A time in the middle of a sentence never makes a chapter, and a description is refused unless it has two other times. "In the middle" means that the time has a word on each side in its line. A number isn't a word, and after the time nor is the "to" of a range, or anything that starts with "http" or an opening bracket. Nor is a heading before 0:00, or what could be the previous title in a list on one line.
-- **The plain scan.** `find_by_plain_scan` gives the same chapters, or the same reason.
+- **Moments.** They're in order of time. Each starts inside the video and inside the chapter that it names, or before the first if it names none. Its title is exactly the description's bytes at `title_at`, isn't empty, and is on one line, where its time is written too.
+- **Side lists.** No chapter has its time or its title on a moment's line, or in a list of corrections that was found. Finding those lists is only tested.
+- **The plain scan.** `find_by_plain_scan` gives the same chapters and moments, or the same reason.
 - **Crashes.** Neither scan panics or loops forever. `stet add` proves the part about panics again on your machine, which takes a minute or two.
 
 The proofs stop there, and these are only tested:
 - That it finds a list where there is one, chooses the right list and reading, trims titles to the right words, and gives the right reason. Two scans that refused everything would keep every rule above. The tests use written and generated descriptions, and none from real uploaders.
+- That it recognizes headings, prefers the list under a chapters heading, ends a side list in the right place, and makes the right moments, of the right kind and as written in a tie. Returning no moments would keep every rule above.
+- That a description with no heading has no moments, and the answer that it had before headings were read. The older tests hold it to those answers, and a comparison with the older code, which isn't part of the gate, found no change in 985,000 generated descriptions.
 - That even lines which rise from 0:00 keep their lookalikes, that a list from 0:00 keeps its round ending, and that a numbered schedule is still refused with titles beside it.
 - That sentences such as `He falls at 1:12`, which end in their times, aren't a list by themselves. Only a few English words give those away, and they can still join a list (see Limits).
 - That `See 1:30 - 2:00 for the soup` and `By 1:30 (or so) we eat` make no chapter, and that a range's chapter starts at its first time.
-- What the two scans share: the lists of words and ornaments, most thresholds, and the rules for remarks, for spaces, for ranges of hours or verses, for a mistake beside a break, for what a list from 0:00 keeps, for numbered times, for fractions, for marks around a title and for digits that are part of a word. A slip there would change both alike, so the tests in tests/ spell them out again.
-- That hostile descriptions of up to 20 MB don't stall either scan. No limit on time or memory is proved.
+- What the two scans share: the lists of words and ornaments, most thresholds, and the rules for headings, for side lists, for moments, for remarks, for spaces, for ranges of hours or verses, for a mistake beside a break, for what a list from 0:00 keeps, for numbered times, for fractions, for marks around a title and for digits that are part of a word. A slip there would change both alike, so the tests in tests/ spell them out again.
+- That hostile descriptions of up to 30 MB don't stall either scan. No limit on time or memory is proved.
 
 ## The code
 chapters.stet is the interface.
 
-plain/ is `find_by_plain_scan`, and is the place to read the rules. There scan.stet searches the text, read/ turns what it finds into stamps, titles and entries, and choose/ decides which entries are a list.
+plain/ is `find_by_plain_scan`, and is the place to read the rules. There scan.stet searches the text, read/ turns what it finds into stamps, titles, entries and side lists, choose/ decides which entries are set aside and which are a list, and moments.stet makes the moments.
 
-fast/ is `find`. There classify.stet makes the masks, index.stet keeps them as bitmaps, entries.stet reads the lines, and lists.stet chooses among them.
+fast/ is `find`. There classify.stet makes the masks, index.stet keeps them as bitmaps, entries.stet reads the lines, headings.stet picks out the few that could start a side list, and lists.stet chooses among them.
 
 terms/ defines the words that the claims use, such as a time, a line and a sentence. plain/read/model.stet and plain/choose/rising.stet say which entries both scans find and keep, and plain/read/sound.stet proves what's true of those entries. Other lemmas are in each folder's proofs/. To read a file without its proofs, run `stet doc FILE --code`.
 

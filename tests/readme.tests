@@ -38,3 +38,19 @@ test "the wrong time or title may be chosen" {
   expect answer_to("Intro 0:00 / Soup 1:30 (4:10)", 600) == "0:00 Intro; 4:10 Soup 1:30"
   expect answer_to("Intro / 0:00 / Soup / 1:30 / Thanks", 600) == "0:00 Soup; 1:30 Thanks"
 }
+
+test "a last line or a list's titles may be lost" {
+  expect answer_to("Intro 0:00 / Soup 1:32 / (blank) / Outro 6:00", 600) == "0:00 Intro; 1:32 Soup"
+  expect answer_to("0:00 Intro / 1:32 Soup / (blank) / 6:00 Outro", 600)
+    == "0:00 Intro; 1:32 Soup; 6:00 Outro"
+  expect answer_to("1. 0:00 / Intro / 2. 1:32 / 3. 4:10 / Pie", 600) == "0:00 1.; 1:32 2.; 4:10 3."
+}
+
+test "a heading may be missed, or mislead" {
+  expect answer_to("0:00 Intro / 1:32 Soup / Korrektur / 5:12 Gramm", 600)
+    == "0:00 Intro; 1:32 Soup; 5:12 Gramm"
+  expect answer_to("0:00 Intro / 1:32 Soup / {each("Highlights", "Music")} / 5:30 Cat", 600)
+    == "0:00 Intro; 1:32 Soup; 5:30 Cat"
+  expect answer_to("Chapters / Part one / 0:00 / Intro / 1:32 / Soup", 600)
+    == "0:00 Part one; 1:32 Intro"
+}
