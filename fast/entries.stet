@@ -98,7 +98,6 @@ pub simd fn by_layout(index: Index, edit heads: List<Head>) -> Layouts {
     invariant is_read_to(layouts, index.text, at, number)
     invariant heads == heads_to(index.text, at)
 
-    proof lines_are_covered(index, at)
     head = index.window(at)
     proof finds_stop(index, head, at)
     stop = head.stops.trailing_zeros()
@@ -140,7 +139,6 @@ pub simd fn by_layout(index: Index, edit heads: List<Head>) -> Layouts {
   }
 
   proof model.skips_lines(index.text, at, index.text.size + 1)
-  proof skips_to_head(index.text, at, index.text.size + 1)
   layouts
 }
 

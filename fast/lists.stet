@@ -191,12 +191,8 @@ inline fn find_tracks(
   claim terminates
 
   longest = durations.find_list(entries, cuts, video_seconds)
-  proof if not longest.is_empty() { parts_are_in(text, longest, entries) }
   tracks = plain_durations.prefer_headed(text, entries, longest, asides, video_seconds)
-  proof if not tracks.is_empty() {
-    parts_are_in(text, tracks, entries)
-    sound.parts_are_sound(text, tracks, entries)
-  }
+  proof if not tracks.is_empty() { parts_are_in(text, tracks, entries) }
 
   tracks
 }

@@ -34,10 +34,6 @@ pub inline fn of(
     if list.kind is :music and not do_rise(list.lines) { continue }
 
     for line in list.lines {
-      invariant every moment in moments {
-        keeps_rules(moment, description, asides, chapters, video_seconds)
-      }
-
       is_inside = line.stamp.seconds < video_seconds
       if is_inside and lookalikes.of(description, line.stamp) is none {
         moments.push(moment_of(description, list, line, chapters))
@@ -58,7 +54,6 @@ fn moment_of(description: Str, list: SideList, line: TimedLine, chapters: [Chapt
   claim terminates
 
   (start, span) = (line.stamp.seconds, titles.with_marks(description, line.title))
-  prove share_a_line(description, line.stamp.span.from, span.from)
   Moment {
     kind: list.kind,
     start,

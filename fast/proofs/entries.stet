@@ -143,6 +143,7 @@ proof fn passes_head(text: Str, from: Int, colon: Int) {
   claim heads_to(text, line_end(text, from) + 1)
     == heads_to(text, from) + listed(head_on(text, from))
 
+  // The line may be a head itself, but with a time in it, it heads no later line.
   side_lists.reads_head(text, from)
   side_lists.time_is_no_heading(text, colon)
 }

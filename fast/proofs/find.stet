@@ -44,6 +44,7 @@ proof fn moments_keep_rules(
 
   claim keep_off_side_lines(list, description, video_seconds)
 
+  // Chapters are outside the side lists and moments are inside them, so they share no line.
   prove every i, chapter in list.chapters { is_in_none(chapter.title_at, asides) } by {
     lines_are_whole(description, asides, picked[i].title.from, chapter.title_at)
   }

@@ -146,8 +146,4 @@ proof fn only_block_changes_nothing(search: Search, entries: [Entry], ends_in_ti
   }
 
   claim search.after_lists(entries, 0, ends_in_time) == search
-
-  extent = sections.extent_of_list(search.text, entries, 0, ends_in_time, search.video_seconds)
-  prove extent.next == entries.size
-  prove search.after_starts(entries, extent, ends_in_time) == search
 }

@@ -30,8 +30,6 @@ pub fn of(
   var starting = Reader { rest: time_first, ends_in_time: false }
   var ending = Reader { rest: time_last, ends_in_time: true }
   for i, head in heads {
-    invariant are_in(starting.rest, text) and are_in(ending.rest, text)
-    invariant found.size <= i and are_lists_in(found, text)
     invariant every list in found { i == heads.size or list.span.to < heads[i].span.from }
 
     starting.read_to(text, head.span.from, video_seconds)

@@ -35,8 +35,6 @@ fn is_under_heading(text: Str, from: Size, asides: [SideList]) -> Bool {
       and list.span.to < top
       and end_of_words(text, top) <= list.span.to
       and text[list.span.to..top].is_blank() {
-    invariant top <= text.size and is_line_feed_at(text, top - 1)
-
     top = list.span.from
   }
 

@@ -79,10 +79,6 @@ spec fn is_name_at(text: [u8], at: Int, size: Int) -> Bool {
 proof fn names_are_words(text: [u8], at: Int, name: Name) {
   require 0 <= at <= text.size, text[at..].starts_with_no_case_ascii(name.words)
   claim is_name_at(text, at, name.words.size)
-
-  prove name.words.size >= 5 and (every byte in name.words.bytes { byte is 'a'..='z' | ' ' }) by {
-    cases name
-  }
 }
 
 // Returns a side list's heading, if only blank lines come between it and the line at `from`.

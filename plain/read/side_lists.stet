@@ -149,7 +149,6 @@ fn read_as(text: Str, head: Head, limit: Size, ends_in_time: Bool) -> (SideList,
     invariant head.span.to <= end < limit and end < at and starts_line(text, at)
     invariant is_line_feed_at(text, end) and not lines.is_empty() and lines.size <= end + 1
     invariant -end - 1 <= votes <= end + 1
-    invariant every timed in lines { timed.is_in(text, Span { from: head.span.from, to: end }) }
 
     line = Span { from: at, to: scan.end_of_line(text, at) }
     scan.advance(edit at, line.to + 1)

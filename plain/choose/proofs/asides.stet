@@ -59,6 +59,8 @@ pub proof fn can_read_side_lists(text: Str) {
   claim is_readable(text)
 
   side_lists.heads_are_in(text, text.size + 1)
+
+  // These are the layouts that say whether a side list is a section of another list.
   sound.entries_are_sound(text, :time_first)
   sound.entries_are_sound(text, :time_last)
   sound.entries_are_sound(text, :one_line)

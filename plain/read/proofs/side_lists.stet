@@ -82,8 +82,6 @@ pub proof fn reads_head(text: Str, from: Int) {
   require starts_line(text, from), from <= text.size
   claim heads_before(text, line_end(text, from) + 1)
     == heads_before(text, from) + listed(head_at(text, from))
-
-  prove line_start(text, line_end(text, from)) == from
 }
 
 // No heading is above a line that comes directly after a time.
