@@ -5,7 +5,6 @@
 
 part proofs/entries
 
-import arrays
 import ../plain/choose/asides { are_in_order, entries_left, entries_outside, is_left }
 import ../plain/read/entries as plain { Place }
 import ../plain/read/entry { Entry, Layout, Line }
@@ -77,7 +76,10 @@ pub fn Layouts.without(self, asides: [SideList]) -> Layouts {
   claim never panics
   claim terminates
 
-  Layouts { ..self, lists: arrays.map(@lists, entries => entries_outside(entries, asides)) }
+  var left = Layouts { may_have_other_times: @may_have_other_times }
+  for k in 0..5 { left.lists[k] = entries_outside(@lists[k], asides) }
+
+  left
 }
 
 // Also finds the heads of any side lists.
