@@ -1,8 +1,9 @@
 # Notes
 
 ## Open questions
-- **Do music or highlights carry on a list that they couldn't join?** For now they don't. If they're in another layout than the list from 0:00, or more than eight lines below it, or start as `Highlights: 5:30 Cat` does, they're a side list however late they begin. Otherwise their times would be neither chapters nor moments.
-- **Is a rule such as `-----` under a heading a blank line?** For now it isn't, so the list below the rule isn't directly under the heading.
+- **What should become of a link with words on both sides of it?** For now it stays, as in `See https://a.example for more`. The ticket would leave it out, but what remained wouldn't be a span of the description (rule 4), and keeping only one side would lose words. Links at that title's ends still go.
+- **What should become of a title that's nothing but links?** For now it stays as it's written. It can't be empty (rule 4), and dropping its line would lose a start (rule 12).
+- **May a title keep half of a pair of brackets?** For now it may, so `Soup (recipe: https://a.example)` becomes `Soup (recipe`. No span has both brackets without the link (rule 4).
 
 ## Rules that must always hold
 1. Each chapter starts later than the one before it.
@@ -16,18 +17,25 @@
 9. No line gives both a chapter and a moment, and a line in a list of corrections is never a chapter.
 10. Every moment comes from a time written in the description, lies inside the video and inside the chapter that it names, and has a title that's a span of the description.
 11. A description with no heading has no moments, and the rules for headings and side lists don't change its answer.
+12. Leaving out a link never changes when a chapter or a moment starts.
 
 ## Other rules
 Times and titles:
 - A time is `m:ss` or `h:mm:ss`, and its first number has up to three digits. A fraction of a second is dropped. That's a full stop and any digits, or after a time with hours, a comma and exactly three digits that don't start another time.
 - A range counts as its start. It's two rising times with a dash, a tilde, an arrow or `to` between them, and any spaces or tabs. Both times may have brackets, as in `[1:00] - [2:30]`, but not just one.
 - Lines end with LF or CR LF.
-- Unless the whole list is on one line, a time has to start or end its line. A label such as `2.` or `Part 2:` may come before it, and a link or a note in brackets after it.
+- Unless the whole list is on one line, a time has to start or end its line. A label such as `2.` or `Part 2:` may come before it, and after it a note in brackets, or `http://` or `https://` in lower case and anything else.
 - A line such as `Part 2 1:30 (Soup)` is read as the rest of its list is. If they're all like it, the titles are what's in brackets, unless that starts with a digit.
 - A line with only a number of up to three digits and then a time, such as `1. 0:00` or `#1 - 0:00`, counts as a bare time, whose title is on the line beside it. Its list keeps the numbers as titles if that gives more chapters, as when some of them have no such line. If it has no 0:00, and was refused with its numbers as titles, it stays refused.
 - A list on one line needs three times, with punctuation after each title.
 - A title loses the decoration and emoji at its ends, and a number that starts its line. Paired brackets, and marks such as those of `C++`, `B♭` and `.NET`, stay. So do empty pairs that touch its last word, as in `main()` and `int[][]`, but not one after a space.
 - A line whose title would be nothing but decoration or emoji is ignored, and isn't counted in `skipped`.
+
+Links:
+- Links are left out of a chapter's or a moment's title once the lists have been chosen, so they count as words until then.
+- The letter or digit after `http://`, `https://` or `www.` may be in any script, as in `https://пример.example`.
+- A bracket closes around a link if one of its kind is open where the link starts, in the title or the decoration before it. Any other closing bracket is part of the link.
+- A title runs from the first of its words that's outside a link to the last. It then keeps marks and brackets as any title does, but none from inside a link.
 
 Lists:
 - A list keeps to one layout, has at most eight other lines between two of its times, and ends where the times go back to 0:00.
@@ -37,14 +45,14 @@ Lists:
 
 Headings:
 - A heading is a line with only one of README.md's names, in any case, and any decoration around it. That's the decoration that a title loses, so `Music!` isn't a heading.
-- A blank line has nothing but whitespace.
+- A blank line has nothing but whitespace. Between a heading and the first line of its list, a line of nothing but decoration or emoji counts as blank too.
 
 Side lists:
 - A heading for corrections, music or highlights heads a side list, which is made of timed lines. Those start or end with a time and hold their own title, so `1:32` and `2. 1:32` are untimed.
 - The first timed line is directly under the heading, blank lines aside, or follows the heading's colon. Otherwise the heading is ordinary text, and doesn't end a side list either.
 - A side list ends before the next heading, nine untimed lines in a row, or a later 0:00 that isn't in the middle of its line. After any untimed line, it goes on only if the next timed line is later than its last.
 - It may mix layouts. A line that fits both, such as `Part 2 1:30 (Soup)`, is read as most of the others are, and in a tie as starting with its time.
-- Music or highlights are just a section of the list above them, if that starts at 0:00 and they carry it on. They then begin later than its last time, on a line that could be one of its own, with at most eight lines between. Nothing carries on a side list, or a list on one line.
+- Music or highlights are just a section of the list above them, if that starts at 0:00 and they carry it on. They then begin later than its last time, on a line that could be one of its own, with at most eight lines between. In another layout, or starting as `Highlights: 5:30 Cat` does, they're a side list however late they begin. Nothing carries on a side list, or a list on one line.
 - Chapters are found as if each side list were blank lines, from its heading to its last timed line. If that gives none, only the corrections are set aside. If that fails too, its reason stands, but `only_corrections` replaces `no_times` where corrections were set aside.
 - Lines that are set aside never count in `skipped`.
 
