@@ -64,7 +64,7 @@ If there are no chapters, it fails with a `NoChapters`:
 It reads `0:00 Intro`, `1. Intro (0:00)`, `0:00 - 1:30 Intro`, a time on the line above or below its title, and `0:00 Intro | 1:30 Soup | 4:10 Pie`, with bullets, brackets, dashes or emoji around them. NOTES.md has the rules that it decides by.
 
 ## Headings
-A heading is a line with only one of these names, in any case and with any decoration around it.
+A heading is a line with only one of these names, in any case and with any decoration around it. Blank lines may come between it and its list, and so may lines of nothing but decoration, such as `-----`.
 
 | Names | The list under it |
 |-|-|

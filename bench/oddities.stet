@@ -82,7 +82,7 @@ const names: List<Text> = [
 ]
 
 fn heading(edit rng: Rng) -> Text {
-  end = pick(edit rng, ["\n", "\n", ":\n", ":\r\n\r\n", ": ", ":", " "])
+  end = pick(edit rng, ["\n", "\n", ":\n", ":\r\n\r\n", ": ", ":", " ", "\n---\n", "\n\n━🍲\n"])
   (before, after) = if rng.below(3) == 0 {
     (noise(edit rng, 3), noise(edit rng, 3))
   } else {

@@ -126,6 +126,13 @@ fn check_headings() {
     600,
     "2 chapters, 1 moments",
   )
+  rules = "-━-\n".repeat(count)
+  check(
+    "many lists far below underlined headings",
+    "Chapters\n{rules}Errata\n{rules}0:10 X\n{rules}" + list.repeat(count),
+    600,
+    "2 chapters, 1 moments",
+  )
 }
 
 fn check(name: Str, description: Str, video_seconds: Int, expected: Str) {

@@ -30,7 +30,7 @@ fn side_list(side: Side, first: Int) -> Written {
   for i in 0..1 + Sim.below(6) {
     text.add(
       if i == 0 {
-        sim.one_of(["\n", ":\r\n\r\n", ": "])
+        sim.one_of(["\n", ":\r\n\r\n", ": ", "\n-----\n", ":\r\n\r\n━━━\r\n"])
       } else {
         sim.one_of(["\n", "\n\n", "\nBy me\n"])
       }

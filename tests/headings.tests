@@ -31,7 +31,23 @@ test "a heading has nothing but its name" {
 test "only blank lines may come between a heading and its list" {
   expect under("Chapters" + each("\n", "\r\n\r", "\n \t\u{a0}\u{200b}").repeat(each(1, 200)))
     == menu
-  expect under("Chapters / " + each("Enjoy", "-----")) == gear
+  expect under("Chapters / Enjoy") == gear
+}
+
+test "a line of decoration counts as blank between a heading and its list" {
+  expect under("Chapters / ----- / (blank)") == menu
+  rule = each("-----", "━━━━━━\r", " =*= \u{200b}", "🎵🎵", "~\n\u{85}\n~", "_\n".repeat(99))
+  expect under("Chapters / {rule}") == menu
+  expect answer_to("Chapters / {rule} / Intro / 0:00 / Soup / 1:32 / {gear_list}", 900) == menu
+  expect answer_to("Tracklist / {rule} / Intro 1:32 / Soup 13:28 / {gear_list}", 900) == menu
+  expect under("Chapters / {rule} / Errata / {rule} / 0:10 Grams / {rule}") == menu
+}
+
+test "a line with anything but decoration doesn't" {
+  line = each("-- a --", "--1--", "!!!", "???", "“”", "--の--")
+  expect under("Chapters / {line}") == gear
+  expect under("Chapters / ----- / {line} / -----") == gear
+  expect under("Chapters / Errata: 0:10 Grams / ----- / {line}") == gear
 }
 
 test "a heading is found wherever it is in the text" {

@@ -18,6 +18,15 @@ test "a correction is a moment" {
   expect_answer("{list} / {correction}", menu, ["correction 312 I meant 200 g 2"])
 }
 
+test "an underlined heading heads its side list" {
+  expect_answer("{list} / ━━━━━━ / CORRECTIONS / ━━━━━━ / 5:12 I meant 200 g", menu, [
+    "correction 312 I meant 200 g 2",
+  ])
+  expect_answer("{list} / Music / ----- / 0:10 Song A", menu, ["music 10 Song A 0"])
+  expect_answer("{list} / Music / ----- / 5:30 Gigs", "{menu}; 5:30 Gigs", [])
+  expect answer_to("Errata / ===== / 1:12 Grams / 5:12 Year / 8:01 Name", 900) == "only_corrections"
+}
+
 test "music makes moments, unless it's the only list or may be the songs' lengths" {
   music =
     "🎵 Music used: / 0:00 Song A / https://a.example/a / 2:05 Song B / 5:20 Song C / 7:10 Song D"

@@ -3,10 +3,10 @@
 import ../../terms/text as terms { is_line_feed_at }
 import ../read/entries { title_line }
 import ../read/entry { Entry }
-import ../read/headings { end_of_words, is_under_chapters_heading }
+import ../read/headings { end_of_words, is_gap, is_under_chapters_heading }
 import ../read/side_lists { SideList }
 import ../read/titles { is_list_number }
-import ../scan
+import ../scan { Span }
 import ./asides { are_asides_in, last_before }
 
 pub fn is_headed(text: Str, first: Entry, asides: [SideList]) -> Bool {
@@ -34,7 +34,7 @@ fn is_under_heading(text: Str, from: Size, asides: [SideList]) -> Bool {
   while last_before(asides, top) is some(list)
       and list.span.to < top
       and end_of_words(text, top) <= list.span.to
-      and text[list.span.to..top].is_blank() {
+      and is_gap(text, Span { from: list.span.to, to: top }) {
     top = list.span.from
   }
 

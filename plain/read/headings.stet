@@ -81,7 +81,7 @@ proof fn names_are_words(text: [u8], at: Int, name: Name) {
   claim is_name_at(text, at, name.words.size)
 }
 
-// Returns a side list's heading, if only blank lines come between it and the line at `from`.
+// Returns a side list's heading, if only a gap comes between it and the line at `from`.
 pub fn side_heading_above(text: Str, from: Size) -> Heading? {
   proved require from <= text.size, is_line_feed_at(text, from - 1)
   claim if result is some(heading) {
@@ -109,7 +109,7 @@ pub fn is_under_chapters_heading(text: Str, from: Size) -> Bool {
     and heading.side is none
 }
 
-// Returns the heading that `at` is in, if the lines after it are blank as far as `to`.
+// Returns the heading that `at` is in, if the lines after it are a gap as far as `to`.
 fn heading_between(text: Str, at: Size, to: Size) -> Heading? {
   proved require at < to <= text.size, is_line_feed_at(text, to - 1)
   claim if result is some(heading) {
@@ -122,7 +122,23 @@ fn heading_between(text: Str, at: Size, to: Size) -> Heading? {
   claim terminates
 
   heading = try heading_on(text, scan.start_of_line(text, at))
-  if heading.is_alone and text[heading.span.to..to].is_blank() { heading } else { none }
+  if heading.is_alone and is_gap(text, Span { from: heading.span.to, to }) { heading } else { none }
+}
+
+// Between a heading and its list, each line may be blank or hold only decoration, such as "-----".
+pub fn is_gap(text: Str, lines: Span) -> Bool {
+  require lines.is_in(text)
+  claim never panics
+  claim terminates
+
+  var at = lines.from
+  while at < lines.to {
+    end = scan.end_of_line(text, at)
+    if scan.skip_decoration(text, at) < end and not text[at..end].is_blank() { return false }
+    scan.advance(edit at, end + 1)
+  }
+
+  true
 }
 
 // Goes back from `at` over any blank lines and decoration, and perhaps a few other characters.

@@ -32,8 +32,13 @@ test "the first timed line is directly under the heading, or after its colon" {
   expect first_list(before + line) == "correction: 10 A"
 }
 
+test "lines of decoration may come between them" {
+  expect first_list("Errata / {each("---", "(blank) / ━━ / 👇 / (blank)")} / 0:20 A")
+    == "correction: 20 A"
+}
+
 test "otherwise the heading is ordinary text" {
-  expect first_list("Errata / {each("Sorry", "---", "0:10", "1. 0:10", "At 0:10 I err")} / 0:20 A")
+  expect first_list("Errata / {each("Sorry", "!!!", "0:10", "1. 0:10", "At 0:10 I err")} / 0:20 A")
     == "none"
   expect first_list("Errata: {each("sorry", "0:10", "1. 0:10", "at 0:10 I err")} / 0:20 A")
     == "none"
