@@ -33,6 +33,7 @@ fn load(name: Str) -> List<Video> {
   List.filled_by(videos_in_a_day, i => match name {
     "day" => uploads.video(edit rng, uploads.any_kind(edit rng))
     "side_lists" => with_side_lists(uploads.video(edit rng, :starts))
+    "links" => with_links(uploads.video(edit rng, :starts))
     "odd" => oddities.video(edit rng)
     "tiny" => Video { description: tiny[i % tiny.size], seconds: 600 }
     "unusual" => Video { description: unusual[i % unusual.size].repeat(1 + i % 9), seconds: 600 }
@@ -43,6 +44,10 @@ fn load(name: Str) -> List<Video> {
 fn with_side_lists(video: Video) -> Video {
   music = "Music used:\n0:00 Dawn\nhttps://a.example/dawn\n0:10 Noon\n0:20 Dusk"
   Video { ..video, description: "{video.description}\n\n{music}\n\nCorrection: 0:15 I meant grams" }
+}
+
+fn with_links(video: Video) -> Video {
+  Video { ..video, description: video.description.replace("\n", " https://a.example/soup\n") }
 }
 
 const tiny: List<Text> = ["", "Hi!", "New video #shorts", "Live at 8:00", "0:00 A\n1:30 B"]

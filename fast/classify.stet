@@ -3,10 +3,11 @@
 part proofs/classify
 
 import masks
+import ../plain/read/links { is_link_mark }
 import ../plain/scan { is_ornament }
 import ../terms/text as terms {
   is_ascii_word, is_bracket_at, is_colon_at, is_in_ornament, is_ink_at, starts_ornament,
-  is_inside_char, is_digit_at, byte_at, is_line_feed_at,
+  is_inside_char, is_digit_at, byte_at, is_line_feed_at, is_special_at,
 }
 import ./search { is_between }
 import ./tables
@@ -20,7 +21,7 @@ pub data Block {
   line_feeds: u64 = 0,
   colons: u64 = 0,    // Only those with a digit on each side
   content: u64 = 0,   // Every byte of a character that isn't decoration
-  brackets: u64 = 0,  // The first byte of each bracket, and of a few other wide marks
+  specials: u64 = 0,  // The first byte of each bracket or link's mark, and of a few wide marks
   digits: u64 = 0,
   ornaments: u64 = 0,  // Every byte of the decoration beyond ASCII
 }
@@ -30,7 +31,7 @@ pub spec fn Block.describes(self, k: Int, text: [u8], at: Int) -> Bool {
   has_bit(@line_feeds, k) == is_line_feed_at(text, at)
     and has_bit(@colons, k) == is_colon_at(text, at)
     and (has_bit(@line_feeds, k) or has_bit(@content, k)) == is_ink_at(text, at)
-    and (has_bit(@brackets, k) or not is_bracket_at(text, at))
+    and (has_bit(@specials, k) or not is_special_at(text, at))
     and has_bit(@digits, k) == is_digit_at(text, at)
     and has_bit(@ornaments, k) == is_in_ornament(text, at)
 }
@@ -49,7 +50,7 @@ pub spec fn Block.follows(self, previous: Block, k: Int, text: [u8], at: Int) ->
     and has_bit(@colons, k) == (is_after_digit and byte == ':' and is_digit_at(text, at + 1))
     and has_bit(@content, k)
       == ((byte >= 0x80 or is_ascii_word(byte)) and not has_bit(@ornaments, k))
-    and (has_bit(@brackets, k) or not is_bracket_at(text, at))
+    and (has_bit(@specials, k) or not is_special_at(text, at))
     and has_bit(@digits, k) == is_digit_at(text, at)
     and has_bit(@ornaments, k)
       == if is_inside_char(text, at) { is_after_ornament } else { starts_ornament(text, at) }
@@ -84,11 +85,12 @@ pub inline fn classify(text: [u8], at: Size, previous: Block) -> Block {
 
   digits = masks.bitmask_x64(k => is_between(text[at + k], '0', '9'))
   colons = masks.bitmask_x64(k => (text[at + k] == ':') & is_between(text[at + k + 1], '0', '9'))
+  brackets = masks.bitmask_x64(k => (ascii[k] & bracket_classes) | (wide[k] & wide_brackets) != 0)
   Block {
     line_feeds: masks.bitmask_x64(k => text[at + k] == '\n'),
     colons: colons & moved_on(digits, previous.digits),
     content: masks.bitmask_x64(k => ascii[k] & content_classes != 0) & ~ornaments,
-    brackets: masks.bitmask_x64(k => (ascii[k] & bracket_classes) | (wide[k] & wide_brackets) != 0),
+    specials: brackets | masks.bitmask_x64(k => is_link_mark(text[at + k], text[at + k + 1])),
     digits,
     ornaments,
   }

@@ -24,7 +24,7 @@ import ./entries { Layouts }
 import ./index { Bitmaps, Index }
 import ./lists
 import ./picks { add_up, fit }
-import ./titles { is_indexed_title, with_marks }
+import ./titles { finished_title, is_indexed_title }
 
 pub fn find(description: Str, video_seconds: Int) -> ChapterList fails NoChapters {
   claim same as plain.find
@@ -180,7 +180,7 @@ simd fn chapters_of(
     }
 
     proof title_is_indexed(index, entry)
-    span = with_marks(index, entry.title)
+    span = finished_title(index, entry.title)
     title = description[span.from..span.to]
     chapters.push(Chapter { start, end, title, title_at: span.from })
     start = end

@@ -6,7 +6,7 @@ part proofs/index
 import ../plain/scan { Span }
 import ../terms/text as terms {
   byte_at, end_of_line_below, start_of_line_above, has_no_colon, ink_before, ink_from,
-  is_bracket_at, is_colon_at, is_ink_at, is_line_feed_at, is_padded, is_stop_at, line_end,
+  is_special_at, is_colon_at, is_ink_at, is_line_feed_at, is_padded, is_stop_at, line_end,
   line_feeds_in, line_start, stop_from,
 }
 import ./bits as bit_counts
@@ -24,19 +24,19 @@ pub type Index {
   pub readonly last_colon: Size,
   stops: [u8],  // Line feeds, and colons between digits
   colons: [u8],
-  ink: [u8],  // Line feeds, and all that isn't decoration
-  brackets: [u8],
+  ink: [u8],       // Line feeds, and all that isn't decoration
+  specials: [u8],  // Brackets, and the marks of links
 }
   where last_colon < text.size
     and stops.size == bitmap_size(text)
     and colons.size == stops.size
     and ink.size == stops.size
-    and brackets.size == stops.size
+    and specials.size == stops.size
   claim are_outer_colons(@text, @first_colon, @last_colon)
   claim every at in @from() - 1..@to() + 1 { bit_at(@stops, at) == is_stop_at(@text, at) }
   claim every at in @from() - 1..@to() + 1 { bit_at(@colons, at) == is_colon_at(@text, at) }
   claim every at in @from() - 1..@to() + 1 { bit_at(@ink, at) == is_ink_at(@text, at) }
-  claim every at in @from() - 1..@to() + 1 { bit_at(@brackets, at) or not is_bracket_at(@text, at) }
+  claim every at in @from() - 1..@to() + 1 { bit_at(@specials, at) or not is_special_at(@text, at) }
 
 pub spec fn are_outer_colons(text: [u8], first: Int, last: Int) -> Bool {
   first <= last
@@ -187,7 +187,7 @@ inline fn store(edit bytes: [u8], size: Size, at: Int, block: Block, text: Proof
   store_word(edit bytes, offset, block.line_feeds | block.colons)
   store_word(edit bytes, offset + size, block.colons)
   store_word(edit bytes, offset + 2 * size, block.line_feeds | block.content)
-  store_word(edit bytes, offset + 3 * size, block.brackets)
+  store_word(edit bytes, offset + 3 * size, block.specials)
 }
 
 inline fn store_word(edit bytes: [u8], offset: Int, word: u64) {
@@ -217,7 +217,7 @@ pub inline fn Bitmaps.index(self, text: Str) -> Index {
     stops: @bytes[..size],
     colons: @bytes[size..2 * size],
     ink: @bytes[2 * size..3 * size],
-    brackets: @bytes[3 * size..4 * size],
+    specials: @bytes[3 * size..4 * size],
   }
 }
 
@@ -341,27 +341,28 @@ pub inline fn Index.skip_decoration_back(self, to: Size) -> Size {
 }
 
 // This is true of any span that one read doesn't cover.
-pub inline fn Index.may_have_bracket(self, span: Span) -> Bool {
+pub inline fn Index.may_have_special(self, span: Span) -> Bool {
   proved require @covers(span.from), @covers(span.to)
-  claim result or every at in span.from..span.to { not is_bracket_at(@text, at) }
+  claim result or every at in span.from..span.to { not is_special_at(@text, at) }
   claim never panics
 
-  span.from + (bits_from(@brackets, span.from) | (1 << reach)).trailing_zeros() < span.to
+  span.from + (bits_from(@specials, span.from) | (1 << reach)).trailing_zeros() < span.to
 }
 
-// Returns the first place in from..to where a bracket may start, or else one at or after `to`.
-pub inline fn Index.next_bracket(self, from: Size, to: Size) -> Size {
+// Returns the first place in from..to where a bracket or a link's mark may start, or else one at or
+// after `to`.
+pub inline fn Index.next_special(self, from: Size, to: Size) -> Size {
   proved require @covers(from), @covers(to)
   claim min(from, to) <= result
-  claim every at in from..min(result, to) { not is_bracket_at(@text, at) }
+  claim every at in from..min(result, to) { not is_special_at(@text, at) }
   claim never panics
 
   var at = from
   while at < to {
-    invariant from <= at and every i in from..at { not bit_at(@brackets, i) }
+    invariant from <= at and every i in from..at { not bit_at(@specials, i) }
 
-    proof first_bit_from(@brackets, at)
-    bits = bits_from(@brackets, at)
+    proof first_bit_from(@specials, at)
+    bits = bits_from(@specials, at)
     if bits != 0 { return at + bits.trailing_zeros() }
     at += reach
   }

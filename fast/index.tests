@@ -53,7 +53,7 @@ test "the scans agree on which characters are decoration or brackets" {
   index = bitmaps.index(text)
   for at in starts {
     expect index.skip_decoration(at) == scan.skip_decoration(text, at)
-    if bracket_at(text, at) is not none { expect index.next_bracket(at, at + 1) == at }
+    if bracket_at(text, at) is not none { expect index.next_special(at, at + 1) == at }
   }
 }
 

@@ -1,5 +1,6 @@
 // Finishes a title that has had all of its decoration trimmed.
 
+import ../plain/read/links { has_link_mark }
 import ../plain/read/titles as plain { is_title }
 import ../plain/scan { Span }
 import ../terms/text as terms { ink_before, ink_from }
@@ -11,16 +12,16 @@ pub spec fn is_indexed_title(index: Index, title: Span) -> Bool {
   is_title(index.text, title) and index.covers(title.from) and index.covers(title.to)
 }
 
-// Takes back the marks that belong to a title's words.
-pub inline fn with_marks(index: Index, title: Span) -> Span {
+// Takes back the marks that belong to a title's words, and leaves out its links.
+pub inline fn finished_title(index: Index, title: Span) -> Span {
   proved require is_indexed_title(index, title)
-  claim result == plain.with_marks(index.text, title)
+  claim result == links.finished_title(index.text, title)
   claim never panics
 
   text = index.text
   may_have_marks = may_be_prefix[text.get(title.from - 1) else 0]
     | may_be_suffix[text.get(title.to) else 0]
-    | index.may_have_bracket(title)
+    | index.may_have_special(title)
   proof if not may_have_marks { has_no_marks(text, title) }
   if may_have_marks { widened(index, title) } else { title }
 }
@@ -33,10 +34,11 @@ const may_be_suffix: [Bool; 256] = tables.filled_by(byte => {
 
 simd fn widened(index: Index, words: Span) -> Span {
   proved require is_indexed_title(index, words)
-  claim result == plain.with_marks(index.text, words)
+  claim result == links.finished_title(index.text, words)
   claim never panics
 
-  // Usually there's no mark before the title, and at most one pair of round brackets at its end.
+  // Usually a title has no link, no mark before it, and at most one pair of round brackets at its
+  // end.
   text = index.text.bytes
   if not may_be_prefix[text.get(words.from - 1) else 0] {
     prove plain.size_of_prefix(
@@ -45,7 +47,7 @@ simd fn widened(index: Index, words: Span) -> Span {
     ) == 0
     proof plain.suffix_is_decoration(index.text, words.to)
 
-    first = index.next_bracket(words.from, words.to)
+    first = index.next_special(words.from, words.to)
     if first >= words.to {
       to = words.to + plain.size_of_suffix(text[words.to..])
       return plain.with_empty_pairs(index.text, Span { from: words.from, to })
@@ -53,13 +55,14 @@ simd fn widened(index: Index, words: Span) -> Span {
 
     is_one_pair = text[first] == '('
       and text.get(words.to) == ')'
-      and index.next_bracket(first + 1, words.to) >= words.to
+      and index.next_special(first + 1, words.to) >= words.to
     prove if is_one_pair { plain.opens_only_pair(text, words, first) }
     if is_one_pair {
       return plain.with_empty_pairs(index.text, Span { from: words.from, to: words.to + 1 })
     }
   }
 
+  if has_link_mark(text, words) { return links.finished_title(index.text, words) }
   with_any_marks(index, words)
 }
 

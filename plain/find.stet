@@ -10,9 +10,9 @@ import ./choose/marks as plain_marks { Mark }
 import ./moments as plain_moments
 import ./read/entries { Layouts }
 import ./read/entry { Layout }
+import ./read/links { finished_title }
 import ./read/model
 import ./read/side_lists { SideList }
-import ./read/titles
 import ./scan { Span }
 
 pub fn find(description: Str, video_seconds: Int) -> ChapterList fails NoChapters {
@@ -71,7 +71,7 @@ fn find_beside(
       })
 
     end = if i + 1 < marks.size { marks[i + 1].start } else { video_seconds }
-    span = titles.with_marks(description, mark.title)
+    span = finished_title(description, mark.title)
     title = description[span.from..span.to]
     chapters.push(Chapter { start: mark.start, end, title, title_at: span.from })
   }
@@ -148,6 +148,6 @@ pub spec fn is_chapter(
 
 pub spec fn has_title(chapter: Chapter, description: Str, words: Span) -> Bool {
   if not words.is_in(description) { return false }
-  span = titles.with_marks(description, words)
+  span = finished_title(description, words)
   chapter.title_at == span.from and chapter.title == description[span.from..span.to]
 }

@@ -3,9 +3,9 @@
 import ../chapters { Chapter, Moment, are_in_order, divide_the_video, falls_in, is_written_in }
 import ../terms/text as terms { share_a_line }
 import ./choose/asides { are_asides_in }
+import ./read/links { finished_title }
 import ./read/lookalikes
 import ./read/side_lists { SideList, TimedLine }
-import ./read/titles
 
 pub inline fn of(
   description: Str,
@@ -53,7 +53,7 @@ fn moment_of(description: Str, list: SideList, line: TimedLine, chapters: [Chapt
   claim never panics
   claim terminates
 
-  (start, span) = (line.stamp.seconds, titles.with_marks(description, line.title))
+  (start, span) = (line.stamp.seconds, finished_title(description, line.title))
   Moment {
     kind: list.kind,
     start,

@@ -10,7 +10,7 @@ spec fn is_stored(bytes: [u8], size: Int, text: [u8], at: Int) -> Bool {
   bit_at(bytes, at) == is_stop_at(text, at)
     and bit_at(bytes, at + 8 * size) == is_colon_at(text, at)
     and bit_at(bytes, at + 16 * size) == is_ink_at(text, at)
-    and (bit_at(bytes, at + 24 * size) or not is_bracket_at(text, at))
+    and (bit_at(bytes, at + 24 * size) or not is_special_at(text, at))
 }
 
 // `block` was classified from `source`, whose bytes from `offset` on are the text's from `at` on.

@@ -1,10 +1,53 @@
-// Finds the links in a title.
+// Leaves the links out of a title.
 
 import unicode
 import ../scan { Span }
+import ./titles { with_marks }
+
+// Finishes a trimmed title. It has to stay a span of the text and can't be empty, so it only loses
+// the links at its ends, and only if it has other words.
+pub fn finished_title(text: Str, words: Span) -> Span {
+  require words.is_in(text)
+  claim never panics
+  claim terminates
+
+  if not has_link_mark(text, words) { return with_marks(text, words) }
+
+  links = links_in(text, words)
+  var from = words.from, to = words.to, earliest: Size = 0
+  for link in links {
+    if link.from > from { break }
+    (from, earliest) = (scan.skip_decoration(text, link.to), link.to)
+  }
+
+  if from >= to { return with_marks(text, words) }
+  for link in reverse links {
+    if link.to < to { break }
+    to = scan.skip_decoration_back(text, link.from)
+  }
+
+  with_marks(text, Span { from, to }, earliest)
+}
+
+// Every link has a doubled slash or w, and few other titles do.
+pub inline fn has_link_mark(text: [u8], words: Span) -> Bool {
+  require words.to <= text.size
+
+  for at in words.from..words.to - 1 {
+    if is_link_mark(text[at], text[at + 1]) { return true }
+  }
+
+  false
+}
+
+// This uses & and |, since it's also a test for a SIMD mask.
+pub inline fn is_link_mark(first: u8, second: u8) -> Bool {
+  lower_case = first | 0x20
+  (lower_case == second | 0x20) & ((lower_case == 'w') | (lower_case == '/'))
+}
 
 // Returns the links in a trimmed title, in order.
-pub fn links_in(text: Str, words: Span) -> List<Span> {
+fn links_in(text: Str, words: Span) -> List<Span> {
   require words.is_in(text)
   claim never panics
   claim terminates
@@ -26,7 +69,7 @@ pub fn links_in(text: Str, words: Span) -> List<Span> {
   links
 }
 
-fn starts_with_link(text: Str, span: Span) -> Bool {
+inline fn starts_with_link(text: Str, span: Span) -> Bool {
   require span.is_in(text)
 
   if text.get(span.from - 1) is some('a'..='z' | 'A'..='Z' | '0'..='9') { return false }
@@ -36,7 +79,7 @@ fn starts_with_link(text: Str, span: Span) -> Bool {
   unicode.is_letter(c) or unicode.is_digit(c)
 }
 
-fn size_of_opening(rest: [u8]) -> Size? {
+inline fn size_of_opening(rest: [u8]) -> Size? {
   match rest {
     ['h' | 'H', 't' | 'T', 't' | 'T', 'p' | 'P', ':', '/', '/', ..] => 7
     ['h' | 'H', 't' | 'T', 't' | 'T', 'p' | 'P', 's' | 'S', ':', '/', '/', ..] => 8
@@ -59,20 +102,23 @@ fn end_of_link(text: Str, span: Span, around: OpenBrackets) -> Size {
   at
 }
 
-fn char_at(text: Str, at: Size) -> Char {
+inline fn char_at(text: Str, at: Size) -> Char {
   require text.is_boundary(at), at < text.size
 
   var rest = text[at..]
   rest.next_char() else never
 }
 
-table BracketKind | opening: Char | closing: Char {
-  round           | '('           | ')'
-  square          | '['           | ']'
-  curly           | '{'           | '}'
-  angled          | '<'           | '>'
-  heavy           | '【'          | '】'
-  full_width      | '（'          | '）'
+type BracketKind = round | square | curly | angled | heavy | full_width
+
+table kind_of(c: Char) -> BracketKind? {
+  '(' or ')'   => :round
+  '[' or ']'   => :square
+  '{' or '}'   => :curly
+  '<' or '>'   => :angled
+  '【' or '】' => :heavy
+  '（' or '）' => :full_width
+  else         => none
 }
 
 type OpenBrackets { counts: [Int; 6] = [0; 6] }
@@ -80,9 +126,10 @@ type OpenBrackets { counts: [Int; 6] = [0; 6] }
 fn OpenBrackets.has(self, kind: BracketKind) -> Bool { @counts[Int(kind)] > 0 }
 
 // If `c` is a closing bracket that none of these is waiting for, returns its kind.
-fn OpenBrackets.count(edit self, c: Char) -> BracketKind? {
-  kind = try BracketKind.all.first_where(kind => c == kind.opening or c == kind.closing)
-  if c == kind.closing and not @has(kind) { return kind }
-  @counts[Int(kind)] += if c == kind.opening { 1 } else { -1 }
+inline fn OpenBrackets.count(edit self, c: Char) -> BracketKind? {
+  kind = try kind_of(c)
+  is_opening = c is '(' | '[' | '{' | '<' | '【' | '（'
+  if not is_opening and not @has(kind) { return kind }
+  @counts[Int(kind)] += if is_opening { 1 } else { -1 }
   none
 }

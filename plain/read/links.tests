@@ -1,5 +1,3 @@
-import ./titles
-
 fn links_of(text: Str) -> List<Text> {
   words = titles.trimmed(text, Span { from: 0, to: text.size })
   links_in(text, words).map(link => "{text[link.from..link.to]}")

@@ -32,10 +32,11 @@ pub fn trimmed(text: Str, span: Span) -> Span {
   if from < to { Span { from, to } } else { Span { from: span.to, to: span.to } }
 }
 
-// Takes back the marks that belong to a trimmed title's words, from the decoration around it.
-pub fn with_marks(text: Str, words: Span) -> Span {
-  require words.is_in(text)
-  claim ink_before(text, words.from) <= result.from <= words.from
+// Takes back the marks that belong to a trimmed title's words, from the decoration around it. It
+// takes none from before `earliest`.
+pub fn with_marks(text: Str, words: Span, earliest: Size = 0) -> Span {
+  require words.is_in(text), earliest <= words.from, text.is_boundary(earliest)
+  claim max(earliest, ink_before(text, words.from)) <= result.from <= words.from
   claim words.to <= result.to <= ink_from(text, words.to)
   claim result.is_in(text)
   claim result.from == words.from or byte_at(text, result.from) > ' '
@@ -44,7 +45,7 @@ pub fn with_marks(text: Str, words: Span) -> Span {
   claim terminates
 
   limit = Span {
-    from: scan.skip_decoration_back(text, words.from),
+    from: max(earliest, scan.skip_decoration_back(text, words.from)),
     to: scan.skip_decoration(text, words.to),
   }
 
