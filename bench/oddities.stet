@@ -8,6 +8,7 @@ const pieces: List<Text> = [
   " ; ; ;  ;\t;\r;\n;\n;\r\n;\n\n;.;..;:;: ;,;/;=;-; - ; – ;—;~;〜;～; to ;->; --> ;→; | ",
   "#; #;@; .; -;+;++;♭;♬;(;);(;);[;];\{;};<;>;();[];（）;【;】;（;）;🍲;👉;❤️;·;é;’;の;。;я",
   "0;1;5;04;12;123;1234;2. ;3) ;Part 2;a;Soup;Pie;?;1:2;16:9;.500;,500;https://a;http://",
+  "www.a; WWW.я ;www.;ww;//; (https://a/b_(c)) ;[HTTP://1](www.b); www.a/( ;（www.a）;Awww.a",
   "John ;with Mark ;1 COR. ;thessalonians. ;Psalm ; at ;around ;is ; PM;pm; p.m.; AEST; h; hô",
   "Score;half-time;FULL TIME;halftime;\u{a0};\u{3000};\u{200b};\u{b}",
   "\u{202f}PM;Luke\u{a0};with\u{a0}Luke ; at\u{3000};Luke 1:1-;Luke 1:5–9, ;-9:30pm;–10:00 CET",

@@ -71,6 +71,35 @@ fn main() {
   check("near misses of a score", "2:10 {"scor".repeat(count)}", 600, "no_list")
   check("blank lines", "0:00 A{"\n".repeat(count * 10)}1:00 B", 600, "no_list")
   check_headings()
+  check_links()
+}
+
+fn check_links() {
+  check(
+    "a long list of links",
+    lines(i => "[{hours(i)}](www.a) Part www.b"),
+    count,
+    "{count} chapters",
+  )
+  check(
+    "links on one line",
+    List.filled_by(count, i => "{hours(i)} (Part www.a").join(" | "),
+    count,
+    "{count} chapters",
+  )
+
+  (links, opening, closing) = ("(www.a) ".repeat(count), "(".repeat(count), ")".repeat(count))
+  check_title("many links around a title", "{links}A {links}")
+  check_title("many links in a title", "A {links}B")
+  check_title("only links", links)
+  check_title("links with no spaces", "{opening}A {"www.a)".repeat(count)}")
+  check_title("one link of many", "A {"https://www.a/".repeat(count)}")
+  check_title("brackets in a link", "{opening}www.a{opening}{closing}{closing} A{closing}")
+  check_title("near misses of a link", "www. http:// ".repeat(count) + "w".repeat(count))
+}
+
+fn check_title(name: Str, title: Str) {
+  check(name, "0:00 {title}\n1:01 B\nErrata: 0:10 {title}", 600, "2 chapters, 1 moments")
 }
 
 fn check_headings() {

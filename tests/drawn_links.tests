@@ -1,0 +1,73 @@
+import chapters
+import random
+import sim
+import ../bench/oddities
+import ./helpers { answer, minutes, moments_in }
+
+// T stands for a time, and W for words.
+const styles: List<Text> = ["T W\n", "► [T] - W\r\n", "W T\n", "T\nW\n", "W\nT\n\n", "T W | "]
+
+const titles: List<Text> = [
+  "Soup",
+  "C++",
+  "F#",
+  ".NET",
+  "#1 tip",
+  "Soup (hot)",
+  "[Live] soup",
+  "main()",
+  "Why?",
+  "スープ",
+  "Amazon.com",
+  "Awww.nice",
+  "Why https:// matters",
+  "See www.a.example for more",
+]
+
+// L stands for a link.
+const wrappings: List<Text> = [
+  "L", "(L)", "[L]", "<L>", "【L】", "（L）", "[L](L)", "(L, L)", "👉L",
+]
+
+fn link() -> Text {
+  sim.one_of(["http://", "https://", "HTTPS://", "www.", "Www."])
+    + sim.one_of(["a.example", "9.example", "пример.example"])
+    + sim.one_of(["", "/", "/a_(b)", "/a_(b)_c", "/?a[]=1&b=2", "/#", "/c++", "/www.a"])
+}
+
+fn links() -> Text {
+  gap = sim.one_of([" ", " - ", "\t", "\u{a0}| ", " 🍲 "])
+  List.filled_by(Sim.below(3), _ => gap + sim.one_of(wrappings).replace("L", link()) + " ").join("")
+}
+
+test "titles that were written with links around them are given back" (count: u8) {
+  style = sim.one_of(styles)
+  var text = "", expected = List<Text>()
+  for i in 0..3 + count % 8 {
+    (time, title) = (minutes(61 * i), sim.one_of(titles))
+    (before, after) = style.replace("T", time).cut('W')
+    text.add("{before}{links()} {title}{links()}{after else ""}")
+    expected.push("{time} {title}")
+  }
+
+  title = sim.one_of(titles)
+  text.add("\n\nErrata\n0:10 {links()} {title}{links()}")
+  expect answer(text, 900) == expected.join("; ")
+  expect moments_in(text, 900) == ["correction 10 {title} 0"]
+}
+
+// Shows all of an answer but its titles.
+fn timing(text: Str, video_seconds: Int) -> Text {
+  found = chapters.find(text, video_seconds) catch reason { return reason.name }
+  starts = found.chapters.map(chapter => chapter.start)
+  moments = found.moments.map(moment => (moment.kind, moment.start, moment.chapter else -1))
+  "{found.reading} {found.skipped} {starts} {moments}"
+}
+
+test "an odd description has the starts that it would if its links were only words" (seed: u32) {
+  var rng = random.new(seed)
+  video = oddities.video(edit rng)
+  linked = video.description.replace("Soup", sim.one_of(["www.xx", "https://xx", "a (www.xx)"]))
+  unlinked = linked.replace("www.xx", "www.?x").replace("://xx", "://?x")
+  expect timing(linked, video.seconds) == timing(unlinked, video.seconds)
+}
