@@ -1,13 +1,40 @@
 // Leaves the links out of a title.
 
+part proofs/links
+
 import unicode
+import ../../terms/text as terms { byte_at, ink_before, ink_from, is_ink_at, is_link_mark_at }
 import ../scan { Span }
-import ./titles { with_marks }
+import ./titles { is_title, with_marks }
 
 // Finishes a trimmed title. It has to stay a span of the text and can't be empty, so it only loses
 // the links at its ends, and only if it has other words.
 pub fn finished_title(text: Str, words: Span) -> Span {
   require words.is_in(text)
+  claim result.is_in(text)
+  claim ink_before(text, words.from) <= result.from, result.to <= ink_from(text, words.to)
+  claim if is_title(text, words) {
+    result.from < result.to
+      and byte_at(text, result.from) > ' '
+      and byte_at(text, result.to - 1) > ' '
+  }
+
+  claim if has_no_link_mark(text, words) { result == with_marks(text, words) }
+
+  spec found = links_in(text, words)
+  claim if found.is_empty() { result == with_marks(text, words) }
+
+  // The title neither starts nor ends in a link, unless it has no other words.
+  claim (every at in words.from..words.to { is_link_or_decoration(text, found, at) })
+    or (every link in found {
+      not link.from <= result.from < link.to and not link.from < result.to <= link.to
+    })
+
+  // No word is lost unless it's in a link.
+  claim every at in words.from..words.to {
+    result.from <= at < result.to or is_link_or_decoration(text, found, at)
+  }
+
   claim never panics
   claim terminates
 
@@ -15,23 +42,36 @@ pub fn finished_title(text: Str, words: Span) -> Span {
 
   links = links_in(text, words)
   var from = words.from, to = words.to, earliest: Size = 0
-  for link in links {
+  for i, link in links {
+    invariant words.from <= from and (i == 0 or is_ink_at(text, from))
+    invariant if i == 0 {
+      from == words.from and earliest == 0
+    } else {
+      earliest == links[i - 1].to
+    }
+
+    invariant every at in words.from..from { is_link_or_decoration(text, links, at) }
+
     if link.from > from { break }
     (from, earliest) = (scan.skip_decoration(text, link.to), link.to)
   }
 
-  if from >= to { return with_marks(text, words) }
-  for link in reverse links {
+  for i, link in reverse links {
+    invariant if i == links.size { to == words.to } else { to == ink_before(text, links[i].from) }
+    invariant every at in to..words.to { is_link_or_decoration(text, links, at) }
+
     if link.to < to { break }
     to = scan.skip_decoration_back(text, link.from)
   }
 
-  with_marks(text, Span { from, to }, earliest)
+  if from < to { with_marks(text, Span { from, to }, earliest) } else { with_marks(text, words) }
 }
 
 // Every link has a doubled slash or w, and few other titles do.
 pub inline fn has_link_mark(text: [u8], words: Span) -> Bool {
   require words.to <= text.size
+  claim result == not has_no_link_mark(text, words)
+  claim never panics
 
   for at in words.from..words.to - 1 {
     if is_link_mark(text[at], text[at + 1]) { return true }
@@ -49,12 +89,18 @@ pub inline fn is_link_mark(first: u8, second: u8) -> Bool {
 // Returns the links in a trimmed title, in order.
 fn links_in(text: Str, words: Span) -> List<Span> {
   require words.is_in(text)
+  claim every link in result { is_link_in(text, words, link) }
+  claim are_in_order(result)
   claim never panics
   claim terminates
 
   // A bracket may open in the decoration that was trimmed.
   var links = List<Span>(), open = OpenBrackets {}, at = scan.skip_decoration_back(text, words.from)
   while at < words.to {
+    invariant text.is_boundary(at) and ink_before(text, words.from) <= at and open.are_at_most(at)
+    invariant links.size <= at and are_in_order(links)
+    invariant every link in links { is_link_in(text, words, link) and link.to <= at }
+
     rest = Span { from: at, to: words.to }
     if starts_with_link(text, rest) {
       scan.advance(edit at, end_of_link(text, rest, open))
@@ -71,6 +117,8 @@ fn links_in(text: Str, words: Span) -> List<Span> {
 
 inline fn starts_with_link(text: Str, span: Span) -> Bool {
   require span.is_in(text)
+  claim if result { opens_link(text, span.from, span.to) }
+  claim never panics
 
   if text.get(span.from - 1) is some('a'..='z' | 'A'..='Z' | '0'..='9') { return false }
   next = span.from + (size_of_opening(text.bytes[span.from..span.to]) else return false)
@@ -91,9 +139,17 @@ inline fn size_of_opening(rest: [u8]) -> Size? {
 // The link starts the span, and `around` has the brackets that are open there.
 fn end_of_link(text: Str, span: Span, around: OpenBrackets) -> Size {
   require span.is_in(text)
+  proved require opens_link(text, span.from, span.to)
+  claim span.from < result <= span.to, text.is_boundary(result)
+  claim has_no_space(text, span.from, result)
+  claim never panics
+  claim terminates
 
   var inside = OpenBrackets {}, at = span.from
   while at < span.to {
+    invariant span.from <= at <= span.to and text.is_boundary(at) and inside.are_at_most(at)
+    invariant has_no_space(text, span.from, at)
+
     c = char_at(text, at)
     if c.is_space() or (inside.count(c) is some(kind) and around.has(kind)) { break }
     scan.advance(edit at, at + c.utf8_size())

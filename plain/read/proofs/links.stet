@@ -1,0 +1,45 @@
+// The words that the claims about links use.
+
+part of links
+
+pub spec fn has_no_link_mark(text: [u8], words: Span) -> Bool {
+  every at in words.from..words.to - 1 { not is_link_mark_at(text, at) }
+}
+
+spec fn is_link_or_decoration(text: [u8], links: [Span], at: Int) -> Bool {
+  not is_ink_at(text, at) or (any link in links { link.from <= at < link.to })
+}
+
+// This leaves out the letter or digit after the link's opening, and where a bracket ends it.
+spec fn is_link_in(text: Str, words: Span, link: Span) -> Bool {
+  link.is_in(text)
+    and words.from <= link.from < link.to <= words.to
+    and opens_link(text, link.from, words.to)
+    and has_no_space(text, link.from, link.to)
+}
+
+spec fn are_in_order(links: [Span]) -> Bool {
+  every j in 0..links.size {
+    every i in 0..j { links[i].to <= links[j].from }
+  }
+}
+
+spec fn opens_link(text: [u8], at: Int, limit: Int) -> Bool {
+  byte_at(text, at - 1) is not 'a'..='z' | 'A'..='Z' | '0'..='9'
+    and (spells(text, at, limit, "http://")
+      or spells(text, at, limit, "https://")
+      or spells(text, at, limit, "www."))
+}
+
+spec fn spells(text: [u8], at: Int, limit: Int, lower_case: [u8]) -> Bool {
+  at + lower_case.size < limit
+    and (every i, byte in lower_case { byte_at(text, at + i).lower_ascii() == byte })
+}
+
+spec fn has_no_space(text: [u8], from: Int, to: Int) -> Bool {
+  every at in from..to { byte_at(text, at) is not ' ' | '\t'..='\r' }
+}
+
+spec fn OpenBrackets.are_at_most(self, limit: Int) -> Bool {
+  every count in @counts { 0 <= count <= limit }
+}
