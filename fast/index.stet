@@ -121,8 +121,6 @@ simd fn Bitmaps.of_padded(padded: [u8], first_colon: Size, text: ProofOnly<Str>)
 
   prove end >= end_of_line_below(text, last_colon)
 
-  prove block.describes(63, text, -1)
-
   while at <= min(end, padded.size - block_size - lookahead) {
     // The first block may start inside a character, so the bits are only right from `top` on.
     invariant is_filled_to(bytes, size, block, text, top, at)

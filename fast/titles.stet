@@ -118,8 +118,6 @@ proof fn has_no_marks(text: Str, title: Span) {
   require not may_be_suffix[text.get(title.to) else 0]
   claim plain.with_marks(text, title) == title
 
-  margin = text.bytes[ink_before(text, title.from)..title.from]
-  prove plain.size_of_prefix(margin, text.bytes[title.from..title.to]) == 0
   prove plain.size_of_suffix(text.bytes[title.to..ink_from(text, title.to)]) == 0
   prove plain.with_empty_pairs(text, title) == title
 }

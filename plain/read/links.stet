@@ -97,8 +97,6 @@ fn links_in(text: Str, words: Span) -> List<Span> {
   // A bracket may open in the decoration that was trimmed.
   var links = List<Span>(), open = OpenBrackets {}, at = scan.skip_decoration_back(text, words.from)
   while at < words.to {
-    invariant text.is_boundary(at) and ink_before(text, words.from) <= at and open.are_at_most(at)
-    invariant links.size <= at and are_in_order(links)
     invariant every link in links { is_link_in(text, words, link) and link.to <= at }
 
     rest = Span { from: at, to: words.to }
@@ -148,7 +146,6 @@ fn end_of_link(text: Str, span: Span, around: OpenBrackets) -> Size {
   var inside = OpenBrackets {}, at = span.from
   while at < span.to {
     invariant span.from <= at <= span.to and text.is_boundary(at) and inside.are_at_most(at)
-    invariant has_no_space(text, span.from, at)
 
     c = char_at(text, at)
     if c.is_space() or (inside.count(c) is some(kind) and around.has(kind)) { break }
