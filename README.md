@@ -63,6 +63,13 @@ If there are no chapters, it fails with a `NoChapters`:
 
 It reads `0:00 Intro`, `1. Intro (0:00)`, `0:00 - 1:30 Intro`, a time on the line above or below its title, and `0:00 Intro | 1:30 Soup | 4:10 Pie`, with bullets, brackets, dashes or emoji around them. NOTES.md has the rules that it decides by.
 
+## Links
+Links are left out of the titles of chapters and moments, so `1:32 Soup - https://a.example/soup` and `[1:32](https://a.example/?t=92) Soup` are both titled Soup.
+
+A link starts with `http://`, `https://` or `www.`, in any case, where no ASCII letter or digit comes directly before it, and a letter or digit of any script comes directly after. It runs to the next whitespace, to the end of the title, or to a bracket that closes around it. Brackets that open and close inside a link are part of it. The brackets are `()`, `[]`, `{}`, `<>`, `【】` and `（）`. Nothing else is a link, so `Amazon.com` and `@bob` stay.
+
+Brackets that held only a link go with it, and what remains loses the decoration and emoji at its ends. A title may have several links. It's still a span of the description, so some links have to stay (see Limits).
+
 ## Headings
 A heading is a line with only one of these names, in any case and with any decoration around it. Blank lines may come between it and its list, and so may lines of nothing but decoration, such as `-----`.
 
@@ -88,13 +95,15 @@ A description can't always settle what its writer meant. Here " / " separates li
 - **Adding up is enough for durations.** `18:00 Doors / 19:30 Show` is a list in a video of 37:30. And a track that fills 95% of its video is taken for the total, so `Suite 9:30 / Coda 0:31` is refused in one of 10:00.
 - **A last line that ends in a time is dropped after a list's only break,** and isn't counted, since it has the shape of a result such as `Kiel - Flensburg 28:25`. `Intro 0:00 / Soup 1:32 / (blank) / Outro 6:00` ends with Soup, though `6:00 Outro` would be kept.
 - **A numbered list keeps its numbers as titles if one of its lines has no other.** `1. 0:00 / Intro / 2. 1:32 / 3. 4:10 / Pie` is titled `1.`, `2.` and `3.`.
+- **A link stays if it has words on both sides,** as in `1:32 See https://a.example for more`, since a title is one span of the description. For the same reason `1:32 Soup (recipe: https://a.example)` is titled `Soup (recipe`.
+- **A title that's nothing but links stays as it is,** as in `1:32 https://a.example`, since its chapter or moment would otherwise have none.
 - **The headings are English.** Under `Korrektur`, `5:12 Gramm` joins the list above it.
 - **Highlights that begin after the last chapter's time still join a list** from 0:00, as in `0:00 Intro / 1:32 Soup / Highlights / 5:30 Cat`. So does music.
 - **A heading is taken at its word.** `Chapters / Part one / 0:00 / Intro / 1:32 / Soup` is titled Part one and Intro, since that reading begins directly under the heading.
 - **A list that starts after 0:00 gets no opening chapter,** since nothing could be its title. The first chapter of `0:45 Soup / 1:10 Pie / 2:00 Tea` starts at 0:45.
 
 ## Speed
-SIMD masks find colons between digits, 64 bytes at a time. A description with no such colon costs one pass and no allocation. In any other, the lines around the times are classified once, into bitmaps of colons, line edges, decoration and brackets, and the list is read from those.
+SIMD masks find colons between digits, 64 bytes at a time. A description with no such colon costs one pass and no allocation. In any other, the lines around the times are classified once, into bitmaps of colons, line edges, decoration, and brackets or signs of a link, and the list is read from those.
 
 `stet build bench/main.stet -o tmp/bench && tmp/bench` times a day's uploads: 200,000 made-up descriptions of about 1 KB each, read from main memory. It can also time one kind of description, as in `tmp/bench starts`, and the plain scan, with `tmp/bench plain`. On one core of a 2.1 GHz Xeon, each took about this long in a quiet moment, and up to twice as long in a busy one:
 
@@ -108,6 +117,8 @@ SIMD masks find colons between digits, 64 bytes at a time. A description with no
 
 Those times are from before headings were read. On an AMD EPYC, reading them made a day's uploads take about 6% longer, or 8% without AVX-512, and about a tenth longer by the plain scan. The day has no side lists to speak of. Adding two to a list of starting points, as `tmp/bench side_lists` does, a little more than doubles its time.
 
+Looking for links adds about 1% to a day's uploads, and about a tenth by the plain scan. The day has no links in its titles. A title that has one is read a character at a time, so a list with a link on every line, as in `tmp/bench links`, takes about four times as long as it did with its links left in.
+
 ## What's proved and what's tested
 These are proved of `find`, for every description and length:
 - **Order.** It never returns fewer than two chapters. They start in strictly increasing order, on whole seconds inside the video. Each ends where the next starts, and the last ends with the video.
@@ -116,6 +127,7 @@ These are proved of `find`, for every description and length:
 - **Sentences.** A time in the middle of a sentence never makes a chapter, and a description is refused unless it has two other times. "In the middle" means that the time has a word on each side in its line. A number isn't a word, and after the time nor is the "to" of a range, or anything that starts with "http" or an opening bracket. Nor is a heading before 0:00, or what could be the previous title in a list on one line.
 - **Moments.** They're in order of time. Each starts inside the video and inside the chapter that it names, or before the first if it names none. Its title is exactly the description's bytes at `title_at`, isn't empty, and is on one line, where its time is written too.
 - **Side lists.** No chapter has its time or its title on a moment's line, or in a list of corrections that was found. Finding those lists is only tested.
+- **Links.** A title neither starts nor ends in a link that was found, unless it has no other words, and loses no word outside those links. Each of them starts with `http://`, `https://` or `www.`, with no ASCII letter or digit before it, and holds no ASCII whitespace. A title in which none was found is only trimmed. Starts are taken from the list that was chosen, before any link is left out. Finding every link, and just where it ends, is only tested.
 - **The plain scan.** `find_by_plain_scan` gives the same chapters and moments, or the same reason.
 - **Crashes.** Neither scan panics or loops forever. `stet add` proves the part about panics again on your machine, which takes a minute or two.
 
@@ -123,16 +135,18 @@ The proofs stop there, and these are only tested:
 - That it finds a list where there is one, chooses the right list and reading, trims titles to the right words, and gives the right reason. Two scans that refused everything would keep every rule above. The tests use written and generated descriptions, and none from real uploaders.
 - That it recognizes headings, prefers the list under a chapters heading, ends a side list in the right place, and makes the right moments, of the right kind and as written in a tie. Returning no moments would keep every rule above.
 - That a description with no heading has no moments, and the answer that it had before headings were read. The older tests hold it to those answers, and a comparison with the older code, which isn't part of the gate, found no change in 985,000 generated descriptions.
+- That a line of decoration counts as blank between a heading and its list.
+- That a description with no link, and no line of decoration under a heading, has the answer that it had before links were left out. The older tests hold it to those answers, and a comparison with the older code, which isn't part of the gate, found no such change in 600,000 generated descriptions.
 - That even lines which rise from 0:00 keep their lookalikes, that a list from 0:00 keeps its round ending, and that a numbered schedule is still refused with titles beside it.
 - That sentences such as `He falls at 1:12`, which end in their times, aren't a list by themselves. Only a few English words give those away, and they can still join a list (see Limits).
 - That `See 1:30 - 2:00 for the soup` and `By 1:30 (or so) we eat` make no chapter, and that a range's chapter starts at its first time.
-- What the two scans share: the lists of words and ornaments, most thresholds, and the rules for headings, for side lists, for moments, for remarks, for spaces, for ranges of hours or verses, for a mistake beside a break, for what a list from 0:00 keeps, for numbered times, for fractions, for marks around a title and for digits that are part of a word. A slip there would change both alike, so the tests in tests/ spell them out again.
+- What the two scans share: the lists of words and ornaments, most thresholds, and the rules for headings, for side lists, for moments, for links, for remarks, for spaces, for ranges of hours or verses, for a mistake beside a break, for what a list from 0:00 keeps, for numbered times, for fractions, for marks around a title and for digits that are part of a word. A slip there would change both alike, so the tests in tests/ spell them out again.
 - That hostile descriptions of up to 30 MB don't stall either scan. No limit on time or memory is proved.
 
 ## The code
 chapters.stet is the interface.
 
-plain/ is `find_by_plain_scan`, and is the place to read the rules. There scan.stet searches the text, read/ turns what it finds into stamps, titles, entries and side lists, choose/ decides which entries are set aside and which are a list, and moments.stet makes the moments.
+plain/ is `find_by_plain_scan`, and is the place to read the rules. There scan.stet searches the text, read/ turns what it finds into stamps, titles, links, entries and side lists, choose/ decides which entries are set aside and which are a list, and moments.stet makes the moments.
 
 fast/ is `find`. There classify.stet makes the masks, index.stet keeps them as bitmaps, entries.stet reads the lines, headings.stet picks out the few that could start a side list, and lists.stet chooses among them.
 

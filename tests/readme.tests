@@ -46,6 +46,13 @@ test "a last line or a list's titles may be lost" {
   expect answer_to("1. 0:00 / Intro / 2. 1:32 / 3. 4:10 / Pie", 600) == "0:00 1.; 1:32 2.; 4:10 3."
 }
 
+test "a title may keep a link, or half of its brackets" {
+  title = each("See https://a.example for more", "https://a.example")
+  expect answer_to("0:00 Intro / 1:32 {title}", 600) == "0:00 Intro; 1:32 {title}"
+  expect answer_to("0:00 Intro / 1:32 Soup (recipe: https://a.example)", 600)
+    == "0:00 Intro; 1:32 Soup (recipe"
+}
+
 test "a heading may be missed, or mislead" {
   expect answer_to("0:00 Intro / 1:32 Soup / Korrektur / 5:12 Gramm", 600)
     == "0:00 Intro; 1:32 Soup; 5:12 Gramm"
