@@ -127,7 +127,7 @@ These are proved of `find`, for every description and length:
 - **Sentences.** A time in the middle of a sentence never makes a chapter, and a description is refused unless it has two other times. "In the middle" means that the time has a word on each side in its line. A number isn't a word, and after the time nor is the "to" of a range, or anything that starts with "http" or an opening bracket. Nor is a heading before 0:00, or what could be the previous title in a list on one line.
 - **Moments.** They're in order of time. Each starts inside the video and inside the chapter that it names, or before the first if it names none. Its title is exactly the description's bytes at `title_at`, isn't empty, and is on one line, where its time is written too.
 - **Side lists.** No chapter has its time or its title on a moment's line, or in a list of corrections that was found. Finding those lists is only tested.
-- **Links.** A title neither starts nor ends in a link that was found, unless it has no other words, and loses no word outside those links. Each of them starts with `http://`, `https://` or `www.`, with no ASCII letter or digit before it, and holds no ASCII whitespace. A title in which none was found is only trimmed. Starts are taken from the list that was chosen, before any link is left out. Finding every link, and just where it ends, is only tested.
+- **Links.** A chapter's title neither starts nor ends in a link that was found, unless it has no other words, and loses no word outside those links. Each of them starts with `http://`, `https://` or `www.`, with no ASCII letter or digit before it, and holds no ASCII whitespace. A title in which none was found is only trimmed. Its start is taken from the list that was chosen, before any link is left out. Finding every link, and just where it ends, is only tested, and so is leaving them out of a moment's title.
 - **The plain scan.** `find_by_plain_scan` gives the same chapters and moments, or the same reason.
 - **Crashes.** Neither scan panics or loops forever. `stet add` proves the part about panics again on your machine, which takes a minute or two.
 
