@@ -204,6 +204,7 @@ inline fn add_from_masks(
   if before == 0 and after != 0 {
     layouts.add(:time_first, stamp, span_of(after, stamp.span.to), line)
   } else if before != 0 and after == 0 and not is_list_number(index.text, span_of(before, from)) {
+    prove index.covers(span_of(before, from).from) and index.covers(span_of(before, from).to)
     layouts.add(:time_last, stamp, without_list_number(index, span_of(before, from)), line)
   } else if before == 0 {
     add_neighbors(edit layouts, index, line, stamp)
