@@ -122,26 +122,30 @@ Looking for links adds about 1% to a day's uploads, and about a tenth by the pla
 ## What's proved and what's tested
 These are proved of `find`, for every description and length:
 - **Order.** It never returns fewer than two chapters. They start in strictly increasing order, on whole seconds inside the video. Each ends where the next starts, and the last ends with the video.
-- **Times.** Each chapter comes from a different time that's written in the description, in the same order. Read as starts, a chapter starts at its time. Read as durations, the chapters run on from 0:00 and each lasts for its time, though the last may be off by 5% of the video.
+- **Times.** Each chapter comes from a different time that's written in the description, in the same order. Read as starts, a chapter starts at its time. Read as durations, the chapters run on from 0:00 and each lasts for its time, though the last may be off by 5% of the video. Any digits in the shape of a time count as one here, even inside a link.
 - **Titles.** Every title is exactly the description's bytes at `title_at`. It isn't empty, has no line feed, and has no ASCII whitespace at its ends. It's on its time's line or one next to that, and starts after the title before it has ended.
-- **Sentences.** A time in the middle of a sentence never makes a chapter, and a description is refused unless it has two other times. "In the middle" means that the time has a word on each side in its line. A number isn't a word, and after the time nor is the "to" of a range, or anything that starts with "http" or an opening bracket. Nor is a heading before 0:00, or what could be the previous title in a list on one line.
+- **Sentences.** A time with words on both sides of it in its line never makes a chapter, and a description is refused unless it has two other times. The proof leaves out these times, so some sentences do make chapters:
+  - One with a digit as its nearest neighbor on either side, as in `On PS5 1:32 looks great`.
+  - One that's followed by an opening bracket, `http` or the `to` of a range.
+  - A 0:00 after a colon, as in `Chapters: 0:00 Intro`.
+  - One that follows punctuation, with another time or the like of `16:9` earlier in its line, as in a list on one line.
 - **Moments.** They're in order of time. Each starts inside the video and inside the chapter that it names, or before the first if it names none. Its title is exactly the description's bytes at `title_at`, isn't empty, and is on one line, where its time is written too.
 - **Side lists.** No chapter has its time or its title on a moment's line, or in a list of corrections that was found. Finding those lists is only tested.
-- **Links.** A chapter's title neither starts nor ends in a link that was found, unless it has no other words, and loses no word outside those links. Each of them starts with `http://`, `https://` or `www.`, with no ASCII letter or digit before it, and holds no ASCII whitespace. A title in which none was found is only trimmed. Its start is taken from the list that was chosen, before any link is left out. Finding every link, and just where it ends, is only tested, and so is leaving them out of a moment's title.
+- **Links.** Once a chapter's title has been picked from its line, it neither starts nor ends in a link that was found, unless it has no other words. Leaving those links out costs it no other word, and doesn't move the chapter. A link that's found starts with `http://`, `https://` or `www.`, in any case, has no ASCII letter or digit before it, and holds no ASCII whitespace. Finding every link and its end is only tested, and so is leaving links out of a moment's title. Nothing is proved about how a link affects which time and words are picked, and it can spoil both (see REVIEWS.md).
 - **The plain scan.** `find_by_plain_scan` gives the same chapters and moments, or the same reason.
 - **Crashes.** Neither scan panics or loops forever. `stet add` proves the part about panics again on your machine, which takes a minute or two.
 
 The proofs stop there, and these are only tested:
-- That it finds a list where there is one, chooses the right list and reading, trims titles to the right words, and gives the right reason. Two scans that refused everything would keep every rule above. The tests use written and generated descriptions, and none from real uploaders.
+- That it finds a list where there is one, chooses the right list and reading, gives each chapter the right words for its title, counts `skipped` rightly, and gives the right reason. Two scans that refused everything would keep every rule above. The tests use written and generated descriptions, and none from real uploaders.
 - That it recognizes headings, prefers the list under a chapters heading, ends a side list in the right place, and makes the right moments, of the right kind and as written in a tie. Returning no moments would keep every rule above.
 - That a description with no heading has no moments, and the answer that it had before headings were read. The older tests hold it to those answers, and a comparison with the older code, which isn't part of the gate, found no change in 985,000 generated descriptions.
 - That a line of decoration counts as blank between a heading and its list.
 - That a description with no link, and no line of decoration under a heading, has the answer that it had before links were left out. The older tests hold it to those answers, and a comparison with the older code, which isn't part of the gate, found no such change in 600,000 generated descriptions.
-- That even lines which rise from 0:00 keep their lookalikes, that a list from 0:00 keeps its round ending, and that a numbered schedule is still refused with titles beside it.
+- That even lines which rise from 0:00 keep their lookalikes (lines with ranges may not: see REVIEWS.md), that a list from 0:00 keeps its round ending, and that a numbered schedule is still refused with titles beside it.
 - That sentences such as `He falls at 1:12`, which end in their times, aren't a list by themselves. Only a few English words give those away, and they can still join a list (see Limits).
 - That `See 1:30 - 2:00 for the soup` and `By 1:30 (or so) we eat` make no chapter, and that a range's chapter starts at its first time.
 - What the two scans share: the lists of words and ornaments, most thresholds, and the rules for headings, for side lists, for moments, for links, for remarks, for spaces, for ranges of hours or verses, for a mistake beside a break, for what a list from 0:00 keeps, for numbered times, for fractions, for marks around a title and for digits that are part of a word. A slip there would change both alike, so the tests in tests/ spell them out again.
-- That hostile descriptions of up to 30 MB don't stall either scan. No limit on time or memory is proved.
+- That the hostile descriptions in test/large.stet, of up to about 30 MB, don't stall either scan. No limit on time or memory is proved, and REVIEWS.md has one that does stall the plain scan.
 
 ## The code
 chapters.stet is the interface.
