@@ -31,3 +31,37 @@ These follow the written rules or are named as limits, but could hurt a user. LI
 - **An album with starts, lengths and a total is read by its lengths.** In 600 seconds, `0:00 Dawn (3:43) / 3:45 Noon (4:08) / 7:55 Dusk (2:03) / Total: 10:00` gives `0:00 Dawn` at 0, `3:45 Noon` at 223 and `7:55 Dusk` at 471.
 - **A chapter can go with nothing skipped,** so a caller can't tell. `0:00 Intro / 1:32 Soup / 4:70 Pie / 6:10 Tea` loses Pie that way, though README.md says that a mistyped time is counted. So do its examples with `17:00 Outro`, `Outro 6:00` and a mistake beside a break.
 - **A sentence, a verse or a schedule can make chapters,** as README.md's limits show. So can a time in the middle of a sentence: `0:00 Intro / On PS5 1:32 looks great` gives `looks great` at 92.
+
+## 2027-01-08, of 73e222f
+This is a second look at the same code, so the bugs above still stand and aren't repeated. Cases are written as they are above.
+
+I tried about 150 written descriptions, chiefly albums among other times, marks and brackets in titles, emoji, schedules and lists on one line, and video lengths at both ends of an `Int`. I also ran 4,200 albums and 3,000 lists with side lists, all built from known answers, and gave `find` 22 hostile shapes of up to 33 MB. Nothing panicked or stalled. The lists with side lists were all right, with CR LF, a byte order mark, indents or trailing spaces too, and 800,000 tied moments kept their order. The albums went wrong only as in bugs 1 and 2. slow/importing.sh passes. I didn't run the plain scan.
+
+### Bugs, worst first
+1. **A sentence that ends in an early time, set apart from an album, moves every track or costs the album.** In 600 seconds, ALBUM is `Dawn 3:45 / Noon 4:10 / Dusk 2:05`. Each case should give Dawn at 0, Noon at 225 and Dusk at 475, as it does with `0:19` in the sentence. The tracks add up without the sentence, and `at` marks its time as a lookalike (NOTES.md).
+   - `Sorry for the glitch at 0:09 / (blank) / ALBUM` gives `Sorry for the glitch at` at 0, Dawn at 9, Noon at 234 and Dusk at 484.
+   - `ALBUM / (blank) / Sorry for the glitch at 0:09` is refused as `inconsistent`, even under `Tracklist`. In 603 seconds, the sentence is a fourth chapter, at 600.
+   - Longer albums are hurt by later times. With 8 to 16 tracks and a time drawn from the first minute, 824 of 1,200 were wrong or refused.
+2. **An album that gives each side's length can be read as its first side alone.**
+   - In 600 seconds, `Side A (5:02) / Dawn 2:45 / Noon 2:17 / (blank) / Side B (4:58) / Dusk 2:05 / Night 2:53` should give Dawn at 0, Noon at 165, Dusk at 302 and Night at 427, as it does without the sides' lengths, or else be refused. It gives `Side A` at 0, Dawn at 302 and Noon at 467, with nothing skipped. So no track is where it plays, and side B is gone.
+   - It takes sides of about the same length, as in 28 of 600 drawn albums. Another 348 were refused.
+3. **Some emoji aren't taken for emoji, which costs a chapter or makes one of a correction.** README.md allows emoji around a list's lines, and any decoration around a heading. `ℹ️` fails, and so do `〰️`, `〽️`, `㊙️`, `©️` and `™️` before a time.
+   - `🎬 0:00 Intro / ℹ️ 1:32 Info / 🥧 4:10 Pie` should give three chapters, as it does with `▶️`. It gives Intro at 0 and Pie at 250, with nothing skipped. `ℹ️ 0:00 Intro / 🍲 1:32 Soup / 🥧 4:10 Pie` is refused as `no_list`.
+   - `0:00 Intro / 1:32 Soup / (blank) / ℹ️ Corrections / 5:12 Grams` should give two chapters and a correction, as it does with `⚠️`. It gives a third chapter, Grams at 312, against rule 9.
+   - `0:00 Intro / 1:32 Info ℹ️ / 4:10 Pie` should have the title `Info`. It has `Info ℹ`.
+4. **A word that merely holds the letters `score` costs a chapter.** `0:00 Intro / 1:32 Names / (blank) / 4:10 Underscores in Python` should give three chapters, as it does with `Hyphens`. NOTES.md drops such a line if it mentions a score, and this one doesn't. It gives Intro and Names, with nothing skipped.
+5. **A `<` or `>` inside brackets costs a title one of those brackets.** `0:00 Intro / 1:32 Upgrade (v1 -> v2) / 4:10 [a < b] Sorting` should keep both titles whole, since paired brackets stay (NOTES.md). They're `Upgrade (v1 -> v2` and `a < b] Sorting`. `Proof (n > 0)` and `Laptops (>$1000)` lose theirs too.
+6. **A title loses its first mark at the start of a line, or after a tab.** `Intro 0:00 / .NET basics 1:32 / -5 degrees 4:10` should be titled `.NET basics` and `-5 degrees`, as it is with the times first. NOTES.md says that the mark of `.NET` stays. It's titled `NET basics` and `5 degrees`. A title on its own line fares the same, and after a time and a tab, `.NET basics` and `#1 Pie` lose their marks.
+
+### For the owner to decide
+These follow the written rules or look deliberate, but could hurt a user.
+- **A schedule makes chapters if it starts in the hour after midnight, or has seconds.** `00:00 UTC Doors / 01:10 UTC Show / 02:25 UTC Encore` gives `UTC Doors` at 0 and so on, though an hour later it's refused. In 18,000 seconds, `1:05:00 PM Doors / 2:10:00 PM Show / 3:20:00 PM Encore` is a list too. A test has `0:00 AM routine` as a title, but NOTES.md calls any time before `PM` or a time zone a lookalike. One of them should change.
+- **A title that starts or ends like a time is read as half of a range.** `1:32 - 16:10 display` is titled `display`, though 16:10 is past the video's end. `0:00 - Intro / 1:32 - 4:44 / 4:10 - Battery` loses the song `4:44`, and `Intro - 0:00 / Porsche 1:18 - 4:10 / Outro - 8:10` starts Porsche at 78.
+- **A list on one line, with its titles first, can be titled one off.** `Intro: 0:00 | Soup: 1:32 | Pie: 4:10 | #cooking` gives Soup at 0, Pie at 92 and `#cooking` at 250.
+- **More chapters go with nothing skipped.** `Intro 0:00 - 1:32 / Soup 1:32 - 4:10 / Pie 4:10 - end` loses Pie, and so does `Intro 0:00 / Soup 1:32 / Pie 4:10 #cooking`. `0:00 Intro | 1:32 Soup | 2:10 Pie / 4:10 Tea | 5:10 Outro` loses its second line. `0:00 Intro / 1:32 Budgets / (blank) / 4:10 Credit scores / 6:10 Raising your score` loses its second section.
+- **An unrelated list can replace a list's last chapter.** `0:00 Intro / 1:32 Soup / 8:10 Outro / (blank) / Gear shown / 2:05 Pan / 3:20 Pot / 5:20 Oven` gives Intro, Soup, Pan, Pot and Oven, with `skipped` 1.
+- **A list from 0:01 ends at a section called Music.** In `0:01 Intro / 1:32 Films / 2:10 Books / Music / 4:10 Jazz / Games / 6:10 Chess / 8:10 Outro`, Jazz, Chess and Outro are music.
+- **A short track with no words in its title moves those after it.** In 600 seconds, `Dawn 3:45 / ... 0:08 / Noon 4:10 / Dusk 1:57` starts Noon and Dusk eight seconds early.
+- **Moments can be invented or missed.** `Music: Bensound - Sunny (2:20)` makes a moment at the song's length, since one time always rises. Under `Corrections`, neither `I meant grams at 5:12` nor `At 6:10, I meant salt` makes one. And `0:00 / Intro / 1:32 / Soup / (blank) / Corrections / 5:12 / I meant grams` makes the correction a chapter.
+- **Some ordinary lists are refused.** One is a list whose sections share a time with their first parts, as in `0:00 Intro / 1:32 Soup / - 1:32 Stock / - 2:10 Veg / 4:10 Pie / - 4:10 Crust / 8:10 Tea / - 8:10 Boil`. Others are `» 0:00 Intro / » 1:32 Soup / » 4:10 Pie` and `Chapters / 1:00 Warm-up / 5:00 Squats / 10:00 Cool down`.
+- **Trimming can take what a search needs.** `問題①`, `問題②` and `問題③` are all titled `問題`, `A*` is titled `A`, and `__init__` is titled `init`. At the start of a line, `2 + 2 = 5` becomes `2 = 5`, and `5 - 10 minutes` becomes `10 minutes`.
