@@ -33,6 +33,13 @@ pub fn moments_in(lines: Str, video_seconds: Int) -> List<Text> {
   })
 }
 
+// Expects a whole answer, with nothing skipped.
+pub fn expect_answer(lines: Str, shown: Str, moments: List<Text>, video_seconds: Int = 900) {
+  expect answer_to(lines, video_seconds) == shown
+  expect moments_in(lines, video_seconds) == moments
+  expect skipped(unfolded(lines), video_seconds) == 0
+}
+
 pub fn skipped(description: Str, video_seconds: Int) -> Size {
   chapters.find(description, video_seconds).skipped
 }

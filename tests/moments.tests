@@ -1,13 +1,7 @@
-import ./helpers { answer_to, moments_in, skipped, unfolded }
+import ./helpers { answer_to, expect_answer }
 
 const list = "0:00 Intro / 1:32 Soup / 4:10 Pie / (blank)"
 const menu = "0:00 Intro; 1:32 Soup; 4:10 Pie"
-
-fn expect_answer(lines: Str, chapters: Str, moments: List<Text>, video_seconds: Int = 900) {
-  expect answer_to(lines, video_seconds) == chapters
-  expect moments_in(lines, video_seconds) == moments
-  expect skipped(unfolded(lines), video_seconds) == 0
-}
 
 test "a correction is a moment" {
   correction = each(
