@@ -1,6 +1,7 @@
 // A note is a line such as "Correction: 1:50 Salt".
 
-import ./helpers { expect_answer }
+import sim
+import ./helpers { expect_answer, minutes }
 
 const list = "0:00 Intro / 1:32 Soup / 4:10 Pie"
 const menu = "0:00 Intro; 1:32 Soup; 4:10 Pie"
@@ -80,4 +81,48 @@ test "a line beside a note that has a time at each end is read as the other is" 
     "0:00 16:10 screens; 1:32 Soup; 4:10 Pie",
     ["correction 50 Salt 0"],
   )
+}
+
+// T stands for a time, and W for words.
+const styles: List<Text> = [
+  "T W",
+  "► [T] - W\r",
+  "2. T W",
+  "W T",
+  "2. W (T)",
+  "W T https://a.example",
+]
+
+fn written(style: Str, seconds: Int, title: Str) -> Text {
+  style.replace("T", minutes(seconds)).replace("W", title)
+}
+
+test "a list that was written with notes between its lines gives back both" (count: u8) {
+  style = sim.one_of(styles)
+  var lines = List<Text>(), shown = List<Text>(), moments = List<Text>(), seconds = 0
+  for i in 0..2 + count % 8 {
+    lines.push(written(style, seconds, "Soup"))
+    shown.push("{minutes(seconds)} Soup")
+    for _ in 0..Sim.below(4) {
+      seconds += 1 + Sim.below(30)
+      kind = sim.one_of(["correction", "music"])
+      heading = sim.one_of(["N: ", "**N:** ", "🎵 [N] : "])
+        .replace("N", sim.one_of([kind, kind.upper_ascii()]))
+
+      // Music that ends in its time could be one of the list's own lines.
+      note_style = if kind == "music" { sim.one_of(styles[..2]) } else { sim.one_of(styles) }
+      lines.push(heading + written(note_style, seconds, "Salt"))
+      moments.push("{kind} {seconds} Salt {i}")
+    }
+
+    seconds += 1 + Sim.below(100)
+  }
+
+  // A single last line may be dropped after a break, and so may quarter hours.
+  for last in [seconds, seconds + 1] {
+    lines.push(written(style, last, "Pie"))
+    shown.push("{minutes(last)} Pie")
+  }
+
+  expect_answer(lines.join(" / "), shown.join("; "), moments, 3600)
 }
