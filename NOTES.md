@@ -51,7 +51,8 @@ Side lists:
 - A heading for corrections, music or highlights heads a side list, which is made of timed lines. Those start or end with a time and hold their own title, so `1:32` and `2. 1:32` are untimed.
 - The first timed line is directly under the heading, blank lines aside, or follows the heading's colon. Otherwise the heading is ordinary text, and doesn't end a side list either.
 - A side list ends before the next heading, nine untimed lines in a row, or a later 0:00 that isn't in the middle of its line. After any untimed line, it goes on only if the next timed line is later than its last.
-- It may mix layouts. A line that fits both, such as `Part 2 1:30 (Soup)`, is read as most of the others are, and in a tie as starting with its time.
+- A note is a timed line that itself starts a side list, with `Correction:` or `Music:` in any case and decoration, but with no other name. Where one or more notes stand directly between two timed lines, the upper of which is in no side list, and all those times strictly rise, each note is a side list of that line alone. If one of those two lines fits both layouts, it's read as the other is, and in a tie as starting with its time.
+- A side list may mix layouts. A line that fits both, such as `Part 2 1:30 (Soup)`, is read as most of the others are, and in a tie as starting with its time.
 - Music or highlights are just a section of the list above them, if that starts at 0:00 and they carry it on. They then begin later than its last time, on a line that could be one of its own, with at most eight lines between. In another layout, or starting as `Highlights: 5:30 Cat` does, they're a side list however late they begin. Nothing carries on a side list, or a list on one line.
 - Chapters are found as if each side list were blank lines, from its heading to its last timed line. If that gives none, only the corrections are set aside. If that fails too, its reason stands, but `only_corrections` replaces `no_times` where corrections were set aside.
 - Lines that are set aside never count in `skipped`.

@@ -82,6 +82,8 @@ A heading is a line with only one of these names, in any case and with any decor
 
 The last three head a side list, whose first line may also follow the heading's colon. Side lists are set aside before the chapters are looked for. If that leaves none, music and highlights are read like any other lines, since a mix may have no list but its music. Music makes no moments unless its times rise, since they may be the songs' lengths.
 
+A line that starts a side list with `Correction:` or `Music:` is a note. If notes stand directly between two timed lines, the upper of which is in no side list, and all those times rise, each note is a side list by itself. So `0:00 Intro`, `Correction: 0:50 Salt` and `1:32 Soup`, on three lines, are two chapters and a correction.
+
 ## Limits
 A description can't always settle what its writer meant. Here " / " separates lines.
 - **The thresholds are judgment,** and prefer missing a list to inventing one. `0:45 Soup / 7:10 Pie` is refused.
@@ -93,12 +95,13 @@ A description can't always settle what its writer meant. Here " / " separates li
 - **A line with two times may be read by the wrong one.** `2:05 - 2:50 PM Keynote` starts a chapter at 2:05, and both `Mark 1:31 - 4:10` and `Soup 1:30 (4:10)` start one at 4:10.
 - **With words on both sides of a time, its title is the later ones.** `Intro / 0:00 / Soup / 1:30 / Thanks` is titled Soup and Thanks.
 - **Adding up is enough for durations.** `18:00 Doors / 19:30 Show` is a list in a video of 37:30. And a track that fills 95% of its video is taken for the total, so `Suite 9:30 / Coda 0:31` is refused in one of 10:00.
-- **A last line that ends in a time is dropped after a list's only break,** and isn't counted, since it has the shape of a result such as `Kiel - Flensburg 28:25`. `Intro 0:00 / Soup 1:32 / (blank) / Outro 6:00` ends with Soup, though `6:00 Outro` would be kept.
+- **A last line that ends in a time is dropped after a list's only break,** and isn't counted, since it has the shape of a result such as `Kiel - Flensburg 28:25`. `Intro 0:00 / Soup 1:32 / (blank) / Outro 6:00` ends with Soup, though `6:00 Outro` would be kept. A note such as `Correction: 1:50 Salt` is a break too.
 - **A numbered list keeps its numbers as titles if one of its lines has no other.** `1. 0:00 / Intro / 2. 1:32 / 3. 4:10 / Pie` is titled `1.`, `2.` and `3.`.
 - **A link stays if it has words on both sides,** as in `1:32 See https://a.example for more`, since a title is one span of the description. For the same reason `1:32 Soup (recipe: https://a.example)` is titled `Soup (recipe`.
 - **A title that's nothing but links stays as it is,** as in `1:32 https://a.example`, since its chapter or moment would otherwise have none.
 - **The headings are English.** Under `Korrektur`, `5:12 Gramm` joins the list above it.
 - **Highlights that begin after the last chapter's time still join a list** from 0:00, as in `0:00 Intro / 1:32 Soup / Highlights / 5:30 Cat`. So does music.
+- **A further correction directly under a note becomes a chapter,** if the note is directly under a list and the times rise, as in `0:00 Intro / 1:32 Soup / Correction: 5:12 Grams / 6:10 Salt`. It stays a correction with a blank line above the note, or with `Corrections:`.
 - **A heading is taken at its word.** `Chapters / Part one / 0:00 / Intro / 1:32 / Soup` is titled Part one and Intro, since that reading begins directly under the heading.
 - **A list that starts after 0:00 gets no opening chapter,** since nothing could be its title. The first chapter of `0:45 Soup / 1:10 Pie / 2:00 Tea` starts at 0:45.
 

@@ -123,6 +123,18 @@ fn check_headings() {
     count,
     "{count} chapters",
   )
+  check(
+    "many notes in a row",
+    "0:00 A\n" + lines(i => "Correction: X {hours(i + 1)}") + "\n{hours(count + 1)} B",
+    count + 2,
+    "2 chapters, {count} moments",
+  )
+  check(
+    "notes between chapters",
+    lines(i => "{hours(2 * i)} A\nMusic: {hours(2 * i + 1)} X"),
+    2 * count,
+    "{count} chapters, {count} moments",
+  )
   check("only corrections", lines(_ => "Errata: 0:10 X"), 600, "only_corrections")
   check("many headed lists", lines(_ => "Chapters\n0:00 A\n0:10 B"), 600, "2 chapters")
   check(

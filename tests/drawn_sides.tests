@@ -81,7 +81,14 @@ test "corrections anywhere in an upload leave the answer that blank lines would"
   at = Sim.below(lines.size + 1)
 
   // The last time is too late for any of the upload's own lines to carry on from it.
-  corrections = "{side_list(:correction, Sim.below(900)).text}\n999:00:00 Late\n"
+  var corrections = "{side_list(:correction, Sim.below(900)).text}\n999:00:00 Late\n"
+
+  // Directly under a timed line, a note might head no other line.
+  first_line = corrections.cut('\n').0
+  if first_line.contains("Correction") and first_line.contains("Item") {
+    corrections.insert(0, "\n")
+  }
+
   blank = "\n".repeat(corrections.count("\n"))
   around = [lines[..at].join(""), "\n" + lines[at..].join("")]
   expect answer(around.join(corrections), video.seconds)

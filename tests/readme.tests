@@ -40,7 +40,8 @@ test "the wrong time or title may be chosen" {
 }
 
 test "a last line or a list's titles may be lost" {
-  expect answer_to("Intro 0:00 / Soup 1:32 / (blank) / Outro 6:00", 600) == "0:00 Intro; 1:32 Soup"
+  gap = each("(blank)", "Correction: 1:50 Salt")
+  expect answer_to("Intro 0:00 / Soup 1:32 / {gap} / Outro 6:00", 600) == "0:00 Intro; 1:32 Soup"
   expect answer_to("0:00 Intro / 1:32 Soup / (blank) / 6:00 Outro", 600)
     == "0:00 Intro; 1:32 Soup; 6:00 Outro"
   expect answer_to("1. 0:00 / Intro / 2. 1:32 / 3. 4:10 / Pie", 600) == "0:00 1.; 1:32 2.; 4:10 3."
@@ -58,6 +59,8 @@ test "a heading may be missed, or mislead" {
     == "0:00 Intro; 1:32 Soup; 5:12 Gramm"
   expect answer_to("0:00 Intro / 1:32 Soup / {each("Highlights", "Music")} / 5:30 Cat", 600)
     == "0:00 Intro; 1:32 Soup; 5:30 Cat"
+  expect answer_to("0:00 Intro / 1:32 Soup / Correction: 5:12 Grams / 6:10 Salt", 600)
+    == "0:00 Intro; 1:32 Soup; 6:10 Salt"
   expect answer_to("Chapters / Part one / 0:00 / Intro / 1:32 / Soup", 600)
     == "0:00 Part one; 1:32 Intro"
 }

@@ -9,6 +9,7 @@ import ../read/sound { are_sound }
 import ../read/stamps { stamp_at }
 import ../scan { Span }
 import ./blocks { max_lines_between }
+import ./notes
 import ./reasons { NoChapters }
 import ./sections
 
@@ -37,7 +38,9 @@ pub fn of(
     is_section = starting.carries_on(head, one_line) or ending.carries_on(head, one_line)
     if is_section and head.kind is not :correction { continue }
 
-    list = side_lists.list_of(text, head, heads.get(i + 1)?.span.from else (text.size + 1))
+    (next_line, next_head) = (head.span.to + 1, heads.get(i + 1)?.span.from else (text.size + 1))
+    is_alone = next_line == next_head or notes.stands_alone(text, head, found)
+    list = side_lists.list_of(text, head, if is_alone { next_line } else { next_head })
     starting.skip_to(list.span.to)
     ending.skip_to(list.span.to)
     found.push(list)

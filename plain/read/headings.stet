@@ -27,7 +27,8 @@ table Name     | words: Str     | side: SideKind? {
 }
 
 // `side` is none for a chapters heading. The span is its whole line, unless words follow its colon.
-pub data Heading { side: SideKind?, span: Span, is_alone: Bool }
+// Only "Correction:" and "Music:" start a note.
+pub data Heading { side: SideKind?, span: Span, is_alone: Bool, starts_note: Bool }
 
 // Reads the start of the line at `from`.
 pub fn heading_on(text: Str, from: Size) -> Heading? {
@@ -51,7 +52,8 @@ pub fn heading_on(text: Str, from: Size) -> Heading? {
   next = scan.skip_decoration(text, end)
   is_alone = text.get(next) is none | some('\n')
   to = if is_alone { next } else { end + (try text.bytes[end..next].find(':')) + 1 }
-  Heading { side: name.side, span: Span { from, to }, is_alone }
+  starts_note = not is_alone and name is :correction | :music
+  Heading { side: name.side, span: Span { from, to }, is_alone, starts_note }
 }
 
 inline fn name_at(text: [u8], at: Size) -> Name? {

@@ -27,7 +27,7 @@ pub data Head { kind: SideKind, span: Span, first: Readings }
 // "Part 2 1:30 (Soup)" can be read either way.
 pub type Readings = time_first(TimedLine) | time_last(TimedLine) | either(TimedLine, TimedLine)
 
-fn Readings.pick(self, ends_in_time: Bool) -> TimedLine {
+pub fn Readings.pick(self, ends_in_time: Bool) -> TimedLine {
   match self {
     :time_first(line) | :time_last(line) => line
     :either(first, last) => if ends_in_time { last } else { first }
@@ -76,6 +76,16 @@ fn head_of(text: Str, kind: SideKind, from: Size, first_at: Size) -> Head? {
   line = Span { from: scan.start_of_line(text, first_at), to: scan.end_of_line(text, first_at) }
   first = try readings_of(text, stamps_in(text, line), Span { from: first_at, to: line.to })
   Head { kind, span: Span { from, to: line.to }, first }
+}
+
+// Returns none unless there's a timed line at a position.
+pub fn readings_around(text: Str, at: Int) -> Readings? {
+  claim never panics
+  claim terminates
+
+  if at < 0 or at > text.size { return none }
+  line = scan.line_around(text, at)
+  readings_of(text, stamps_in(text, line), line)
 }
 
 // Returns none unless this part of a line starts or ends with a time, and holds its own title.
@@ -169,7 +179,7 @@ fn read_as(text: Str, head: Head, limit: Size, ends_in_time: Bool) -> (SideList,
   (SideList { kind: head.kind, span: Span { from: head.span.from, to: end }, lines }, votes > 0)
 }
 
-table vote_of(readings: Readings) -> Int {
+pub table vote_of(readings: Readings) -> Int {
   :time_first(_) => -1
   :time_last(_)  => 1
   :either(_, _)  => 0
