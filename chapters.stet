@@ -15,6 +15,7 @@ import ./plain/choose/lists
 import ./plain/choose/reasons
 import ./plain/find as plain
 import ./plain/read/headings
+import ./plain/read/links { is_in_link }
 import ./terms/text { end_of_line_below, share_a_line, start_of_line_above }
 import ./terms/times { is_in_sentence, time_at }
 
@@ -68,7 +69,8 @@ pub fn find(description: Str, video_seconds: Int) -> ChapterList fails NoChapter
 
   claim if succeeds { keep_off_side_lines(result, description, video_seconds) }
 
-  // A lone time never becomes a list, and nor do any number of times in the middle of sentences.
+  // A lone time never becomes a list, and nor do any number of times in the middle of sentences or
+  // inside links.
   claim if has_one_listable_time_at_most(description) { fails }
 
   claim never panics
@@ -168,14 +170,17 @@ pub spec fn are_in_order(moments: [Moment]) -> Bool {
   every i in 1..moments.size { moments[i - 1].start <= moments[i].start }
 }
 
-// The moment's title is a span of the description, and its time is written on the same line.
+// The moment's title is a span of the description, and its time is written on the same line,
+// outside any link.
 pub spec fn is_written_in(moment: Moment, description: Str) -> Bool {
   end = moment.title_at + moment.title.size
   end <= description.size
     and moment.title.bytes == description.bytes[moment.title_at..end]
     and is_tidy(moment.title)
     and (any at: Size {
-      time_at(description, at) == moment.start and share_a_line(description, at, moment.title_at)
+      time_at(description, at) == moment.start
+        and not is_in_link(description, at)
+        and share_a_line(description, at, moment.title_at)
     })
 }
 
@@ -226,5 +231,7 @@ spec fn has_listable_time(description: Str, at: Int) -> Bool {
 
   claim if result { 0 <= at < description.size }
 
-  time_at(description, at) is not none and not is_in_sentence(description, at)
+  time_at(description, at) is not none
+    and not is_in_sentence(description, at)
+    and not is_in_link(description, at)
 }

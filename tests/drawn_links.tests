@@ -2,7 +2,7 @@ import chapters
 import random
 import sim
 import ../bench/oddities
-import ./helpers { answer, minutes, moments_in }
+import ./helpers { answer, expect_answer, minutes, moments_in }
 
 // T stands for a time, and W for words.
 const styles: List<Text> = ["T W\n", "► [T] - W\r\n", "W T\n", "T\nW\n", "W\nT\n\n", "T W | "]
@@ -54,6 +54,54 @@ test "titles that were written with links around them are given back" (count: u8
   text.add("\n\nErrata\n0:10 {links()} {title}{links()}")
   expect answer(text, 900) == expected.join("; ")
   expect moments_in(text, 900) == ["correction 10 {title} 0"]
+}
+
+// These may hold what would be a time, or a score, outside a link.
+fn misleading_links() -> Text {
+  path =
+    sim.one_of(["", "/John_3:16", "?q=John+3:16", "/%203:16", "/a_(0:00)", "/é-1:02:03", "/score"])
+  links().replace(".example", ".example{path}")
+}
+
+// N stands for the line's number, and L for the links after its time.
+const linked_styles: List<Text> = [
+  "TL W",
+  "N. TL W",
+  "N. [T]L W",
+  "Part N: TL - W",
+  "W TL",
+  "N) W (T)L",
+  "W: TL (live)",
+]
+
+fn linked_line(style: Str, number: Int, seconds: Int, title: Str) -> Text {
+  (before, after) = style.replace("N", "{number}").replace("T", minutes(seconds)).cut('L')
+  before.replace("W", title) + misleading_links() + (after else "").replace("W", title)
+}
+
+test "links after a list's times change none of its chapters or moments" (count: u8) {
+  (style, gap) = (sim.one_of(linked_styles), sim.one_of([" / ", "\r / ", " / (blank) / "]))
+  choices = ["Soup", "C++", "Soup (hot)", "Why?", "スープ", "Amazon.com", "Take 5"]
+  var lines = List<Text>(), shown = List<Text>(), moments = List<Text>()
+  for i in 0..3 + count % 8 {
+    title = sim.one_of(choices)
+    lines.push(linked_line(style, i + 1, 61 * i, title))
+    shown.push("{minutes(61 * i)} {title}")
+  }
+
+  lines.push("Errata")
+  for i in 1..=1 + Sim.below(3) {
+    title = sim.one_of(choices)
+    lines.push(linked_line(style, i, i, title))
+    moments.push("correction {i} {title} 0")
+  }
+
+  expect_answer(lines.join(gap), shown.join("; "), moments)
+}
+
+test "links alone have no times" (count: u8) {
+  lines = List.filled_by(count % 8, _ => sim.one_of(["", "Soup", "1."]) + misleading_links())
+  expect answer(lines.join("\n"), 900) == "no_times"
 }
 
 // Shows all of an answer but its titles.

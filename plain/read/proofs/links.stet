@@ -2,6 +2,14 @@
 
 part of links
 
+// `at` is in one of the links that its line has.
+pub spec fn is_in_link(text: Str, at: Int) -> Bool {
+  opaque
+
+  if at < 0 or at > text.size { return false }
+  any link in links_in(text, scan.line_around(text, at)) { link.from <= at < link.to }
+}
+
 pub spec fn has_no_link_mark(text: [u8], words: Span) -> Bool {
   every at in words.from..words.to - 1 { not is_link_mark_at(text, at) }
 }
