@@ -17,7 +17,8 @@
 9. No line gives both a chapter and a moment, and a line in a list of corrections is never a chapter.
 10. Every moment comes from a time written in the description, lies inside the video and inside the chapter that it names, and has a title that's a span of the description.
 11. A description with no heading has no moments, and the rules for headings and side lists don't change its answer.
-12. Leaving out a link never changes when a chapter or a moment starts.
+12. Leaving a link out of a title never changes when a chapter or a moment starts.
+13. No chapter or moment takes its time from inside a link.
 
 ## Other rules
 Times and titles:
@@ -32,9 +33,12 @@ Times and titles:
 - A line whose title would be nothing but decoration or emoji is ignored, and isn't counted in `skipped`.
 
 Links:
-- Links are left out of a chapter's or a moment's title once the lists have been chosen, so they count as words until then.
+- Nothing inside a link is a time, so a description with no others is refused as `no_times`.
+- Where a line has a title, it's read as if any links directly after its time weren't there, and a word such as `score` in them means nothing. But `http://` or `https://` and more words may still follow a time that ends its line. So `Part 2 1:30 https://a.example Soup` fits both layouts, like `Part 2 1:30 (Soup)`.
+- A line with only a number, a time and links, such as `2. 1:30 www.a.example`, fits both layouts too. If the link starts with `http://` or `https://` in lower case, the number is its title.
+- Otherwise links count as words until the lists have been chosen, and are then left out of a chapter's or a moment's title.
 - The letter or digit after `http://`, `https://` or `www.` may be in any script, as in `https://пример.example`.
-- A bracket closes around a link if one of its kind is open where the link starts, in the title or the decoration before it. Any other closing bracket is part of the link.
+- A bracket closes around a link if one of its kind is open where the link starts, in the title or the decoration before it. To say whether a time is in a link, it may be open anywhere earlier in the line. Any other closing bracket is part of the link.
 - A title runs from the first of its words that's outside a link to the last. It then keeps marks and brackets as any title does, but none from inside a link.
 
 Lists:

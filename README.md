@@ -64,9 +64,9 @@ If there are no chapters, it fails with a `NoChapters`:
 It reads `0:00 Intro`, `1. Intro (0:00)`, `0:00 - 1:30 Intro`, a time on the line above or below its title, and `0:00 Intro | 1:30 Soup | 4:10 Pie`, with bullets, brackets, dashes or emoji around them. NOTES.md has the rules that it decides by.
 
 ## Links
-Links are left out of the titles of chapters and moments, so `1:32 Soup - https://a.example/soup` and `[1:32](https://a.example/?t=92) Soup` are both titled Soup.
+Links are left out of the titles of chapters and moments, so `1:32 Soup - https://a.example/soup` and `[1:32](https://a.example/?t=92) Soup` are both titled Soup. Nothing inside a link is a time, and a link directly after a time doesn't cost the line its title or its chapter.
 
-A link starts with `http://`, `https://` or `www.`, in any case, where no ASCII letter or digit comes directly before it, and a letter or digit of any script comes directly after. It runs to the next whitespace, to the end of the title, or to a bracket that closes around it. Brackets that open and close inside a link are part of it. The brackets are `()`, `[]`, `{}`, `<>`, `【】` and `（）`. Nothing else is a link, so `Amazon.com` and `@bob` stay.
+A link starts with `http://`, `https://` or `www.`, in any case, where no ASCII letter or digit comes directly before it, and a letter or digit of any script comes directly after. It runs to the next whitespace, to the end of its title or line, or to a bracket that closes around it. Brackets that open and close inside a link are part of it. The brackets are `()`, `[]`, `{}`, `<>`, `【】` and `（）`. Nothing else is a link, so `Amazon.com` and `@bob` stay.
 
 Brackets that held only a link go with it, and what remains loses the decoration and emoji at its ends. A title may have several links. It's still a span of the description, so some links have to stay (see Limits).
 
@@ -125,16 +125,17 @@ Looking for links adds about 1% to a day's uploads, and about a tenth by the pla
 ## What's proved and what's tested
 These are proved of `find`, for every description and length:
 - **Order.** It never returns fewer than two chapters. They start in strictly increasing order, on whole seconds inside the video. Each ends where the next starts, and the last ends with the video.
-- **Times.** Each chapter comes from a different time that's written in the description, in the same order. Read as starts, a chapter starts at its time. Read as durations, the chapters run on from 0:00 and each lasts for its time, though the last may be off by 5% of the video. Any digits in the shape of a time count as one here, even inside a link.
+- **Times.** Each chapter comes from a different time that's written in the description, in the same order. Read as starts, a chapter starts at its time. Read as durations, the chapters run on from 0:00 and each lasts for its time, though the last may be off by 5% of the video. Any digits in the shape of a time count as one here, unless they're inside a link that was found.
 - **Titles.** Every title is exactly the description's bytes at `title_at`. It isn't empty, has no line feed, and has no ASCII whitespace at its ends. It's on its time's line or one next to that, and starts after the title before it has ended.
 - **Sentences.** A time with words on both sides of it in its line never makes a chapter, and a description is refused unless it has two other times. The proof leaves out these times, so some sentences do make chapters:
   - One with a digit as its nearest neighbor on either side, as in `On PS5 1:32 looks great`.
   - One that's followed by an opening bracket, `http` or the `to` of a range.
+  - One that's followed by any other link, if its line then ends in a link or goes on to an opening bracket.
   - A 0:00 after a colon, as in `Chapters: 0:00 Intro`.
   - One that follows punctuation, with another time or the like of `16:9` earlier in its line, as in a list on one line.
-- **Moments.** They're in order of time. Each starts inside the video and inside the chapter that it names, or before the first if it names none. Its title is exactly the description's bytes at `title_at`, isn't empty, and is on one line, where its time is written too.
+- **Moments.** They're in order of time. Each starts inside the video and inside the chapter that it names, or before the first if it names none. Its title is exactly the description's bytes at `title_at`, isn't empty, and is on one line, where its time is written too, outside any link that was found.
 - **Side lists.** No chapter has its time or its title on a moment's line, or in a list of corrections that was found. Finding those lists is only tested.
-- **Links.** Once a chapter's title has been picked from its line, it neither starts nor ends in a link that was found, unless it has no other words. Leaving those links out costs it no other word, and doesn't move the chapter. A link that's found starts with `http://`, `https://` or `www.`, in any case, has no ASCII letter or digit before it, and holds no ASCII whitespace. Finding every link and its end is only tested, and so is leaving links out of a moment's title. Nothing is proved about how a link affects which time and words are picked, and it can spoil both (see REVIEWS.md).
+- **Links.** Once a chapter's title has been picked from its line, it neither starts nor ends in a link that was found, unless it has no other words. Leaving those links out costs it no other word, and doesn't move the chapter. A link that's found starts with `http://`, `https://` or `www.`, in any case, has no ASCII letter or digit before it, and holds no ASCII whitespace. Finding every link and its end is only tested, and so is leaving links out of a moment's title. That a link after a time costs neither its title nor its chapter is only tested too.
 - **The plain scan.** `find_by_plain_scan` gives the same chapters and moments, or the same reason.
 - **Crashes.** Neither scan panics or loops forever. `stet add` proves the part about panics again on your machine, which takes a minute or two.
 

@@ -8,6 +8,7 @@ part proofs/entries
 import ../plain/choose/asides { are_in_order, entries_left, entries_outside, is_left }
 import ../plain/read/entries as plain { Place }
 import ../plain/read/entry { Entry, Layout, Line }
+import ../plain/read/links { LineLinks, has_link_mark, may_be_in_link }
 import ../plain/read/model {
   are_stamps_before, are_stamps_of, entries_before, entries_of, is_stamp_of, stamps_from, stamps_of,
 }
@@ -15,7 +16,7 @@ import ../plain/read/side_lists {
   Head, SideList, all_heads, head_above, head_at, head_on, heads_before, listed,
 }
 import ../plain/read/titles as plain_titles { is_list_number, trimmed }
-import ../plain/read/stamps { Stamp }
+import ../plain/read/stamps { Stamp, outside }
 import ../plain/scan { Span, advance }
 import ../terms/text as terms {
   ink_before, ink_from, is_colon_at, is_line, is_stop_at, line_end, line_start, stop_from,
@@ -145,7 +146,8 @@ pub simd fn by_layout(index: Index, edit heads: List<Head>) -> Layouts {
 }
 
 // Adds the line that starts at `from`, and returns where it ends. It returns none, and adds
-// nothing, unless the line has one usual stamp and each side of that fits in a window.
+// nothing, unless the line has one usual stamp, plainly outside any link, and each side of that
+// fits in a window.
 inline fn add_short_line(
   edit layouts: Layouts,
   index: Index,
@@ -169,6 +171,11 @@ inline fn add_short_line(
 
   proof lines_are_covered(index, from)
   stamp = try usual_stamp_at(index.text, from + head.stops.trailing_zeros())
+  if may_be_in_link(index.text, stamp.span.from)
+      and has_link_mark(index.text, Span { from, to: stamp.span.from }) {
+    return none
+  }
+
   tail = index.window(stamp.span.to)
   proof finds_stop(index, tail, stamp.span.to)
   tail_size = tail.stops.trailing_zeros()
@@ -352,7 +359,7 @@ simd fn add_any_line(
   spec span = Span { from, to: line_end(text, from) }
   proof lines_are_covered(index, from)
   prove stamps_from(text, span, colon, []) == stamps_of(text, span)
-  var earlier = List<Stamp>(), latest: Stamp? = none, stop = colon
+  var earlier = List<Stamp>(), latest: Stamp? = none, links = LineLinks {}, stop = colon
   while text.get(stop) == ':' {
     decreases text.size - stop
     invariant colon <= stop
@@ -362,7 +369,7 @@ simd fn add_any_line(
 
     spec found = joined(earlier, latest)
     prove stop == stop_from(text, stop)
-    stamp = stamp_at(text, stop) else {
+    stamp = outside(edit links, text, stamp_at(text, stop)) else {
       proof passes_to_stop(text, span, stop + 1, found)
       advance(edit stop, index.next_stop(stop + 1))
       continue
@@ -481,6 +488,6 @@ inline fn place_of(index: Index, line: Line, stamp: Stamp) -> Place {
 
   is_numbered = text[end - 1].is_digit() and text[before..end].count(byte => byte == ' ') <= 1
   is_heading = stamp.seconds == 0 and text[end..stamp.span.from].has(':')
-  remark = plain.remark_in(text[stamp.span.to..after], text[after..line.to])
-  plain.place_between(is_numbered or is_heading, remark)
+  (words, rest) = (Span { from: before, to: end }, Span { from: after, to: line.to })
+  plain.place_among(index.text, words, is_numbered or is_heading, rest)
 }

@@ -83,5 +83,9 @@ pub simd fn doubt_about(text: Str, entry: Entry) -> NoChapters? {
   claim terminates
 
   if lookalikes.of(text, entry.stamp()) is some(lookalike) { return plain.reason_for(lookalike) }
-  if lookalikes.is_score(text, entry.title, entry.stamp()) { :scores } else { none }
+  if lookalikes.is_score(text, plain.telling_words(text, entry), entry.stamp()) {
+    :scores
+  } else {
+    none
+  }
 }

@@ -37,6 +37,22 @@ pub spec fn is_link_mark_at(text: [u8], at: Int) -> Bool {
   is_link_mark(byte_at(text, at), byte_at(text, at + 1))
 }
 
+pub spec fn opens_link(text: [u8], at: Int, limit: Int) -> Bool {
+  byte_at(text, at - 1) is not 'a'..='z' | 'A'..='Z' | '0'..='9'
+    and (spells(text, at, limit, "http://")
+      or spells(text, at, limit, "https://")
+      or spells(text, at, limit, "www."))
+}
+
+spec fn spells(text: [u8], at: Int, limit: Int, lower_case: [u8]) -> Bool {
+  at + lower_case.size < limit
+    and (every i, byte in lower_case { byte_at(text, at + i).lower_ascii() == byte })
+}
+
+pub spec fn has_no_space(text: [u8], from: Int, to: Int) -> Bool {
+  every at in from..to { byte_at(text, at) is not ' ' | '\t'..='\r' }
+}
+
 // A title with one of these in it needs a closer look.
 pub spec fn is_special_at(text: [u8], at: Int) -> Bool {
   is_bracket_at(text, at) or is_link_mark_at(text, at)

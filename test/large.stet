@@ -88,6 +88,17 @@ fn check_links() {
     "{count} chapters",
   )
 
+  check(
+    "numbered times that are links",
+    lines(i => "{i % 999}. [{hours(i)}](www.a) Part"),
+    count,
+    "{count} chapters",
+  )
+  check("one link of times", "www.a/{"_1:00".repeat(count)}", 600, "no_times")
+  check("one line of links with times", "(www.a/_1:00)".repeat(count), 600, "no_times")
+  check("one line of times that could be in links", "Part_1:00_".repeat(count), 600, "no_list")
+  check("many links after a time", "A 0:00\nB 1:01{" www.a".repeat(count)}", 600, "2 chapters")
+
   (links, opening, closing) = ("(www.a) ".repeat(count), "(".repeat(count), ")".repeat(count))
   check_title("many links around a title", "{links}A {links}")
   check_title("many links in a title", "A {links}B")

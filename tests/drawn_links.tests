@@ -81,7 +81,7 @@ fn linked_line(style: Str, number: Int, seconds: Int, title: Str) -> Text {
 
 test "links after a list's times change none of its chapters or moments" (count: u8) {
   (style, gap) = (sim.one_of(linked_styles), sim.one_of([" / ", "\r / ", " / (blank) / "]))
-  choices = ["Soup", "C++", "Soup (hot)", "Why?", "スープ", "Amazon.com", "Take 5"]
+  choices = ["Soup", "C++", "Soup (hot)", "Why?", "スープ", "Amazon.com", "Top 5 pies"]
   var lines = List<Text>(), shown = List<Text>(), moments = List<Text>()
   for i in 0..3 + count % 8 {
     title = sim.one_of(choices)
@@ -115,7 +115,10 @@ fn timing(text: Str, video_seconds: Int) -> Text {
 test "an odd description has the starts that it would if its links were only words" (seed: u32) {
   var rng = random.new(seed)
   video = oddities.video(edit rng)
-  linked = video.description.replace("Soup", sim.one_of(["www.xx", "https://xx", "a (www.xx)"]))
+
+  // These links neither follow a time directly nor run on into one.
+  linked =
+    video.description.replace("Soup", sim.one_of([" a www.xx ", " a https://xx ", " a (www.xx)"]))
   unlinked = linked.replace("www.xx", "www.?x").replace("://xx", "://?x")
   expect timing(linked, video.seconds) == timing(unlinked, video.seconds)
 }

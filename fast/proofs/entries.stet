@@ -88,7 +88,7 @@ proof fn trims_ink(index: Index, window: Window, span: Span, mask: u64) {
 
 proof fn has_one_stamp(text: Str, line: Span, colon: Size, stamp: Stamp) {
   require is_stamp_of(text, line, stamp), is_first_colon(text, line.from, colon)
-  require stamps.stamp_at(text, colon) == stamp, stop_from(text, stamp.span.to) == line.to
+  require model.unlinked_stamp_at(text, colon) == stamp, stop_from(text, stamp.span.to) == line.to
   claim stamps_of(text, line) == [stamp]
 }
 

@@ -6,7 +6,7 @@ import ../read/entry { Entry, Layout, are_in }
 import ../read/model { all_entries }
 import ../read/side_lists { Head, SideList, all_heads, are_heads_in }
 import ../read/sound { are_sound }
-import ../read/stamps { stamp_at }
+import ../read/stamps { stamps_in }
 import ../scan { Span }
 import ./blocks { max_lines_between }
 import ./notes
@@ -134,8 +134,9 @@ pub fn reason_beside(text: Str, corrections: [SideList], reason: NoChapters) -> 
   if corrections.is_empty() { return reason }
   var at: Size = 0
   while scan.first_colon(text, Span { from: at, to: text.size }) is some(colon) {
-    if is_outside(colon, corrections) and stamp_at(text, colon) is not none { return reason }
-    scan.advance(edit at, colon + 1)
+    line = scan.line_around(text, colon)
+    if is_outside(colon, corrections) and not stamps_in(text, line).is_empty() { return reason }
+    scan.advance(edit at, line.to)
   }
 
   :only_corrections

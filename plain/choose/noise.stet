@@ -2,7 +2,9 @@
 // in order, is a chapter about John.
 
 import ../read/entry { Entry, are_in, is_part_of }
+import ../read/links { skip_links }
 import ../read/lookalikes { Lookalike }
+import ../scan { Span }
 import ./reasons { NoChapters }
 
 // Drops the lookalikes at each end of a list, where no chapters around them speak for them.
@@ -107,7 +109,20 @@ pub fn doubt_about(text: Str, entry: Entry) -> NoChapters? {
   claim terminates
 
   if lookalikes.of(text, entry.stamp()) is some(lookalike) { return reason_for(lookalike) }
-  if lookalikes.is_score(text, entry.title, entry.stamp()) { :scores } else { none }
+  if lookalikes.is_score(text, telling_words(text, entry), entry.stamp()) { :scores } else { none }
+}
+
+// Links directly after a time say nothing about it, unless they're all of its title.
+pub inline fn telling_words(text: Str, entry: Entry) -> Span {
+  proved require entry.is_in(text)
+  claim result.is_in(text)
+  claim never panics
+  claim terminates
+
+  title = entry.title
+  if title.from < entry.time.to { return title }
+  from = skip_links(text, title)
+  if from < title.to { Span { from, to: title.to } } else { title }
 }
 
 pub table reason_for(lookalike: Lookalike) -> NoChapters {

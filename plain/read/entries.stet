@@ -5,6 +5,7 @@ import ../../terms/text as terms { ink_from, line_end, line_start }
 import ../../terms/times { is_in_sentence }
 import ../scan { Span }
 import ./entry { Entry, Layout, Line }
+import ./links { skip_links, starts_with_link }
 import ./model { are_items, are_stamps_of, entries_before, entries_of, is_stamp_of }
 import ./side_lists {
   Head, all_heads, head_above, head_at, head_on, heads_before, reads_head, skips_heads,
@@ -228,11 +229,43 @@ pub inline fn place_in(text: Str, line: Line, stamp: Stamp) -> Place {
     return if titles.is_list_number(text, words) { :numbered } else { :end }
   }
 
-  has_label = is_label(text, Span { from: before, to: stamp.span.from }, stamp)
-  place_between(has_label, remark_in(text[stamp.span.to..after], text[after..line.to]))
+  words = Span { from: before, to: scan.skip_decoration_back(text, stamp.span.from) }
+  place_among(text, words, is_label(text, words, stamp), Span { from: after, to: line.to })
 }
 
-pub table place_between(has_label: Bool, remark: Remark?) -> Place {
+// Places a stamp that has words `before` and `after` it.
+pub inline fn place_among(text: Str, before: Span, has_label: Bool, after: Span) -> Place {
+  proved require before.is_in(text), after.is_in(text)
+  claim never panics
+  claim terminates
+
+  remark = remark_in(text, after)
+  if (has_label or remark is none) and starts_with_link(text, after) {
+    place_before_links(text, before, has_label, after)
+  } else {
+    place_between(has_label, remark)
+  }
+}
+
+// The line is read as if the links weren't there. But they may be its title if it has only a number
+// besides, and if they start a remark, the label before them may be its title too.
+fn place_before_links(text: Str, before: Span, has_label: Bool, after: Span) -> Place {
+  proved require before.is_in(text), after.is_in(text)
+  claim never panics
+  claim terminates
+
+  (remark, is_number) = (remark_in(text, after), titles.is_list_number(text, before))
+  next = skip_links(text, after)
+  if next >= after.to {
+    return if is_number and remark != :link { :either } else { :end }
+  }
+
+  bracketed = brackets_in(text, Span { from: next, to: after.to })
+  if bracketed is none and remark is not none and not is_number { return :either }
+  place_between(has_label, bracketed)
+}
+
+table place_between(has_label: Bool, remark: Remark?) -> Place {
   true  | some(:words) => :either
   _     | some(_)      => :end
   true  | none         => :start
@@ -241,19 +274,34 @@ pub table place_between(has_label: Bool, remark: Remark?) -> Place {
 
 // What may follow a time at the end of a line: a link, or a note in brackets. Only a note that
 // starts with a word, unlike "(1999)" or "(3:45)", could be a title instead.
-pub type Remark = link | number | words
+type Remark = link | number | words
 
-pub fn remark_in(margin: [u8], rest: [u8]) -> Remark? {
-  if rest.starts_with("https://") or rest.starts_with("http://") { return :link }
-  if margin is not [.., '(' | '['] or rest.trim_end() is not [.., ')' | ']'] { return none }
+fn remark_in(text: [u8], words: Span) -> Remark? {
+  require words.to <= text.size
+
+  rest = text[words.from..words.to]
+  if rest.starts_with("https://") or rest.starts_with("http://") {
+    :link
+  } else {
+    brackets_in(text, words)
+  }
+}
+
+inline fn brackets_in(text: [u8], words: Span) -> Remark? {
+  require words.to <= text.size
+
+  rest = text[words.from..words.to]
+  if text[..words.from] is not [.., '(' | '['] or rest.trim_end() is not [.., ')' | ']'] {
+    return none
+  }
+
   if rest is ['0'..='9', ..] { :number } else { :words }
 }
 
 // Recognizes what may come before a time at the start of a line: "2.", "Part 2 -", or a heading
 // such as "Chapters:" before 0:00.
 fn is_label(text: Str, span: Span, stamp: Stamp) -> Bool {
-  end = scan.skip_decoration_back(text, span.to)
-  words = text.bytes[span.from..end]
+  words = text.bytes[span.from..span.to]
   is_numbered = words is [.., '0'..='9'] and words.count(byte => byte == ' ') <= 1
-  is_numbered or (stamp.seconds == 0 and text.bytes[end..span.to].has(':'))
+  is_numbered or (stamp.seconds == 0 and text.bytes[span.to..stamp.span.from].has(':'))
 }

@@ -1,9 +1,11 @@
-// Leaves the links out of a title.
+// Finds links, so that none gives a time, and leaves them out of a title.
 
 part proofs/links
 
 import unicode
-import ../../terms/text as terms { byte_at, ink_before, ink_from, is_ink_at, is_link_mark_at }
+import ../../terms/text as terms {
+  byte_at, has_no_space, ink_before, ink_from, is_ink_at, is_link_mark_at, opens_link,
+}
 import ../scan { Span }
 import ./titles { is_title, with_marks }
 
@@ -86,7 +88,57 @@ pub inline fn is_link_mark(first: u8, second: u8) -> Bool {
   (lower_case == second | 0x20) & ((lower_case == 'w') | (lower_case == '/'))
 }
 
-// Returns the links in a trimmed title, in order.
+// Remembers the links of one line. Few times could be in one, so most lines are never searched.
+pub data LineLinks { found: List<Span>? = none }
+
+pub inline fn LineLinks.have(edit self, text: Str, at: Size) -> Bool {
+  proved require terms.is_digit_at(text, at), @are_around(text, at)
+  claim result == is_in_link(text, at), @are_around(text, at)
+  claim never panics
+  claim terminates
+
+  if not may_be_in_link(text, at) { return false }
+  if @found is none { @found = links_around(text, at) }
+  links = @found else never
+  links.get(links.partition_point(link => link.to <= at)) is some(link) and link.from <= at
+}
+
+// A link has at least four bytes before any digit, and no space.
+pub inline fn may_be_in_link(text: Str, at: Size) -> Bool {
+  proved require terms.is_digit_at(text, at)
+  claim result or not is_in_link(text, at)
+  claim never panics
+
+  at >= 4 and text.bytes[at - 4..at].all(byte => byte is not ' ' | '\n')
+}
+
+fn links_around(text: Str, at: Size) -> List<Span> {
+  require at <= text.size
+  claim never panics
+  claim terminates
+
+  line = scan.line_around(text, at)
+  if has_link_mark(text, line) { links_in(text, line) } else { [] }
+}
+
+// Returns where the links that start some words end, with any decoration after them.
+pub inline fn skip_links(text: Str, words: Span) -> Size {
+  proved require words.is_in(text)
+  claim words.from <= result, text.is_boundary(result)
+  claim never panics
+  claim terminates
+
+  var at = words.from
+  if not starts_with_link(text, words) { return at }
+  for link in links_in(text, words) {
+    if link.from > at { break }
+    at = scan.skip_decoration(text, link.to)
+  }
+
+  at
+}
+
+// Returns the links in a line or a trimmed title, in order.
 fn links_in(text: Str, words: Span) -> List<Span> {
   require words.is_in(text)
   claim every link in result { is_link_in(text, words, link) }
@@ -113,7 +165,7 @@ fn links_in(text: Str, words: Span) -> List<Span> {
   links
 }
 
-inline fn starts_with_link(text: Str, span: Span) -> Bool {
+pub inline fn starts_with_link(text: Str, span: Span) -> Bool {
   require span.is_in(text)
   claim if result { opens_link(text, span.from, span.to) }
   claim never panics

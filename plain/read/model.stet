@@ -8,6 +8,7 @@ import ../../terms/text as terms {
 import ../scan { Span }
 import ./entries { ends_with_separator, has_words, place_of, title_line }
 import ./entry { Entry, Layout, Line }
+import ./links { is_in_link }
 import ./stamps { Stamp, forms_range, stamp_at }
 import ./titles { trimmed, without_list_number }
 
@@ -150,8 +151,15 @@ pub spec fn stamps_from(text: Str, line: Span, at: Int, found: [Stamp]) -> [Stam
 
   colon = stop_from(text, at)
   if not is_colon_at(text, colon) { return found }
-  stamp = stamp_at(text, colon) else return stamps_from(text, line, colon + 1, found)
+  stamp = unlinked_stamp_at(text, colon) else return stamps_from(text, line, colon + 1, found)
   stamps_from(text, line, stamp.span.to, with_stamp(text, line, found, stamp))
+}
+
+pub spec fn unlinked_stamp_at(text: Str, colon: Int) -> Stamp? {
+  require is_colon_at(text, colon)
+
+  stamp = try stamp_at(text, colon)
+  if is_in_link(text, stamp.span.from) { none } else { stamp }
 }
 
 pub spec fn with_stamp(text: Str, line: Span, found: [Stamp], stamp: Stamp) -> [Stamp] {
@@ -188,6 +196,7 @@ pub spec fn is_stamp_of(text: Str, line: Span, stamp: Stamp) -> Bool {
     and stamp.span.is_in(text)
     and line.from <= stamp.span.from
     and stamp.span.to <= line.to
+    and not is_in_link(text, stamp.span.from)
 }
 
 proof fn finds_stamps_of_line(text: Str, line: Span, at: Int, found: [Stamp]) {
@@ -199,7 +208,7 @@ proof fn finds_stamps_of_line(text: Str, line: Span, at: Int, found: [Stamp]) {
 
   colon = stop_from(text, at)
   if not is_colon_at(text, colon) { return }
-  if stamp_at(text, colon) is some(stamp) {
+  if unlinked_stamp_at(text, colon) is some(stamp) {
     finds_stamps_of_line(text, line, stamp.span.to, with_stamp(text, line, found, stamp))
   } else {
     finds_stamps_of_line(text, line, colon + 1, found)

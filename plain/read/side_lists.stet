@@ -11,6 +11,7 @@ import ../scan { Span }
 import ./entries { place_in }
 import ./entry { Line }
 import ./headings { SideKind, heading_on, side_heading_above }
+import ./links { is_in_link }
 import ./model { are_stamps_of, is_stamp_of, starts_line }
 import ./stamps { Stamp, stamps_in }
 import ./titles { is_title }

@@ -7,17 +7,20 @@ import ../../terms/times { is_in_sentence, time_at }
 import ../scan { Span }
 import ./entries { ends_with_separator, place_of }
 import ./entry { Entry, Layout, Line, are_in, is_part_of }
+import ./links { is_in_link }
 import ./model { all_entries, are_items, are_stamps_of, entries_before, entries_of, starts_line }
 import ./stamps { Stamp }
 import ./titles { is_title }
 
-// The text has the entry's time, outside a sentence, and its title is on that line or next to it.
+// The text has the entry's time, outside a sentence or a link, and its title is on that line or
+// next to it.
 pub spec fn is_sound(text: Str, entry: Entry) -> Bool {
   opaque
   (at, title) = (entry.time.from, entry.title)
   entry.is_in(text)
     and time_at(text, at) == entry.seconds
     and not is_in_sentence(text, at)
+    and not is_in_link(text, at)
     and is_title(text, title)
     and start_of_line_above(text, at) <= title.from
     and title.to <= end_of_line_below(text, at)

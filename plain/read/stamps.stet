@@ -7,6 +7,7 @@ import ../../terms/text as terms {
 }
 import ../../terms/times { digits_end, digits_start, has_word_after, number_in, time_at, time_end }
 import ../scan { Span }
+import ./links { LineLinks }
 import ./lookalikes
 import ./model { are_stamps_before, stamps_from, stamps_of, with_stamp }
 
@@ -51,7 +52,7 @@ pub fn stamps_in(text: Str, line: Span) -> List<Stamp> {
   claim never panics
   claim terminates
 
-  var stamps = List<Stamp>(), from = line.from
+  var stamps = List<Stamp>(), links = LineLinks {}, from = line.from
   loop {
     decreases text.size - from
     invariant are_stamps_before(text, line, from, stamps)
@@ -59,7 +60,7 @@ pub fn stamps_in(text: Str, line: Span) -> List<Stamp> {
 
     colon = scan.first_colon(text, Span { from, to: line.to }) else return stamps
     prove colon == stop_from(text, from)
-    stamp = stamp_at(text, colon) else {
+    stamp = outside(edit links, text, stamp_at(text, colon)) else {
       scan.advance(edit from, colon + 1)
       continue
     }
@@ -74,6 +75,12 @@ pub fn stamps_in(text: Str, line: Span) -> List<Stamp> {
 
     prove stamps == expected
   }
+}
+
+// Nothing inside a link is a time.
+pub inline fn outside(edit links: LineLinks, text: Str, found: Stamp?) -> Stamp? {
+  stamp = try found
+  if links.have(text, stamp.span.from) { none } else { stamp }
 }
 
 pub inline fn Stamp.until(self, end: Stamp) -> Stamp {

@@ -7,7 +7,11 @@ pub spec fn is_in_link(text: Str, at: Int) -> Bool {
   opaque
 
   if at < 0 or at > text.size { return false }
-  any link in links_in(text, scan.line_around(text, at)) { link.from <= at < link.to }
+  any link in links_around(text, at) { link.from <= at < link.to }
+}
+
+pub spec fn LineLinks.are_around(self, text: Str, at: Int) -> Bool {
+  0 <= at <= text.size and if @found is some(links) { links == links_around(text, at) }
 }
 
 pub spec fn has_no_link_mark(text: [u8], words: Span) -> Bool {
@@ -30,22 +34,6 @@ spec fn are_in_order(links: [Span]) -> Bool {
   every j in 0..links.size {
     every i in 0..j { links[i].to <= links[j].from }
   }
-}
-
-spec fn opens_link(text: [u8], at: Int, limit: Int) -> Bool {
-  byte_at(text, at - 1) is not 'a'..='z' | 'A'..='Z' | '0'..='9'
-    and (spells(text, at, limit, "http://")
-      or spells(text, at, limit, "https://")
-      or spells(text, at, limit, "www."))
-}
-
-spec fn spells(text: [u8], at: Int, limit: Int, lower_case: [u8]) -> Bool {
-  at + lower_case.size < limit
-    and (every i, byte in lower_case { byte_at(text, at + i).lower_ascii() == byte })
-}
-
-spec fn has_no_space(text: [u8], from: Int, to: Int) -> Bool {
-  every at in from..to { byte_at(text, at) is not ' ' | '\t'..='\r' }
 }
 
 spec fn OpenBrackets.are_at_most(self, limit: Int) -> Bool {

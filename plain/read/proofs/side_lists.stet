@@ -6,6 +6,7 @@ part of side_lists
 pub spec fn TimedLine.is_in(self, text: Str, span: Span) -> Bool {
   @stamp.is_in(text)
     and @stamp.span.is_in(text)
+    and not is_in_link(text, @stamp.span.from)
     and is_title(text, @title)
     and span.from <= @stamp.span.from < span.to
     and span.from <= @title.from < span.to
