@@ -49,6 +49,17 @@ test "a link after a time costs neither its title nor its chapter" {
   )
 }
 
+test "a range whose times are both links counts as its start" {
+  style = each("[T](https://a.example)_[U](www.a.example/1_1:00) W", "W [T](www.a)_[U](https://a)")
+  line = style.replace("_[", each(" - [", "–[", " to ["))
+  first = line.replace("T", "0:00").replace("U", "1:32").replace("W", "Intro")
+  second = line.replace("T", "1:32").replace("U", "4:10").replace("W", "Soup")
+  expect_answer("{first} / {second}", "0:00 Intro; 1:32 Soup", [])
+
+  rule = "[0:00](www.a) - 5:00 rule / [1:32](www.a) and [4:10] too"
+  expect_answer(rule, "0:00 5:00 rule; 1:32 and [4:10] too", [])
+}
+
 test "a link after a time doesn't cost its moment" {
   line = each("1. [5:12](https://a.example/?t=312) Grams", "Grams 5:12 www.a.example")
   expect_answer("{list} / (blank) / Corrections / {line}", menu, ["correction 312 Grams 2"])
