@@ -23,7 +23,7 @@
 ## Other rules
 Times and titles:
 - A time is `m:ss` or `h:mm:ss`, and its first number has up to three digits. A fraction of a second is dropped. That's a full stop and any digits, or after a time with hours, a comma and exactly three digits that don't start another time.
-- A range counts as its start. It's two rising times with a dash, a tilde, an arrow or `to` between them, and any spaces or tabs. Both times may have brackets, as in `[1:00] - [2:30]`, but not just one.
+- A range counts as its start. It's two rising times with a dash, a tilde, an arrow or `to` between them, and any spaces or tabs. Both times may have brackets, as in `[1:00] - [2:30]`, but not just one. The first may then be a link, as in `[1:00](https://a.example) - [2:30]`. Any other link between two times keeps them apart.
 - Lines end with LF or CR LF.
 - Unless the whole list is on one line, a time has to start or end its line. A label such as `2.` or `Part 2:` may come before it, and after it a note in brackets, or `http://` or `https://` in lower case and anything else.
 - A line such as `Part 2 1:30 (Soup)` is read as the rest of its list is. If they're all like it, the titles are what's in brackets, unless that starts with a digit.

@@ -75,6 +75,7 @@ fn any_pattern(edit rng: Rng) -> Text {
     "2 T (W)\n",
     "2. [T](https://a) W?\n",
     "Part 2 T www.a?W?\n",
+    "[T](www.a?) - [T](www.a) W\n",
     "W T www.a?\n",
     "W www.a?T\n",
     "T?\n",

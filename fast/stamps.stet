@@ -83,7 +83,9 @@ pub inline fn forms_range(index: Index, start: Stamp, end: Stamp) -> Bool {
   proof plain.range_marks_are_not_words(index.text, start.span.to, end.span.from)
   text = index.text
   gap = Span { from: start.span.to, to: end.span.from }
-  (text.bytes[gap.from..gap.to] is " - " | "-" or has_range_mark(index, gap))
+  (text.bytes[gap.from..gap.to] is " - " | "-"
+      or has_range_mark(index, gap)
+      or plain.has_linked_range_mark(text, gap))
     and start.seconds < end.seconds
     and not start.is_range
     and not lookalikes.is_scripture(text, start)

@@ -138,6 +138,16 @@ pub inline fn skip_links(text: Str, words: Span) -> Size {
   at
 }
 
+// Returns the link that starts some words.
+pub fn link_at(text: Str, words: Span) -> Span? {
+  require words.is_in(text)
+  claim if result is some(link) { link.is_in(text) and opens_link(text, words.from, words.to) }
+  claim never panics
+  claim terminates
+
+  if starts_with_link(text, words) { links_in(text, words).first() } else { none }
+}
+
 // Returns the links in a line or a trimmed title, in order.
 fn links_in(text: Str, words: Span) -> List<Span> {
   require words.is_in(text)

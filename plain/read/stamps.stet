@@ -7,7 +7,7 @@ import ../../terms/text as terms {
 }
 import ../../terms/times { digits_end, digits_start, has_word_after, number_in, time_at, time_end }
 import ../scan { Span }
-import ./links { LineLinks }
+import ./links { LineLinks, link_at }
 import ./lookalikes
 import ./model { are_stamps_before, stamps_from, stamps_of, with_stamp }
 
@@ -144,12 +144,32 @@ pub fn forms_range(text: Str, start: Stamp, end: Stamp) -> Bool {
   claim terminates
 
   proof range_marks_are_not_words(text, start.span.to, end.span.from)
-  mark = mark_in(text, Span { from: start.span.to, to: end.span.from })
-  is_range_mark(text.bytes[mark.from..mark.to])
+  gap = Span { from: start.span.to, to: end.span.from }
+  (has_range_mark(text, gap) or has_linked_range_mark(text, gap))
     and start.seconds < end.seconds
     and not start.is_range
     and lookalikes.of(text, start) != :scripture
     and lookalikes.of(text, end) != :time_of_day
+}
+
+inline fn has_range_mark(text: Str, gap: Span) -> Bool {
+  proved require gap.is_in(text)
+
+  mark = mark_in(text, gap)
+  is_range_mark(text.bytes[mark.from..mark.to])
+}
+
+// Recognizes the gap in "[1:00](https://a.example) - [2:30]".
+pub inline fn has_linked_range_mark(text: Str, gap: Span) -> Bool {
+  proved require gap.is_in(text)
+  claim if result { not has_word_after(text, gap.from) }
+  claim never panics
+  claim terminates
+
+  if text.bytes[gap.from..gap.to] is not [']', '(', .., '['] { return false }
+  to = gap.to - 1
+  link = link_at(text, Span { from: gap.from + 2, to }) else return false
+  link.to < to and text[link.to] == ')' and has_range_mark(text, Span { from: link.to + 1, to })
 }
 
 // Reads the stamp whose first colon is at `colon`, which has a digit on each side. Returns none if
