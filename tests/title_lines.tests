@@ -1,6 +1,7 @@
 // Which lines can be the title of a time that has its own line.
 
-import ./helpers { answer_to, expect_answer }
+import sim
+import ./helpers { answer_to, expect_answer, minutes }
 
 const shapes: List<Text> = [
   "0:00 / Intro / 1:32 / W / 4:10 / Pie",
@@ -29,4 +30,37 @@ test "a line with any other time is no title" {
   line =
     each("Skip to 2:10", "Live 8:00 PM", "Kiel 28:25 Flensburg", "John 3:16 - 2:10", "John 22:16")
   expect answer_to("0:00 / Intro / 1:32 / {line} / 4:10 / Pie", 900) == "0:00 Intro; 4:10 Pie"
+}
+
+// A verse may fall anywhere among the list's times.
+fn any_title() -> Text {
+  verse = "{1 + Sim.below(12)}:{(1 + Sim.below(59)).zero_pad(2)}"
+  sim.one_of([
+    "Soup",
+    "Shooting in {Sim.below(100)}:{Sim.below(10)}",
+    "1:1 with Bob",
+    "Port 10.0.0.1:22",
+    "Psalm 119:105",
+    "John {verse}",
+    "1 Cor. {verse}-13:13",
+    "Why Luke {verse} matters",
+    "Soup (Mark {verse}, 14:10)",
+  ])
+}
+
+test "a list that was written with its titles on their own lines gives them back" (
+  count: u8,
+  as_durations: Bool,
+) {
+  style = sim.one_of(["T / W", "W / T", "[T]\r / ► W\r", "N. T / W", "W / N. T"])
+  var lines = List<Text>(), shown = List<Text>(), start = 0
+  for i in 0..2 + count % 8 {
+    (title, duration) = (any_title(), 100 + Sim.below(200))
+    time = minutes(if as_durations { duration } else { start })
+    lines.push(style.replace("N", "{i + 1}").replace("T", time).replace("W", title))
+    shown.push("{minutes(start)} {title}")
+    start += duration
+  }
+
+  expect_answer(lines.join(sim.one_of([" / ", " / (blank) / "])), shown.join("; "), [], start)
 }
