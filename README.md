@@ -61,7 +61,7 @@ If there are no chapters, it fails with a `NoChapters`:
 | `:poor_coverage` | The times run from 25:19 to 25:23 in a video of two hours. |
 | `:only_corrections` | `Correction: 5:12 I meant grams`, with no other time |
 
-It reads `0:00 Intro`, `1. Intro (0:00)`, `0:00 - 1:30 Intro`, a time on the line above or below its title, and `0:00 Intro | 1:30 Soup | 4:10 Pie`, with bullets, brackets, dashes or emoji around them. NOTES.md has the rules that it decides by.
+It reads `0:00 Intro`, `1. Intro (0:00)`, `0:00 - 1:30 Intro`, a time on the line above or below its title, and `0:00 Intro | 1:30 Soup | 4:10 Pie`, with bullets, brackets, dashes or emoji around them. A title on its own line may hold a verse or the like of `16:9`, but no other time. NOTES.md has the rules that it decides by.
 
 ## Links
 Links are left out of the titles of chapters and moments, so `1:32 Soup - https://a.example/soup` and `[1:32](https://a.example/?t=92) Soup` are both titled Soup. Nothing inside a link is a time, and a link directly after a time doesn't cost the line its title or its chapter.
@@ -96,7 +96,7 @@ A description can't always settle what its writer meant. Here " / " separates li
 - **With words on both sides of a time, its title is the later ones.** `Intro / 0:00 / Soup / 1:30 / Thanks` is titled Soup and Thanks.
 - **Adding up is enough for durations.** `18:00 Doors / 19:30 Show` is a list in a video of 37:30. And a track that fills 95% of its video is taken for the total, so `Suite 9:30 / Coda 0:31` is refused in one of 10:00.
 - **A last line that ends in a time is dropped after a list's only break,** and isn't counted, since it has the shape of a result such as `Kiel - Flensburg 28:25`. `Intro 0:00 / Soup 1:32 / (blank) / Outro 6:00` ends with Soup, though `6:00 Outro` would be kept. A note such as `Correction: 1:50 Salt` is a break too.
-- **A numbered list keeps its numbers as titles if one of its lines has no other.** `1. 0:00 / Intro / 2. 1:32 / 3. 4:10 / Pie` is titled `1.`, `2.` and `3.`.
+- **A numbered list keeps its numbers as titles if one of its lines has no other.** `1. 0:00 / Intro / 2. 1:32 / 3. 4:10 / Pie` is titled `1.`, `2.` and `3.`. With no 0:00, one whose titles end in verses may be refused, as `1. 3:45 / John 3:16 / 2. 4:10 / Noon / 3. 2:05 / Dusk` is in a video of 10:00.
 - **A link stays if it has words on both sides,** as in `1:32 See https://a.example for more`, since a title is one span of the description. For the same reason `1:32 Soup (recipe: https://a.example)` is titled `Soup (recipe`.
 - **A title that's nothing but links stays as it is,** as in `1:32 https://a.example`, since its chapter or moment would otherwise have none.
 - **The headings are English.** Under `Korrektur`, `5:12 Gramm` joins the list above it.
@@ -149,7 +149,7 @@ The proofs stop there, and these are only tested:
 - That sentences such as `He falls at 1:12`, which end in their times, aren't a list by themselves. Only a few English words give those away, and they can still join a list (see Limits).
 - That `See 1:30 - 2:00 for the soup` and `By 1:30 (or so) we eat` make no chapter, and that a range's chapter starts at its first time.
 - What the two scans share: the lists of words and ornaments, most thresholds, and the rules for headings, for side lists, for moments, for links, for remarks, for spaces, for ranges of hours or verses, for a mistake beside a break, for what a list from 0:00 keeps, for numbered times, for fractions, for marks around a title and for digits that are part of a word. A slip there would change both alike, so the tests in tests/ spell them out again.
-- That the hostile descriptions in test/large.stet, of up to about 30 MB, don't stall either scan. No limit on time or memory is proved, and REVIEWS.md has one that does stall the plain scan.
+- That the hostile descriptions in test/large.stet, of up to about 30 MB, don't stall either scan. No limit on time or memory is proved.
 
 ## The code
 chapters.stet is the interface.

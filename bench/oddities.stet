@@ -63,6 +63,7 @@ fn any_pattern(edit rng: Rng) -> Text {
     "W\n?T?\n\n",
     "1. T\nW?\n",
     "W\n?2)?T\n",
+    "1. T\nJohn ?3:16\n",
     "T W? | ",
     "T W? ",
     "T W\u{3000}",

@@ -262,7 +262,8 @@ inline fn title_after_number(index: Index, from: Size, to: Size) -> Span {
   without_list_number(index, index.trimmed_back(from, to))
 }
 
-// Offers the line on each side of a bare time as its title, if it has words but no time.
+// Offers the line on each side of a bare time as its title, if it has words but no time. One with a
+// colon between digits is left to the plain rules.
 simd fn add_neighbors(edit layouts: Layouts, index: Index, line: Line, stamp: Stamp) {
   proved require is_indexed(index, line), is_stamp_of(index.text, line.span(), stamp)
   proved require plain.place_of(index.text, line, stamp) is :alone | :numbered
@@ -287,7 +288,7 @@ inline fn title_below(index: Index, line: Line) -> Span? {
 
   if line.to >= index.text.size { return none }
   prove line_start(index.text, line.to + 1) == line.to + 1
-  to = try index.line_end(line.to + 1)
+  to = index.line_end(line.to + 1) else return plain.title_line(index.text, line.to + 1)
   from = index.skip_decoration(line.to + 1)
   if from < to { title_after_number(index, from, to) } else { none }
 }
@@ -299,7 +300,8 @@ inline fn title_above(index: Index, line: Line) -> Span? {
 
   if line.from == 0 { return none }
   prove line_end(index.text, line.from - 1) == line.from - 1
-  (from, to) = (index.skip_decoration(try index.line_start(line.from - 1)), line.from - 1)
+  start = index.line_start(line.from - 1) else return plain.title_line(index.text, line.from - 1)
+  (from, to) = (index.skip_decoration(start), line.from - 1)
   if from < to { title_after_number(index, from, to) } else { none }
 }
 

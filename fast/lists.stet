@@ -10,7 +10,7 @@ import ../plain/choose/headed
 import ../plain/choose/lines
 import ../plain/choose/marks { are_marks_of }
 import ../plain/choose/noise as plain_noise
-import ../plain/choose/numbers { is_second_try }
+import ../plain/choose/numbers { is_number_or_book, is_second_try }
 import ../plain/choose/sections { Extent }
 import ../plain/choose/starts as plain_starts
 import ../plain/read/side_lists { SideList }
@@ -244,9 +244,12 @@ inline fn Choice.rank(self, text: Str, is_headed: Bool) -> Rank {
   claim terminates
 
   picked = @picks.entries()
+  numbered = picked.count(entry => is_list_number(text, entry.title))
+  has_only_numbers = numbered >= 2 and picked.all(entry => is_number_or_book(text, entry.title))
+  size = if has_only_numbers { numbered } else { picked.size }
   Rank {
     is_headed,
-    lines_explained: if @reading is :durations { picked.size + @skipped } else { picked.size },
-    has_only_numbers: picked.all(entry => is_list_number(text, entry.title)),
+    lines_explained: if @reading is :durations { size + @skipped } else { size },
+    has_only_numbers,
   }
 }

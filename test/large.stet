@@ -48,6 +48,18 @@ fn main() {
     "{count} chapters",
   )
   check("numbered times", lines(i => "{i % 999}. {hours(i)}\nPart"), count, "{count} chapters")
+  check(
+    "verses as titles",
+    lines(i => "{i % 999}. {hours(i)}\nJohn 3:16"),
+    count,
+    "{count} chapters",
+  )
+  check(
+    "many short lists after a numbered one",
+    lines(i => "{i % 999}. {hours(i)}") + "\n" + lines(i => "A 0:0{i % 2}"),
+    count,
+    "{count} chapters",
+  )
   check("empty pairs", "0:00 a (b{"()".repeat(count * 10)}\n1:00 B", 600, "2 chapters")
   check(
     "a long run of lookalikes",

@@ -4,6 +4,7 @@ import ./helpers { answer_to }
 
 test "a list may be missed" {
   expect answer_to("0:45 Soup / 7:10 Pie", 600) == "no_list"
+  expect answer_to("1. 3:45 / John 3:16 / 2. 4:10 / Noon / 3. 2:05 / Dusk", 600) == "scripture"
   expect answer_to("1：30", 600) == "no_times"
   expect answer_to("Suite 9:30 / Coda 0:31", 600) == "inconsistent"
 }

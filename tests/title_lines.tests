@@ -26,6 +26,19 @@ test "such a last title doesn't move the others" {
   )
 }
 
+test "a verse among numbered times is a title, and not a time of its own" {
+  expect_answer(
+    "1. 0:00 / Intro / 2. 1:32 / John 3:16 / 3. 4:10 / Pie",
+    "0:00 Intro; 1:32 John 3:16; 4:10 Pie",
+    [],
+  )
+  expect_answer(
+    "1. 0:00 / 2. 1:32 / John 3:16 / 3. 4:10",
+    "0:00 1.; 1:32 2.; 3:16 John; 4:10 3.",
+    [],
+  )
+}
+
 test "a line with any other time is no title" {
   line =
     each("Skip to 2:10", "Live 8:00 PM", "Kiel 28:25 Flensburg", "John 3:16 - 2:10", "John 22:16")
@@ -52,7 +65,9 @@ test "a list that was written with its titles on their own lines gives them back
   count: u8,
   as_durations: Bool,
 ) {
-  style = sim.one_of(["T / W", "W / T", "[T]\r / ► W\r", "N. T / W", "W / N. T"])
+  // Without a 0:00, numbered times among verses could be a reading list.
+  styles = ["T / W", "W / T", "[T]\r / ► W\r", "N. T / W", "W / N. T"]
+  style = sim.one_of(styles[..if as_durations { 3 } else { 5 }])
   var lines = List<Text>(), shown = List<Text>(), start = 0
   for i in 0..2 + count % 8 {
     (title, duration) = (any_title(), 100 + Sim.below(200))
@@ -62,5 +77,7 @@ test "a list that was written with its titles on their own lines gives them back
     start += duration
   }
 
-  expect_answer(lines.join(sim.one_of([" / ", " / (blank) / "])), shown.join("; "), [], start)
+  // In a shorter video, some starts and verses could add up to its length by chance.
+  text = lines.join(sim.one_of([" / ", " / (blank) / "]))
+  expect_answer(text, shown.join("; "), [], if as_durations { start } else { 36_000 })
 }

@@ -9,7 +9,7 @@ spec fn keeps_step(
   refused_size: Int,
 ) -> Bool {
   (if best is some(choice) { choice.is_like(search.best) } else { search.best.marks.is_empty() })
-    and rank == search.rank()
+    and rank == search.rank
     and refused_size == search.refused_size
     and search.reason == reason
 }
@@ -24,10 +24,10 @@ spec fn is_after_offer(next: Search, search: Search, choice: Choice, list: [Entr
   require are_in(list, search.text), are_sound(search.text, choice.picks.entries())
 
   is_headed = list is [first, ..] and headed.is_headed(search.text, first, search.asides)
-  won = winning_rank(search.text, choice, is_headed, list, search.rank(), search.refused_size)
+  won = winning_rank(search.text, choice, is_headed, list, search.rank, search.refused_size)
   rank = won else return next == search
   choice.is_like(next.best)
-    and next.rank() == rank
+    and next.rank == rank
     and next.reason == search.reason
     and next.refused_size == search.refused_size
 }
@@ -78,8 +78,7 @@ proof fn offers_durations(search: Search, tracks: [Entry], choice: Choice) {
 }
 
 proof fn short_layout_changes_nothing(search: Search, entries: [Entry], ends_in_time: Bool) {
-  require are_in(entries, search.text),
-    not search.rank().may_lose_to(entries.size, entries.size > 1)
+  require are_in(entries, search.text), not search.rank.may_lose_to(entries.size, entries.size > 1)
   claim search.after_layout(entries, ends_in_time) == search
 
   prove search.after_durations(tracks_of(search.text, entries, search.asides, search.video_seconds))
@@ -96,7 +95,7 @@ proof fn short_lists_change_nothing(
 ) {
   require are_in(entries, search.text),
     from <= entries.size,
-    not search.rank().may_lose_to(entries.size - from, entries.size - from > 1)
+    not search.rank.may_lose_to(entries.size - from, entries.size - from > 1)
   decreases max(entries.size - from, 0)
   claim search.after_lists(entries, from, ends_in_time) == search
 
@@ -140,7 +139,7 @@ proof fn only_block_changes_nothing(search: Search, entries: [Entry], ends_in_ti
   require are_in(entries, search.text),
     not entries.is_empty(),
     plain_blocks.end_of(entries, 0) == entries.size
-  require search.rank() == Rank {
+  require search.rank == Rank {
     is_headed: headed.is_headed(search.text, entries[0], search.asides),
     lines_explained: entries.size,
   }

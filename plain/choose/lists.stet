@@ -69,11 +69,13 @@ pub type Search {
   pub readonly asides: [SideList],
   pub readonly video_seconds: Int,
   pub readonly best: Choice = Choice {},
+  pub readonly rank: Rank = Rank {},
   pub readonly reason: NoChapters = :no_list,
   pub readonly refused_size: Size = 0,
 } where video_seconds > 0
   claim @best.marks.size != 1 and are_in_order_within(@best.marks, @video_seconds)
   claim are_titled_in(@best.marks, @text), are_asides_in(@asides, @text)
+  claim if @best.marks.is_empty() { @rank == Rank {} } else { @rank.lines_explained >= 2 }
 
 fn Search.try_layout(edit self, entries: [Entry], ends_in_time: Bool) {
   proved require are_in(entries, @text)
@@ -120,7 +122,7 @@ fn Search.try_starts(edit self, entries: [Entry], extent: Extent, ends_in_time: 
   claim terminates
 
   is_headed = extent.reach() > 1 and headed.is_headed(@text, entries[extent.from], @asides)
-  if not @rank().may_lose_to(extent.reach(), is_headed) { return }
+  if not @rank.may_lose_to(extent.reach(), is_headed) { return }
 
   list = entries[extent.from..extent.end]
   Lines { listed, count } = lines.of(@text, entries, extent, ends_in_time, @video_seconds)
@@ -138,9 +140,10 @@ fn Search.offer(edit self, take choice: Choice, list: [Entry]) {
   claim never panics
   claim terminates
 
-  may_have_been_refused = @refused_size > 0 and not @rank().has_only_numbers
+  may_have_been_refused = @refused_size > 0 and not @rank.has_only_numbers
   if may_have_been_refused and numbers.is_second_try(@text, list) { return }
-  if choice.rank(@text).beats(@rank()) { @best = choice }
+  rank = choice.rank(@text)
+  if rank.beats(@rank) { (@best, @rank) = (choice, rank) }
 }
 
 pub data Rank { is_headed: Bool = false, lines_explained: Int = 0, has_only_numbers: Bool = false }
@@ -156,19 +159,20 @@ pub inline fn Rank.may_lose_to(self, size: Size, is_headed: Bool) -> Bool {
   Rank { is_headed, lines_explained: size }.beats(self)
 }
 
-pub fn Search.rank(self) -> Rank {
-  if @best.marks.is_empty() { Rank {} } else { @best.rank(@text) }
-}
-
-// A list of durations only skips its total, which counts in its favor.
+// A list of durations only skips its total, which counts in its favor. Verses among numbered
+// times don't count, since they may be the titles of those.
 pub fn Choice.rank(self, text: Str) -> Rank {
   proved require are_titled_in(@marks, text)
   claim never panics
   claim terminates
 
+  numbered = @marks.count(mark => is_list_number(text, mark.title))
+  has_only_numbers =
+    numbered >= 2 and @marks.all(mark => numbers.is_number_or_book(text, mark.title))
+  size = if has_only_numbers { numbered } else { @marks.size }
   Rank {
     is_headed: @is_headed,
-    lines_explained: if @reading is :durations { @marks.size + @skipped } else { @marks.size },
-    has_only_numbers: @marks.all(mark => is_list_number(text, mark.title)),
+    lines_explained: if @reading is :durations { size + @skipped } else { size },
+    has_only_numbers,
   }
 }

@@ -2,7 +2,10 @@
 // time, whose title is on the line beside it.
 
 import ../read/entry { Entry, are_in }
-import ../scan
+import ../read/lookalikes
+import ../read/stamps { stamp_at }
+import ../read/titles { is_list_number }
+import ../scan { Span }
 
 // Says whether a list with no 0:00 is such a second reading. That leaves out the lines with no
 // title beside them, so what's left of a refused schedule could rise or add up by chance.
@@ -22,4 +25,16 @@ fn replaces_number(text: Str, entry: Entry) -> Bool {
   (time, title) = (entry.time.from, entry.title.from)
   text.bytes[..scan.skip_decoration_back(text, time)] is [.., '0'..='9']
     and text.bytes[min(time, title)..max(time, title)].has('\n')
+}
+
+// Recognizes the titles of "2. 1:30" and "John 3:16".
+pub fn is_number_or_book(text: Str, title: Span) -> Bool {
+  proved require title.is_in(text)
+  claim never panics
+  claim terminates
+
+  if is_list_number(text, title) { return true }
+  from = scan.skip_decoration(text, title.to)
+  colon = scan.first_colon(text, Span { from, to: from + 4 }) else return false
+  stamp_at(text, colon) is some(stamp) and lookalikes.of(text, stamp) == :scripture
 }

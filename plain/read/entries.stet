@@ -6,6 +6,7 @@ import ../../terms/times { is_in_sentence }
 import ../scan { Span }
 import ./entry { Entry, Layout, Line }
 import ./links { skip_links, starts_with_link }
+import ./lookalikes
 import ./model { are_items, are_stamps_of, entries_before, entries_of, is_stamp_of }
 import ./side_lists {
   Head, all_heads, head_above, head_at, head_on, heads_before, reads_head, skips_heads,
@@ -128,7 +129,7 @@ fn Layouts.add_neighbors(edit self, text: Str, line: Line, stamp: Stamp) {
 }
 
 // Returns the title on the line at a position, if there is such a line, and it has words but no
-// time of its own.
+// time of its own. It may hold verses.
 pub fn title_line(text: Str, at: Int) -> Span? {
   claim if result is some(title) {
     0 <= at <= text.size
@@ -142,7 +143,7 @@ pub fn title_line(text: Str, at: Int) -> Span? {
 
   if at < 0 or at > text.size { return none }
   span = scan.line_around(text, at)
-  has_time = scan.first_colon(text, span) is not none
+  has_time = stamps_in(text, span).any(stamp => lookalikes.of(text, stamp) != :scripture)
   if has_time or not has_words(text, span) { return none }
   titles.without_list_number(text, titles.trimmed(text, span))
 }
