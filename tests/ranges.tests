@@ -1,6 +1,8 @@
 // In a list that begins with a range from 0:00, no word makes a verse of a range's first time.
 
-import ./helpers { answer_to, expect_answer }
+import chapters
+import sim
+import ./helpers { answer_to, expect_answer, minutes, moments_in, skipped, unfolded }
 
 const menu = "0:00 Intro; 1:32 Mark; 4:10 Pie"
 
@@ -81,4 +83,32 @@ test "readings that are set apart after a list of ranges stay out of it" {
   readings = "John 5:16{each("-", " - ")}6:10 / Romans 8:28-9:10"
   expect answer_to("Intro 0:00 - 1:32 / Soup 1:32 - 4:10 / (blank) / {readings}", 900)
     == "0:00 Intro; 1:32 Soup"
+}
+
+const titles: List<Text> = ["Soup", "Mark", "My new job", "1 Cor.", "Who she is", "John 1:10,"]
+
+// Shows all of an answer.
+fn whole_answer(lines: Str) -> Text {
+  _ = chapters.find(unfolded(lines), 7200) catch _ { return answer_to(lines, 7200) }
+  "{answer_to(lines, 7200)} {moments_in(lines, 7200)} {skipped(unfolded(lines), 7200)}"
+}
+
+test "a list of ranges from 0:00 has the answer that its starts alone would" (count: u8) {
+  style = sim.one_of(["W T", "2. W T\r", "W\u{a0}T (live)", "W T www.a.example", "T W"])
+  dash = sim.one_of([" - ", "-", "–", " to ", " → "])
+  var ranges = "", starts = "", seconds = 0
+
+  // Beside a mistake, a note could take the rest of the list into a side list of its own.
+  has_mistakes = Sim.below(2) == 1
+  for i in 0..2 + count % 8 {
+    line = style.replace("W", sim.one_of(titles))
+    start = if has_mistakes and i > 0 and Sim.below(6) == 5 { 1 + Sim.below(900) } else { seconds }
+    note = if has_mistakes { "" } else { "Correction: {minutes(start + 1)} Salt / " }
+    gap = " / " + sim.one_of(["", "", "", "", "(blank) / ", "Part two / ", note])
+    ranges.add(line.replace("T", minutes(start) + dash + minutes(start + 1 + Sim.below(99))) + gap)
+    starts.add(line.replace("T", minutes(start)) + gap)
+    seconds += 2 + Sim.below(150)
+  }
+
+  expect whole_answer(ranges) == whole_answer(starts)
 }
