@@ -24,6 +24,7 @@
 Times and titles:
 - A time is `m:ss` or `h:mm:ss`, and its first number has up to three digits. A fraction of a second is dropped. That's a full stop and any digits, or after a time with hours, a comma and exactly three digits that don't start another time.
 - A range counts as its start. It's two rising times with a dash, a tilde, an arrow or `to` between them, and any spaces or tabs. Both times may have brackets, as in `[1:00] - [2:30]`, but not just one. The first may then be a link, as in `[1:00](https://a.example) - [2:30]`. Any other link between two times keeps them apart.
+- A verse isn't the start of a range, so `Mark 1:31 - 4:10` starts at 4:10. But in a list or a side list that begins with a range from 0:00, a range counts as its start whatever word comes before it. It's then a lookalike if its start alone would be.
 - Lines end with LF or CR LF.
 - Unless the whole list is on one line, a time has to start or end its line. A label such as `2.` or `Part 2:` may come before it, and after it a note in brackets, or `http://` or `https://` in lower case and anything else.
 - A line such as `Part 2 1:30 (Soup)` is read as the rest of its list is. If they're all like it, the titles are what's in brackets, unless that starts with a digit.
@@ -79,7 +80,7 @@ Durations:
 - A time within 5% of the video's length is the total, and not a chapter.
 
 Lookalikes:
-- A time is a lookalike if it's before `PM` or a time zone, or directly after a book of the Bible or a word such as `at`. One space of any kind may come between, but not a tab. Lookalikes are dropped from the ends of a list of starts, and kept in its middle.
+- A time is a lookalike if it's directly after a word such as `at`. One from 1:00 on, with no hours, is a lookalike too if it's under 24:00 and before `PM` or a time zone, or could be a verse of the book of the Bible that it's directly after. So `0:00 AM routine` isn't one. One space of any kind may come between, but not a tab. Lookalikes are dropped from the ends of a list of starts, and kept in its middle.
 - Three or more evenly spaced lines that rise from 0:00 inside the video keep the lookalikes at their ends, unless they're all lookalikes. But those at their end whose times could be quarter hours of the day are dropped, and counted in `skipped`.
 - Lookalikes include all the times in `8:00-9:30 PM`, `John 3:16-4:10` and `John 3:16-18, 4:10`, up to a reference's 17th number. With spaces around the dash, the time of day or the verse is read as a title.
 - A list of starts that begins after the first minute is refused if a quarter of its lines are lookalikes or mention a score, or if all its times could be quarter hours of the day.

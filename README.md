@@ -92,7 +92,7 @@ A description can't always settle what its writer meant. Here " / " separates li
 - **A verse or a sentence directly under a list can join it,** if the list starts at 0:00, as in `Intro 0:00 / Soup 1:32 / John 3:16`. So can a time of day that isn't a quarter hour, such as `8:05 PM Live`.
 - **A schedule that starts before 17:00 can join a list** that starts at 0:00, as in `0:00 Intro / 1:32 Soup / (blank) / 9:00 Keynote / 12:30 Lunch`. From 17:00 on it's the other way round, and `17:00 Outro` in that place is dropped without being counted.
 - **A mistyped time costs its chapter,** and is counted in `skipped`. Beside a break in a list's last three lines it may end the list, and then isn't: `0:00 Intro / 1:32 Soup / 2:10 Pie / (blank) / 0:20 Tea / 5:10 Outro` ends with Pie.
-- **A line with two times may be read by the wrong one.** `2:05 - 2:50 PM Keynote` starts a chapter at 2:05, and both `Mark 1:31 - 4:10` and `Soup 1:30 (4:10)` start one at 4:10.
+- **A line with two times may be read by the wrong one.** `2:05 - 2:50 PM Keynote` starts a chapter at 2:05, and both `Mark 1:31 - 4:10` and `Soup 1:30 (4:10)` start one at 4:10. In a list that begins with a range from 0:00, that `Mark` starts at 1:31.
 - **With words on both sides of a time, its title is the later ones.** `Intro / 0:00 / Soup / 1:30 / Thanks` is titled Soup and Thanks.
 - **Adding up is enough for durations.** `18:00 Doors / 19:30 Show` is a list in a video of 37:30. And a track that fills 95% of its video is taken for the total, so `Suite 9:30 / Coda 0:31` is refused in one of 10:00.
 - **A last line that ends in a time is dropped after a list's only break,** and isn't counted, since it has the shape of a result such as `Kiel - Flensburg 28:25`. `Intro 0:00 / Soup 1:32 / (blank) / Outro 6:00` ends with Soup, though `6:00 Outro` would be kept. A note such as `Correction: 1:50 Salt` is a break too.
@@ -145,7 +145,7 @@ The proofs stop there, and these are only tested:
 - That a description with no heading has no moments, and the answer that it had before headings were read. The older tests hold it to those answers, and a comparison with the older code, which isn't part of the gate, found no change in 985,000 generated descriptions.
 - That a line of decoration counts as blank between a heading and its list.
 - That a description with no link, and no line of decoration under a heading, has the answer that it had before links were left out. The older tests hold it to those answers, and a comparison with the older code, which isn't part of the gate, found no such change in 600,000 generated descriptions.
-- That even lines which rise from 0:00 keep their lookalikes (lines with ranges may not: see REVIEWS.md), that a list from 0:00 keeps its round ending, and that a numbered schedule is still refused with titles beside it.
+- That even lines which rise from 0:00 keep their lookalikes, that a list from 0:00 keeps its round ending, and that a numbered schedule is still refused with titles beside it.
 - That sentences such as `He falls at 1:12`, which end in their times, aren't a list by themselves. Only a few English words give those away, and they can still join a list (see Limits).
 - That `See 1:30 - 2:00 for the soup` and `By 1:30 (or so) we eat` make no chapter, and that a range's chapter starts at its first time.
 - What the two scans share: the lists of words and ornaments, most thresholds, and the rules for headings, for side lists, for moments, for links, for remarks, for spaces, for ranges of hours or verses, for a mistake beside a break, for what a list from 0:00 keeps, for numbered times, for fractions, for marks around a title and for digits that are part of a word. A slip there would change both alike, so the tests in tests/ spell them out again.

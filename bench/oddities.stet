@@ -69,6 +69,8 @@ fn any_pattern(edit rng: Rng) -> Text {
     "T W\u{3000}",
     "T - T W\n",
     "W T?T\n",
+    "?Mark T - T\n",
+    "T-T W Mark. ",
     "W [T]\t―\u{a0}[T]\n",
     "T W T\n",
     "W T (W)\n",

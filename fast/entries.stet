@@ -6,8 +6,9 @@
 part proofs/entries
 
 import ../plain/choose/asides { are_in_order, entries_left, entries_outside, is_left }
+import ../plain/choose/ranges
 import ../plain/read/entries as plain { Place }
-import ../plain/read/entry { Entry, Layout, Line }
+import ../plain/read/entry { Entry, Layout, Line, are_in }
 import ../plain/read/links { LineLinks, has_link_mark, may_be_in_link }
 import ../plain/read/model {
   are_stamps_before, are_stamps_of, entries_before, entries_of, is_stamp_of, stamps_from, stamps_of,
@@ -68,7 +69,16 @@ pub inline fn Layouts.are_short_after(self, layout: Size) -> Bool {
   longest < 2
 }
 
-pub fn Layouts.without(self, asides: [SideList]) -> Layouts {
+pub inline fn Layouts.reread_ranges(edit self, text: Str) {
+  proved require are_in(@lists[Int(Layout.time_last)], text)
+  claim never panics
+  claim terminates
+
+  edit ending = @lists[Int(Layout.time_last)]
+  if ending.any(entry => entry.stamp().opens_ranges()) { ending = ranges.reread(text, ending) }
+}
+
+pub fn Layouts.without(self, text: Str, asides: [SideList]) -> Layouts {
   proved require are_in_order(asides)
   claim every k in 0..5 {
     result.lists[k] == @lists[k].filter(entry => is_left(entry, asides))
@@ -79,6 +89,7 @@ pub fn Layouts.without(self, asides: [SideList]) -> Layouts {
 
   var left = Layouts { may_have_other_times: @may_have_other_times }
   for k in 0..5 { left.lists[k] = entries_outside(@lists[k], asides) }
+  left.reread_ranges(text)
 
   left
 }
@@ -381,7 +392,8 @@ simd fn add_any_line(
     prove stamps_from(text, span, stamp.span.to, expected) == stamps_of(text, span)
     proof passes_to_stop(text, span, stamp.span.to, expected)
     advance(edit stop, index.next_stop(stamp.span.to))
-    if latest is some(start) and forms_range(index, start, stamp) {
+    is_among_ranges = earlier is [first, ..] and first.opens_ranges()
+    if latest is some(start) and forms_range(index, start, stamp, is_among_ranges) {
       latest = Stamp {
         ..start,
         span: Span { from: start.span.from, to: stamp.span.to },

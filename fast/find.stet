@@ -51,10 +51,11 @@ simd fn find_in(description: Str, video_seconds: Int) -> ChapterList fails NoCha
 
   index = bitmaps.index(description)
   var heads = List<Head>()
-  layouts = entries.by_layout(index, edit heads)
+  var layouts = entries.by_layout(index, edit heads)
   if not layouts.has_times() { fail :no_times }
   if heads.is_empty() {
     proof plain_asides.no_heads_change_nothing(description, video_seconds)
+    layouts.reread_ranges(description)
     return find_beside(description, index, layouts, [], video_seconds)
   }
 
@@ -87,13 +88,19 @@ simd fn find_among_side_lists(
     layouts.lists[Int(Layout.one_line)],
     video_seconds,
   )
-  find_beside(description, index, layouts.without(asides), asides, video_seconds) catch _ {
+  find_beside(
+    description,
+    index,
+    layouts.without(description, asides),
+    asides,
+    video_seconds,
+  ) catch _ {
     proof plain_asides.corrections_are_in(description, asides)
     corrections = corrections_in(asides)
     find_beside(
       description,
       index,
-      layouts.without(corrections),
+      layouts.without(description, corrections),
       corrections,
       video_seconds,
     ) catch reason {

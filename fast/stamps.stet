@@ -75,9 +75,9 @@ const may_continue: [Bool; 256] = tables.filled_by(byte => {
 const may_go_on: [Bool; 256] = tables.filled_by(byte => u8(byte) is '0'..='9' | ':' | '.' | ',')
 
 // Says whether two stamps of one line, with none between them, are the ends of a range.
-pub inline fn forms_range(index: Index, start: Stamp, end: Stamp) -> Bool {
+pub inline fn forms_range(index: Index, start: Stamp, end: Stamp, is_among_ranges: Bool) -> Bool {
   proved require plain.are_neighbors(index.text, start, end), index.covers(start.span.to)
-  claim result == plain.forms_range(index.text, start, end)
+  claim result == plain.forms_range(index.text, start, end, is_among_ranges)
   claim never panics
 
   proof plain.range_marks_are_not_words(index.text, start.span.to, end.span.from)
@@ -88,7 +88,7 @@ pub inline fn forms_range(index: Index, start: Stamp, end: Stamp) -> Bool {
       or plain.has_linked_range_mark(text, gap))
     and start.seconds < end.seconds
     and not start.is_range
-    and not lookalikes.is_scripture(text, start)
+    and (is_among_ranges or not lookalikes.is_scripture(text, start))
     and not lookalikes.is_time_of_day(text, end)
 }
 

@@ -77,6 +77,12 @@ fn main() {
   check("many round endings", lines(_ => "0:00 A\n0:42 B\n\n6:00 C"), 600, "3 chapters")
   check("bare times", lines(i => hours(i)), count, "no_list")
   check("one line of ranges", "0:10 to 0:20, ".repeat(count), 600, "no_list")
+  check(
+    "ranges after a book's name",
+    "A 0:00-0:01\n" + lines(i => "Mark {if i % 2 == 0 { "1:01" } else { "1:02" }} - 2:00"),
+    600,
+    "inconsistent",
+  )
   check("one reference", "John {"3:16-4:10,".repeat(count)}", 600, "no_list")
   check("a long album", lines(_ => "Part 0:01"), count, "{count} chapters")
   check("long numbers", "{"1".repeat(count)}:1 0:00.{"1".repeat(count)}:10", 600, "no_list")

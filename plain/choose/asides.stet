@@ -10,6 +10,7 @@ import ../read/stamps { stamps_in }
 import ../scan { Span }
 import ./blocks { max_lines_between }
 import ./notes
+import ./ranges
 import ./reasons { NoChapters }
 import ./sections
 
@@ -28,8 +29,11 @@ pub fn of(
   claim terminates
 
   var found = List<SideList>()
+  if heads.is_empty() { return found }
+
+  with_ranges = ranges.reread(text, time_last)
   var starting = Reader { rest: time_first, ends_in_time: false }
-  var ending = Reader { rest: time_last, ends_in_time: true }
+  var ending = Reader { rest: with_ranges, ends_in_time: true }
   for i, head in heads {
     invariant every list in found { i == heads.size or list.span.to < heads[i].span.from }
 
@@ -39,7 +43,7 @@ pub fn of(
     if is_section and head.kind is not :correction { continue }
 
     (next_line, next_head) = (head.span.to + 1, heads.get(i + 1)?.span.from else (text.size + 1))
-    is_alone = next_line == next_head or notes.stands_alone(text, head, found)
+    is_alone = next_line == next_head or notes.stands_alone(text, head, found, with_ranges)
     list = side_lists.list_of(text, head, if is_alone { next_line } else { next_head })
     starting.skip_to(list.span.to)
     ending.skip_to(list.span.to)

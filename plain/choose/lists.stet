@@ -15,6 +15,7 @@ import ./lines { Lines }
 import ./marks { Mark, are_in_order_within, are_titled_in }
 import ./noise
 import ./numbers
+import ./ranges
 import ./reasons { NoChapters }
 import ./sections { Extent }
 import ./starts
@@ -56,7 +57,8 @@ pub fn best(text: Str, layouts: Layouts, asides: [SideList], video_seconds: Int)
     invariant search == search_of(text, asides, video_seconds, i)
 
     proof entries_left_are_sound(text, layout, asides)
-    search.try_layout(entries_outside(layouts.entries(layout), asides), layout is :time_last)
+    (left, ends_in_time) = (entries_outside(layouts.entries(layout), asides), layout is :time_last)
+    search.try_layout(if ends_in_time { ranges.reread(text, left) } else { left }, ends_in_time)
   }
 
   if search.best.marks.is_empty() { fail search.reason }

@@ -169,7 +169,7 @@ pub spec fn with_stamp(text: Str, line: Span, found: [Stamp], stamp: Stamp) -> [
   require every earlier in found { earlier.span.to < stamp.span.from }
   claim are_stamps_before(text, line, stamp.span.to, result)
 
-  if found.last() is some(start) and forms_range(text, start, stamp) {
+  if found.last() is some(start) and forms_range(text, start, stamp, found[0].opens_ranges()) {
     found[..found.size - 1] + [start.until(stamp)]
   } else {
     found + [stamp]

@@ -9,7 +9,7 @@ import ../../terms/times { digits_end, digits_start, has_word_after, number_in, 
 import ../scan { Span }
 import ./links { LineLinks, link_at }
 import ./lookalikes
-import ./model { are_stamps_before, stamps_from, stamps_of, with_stamp }
+import ./model { are_stamps_before, are_stamps_of, stamps_from, stamps_of, with_stamp }
 
 // A stamp's first number has at most three digits.
 pub const seconds_limit = 1000 * 3600
@@ -67,7 +67,7 @@ pub fn stamps_in(text: Str, line: Span) -> List<Stamp> {
 
     scan.advance(edit from, stamp.span.to)
     spec expected = with_stamp(text, line, stamps, stamp)
-    if stamps.last() is some(start) and forms_range(text, start, stamp) {
+    if stamps.last() is some(start) and forms_range(text, start, stamp, stamps[0].opens_ranges()) {
       stamps[stamps.size - 1] = start.until(stamp)
     } else {
       stamps.push(stamp)
@@ -76,6 +76,27 @@ pub fn stamps_in(text: Str, line: Span) -> List<Stamp> {
     prove stamps == expected
   }
 }
+
+// Reads a line of a list that begins with a range from 0:00. Only its last two times can have been
+// kept apart by a word that would end its title.
+pub fn stamps_among_ranges(text: Str, line: Span) -> List<Stamp> {
+  require line.is_in(text), line.to == text.size or text[line.to] == '\n'
+  proved require is_line(text, line)
+  claim are_stamps_of(text, line, result)
+  claim never panics
+  claim terminates
+
+  var stamps = stamps_in(text, line)
+  if stamps is [.., start, end] and not end.is_range and forms_range(text, start, end, true) {
+    range = start.until(end)
+    stamps.truncate(stamps.size - 2)
+    stamps.push(range)
+  }
+
+  stamps
+}
+
+pub inline fn Stamp.opens_ranges(self) -> Bool { @is_range and @seconds == 0 }
 
 // Nothing inside a link is a time.
 pub inline fn outside(edit links: LineLinks, text: Str, found: Stamp?) -> Stamp? {
@@ -137,7 +158,8 @@ pub spec fn are_neighbors(text: Str, start: Stamp, end: Stamp) -> Bool {
     and is_on_one_line(text, start.span.from, end.span.to)
 }
 
-pub fn forms_range(text: Str, start: Stamp, end: Stamp) -> Bool {
+// After a range from 0:00, no word makes a verse of the start.
+pub fn forms_range(text: Str, start: Stamp, end: Stamp, is_among_ranges: Bool) -> Bool {
   proved require are_neighbors(text, start, end)
   claim if result { start.until(end).is_in(text) }
   claim never panics
@@ -148,7 +170,7 @@ pub fn forms_range(text: Str, start: Stamp, end: Stamp) -> Bool {
   (has_range_mark(text, gap) or has_linked_range_mark(text, gap))
     and start.seconds < end.seconds
     and not start.is_range
-    and lookalikes.of(text, start) != :scripture
+    and (is_among_ranges or lookalikes.of(text, start) != :scripture)
     and lookalikes.of(text, end) != :time_of_day
 }
 

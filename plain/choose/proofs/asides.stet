@@ -52,7 +52,8 @@ pub spec fn is_left(entry: Entry, asides: [SideList]) -> Bool {
 pub spec fn entries_left(text: Str, layout: Layout, asides: [SideList]) -> [Entry] {
   opaque
 
-  all_entries(text, layout).filter(entry => is_left(entry, asides))
+  left = all_entries(text, layout).filter(entry => is_left(entry, asides))
+  if layout is :time_last and are_in(left, text) { ranges.reread(text, left) } else { left }
 }
 
 pub proof fn can_read_side_lists(text: Str) {
