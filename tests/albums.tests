@@ -1,0 +1,73 @@
+// A lookalike that's set apart from an album is no track, unless the album needs it.
+
+import chapters
+import ./helpers { answer_to, expect_answer, unfolded }
+
+const album = "Dawn 3:45 / Noon 4:10 / Dusk 2:05"
+const tracks = "0:00 Dawn; 3:45 Noon; 7:55 Dusk"
+const sorry = "Sorry for the glitch at 0:09"
+
+fn expect_tracks(lines: Str, shown: Str, video_seconds: Int = 600) {
+  expect_answer(lines, shown, [], video_seconds)
+  expect chapters.find(unfolded(lines), video_seconds).reading == :durations
+}
+
+test "a sentence before or after an album is no track" {
+  lines = each(album, "{sorry} / (blank) / {album}", "{album} / (blank) / {sorry}")
+  expect_tracks(lines, tracks, each(600, 603))
+}
+
+test "that holds under a heading, and if the tracks have blank lines between them" {
+  spaced = album.replace(" / ", " / (blank) / ")
+  longer = "{"Words / ".repeat(9)}A 2:00 / B 2:00 / C 2:00 / D 2:00 / E 2:00"
+  lines = each(
+    "Tracklist / {sorry} / (blank) / {album}",
+    "{longer} / {"Words / ".repeat(9)}Tracklist / {album} / (blank) / {sorry}",
+    "The solo is at 1:12 / (blank) / {spaced}",
+    "{spaced} / (blank) / Live at 10:00",
+  )
+  expect_tracks(lines, tracks)
+}
+
+test "a sentence doesn't take the place of a short track" {
+  expect_tracks(
+    "Sorry for the glitch at 0:19 / (blank) / Dawn 3:45 / Noon 4:10 / Dusk 1:57 / (blank) / Outro 0:08",
+    "{tracks}; 9:52 Outro",
+  )
+}
+
+test "a lookalike that the album needs is a track" {
+  expect_tracks(
+    "Dawn 3:45 / Noon 4:10 / (blank) / Song for John 2:05",
+    "0:00 Dawn; 3:45 Noon; 7:55 Song for John",
+  )
+  expect_tracks("Who it is 0:01 / (blank) / A 5:00 / B 5:07", "0:00 Who it is; 0:01 A; 5:01 B")
+}
+
+test "so is any other line that's set apart" {
+  expect_tracks("Dawn 3:45 / Noon 4:10 / Dusk 1:57 / (blank) / Outro 0:08", "{tracks}; 9:52 Outro")
+}
+
+test "so is a lookalike between tracks, or with no blank line between it and them" {
+  expect_tracks(
+    "Dawn 3:45 / (blank) / Who it is 0:02 / (blank) / Noon 6:13",
+    "0:00 Dawn; 3:45 Who it is; 3:47 Noon",
+  )
+  expect_tracks(
+    "Dawn 3:45 / Noon 6:13 / {each("", "B / ")}Who it is 0:02 / (blank) / (blank) / Single 2:59",
+    "0:00 Dawn; 3:45 Noon; 9:58 Who it is",
+  )
+}
+
+test "a sentence doesn't leave other stray times to join an album" {
+  lines = each(
+    "{album} / Thanks / {sorry} / (blank) / Our single 2:59",
+    "Our single 2:59 / (blank) / {sorry} / Side A / {album}",
+  )
+  expect_tracks(lines, tracks)
+}
+
+test "a part of a reading list is no album" {
+  verses = "Juan 2:10 / John 3:16 / Juan 4:10 / Juan 5:50 / Luke 4:10 / Juan 1:10"
+  expect answer_to(verses.replace(" / ", " / (blank) / "), 600) == "scripture"
+}
