@@ -1,7 +1,8 @@
 // A lookalike that's set apart from an album is no track, unless the album needs it.
 
 import chapters
-import ./helpers { answer_to, expect_answer, unfolded }
+import sim
+import ./helpers { answer_to, expect_answer, minutes, unfolded }
 
 const album = "Dawn 3:45 / Noon 4:10 / Dusk 2:05"
 const tracks = "0:00 Dawn; 3:45 Noon; 7:55 Dusk"
@@ -70,4 +71,30 @@ test "a sentence doesn't leave other stray times to join an album" {
 test "a part of a reading list is no album" {
   verses = "Juan 2:10 / John 3:16 / Juan 4:10 / Juan 5:50 / Luke 4:10 / Juan 1:10"
   expect answer_to(verses.replace(" / ", " / (blank) / "), 600) == "scripture"
+}
+
+// Returns up to three sentences, most of whose times could hide in an album's slack.
+fn sentences() -> List<Text> {
+  List.filled_by(Sim.below(4), _ => {
+    "{sim.one_of(["Sorry at", "Skip to"])} {minutes(Sim.below(sim.one_of([10, 60, 900])))}"
+  })
+}
+
+test "sentences that are set apart from an album leave it as it was written" (count: u8) {
+  gap = sim.one_of([" / ", "\r / ", " / (blank) / ", " / By me / "])
+  var lines = List<Text>(), shown = List<Text>(), start = 0
+  for i in 0..3 + count % 12 {
+    seconds = 100 + Sim.below(300)
+    title = if i == 1 { sim.one_of(["Noon", "Who it is"]) } else { "Dawn" }
+    lines.push("{title} {minutes(seconds)}")
+    shown.push("{minutes(start)} {title}")
+    start += seconds
+  }
+
+  between = sim.one_of([" / ", " / (blank) / ", " / Words / Words / "])
+  (before, after) = (sentences().join(between), sentences().join(between))
+  heading = sim.one_of(["", "Tracklist / ", "Side A / "])
+  text =
+    "{before} / (blank) / {heading}{lines.join(gap)} / {sim.one_of(["(blank)", " \r"])} / {after}"
+  expect_tracks(text, shown.join("; "), start + sim.one_of([0, 3, -3, 9, -9]))
 }
