@@ -43,7 +43,7 @@ Or try the demo, which takes a video's length in seconds and reads its descripti
 `find(description, video_seconds)` keeps no state and uses no ports. Its answer has:
 - `chapters`, each with a `start` and an `end` in seconds, a `title` that borrows from the description, and `title_at`, the title's byte offset there.
 - `reading`, which says whether the times were `:starts` or `:durations`.
-- `skipped`, the number of the list's lines that were left out, such as a mistyped time or an album's total. Lines that are set apart after the list, and taken for something else, aren't counted, and nor are those of a side list.
+- `skipped`, the number of the list's lines that were left out, such as a mistyped time or an album's total. Lines that are set apart from the list, and taken for something else, aren't counted, and nor are those of a side list.
 - `moments`, one for each timed line of a side list that was set aside, in order of time. Each has a `kind`, a `start` in seconds, a `title` and `title_at` as a chapter does, and `chapter`, the position from 0 of the chapter that it falls in, or none if it's before the first.
 
 If there are no chapters, it fails with a `NoChapters`:

@@ -13,6 +13,7 @@ import ../plain/choose/noise as plain_noise
 import ../plain/choose/numbers { is_number_or_book, is_second_try }
 import ../plain/choose/sections { Extent }
 import ../plain/choose/starts as plain_starts
+import ../plain/choose/strays
 import ../plain/read/side_lists { SideList }
 import ../plain/read/sound { are_sound }
 import ../plain/choose/reasons { NoChapters }
@@ -191,7 +192,13 @@ inline fn find_tracks(
   claim terminates
 
   longest = durations.find_list(entries, cuts, video_seconds)
-  tracks = plain_durations.prefer_headed(text, entries, longest, asides, video_seconds)
+  album = if noise.may_have_strays(text, entries) {
+    strays.prefer_none(text, entries, longest, asides, video_seconds)
+  } else {
+    longest
+  }
+
+  tracks = plain_durations.prefer_headed(text, entries, album, asides, video_seconds)
   proof if not tracks.is_empty() { parts_are_in(text, tracks, entries) }
 
   tracks

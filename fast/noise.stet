@@ -4,6 +4,7 @@ part proofs/noise
 
 import ../plain/choose/noise as plain { without_lookalike_ends }
 import ../plain/choose/reasons { NoChapters }
+import ../plain/choose/strays
 import ../plain/read/lookalikes as plain_lookalikes { is_quarter_hour }
 import ../plain/read/entry { Entry, are_in, is_part_of }
 import ./lookalikes
@@ -34,6 +35,21 @@ pub inline fn trimmed(text: Str, list: [Entry]) -> [Entry] {
   }
 
   list[from..to]
+}
+
+pub inline fn may_have_strays(text: Str, entries: [Entry]) -> Bool {
+  proved require are_in(entries, text)
+  claim result == strays.may_be_among(text, entries)
+  claim never panics
+  claim terminates
+
+  for i, entry in entries {
+    if strays.is_beside_gap(entries, i) and lookalikes.of(text, entry.stamp()) is not none {
+      return true
+    }
+  }
+
+  false
 }
 
 // Refuses a list if a quarter or more of its lines look like something else, and says what the

@@ -85,6 +85,12 @@ fn main() {
   )
   check("one reference", "John {"3:16-4:10,".repeat(count)}", 600, "no_list")
   check("a long album", lines(_ => "Part 0:01"), count, "{count} chapters")
+  check(
+    "many sentences around an album",
+    lines(i => if i == count / 2 { "A 5:00\nB 5:00\n" } else { "Sorry at 0:01\n" }),
+    600,
+    "2 chapters",
+  )
   check("long numbers", "{"1".repeat(count)}:1 0:00.{"1".repeat(count)}:10", 600, "no_list")
   check("near misses of a score", "2:10 {"scor".repeat(count)}", 600, "no_list")
   check("blank lines", "0:00 A{"\n".repeat(count * 10)}1:00 B", 600, "no_list")

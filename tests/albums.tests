@@ -73,10 +73,16 @@ test "a part of a reading list is no album" {
   expect answer_to(verses.replace(" / ", " / (blank) / "), 600) == "scripture"
 }
 
+test "a sentence at 0:00 is no track, but even lines that rise from it are starts" {
+  expect_tracks("Sorry at 0:00 / {album}".replace(" / ", " / (blank) / "), tracks)
+  rising = "Sorry at 0:00 / A 0:50 / B 3:10 / C 6:00".replace(" / ", " / (blank) / ")
+  expect answer_to(rising, 600) == "0:00 Sorry at; 0:50 A; 3:10 B; 6:00 C"
+}
+
 // Returns up to three sentences, most of whose times could hide in an album's slack.
 fn sentences() -> List<Text> {
   List.filled_by(Sim.below(4), _ => {
-    "{sim.one_of(["Sorry at", "Skip to"])} {minutes(Sim.below(sim.one_of([10, 60, 900])))}"
+    "{sim.one_of(["Sorry at", "Skip to"])} {minutes(1 + Sim.below(sim.one_of([10, 60, 900])))}"
   })
 }
 

@@ -109,7 +109,8 @@ spec fn tracks_of(text: Str, entries: [Entry], asides: [SideList], video_seconds
   claim are_in(result, text), result.size <= entries.size
 
   longest = plain_durations.find_list(entries, video_seconds)
-  plain_durations.prefer_headed(text, entries, longest, asides, video_seconds)
+  album = strays.prefer_none(text, entries, longest, asides, video_seconds)
+  plain_durations.prefer_headed(text, entries, album, asides, video_seconds)
 }
 
 proof fn short_layouts_change_nothing(

@@ -10,6 +10,7 @@ import ./blocks
 import ./headed { is_headed }
 import ./marks { Mark, are_in_order_within, are_marks_of, sum_of }
 import ./noise
+import ./strays
 
 // Returns the longest stretch of whole blocks that adds up to the video's length, which may be
 // empty. A part of a block won't do, since too many of those would add up by chance.
@@ -73,7 +74,8 @@ pub inline fn prefer_headed(
     return longest
   }
 
-  list = find_headed_list(text, entries, asides, video_seconds)
+  headed = find_headed_list(text, entries, asides, video_seconds)
+  list = strays.prefer_none(text, headed, headed, asides, video_seconds)
   is_list = noise.trimmed(text, list).size >= 2 and marks_of(list, video_seconds) is not none
   if is_list { list } else { longest }
 }

@@ -19,6 +19,7 @@ import ./ranges
 import ./reasons { NoChapters }
 import ./sections { Extent }
 import ./starts
+import ./strays
 
 // What the times in a list turned out to mean.
 pub type Reading = starts | durations
@@ -88,7 +89,8 @@ fn Search.try_layout(edit self, entries: [Entry], ends_in_time: Bool) {
   // Durations go first, to win a tie. A few times often rise by chance, but seldom add up by
   // chance.
   longest = durations.find_list(entries, @video_seconds)
-  @try_durations(durations.prefer_headed(@text, entries, longest, @asides, @video_seconds))
+  album = strays.prefer_none(@text, entries, longest, @asides, @video_seconds)
+  @try_durations(durations.prefer_headed(@text, entries, album, @asides, @video_seconds))
 
   var from: Size = 0
   while from < entries.size {

@@ -18,7 +18,8 @@ pub spec fn Search.after_layout(self, entries: [Entry], ends_in_time: Bool) -> S
 
   if not are_in(entries, @text) { return self }
   longest = durations.find_list(entries, @video_seconds)
-  @after_durations(durations.prefer_headed(@text, entries, longest, @asides, @video_seconds))
+  album = strays.prefer_none(@text, entries, longest, @asides, @video_seconds)
+  @after_durations(durations.prefer_headed(@text, entries, album, @asides, @video_seconds))
     .after_lists(entries, 0, ends_in_time)
 }
 
