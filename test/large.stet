@@ -81,7 +81,7 @@ fn main() {
     "ranges after a book's name",
     "A 0:00-0:01\n" + lines(i => "Mark {if i % 2 == 0 { "1:01" } else { "1:02" }} - 2:00"),
     600,
-    "inconsistent",
+    "3 chapters",
   )
   check("one reference", "John {"3:16-4:10,".repeat(count)}", 600, "no_list")
   check("a long album", lines(_ => "Part 0:01"), count, "{count} chapters")
@@ -160,8 +160,8 @@ fn check_headings() {
   )
   check(
     "many notes in a row",
-    "0:00 A\n" + lines(i => "Correction: X {hours(i + 1)}") + "\n{hours(count + 1)} B",
-    count + 2,
+    list + lines(i => "Correction: X {hours(i + 62)}") + "\n{hours(count + 62)} C",
+    count + 63,
     "2 chapters, {count} moments",
   )
   check(
