@@ -9,7 +9,7 @@ import ../plain/choose/asides { are_in_order, entries_left, entries_outside, is_
 import ../plain/choose/ranges
 import ../plain/read/entries as plain { Place }
 import ../plain/read/entry { Entry, Layout, Line, are_in }
-import ../plain/read/links { LineLinks, has_link_mark, may_be_in_link }
+import ../plain/read/links { LineLinks, is_in_link, may_be_in_link }
 import ../plain/read/model {
   are_stamps_before, are_stamps_of, entries_before, entries_of, is_stamp_of, stamps_from, stamps_of,
 }
@@ -182,10 +182,9 @@ inline fn add_short_line(
 
   proof lines_are_covered(index, from)
   stamp = try usual_stamp_at(index.text, from + head.stops.trailing_zeros())
-  if may_be_in_link(index.text, stamp.span.from)
-      and has_link_mark(index.text, Span { from, to: stamp.span.from }) {
-    return none
-  }
+
+  starts_line = from + head.ink.trailing_zeros() == stamp.span.from
+  if not starts_line and may_follow_link(index, from, stamp) { return none }
 
   tail = index.window(stamp.span.to)
   proof finds_stop(index, tail, stamp.span.to)
@@ -198,6 +197,17 @@ inline fn add_short_line(
   add_from_masks(edit layouts, index, line, stamp, head, tail)
   proof is_read_past(old layouts, layouts, index.text, line)
   line.to
+}
+
+// The line starts at `from`. A bracket directly before the stamp can't be a link's mark.
+inline fn may_follow_link(index: Index, from: Size, stamp: Stamp) -> Bool {
+  proved require stamp.is_in(index.text), index.covers(from), index.covers(stamp.span.from)
+  proved require from == line_start(index.text, stamp.span.from)
+  claim result or not is_in_link(index.text, stamp.span.from)
+  claim never panics
+
+  index.may_have_special(Span { from, to: max(from, stamp.span.from - 1) })
+    and may_be_in_link(index.text, stamp.span.from)
 }
 
 // Does what `add_line` does, given the windows at the line's start and the stamp's end.

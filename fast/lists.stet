@@ -192,7 +192,7 @@ inline fn find_tracks(
   claim terminates
 
   longest = durations.find_list(entries, cuts, video_seconds)
-  album = if noise.may_have_strays(text, entries) {
+  album = if noise.may_have_strays(text, entries, cuts) {
     strays.prefer_none(text, entries, longest, asides, video_seconds)
   } else {
     longest

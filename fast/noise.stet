@@ -7,6 +7,7 @@ import ../plain/choose/reasons { NoChapters }
 import ../plain/choose/strays
 import ../plain/read/lookalikes as plain_lookalikes { is_quarter_hour }
 import ../plain/read/entry { Entry, are_in, is_part_of }
+import ./blocks { Block, are_blocks_of, end_of_first }
 import ./lookalikes
 import ./picks { are_rising }
 
@@ -37,14 +38,19 @@ pub inline fn trimmed(text: Str, list: [Entry]) -> [Entry] {
   list[from..to]
 }
 
-pub inline fn may_have_strays(text: Str, entries: [Entry]) -> Bool {
-  proved require are_in(entries, text)
+pub inline fn may_have_strays(text: Str, entries: [Entry], blocks: [Block]) -> Bool {
+  proved require are_in(entries, text), are_blocks_of(blocks, entries)
   claim result == strays.may_be_among(text, entries)
   claim never panics
   claim terminates
 
-  for i, entry in entries {
-    if strays.is_beside_gap(entries, i) and lookalikes.of(text, entry.stamp()) is not none {
+  if not strays.have_room(entries) { return false }
+  for i, block in blocks {
+    invariant strays.may_be_among.given(text, entries).after(i).from == end_of_first(blocks, i)
+
+    prove block.is_of(entries) and block.from == end_of_first(blocks, i)
+    if lookalikes.of(text, entries[block.from].stamp()) is not none
+        or lookalikes.of(text, entries[block.to - 1].stamp()) is not none {
       return true
     }
   }

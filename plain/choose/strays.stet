@@ -10,7 +10,7 @@ import ./blocks
 import ./durations { slack, total_of }
 
 // Returns the stretch that adds up with the fewest strays, or else the `longest`.
-pub inline fn prefer_none(
+pub fn prefer_none(
   text: Str,
   entries: [Entry],
   longest: [Entry],
@@ -31,23 +31,30 @@ pub inline fn prefer_none(
   if list.is_empty() { longest } else { list }
 }
 
+// Strays only matter at the ends of a block.
 pub fn may_be_among(text: Str, entries: [Entry]) -> Bool {
   proved require are_in(entries, text)
   claim never panics
   claim terminates
 
-  for i, entry in entries {
-    if is_beside_gap(entries, i) and lookalikes.of(text, entry.stamp()) is not none { return true }
+  if not have_room(entries) { return false }
+  var from: Size = 0
+  while from < entries.size {
+    to = blocks.end_of(entries, from)
+    if lookalikes.of(text, entries[from].stamp()) is not none
+        or lookalikes.of(text, entries[to - 1].stamp()) is not none {
+      return true
+    }
+
+    from = to
   }
 
   false
 }
 
-pub inline fn is_beside_gap(entries: [Entry], i: Size) -> Bool {
-  require i < entries.size
-
-  (i > 0 and entries[i].line - entries[i - 1].line > 1)
-    or (i + 1 < entries.size and entries[i + 1].line - entries[i].line > 1)
+// It takes two tracks, a stray and a line between them.
+pub inline fn have_room(entries: [Entry]) -> Bool {
+  entries is [first, _, .., last] and last.line - first.line != entries.size - 1
 }
 
 // An entry `is_before` if it would be a stray before an album, and `is_after` if it would after
@@ -74,13 +81,15 @@ fn places_of(text: Str, entries: [Entry], asides: [SideList]) -> List<Place> {
   }
 
   for i in 1..entries.size {
-    places[i].is_after = lookalikes.of(text, entries[i].stamp()) is not none
-      and (places[i - 1].is_after or are_apart(text, entries[i - 1], entries[i], asides))
+    places[i].is_after = (places[i - 1].is_after
+        or are_apart(text, entries[i - 1], entries[i], asides))
+      and lookalikes.of(text, entries[i].stamp()) is not none
   }
 
   for i in reverse 1..entries.size {
-    places[i - 1].is_before = lookalikes.of(text, entries[i - 1].stamp()) is not none
-      and (places[i].is_before or are_apart(text, entries[i - 1], entries[i], asides))
+    places[i - 1].is_before = (places[i].is_before
+        or are_apart(text, entries[i - 1], entries[i], asides))
+      and lookalikes.of(text, entries[i - 1].stamp()) is not none
     places[i - 1].may_be_last |= places[i].is_after and places[i].may_be_last
   }
 
