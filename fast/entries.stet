@@ -5,17 +5,18 @@
 
 part proofs/entries
 
-import ../plain/choose/asides { are_in_order, entries_left, entries_outside, is_left }
+import ../plain/choose/asides { are_in_order, entries_left, entries_outside, is_left, with_ranges }
 import ../plain/choose/ranges
 import ../plain/read/entries as plain { Place }
 import ../plain/read/entry { Entry, Layout, Line, are_in }
-import ../plain/read/links { LineLinks, is_in_link, may_be_in_link }
+import ../plain/read/links { LineLinks, is_in_link, link_shows_before_digit, may_be_in_link }
 import ../plain/read/model {
   are_stamps_before, are_stamps_of, entries_before, entries_of, is_stamp_of, stamps_from, stamps_of,
 }
 import ../plain/read/side_lists {
   Head, SideList, all_heads, head_above, head_at, head_on, heads_before, listed,
 }
+import ../plain/read/sound
 import ../plain/read/titles as plain_titles { is_list_number, trimmed }
 import ../plain/read/stamps { Stamp, outside }
 import ../plain/scan { Span, advance }
@@ -71,6 +72,10 @@ pub inline fn Layouts.are_short_after(self, layout: Size) -> Bool {
 
 pub inline fn Layouts.reread_ranges(edit self, text: Str) {
   proved require are_in(@lists[Int(Layout.time_last)], text)
+  claim every layout: Layout {
+    @lists[Int(layout)] == with_ranges(text, layout, (old self).lists[Int(layout)])
+  }
+
   claim never panics
   claim terminates
 
@@ -79,18 +84,15 @@ pub inline fn Layouts.reread_ranges(edit self, text: Str) {
 }
 
 pub fn Layouts.without(self, text: Str, asides: [SideList]) -> Layouts {
-  proved require are_in_order(asides)
-  claim every k in 0..5 {
-    result.lists[k] == @lists[k].filter(entry => is_left(entry, asides))
-  }
-
+  proved require are_in_order(asides), @are_of(text)
+  claim result.are_left_of(text, asides)
   claim never panics
   claim terminates
 
   var left = Layouts { may_have_other_times: @may_have_other_times }
   for k in 0..5 { left.lists[k] = entries_outside(@lists[k], asides) }
+  proof sound.entries_are_sound(text, :time_last)
   left.reread_ranges(text)
-
   left
 }
 
@@ -183,6 +185,8 @@ inline fn add_short_line(
   proof lines_are_covered(index, from)
   stamp = try usual_stamp_at(index.text, from + head.stops.trailing_zeros())
 
+  proof link_shows_before_digit(index.text, stamp.span.from)
+  proof bits.ends(head.ink)
   starts_line = from + head.ink.trailing_zeros() == stamp.span.from
   if not starts_line and may_follow_link(index, from, stamp) { return none }
 
@@ -206,6 +210,7 @@ inline fn may_follow_link(index: Index, from: Size, stamp: Stamp) -> Bool {
   claim result or not is_in_link(index.text, stamp.span.from)
   claim never panics
 
+  proof link_shows_before_digit(index.text, stamp.span.from)
   index.may_have_special(Span { from, to: max(from, stamp.span.from - 1) })
     and may_be_in_link(index.text, stamp.span.from)
 }
@@ -388,6 +393,7 @@ simd fn add_any_line(
     invariant colon <= stop
       and is_stop_at(text, stop)
       and (latest is not none or earlier.is_empty())
+    invariant links.are_around(text, from)
     invariant stamps_from(text, span, stop, joined(earlier, latest)) == stamps_of(text, span)
 
     spec found = joined(earlier, latest)

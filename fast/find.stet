@@ -9,7 +9,7 @@ import ../chapters {
   is_off_side_lines, is_written_in, keep_off_side_lines,
 }
 import ../plain/choose/asides as plain_asides {
-  are_asides_in, corrections_in, is_in_none, is_left, reason_beside, side_lists_of,
+  are_asides_in, corrections_in, is_in_none, is_left, lines_are_whole, reason_beside, side_lists_of,
 }
 import ../plain/choose/marks { start_of, sum_of }
 import ../plain/find as plain { has_title, is_answer, is_answer_beside, refusal_beside, refusal_of }
@@ -55,6 +55,7 @@ simd fn find_in(description: Str, video_seconds: Int) -> ChapterList fails NoCha
   if not layouts.has_times() { fail :no_times }
   if heads.is_empty() {
     proof plain_asides.no_heads_change_nothing(description, video_seconds)
+    proof sound.entries_are_sound(description, :time_last)
     layouts.reread_ranges(description)
     return find_beside(description, index, layouts, [], video_seconds)
   }

@@ -10,7 +10,7 @@ import ../plain/choose/headed
 import ../plain/choose/lines
 import ../plain/choose/marks { are_marks_of }
 import ../plain/choose/noise as plain_noise
-import ../plain/choose/numbers { is_number_or_book, is_second_try }
+import ../plain/choose/numbers { count_among_verses, is_second_try }
 import ../plain/choose/sections { Extent }
 import ../plain/choose/starts as plain_starts
 import ../plain/choose/strays
@@ -247,16 +247,22 @@ fn winning_rank(
 
 inline fn Choice.rank(self, text: Str, is_headed: Bool) -> Rank {
   proved require are_sound(text, @picks.entries())
+  claim result.lines_explained >= 2
   claim never panics
   claim terminates
 
   picked = @picks.entries()
-  numbered = picked.count(entry => is_list_number(text, entry.title))
-  has_only_numbers = numbered >= 2 and picked.all(entry => is_number_or_book(text, entry.title))
-  size = if has_only_numbers { numbered } else { picked.size }
+  has_number = picked.any(entry => is_list_number(text, entry.title))
+  numbered = if has_number {
+    count_among_verses(text, picked.map(entry => entry.title))
+  } else {
+    none
+  }
+
+  size = numbered else picked.size
   Rank {
     is_headed,
     lines_explained: if @reading is :durations { size + @skipped } else { size },
-    has_only_numbers,
+    has_only_numbers: numbered is not none,
   }
 }

@@ -68,7 +68,7 @@ pub spec fn has_word_after(text: [u8], end: Int) -> Bool {
     and not (appears_at(text, "to", at) and is_digit_at(text, ink_from(text, at + 2)))
 }
 
-spec fn starts_closing_links(text: [u8], at: Int) -> Bool {
+pub spec fn starts_closing_links(text: [u8], at: Int) -> Bool {
   end = line_end(text, at)
   opens_link(text, at, end)
     and ((any from in at..end {

@@ -80,12 +80,6 @@ proof fn is_off_lines(
   }
 }
 
-// A side list has all of a line or none of it.
-proof fn lines_are_whole(text: Str, asides: [SideList], outside: Int, other: Int) {
-  require are_asides_in(asides, text), is_in_none(outside, asides)
-  claim if terms.share_a_line(text, outside, other) { is_in_none(other, asides) }
-}
-
 proof fn title_is_indexed(index: Index, entry: Entry) {
   require is_sound(index.text, entry)
   claim is_indexed_title(index, entry.title)

@@ -2,6 +2,7 @@
 
 part proofs/asides
 
+import ../../terms/text as terms { share_a_line }
 import ../read/entry { Entry, Layout, are_in }
 import ../read/model { all_entries }
 import ../read/side_lists { Head, SideList, all_heads, are_heads_in }
@@ -31,9 +32,9 @@ pub fn of(
   var found = List<SideList>()
   if heads.is_empty() { return found }
 
-  with_ranges = ranges.reread(text, time_last)
+  reread = ranges.reread(text, time_last)
   var starting = Reader { rest: time_first, ends_in_time: false }
-  var ending = Reader { rest: with_ranges, ends_in_time: true }
+  var ending = Reader { rest: reread, ends_in_time: true }
   for i, head in heads {
     invariant every list in found { i == heads.size or list.span.to < heads[i].span.from }
 
@@ -43,7 +44,7 @@ pub fn of(
     if is_section and head.kind is not :correction { continue }
 
     (next_line, next_head) = (head.span.to + 1, heads.get(i + 1)?.span.from else (text.size + 1))
-    is_alone = next_line == next_head or notes.stands_alone(text, head, found, with_ranges)
+    is_alone = next_line == next_head or notes.stands_alone(text, head, found, reread)
     list = side_lists.list_of(text, head, if is_alone { next_line } else { next_head })
     starting.skip_to(list.span.to)
     ending.skip_to(list.span.to)

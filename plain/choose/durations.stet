@@ -3,7 +3,7 @@
 
 part proofs/durations
 
-import ../read/entry { Entry, are_in, is_part_of, slice_is_part }
+import ../read/entry { Entry, are_in, is_part_of, part_of_part, slice_is_part }
 import ../read/side_lists { SideList }
 import ./asides { are_asides_in }
 import ./blocks
@@ -76,6 +76,7 @@ pub inline fn prefer_headed(
 
   headed = find_headed_list(text, entries, asides, video_seconds)
   list = strays.prefer_none(text, headed, headed, asides, video_seconds)
+  proof if list != headed { part_of_part(list, headed, entries) }
   is_list = noise.trimmed(text, list).size >= 2 and marks_of(list, video_seconds) is not none
   if is_list { list } else { longest }
 }

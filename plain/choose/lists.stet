@@ -7,7 +7,7 @@ import ../read/entries { Layouts }
 import ../read/entry { Entry, Layout, are_in }
 import ../read/model { all_entries }
 import ../read/side_lists { SideList }
-import ../read/titles { is_list_number }
+import ../read/sound
 import ./asides { are_asides_in, entries_left, entries_left_are_sound, entries_outside }
 import ./durations
 import ./headed
@@ -58,6 +58,7 @@ pub fn best(text: Str, layouts: Layouts, asides: [SideList], video_seconds: Int)
     invariant search == search_of(text, asides, video_seconds, i)
 
     proof entries_left_are_sound(text, layout, asides)
+    proof sound.entries_are_sound(text, layout)
     (left, ends_in_time) = (entries_outside(layouts.entries(layout), asides), layout is :time_last)
     search.try_layout(if ends_in_time { ranges.reread(text, left) } else { left }, ends_in_time)
   }
@@ -170,13 +171,11 @@ pub fn Choice.rank(self, text: Str) -> Rank {
   claim never panics
   claim terminates
 
-  numbered = @marks.count(mark => is_list_number(text, mark.title))
-  has_only_numbers =
-    numbered >= 2 and @marks.all(mark => numbers.is_number_or_book(text, mark.title))
-  size = if has_only_numbers { numbered } else { @marks.size }
+  numbered = numbers.count_among_verses(text, @marks.map(mark => mark.title))
+  size = numbered else @marks.size
   Rank {
     is_headed: @is_headed,
     lines_explained: if @reading is :durations { size + @skipped } else { size },
-    has_only_numbers,
+    has_only_numbers: numbered is not none,
   }
 }

@@ -27,13 +27,27 @@ fn replaces_number(text: Str, entry: Entry) -> Bool {
     and text.bytes[min(time, title)..max(time, title)].has('\n')
 }
 
-// Recognizes the titles of "2. 1:30" and "John 3:16".
-pub fn is_number_or_book(text: Str, title: Span) -> Bool {
+// Counts the titles that are numbers, if there are several and any others are from verses.
+pub fn count_among_verses(text: Str, titles: [Span]) -> Size? {
+  proved require every title in titles { title.is_in(text) }
+  claim if result is some(count) {
+    2 <= count <= titles.size and (any title in titles { is_list_number(text, title) })
+  }
+
+  claim never panics
+  claim terminates
+
+  if not titles.all(title => is_list_number(text, title) or is_book(text, title)) { return none }
+  count = titles.count(title => is_list_number(text, title))
+  if count >= 2 { count } else { none }
+}
+
+// Recognizes the title of "John 3:16".
+fn is_book(text: Str, title: Span) -> Bool {
   proved require title.is_in(text)
   claim never panics
   claim terminates
 
-  if is_list_number(text, title) { return true }
   from = scan.skip_decoration(text, title.to)
   colon = scan.first_colon(text, Span { from, to: from + 4 }) else return false
   stamp_at(text, colon) is some(stamp) and lookalikes.of(text, stamp) == :scripture

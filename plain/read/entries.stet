@@ -1,8 +1,8 @@
 // Finds the lines that could belong to a chapter list. A time in the middle of a sentence makes no
 // entry, so nothing later can turn it into a chapter.
 
-import ../../terms/text as terms { ink_from, line_end, line_start }
-import ../../terms/times { is_in_sentence }
+import ../../terms/text as terms { ink_from, line_end, line_start, opens_link }
+import ../../terms/times { is_in_sentence, starts_closing_links }
 import ../scan { Span }
 import ./entry { Entry, Layout, Line }
 import ./links { skip_links, starts_with_link }
@@ -251,7 +251,14 @@ pub inline fn place_among(text: Str, before: Span, has_label: Bool, after: Span)
 // The line is read as if the links weren't there. But they may be its title if it has only a number
 // besides, and if they start a remark, the label before them may be its title too.
 fn place_before_links(text: Str, before: Span, has_label: Bool, after: Span) -> Place {
-  proved require before.is_in(text), after.is_in(text)
+  proved require before.is_in(text), after.is_in(text), opens_link(text, after.from, after.to)
+  claim result is not :alone | :numbered
+  claim if not has_label
+      and remark_in(text, after) is none
+      and after.to == line_end(text, after.from) {
+    result is :middle or starts_closing_links(text, after.from)
+  }
+
   claim never panics
   claim terminates
 

@@ -53,6 +53,19 @@ pub proof fn slice_is_part(entries: [Entry], from: Int, to: Int) {
   claim is_part_of(entries[from..to], entries)
 }
 
+pub proof fn part_of_part(inner: [Entry], part: [Entry], entries: [Entry]) {
+  require is_part_of(inner, part), is_part_of(part, entries)
+  claim is_part_of(inner, entries)
+
+  prove every first in 0..entries.size + 1 {
+    every second in 0..part.size + 1 {
+      if is_part_at(part, entries, first) and is_part_at(inner, part, second) {
+        is_part_at(inner, entries, first + second)
+      }
+    }
+  }
+}
+
 pub proof fn parts_are_in(text: Str, part: [Entry], entries: [Entry]) {
   require is_part_of(part, entries), are_in(entries, text)
   claim are_in(part, text), are_among(part, entries)

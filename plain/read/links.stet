@@ -98,7 +98,7 @@ pub inline fn LineLinks.have(edit self, text: Str, at: Size) -> Bool {
   claim terminates
 
   if not may_be_in_link(text, at) { return false }
-  if @found is none { @found = links_around(text, at) }
+  if @found is none { @found = links_on(text, scan.line_around(text, at)) }
   links = @found else never
   links.get(links.partition_point(link => link.to <= at)) is some(link) and link.from <= at
 }
@@ -112,12 +112,13 @@ pub inline fn may_be_in_link(text: Str, at: Size) -> Bool {
   at >= 4 and text.bytes[at - 4..at].all(byte => byte is not ' ' | '\n')
 }
 
-fn links_around(text: Str, at: Size) -> List<Span> {
-  require at <= text.size
+fn links_on(text: Str, line: Span) -> List<Span> {
+  require line.is_in(text)
+  claim every link in result { is_link_in(text, line, link) }
+  claim are_in_order(result)
   claim never panics
   claim terminates
 
-  line = scan.line_around(text, at)
   if has_link_mark(text, line) { links_in(text, line) } else { [] }
 }
 
@@ -125,6 +126,11 @@ fn links_around(text: Str, at: Size) -> List<Span> {
 pub inline fn skip_links(text: Str, words: Span) -> Size {
   proved require words.is_in(text)
   claim words.from <= result, text.is_boundary(result)
+  claim result == words.from
+    or (any from in words.from..result {
+      opens_link(text, from, words.to) and has_no_space(text, from, ink_before(text, result))
+    })
+
   claim never panics
   claim terminates
 

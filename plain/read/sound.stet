@@ -46,6 +46,38 @@ pub proof fn entries_are_sound(text: Str, layout: Layout) {
   lines_are_sound(text, text.size + 1, layout)
 }
 
+// The entry's title comes before its time, on the same line.
+pub spec fn ends_in_time(text: Str, entry: Entry) -> Bool {
+  line_start(text, entry.time.from) <= entry.title.from < entry.time.from
+}
+
+pub spec fn end_their_lines(text: Str, entries: [Entry]) -> Bool {
+  (every entry in entries { ends_in_time(text, entry) })
+    and (every j in 0..entries.size {
+      every i in 0..j {
+        line_start(text, entries[i].time.from) < line_start(text, entries[j].time.from)
+      }
+    })
+}
+
+pub proof fn last_times_end_lines(text: Str, at: Int) {
+  require starts_line(text, at)
+  decreases at
+
+  spec found = entries_before(text, at, :time_last)
+  claim end_their_lines(text, found),
+    every entry in found { line_start(text, entry.time.from) < at }
+
+  if at == 0 { return }
+  line = model.line_before(text, at)
+  last_times_end_lines(text, line.from)
+  added = entries_of(text, line, model.stamps_of(text, line.span()), :time_last)
+  prove added.size <= 1
+  prove every entry in added {
+    line_start(text, entry.time.from) == line.from and ends_in_time(text, entry)
+  }
+}
+
 pub proof fn parts_are_sound(text: Str, part: [Entry], entries: [Entry]) {
   require is_part_of(part, entries), are_sound(text, entries)
   claim are_sound(text, part)

@@ -55,7 +55,7 @@ pub fn stamps_in(text: Str, line: Span) -> List<Stamp> {
   var stamps = List<Stamp>(), links = LineLinks {}, from = line.from
   loop {
     decreases text.size - from
-    invariant are_stamps_before(text, line, from, stamps)
+    invariant are_stamps_before(text, line, from, stamps) and links.are_around(text, line.from)
     invariant stamps_from(text, line, from, stamps) == stamps_of(text, line)
 
     colon = scan.first_colon(text, Span { from, to: line.to }) else return stamps
@@ -100,6 +100,10 @@ pub inline fn Stamp.opens_ranges(self) -> Bool { @is_range and @seconds == 0 }
 
 // Nothing inside a link is a time.
 pub inline fn outside(edit links: LineLinks, text: Str, found: Stamp?) -> Stamp? {
+  proved require if found is some(stamp) {
+    stamp.is_in(text) and links.are_around(text, stamp.span.from)
+  }
+
   stamp = try found
   if links.have(text, stamp.span.from) { none } else { stamp }
 }

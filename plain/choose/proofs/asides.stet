@@ -52,8 +52,15 @@ pub spec fn is_left(entry: Entry, asides: [SideList]) -> Bool {
 pub spec fn entries_left(text: Str, layout: Layout, asides: [SideList]) -> [Entry] {
   opaque
 
-  left = all_entries(text, layout).filter(entry => is_left(entry, asides))
-  if layout is :time_last and are_in(left, text) { ranges.reread(text, left) } else { left }
+  with_ranges(text, layout, all_entries(text, layout).filter(entry => is_left(entry, asides)))
+}
+
+pub spec fn with_ranges(text: Str, layout: Layout, entries: [Entry]) -> [Entry] {
+  if layout is :time_last and are_in(entries, text) {
+    ranges.reread(text, entries)
+  } else {
+    entries
+  }
 }
 
 pub proof fn can_read_side_lists(text: Str) {
@@ -68,10 +75,26 @@ pub proof fn can_read_side_lists(text: Str) {
 }
 
 pub proof fn entries_left_are_sound(text: Str, layout: Layout, asides: [SideList]) {
+  require are_asides_in(asides, text)
+
   spec left = entries_left(text, layout, asides)
   claim are_sound(text, left), are_in(left, text), every entry in left { is_left(entry, asides) }
 
   sound.entries_are_sound(text, layout)
+  if layout is not :time_last { return }
+
+  outside = all_entries(text, layout).filter(entry => is_left(entry, asides))
+  sound.last_times_end_lines(text, text.size + 1)
+  ranges.keeps_sound(text, outside)
+  prove every i, entry in left { is_left(entry, asides) } by {
+    lines_are_whole(text, asides, outside[i].time.from, entry.time.from)
+  }
+}
+
+// A side list has all of a line or none of it.
+pub proof fn lines_are_whole(text: Str, asides: [SideList], outside: Int, other: Int) {
+  require are_asides_in(asides, text), is_in_none(outside, asides)
+  claim if share_a_line(text, outside, other) { is_in_none(other, asides) }
 }
 
 pub proof fn corrections_are_in(text: Str, asides: [SideList]) {
@@ -84,5 +107,7 @@ pub proof fn corrections_are_in(text: Str, asides: [SideList]) {
 pub proof fn no_heads_change_nothing(text: Str, video_seconds: Int) {
   require all_heads(text).is_empty()
   claim side_lists_of(text, video_seconds).is_empty(), are_asides_in([], text)
-  claim every layout: Layout { entries_left(text, layout, []) == all_entries(text, layout) }
+  claim every layout: Layout {
+    entries_left(text, layout, []) == with_ranges(text, layout, all_entries(text, layout))
+  }
 }

@@ -7,11 +7,31 @@ pub spec fn is_in_link(text: Str, at: Int) -> Bool {
   opaque
 
   if at < 0 or at > text.size { return false }
-  any link in links_around(text, at) { link.from <= at < link.to }
+  any link in links_on(text, scan.line_around(text, at)) { link.from <= at < link.to }
 }
 
 pub spec fn LineLinks.are_around(self, text: Str, at: Int) -> Bool {
-  0 <= at <= text.size and if @found is some(links) { links == links_around(text, at) }
+  0 <= at <= text.size
+    and if @found is some(links) { links == links_on(text, scan.line_around(text, at)) }
+}
+
+pub proof fn link_shows_before_digit(text: Str, at: Int) {
+  require terms.is_digit_at(text, at)
+
+  spec from = terms.line_start(text, at)
+  claim if is_in_link(text, at) {
+    ink_from(text, from) < at and (any i in from..at - 1 { is_link_mark_at(text, i) })
+  }
+
+  line = scan.line_around(text, at)
+  prove every link in links_on(text, line) {
+    if link.from <= at < link.to {
+      is_ink_at(text, link.from)
+        and ((is_link_mark_at(text, link.from) and link.from + 4 <= at)
+          or (is_link_mark_at(text, link.from + 5) and link.from + 7 <= at)
+          or (is_link_mark_at(text, link.from + 6) and link.from + 8 <= at))
+    }
+  }
 }
 
 pub spec fn has_no_link_mark(text: [u8], words: Span) -> Bool {
