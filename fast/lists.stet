@@ -98,6 +98,7 @@ pub simd fn best(text: Str, layouts: Layouts, asides: [SideList], video_seconds:
         and durations.tracks_of(tracks, video_seconds) is some(picks) {
       proof plain_durations.total_is_of_tracks(tracks, video_seconds)
       choice = Choice { reading: :durations, skipped: tracks.size - picks.entries().size, picks }
+      prove are_sound(text, choice.picks.entries())
       proof offers_durations(before, tracks, choice)
 
       // As starting points, the same lines could only win if these have numbers for titles.

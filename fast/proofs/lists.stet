@@ -18,8 +18,6 @@ proof fn ranks_agree(text: Str, choice: Choice, other: plain.Choice) {
   require choice.is_like(other), are_sound(text, choice.picks.entries())
   claim marks.are_titled_in(other.marks, text),
     choice.rank(text, other.is_headed) == other.rank(text)
-
-  prove choice.picks.entries().map(entry => entry.title) == other.marks.map(mark => mark.title)
 }
 
 spec fn is_after_offer(next: Search, search: Search, choice: Choice, list: [Entry]) -> Bool {

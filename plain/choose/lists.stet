@@ -7,7 +7,6 @@ import ../read/entries { Layouts }
 import ../read/entry { Entry, Layout, are_in }
 import ../read/model { all_entries }
 import ../read/side_lists { SideList }
-import ../read/sound
 import ./asides { are_asides_in, entries_left, entries_left_are_sound, entries_outside }
 import ./durations
 import ./headed
@@ -58,7 +57,6 @@ pub fn best(text: Str, layouts: Layouts, asides: [SideList], video_seconds: Int)
     invariant search == search_of(text, asides, video_seconds, i)
 
     proof entries_left_are_sound(text, layout, asides)
-    proof sound.entries_are_sound(text, layout)
     (left, ends_in_time) = (entries_outside(layouts.entries(layout), asides), layout is :time_last)
     search.try_layout(if ends_in_time { ranges.reread(text, left) } else { left }, ends_in_time)
   }

@@ -5,7 +5,7 @@ part proofs/ranges
 
 import ../../terms/text as terms { line_start }
 import ../read/entry { Entry, are_in }
-import ../read/sound { are_sound, comes_before, end_their_lines, ends_in_time, is_sound }
+import ../read/sound { are_sound, end_their_lines, ends_in_time, is_sound }
 import ../read/stamps { stamps_among_ranges }
 import ../read/titles { trimmed }
 import ../scan { Span }
@@ -23,8 +23,6 @@ pub fn reread(text: Str, take entries: List<Entry>) -> List<Entry> {
 
   var is_among_ranges = false
   for i in 0..entries.size {
-    invariant entries.size == given.size and are_in(entries, text) and entries[i..] == given[i..]
-    invariant every k, entry in entries { is_reading_of(text, entry, given[k]) }
     invariant (entries == given and not is_among_ranges)
       or (any entry in given { entry.stamp().opens_ranges() })
 

@@ -72,7 +72,6 @@ pub proof fn last_times_end_lines(text: Str, at: Int) {
   line = model.line_before(text, at)
   last_times_end_lines(text, line.from)
   added = entries_of(text, line, model.stamps_of(text, line.span()), :time_last)
-  prove added.size <= 1
   prove every entry in added {
     line_start(text, entry.time.from) == line.from and ends_in_time(text, entry)
   }

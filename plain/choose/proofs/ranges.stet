@@ -17,16 +17,4 @@ pub proof fn keeps_sound(text: Str, entries: [Entry]) {
 
   spec found = reread(text, entries)
   claim are_sound(text, found)
-
-  prove every j in 0..found.size {
-    every i in 0..j { comes_before(text, found[i], found[j]) }
-  } by {
-    lines_are_in_order(text, found[i], found[j])
-  }
-}
-
-proof fn lines_are_in_order(text: Str, first: Entry, second: Entry) {
-  require is_sound(text, first), ends_in_time(text, first), ends_in_time(text, second)
-  require line_start(text, first.time.from) < line_start(text, second.time.from)
-  claim comes_before(text, first, second)
 }
