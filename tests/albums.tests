@@ -30,6 +30,17 @@ test "that holds under a heading, and if the tracks have blank lines between the
   expect_tracks(lines, tracks)
 }
 
+test "an album is still under a heading if only such sentences come between" {
+  expect_tracks(
+    "Tracklist / {each("", "Skip to 0:02 / ")}{sorry} / (blank) / A 0:50 / B 3:10 / C 6:00",
+    "0:00 A; 0:50 B; 4:00 C",
+  )
+  expect_tracks(
+    "Tracklist / {sorry} / (blank) / {album} / 0:00 A / 1:01 B / 2:01 C / 3:01 D",
+    tracks,
+  )
+}
+
 test "a sentence doesn't take the place of a short track" {
   expect_tracks(
     "Sorry for the glitch at 0:19 / (blank) / Dawn 3:45 / Noon 4:10 / Dusk 1:57 / (blank) / Outro 0:08",
