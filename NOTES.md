@@ -77,7 +77,7 @@ Starting points:
 Durations:
 - Two or more times are durations if they add up to the video's length, within three seconds a line and 5% in all. None may be 0:00 or a range.
 - Each chapter starts at the sum of those before it, so the last one absorbs any difference.
-- A lookalike that a blank line sets apart, before or after an album, is no track if the tracks add up without it, and isn't counted in `skipped`. The same goes for several in a row, and however the tracks are spaced.
+- A lookalike that a blank line sets apart, before or after an album, is no track if the tracks add up without it, and isn't counted in `skipped`. The same goes for several in a row, and however the tracks are spaced. If they come between a chapters heading and the album, it's still under that heading.
 - A time within 5% of the video's length is the total, and not a chapter.
 
 Lookalikes:

@@ -99,7 +99,7 @@ pub simd fn best(text: Str, layouts: Layouts, asides: [SideList], video_seconds:
       proof plain_durations.total_is_of_tracks(tracks, video_seconds)
       choice = Choice { reading: :durations, skipped: tracks.size - picks.entries().size, picks }
       prove are_sound(text, choice.picks.entries())
-      proof offers_durations(before, tracks, choice)
+      proof offers_durations(before, entries, tracks, choice)
 
       // As starting points, the same lines could only win if these have numbers for titles.
       is_only_list = best is none
@@ -109,18 +109,23 @@ pub simd fn best(text: Str, layouts: Layouts, asides: [SideList], video_seconds:
         and layouts.are_short_after(layout)
       if is_only_list and not choice.rank(text, false).has_only_numbers {
         prove cuts[0].is_of(entries)
-        proof only_block_changes_nothing(before.after_durations(tracks), entries, ends_in_time)
+        proof only_block_changes_nothing(
+          before.after_durations(entries, tracks),
+          entries,
+          ends_in_time,
+        )
         proof short_layouts_change_nothing(text, asides, video_seconds, layout + 1)
         return choice
       }
 
-      is_headed = headed.is_headed(text, tracks[0], asides)
+      is_headed = strays.is_headed(text, entries, tracks, asides)
       if winning_rank(text, choice, is_headed, tracks, rank, refused_size) is some(higher) {
         (best, rank) = (choice, higher)
       }
     }
 
-    spec var search = before.after_durations(tracks_of(text, entries, asides, video_seconds))
+    spec var search =
+      before.after_durations(entries, tracks_of(text, entries, asides, video_seconds))
     var next: Size = 0
     while next < cuts.size {
       invariant next <= cuts.size

@@ -20,10 +20,15 @@ proof fn ranks_agree(text: Str, choice: Choice, other: plain.Choice) {
     choice.rank(text, other.is_headed) == other.rank(text)
 }
 
-spec fn is_after_offer(next: Search, search: Search, choice: Choice, list: [Entry]) -> Bool {
+spec fn is_after_offer(
+  next: Search,
+  search: Search,
+  choice: Choice,
+  list: [Entry],
+  is_headed: Bool,
+) -> Bool {
   require are_in(list, search.text), are_sound(search.text, choice.picks.entries())
 
-  is_headed = list is [first, ..] and headed.is_headed(search.text, first, search.asides)
   won = winning_rank(search.text, choice, is_headed, list, search.rank, search.refused_size)
   rank = won else return next == search
   choice.is_like(next.best)
@@ -49,7 +54,13 @@ proof fn offers_starts(
     and are_marks_of(kept, choice.picks.entries(), :starts)
   require choice.reading is :starts, choice.skipped == judged.count - choice.picks.entries().size
 
-  claim is_after_offer(search.after_starts(entries, extent, ends_in_time), search, choice, list)
+  claim is_after_offer(
+    search.after_starts(entries, extent, ends_in_time),
+    search,
+    choice,
+    list,
+    headed.is_headed(search.text, list[0], search.asides),
+  )
 
   if plain_starts.marks_of(search.text, list, judged.listed, search.video_seconds) returns found {
     ranks_agree(search.text, choice, plain.Choice {
@@ -60,20 +71,24 @@ proof fn offers_starts(
   }
 }
 
-proof fn offers_durations(search: Search, tracks: [Entry], choice: Choice) {
-  require are_in(tracks, search.text), are_sound(search.text, choice.picks.entries())
+proof fn offers_durations(search: Search, entries: [Entry], tracks: [Entry], choice: Choice) {
+  require are_in(entries, search.text),
+    are_in(tracks, search.text),
+    are_sound(search.text, choice.picks.entries())
   require plain_noise.trimmed(search.text, tracks).size >= 2
   require plain_durations.marks_of(tracks, search.video_seconds) is not none
   require choice.picks.entries() == plain_durations.tracks_in(tracks, search.video_seconds)
   require choice.reading is :durations, choice.skipped == tracks.size - choice.picks.entries().size
-  claim is_after_offer(search.after_durations(tracks), search, choice, tracks)
+
+  spec is_headed = strays.is_headed(search.text, entries, tracks, search.asides)
+  claim is_after_offer(search.after_durations(entries, tracks), search, choice, tracks, is_headed)
 
   found = plain_durations.marks_of(tracks, search.video_seconds) else return
   ranks_agree(search.text, choice, plain.Choice {
     reading: :durations,
     marks: found,
     skipped: choice.skipped,
-    is_headed: headed.is_headed(search.text, tracks[0], search.asides),
+    is_headed,
   })
 }
 
@@ -81,8 +96,10 @@ proof fn short_layout_changes_nothing(search: Search, entries: [Entry], ends_in_
   require are_in(entries, search.text), not search.rank.may_lose_to(entries.size, entries.size > 1)
   claim search.after_layout(entries, ends_in_time) == search
 
-  prove search.after_durations(tracks_of(search.text, entries, search.asides, search.video_seconds))
-    == search
+  prove search.after_durations(
+    entries,
+    tracks_of(search.text, entries, search.asides, search.video_seconds),
+  ) == search
 
   short_lists_change_nothing(search, entries, 0, ends_in_time)
 }

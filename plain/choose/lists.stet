@@ -89,7 +89,7 @@ fn Search.try_layout(edit self, entries: [Entry], ends_in_time: Bool) {
   // chance.
   longest = durations.find_list(entries, @video_seconds)
   album = strays.prefer_none(@text, entries, longest, @asides, @video_seconds)
-  @try_durations(durations.prefer_headed(@text, entries, album, @asides, @video_seconds))
+  @try_durations(entries, durations.prefer_headed(@text, entries, album, @asides, @video_seconds))
 
   var from: Size = 0
   while from < entries.size {
@@ -103,8 +103,8 @@ fn Search.try_layout(edit self, entries: [Entry], ends_in_time: Bool) {
   }
 }
 
-fn Search.try_durations(edit self, list: [Entry]) {
-  proved require are_in(list, @text)
+fn Search.try_durations(edit self, entries: [Entry], list: [Entry]) {
+  proved require are_in(entries, @text), are_in(list, @text)
   claim never panics
   claim terminates
 
@@ -112,7 +112,7 @@ fn Search.try_durations(edit self, list: [Entry]) {
   // listed.
   if noise.trimmed(@text, list).size < 2 { return }
   found = durations.marks_of(list, @video_seconds) else return
-  is_headed = headed.is_headed(@text, list[0], @asides)
+  is_headed = strays.is_headed(@text, entries, list, @asides)
   @offer(
     Choice { reading: :durations, marks: found, skipped: list.size - found.size, is_headed },
     list,

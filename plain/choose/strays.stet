@@ -5,9 +5,10 @@ import ../read/entry { Entry, are_in, is_part_of, slice_is_part }
 import ../read/lookalikes
 import ../read/side_lists { SideList }
 import ../scan
-import ./asides { last_before }
+import ./asides { are_asides_in, last_before }
 import ./blocks
 import ./durations { slack, total_of }
+import ./headed
 
 // Returns the stretch that adds up with the fewest strays, or else the `longest`.
 pub fn prefer_none(
@@ -29,6 +30,30 @@ pub fn prefer_none(
   if not may_be_among(text, entries) { return longest }
   list = find_list(entries, places_of(text, entries, asides), video_seconds)
   if list.is_empty() { longest } else { list }
+}
+
+// Says whether an album begins under a chapters heading, or the strays before it do.
+pub fn is_headed(text: Str, entries: [Entry], album: [Entry], asides: [SideList]) -> Bool {
+  require not album.is_empty()
+  proved require are_in(entries, text), are_in(album, text), are_asides_in(asides, text)
+  claim if album.size == entries.size { result == headed.is_headed(text, album[0], asides) }
+  claim never panics
+  claim terminates
+
+  if headed.is_headed(text, album[0], asides) { return true }
+  if album.size == entries.size { return false }
+
+  first = entries.find_where(entry => entry.time == album[0].time) else return false
+  if first == 0 or not are_apart(text, entries[first - 1], album[0], asides) { return false }
+  for i in reverse 0..first {
+    if blocks.must_start_list(entries, i + 1) or lookalikes.of(text, entries[i].stamp()) is none {
+      break
+    }
+
+    if headed.is_headed(text, entries[i], asides) { return true }
+  }
+
+  false
 }
 
 // Strays only matter at the ends of a block.

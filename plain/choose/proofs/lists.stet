@@ -19,7 +19,7 @@ pub spec fn Search.after_layout(self, entries: [Entry], ends_in_time: Bool) -> S
   if not are_in(entries, @text) { return self }
   longest = durations.find_list(entries, @video_seconds)
   album = strays.prefer_none(@text, entries, longest, @asides, @video_seconds)
-  @after_durations(durations.prefer_headed(@text, entries, album, @asides, @video_seconds))
+  @after_durations(entries, durations.prefer_headed(@text, entries, album, @asides, @video_seconds))
     .after_lists(entries, 0, ends_in_time)
 }
 
@@ -34,12 +34,12 @@ pub spec fn Search.after_lists(self, entries: [Entry], from: Size, ends_in_time:
   @after_starts(entries, extent, ends_in_time).after_lists(entries, extent.next, ends_in_time)
 }
 
-pub fn Search.after_durations(self, list: [Entry]) -> Search {
-  proved require are_in(list, @text)
+pub fn Search.after_durations(self, entries: [Entry], list: [Entry]) -> Search {
+  proved require are_in(entries, @text), are_in(list, @text)
   claim result.text == @text, result.asides == @asides, result.video_seconds == @video_seconds
 
   var next = copy self
-  next.try_durations(list)
+  next.try_durations(entries, list)
   next
 }
 
