@@ -1,9 +1,8 @@
 # Notes
 
 ## Open questions
-- **What should become of a link with words on both sides of it?** For now it stays, as in `See https://a.example for more`. The ticket would leave it out, but what remained wouldn't be a span of the description (rule 4), and keeping only one side would lose words. Links at that title's ends still go.
-- **What should become of a title that's nothing but links?** For now it stays as it's written. It can't be empty (rule 4), and dropping its line would lose a start (rule 12).
-- **May a title keep half of a pair of brackets?** For now it may, so `Soup (recipe: https://a.example)` becomes `Soup (recipe`. No span has both brackets without the link (rule 4).
+- **Should a note count as a break in its list?** For now it does, as any side list counts as blank lines. So `Intro 0:00 / Soup 1:32 / Correction: 1:50 Salt / Pie 4:10` ends with Soup, by the rule for a single last line that ends in a time.
+- **May words follow a `www.` link after a time that ends its line?** For now `Soup 1:32 www.a.example by Ann` is a sentence, as it is without the link (rule 3). With `https://` it's a chapter.
 
 ## Rules that must always hold
 1. Each chapter starts later than the one before it.
@@ -26,7 +25,7 @@ Times and titles:
 - A range counts as its start. It's two rising times with a dash, a tilde, an arrow or `to` between them, and any spaces or tabs. Both times may have brackets, as in `[1:00] - [2:30]`, but not just one. The first may then be a link, as in `[1:00](https://a.example) - [2:30]`. Any other link between two times keeps them apart.
 - A verse isn't the start of a range, so `Mark 1:31 - 4:10` starts at 4:10. But in a list or a side list that begins with a range from 0:00, a range counts as its start whatever word comes before it. It's then a lookalike if its start alone would be.
 - Lines end with LF or CR LF.
-- Unless the whole list is on one line, a time has to start or end its line. A label such as `2.` or `Part 2:` may come before it, and after it a note in brackets, or `http://` or `https://` in lower case and anything else.
+- Unless the whole list is on one line, a time has to start or end its line. A label such as `2.` or `Part 2:` may come before it, and after it a remark in brackets, links, or `http://` or `https://` in lower case and anything else.
 - A line such as `Part 2 1:30 (Soup)` is read as the rest of its list is. If they're all like it, the titles are what's in brackets, unless that starts with a digit.
 - A line with only a number of up to three digits and then a time, such as `1. 0:00` or `#1 - 0:00`, counts as a bare time, whose title is on the line beside it. Its list keeps the numbers as titles if that gives more chapters, as when some of them have no such line. Verses among them, such as `John 3:16`, don't count toward that. If it has no 0:00, and was refused with its numbers as titles and those verses as lines, it stays refused.
 - A line beside a bare time can be its title if it has no times but verses. Digits and colons that aren't a time, such as `16:9`, may be in it.
@@ -41,6 +40,7 @@ Links:
 - Otherwise links count as words until the lists have been chosen, and are then left out of a chapter's or a moment's title.
 - The letter or digit after `http://`, `https://` or `www.` may be in any script, as in `https://пример.example`.
 - A bracket closes around a link if one of its kind is open where the link starts, in the title or the decoration before it. To say whether a time is in a link, it may be open anywhere earlier in the line. Any other closing bracket is part of the link.
+- A link with words on both sides stays, and so does a title that's nothing but links. A title may be left with half of a pair of brackets.
 - A title runs from the first of its words that's outside a link to the last. It then keeps marks and brackets as any title does, but none from inside a link.
 
 Lists:
@@ -77,7 +77,7 @@ Starting points:
 Durations:
 - Two or more times are durations if they add up to the video's length, within three seconds a line and 5% in all. None may be 0:00 or a range.
 - Each chapter starts at the sum of those before it, so the last one absorbs any difference.
-- A lookalike that a blank line sets apart, before or after an album, is no track if the tracks add up without it, and isn't counted in `skipped`. The same goes for several in a row, and however the tracks are spaced. If they come between a chapters heading and the album, it's still under that heading.
+- A lookalike that a blank line sets apart, before or after an album, is no track if the tracks add up without it, and isn't counted in `skipped`. The same goes for several in a row, and however the tracks are spaced. If they come between a chapters heading and the album, it's still under that heading. But rule 7 comes first, if a sentence at 0:00 begins even lines that rise.
 - A time within 5% of the video's length is the total, and not a chapter.
 
 Lookalikes:

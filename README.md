@@ -94,10 +94,11 @@ A description can't always settle what its writer meant. Here " / " separates li
 - **A mistyped time costs its chapter,** and is counted in `skipped`. Beside a break in a list's last three lines it may end the list, and then isn't: `0:00 Intro / 1:32 Soup / 2:10 Pie / (blank) / 0:20 Tea / 5:10 Outro` ends with Pie.
 - **A line with two times may be read by the wrong one.** `2:05 - 2:50 PM Keynote` starts a chapter at 2:05, and both `Mark 1:31 - 4:10` and `Soup 1:30 (4:10)` start one at 4:10. In a list that begins with a range from 0:00, that `Mark` starts at 1:31.
 - **With words on both sides of a time, its title is the later ones.** `Intro / 0:00 / Soup / 1:30 / Thanks` is titled Soup and Thanks.
-- **Adding up is enough for durations.** `18:00 Doors / 19:30 Show` is a list in a video of 37:30. And a track that fills 95% of its video is taken for the total, so `Suite 9:30 / Coda 0:31` is refused in one of 10:00.
+- **Adding up is enough for durations.** `18:00 Doors / 19:30 Show` is a list in a video of 37:30. And a track that fills 95% of its video is taken for the total, so `Suite 9:30 / Coda 0:31` is refused in one of 10:00. A sentence such as `Sorry for the glitch at 0:09` can be a track too, unless a blank line sets it apart.
 - **A last line that ends in a time is dropped after a list's only break,** and isn't counted, since it has the shape of a result such as `Kiel - Flensburg 28:25`. `Intro 0:00 / Soup 1:32 / (blank) / Outro 6:00` ends with Soup, though `6:00 Outro` would be kept. A note such as `Correction: 1:50 Salt` is a break too.
 - **A numbered list keeps its numbers as titles if one of its lines has no other.** `1. 0:00 / Intro / 2. 1:32 / 3. 4:10 / Pie` is titled `1.`, `2.` and `3.`. With no 0:00, one whose titles end in verses may be refused, as `1. 3:45 / John 3:16 / 2. 4:10 / Noon / 3. 2:05 / Dusk` is in a video of 10:00.
 - **A link stays if it has words on both sides,** as in `1:32 See https://a.example for more`, since a title is one span of the description. For the same reason `1:32 Soup (recipe: https://a.example)` is titled `Soup (recipe`.
+- **A link between a range's two times parts them,** unless it's in Markdown, as in `[0:00](https://a.example) - [1:32] Intro`. `0:00 https://a.example - 1:32 Intro` is titled `1:32 Intro`.
 - **A title that's nothing but links stays as it is,** as in `1:32 https://a.example`, since its chapter or moment would otherwise have none.
 - **The headings are English.** Under `Korrektur`, `5:12 Gramm` joins the list above it.
 - **Highlights that begin after the last chapter's time still join a list** from 0:00, as in `0:00 Intro / 1:32 Soup / Highlights / 5:30 Cat`. So does music.
@@ -122,6 +123,8 @@ Those times are from before headings were read. On an AMD EPYC, reading them mad
 
 Looking for links adds about 1% to a day's uploads, and about a tenth by the plain scan. The day has no links in its titles. A title that has one is read a character at a time, so a list with a link on every line, as in `tmp/bench links`, takes about four times as long as it did with its links left in.
 
+Looking for times in links, for ranges after a book's name and for sentences around an album adds about 7% to a day's uploads, by either scan. It adds about 15% to an album.
+
 ## What's proved and what's tested
 These are proved of `find`, for every description and length:
 - **Order.** It never returns fewer than two chapters. They start in strictly increasing order, on whole seconds inside the video. Each ends where the next starts, and the last ends with the video.
@@ -142,19 +145,18 @@ These are proved of `find`, for every description and length:
 The proofs stop there, and these are only tested:
 - That it finds a list where there is one, chooses the right list and reading, gives each chapter the right words for its title, counts `skipped` rightly, and gives the right reason. Two scans that refused everything would keep every rule above. The tests use written and generated descriptions, and none from real uploaders.
 - That it recognizes headings, prefers the list under a chapters heading, ends a side list in the right place, and makes the right moments, of the right kind and as written in a tie. Returning no moments would keep every rule above.
-- That a description with no heading has no moments, and the answer that it had before headings were read. The older tests hold it to those answers, and a comparison with the older code, which isn't part of the gate, found no change in 985,000 generated descriptions.
-- That a line of decoration counts as blank between a heading and its list.
-- That a description with no link, and no line of decoration under a heading, has the answer that it had before links were left out. The older tests hold it to those answers, and a comparison with the older code, which isn't part of the gate, found no such change in 600,000 generated descriptions.
+- That a description with no heading has no moments, and that a line of decoration counts as blank between a heading and its list.
+- That notes among the chapters head no other line, that a title on its own line may hold a verse or `16:9`, and that an album leaves out the lookalikes that are set apart from it.
 - That even lines which rise from 0:00 keep their lookalikes, that a list from 0:00 keeps its round ending, and that a numbered schedule is still refused with titles beside it.
 - That sentences such as `He falls at 1:12`, which end in their times, aren't a list by themselves. Only a few English words give those away, and they can still join a list (see Limits).
-- That `See 1:30 - 2:00 for the soup` and `By 1:30 (or so) we eat` make no chapter, and that a range's chapter starts at its first time.
-- What the two scans share: the lists of words and ornaments, most thresholds, and the rules for headings, for side lists, for moments, for links, for remarks, for spaces, for ranges of hours or verses, for a mistake beside a break, for what a list from 0:00 keeps, for numbered times, for fractions, for marks around a title and for digits that are part of a word. A slip there would change both alike, so the tests in tests/ spell them out again.
+- That `See 1:30 - 2:00 for the soup` and `By 1:30 (or so) we eat` make no chapter, and that a range's chapter starts at its first time, after any word in a list of ranges from 0:00.
+- What the two scans share: the lists of words and ornaments, most thresholds, and the rules for headings, for side lists, for notes, for moments, for links, for lookalikes around an album, for remarks, for spaces, for ranges of hours or verses, for a mistake beside a break, for what a list from 0:00 keeps, for numbered times, for fractions, for marks around a title and for digits that are part of a word. A slip there would change both alike, so the tests in tests/ spell them out again.
 - That the hostile descriptions in test/large.stet, of up to about 30 MB, don't stall either scan. No limit on time or memory is proved.
 
 ## The code
 chapters.stet is the interface.
 
-plain/ is `find_by_plain_scan`, and is the place to read the rules. There scan.stet searches the text, read/ turns what it finds into stamps, titles, links, entries and side lists, choose/ decides which entries are set aside and which are a list, and moments.stet makes the moments.
+plain/ is `find_by_plain_scan`, and is the place to read the rules. There scan.stet searches the text, read/ turns what it finds into stamps, titles, links, entries and side lists, choose/ decides which entries are set aside, which are ranges after all and which are a list, and moments.stet makes the moments.
 
 fast/ is `find`. There classify.stet makes the masks, index.stet keeps them as bitmaps, entries.stet reads the lines, headings.stet picks out the few that could start a side list, and lists.stet chooses among them.
 

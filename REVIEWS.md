@@ -1,5 +1,7 @@
 # Reviews
 
+Since these reviews, the first one's bugs 1 to 5 and the second one's bug 1 have been fixed. So have a note among the chapters, and the titles of `Part 1 0:00 (www.a.example)`. NOTES.md now says that `0:00 AM` isn't a lookalike. The other findings stand.
+
 ## 2027-01-08, of c103a97
 Here " / " separates lines. The video lasts 900 seconds and `skipped` is 0, unless given. To see a case, give it to the demo, as README.md shows.
 

@@ -12,6 +12,8 @@ test "a list may be missed" {
 test "verses or a schedule may be taken for a list" {
   expect answer_to("Juan 3:16 / Romanos 8:28 / Mateo 11:28", 900)
     == "3:16 Juan; 8:28 Romanos; 11:28 Mateo"
+  expect answer_to("Sorry for the glitch at 0:09 / A 5:00 / B 5:00", 600)
+    == "0:00 Sorry for the glitch at; 0:09 A; 5:09 B"
   expect answer_to("18:00 Doors / 19:30 Show", 2250) == "0:00 Doors; 18:00 Show"
 }
 
@@ -51,6 +53,8 @@ test "a last line or a list's titles may be lost" {
 test "a title may keep a link, or half of its brackets" {
   title = each("See https://a.example for more", "https://a.example")
   expect answer_to("0:00 Intro / 1:32 {title}", 600) == "0:00 Intro; 1:32 {title}"
+  expect answer_to("0:00 https://a.example - 1:32 Intro / 1:32 Soup", 600)
+    == "0:00 1:32 Intro; 1:32 Soup"
   expect answer_to("0:00 Intro / 1:32 Soup (recipe: https://a.example)", 600)
     == "0:00 Intro; 1:32 Soup (recipe"
 }
