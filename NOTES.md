@@ -1,9 +1,5 @@
 # Notes
 
-## Open questions
-- **Should a note count as a break in its list?** For now it does, as any side list counts as blank lines. So `Intro 0:00 / Soup 1:32 / Correction: 1:50 Salt / Pie 4:10` ends with Soup, by the rule for a single last line that ends in a time.
-- **May words follow a `www.` link after a time that ends its line?** For now `Soup 1:32 www.a.example by Ann` is a sentence, as it is without the link (rule 3). With `https://` it's a chapter.
-
 ## Rules that must always hold
 1. Each chapter starts later than the one before it.
 2. Every chapter starts inside the video, on a whole second, and comes from a time of its own in the description.

@@ -95,7 +95,8 @@ A description can't always settle what its writer meant. Here " / " separates li
 - **A line with two times may be read by the wrong one.** `2:05 - 2:50 PM Keynote` starts a chapter at 2:05, and both `Mark 1:31 - 4:10` and `Soup 1:30 (4:10)` start one at 4:10. In a list that begins with a range from 0:00, that `Mark` starts at 1:31.
 - **With words on both sides of a time, its title is the later ones.** `Intro / 0:00 / Soup / 1:30 / Thanks` is titled Soup and Thanks.
 - **Adding up is enough for durations.** `18:00 Doors / 19:30 Show` is a list in a video of 37:30. And a track that fills 95% of its video is taken for the total, so `Suite 9:30 / Coda 0:31` is refused in one of 10:00. A sentence such as `Sorry for the glitch at 0:09` can be a track too, unless a blank line sets it apart.
-- **A last line that ends in a time is dropped after a list's only break,** and isn't counted, since it has the shape of a result such as `Kiel - Flensburg 28:25`. `Intro 0:00 / Soup 1:32 / (blank) / Outro 6:00` ends with Soup, though `6:00 Outro` would be kept. A note such as `Correction: 1:50 Salt` is a break too.
+- **A last line that ends in a time is dropped after a list's only break,** and isn't counted, since it has the shape of a result such as `Kiel - Flensburg 28:25`. `Intro 0:00 / Soup 1:32 / (blank) / Outro 6:00` ends with Soup, though `6:00 Outro` would be kept. A note is a break too, so `Intro 0:00 / Soup 1:32 / Correction: 1:50 Salt / Pie 4:10` ends with Soup.
+- **Words after a `www.` link make a sentence of its line.** `Intro 0:00 / Soup 1:32 www.a.example by Ann / Pie 4:10` loses Soup, though with `https://a.example` it doesn't.
 - **A numbered list keeps its numbers as titles if one of its lines has no other.** `1. 0:00 / Intro / 2. 1:32 / 3. 4:10 / Pie` is titled `1.`, `2.` and `3.`. With no 0:00, one whose titles end in verses may be refused, as `1. 3:45 / John 3:16 / 2. 4:10 / Noon / 3. 2:05 / Dusk` is in a video of 10:00.
 - **A link stays if it has words on both sides,** as in `1:32 See https://a.example for more`, since a title is one span of the description. For the same reason `1:32 Soup (recipe: https://a.example)` is titled `Soup (recipe`.
 - **A link between a range's two times parts them,** unless it's in Markdown, as in `[0:00](https://a.example) - [1:32] Intro`. `0:00 https://a.example - 1:32 Intro` is titled `1:32 Intro`.

@@ -1,6 +1,6 @@
 // These are the examples of README.md's limits. If one stops being true, change it there too.
 
-import ./helpers { answer_to }
+import ./helpers { answer_to, expect_answer }
 
 test "a list may be missed" {
   expect answer_to("0:45 Soup / 7:10 Pie", 600) == "no_list"
@@ -44,10 +44,17 @@ test "the wrong time or title may be chosen" {
 
 test "a last line or a list's titles may be lost" {
   gap = each("(blank)", "Correction: 1:50 Salt")
-  expect answer_to("Intro 0:00 / Soup 1:32 / {gap} / Outro 6:00", 600) == "0:00 Intro; 1:32 Soup"
+  last = each("Outro 6:00", "Pie 4:10")
+  expect answer_to("Intro 0:00 / Soup 1:32 / {gap} / {last}", 600) == "0:00 Intro; 1:32 Soup"
   expect answer_to("0:00 Intro / 1:32 Soup / (blank) / 6:00 Outro", 600)
     == "0:00 Intro; 1:32 Soup; 6:00 Outro"
   expect answer_to("1. 0:00 / Intro / 2. 1:32 / 3. 4:10 / Pie", 600) == "0:00 1.; 1:32 2.; 4:10 3."
+}
+
+test "words after a www. link make a sentence of its line" {
+  lines = "Intro 0:00 / Soup 1:32 www.a.example by Ann / Pie 4:10"
+  expect_answer(lines, "0:00 Intro; 4:10 Pie", [])
+  expect_answer(lines.replace("www.", "https://"), "0:00 Intro; 1:32 Soup; 4:10 Pie", [])
 }
 
 test "a title may keep a link, or half of its brackets" {
