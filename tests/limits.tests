@@ -1,57 +1,78 @@
-// Both scans share these limits, so their agreeing says nothing about them. Each is tried on both
-// sides, as NOTES.md words it.
+// These are the examples of README.md's limits. If one stops being true, change it there too.
 
-import ./helpers { answer }
+import ./helpers { answer_to, expect_answer }
 
-test "the first minute ends at 0:59" {
-  expect answer("0:59 A\n1:10 B\n2:01 C", 600) == "0:59 A; 1:10 B; 2:01 C"
-  expect answer("1:00 A\n1:10 B\n2:01 C", 600) == "poor_coverage"
+test "a list may be missed" {
+  expect answer_to("0:45 Soup / 7:10 Pie", 600) == "no_list"
+  expect answer_to("1. 3:45 / John 3:16 / 2. 4:10 / Noon / 3. 2:05 / Dusk", 600) == "scripture"
+  expect answer_to("1：30", 600) == "no_times"
+  expect answer_to("Suite 9:30 / Coda 0:31", 600) == "inconsistent"
 }
 
-test "two mistakes are allowed in eight lines, but not in seven" {
-  five = "0:00 A\n1:01 B\n2:01 C\n3:01 D\n4:01 E"
-  kept = "0:00 A; 1:01 B; 2:01 C; 3:01 D; 4:01 E; 5:01 F"
-  expect answer("{five}\n0:09 X\n0:08 Y\n5:01 F", 600) == kept
-  expect answer("{five}\n0:09 X\n0:08 Y", 600) == "inconsistent"
-  expect answer("{five}\n5:01 F\n20:01 X\n21:01 Y", 600) == kept
-  expect answer("{five}\n20:01 X\n21:01 Y", 600) == "past_the_end"
+test "verses or a schedule may be taken for a list" {
+  expect answer_to("Juan 3:16 / Romanos 8:28 / Mateo 11:28", 900)
+    == "3:16 Juan; 8:28 Romanos; 11:28 Mateo"
+  expect answer_to("Sorry for the glitch at 0:09 / A 5:00 / B 5:00", 600)
+    == "0:00 Sorry for the glitch at; 0:09 A; 5:09 B"
+  expect answer_to("18:00 Doors / 19:30 Show", 2250) == "0:00 Doors; 18:00 Show"
 }
 
-test "a last line two seconds past the end is a mistake" {
-  expect answer("0:00 A\n5:00 B\n10:01 End", 600) == "0:00 A; 5:00 B"
-  expect answer("0:00 A\n5:00 B\n10:02 End", 600) == "past_the_end"
+test "a sentence, a verse or a schedule may join a list" {
+  expect answer_to("0:00 Intro / 3:05 is the best bit", 600) == "0:00 Intro; 3:05 is the best bit"
+  expect answer_to("Intro 0:00 / SKIP TO 8:01", 600) == "0:00 Intro; 8:01 SKIP TO"
+  expect answer_to("Intro 0:00 / Soup 1:32 / John 3:16", 600) == "0:00 Intro; 1:32 Soup; 3:16 John"
+  expect answer_to("0:00 Intro / 1:32 Soup / 8:05 PM Live", 600)
+    == "0:00 Intro; 1:32 Soup; 8:05 PM Live"
+  expect answer_to("0:00 Intro / 1:32 Soup / (blank) / 9:00 Keynote / 12:30 Lunch", 900)
+    == "0:00 Intro; 1:32 Soup; 9:00 Keynote; 12:30 Lunch"
 }
 
-test "short tracks may be off by 5% in all, though that's under three seconds each" {
-  tracks = "A 0:30\nB 0:25\nC 0:20\nD 0:"
-  expect answer("{tracks}{each(20, 30)}", 100) == "0:00 A; 0:30 B; 0:55 C; 1:15 D"
-  expect answer("{tracks}{each(19, 31)}", 100) == "inconsistent"
-  expect answer("{tracks}29", 99) == "inconsistent"
+test "a list may end early, or start late" {
+  expect answer_to("0:00 Intro / 1:32 Soup / (blank) / 17:00 Outro", 1400)
+    == "0:00 Intro; 1:32 Soup"
+  expect answer_to("0:00 Intro / 1:32 Soup / 2:10 Pie / (blank) / 0:20 Tea / 5:10 Outro", 600)
+    == "0:00 Intro; 1:32 Soup; 2:10 Pie"
+  expect answer_to("0:45 Soup / 1:10 Pie / 2:00 Tea", 600) == "0:45 Soup; 1:10 Pie; 2:00 Tea"
 }
 
-test "a time within 5% of the video's length is the total" {
-  expect answer("A 9:29\nB 0:31", 600) == "0:00 A; 9:29 B"
-  expect answer("A 9:30\nB 0:31", 600) == "inconsistent"
+test "the wrong time or title may be chosen" {
+  expect answer_to("0:00 Intro / 2:05 - 2:50 PM Keynote", 600) == "0:00 Intro; 2:05 2:50 PM Keynote"
+  expect answer_to("Intro 0:00 / Mark 1:31 - 4:10", 600) == "0:00 Intro; 4:10 Mark 1:31"
+  expect answer_to("Intro 0:00 / Soup 1:30 (4:10)", 600) == "0:00 Intro; 4:10 Soup 1:30"
+  expect answer_to("Intro / 0:00 / Soup / 1:30 / Thanks", 600) == "0:00 Soup; 1:30 Thanks"
 }
 
-test "the day's quarter hours end at 23:45" {
-  expect answer("5:15 A\n12:30 B\n23:45 C", 2400) == "times_of_day"
-  last = each("24:00", "23:40", "23:48", "0:23:45")
-  expect answer("5:15 A\n12:30 B\n{last} C", 2400) == "5:15 A; 12:30 B; {last.trim_prefix("0:")} C"
+test "a last line or a list's titles may be lost" {
+  gap = each("(blank)", "Correction: 1:50 Salt")
+  last = each("Outro 6:00", "Pie 4:10")
+  expect answer_to("Intro 0:00 / Soup 1:32 / {gap} / {last}", 600) == "0:00 Intro; 1:32 Soup"
+  expect answer_to("0:00 Intro / 1:32 Soup / (blank) / 6:00 Outro", 600)
+    == "0:00 Intro; 1:32 Soup; 6:00 Outro"
+  expect answer_to("1. 0:00 / Intro / 2. 1:32 / 3. 4:10 / Pie", 600) == "0:00 1.; 1:32 2.; 4:10 3."
 }
 
-test "a time of day runs from 1:00 to 23:59" {
-  list = "0:01 A\n0:10 B\n0:20 C"
-  expect answer("{list}\n{each("1:00", "23:59")} CET", 2400) == "0:01 A; 0:10 B; 0:20 C"
-  time = each("0:59", "24:00")
-  expect answer("{list}\n{time} CET", 2400) == "0:01 A; 0:10 B; 0:20 C; {time} CET"
+test "words after a www. link make a sentence of its line" {
+  lines = "Intro 0:00 / Soup 1:32 www.a.example by Ann / Pie 4:10"
+  expect_answer(lines, "0:00 Intro; 4:10 Pie", [])
+  expect_answer(lines.replace("www.", "https://"), "0:00 Intro; 1:32 Soup; 4:10 Pie", [])
 }
 
-test "a time with hours is never a verse, a score or a time of day" {
-  expect answer(each("Psalm 1:03:16", "Score 1:03:16", "0:08:05 PM"), 600) == "no_list"
+test "a title may keep a link, or half of its brackets" {
+  title = each("See https://a.example for more", "https://a.example")
+  expect answer_to("0:00 Intro / 1:32 {title}", 600) == "0:00 Intro; 1:32 {title}"
+  expect answer_to("0:00 https://a.example - 1:32 Intro / 1:32 Soup", 600)
+    == "0:00 1:32 Intro; 1:32 Soup"
+  expect answer_to("0:00 Intro / 1:32 Soup (recipe: https://a.example)", 600)
+    == "0:00 Intro; 1:32 Soup (recipe"
 }
 
-test "a fraction after a comma has exactly three digits, which don't start another time" {
-  number = each("5", "50", "5000", " 500", "100:00")
-  expect answer("0:00:00 A\n0:01:30,{number} B", 600) == "0:00 A; 1:30 {number.trim()} B"
+test "a heading may be missed, or mislead" {
+  expect answer_to("0:00 Intro / 1:32 Soup / Korrektur / 5:12 Gramm", 600)
+    == "0:00 Intro; 1:32 Soup; 5:12 Gramm"
+  expect answer_to("0:00 Intro / 1:32 Soup / {each("Highlights", "Music")} / 5:30 Cat", 600)
+    == "0:00 Intro; 1:32 Soup; 5:30 Cat"
+  expect answer_to("0:00 Intro / 1:32 Soup / Correction: 5:12 Grams / 6:10 Salt", 600)
+    == "0:00 Intro; 1:32 Soup; 6:10 Salt"
+  expect answer_to("Chapters / Part one / 0:00 / Intro / 1:32 / Soup", 600)
+    == "0:00 Part one; 1:32 Intro"
 }
