@@ -1,6 +1,5 @@
-import ../tests/helpers { answer }
+import ../tests/helpers { expect_agreement }
 
-// `answer` compares the two scans.
 test "agrees with the plain rules on a title's marks, brackets and number" {
   padding = each("", "a".repeat(60))
   for before in [
@@ -11,9 +10,9 @@ test "agrees with the plain rules on a title's marks, brackets and number" {
       "(b)[]",
     ] {
       title = "{before}5{padding}{after}"
-      _ = answer("0:00 {title}\n1:30 - {title}", 600)
-      _ = answer("{title} 0:00\n{title} (1:30)", 600)
-      _ = answer("0:00\n{title}\n1:30\n{title}", 600)
+      expect_agreement("0:00 {title}\n1:30 - {title}", 600)
+      expect_agreement("{title} 0:00\n{title} (1:30)", 600)
+      expect_agreement("0:00\n{title}\n1:30\n{title}", 600)
     }
   }
 }

@@ -1,16 +1,15 @@
 // A lookalike that's set apart from an album is no track, unless the album needs it.
 
-import chapters
 import sim
-import ./helpers { answer_to, expect_answer, minutes, unfolded }
+import ./helpers { answer, expect_answer, minutes, reading_of }
 
 const album = "Dawn 3:45 / Noon 4:10 / Dusk 2:05"
 const tracks = "0:00 Dawn; 3:45 Noon; 7:55 Dusk"
 const sorry = "Sorry for the glitch at 0:09"
 
 fn expect_tracks(lines: Str, shown: Str, video_seconds: Int = 600) {
-  expect_answer(lines, shown, [], video_seconds)
-  expect chapters.find(unfolded(lines), video_seconds).reading == :durations
+  expect_answer(lines, shown, video_seconds: video_seconds)
+  expect reading_of(lines, video_seconds) == :durations
 }
 
 test "a sentence before or after an album is no track" {
@@ -81,13 +80,13 @@ test "a sentence doesn't leave other stray times to join an album" {
 
 test "a part of a reading list is no album" {
   verses = "Juan 2:10 / John 3:16 / Juan 4:10 / Juan 5:50 / Luke 4:10 / Juan 1:10"
-  expect answer_to(verses.replace(" / ", " / (blank) / "), 600) == "scripture"
+  expect answer(verses.replace(" / ", " / (blank) / "), 600) == "scripture"
 }
 
 test "a sentence at 0:00 is no track, but even lines that rise from it are starts" {
   expect_tracks("Sorry at 0:00 / {album}".replace(" / ", " / (blank) / "), tracks)
   rising = "Sorry at 0:00 / A 0:50 / B 3:10 / C 6:00".replace(" / ", " / (blank) / ")
-  expect answer_to(rising, 600) == "0:00 Sorry at; 0:50 A; 3:10 B; 6:00 C"
+  expect answer(rising, 600) == "0:00 Sorry at; 0:50 A; 3:10 B; 6:00 C"
 }
 
 // Returns up to three sentences, most of whose times could hide in an album's slack.

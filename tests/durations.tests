@@ -1,12 +1,11 @@
-import chapters
-import ./helpers { answer }
+import ./helpers { answer, reading_of }
 
 const album = "1. Dawn (3:45)\n2. Noon (4:10)\n3. Dusk (2:05)"
 const album_chapters = "0:00 Dawn; 3:45 Noon; 7:55 Dusk"
 
 test "times that add up to the video's length are durations" {
   expect answer(album, 600) == album_chapters
-  expect chapters.find(album, 600).reading == :durations
+  expect reading_of(album, 600) == :durations
   expect answer("3:45 Dawn\n4:10 Noon\n2:05 Dusk", 600) == album_chapters
 }
 
@@ -19,7 +18,7 @@ test "the video's length decides what rising times mean" {
   text = "A 0:50\nB 3:10\nC 6:00"
   expect answer(text, 600) == "0:00 A; 0:50 B; 4:00 C"
   expect answer(text, 480) == "0:50 A; 3:10 B; 6:00 C"
-  expect chapters.find(text, 480).reading == :starts
+  expect reading_of(text, 480) == :starts
 }
 
 test "a list with 0:00 or a range in it isn't durations, even if it adds up" {

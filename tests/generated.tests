@@ -1,6 +1,6 @@
 import chapters
 import sim
-import ./helpers { answer, minutes }
+import ./helpers { answer, expect_agreement, minutes }
 
 const titles: List<Text> = [
   "Intro",
@@ -198,7 +198,7 @@ test "the rules hold for a messy list" (size: u8) {
   }
 
   video_seconds = sim.one_of([seconds, seconds + 100, total, Sim.below(1000)])
-  _ = answer(text, video_seconds)  // This compares the two scans.
+  expect_agreement(text, video_seconds)
   found = chapters.find(text, video_seconds) catch _ { return }
 
   expect found.chapters.size >= 2
@@ -224,7 +224,7 @@ test "a mistake with three lines after it costs one chapter, wherever the list h
     text.add("{sim.one_of(["\n", "\n", "\n\n", "\n\nDay two\n"])}{minutes(seconds)} Soup")
   }
 
-  _ = answer(text, video_seconds)  // This compares the two scans.
+  expect_agreement(text, video_seconds)
   found = chapters.find(text, video_seconds)
   expect found.skipped <= 1 and found.chapters.size + found.skipped == size
 }

@@ -1,18 +1,18 @@
-import ./helpers { answer, answer_to }
+import ./helpers { answer }
 
 const menu = "0:00 Intro; 1:32 Soup"
 const gear = "0:00 Pan; 2:05 Pot; 5:20 Oven"
 const gear_list = "(blank) / Gear / 0:00 Pan / 2:05 Pot / 5:20 Oven"
 
 fn under(heading: Str) -> Text {
-  answer_to("{heading} / 0:00 Intro / 1:32 Soup / {gear_list}", 900)
+  answer("{heading} / 0:00 Intro / 1:32 Soup / {gear_list}", 900)
 }
 
 test "a list under a chapters heading beats a longer one, if it passes the other rules" {
   expect under("Chapters") == menu
-  expect answer_to("0:00 Intro / 1:32 Soup / {gear_list}", 900) == gear
-  expect answer_to("Chapters / 1:32 Soup / {gear_list}", 900) == gear
-  expect answer_to("{gear_list} / Chapters / 0:00 Intro / 1:32 Soup", 900) == menu
+  expect answer("0:00 Intro / 1:32 Soup / {gear_list}", 900) == gear
+  expect answer("Chapters / 1:32 Soup / {gear_list}", 900) == gear
+  expect answer("{gear_list} / Chapters / 0:00 Intro / 1:32 Soup", 900) == menu
 }
 
 test "a heading may have any case and decoration" {
@@ -38,8 +38,8 @@ test "a line of decoration counts as blank between a heading and its list" {
   expect under("Chapters / ----- / (blank)") == menu
   rule = each("-----", "━━━━━━\r", " =*= \u{200b}", "🎵🎵", "~\n\u{85}\n~", "_\n".repeat(99))
   expect under("Chapters / {rule}") == menu
-  expect answer_to("Chapters / {rule} / Intro / 0:00 / Soup / 1:32 / {gear_list}", 900) == menu
-  expect answer_to("Tracklist / {rule} / Intro 1:32 / Soup 13:28 / {gear_list}", 900) == menu
+  expect answer("Chapters / {rule} / Intro / 0:00 / Soup / 1:32 / {gear_list}", 900) == menu
+  expect answer("Tracklist / {rule} / Intro 1:32 / Soup 13:28 / {gear_list}", 900) == menu
   expect under("Chapters / {rule} / Errata / {rule} / 0:10 Grams / {rule}") == menu
 }
 
@@ -53,7 +53,7 @@ test "a line with anything but decoration doesn't" {
 test "a heading is found wherever it is in the text" {
   for size in 0..140 {
     expect under("{"a".repeat(size)} / Contents") == menu
-    expect answer_to("{"a".repeat(size)} / {gear_list} / Contents / 0:00 a / 1:32 b", 900)
+    expect answer("{"a".repeat(size)} / {gear_list} / Contents / 0:00 a / 1:32 b", 900)
       == "0:00 a; 1:32 b"
   }
 }
@@ -67,18 +67,18 @@ test "a list in any layout may be under a heading" {
     "Intro / 1. 0:00 / Soup / 2. 1:32",
     "Intro 1:32 / Soup 13:28",
   )
-  expect answer_to("{gear_list} / (blank) / Chapters / {list}", 900) == menu
-  expect answer_to("Chapters / {list} / {gear_list}", 900) == menu
-  expect answer_to("Chapters / 0:00 A | 1:32 B | 4:10 C / {gear_list} / 6:10 Lid", 900)
+  expect answer("{gear_list} / (blank) / Chapters / {list}", 900) == menu
+  expect answer("Chapters / {list} / {gear_list}", 900) == menu
+  expect answer("Chapters / 0:00 A | 1:32 B | 4:10 C / {gear_list} / 6:10 Lid", 900)
     == "0:00 A; 1:32 B; 4:10 C"
 }
 
 test "a heading shows which side of their times the titles are on" {
-  expect answer_to("Chapters / Intro / 0:00 / Soup / 1:32 / Thanks", 900) == menu
+  expect answer("Chapters / Intro / 0:00 / Soup / 1:32 / Thanks", 900) == menu
 }
 
 test "of two lists under headings, the longer wins" {
-  expect answer_to(
+  expect answer(
     "Chapters / 0:00 Intro / 1:32 Soup / Contents / 0:00 Pan / 2:05 Pot / 5:20 Oven",
     900,
   ) == gear
@@ -86,12 +86,12 @@ test "of two lists under headings, the longer wins" {
 
 test "durations under a heading beat longer ones in their layout, unless they're lookalikes" {
   other = "(blank) / Demos / C 3:10 / D 3:20 / E 3:30"
-  expect answer_to("Tracklist / A 4:50 / B 5:10 / {other}", 600) == "0:00 A; 4:50 B"
-  expect answer_to("Tracklist / Go to 4:50 / Go to 5:10 / {other}", 600) == "0:00 C; 3:10 D; 6:30 E"
+  expect answer("Tracklist / A 4:50 / B 5:10 / {other}", 600) == "0:00 A; 4:50 B"
+  expect answer("Tracklist / Go to 4:50 / Go to 5:10 / {other}", 600) == "0:00 C; 3:10 D; 6:30 E"
 }
 
 test "a heading doesn't cut a list that carries on past it" {
-  expect answer_to("0:00 Intro / Tracklist / 0:40 A / 4:10 B / 8:20 C", 900)
+  expect answer("0:00 Intro / Tracklist / 0:40 A / 4:10 B / 8:20 C", 900)
     == "0:00 Intro; 0:40 A; 4:10 B; 8:20 C"
 }
 

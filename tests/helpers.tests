@@ -1,48 +1,64 @@
-import chapters
+// These take a description as README.md writes one, with " / " between its lines and "(blank)" for
+// an empty one. A line feed will do too. They all expect both scans to give the same answer.
 
-// Shows an answer as "0:00 Intro; 1:30 Soup", or as the name of the reason. Both scans must give
-// it.
-pub fn answer(description: Str, video_seconds: Int) -> Text {
-  found = chapters.find(description, video_seconds) catch reason {
-    _ = chapters.find_by_plain_scan(description, video_seconds) catch plain_reason {
-      expect plain_reason == reason
-      return reason.name
-    }
+import chapters { ChapterList, NoChapters, Reading }
 
-    panic("only the plain scan found chapters")
-  }
-
-  expect chapters.find_by_plain_scan(description, video_seconds) == found
+// Shows an answer as "0:00 Intro; 1:30 Soup", or as the name of the reason.
+pub fn answer(lines: Str, video_seconds: Int) -> Text {
+  description = unfolded(lines)
+  found = find_by_both(description, video_seconds) catch reason { return reason.name }
   found.chapters.map(chapter => "{minutes(chapter.start)} {chapter.title}").join("; ")
 }
-
-// Takes a description as README.md writes one, with " / " between its lines.
-pub fn answer_to(lines: Str, video_seconds: Int) -> Text { answer(unfolded(lines), video_seconds) }
-
-pub fn unfolded(lines: Str) -> Text { lines.replace(" / ", "\n").replace("(blank)", "") }
 
 // Shows the moments as "correction 312 Grams 2", which ends with the chapter's position.
 pub fn moments_in(lines: Str, video_seconds: Int) -> List<Text> {
   description = unfolded(lines)
-  found = chapters.find(description, video_seconds)
-  expect chapters.find_by_plain_scan(description, video_seconds) == found
-  found.moments.map(moment => {
+  find_by_both(description, video_seconds).moments.map(moment => {
     expect description[moment.title_at..].starts_with(moment.title)
     chapter = if moment.chapter is some(i) { "{i}" } else { "none" }
     "{moment.kind.name} {moment.start} {moment.title} {chapter}"
   })
 }
 
-// Expects a whole answer, with nothing skipped.
-pub fn expect_answer(lines: Str, shown: Str, moments: List<Text>, video_seconds: Int = 900) {
-  expect answer_to(lines, video_seconds) == shown
-  expect moments_in(lines, video_seconds) == moments
-  expect skipped(unfolded(lines), video_seconds) == 0
+pub fn skipped(lines: Str, video_seconds: Int) -> Size {
+  find_by_both(unfolded(lines), video_seconds).skipped
 }
 
-pub fn skipped(description: Str, video_seconds: Int) -> Size {
-  chapters.find(description, video_seconds).skipped
+pub fn reading_of(lines: Str, video_seconds: Int) -> Reading {
+  find_by_both(unfolded(lines), video_seconds).reading
 }
+
+// Expects a whole answer, with nothing skipped.
+pub fn expect_answer(lines: Str, shown: Str, moments: List<Text> = [], video_seconds: Int = 900) {
+  expect answer(lines, video_seconds) == shown
+  expect moments_in(lines, video_seconds) == moments
+  expect skipped(lines, video_seconds) == 0
+}
+
+// This alone takes its description as it is, since a made-up one may have " / " inside a line.
+pub fn expect_agreement(description: Str, video_seconds: Int) {
+  _ = find_by_both(description, video_seconds) catch _ { return }
+}
+
+fn find_by_both(description: Str, video_seconds: Int) -> ChapterList fails NoChapters {
+  found = chapters.find(description, video_seconds) catch reason {
+    _ = chapters.find_by_plain_scan(description, video_seconds) catch plain_reason {
+      expect plain_reason == reason
+      fail reason
+    }
+
+    panic("only the plain scan found chapters")
+  }
+
+  plain = chapters.find_by_plain_scan(description, video_seconds) catch _ {
+    panic("only the plain scan found no chapters")
+  }
+
+  expect plain == found
+  found
+}
+
+fn unfolded(lines: Str) -> Text { lines.replace(" / ", "\n").replace("(blank)", "") }
 
 pub fn minutes(seconds: Int) -> Text { "{seconds / 60}:{(seconds % 60).zero_pad(2)}" }
 

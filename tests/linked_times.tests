@@ -1,30 +1,30 @@
 // What a link does to the times on its line. tests/links.tests has what it does to a title.
 
-import ./helpers { answer_to, expect_answer }
+import ./helpers { answer, expect_answer }
 
 const list = "0:00 Intro / 1:32 Soup / 4:10 Pie"
 const menu = "0:00 Intro; 1:32 Soup; 4:10 Pie"
 
 test "nothing inside a link is a time" {
   link = "https://a.example/?q={each("John+3:16", "John%203:16")}"
-  expect_answer("Intro 0:00 / Soup 1:32 {link} / Pie 4:10", menu, [])
+  expect_answer("Intro 0:00 / Soup 1:32 {link} / Pie 4:10", menu)
   expect_answer("{list} / Errata / Grams 5:12 {link} / Salt 6:10", menu, [
     "correction 312 Grams 2",
     "correction 370 Salt 2",
   ])
-  expect_answer("0:00 Intro {link} | 1:32 Soup | 4:10 Pie", menu, [])
+  expect_answer("0:00 Intro {link} | 1:32 Soup | 4:10 Pie", menu)
 }
 
 test "a description whose only times are in links has none" {
   links =
     "https://a.example/John_3:16 / https://a.example/Romans_8:28 / https://a.example/Matthew_11:28"
-  expect answer_to(links, 900) == "no_times"
-  expect answer_to("{links} / Correction: 5:12 Grams", 900) == "only_corrections"
+  expect answer(links, 900) == "no_times"
+  expect answer("{links} / Correction: 5:12 Grams", 900) == "only_corrections"
 }
 
 test "a time after a link's end is still one" {
   words = each("[Soup](https://a.example)", "Soup www.a.example\u{a0}", "Soup（www.a.example）")
-  expect_answer("Intro 0:00 / {words}1:32 / Pie 4:10", menu, [])
+  expect_answer("Intro 0:00 / {words}1:32 / Pie 4:10", menu)
 }
 
 test "a link after a time costs neither its title nor its chapter" {
@@ -36,17 +36,12 @@ test "a link after a time costs neither its title nor its chapter" {
     "Intro 0:00 / Soup 1:32 www.a.example / Pie 4:10 HTTPS://a.example",
     "0:00 Intro / 1:32 Soup / (blank) / [4:10](https://scores.example) Pie",
   )
-  expect_answer(lines, menu, [])
+  expect_answer(lines, menu)
   expect_answer(
     "Part 1 0:00 (www.a.example) / Part 2 1:32 (www.a.example)",
     "0:00 Part 1; 1:32 Part 2",
-    [],
   )
-  expect_answer(
-    "Intro 0:00 / 22 1:32 www.a.example / Pie 4:10",
-    "0:00 Intro; 1:32 22; 4:10 Pie",
-    [],
-  )
+  expect_answer("Intro 0:00 / 22 1:32 www.a.example / Pie 4:10", "0:00 Intro; 1:32 22; 4:10 Pie")
 }
 
 test "a range whose times are both links counts as its start" {
@@ -54,10 +49,10 @@ test "a range whose times are both links counts as its start" {
   line = style.replace("_[", each(" - [", "–[", " to ["))
   first = line.replace("T", "0:00").replace("U", "1:32").replace("W", "Intro")
   second = line.replace("T", "1:32").replace("U", "4:10").replace("W", "Soup")
-  expect_answer("{first} / {second}", "0:00 Intro; 1:32 Soup", [])
+  expect_answer("{first} / {second}", "0:00 Intro; 1:32 Soup")
 
   rule = "[0:00](www.a) - 5:00 rule / [1:32](www.a) and [4:10] too"
-  expect_answer(rule, "0:00 5:00 rule; 1:32 and [4:10] too", [])
+  expect_answer(rule, "0:00 5:00 rule; 1:32 and [4:10] too")
 }
 
 test "a link after a time doesn't cost its moment" {
@@ -69,17 +64,16 @@ test "a title before a time may have words after its https link" {
   expect_answer(
     "Intro: 0:00 https://a.example by me / Take 5 1:32 https://a.example by Dave / Pie 4:10 https://a.example by me",
     "0:00 Intro; 1:32 Take 5; 4:10 Pie",
-    [],
   )
 }
 
 test "a sentence with another kind of link after its time is still a sentence" {
   link = each("www.a.example", "HTTPS://a.example", "www.a.example https://")
-  expect answer_to("See 0:00 {link} for soup / Or 4:10 {link} for pie", 900) == "no_list"
+  expect answer("See 0:00 {link} for soup / Or 4:10 {link} for pie", 900) == "no_list"
 }
 
 test "a line with no title but a link is read as it's written" {
-  expect_answer("[0:00](www.a) / Intro / [1:32](www.b) / Soup", "0:00 www.a; 1:32 www.b", [])
-  expect_answer("1. 0:00 www.a / 2. 1:32 www.b", "0:00 www.a; 1:32 www.b", [])
-  expect_answer("1. 0:00 https://a / 2. 1:32 https://b", "0:00 1.; 1:32 2.", [])
+  expect_answer("[0:00](www.a) / Intro / [1:32](www.b) / Soup", "0:00 www.a; 1:32 www.b")
+  expect_answer("1. 0:00 www.a / 2. 1:32 www.b", "0:00 www.a; 1:32 www.b")
+  expect_answer("1. 0:00 https://a / 2. 1:32 https://b", "0:00 1.; 1:32 2.")
 }

@@ -1,13 +1,7 @@
-import ./helpers { answer_to, moments_in, skipped, unfolded }
+import ./helpers { expect_answer, moments_in }
 
 const list = "0:00 Intro / 1:32 Soup / 4:10 Pie"
 const menu = "0:00 Intro; 1:32 Soup; 4:10 Pie"
-
-fn expect_chapters(lines: Str, chapters: Str, video_seconds: Int = 900) {
-  expect answer_to(lines, video_seconds) == chapters
-  expect moments_in(lines, video_seconds).is_empty()
-  expect skipped(unfolded(lines), video_seconds) == 0
-}
 
 // Tries a title on each side of its time, on a line of its own, and as a moment's.
 fn expect_title(written: Str, title: Str) {
@@ -17,7 +11,7 @@ fn expect_title(written: Str, title: Str) {
     "0:00 / A / 1:32 / W",
     "A / 0:00 / W / 1:32",
   ] {
-    expect_chapters(shape.replace("W", written), "0:00 A; 1:32 {title}")
+    expect_answer(shape.replace("W", written), "0:00 A; 1:32 {title}")
   }
 
   expect moments_in("{list} / Errata / 0:10 {written}", 900) == ["correction 10 {title} 0"]
@@ -30,11 +24,11 @@ test "links are left out of titles" {
     "[0:00](https://a.example/?t=0) Intro / [1:32](https://a.example/?t=92) Soup / "
       + "[4:10](https://a.example/?t=250) Pie",
   )
-  expect_chapters(lines, menu)
+  expect_answer(lines, menu)
 }
 
 test "brackets that held only a link go with it" {
-  expect_chapters(
+  expect_answer(
     "0:00 Intro [www.a.example] / 1:32 Soup (part 2) (https://a.example/Soup_(food)) / "
       + "4:10 C++ 👉 https://a.example/c",
     "0:00 Intro; 1:32 Soup (part 2); 4:10 C++",
@@ -50,23 +44,21 @@ test "brackets that held only a link go with it" {
 }
 
 test "what isn't a link stays" {
-  expect_chapters(
+  expect_answer(
     "0:00 Why https:// matters / 1:32 Amazon.com / 4:10 Awww.nice @bob",
     "0:00 Why https:// matters; 1:32 Amazon.com; 4:10 Awww.nice @bob",
   )
 }
 
 test "durations and moments lose their links too" {
-  expect_chapters(
+  expect_answer(
     "Dawn https://a.example/d 3:45 / Noon 4:10 / Dusk 2:05",
     "0:00 Dawn; 3:45 Noon; 7:55 Dusk",
-    600,
+    video_seconds: 600,
   )
 
   lines = "{list} / (blank) / Music / 0:10 Song A https://a.example/a / 2:05 Song B"
-  expect answer_to(lines, 900) == menu
-  expect moments_in(lines, 900) == ["music 10 Song A 0", "music 125 Song B 1"]
-  expect skipped(unfolded(lines), 900) == 0
+  expect_answer(lines, menu, ["music 10 Song A 0", "music 125 Song B 1"])
 }
 
 test "what remains keeps its own marks, and takes none from a link" {
@@ -90,9 +82,9 @@ test "a link is found wherever it is in a list" {
   link = each("wWw.a", "http://a")
   for size in 1..140 {
     words = "a".repeat(size)
-    expect_chapters("0:00 {link} A / 1:32 {words}", "0:00 A; 1:32 {words}")
-    expect_chapters("0:00 {words} / 1:32 B {link}", "0:00 {words}; 1:32 B")
-    expect_chapters(
+    expect_answer("0:00 {link} A / 1:32 {words}", "0:00 A; 1:32 {words}")
+    expect_answer("0:00 {words} / 1:32 B {link}", "0:00 {words}; 1:32 B")
+    expect_answer(
       "0:00 {words} {link} / 1:32 {"b".repeat(70)}",
       "0:00 {words}; 1:32 {"b".repeat(70)}",
     )

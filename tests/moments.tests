@@ -1,4 +1,4 @@
-import ./helpers { answer_to, expect_answer }
+import ./helpers { answer, expect_answer }
 
 const list = "0:00 Intro / 1:32 Soup / 4:10 Pie / (blank)"
 const menu = "0:00 Intro; 1:32 Soup; 4:10 Pie"
@@ -17,8 +17,8 @@ test "an underlined heading heads its side list" {
     "correction 312 I meant 200 g 2",
   ])
   expect_answer("{list} / Music / ----- / 0:10 Song A", menu, ["music 10 Song A 0"])
-  expect_answer("{list} / Music / ----- / 5:30 Gigs", "{menu}; 5:30 Gigs", [])
-  expect answer_to("Errata / ===== / 1:12 Grams / 5:12 Year / 8:01 Name", 900) == "only_corrections"
+  expect_answer("{list} / Music / ----- / 5:30 Gigs", "{menu}; 5:30 Gigs")
+  expect answer("Errata / ===== / 1:12 Grams / 5:12 Year / 8:01 Name", 900) == "only_corrections"
 }
 
 test "music makes moments, unless it's the only list or may be the songs' lengths" {
@@ -27,8 +27,8 @@ test "music makes moments, unless it's the only list or may be the songs' length
   expect_answer("{list} / {music}", menu, [
     "music 0 Song A 0", "music 125 Song B 1", "music 320 Song C 2", "music 430 Song D 2",
   ])
-  expect_answer(music, "0:00 Song A; 2:05 Song B; 5:20 Song C; 7:10 Song D", [])
-  expect_answer("{list} / Music / Song A 3:45 / Song B {each("2:10", "3:45")}", menu, [])
+  expect_answer(music, "0:00 Song A; 2:05 Song B; 5:20 Song C; 7:10 Song D")
+  expect_answer("{list} / Music / Song A 3:45 / Song B {each("2:10", "3:45")}", menu)
 }
 
 test "moments are in order, without lookalikes or times past the end" {
@@ -48,17 +48,16 @@ test "a section or a chapter called Music makes no moments" {
   expect_answer(
     "0:00 Intro / 1:32 News / (blank) / Music / 4:10 Albums / 6:20 Gigs",
     "0:00 Intro; 1:32 News; 4:10 Albums; 6:20 Gigs",
-    [],
   )
   lines =
     each("Intro / 0:00 / Music / 1:32 / Outro / 4:10", "Intro 0:00 / Music: 1:32 / Outro 4:10")
-  expect_answer(lines, "0:00 Intro; 1:32 Music; 4:10 Outro", [])
+  expect_answer(lines, "0:00 Intro; 1:32 Music; 4:10 Outro")
 }
 
 test "corrections are never chapters" {
   corrections = "Corrections: / 1:12 Grams / 5:12 Wrong year / 8:01 Wrong name"
-  expect answer_to(corrections, 900) == "only_corrections"
-  expect answer_to("Skip to 1:30 for the soup. / {corrections}", 900) == "no_list"
+  expect answer(corrections, 900) == "only_corrections"
+  expect answer("Skip to 1:30 for the soup. / {corrections}", 900) == "no_list"
   expect_answer("{corrections} / 0:00 Intro / 6:10 Soup", "0:00 Intro; 6:10 Soup", [
     "correction 72 Grams 0",
     "correction 312 Wrong year 0",
@@ -68,11 +67,10 @@ test "corrections are never chapters" {
 
 test "a list that loses to another makes no moments" {
   gear = "(blank) / Gear / 0:00 Pan / 2:05 Pot / 5:20 Oven"
-  expect_answer("Chapters / 0:00 Intro / 1:32 Soup / {gear}", "0:00 Intro; 1:32 Soup", [])
+  expect_answer("Chapters / 0:00 Intro / 1:32 Soup / {gear}", "0:00 Intro; 1:32 Soup")
   expect_answer(
     "{each("0:00 Intro", "Chapters")} / 1:32 Soup / {gear}",
     "0:00 Pan; 2:05 Pot; 5:20 Oven",
-    [],
   )
 }
 
@@ -104,7 +102,7 @@ test "a mix's music is its chapters, and only its corrections are moments" {
 
 test "later highlights are moments if they couldn't join the list above them" {
   cat: List<Text> = ["highlight 330 Cat 2"]
-  expect_answer("{list} / {"Words / ".repeat(6)}Highlights / 5:30 Cat", "{menu}; 5:30 Cat", [])
+  expect_answer("{list} / {"Words / ".repeat(6)}Highlights / 5:30 Cat", "{menu}; 5:30 Cat")
   expect_answer("{list} / {"Words / ".repeat(7)}Highlights / 5:30 Cat", menu, cat)
   expect_answer("{list} / {each("Highlights / Cat 5:30", "Highlights: 5:30 Cat")}", menu, cat)
   expect_answer("{list} / Gear / 1:01 Pan / 1:21 Pot / Highlights / 5:30 Cat", menu, cat)

@@ -1,22 +1,19 @@
 // In a list that begins with a range from 0:00, no word makes a verse of a range's first time.
 
-import chapters
 import sim
-import ./helpers { answer_to, expect_answer, minutes, moments_in, skipped, unfolded }
+import ./helpers { answer, expect_answer, minutes, moments_in, reading_of, skipped }
 
 const menu = "0:00 Intro; 1:32 Mark; 4:10 Pie"
 
 test "a range counts as its start whatever word comes before it" {
-  expect_answer("Intro 0:00 - 1:32 / Mark 1:32 - 4:10 / Pie 4:10 - 8:00", menu, [])
+  expect_answer("Intro 0:00 - 1:32 / Mark 1:32 - 4:10 / Pie 4:10 - 8:00", menu)
   expect_answer(
     "Intro 0:00 - 1:32 / School 1:32 - 4:10 / My new job 4:10 - 8:00 / Moving 8:00 - 9:10",
     "0:00 Intro; 1:32 School; 4:10 My new job; 8:00 Moving",
-    [],
   )
   expect_answer(
     "Intro 0:00-1:32 / John 1:32-4:10 / Mark 4:10-8:00",
     "0:00 Intro; 1:32 John; 4:10 Mark",
-    [],
   )
 }
 
@@ -24,11 +21,10 @@ test "it does on one line, and around notes and headings" {
   expect_answer(
     "0:00-1:32 Intro. 1:32-4:10 Mark. 4:10-8:00 Pie.",
     "0:00 Intro.; 1:32 Mark.; 4:10 Pie.",
-    [],
   )
 
   (first, rest) = ("Intro 0:00 - 1:32 / Mark 1:32 - 4:10", "Pie 4:10 - 8:10 / Tea 8:10 - 9:00")
-  expect_answer("{first} / Music / {rest}", "{menu}; 8:10 Tea", [])
+  expect_answer("{first} / Music / {rest}", "{menu}; 8:10 Tea")
   expect_answer("{first} / Correction: 1:50 Salt / {rest}", "{menu}; 8:10 Tea", [
     "correction 110 Salt 1",
   ])
@@ -60,14 +56,12 @@ test "in any other list, a verse before a dash is still a title" {
   expect_answer(
     "{above}Intro - 0:00 / Mark 1:31 - 4:10 / Outro - 8:10",
     "0:00 Intro; 4:10 Mark 1:31; 8:10 Outro",
-    [],
   )
 
   far_above = "A 0:00 - 0:10 / {"Words / ".repeat(9)}"
   expect_answer(
     "{each(far_above, "")}Intro 0:01 - 1:31 / Mark 1:31 - 4:10 / Outro 8:10 - 9:00",
     "0:01 Intro; 4:10 Mark 1:31; 8:10 Outro",
-    [],
   )
 }
 
@@ -75,13 +69,12 @@ test "a verse before a range is still a title" {
   expect_answer(
     "Intro - 0:00 - 1:32 / Mark 1:31 - 1:32 - 4:10 / Pie - 4:10 - 8:00",
     "0:00 Intro; 1:32 Mark 1:31; 4:10 Pie",
-    [],
   )
 }
 
 test "readings that are set apart after a list of ranges stay out of it" {
   readings = "John 5:16{each("-", " - ")}6:10 / Romans 8:28-9:10"
-  expect answer_to("Intro 0:00 - 1:32 / Soup 1:32 - 4:10 / (blank) / {readings}", 900)
+  expect answer("Intro 0:00 - 1:32 / Soup 1:32 - 4:10 / (blank) / {readings}", 900)
     == "0:00 Intro; 1:32 Soup"
 }
 
@@ -89,8 +82,8 @@ const titles: List<Text> = ["Soup", "Mark", "My new job", "1 Cor.", "Who she is"
 
 // Shows all of an answer.
 fn whole_answer(lines: Str) -> Text {
-  _ = chapters.find(unfolded(lines), 7200) catch _ { return answer_to(lines, 7200) }
-  "{answer_to(lines, 7200)} {moments_in(lines, 7200)} {skipped(unfolded(lines), 7200)}"
+  _ = reading_of(lines, 7200) catch _ { return answer(lines, 7200) }
+  "{answer(lines, 7200)} {moments_in(lines, 7200)} {skipped(lines, 7200)}"
 }
 
 test "a list of ranges from 0:00 has the answer that its starts alone would" (count: u8) {

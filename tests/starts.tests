@@ -1,5 +1,5 @@
 import chapters { Chapter }
-import ./helpers { answer }
+import ./helpers { answer, skipped }
 
 test "each chapter has its start, its end and its title's place" {
   expect chapters.find("Hello!\n0:00 Intro\n1:30 – Crêpes\n", 600).chapters == [
@@ -62,8 +62,8 @@ test "a list that starts after the first minute has to cover the video" {
 }
 
 test "the lines that were left out are counted" {
-  expect chapters.find("0:00 A\n1:00 B\n2:00 C\n3:00 D", 600).skipped == 0
-  expect chapters.find("0:00 A\n1:00 B\n0:20 C\n3:00 D\n8:00 PM Live", 600).skipped == 2
+  expect skipped("0:00 A\n1:00 B\n2:00 C\n3:00 D", 600) == 0
+  expect skipped("0:00 A\n1:00 B\n0:20 C\n3:00 D\n8:00 PM Live", 600) == 2
 }
 
 test "a title keeps its key" {

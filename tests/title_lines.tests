@@ -1,7 +1,7 @@
 // Which lines can be the title of a time that has its own line.
 
 import sim
-import ./helpers { answer_to, expect_answer, minutes }
+import ./helpers { answer, expect_answer, minutes }
 
 const shapes: List<Text> = [
   "0:00 / Intro / 1:32 / W / 4:10 / Pie",
@@ -10,19 +10,18 @@ const shapes: List<Text> = [
 
 test "a title on its own line may hold a verse, or digits and colons that aren't a time" {
   title = each("Shooting in 16:9", "1:1 with Bob", "John 3:16")
-  expect_answer(each(shapes).replace("W", title), "0:00 Intro; 1:32 {title}; 4:10 Pie", [])
+  expect_answer(each(shapes).replace("W", title), "0:00 Intro; 1:32 {title}; 4:10 Pie")
 }
 
 test "it may hold them in a link" {
   written = each("Soup http://192.168.0.1:8080/x", "Soup https://a.example/John_3:16")
-  expect_answer(each(shapes).replace("W", written), "0:00 Intro; 1:32 Soup; 4:10 Pie", [])
+  expect_answer(each(shapes).replace("W", written), "0:00 Intro; 1:32 Soup; 4:10 Pie")
 }
 
 test "such a last title doesn't move the others" {
   expect_answer(
     "My new camera / 0:00 / Intro / 1:32 / Lenses / 4:10 / Shooting in 16:9",
     "0:00 Intro; 1:32 Lenses; 4:10 Shooting in 16:9",
-    [],
   )
 }
 
@@ -30,19 +29,14 @@ test "a verse among numbered times is a title, and not a time of its own" {
   expect_answer(
     "1. 0:00 / Intro / 2. 1:32 / John 3:16 / 3. 4:10 / Pie",
     "0:00 Intro; 1:32 John 3:16; 4:10 Pie",
-    [],
   )
-  expect_answer(
-    "1. 0:00 / 2. 1:32 / John 3:16 / 3. 4:10",
-    "0:00 1.; 1:32 2.; 3:16 John; 4:10 3.",
-    [],
-  )
+  expect_answer("1. 0:00 / 2. 1:32 / John 3:16 / 3. 4:10", "0:00 1.; 1:32 2.; 3:16 John; 4:10 3.")
 }
 
 test "a line with any other time is no title" {
   line =
     each("Skip to 2:10", "Live 8:00 PM", "Kiel 28:25 Flensburg", "John 3:16 - 2:10", "John 22:16")
-  expect answer_to("0:00 / Intro / 1:32 / {line} / 4:10 / Pie", 900) == "0:00 Intro; 4:10 Pie"
+  expect answer("0:00 / Intro / 1:32 / {line} / 4:10 / Pie", 900) == "0:00 Intro; 4:10 Pie"
 }
 
 // A verse may fall anywhere among the list's times.
@@ -79,5 +73,5 @@ test "a list that was written with its titles on their own lines gives them back
 
   // In a shorter video, some starts and verses could add up to its length by chance.
   text = lines.join(sim.one_of([" / ", " / (blank) / "]))
-  expect_answer(text, shown.join("; "), [], if as_durations { start } else { 36_000 })
+  expect_answer(text, shown.join("; "), video_seconds: if as_durations { start } else { 36_000 })
 }
