@@ -1,7 +1,7 @@
 // A list that starts at 0:00 keeps some lines that any other list would drop.
 
 import sim
-import ./helpers { answer, minutes, skipped }
+import ./helpers { answer, menu, menu_chapters, minutes, skipped }
 
 test "an ordinary word doesn't cost a chapter" {
   story = "Who she is 0:00\nSchool 1:32\nMoving 4:10\nMy new job 5:10"
@@ -86,11 +86,9 @@ test "a list that starts a second later drops its last lookalike" {
   expect answer("A 0:01\nB 1:32\nC 4:10\nJohn 5:16", 600) == "0:01 A; 1:32 B; 4:10 C"
 }
 
-const menu = "0:00 Intro\n1:32 Soup\n4:10 Pie\n\n"
-const menu_chapters = "0:00 Intro; 1:32 Soup; 4:10 Pie"
-
 test "a round time after a break is a chapter, even if a schedule follows" {
-  text = menu + "6:00 Outro" + each("", "\n\n18:00 Doors\n19:30 Show", "\n18:00 Doors\n19:30 Show")
+  text =
+    "{menu}\n\n6:00 Outro" + each("", "\n\n18:00 Doors\n19:30 Show", "\n18:00 Doors\n19:30 Show")
   expect answer(text, 600) == "{menu_chapters}; 6:00 Outro"
   expect skipped(text, 600) == 0
 }
@@ -104,10 +102,10 @@ test "a workout keeps its sections of round times" {
 }
 
 test "round times after a break have to start before 17:00, and not be lookalikes" {
-  expect answer("{menu}16:45 Outro", 1400) == "{menu_chapters}; 16:45 Outro"
-  text = menu + each("17:00 Doors", "6:00 PM Doors")
+  expect answer("{menu}\n\n16:45 Outro", 1400) == "{menu_chapters}; 16:45 Outro"
+  text = "{menu}\n\n" + each("17:00 Doors", "6:00 PM Doors")
   expect answer(text, 1400) == menu_chapters
-  expect skipped(text, 1400) == 0 and skipped("{menu}16:45 Outro", 1400) == 0
+  expect skipped(text, 1400) == 0 and skipped("{menu}\n\n16:45 Outro", 1400) == 0
 }
 
 test "a list from 0:00 keeps its round times, wherever it has breaks and whatever follows them" (
@@ -139,22 +137,22 @@ test "a list from 0:00 keeps its round times, wherever it has breaks and whateve
 }
 
 test "round times after a break are chapters as far as they rise from the last chapter" {
-  expect answer("{menu}6:00 A\n5:00 B\n7:00 C", 600) == "{menu_chapters}; 6:00 A"
-  expect answer("{menu}3:00 A\n6:00 B", 600) == menu_chapters
-  text = "{menu.trim()}\n{each("0:20", "44:10", "10:00")} Oops\n\n5:00 A\n6:00 B"
+  expect answer("{menu}\n\n6:00 A\n5:00 B\n7:00 C", 600) == "{menu_chapters}; 6:00 A"
+  expect answer("{menu}\n\n3:00 A\n6:00 B", 600) == menu_chapters
+  text = "{menu}\n{each("0:20", "44:10", "10:00")} Oops\n\n5:00 A\n6:00 B"
   expect answer(text, 600) == "{menu_chapters}; 5:00 A; 6:00 B"
   expect skipped(text, 600) == 1
 }
 
 test "round times don't bring back a line that's dropped for another reason" {
   dropped = each("\n\n6:00 PM Doors\n", "\n6:00 PM Doors\n\n", "\n\n6:00 Final score\n\n")
-  expect answer("{menu.trim()}{dropped}7:00 A\n8:00 B", 600) == "{menu_chapters}; 7:00 A; 8:00 B"
-  expect answer("{menu}5:00 A\n6:00 PM Doors", 600) == "{menu_chapters}; 5:00 A"
+  expect answer("{menu}{dropped}7:00 A\n8:00 B", 600) == "{menu_chapters}; 7:00 A; 8:00 B"
+  expect answer("{menu}\n\n5:00 A\n6:00 PM Doors", 600) == "{menu_chapters}; 5:00 A"
   expect answer("Intro 0:00\nSoup 1:32\nPie 4:10\n\nKiel - Flensburg 6:15", 600) == menu_chapters
 }
 
 test "a lookalike in the middle of a round section is a chapter" {
-  expect answer("{menu}5:00 A\n6:00 PM routine\n7:00 B", 600)
+  expect answer("{menu}\n\n5:00 A\n6:00 PM routine\n7:00 B", 600)
     == "{menu_chapters}; 5:00 A; 6:00 PM routine; 7:00 B"
 }
 

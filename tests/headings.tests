@@ -1,6 +1,6 @@
 import ./helpers { answer }
 
-const menu = "0:00 Intro; 1:32 Soup"
+const two_courses = "0:00 Intro; 1:32 Soup"
 const gear = "0:00 Pan; 2:05 Pot; 5:20 Oven"
 const gear_list = "(blank) / Gear / 0:00 Pan / 2:05 Pot / 5:20 Oven"
 
@@ -9,16 +9,16 @@ fn under(heading: Str) -> Text {
 }
 
 test "a list under a chapters heading beats a longer one, if it passes the other rules" {
-  expect under("Chapters") == menu
+  expect under("Chapters") == two_courses
   expect answer("0:00 Intro / 1:32 Soup / {gear_list}", 900) == gear
   expect answer("Chapters / 1:32 Soup / {gear_list}", 900) == gear
-  expect answer("{gear_list} / Chapters / 0:00 Intro / 1:32 Soup", 900) == menu
+  expect answer("{gear_list} / Chapters / 0:00 Intro / 1:32 Soup", 900) == two_courses
 }
 
 test "a heading may have any case and decoration" {
   name = each("Chapters", "TIMESTAMPS", "timecodes", "cOnTeNtS", "Tracklist")
   for shape in ["N", "N:", "⏱️ N ⏱️", "[N]", "【N】\r", "## **N** ##", "\t━━ (N): "] {
-    expect under(shape.replace("N", name)) == menu
+    expect under(shape.replace("N", name)) == two_courses
   }
 }
 
@@ -30,17 +30,17 @@ test "a heading has nothing but its name" {
 
 test "only blank lines may come between a heading and its list" {
   expect under("Chapters" + each("\n", "\r\n\r", "\n \t\u{a0}\u{200b}").repeat(each(1, 200)))
-    == menu
+    == two_courses
   expect under("Chapters / Enjoy") == gear
 }
 
 test "a line of decoration counts as blank between a heading and its list" {
-  expect under("Chapters / ----- / (blank)") == menu
+  expect under("Chapters / ----- / (blank)") == two_courses
   rule = each("-----", "━━━━━━\r", " =*= \u{200b}", "🎵🎵", "~\n\u{85}\n~", "_\n".repeat(99))
-  expect under("Chapters / {rule}") == menu
-  expect answer("Chapters / {rule} / Intro / 0:00 / Soup / 1:32 / {gear_list}", 900) == menu
-  expect answer("Tracklist / {rule} / Intro 1:32 / Soup 13:28 / {gear_list}", 900) == menu
-  expect under("Chapters / {rule} / Errata / {rule} / 0:10 Grams / {rule}") == menu
+  expect under("Chapters / {rule}") == two_courses
+  expect answer("Chapters / {rule} / Intro / 0:00 / Soup / 1:32 / {gear_list}", 900) == two_courses
+  expect answer("Tracklist / {rule} / Intro 1:32 / Soup 13:28 / {gear_list}", 900) == two_courses
+  expect under("Chapters / {rule} / Errata / {rule} / 0:10 Grams / {rule}") == two_courses
 }
 
 test "a line with anything but decoration doesn't" {
@@ -52,7 +52,7 @@ test "a line with anything but decoration doesn't" {
 
 test "a heading is found wherever it is in the text" {
   for size in 0..140 {
-    expect under("{"a".repeat(size)} / Contents") == menu
+    expect under("{"a".repeat(size)} / Contents") == two_courses
     expect answer("{"a".repeat(size)} / {gear_list} / Contents / 0:00 a / 1:32 b", 900)
       == "0:00 a; 1:32 b"
   }
@@ -67,14 +67,14 @@ test "a list in any layout may be under a heading" {
     "Intro / 1. 0:00 / Soup / 2. 1:32",
     "Intro 1:32 / Soup 13:28",
   )
-  expect answer("{gear_list} / (blank) / Chapters / {list}", 900) == menu
-  expect answer("Chapters / {list} / {gear_list}", 900) == menu
+  expect answer("{gear_list} / (blank) / Chapters / {list}", 900) == two_courses
+  expect answer("Chapters / {list} / {gear_list}", 900) == two_courses
   expect answer("Chapters / 0:00 A | 1:32 B | 4:10 C / {gear_list} / 6:10 Lid", 900)
     == "0:00 A; 1:32 B; 4:10 C"
 }
 
 test "a heading shows which side of their times the titles are on" {
-  expect answer("Chapters / Intro / 0:00 / Soup / 1:32 / Thanks", 900) == menu
+  expect answer("Chapters / Intro / 0:00 / Soup / 1:32 / Thanks", 900) == two_courses
 }
 
 test "of two lists under headings, the longer wins" {

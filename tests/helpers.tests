@@ -3,6 +3,10 @@
 
 import chapters { ChapterList, NoChapters, Reading }
 
+// Many tests put other lines around this list.
+pub const menu = "0:00 Intro / 1:32 Soup / 4:10 Pie"
+pub const menu_chapters = "0:00 Intro; 1:32 Soup; 4:10 Pie"
+
 // Shows an answer as "0:00 Intro; 1:30 Soup", or as the name of the reason.
 pub fn answer(lines: Str, video_seconds: Int) -> Text {
   description = unfolded(lines)

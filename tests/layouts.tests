@@ -1,23 +1,23 @@
 import ./helpers { answer, skipped }
 
-const menu = "0:00 Intro; 1:30 Soup; 4:10 Pie"
+const courses = "0:00 Intro; 1:30 Soup; 4:10 Pie"
 
 test "a time may have its own line, above its title" {
-  expect answer("0:00\nIntro\n\n1:30\nSoup\n\n4:10\nPie", 600) == menu
-  expect answer("Chapters:\n0:00\nIntro\n1:30\nSoup\n4:10\nPie\n", 600) == menu
+  expect answer("0:00\nIntro\n\n1:30\nSoup\n\n4:10\nPie", 600) == courses
+  expect answer("Chapters:\n0:00\nIntro\n1:30\nSoup\n4:10\nPie\n", 600) == courses
 }
 
 test "a time may have its own line, below its title" {
-  expect answer("Intro\n0:00\nSoup\n1:30\nPie\n4:10", 600) == menu
-  expect answer("1. Intro\n1:30\n\n2. Soup\n2:40\n\n3. Pie\n5:50\n", 600) == menu
+  expect answer("Intro\n0:00\nSoup\n1:30\nPie\n4:10", 600) == courses
+  expect answer("1. Intro\n1:30\n\n2. Soup\n2:40\n\n3. Pie\n5:50\n", 600) == courses
 }
 
 test "bare times aren't each other's titles" { expect answer("0:00\n1:30\n4:10", 600) == "no_list" }
 
 test "a whole list may be on one line" {
-  expect answer("0:00 Intro | 1:30 Soup | 4:10 Pie", 600) == menu
-  expect answer("We cook. Chapters: 0:00 Intro, 1:30 Soup, 4:10 Pie", 600) == menu
-  expect answer("(0:00) Intro (1:30) Soup (4:10) Pie", 600) == menu
+  expect answer("0:00 Intro | 1:30 Soup | 4:10 Pie", 600) == courses
+  expect answer("We cook. Chapters: 0:00 Intro, 1:30 Soup, 4:10 Pie", 600) == courses
+  expect answer("(0:00) Intro (1:30) Soup (4:10) Pie", 600) == courses
 }
 
 test "a sentence that starts with a time isn't a list on one line" {
@@ -34,13 +34,13 @@ test "a line with a start and a duration is read by its start" {
 }
 
 test "a range in brackets, or with tabs, counts as its start" {
-  expect answer("Intro [0:00] - [1:30]\nSoup [1:30] - [4:10]\nPie [4:10] - [9:50]", 600) == menu
-  expect answer("Intro\t0:00\t-\t1:30\nSoup\t1:30\t-\t4:10\nPie\t4:10\t-\t9:50", 600) == menu
+  expect answer("Intro [0:00] - [1:30]\nSoup [1:30] - [4:10]\nPie [4:10] - [9:50]", 600) == courses
+  expect answer("Intro\t0:00\t-\t1:30\nSoup\t1:30\t-\t4:10\nPie\t4:10\t-\t9:50", 600) == courses
 }
 
 test "a title in brackets may follow a numbered time" {
-  expect answer("1. 0:00 Intro\n2. 1:30 [Soup]\n3. 4:10 Pie", 600) == menu
-  expect answer("1. 0:00 [Intro]\n2. 1:30 [Soup]\n3. 4:10 [Pie]", 600) == menu
+  expect answer("1. 0:00 Intro\n2. 1:30 [Soup]\n3. 4:10 Pie", 600) == courses
+  expect answer("1. 0:00 [Intro]\n2. 1:30 [Soup]\n3. 4:10 [Pie]", 600) == courses
 }
 
 test "a title that looks like a label may still have a remark after its time" {
@@ -51,7 +51,7 @@ test "a title that looks like a label may still have a remark after its time" {
 
 test "a numbered time takes its title from the line beside it, if there is one" {
   text = "1. 0:00\nIntro\n2. 1:30\nSoup\n3. 4:10\nPie"
-  expect answer(text, 900) == menu and skipped(text, 900) == 0
+  expect answer(text, 900) == courses and skipped(text, 900) == 0
   expect answer("1. 0:00\n2. 1:30\n3. 4:10", 900) == "0:00 1.; 1:30 2.; 4:10 3."
 }
 

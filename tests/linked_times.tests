@@ -1,18 +1,15 @@
 // What a link does to the times on its line. tests/links.tests has what it does to a title.
 
-import ./helpers { answer, expect_answer }
-
-const list = "0:00 Intro / 1:32 Soup / 4:10 Pie"
-const menu = "0:00 Intro; 1:32 Soup; 4:10 Pie"
+import ./helpers { answer, expect_answer, menu, menu_chapters }
 
 test "nothing inside a link is a time" {
   link = "https://a.example/?q={each("John+3:16", "John%203:16")}"
-  expect_answer("Intro 0:00 / Soup 1:32 {link} / Pie 4:10", menu)
-  expect_answer("{list} / Errata / Grams 5:12 {link} / Salt 6:10", menu, [
+  expect_answer("Intro 0:00 / Soup 1:32 {link} / Pie 4:10", menu_chapters)
+  expect_answer("{menu} / Errata / Grams 5:12 {link} / Salt 6:10", menu_chapters, [
     "correction 312 Grams 2",
     "correction 370 Salt 2",
   ])
-  expect_answer("0:00 Intro {link} | 1:32 Soup | 4:10 Pie", menu)
+  expect_answer("0:00 Intro {link} | 1:32 Soup | 4:10 Pie", menu_chapters)
 }
 
 test "a description whose only times are in links has none" {
@@ -24,7 +21,7 @@ test "a description whose only times are in links has none" {
 
 test "a time after a link's end is still one" {
   words = each("[Soup](https://a.example)", "Soup www.a.example\u{a0}", "Soup（www.a.example）")
-  expect_answer("Intro 0:00 / {words}1:32 / Pie 4:10", menu)
+  expect_answer("Intro 0:00 / {words}1:32 / Pie 4:10", menu_chapters)
 }
 
 test "a link after a time costs neither its title nor its chapter" {
@@ -36,7 +33,7 @@ test "a link after a time costs neither its title nor its chapter" {
     "Intro 0:00 / Soup 1:32 www.a.example / Pie 4:10 HTTPS://a.example",
     "0:00 Intro / 1:32 Soup / (blank) / [4:10](https://scores.example) Pie",
   )
-  expect_answer(lines, menu)
+  expect_answer(lines, menu_chapters)
   expect_answer(
     "Part 1 0:00 (www.a.example) / Part 2 1:32 (www.a.example)",
     "0:00 Part 1; 1:32 Part 2",
@@ -57,7 +54,9 @@ test "a range whose times are both links counts as its start" {
 
 test "a link after a time doesn't cost its moment" {
   line = each("1. [5:12](https://a.example/?t=312) Grams", "Grams 5:12 www.a.example")
-  expect_answer("{list} / (blank) / Corrections / {line}", menu, ["correction 312 Grams 2"])
+  expect_answer("{menu} / (blank) / Corrections / {line}", menu_chapters, [
+    "correction 312 Grams 2",
+  ])
 }
 
 test "a title before a time may have words after its https link" {

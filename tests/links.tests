@@ -1,7 +1,4 @@
-import ./helpers { expect_answer, moments_in }
-
-const list = "0:00 Intro / 1:32 Soup / 4:10 Pie"
-const menu = "0:00 Intro; 1:32 Soup; 4:10 Pie"
+import ./helpers { expect_answer, menu, menu_chapters, moments_in }
 
 // Tries a title on each side of its time, on a line of its own, and as a moment's.
 fn expect_title(written: Str, title: Str) {
@@ -14,7 +11,7 @@ fn expect_title(written: Str, title: Str) {
     expect_answer(shape.replace("W", written), "0:00 A; 1:32 {title}")
   }
 
-  expect moments_in("{list} / Errata / 0:10 {written}", 900) == ["correction 10 {title} 0"]
+  expect moments_in("{menu} / Errata / 0:10 {written}", 900) == ["correction 10 {title} 0"]
 }
 
 test "links are left out of titles" {
@@ -24,7 +21,7 @@ test "links are left out of titles" {
     "[0:00](https://a.example/?t=0) Intro / [1:32](https://a.example/?t=92) Soup / "
       + "[4:10](https://a.example/?t=250) Pie",
   )
-  expect_answer(lines, menu)
+  expect_answer(lines, menu_chapters)
 }
 
 test "brackets that held only a link go with it" {
@@ -57,8 +54,8 @@ test "durations and moments lose their links too" {
     video_seconds: 600,
   )
 
-  lines = "{list} / (blank) / Music / 0:10 Song A https://a.example/a / 2:05 Song B"
-  expect_answer(lines, menu, ["music 10 Song A 0", "music 125 Song B 1"])
+  lines = "{menu} / (blank) / Music / 0:10 Song A https://a.example/a / 2:05 Song B"
+  expect_answer(lines, menu_chapters, ["music 10 Song A 0", "music 125 Song B 1"])
 }
 
 test "what remains keeps its own marks, and takes none from a link" {

@@ -1,7 +1,4 @@
-import ./helpers { answer, expect_answer }
-
-const list = "0:00 Intro / 1:32 Soup / 4:10 Pie / (blank)"
-const menu = "0:00 Intro; 1:32 Soup; 4:10 Pie"
+import ./helpers { answer, expect_answer, menu, menu_chapters }
 
 test "a correction is a moment" {
   correction = each(
@@ -9,39 +6,50 @@ test "a correction is a moment" {
     "Correction: 5:12 I meant 200 g",
     "⚠️ [ERRATA] / (blank) / I meant 200 g (5:12)",
   )
-  expect_answer("{list} / {correction}", menu, ["correction 312 I meant 200 g 2"])
+  expect_answer("{menu} / (blank) / {correction}", menu_chapters, [
+    "correction 312 I meant 200 g 2",
+  ])
 }
 
 test "an underlined heading heads its side list" {
-  expect_answer("{list} / ━━━━━━ / CORRECTIONS / ━━━━━━ / 5:12 I meant 200 g", menu, [
-    "correction 312 I meant 200 g 2",
+  expect_answer(
+    "{menu} / (blank) / ━━━━━━ / CORRECTIONS / ━━━━━━ / 5:12 I meant 200 g",
+    menu_chapters,
+    ["correction 312 I meant 200 g 2"],
+  )
+  expect_answer("{menu} / (blank) / Music / ----- / 0:10 Song A", menu_chapters, [
+    "music 10 Song A 0",
   ])
-  expect_answer("{list} / Music / ----- / 0:10 Song A", menu, ["music 10 Song A 0"])
-  expect_answer("{list} / Music / ----- / 5:30 Gigs", "{menu}; 5:30 Gigs")
+  expect_answer("{menu} / (blank) / Music / ----- / 5:30 Gigs", "{menu_chapters}; 5:30 Gigs")
   expect answer("Errata / ===== / 1:12 Grams / 5:12 Year / 8:01 Name", 900) == "only_corrections"
 }
 
 test "music makes moments, unless it's the only list or may be the songs' lengths" {
   music =
     "🎵 Music used: / 0:00 Song A / https://a.example/a / 2:05 Song B / 5:20 Song C / 7:10 Song D"
-  expect_answer("{list} / {music}", menu, [
+  expect_answer("{menu} / (blank) / {music}", menu_chapters, [
     "music 0 Song A 0", "music 125 Song B 1", "music 320 Song C 2", "music 430 Song D 2",
   ])
   expect_answer(music, "0:00 Song A; 2:05 Song B; 5:20 Song C; 7:10 Song D")
-  expect_answer("{list} / Music / Song A 3:45 / Song B {each("2:10", "3:45")}", menu)
+  expect_answer(
+    "{menu} / (blank) / Music / Song A 3:45 / Song B {each("2:10", "3:45")}",
+    menu_chapters,
+  )
 }
 
 test "moments are in order, without lookalikes or times past the end" {
   sides =
     "Highlights / 4:10 Oops / 1:32 Cat / 8:00 PM Live / 15:00 Dog / Corrections / 1:32 It's leek"
-  expect_answer("{list} / {sides}", menu, [
+  expect_answer("{menu} / (blank) / {sides}", menu_chapters, [
     "highlight 92 Cat 1",
     "correction 92 It's leek 1",
     "highlight 250 Oops 2",
   ])
-  expect_answer("{list} / Errata / 14:59 A / John 3:16 / I slip at 2:10 / 1:31 B", menu, [
-    "correction 91 B 0", "correction 899 A 2",
-  ])
+  expect_answer(
+    "{menu} / (blank) / Errata / 14:59 A / John 3:16 / I slip at 2:10 / 1:31 B",
+    menu_chapters,
+    ["correction 91 B 0", "correction 899 A 2"],
+  )
 }
 
 test "a section or a chapter called Music makes no moments" {
@@ -92,7 +100,9 @@ test "a moment has the title that a chapter would" {
   title = each("C++", "#1 hit", "Crêpes (part 2)", "main()", "99 Balloons")
   line =
     each("► 2:05 - T 🎉", "3. T [2:05]", "2:05 - 2:30 T", "0:02:05.500 T\r").replace("T", title)
-  expect_answer("{list} / Songs{each(" / ", ": ")}{line}", menu, ["music 125 {title} 1"])
+  expect_answer("{menu} / (blank) / Songs{each(" / ", ": ")}{line}", menu_chapters, [
+    "music 125 {title} 1",
+  ])
 }
 
 test "a mix's music is its chapters, and only its corrections are moments" {
@@ -102,19 +112,36 @@ test "a mix's music is its chapters, and only its corrections are moments" {
 
 test "later highlights are moments if they couldn't join the list above them" {
   cat: List<Text> = ["highlight 330 Cat 2"]
-  expect_answer("{list} / {"Words / ".repeat(6)}Highlights / 5:30 Cat", "{menu}; 5:30 Cat")
-  expect_answer("{list} / {"Words / ".repeat(7)}Highlights / 5:30 Cat", menu, cat)
-  expect_answer("{list} / {each("Highlights / Cat 5:30", "Highlights: 5:30 Cat")}", menu, cat)
-  expect_answer("{list} / Gear / 1:01 Pan / 1:21 Pot / Highlights / 5:30 Cat", menu, cat)
-  expect_answer("0:00 Intro | 1:32 Soup | 4:10 Pie / Highlights / 5:30 Cat", menu, cat)
-  expect_answer("{list} / Music / 0:00 A / Highlights / 2:10 Cat", menu, [
+  expect_answer(
+    "{menu} / (blank) / {"Words / ".repeat(6)}Highlights / 5:30 Cat",
+    "{menu_chapters}; 5:30 Cat",
+  )
+  expect_answer(
+    "{menu} / (blank) / {"Words / ".repeat(7)}Highlights / 5:30 Cat",
+    menu_chapters,
+    cat,
+  )
+  expect_answer(
+    "{menu} / (blank) / {each("Highlights / Cat 5:30", "Highlights: 5:30 Cat")}",
+    menu_chapters,
+    cat,
+  )
+  expect_answer(
+    "{menu} / (blank) / Gear / 1:01 Pan / 1:21 Pot / Highlights / 5:30 Cat",
+    menu_chapters,
+    cat,
+  )
+  expect_answer("0:00 Intro | 1:32 Soup | 4:10 Pie / Highlights / 5:30 Cat", menu_chapters, cat)
+  expect_answer("{menu} / (blank) / Music / 0:00 A / Highlights / 2:10 Cat", menu_chapters, [
     "music 0 A 0",
     "highlight 130 Cat 1",
   ])
 }
 
 test "each correction may have its own heading" {
-  expect_answer("{list} / Correction: 5:12 A / Correction: 0:12 B / Music: C 0:12", menu, [
-    "correction 12 B 0", "music 12 C 0", "correction 312 A 2",
-  ])
+  expect_answer(
+    "{menu} / (blank) / Correction: 5:12 A / Correction: 0:12 B / Music: C 0:12",
+    menu_chapters,
+    ["correction 12 B 0", "music 12 C 0", "correction 312 A 2"],
+  )
 }

@@ -1,24 +1,21 @@
 // A note is a line such as "Correction: 1:50 Salt".
 
 import sim
-import ./helpers { expect_answer, minutes }
-
-const list = "0:00 Intro / 1:32 Soup / 4:10 Pie"
-const menu = "0:00 Intro; 1:32 Soup; 4:10 Pie"
+import ./helpers { expect_answer, menu, menu_chapters, minutes }
 
 test "notes among the chapters leave the rest as chapters" {
   expect_answer(
     "0:00 Intro / 1:32 Soup / Correction: 1:50 Salt / Music: 2:00 Song A / 4:10 Pie / 8:10 Tea",
-    "{menu}; 8:10 Tea",
+    "{menu_chapters}; 8:10 Tea",
     ["correction 110 Salt 1", "music 120 Song A 1"],
   )
-  expect_answer("Intro 0:00 / Correction: 0:50 Salt / Soup 1:32 / Pie 4:10", menu, [
+  expect_answer("Intro 0:00 / Correction: 0:50 Salt / Soup 1:32 / Pie 4:10", menu_chapters, [
     "correction 50 Salt 0",
   ])
 }
 
 test "a further correction directly under a note becomes a chapter" {
-  expect_answer("{list} / Correction: 5:12 Grams / 6:10 Salt", "{menu}; 6:10 Salt", [
+  expect_answer("{menu} / Correction: 5:12 Grams / 6:10 Salt", "{menu_chapters}; 6:10 Salt", [
     "correction 312 Grams 2",
   ])
 }
@@ -30,42 +27,45 @@ test "a note heads a longer list unless it's directly between timed lines" {
     "4. 5:00 / Correction: 5:12 Grams / 6:10 Salt",
     "Correction: 5:12 Grams / (blank) / 6:10 Salt",
   )
-  expect_answer("{list} / {lines}", menu, ["correction 312 Grams 2", "correction 370 Salt 2"])
+  expect_answer("{menu} / {lines}", menu_chapters, [
+    "correction 312 Grams 2",
+    "correction 370 Salt 2",
+  ])
 }
 
 test "no other heading makes a note" {
   heading = each("Corrections: ", "Errata: ", "Correction: / ")
-  expect_answer("{list} / {heading}5:12 Grams / 6:10 Salt", menu, [
+  expect_answer("{menu} / {heading}5:12 Grams / 6:10 Salt", menu_chapters, [
     "correction 312 Grams 2",
     "correction 370 Salt 2",
   ])
-  expect_answer("{list} / {each("Music used", "Songs")}: 5:12 A / 6:10 B", menu, [
+  expect_answer("{menu} / {each("Music used", "Songs")}: 5:12 A / 6:10 B", menu_chapters, [
     "music 312 A 2", "music 370 B 2",
   ])
 }
 
 test "a note heads a longer list unless all the times rise" {
-  expect_answer("{list} / Correction: 1:12 Grams / 6:10 Salt", menu, [
+  expect_answer("{menu} / Correction: 1:12 Grams / 6:10 Salt", menu_chapters, [
     "correction 72 Grams 0",
     "correction 370 Salt 2",
   ])
-  expect_answer("{list} / Correction: 4:10 A / 6:10 B", menu, [
+  expect_answer("{menu} / Correction: 4:10 A / 6:10 B", menu_chapters, [
     "correction 250 A 2", "correction 370 B 2",
   ])
-  expect_answer("{list} / Correction: 5:12 A / 5:12 B", menu, [
+  expect_answer("{menu} / Correction: 5:12 A / 5:12 B", menu_chapters, [
     "correction 312 A 2", "correction 312 B 2",
   ])
-  expect_answer("{list} / Music: 5:12 A / Correction: 5:12 B / 6:10 C", menu, [
+  expect_answer("{menu} / Music: 5:12 A / Correction: 5:12 B / 6:10 C", menu_chapters, [
     "music 312 A 2", "correction 312 B 2", "correction 370 C 2",
   ])
-  expect_answer("{list} / Music: 1:12 A / Correction: 5:12 B / 6:10 C", menu, [
+  expect_answer("{menu} / Music: 1:12 A / Correction: 5:12 B / 6:10 C", menu_chapters, [
     "music 72 A 0", "correction 312 B 2", "correction 370 C 2",
   ])
 }
 
 test "a note heads a longer list if the line above it is in a side list" {
   above = each("Errata: 4:20 A", "Errata / 4:20 A", "(blank) / Correction: 4:20 A")
-  expect_answer("{list} / {above} / Correction: 5:12 B / 6:10 C", menu, [
+  expect_answer("{menu} / {above} / Correction: 5:12 B / 6:10 C", menu_chapters, [
     "correction 260 A 2", "correction 312 B 2", "correction 370 C 2",
   ])
 }
