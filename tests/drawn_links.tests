@@ -2,9 +2,8 @@ import chapters
 import random
 import sim
 import ../bench/oddities
-import ./helpers { answer, expect_answer, minutes, moments_in }
+import ./helpers { answer, expect_answer, filled, minutes, moments_in }
 
-// T stands for a time, and W for words.
 const styles: List<Text> = ["T W\n", "► [T] - W\r\n", "W T\n", "T\nW\n", "W\nT\n\n", "T W | "]
 
 const titles: List<Text> = [
@@ -45,8 +44,7 @@ test "titles that were written with links around them are given back" (count: u8
   var text = "", expected = List<Text>()
   for i in 0..3 + count % 8 {
     (time, title) = (minutes(61 * i), sim.one_of(titles))
-    (before, after) = style.replace("T", time).cut('W')
-    text.add("{before}{links()} {title}{links()}{after else ""}")
+    text.add(filled(style, time, "{links()} {title}{links()}"))
     expected.push("{time} {title}")
   }
 
@@ -63,7 +61,7 @@ fn misleading_links() -> Text {
   links().replace(".example", ".example{path}")
 }
 
-// N stands for the line's number, and L for the links after its time.
+// L stands for the links after a line's time.
 const linked_styles: List<Text> = [
   "TL W",
   "N. TL W",
@@ -75,8 +73,7 @@ const linked_styles: List<Text> = [
 ]
 
 fn linked_line(style: Str, number: Int, seconds: Int, title: Str) -> Text {
-  (before, after) = style.replace("N", "{number}").replace("T", minutes(seconds)).cut('L')
-  before.replace("W", title) + misleading_links() + (after else "").replace("W", title)
+  filled(style, minutes(seconds), title, number).replace("L", misleading_links())
 }
 
 test "links after a list's times change none of its chapters or moments" (count: u8) {

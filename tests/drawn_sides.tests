@@ -3,7 +3,7 @@ import random
 import sim
 import ../bench/oddities
 import ../bench/uploads
-import ./helpers { answer, minutes }
+import ./helpers { answer, filled, minutes }
 
 table Side   | names: List<Text> {
   correction | ["Correction", "corrections", "ERRATA"]
@@ -11,7 +11,6 @@ table Side   | names: List<Text> {
   highlight  | ["Highlights", "Best Moments"]
 }
 
-// T stands for a time, and W for words.
 const styles: List<Text> = [
   "T W",
   "[T] - W",
@@ -25,7 +24,7 @@ data Written { text: Text, times: List<Int> }
 
 // The times rise, and the title of each is "Item" and its seconds.
 fn side_list(side: Side, first: Int) -> Written {
-  var text = sim.one_of(["N", "🎵 N 🎵", "**N**", "[N]"]).replace("N", sim.one_of(side.names))
+  var text = filled(sim.one_of(["W", "🎵 W 🎵", "**W**", "[W]"]), words: sim.one_of(side.names))
   var times = List<Int>(), seconds = first
   for i in 0..1 + Sim.below(6) {
     text.add(
@@ -35,7 +34,7 @@ fn side_list(side: Side, first: Int) -> Written {
         sim.one_of(["\n", "\n\n", "\nBy me\n"])
       }
     )
-    text.add(sim.one_of(styles).replace("T", minutes(seconds)).replace("W", "Item {seconds}!"))
+    text.add(filled(sim.one_of(styles), minutes(seconds), "Item {seconds}!"))
     times.push(seconds)
     seconds += 1 + Sim.below(300)
   }
@@ -48,8 +47,7 @@ test "side lists that were written from known moments give them back" (
   after: [Side; 2],
 ) {
   style = sim.one_of(["T W", "W T", "T\nW", "W\nT\n"])
-  list =
-    ["0:00", "1:32", "4:10"].map(time => style.replace("T", time).replace("W", "Soup")).join("\n")
+  list = ["0:00", "1:32", "4:10"].map(time => filled(style, time, "Soup")).join("\n")
   var text = "", expected = List<(Int, Text)>()
   for i, side in [before[0], before[1], after[0], after[1]] {
     if i == 2 { text.add("{list}\n\n") }

@@ -1,7 +1,7 @@
 // A list that starts at 0:00 keeps some lines that any other list would drop.
 
 import sim
-import ./helpers { answer, menu, menu_chapters, minutes, skipped }
+import ./helpers { answer, filled, menu, menu_chapters, minutes, skipped }
 
 test "an ordinary word doesn't cost a chapter" {
   story = "Who she is 0:00\nSchool 1:32\nMoving 4:10\nMy new job 5:10"
@@ -22,16 +22,14 @@ test "nothing but lookalikes, or two lines with one, aren't a list" {
   expect answer("Sale ends at 0:00\nLive Friday 20:00", 1800) == "no_list"
 }
 
-// T stands for a time and W for a title. A `misleading` title makes a lookalike of any time from
+// A `misleading` title makes a lookalike of any time from
 // 1:00 to 23:59 that isn't a whole minute, and the first of them does on a whole minute too.
 table Style  | line: Str | misleading: List<Text> {
   time_first | "T W"     | ["AM routine", "ET goes home"]
   time_last  | "W T"     | ["Who she is", "My new job", "Matthew"]
 }
 
-fn Style.write(self, seconds: Int, title: Str) -> Text {
-  @line.replace("T", minutes(seconds)).replace("W", title)
-}
+fn Style.write(self, seconds: Int, title: Str) -> Text { filled(@line, minutes(seconds), title) }
 
 data Line { seconds: Int, title: Text, is_lookalike: Bool }
 

@@ -1,6 +1,6 @@
 import chapters
 import sim
-import ./helpers { answer, expect_agreement, minutes }
+import ./helpers { answer, expect_agreement, filled, minutes }
 
 const titles: List<Text> = [
   "Intro",
@@ -23,7 +23,6 @@ const prose: List<Text> = [
   "━━━━━━━━━━━━━━━━━━━━━━",
 ]
 
-// N stands for the line's number, T for its time and W for its words.
 const styles: List<Text> = [
   "T W", "T - W", "[T] W", "⏱️ (T) | W", "N. T – W", "W T", "N) W (T)", "W ........ T", "W: T",
   "► W【T】", "T\nW\n", "W\nT\n",
@@ -47,7 +46,7 @@ test "a list that was written from known chapters gives them back" (
     (title, duration) = (sim.one_of(titles), 60 + Sim.below(900))
     seconds = if as_durations { duration } else { start }
     time = if with_hours { hours(seconds) } else { minutes(seconds) }
-    lines.push(style.replace("N", "{i + 1}").replace("T", time).replace("W", title))
+    lines.push(filled(style, time, title, i + 1))
     expected.push("{minutes(start)} {title}")
     start += duration
   }
@@ -59,8 +58,7 @@ test "a list that was written from known chapters gives them back" (
 test "a sign that's part of a title's last word stays, in every style" {
   title = "Air in C" + each("♭", "♮", "♯", "#", "+", "++")
   for style in styles {
-    line = style.replace("N", "1").replace("W", title)
-    text = line.replace("T", "0:00") + "\n" + line.replace("T", "4:10")
+    text = filled(style, "0:00", title, 1) + "\n" + filled(style, "4:10", title, 1)
     expect answer(text, 600) == "0:00 {title}; 4:10 {title}"
   }
 }
@@ -70,9 +68,8 @@ test "empty brackets stay on a title's last word, but not after a space, in ever
   for shape in ["f_", "f__", "f_ and g_", "f++_", "f<a>_", "a (f_)", "a (f<b>_)", "a (f _)"] {
     title = shape.replace("_", pair)
     for style in styles {
-      line = style.replace("N", "1")
-      first = line.replace("T", "0:00").replace("W", title)
-      second = line.replace("T", "4:10").replace("W", "{title} {pair}")
+      first = filled(style, "0:00", title, 1)
+      second = filled(style, "4:10", "{title} {pair}", 1)
       expect answer("{first}\n{second}", 600) == "0:00 {title}; 4:10 {title}"
     }
   }
@@ -85,7 +82,7 @@ test "fractions of a second don't change a list's chapters, in any style" (is_ra
     (title, fraction) = (sim.one_of(titles), mark + Sim.below(1000).zero_pad(3))
     var time = hours(70 * i) + fraction
     if is_range { time.add(" --> {hours(70 * i + 70)}{fraction}") }
-    text.add(style.replace("N", "{i + 1}").replace("T", time).replace("W", title) + "\n")
+    text.add(filled(style, time, title, i + 1) + "\n")
     expected.push("{minutes(70 * i)} {title}")
   }
 
@@ -96,11 +93,11 @@ test "labels before a list's times don't change its chapters" (has_heading: Bool
   label = sim.one_of(["N. ", "N) ", "N ", "#N - ", "Part N: "])
   var bare = "", labeled = ""
   for i in 0..2 + Sim.below(6) {
-    title = sim.one_of(["W", "(W)", "[W]", "(Not) W (live)"]).replace("W", "Soup")
+    title = sim.one_of(["Soup", "(Soup)", "[Soup]", "(Not) Soup (live)"])
     line = "{minutes(70 * i)}{sim.one_of([" ", " - "])}{title}\n"
     bare.add(line)
     is_heading = i == 0 and has_heading
-    labeled.add((if is_heading { "Chapters: " } else { label.replace("N", "{i + 1}") }) + line)
+    labeled.add((if is_heading { "Chapters: " } else { filled(label, number: i + 1) }) + line)
   }
 
   expect answer(labeled, 600) == answer(bare, 600)
@@ -114,9 +111,9 @@ test "numbers before bare times don't change their chapters" (as_durations: Bool
     (title, duration) = (sim.one_of(titles), 60 + Sim.below(900))
 
     // An intro or an outro often has no number.
-    number = if as_durations or Sim.below(4) < 3 { label.replace("N", "{i + 1}") } else { "" }
+    number = if as_durations or Sim.below(4) < 3 { filled(label, number: i + 1) } else { "" }
     time = minutes(if as_durations { duration } else { start })
-    text.add(style.replace("T", number + time).replace("W", title))
+    text.add(filled(style, number + time, title))
     expected.push("{minutes(start)} {title}")
     start += duration
   }
@@ -155,7 +152,6 @@ test "one time is never a list, whatever is around it" (seconds: u16, video_seco
   expect chapters.find(text, seconds) fails _
 }
 
-// T stands for the time.
 const sentences: List<Text> = [
   "From T we chop.",
   "By T, it boils.",
@@ -181,7 +177,7 @@ test "sentences with a time in each are never a list" (as_durations: Bool, with_
     duration = 60 + Sim.below(900)
     seconds = if as_durations { duration } else { start }
     lines.push(
-      sim.one_of(sentences).replace("T", if with_hours { hours(seconds) } else { minutes(seconds) })
+      filled(sim.one_of(sentences), if with_hours { hours(seconds) } else { minutes(seconds) })
     )
     start += duration
   }
@@ -229,7 +225,6 @@ test "a mistake with three lines after it costs one chapter, wherever the list h
   expect found.skipped <= 1 and found.chapters.size + found.skipped == size
 }
 
-// T stands for a time, and U for a later one.
 table Notation | reason: Str    | lines: List<Text> {
   hours        | "times_of_day" | ["T PM Show", "T-U PM Show", "T–Upm", "T-U hrs", "T-1:00 p.m. Show", "T-23:59 MSK"]
   verses       | "scripture"    | ["Luke T", "Luke T-U", "Luke T–U", "Luke 1:1-T", "Luke T, U", "Luke 1:5-9,12; T", "Read 1 Cor. 1:18–T;U"]
@@ -240,7 +235,7 @@ test "no way to write hours or verses makes a chapter" (notation: Notation) {
   noise = [140, 320, 560]
     .map(about => {
       seconds = about + Sim.below(30)
-      line.replace("T", minutes(seconds)).replace("U", minutes(seconds + 61))
+      filled(line, minutes(seconds), until: minutes(seconds + 61))
     })
     .join("\n")
 

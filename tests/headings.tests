@@ -1,4 +1,4 @@
-import ./helpers { answer }
+import ./helpers { answer, filled }
 
 const two_courses = "0:00 Intro; 1:32 Soup"
 const gear = "0:00 Pan; 2:05 Pot; 5:20 Oven"
@@ -17,8 +17,8 @@ test "a list under a chapters heading beats a longer one, if it passes the other
 
 test "a heading may have any case and decoration" {
   name = each("Chapters", "TIMESTAMPS", "timecodes", "cOnTeNtS", "Tracklist")
-  for shape in ["N", "N:", "⏱️ N ⏱️", "[N]", "【N】\r", "## **N** ##", "\t━━ (N): "] {
-    expect under(shape.replace("N", name)) == two_courses
+  for shape in ["W", "W:", "⏱️ W ⏱️", "[W]", "【W】\r", "## **W** ##", "\t━━ (W): "] {
+    expect under(filled(shape, words: name)) == two_courses
   }
 }
 

@@ -64,6 +64,29 @@ fn find_by_both(description: Str, video_seconds: Int) -> ChapterList fails NoCha
 
 fn unfolded(lines: Str) -> Text { lines.replace(" / ", "\n").replace("(blank)", "") }
 
+// Fills in a style of line, such as "N. T W". N stands for its number, T for its time, U for a
+// later time and W for its words. A letter that isn't given stays.
+pub fn filled(
+  style: Str,
+  time: Str = "T",
+  words: Str = "W",
+  number: Int? = none,
+  until: Str = "U",
+) -> Text {
+  var line = ""
+  for c in style.chars {
+    match (c, number) {
+      ('T', _) => line.add(time)
+      ('U', _) => line.add(until)
+      ('W', _) => line.add(words)
+      ('N', some(n)) => line.add_int(n)
+      else => line.push_char(c)
+    }
+  }
+
+  line
+}
+
 pub fn minutes(seconds: Int) -> Text { "{seconds / 60}:{(seconds % 60).zero_pad(2)}" }
 
 // These are all of Unicode's spaces, apart from Ogham's, which is drawn as a line.

@@ -1,6 +1,6 @@
 // What a link does to the times on its line. tests/links.tests has what it does to a title.
 
-import ./helpers { answer, expect_answer, menu, menu_chapters }
+import ./helpers { answer, expect_answer, filled, menu, menu_chapters }
 
 test "nothing inside a link is a time" {
   link = "https://a.example/?q={each("John+3:16", "John%203:16")}"
@@ -44,8 +44,8 @@ test "a link after a time costs neither its title nor its chapter" {
 test "a range whose times are both links counts as its start" {
   style = each("[T](https://a.example)_[U](www.a.example/1_1:00) W", "W [T](www.a)_[U](https://a)")
   line = style.replace("_[", each(" - [", "–[", " to ["))
-  first = line.replace("T", "0:00").replace("U", "1:32").replace("W", "Intro")
-  second = line.replace("T", "1:32").replace("U", "4:10").replace("W", "Soup")
+  first = filled(line, "0:00", "Intro", until: "1:32")
+  second = filled(line, "1:32", "Soup", until: "4:10")
   expect_answer("{first} / {second}", "0:00 Intro; 1:32 Soup")
 
   rule = "[0:00](www.a) - 5:00 rule / [1:32](www.a) and [4:10] too"

@@ -1,4 +1,4 @@
-import ./helpers { expect_answer, menu, menu_chapters, moments_in }
+import ./helpers { expect_answer, filled, menu, menu_chapters, moments_in }
 
 // Tries a title on each side of its time, on a line of its own, and as a moment's.
 fn expect_title(written: Str, title: Str) {
@@ -8,7 +8,7 @@ fn expect_title(written: Str, title: Str) {
     "0:00 / A / 1:32 / W",
     "A / 0:00 / W / 1:32",
   ] {
-    expect_answer(shape.replace("W", written), "0:00 A; 1:32 {title}")
+    expect_answer(filled(shape, words: written), "0:00 A; 1:32 {title}")
   }
 
   expect moments_in("{menu} / Errata / 0:10 {written}", 900) == ["correction 10 {title} 0"]

@@ -1,4 +1,4 @@
-import ./helpers { answer, expect_answer, menu, menu_chapters }
+import ./helpers { answer, expect_answer, filled, menu, menu_chapters }
 
 test "a correction is a moment" {
   correction = each(
@@ -99,7 +99,7 @@ test "a moment's time is a starting point, even beside durations" {
 test "a moment has the title that a chapter would" {
   title = each("C++", "#1 hit", "Crêpes (part 2)", "main()", "99 Balloons")
   line =
-    each("► 2:05 - T 🎉", "3. T [2:05]", "2:05 - 2:30 T", "0:02:05.500 T\r").replace("T", title)
+    filled(each("► 2:05 - W 🎉", "3. W [2:05]", "2:05 - 2:30 W", "0:02:05.500 W\r"), words: title)
   expect_answer("{menu} / (blank) / Songs{each(" / ", ": ")}{line}", menu_chapters, [
     "music 125 {title} 1",
   ])

@@ -1,7 +1,7 @@
 // A note is a line such as "Correction: 1:50 Salt".
 
 import sim
-import ./helpers { expect_answer, menu, menu_chapters, minutes }
+import ./helpers { expect_answer, filled, menu, menu_chapters, minutes }
 
 test "notes among the chapters leave the rest as chapters" {
   expect_answer(
@@ -83,7 +83,6 @@ test "a line beside a note that has a time at each end is read as the other is" 
   )
 }
 
-// T stands for a time, and W for words.
 const styles: List<Text> = [
   "T W",
   "► [T] - W\r",
@@ -93,25 +92,21 @@ const styles: List<Text> = [
   "W T https://a.example",
 ]
 
-fn written(style: Str, seconds: Int, title: Str) -> Text {
-  style.replace("T", minutes(seconds)).replace("W", title)
-}
-
 test "a list that was written with notes between its lines gives back both" (count: u8) {
   style = sim.one_of(styles)
   var lines = List<Text>(), shown = List<Text>(), moments = List<Text>(), seconds = 0
   for i in 0..2 + count % 8 {
-    lines.push(written(style, seconds, "Soup"))
+    lines.push(filled(style, minutes(seconds), "Soup"))
     shown.push("{minutes(seconds)} Soup")
     for _ in 0..Sim.below(4) {
       seconds += 1 + Sim.below(30)
       kind = sim.one_of(["correction", "music"])
-      heading = sim.one_of(["N: ", "**N:** ", "🎵 [N] : "])
-        .replace("N", sim.one_of([kind, kind.upper_ascii()]))
+      name = sim.one_of([kind, kind.upper_ascii()])
+      heading = filled(sim.one_of(["W: ", "**W:** ", "🎵 [W] : "]), words: name)
 
       // Music that ends in its time could be one of the list's own lines.
       note_style = if kind == "music" { sim.one_of(styles[..2]) } else { sim.one_of(styles) }
-      lines.push(heading + written(note_style, seconds, "Salt"))
+      lines.push(heading + filled(note_style, minutes(seconds), "Salt"))
       moments.push("{kind} {seconds} Salt {i}")
     }
 
@@ -120,7 +115,7 @@ test "a list that was written with notes between its lines gives back both" (cou
 
   // A single last line may be dropped after a break, and so may quarter hours.
   for last in [seconds, seconds + 1] {
-    lines.push(written(style, last, "Pie"))
+    lines.push(filled(style, minutes(last), "Pie"))
     shown.push("{minutes(last)} Pie")
   }
 

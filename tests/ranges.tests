@@ -1,7 +1,7 @@
 // In a list that begins with a range from 0:00, no word makes a verse of a range's first time.
 
 import sim
-import ./helpers { answer, expect_answer, minutes, moments_in, reading_of, skipped }
+import ./helpers { answer, expect_answer, filled, minutes, moments_in, reading_of, skipped }
 
 const with_mark = "0:00 Intro; 1:32 Mark; 4:10 Pie"
 
@@ -94,12 +94,14 @@ test "a list of ranges from 0:00 has the answer that its starts alone would" (co
   // Beside a mistake, a note could take the rest of the list into a side list of its own.
   has_mistakes = Sim.below(2) == 1
   for i in 0..2 + count % 8 {
-    line = style.replace("W", sim.one_of(titles))
+    title = sim.one_of(titles)
     start = if has_mistakes and i > 0 and Sim.below(6) == 5 { 1 + Sim.below(900) } else { seconds }
     note = if has_mistakes { "" } else { "Correction: {minutes(start + 1)} Salt / " }
     gap = " / " + sim.one_of(["", "", "", "", "(blank) / ", "Part two / ", note])
-    ranges.add(line.replace("T", minutes(start) + dash + minutes(start + 1 + Sim.below(99))) + gap)
-    starts.add(line.replace("T", minutes(start)) + gap)
+    ranges.add(
+      filled(style, minutes(start) + dash + minutes(start + 1 + Sim.below(99)), title) + gap
+    )
+    starts.add(filled(style, minutes(start), title) + gap)
     seconds += 2 + Sim.below(150)
   }
 

@@ -1,7 +1,7 @@
 // Which lines can be the title of a time that has its own line.
 
 import sim
-import ./helpers { answer, expect_answer, minutes }
+import ./helpers { answer, expect_answer, filled, minutes }
 
 const shapes: List<Text> = [
   "0:00 / Intro / 1:32 / W / 4:10 / Pie",
@@ -10,12 +10,12 @@ const shapes: List<Text> = [
 
 test "a title on its own line may hold a verse, or digits and colons that aren't a time" {
   title = each("Shooting in 16:9", "1:1 with Bob", "John 3:16")
-  expect_answer(each(shapes).replace("W", title), "0:00 Intro; 1:32 {title}; 4:10 Pie")
+  expect_answer(filled(each(shapes), words: title), "0:00 Intro; 1:32 {title}; 4:10 Pie")
 }
 
 test "it may hold them in a link" {
   written = each("Soup http://192.168.0.1:8080/x", "Soup https://a.example/John_3:16")
-  expect_answer(each(shapes).replace("W", written), "0:00 Intro; 1:32 Soup; 4:10 Pie")
+  expect_answer(filled(each(shapes), words: written), "0:00 Intro; 1:32 Soup; 4:10 Pie")
 }
 
 test "such a last title doesn't move the others" {
@@ -66,7 +66,7 @@ test "a list that was written with its titles on their own lines gives them back
   for i in 0..2 + count % 8 {
     (title, duration) = (any_title(), 100 + Sim.below(200))
     time = minutes(if as_durations { duration } else { start })
-    lines.push(style.replace("N", "{i + 1}").replace("T", time).replace("W", title))
+    lines.push(filled(style, time, title, i + 1))
     shown.push("{minutes(start)} {title}")
     start += duration
   }

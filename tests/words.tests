@@ -1,7 +1,7 @@
 // Both scans share their lists of words and marks, so their agreeing says nothing about those.
 // They're written out again here, so that a slip in one is noticed.
 
-import ./helpers { answer, spaces }
+import ./helpers { answer, filled, spaces }
 
 test "each word for a time of day" {
   words = "am AM a.m. A.M. pm PM p.m. P.M. Uhr hrs h UTC GMT BST CET CEST EET MSK ET EST EDT "
@@ -31,7 +31,7 @@ test "each kind of space means the same beside a time" {
     "T_Pie",
     "Pie_T",
   )
-  text = ["2:05", "5:10", "9:20"].map(time => line.replace("T", time)).join("\n")
+  text = ["2:05", "5:10", "9:20"].map(time => filled(line, time)).join("\n")
   for space in spaces {
     found = answer(text.replace("_", "{space}"), 900)
     expect found.replace("{space}", " ") == answer(text.replace("_", " "), 900)
@@ -119,8 +119,8 @@ test "each way to write a range, before or after its title" {
   for gap in spaces.map(space => "{space}") + ["", "  ", "\t", "\u{200b} ", " \u{200f}"] {
     if mark == "to" and gap == "" { continue }  // A time isn't read out of a word.
     style = line.replace("_", gap + mark + gap)
-    first = style.replace("T", "0:00").replace("U", "4:10").replace("W", "A")
-    second = style.replace("T", "4:10").replace("U", "10:00").replace("W", "B")
+    first = filled(style, "0:00", "A", until: "4:10")
+    second = filled(style, "4:10", "B", until: "10:00")
     expect answer("{first}\n{second}", 600) == "0:00 A; 4:10 B"
   }
 }
