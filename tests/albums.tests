@@ -1,7 +1,7 @@
 // A lookalike that's set apart from an album is no track, unless the album needs it.
 
 import sim
-import ./helpers { answer, expect_answer, minutes, reading_of }
+import ./helpers { answer, expect_answer, minutes, moments_in, reading_of, skipped }
 
 const album = "Dawn 3:45 / Noon 4:10 / Dusk 2:05"
 const tracks = "0:00 Dawn; 3:45 Noon; 7:55 Dusk"
@@ -38,6 +38,18 @@ test "an album is still under a heading if only such sentences come between" {
     "Tracklist / {sorry} / (blank) / {album} / 0:00 A / 1:01 B / 2:01 C / 3:01 D",
     tracks,
   )
+}
+
+test "side lists may stand around an album, or among its tracks" {
+  lines = "{sorry} / (blank) / {album} / Total 10:00 / (blank) / Highlights / The solo 5:30"
+  expect answer(lines, 600) == tracks and skipped(lines, 600) == 1
+  expect moments_in(lines, 600) == ["highlight 330 The solo 1"]
+
+  headed = "{sorry} / Errata: 1:12 Grams / Tracklist / {album}"
+  expect_answer(headed, tracks, ["correction 72 Grams 0"], 600)
+
+  with_note = "Dawn 3:45 / Correction: 3:50 Wrong key / Noon 4:10 / Dusk 2:05"
+  expect_answer(with_note, tracks, ["correction 230 Wrong key 1"], 600)
 }
 
 test "a sentence doesn't take the place of a short track" {

@@ -71,6 +71,14 @@ test "a sentence with another kind of link after its time is still a sentence" {
   expect answer("See 0:00 {link} for soup / Or 4:10 {link} for pie", 900) == "no_list"
 }
 
+test "it's still one if it goes on to another link, or to brackets" {
+  lines = each(
+    "See 0:00 www.a.example for more at www.b.example / Or 4:10 www.a.example for pie at www.b.example",
+    "See 0:00 www.a.example for (more) soup / Or 4:10 www.a.example for (more) pie",
+  )
+  expect answer(lines, 900) == "no_list"
+}
+
 test "a line with no title but a link is read as it's written" {
   expect_answer("[0:00](www.a) / Intro / [1:32](www.b) / Soup", "0:00 www.a; 1:32 www.b")
   expect_answer("1. 0:00 www.a / 2. 1:32 www.b", "0:00 www.a; 1:32 www.b")

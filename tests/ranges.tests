@@ -30,6 +30,15 @@ test "it does on one line, and around notes and headings" {
   ])
 }
 
+test "it does before a link and a note" {
+  expect_answer(
+    "Intro 0:00 - 1:32 / Mark 1:32 - 4:10 https://a.example/John_3:16 / Music: 2:00 Song A / "
+      + "Pie 4:10 - 8:10 / Tea 8:10 - 9:00",
+    "{with_mark}; 8:10 Tea",
+    ["music 120 Song A 1"],
+  )
+}
+
 test "it does in a side list, where a lookalike makes no moment" {
   expect_answer(
     "0:00 Intro / 1:32 Soup / Music / A 0:00 - 1:32 / Mark 1:32 - 4:10 / B 4:10 - 8:00",

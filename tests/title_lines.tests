@@ -13,6 +13,14 @@ test "a title on its own line may hold a verse, or digits and colons that aren't
   expect_answer(filled(each(shapes), words: title), "0:00 Intro; 1:32 {title}; 4:10 Pie")
 }
 
+test "a note may follow such a title" {
+  expect_answer(
+    "0:00 / Intro / 1:32 / John 3:16 / Correction: 1:50 Salt / 4:10 / Pie",
+    "0:00 Intro; 1:32 John 3:16; 4:10 Pie",
+    ["correction 110 Salt 1"],
+  )
+}
+
 test "it may hold them in a link" {
   written = each("Soup http://192.168.0.1:8080/x", "Soup https://a.example/John_3:16")
   expect_answer(filled(each(shapes), words: written), "0:00 Intro; 1:32 Soup; 4:10 Pie")
