@@ -3,7 +3,7 @@
 part proofs/classify
 
 import masks
-import ../plain/read/links { is_link_mark }
+import ../plain/read/links { is_link_hint }
 import ../plain/scan { is_ornament }
 import ../terms/text as terms {
   is_ascii_word, is_bracket_at, is_colon_at, is_in_ornament, is_ink_at, starts_ornament,
@@ -21,7 +21,7 @@ pub data Block {
   line_feeds: u64 = 0,
   colons: u64 = 0,    // Only those with a digit on each side
   content: u64 = 0,   // Every byte of a character that isn't decoration
-  specials: u64 = 0,  // The first byte of each bracket or link's mark, and of a few wide marks
+  specials: u64 = 0,  // The first byte of each bracket or hint of a link, and of some CJK signs
   digits: u64 = 0,
   ornaments: u64 = 0,  // Every byte of the decoration beyond ASCII
 }
@@ -90,7 +90,7 @@ pub inline fn classify(text: [u8], at: Size, previous: Block) -> Block {
     line_feeds: masks.bitmask_x64(k => text[at + k] == '\n'),
     colons: colons & moved_on(digits, previous.digits),
     content: masks.bitmask_x64(k => ascii[k] & content_classes != 0) & ~ornaments,
-    specials: brackets | masks.bitmask_x64(k => is_link_mark(text[at + k], text[at + k + 1])),
+    specials: brackets | masks.bitmask_x64(k => is_link_hint(text[at + k], text[at + k + 1])),
     digits,
     ornaments,
   }
@@ -162,7 +162,7 @@ inline fn ornaments_among(text: [u8], at: Size, candidates: u64) -> u64 {
 
 // Here the parts are the two halves of a byte. The first five classes are content.
 table ByteClass | high: List<Int> | low: List<Int> {
-  marks         | [2]             | [1, 2, 4, 5, 6, 7]  // ! " $ % & '
+  punctuation   | [2]             | [1, 2, 4, 5, 6, 7]  // ! " $ % & '
   digits        | [3]             | span(0, 9) + [15]   // And ?
   a_to_o        | [4, 6]          | span(1, 15)
   p_to_z        | [5, 7]          | span(0, 10)
@@ -186,7 +186,7 @@ table WideClass | first: List<Int>         | second: List<Int>                  
   emoji         | [0xf0]                   | [0x9f]                                     | span(0x80, 0xab)
   selectors     | [0xef]                   | [0xb8]                                     | span(0x80, 0x8f)
   katakana_dot  | [0xe3]                   | [0x83]                                     | [0xbb]
-  cjk_marks     | [0xe3]                   | [0x80]                                     | [0x80, 0x81, 0x82, 0x90, 0x91, 0x9c]
+  cjk           | [0xe3]                   | [0x80]                                     | [0x80, 0x81, 0x82, 0x90, 0x91, 0x9c]
   full_width    | [0xef]                   | [0xbc]                                     | span(0x88, 0x8f) + span(0x9a, 0x9e)
   doubtful      | [0xc2, 0xe2, 0xef, 0xf3] | [0x81, 0x83, 0x86, 0xa0, 0xb7, 0xbb, 0xbd] | span(0x80, 0xbf)
 }

@@ -1,7 +1,7 @@
 // Reads a list's times as how long its chapters last.
 
 import ../plain/choose/durations as plain { slack }
-import ../plain/choose/marks { sum_of }
+import ../plain/choose/drafts { sum_of }
 import ../plain/read/entry { Entry }
 import ./blocks { Block, are_blocks_of, end_of_first }
 import ./picks { Picks, fit }
@@ -72,7 +72,7 @@ pub inline fn find_list(entries: [Entry], blocks: [Block], video_seconds: Int) -
 pub fn tracks_of(list: [Entry], video_seconds: Int) -> Picks? {
   from list
   require video_seconds > 0
-  claim (result is none) == (plain.marks_of(list, video_seconds) is none)
+  claim (result is none) == (plain.drafts_of(list, video_seconds) is none)
   claim if result is some(picks) { picks.entries() == plain.tracks_in(list, video_seconds) }
   claim never panics
   claim terminates

@@ -203,7 +203,7 @@ inline fn add_short_line(
   line.to
 }
 
-// The line starts at `from`. A bracket directly before the stamp can't be a link's mark.
+// The line starts at `from`. A bracket directly before the stamp can't be a hint of a link.
 inline fn may_follow_link(index: Index, from: Size, stamp: Stamp) -> Bool {
   proved require stamp.is_in(index.text), index.covers(from), index.covers(stamp.span.from)
   proved require from == line_start(index.text, stamp.span.from)

@@ -11,7 +11,7 @@ import ../chapters {
 import ../plain/choose/asides as plain_asides {
   are_asides_in, corrections_in, is_in_none, is_left, lines_are_whole, reason_beside, side_lists_of,
 }
-import ../plain/choose/marks { start_of, sum_of }
+import ../plain/choose/drafts { start_of, sum_of }
 import ../plain/find as plain { has_title, is_answer, is_answer_beside, refusal_beside, refusal_of }
 import ../plain/moments as plain_moments
 import ../plain/read/entry { Entry, Layout }

@@ -25,7 +25,7 @@ pub type Index {
   stops: [u8],  // Line feeds, and colons between digits
   colons: [u8],
   ink: [u8],       // Line feeds, and all that isn't decoration
-  specials: [u8],  // Brackets, and the marks of links
+  specials: [u8],  // Brackets, and hints of links
 }
   where last_colon < text.size
     and stops.size == bitmap_size(text)
@@ -347,8 +347,8 @@ pub inline fn Index.may_have_special(self, span: Span) -> Bool {
   span.from + (bits_from(@specials, span.from) | (1 << reach)).trailing_zeros() < span.to
 }
 
-// Returns the first place in from..to where a bracket or a link's mark may start, or else one at or
-// after `to`.
+// Returns the first place in from..to where a bracket or a hint of a link may start, or else one at
+// or after `to`.
 pub inline fn Index.next_special(self, from: Size, to: Size) -> Size {
   proved require @covers(from), @covers(to)
   claim min(from, to) <= result

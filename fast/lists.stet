@@ -8,7 +8,7 @@ import ../plain/choose/blocks as plain_blocks
 import ../plain/choose/durations as plain_durations
 import ../plain/choose/headed
 import ../plain/choose/lines
-import ../plain/choose/marks { are_marks_of }
+import ../plain/choose/drafts { are_drafts_of }
 import ../plain/choose/noise as plain_noise
 import ../plain/choose/numbers { count_among_verses, is_second_try }
 import ../plain/choose/sections { Extent }
@@ -38,7 +38,7 @@ pub spec fn Choice.is_sound(self, text: Str, asides: [SideList], video_seconds: 
 pub spec fn Choice.is_like(self, other: plain.Choice) -> Bool {
   @reading == other.reading
     and @skipped == other.skipped
-    and are_marks_of(other.marks, @picks.entries(), @reading)
+    and are_drafts_of(other.drafts, @picks.entries(), @reading)
 }
 
 const room_for_most_blocks = 16
@@ -49,7 +49,7 @@ pub simd fn best(text: Str, layouts: Layouts, asides: [SideList], video_seconds:
   require video_seconds > 0
   proved require layouts.are_left_of(text, asides), are_asides_in(asides, text)
   spec last = search_of(text, asides, video_seconds, Layout.all.size)
-  claim if last.best.marks.is_empty() {
+  claim if last.best.drafts.is_empty() {
     fails why and why == last.reason
   } else {
     succeeds and result.is_like(last.best)

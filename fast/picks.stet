@@ -1,7 +1,7 @@
 // The entries of a list that become chapters. Most lists leave none out, and so needn't be copied.
 
 import ../plain/choose/lists as plain { Reading }
-import ../plain/choose/marks { sum_of }
+import ../plain/choose/drafts { sum_of }
 import ../plain/read/entry { Entry }
 
 pub type Picks = all([Entry]) | only(List<Entry>)

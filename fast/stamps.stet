@@ -80,23 +80,23 @@ pub inline fn forms_range(index: Index, start: Stamp, end: Stamp, is_among_range
   claim result == plain.forms_range(index.text, start, end, is_among_ranges)
   claim never panics
 
-  proof plain.range_marks_are_not_words(index.text, start.span.to, end.span.from)
+  proof plain.dashes_are_not_words(index.text, start.span.to, end.span.from)
   text = index.text
   gap = Span { from: start.span.to, to: end.span.from }
   (text.bytes[gap.from..gap.to] is " - " | "-"
-      or has_range_mark(index, gap)
-      or plain.has_linked_range_mark(text, gap))
+      or has_dash(index, gap)
+      or plain.has_linked_dash(text, gap))
     and start.seconds < end.seconds
     and not start.is_range
     and (is_among_ranges or not lookalikes.is_scripture(text, start))
     and not lookalikes.is_time_of_day(text, end)
 }
 
-inline fn has_range_mark(index: Index, gap: Span) -> Bool {
+inline fn has_dash(index: Index, gap: Span) -> Bool {
   (text, words) = (index.text, index.skip_decoration(gap.from))
   if words != gap.to and not text.bytes[words..gap.to].starts_with("to") { return false }
-  span = plain.mark_in(text, gap)
-  mark = text.bytes[span.from..span.to]
-  mark is "-" | "--" | "－" | "~" | "〜" | "～" | "to" | "->" | "-->" | "→"
-    or mark is [0xe2, 0x80, 0x90..=0x95]
+  span = plain.dash_in(text, gap)
+  dash = text.bytes[span.from..span.to]
+  dash is "-" | "--" | "－" | "~" | "〜" | "～" | "to" | "->" | "-->" | "→"
+    or dash is [0xe2, 0x80, 0x90..=0x95]
 }

@@ -3,12 +3,12 @@
 part proofs/starts
 
 import ../plain/choose/lines
-import ../plain/choose/marks as plain_marks { are_marks_of }
+import ../plain/choose/drafts as plain_drafts { are_drafts_of }
 import ../plain/choose/noise as plain_noise
 import ../plain/choose/reasons { NoChapters }
 import ../plain/choose/rising { are_latest, longest_after }
 import ../plain/choose/sections
-import ../plain/choose/starts as plain { covers, inside_from, is_opening, loses_too_many, mark_at }
+import ../plain/choose/starts as plain { covers, inside_from, is_opening, loses_too_many, draft_at }
 import ../plain/read/entry { Entry, are_among, are_in }
 import ../plain/read/sound { are_sound, comes_before }
 import ./blocks { Block, are_blocks_of }
@@ -111,13 +111,16 @@ pub inline fn choice_of(
   proved require not is_rising or are_rising(entries, extent.from, extent.end)
   spec whole = entries[extent.from..extent.end]
   spec expected = lines.of(text, entries, extent, ends_in_time, video_seconds)
-  claim if plain.marks_of(text, whole, expected.listed, video_seconds) returns marks {
+  claim if plain.drafts_of(text, whole, expected.listed, video_seconds) returns drafts {
     succeeds
-      and are_marks_of(marks, result.picks.entries(), :starts)
-      and result.skipped == expected.count - marks.size
+      and are_drafts_of(drafts, result.picks.entries(), :starts)
+      and result.skipped == expected.count - drafts.size
   }
 
-  claim if plain.marks_of(text, whole, expected.listed, video_seconds) fails reason { fails reason }
+  claim if plain.drafts_of(text, whole, expected.listed, video_seconds) fails reason {
+    fails reason
+  }
+
   claim never panics
   claim terminates
   claim if succeeds {
@@ -162,11 +165,11 @@ inline fn picks_of(
     are_sound(text, result.entries()) and are_among(result.entries(), given)
   }
 
-  claim if plain.marks_of(text, list, given, video_seconds) returns marks {
-    succeeds and are_marks_of(marks, result.entries(), :starts)
+  claim if plain.drafts_of(text, list, given, video_seconds) returns drafts {
+    succeeds and are_drafts_of(drafts, result.entries(), :starts)
   }
 
-  claim if plain.marks_of(text, list, given, video_seconds) fails reason { fails reason }
+  claim if plain.drafts_of(text, list, given, video_seconds) fails reason { fails reason }
   claim never panics
   claim terminates
   claim if succeeds { 2 <= result.entries().size <= given.size }
@@ -205,10 +208,10 @@ fn without_mistakes(list: [Entry], video_seconds: Int, text: ProofOnly<Str>) -> 
     fails NoChapters {
   proved require text.size <= Size.max_items(), are_sound(text, list)
   claim if succeeds { are_sound(text, result) and are_among(result, list) }
-  spec marks = inside_from(list, 0, video_seconds)
+  spec drafts = inside_from(list, 0, video_seconds)
   claim if succeeds { fit(result, :starts, video_seconds) }
-  claim if marks.size * 4 < list.size * 3 { fails :past_the_end } else { succeeds }
-  claim if succeeds { are_marks_of(longest_after(marks, -1), result, :starts) }
+  claim if drafts.size * 4 < list.size * 3 { fails :past_the_end } else { succeeds }
+  claim if succeeds { are_drafts_of(longest_after(drafts, -1), result, :starts) }
   claim never panics
   claim terminates
 
@@ -231,7 +234,7 @@ fn without_mistakes(list: [Entry], video_seconds: Int, text: ProofOnly<Str>) -> 
     inside += 1
     if latest is [.., earliest] and earliest <= start {
       k = latest.partition_point(other => other > start)
-      proof rising.takes_place(latest, mark_at(entry), rest, k)
+      proof rising.takes_place(latest, draft_at(entry), rest, k)
       (latest[k], longest[i]) = (start, k + 1)
     } else {
       latest.push(start)
@@ -241,7 +244,7 @@ fn without_mistakes(list: [Entry], video_seconds: Int, text: ProofOnly<Str>) -> 
 
   if loses_too_many(inside, list.size) { fail :past_the_end }
 
-  spec var kept_marks = marks[..0]
+  spec var kept_drafts = drafts[..0]
   var kept = List<Entry>(), previous = -1
   kept.reserve(latest.size)
   for i, entry in list {
@@ -250,14 +253,14 @@ fn without_mistakes(list: [Entry], video_seconds: Int, text: ProofOnly<Str>) -> 
       every j in i..list.size { comes_before(text, earlier, list[j]) }
     }
 
-    invariant kept.size <= i and are_marks_of(kept_marks, kept, :starts)
-    invariant kept_marks + longest_after(inside_from(list, i, video_seconds), previous)
-      == longest_after(marks, -1)
+    invariant kept.size <= i and are_drafts_of(kept_drafts, kept, :starts)
+    invariant kept_drafts + longest_after(inside_from(list, i, video_seconds), previous)
+      == longest_after(drafts, -1)
 
     start = entry.seconds
     if previous < start < video_seconds and kept.size + longest[i] == latest.size {
       kept.push(entry)
-      spec kept_marks = kept_marks + [mark_at(entry)]
+      spec kept_drafts = kept_drafts + [draft_at(entry)]
       previous = start
     }
   }

@@ -1,6 +1,6 @@
 // Finishes a title that has had all of its decoration trimmed.
 
-import ../plain/read/links { has_link_mark }
+import ../plain/read/links { has_link_hint }
 import ../plain/read/titles as plain { is_title }
 import ../plain/scan { Span }
 import ../terms/text as terms { ink_before, ink_from }
@@ -62,7 +62,7 @@ simd fn widened(index: Index, words: Span) -> Span {
     }
   }
 
-  if has_link_mark(text, words) { return links.finished_title(index.text, words) }
+  if has_link_hint(text, words) { return links.finished_title(index.text, words) }
   with_any_marks(index, words)
 }
 
@@ -104,7 +104,7 @@ pub inline fn without_list_number(index: Index, title: Span) -> Span {
   is_list_number = match text[end..words] {
     [] => false
     [' '] => text[from] == '0' and end - from > 1
-    [mark] => mark is '.' | ')' | ']' and not text[words].is_digit()
+    [separator] => separator is '.' | ')' | ']' and not text[words].is_digit()
     [' ', '(' | '['] => false
     else => true
   }

@@ -6,7 +6,7 @@ import ./choose/asides as plain_asides {
   are_asides_in, corrections_in, reason_beside, side_lists_of,
 }
 import ./choose/lists { search_of }
-import ./choose/marks as plain_marks { Mark }
+import ./choose/drafts as plain_drafts { Draft }
 import ./moments as plain_moments
 import ./read/entries { Layouts }
 import ./read/entry { Layout }
@@ -61,19 +61,19 @@ fn find_beside(
   claim terminates
 
   choice = lists.best(description, layouts, asides, video_seconds)
-  marks = choice.marks
+  drafts = choice.drafts
   var chapters = List<Chapter>()
-  chapters.reserve(marks.size)
-  for i, mark in marks {
+  chapters.reserve(drafts.size)
+  for i, draft in drafts {
     invariant chapters.size == i
       and (every k, chapter in chapters {
-        is_chapter(chapter, description, marks, k, video_seconds)
+        is_chapter(chapter, description, drafts, k, video_seconds)
       })
 
-    end = if i + 1 < marks.size { marks[i + 1].start } else { video_seconds }
-    span = finished_title(description, mark.title)
+    end = if i + 1 < drafts.size { drafts[i + 1].start } else { video_seconds }
+    span = finished_title(description, draft.title)
     title = description[span.from..span.to]
-    chapters.push(Chapter { start: mark.start, end, title, title_at: span.from })
+    chapters.push(Chapter { start: draft.start, end, title, title_at: span.from })
   }
 
   moments = plain_moments.of(description, asides, chapters, video_seconds)
@@ -111,7 +111,7 @@ pub spec fn refusal_beside(
   require video_seconds > 0, are_asides_in(asides, description)
 
   search = search_of(description, asides, video_seconds, Layout.all.size)
-  if search.best.marks.is_empty() { search.reason } else { none }
+  if search.best.drafts.is_empty() { search.reason } else { none }
 }
 
 pub spec fn is_answer_beside(
@@ -125,9 +125,9 @@ pub spec fn is_answer_beside(
   choice = search_of(description, asides, video_seconds, Layout.all.size).best
   list.reading == choice.reading
     and list.skipped == choice.skipped
-    and list.chapters.size == choice.marks.size
+    and list.chapters.size == choice.drafts.size
     and (every i, chapter in list.chapters {
-      is_chapter(chapter, description, choice.marks, i, video_seconds)
+      is_chapter(chapter, description, choice.drafts, i, video_seconds)
     })
     and list.moments == plain_moments.of(description, asides, list.chapters, video_seconds)
 }
@@ -135,15 +135,15 @@ pub spec fn is_answer_beside(
 pub spec fn is_chapter(
   chapter: Chapter,
   description: Str,
-  marks: [Mark],
+  drafts: [Draft],
   i: Int,
   video_seconds: Int,
 ) -> Bool {
-  require 0 <= i < marks.size
+  require 0 <= i < drafts.size
 
-  chapter.start == marks[i].start
-    and chapter.end == (if i + 1 < marks.size { marks[i + 1].start } else { video_seconds })
-    and has_title(chapter, description, marks[i].title)
+  chapter.start == drafts[i].start
+    and chapter.end == (if i + 1 < drafts.size { drafts[i + 1].start } else { video_seconds })
+    and has_title(chapter, description, drafts[i].title)
 }
 
 pub spec fn has_title(chapter: Chapter, description: Str, words: Span) -> Bool {

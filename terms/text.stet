@@ -1,6 +1,6 @@
 // The words that claims use for a description's bytes, lines and decoration. None of this is built.
 
-import ../plain/read/links { is_link_mark }
+import ../plain/read/links { is_link_hint }
 import ../plain/scan { Span, is_ornament }
 
 // A text counts as having line feeds all around it, so that no rule needs a case for its ends.
@@ -33,8 +33,8 @@ pub spec fn is_bracket_at(text: [u8], at: Int) -> Bool {
     or (first == 0xef and second == 0xbc and third is 0x88 | 0x89)
 }
 
-pub spec fn is_link_mark_at(text: [u8], at: Int) -> Bool {
-  is_link_mark(byte_at(text, at), byte_at(text, at + 1))
+pub spec fn is_link_hint_at(text: [u8], at: Int) -> Bool {
+  is_link_hint(byte_at(text, at), byte_at(text, at + 1))
 }
 
 pub spec fn opens_link(text: [u8], at: Int, limit: Int) -> Bool {
@@ -55,7 +55,7 @@ pub spec fn has_no_space(text: [u8], from: Int, to: Int) -> Bool {
 
 // A title with one of these in it needs a closer look.
 pub spec fn is_special_at(text: [u8], at: Int) -> Bool {
-  is_bracket_at(text, at) or is_link_mark_at(text, at)
+  is_bracket_at(text, at) or is_link_hint_at(text, at)
 }
 
 pub spec fn starts_ornament(text: [u8], at: Int) -> Bool {

@@ -57,7 +57,7 @@ pub spec fn has_word_before(text: [u8], at: Int) -> Bool {
   is_word_edge(text, end - 1) and not is_heading and not may_be_title
 }
 
-// A link, a note in brackets and the "to" of a range don't count. A link that doesn't start with
+// A link, a remark in brackets and the "to" of a range don't count. A link that doesn't start with
 // "http" does count, unless its line ends in a link or goes on to a bracket.
 pub spec fn has_word_after(text: [u8], end: Int) -> Bool {
   at = ink_from(text, end)

@@ -76,10 +76,10 @@ test "empty brackets stay on a title's last word, but not after a space, in ever
 }
 
 test "fractions of a second don't change a list's chapters, in any style" (is_range: Bool) {
-  (style, mark) = (sim.one_of(styles), sim.one_of([".", ","]))
+  (style, point) = (sim.one_of(styles), sim.one_of([".", ","]))
   var text = "", expected = List<Text>()
   for i in 0..2 + Sim.below(4) {
-    (title, fraction) = (sim.one_of(titles), mark + Sim.below(1000).zero_pad(3))
+    (title, fraction) = (sim.one_of(titles), point + Sim.below(1000).zero_pad(3))
     var time = hours(70 * i) + fraction
     if is_range { time.add(" --> {hours(70 * i + 70)}{fraction}") }
     text.add(filled(style, time, title, i + 1) + "\n")

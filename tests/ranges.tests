@@ -3,10 +3,10 @@
 import sim
 import ./helpers { answer, expect_answer, filled, minutes, moments_in, reading_of, skipped }
 
-const with_mark = "0:00 Intro; 1:32 Mark; 4:10 Pie"
+const chapters_of_ranges = "0:00 Intro; 1:32 Mark; 4:10 Pie"
 
 test "a range counts as its start whatever word comes before it" {
-  expect_answer("Intro 0:00 - 1:32 / Mark 1:32 - 4:10 / Pie 4:10 - 8:00", with_mark)
+  expect_answer("Intro 0:00 - 1:32 / Mark 1:32 - 4:10 / Pie 4:10 - 8:00", chapters_of_ranges)
   expect_answer(
     "Intro 0:00 - 1:32 / School 1:32 - 4:10 / My new job 4:10 - 8:00 / Moving 8:00 - 9:10",
     "0:00 Intro; 1:32 School; 4:10 My new job; 8:00 Moving",
@@ -24,8 +24,8 @@ test "it does on one line, and around notes and headings" {
   )
 
   (first, rest) = ("Intro 0:00 - 1:32 / Mark 1:32 - 4:10", "Pie 4:10 - 8:10 / Tea 8:10 - 9:00")
-  expect_answer("{first} / Music / {rest}", "{with_mark}; 8:10 Tea")
-  expect_answer("{first} / Correction: 1:50 Salt / {rest}", "{with_mark}; 8:10 Tea", [
+  expect_answer("{first} / Music / {rest}", "{chapters_of_ranges}; 8:10 Tea")
+  expect_answer("{first} / Correction: 1:50 Salt / {rest}", "{chapters_of_ranges}; 8:10 Tea", [
     "correction 110 Salt 1",
   ])
 }
@@ -34,7 +34,7 @@ test "it does before a link and a note" {
   expect_answer(
     "Intro 0:00 - 1:32 / Mark 1:32 - 4:10 https://a.example/John_3:16 / Music: 2:00 Song A / "
       + "Pie 4:10 - 8:10 / Tea 8:10 - 9:00",
-    "{with_mark}; 8:10 Tea",
+    "{chapters_of_ranges}; 8:10 Tea",
     ["music 120 Song A 1"],
   )
 }
@@ -50,7 +50,7 @@ test "it does in a side list, where a lookalike makes no moment" {
 test "a side list doesn't end a list of ranges, or begin one" {
   expect_answer(
     "Intro 0:00 - 1:32 / Errata / A 0:00 / B 9:10 / (blank) / Mark 1:32 - 4:10 / Pie 4:10 - 8:00",
-    with_mark,
+    chapters_of_ranges,
     ["correction 0 A 0", "correction 550 B 2"],
   )
   expect_answer(

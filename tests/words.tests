@@ -113,12 +113,12 @@ test "a list's number of one or two digits may touch its time" {
 }
 
 test "each way to write a range, before or after its title" {
-  mark =
+  dash =
     each("-", "--", "‐", "‑", "‒", "–", "—", "―", "－", "~", "〜", "～", "to", "->", "-->", "→")
   line = each("T_U W", "W T_U", "(T)_(U) W", "W [T]_[U]", "W (T_U)")
   for gap in spaces.map(space => "{space}") + ["", "  ", "\t", "\u{200b} ", " \u{200f}"] {
-    if mark == "to" and gap == "" { continue }  // A time isn't read out of a word.
-    style = line.replace("_", gap + mark + gap)
+    if dash == "to" and gap == "" { continue }  // A time isn't read out of a word.
+    style = line.replace("_", gap + dash + gap)
     first = filled(style, "0:00", "A", until: "4:10")
     second = filled(style, "4:10", "B", until: "10:00")
     expect answer("{first}\n{second}", 600) == "0:00 A; 4:10 B"

@@ -8,7 +8,7 @@ spec fn keeps_step(
   reason: NoChapters,
   refused_size: Int,
 ) -> Bool {
-  (if best is some(choice) { choice.is_like(search.best) } else { search.best.marks.is_empty() })
+  (if best is some(choice) { choice.is_like(search.best) } else { search.best.drafts.is_empty() })
     and rank == search.rank
     and refused_size == search.refused_size
     and search.reason == reason
@@ -16,7 +16,7 @@ spec fn keeps_step(
 
 proof fn ranks_agree(text: Str, choice: Choice, other: plain.Choice) {
   require choice.is_like(other), are_sound(text, choice.picks.entries())
-  claim marks.are_titled_in(other.marks, text),
+  claim drafts.are_titled_in(other.drafts, text),
     choice.rank(text, other.is_headed) == other.rank(text)
 }
 
@@ -50,8 +50,9 @@ proof fn offers_starts(
   spec list = entries[extent.from..extent.end]
   spec judged = lines.of(search.text, entries, extent, ends_in_time, search.video_seconds)
 
-  require plain_starts.marks_of(search.text, list, judged.listed, search.video_seconds) returns kept
-    and are_marks_of(kept, choice.picks.entries(), :starts)
+  require plain_starts.drafts_of(
+    search.text, list, judged.listed, search.video_seconds,
+  ) returns kept and are_drafts_of(kept, choice.picks.entries(), :starts)
   require choice.reading is :starts, choice.skipped == judged.count - choice.picks.entries().size
 
   claim is_after_offer(
@@ -62,9 +63,9 @@ proof fn offers_starts(
     headed.is_headed(search.text, list[0], search.asides),
   )
 
-  if plain_starts.marks_of(search.text, list, judged.listed, search.video_seconds) returns found {
+  if plain_starts.drafts_of(search.text, list, judged.listed, search.video_seconds) returns found {
     ranks_agree(search.text, choice, plain.Choice {
-      marks: found,
+      drafts: found,
       skipped: choice.skipped,
       is_headed: headed.is_headed(search.text, list[0], search.asides),
     })
@@ -76,17 +77,17 @@ proof fn offers_durations(search: Search, entries: [Entry], tracks: [Entry], cho
     are_in(tracks, search.text),
     are_sound(search.text, choice.picks.entries())
   require plain_noise.trimmed(search.text, tracks).size >= 2
-  require plain_durations.marks_of(tracks, search.video_seconds) is not none
+  require plain_durations.drafts_of(tracks, search.video_seconds) is not none
   require choice.picks.entries() == plain_durations.tracks_in(tracks, search.video_seconds)
   require choice.reading is :durations, choice.skipped == tracks.size - choice.picks.entries().size
 
   spec is_headed = strays.is_headed(search.text, entries, tracks, search.asides)
   claim is_after_offer(search.after_durations(entries, tracks), search, choice, tracks, is_headed)
 
-  found = plain_durations.marks_of(tracks, search.video_seconds) else return
+  found = plain_durations.drafts_of(tracks, search.video_seconds) else return
   ranks_agree(search.text, choice, plain.Choice {
     reading: :durations,
-    marks: found,
+    drafts: found,
     skipped: choice.skipped,
     is_headed,
   })
@@ -141,7 +142,7 @@ proof fn short_layouts_change_nothing(
 
   spec search = search_of(text, asides, video_seconds, count)
 
-  require search.text == text, not search.best.marks.is_empty()
+  require search.text == text, not search.best.drafts.is_empty()
   decreases Layout.all.size - count
 
   claim search_of(text, asides, video_seconds, Layout.all.size) == search

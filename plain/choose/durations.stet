@@ -8,7 +8,7 @@ import ../read/side_lists { SideList }
 import ./asides { are_asides_in }
 import ./blocks
 import ./headed { is_headed }
-import ./marks { Mark, are_in_order_within, are_marks_of, sum_of }
+import ./drafts { Draft, are_in_order_within, are_drafts_of, sum_of }
 import ./noise
 import ./strays
 
@@ -77,7 +77,7 @@ pub inline fn prefer_headed(
   headed = find_headed_list(text, entries, asides, video_seconds)
   list = strays.prefer_none(text, headed, headed, asides, video_seconds)
   proof if list != headed { part_of_part(list, headed, entries) }
-  is_list = noise.trimmed(text, list).size >= 2 and marks_of(list, video_seconds) is not none
+  is_list = noise.trimmed(text, list).size >= 2 and drafts_of(list, video_seconds) is not none
   if is_list { list } else { longest }
 }
 
@@ -121,32 +121,32 @@ fn find_headed_list(
 }
 
 // Returns none if a chapter would start after the video has ended.
-pub fn marks_of(list: [Entry], video_seconds: Int) -> List<Mark>? {
+pub fn drafts_of(list: [Entry], video_seconds: Int) -> List<Draft>? {
   require video_seconds > 0
   spec tracks = tracks_in(list, video_seconds)
   claim (result is not none)
     == (tracks.size >= 2 and sum_of(tracks[..tracks.size - 1]) < video_seconds)
-  claim if result is some(marks) { are_marks_of(marks, tracks, :durations) }
+  claim if result is some(drafts) { are_drafts_of(drafts, tracks, :durations) }
   claim never panics
   claim terminates
-  claim if result is some(marks) {
-    marks.size >= 2 and are_in_order_within(marks, video_seconds)
+  claim if result is some(drafts) {
+    drafts.size >= 2 and are_in_order_within(drafts, video_seconds)
   }
 
-  var marks = List<Mark>(), start: i128 = 0
+  var drafts = List<Draft>(), start: i128 = 0
   for i, entry in list {
     spec done = tracks_in(list[..i], video_seconds)
 
-    invariant start == sum_of(done) and start >= 0 and are_marks_of(marks, done, :durations)
+    invariant start == sum_of(done) and start >= 0 and are_drafts_of(drafts, done, :durations)
 
     proof tracks_are_in_order(list, i, video_seconds)
     if not is_track(entry, video_seconds) { continue }
     if start >= video_seconds { return none }
-    marks.push(Mark { start: Int(start), title: entry.title })
+    drafts.push(Draft { start: Int(start), title: entry.title })
     start += entry.seconds
   }
 
-  if marks.size >= 2 { marks } else { none }
+  if drafts.size >= 2 { drafts } else { none }
 }
 
 pub spec fn tracks_in(list: [Entry], video_seconds: Int) -> [Entry] {

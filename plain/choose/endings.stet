@@ -5,10 +5,10 @@ import ../read/entry { Entry, are_in }
 import ../read/lookalikes { is_quarter_hour }
 import ../read/sound { are_taken_from }
 import ./blocks
-import ./marks { longest_rising }
+import ./drafts { longest_rising }
 import ./noise
 import ./sections { Extent }
-import ./starts { marks_inside }
+import ./starts { drafts_inside }
 
 // From 17:00 on, a quarter hour is likelier to start a show than a chapter.
 const evening = 17 * 60
@@ -33,7 +33,7 @@ pub fn round_times_after(
   first = found.first_where(entry => is_quarter_hour(entry.stamp())) else return []
   if first.seconds >= evening { return [] }
 
-  chapters = longest_rising(marks_inside(listed, video_seconds))
+  chapters = longest_rising(drafts_inside(listed, video_seconds))
   last = chapters.last() else return []
   found.truncate(count_rising(found, last.start, video_seconds))
   if is_afterthought(found, entries, extent.from, ends_in_time) { [] } else { found }

@@ -6,10 +6,10 @@ import ../read/lookalikes { is_quarter_hour }
 import ../read/sound { are_sound }
 import ./blocks
 import ./endings
-import ./marks { longest_rising }
+import ./drafts { longest_rising }
 import ./noise
 import ./sections { Extent }
-import ./starts { loses_too_many, marks_inside, without_end_marker }
+import ./starts { loses_too_many, drafts_inside, without_end_marker }
 
 // `count` also counts the list's lines that were dropped, unless they were set apart.
 pub data Lines { listed: List<Entry>, count: Size } where listed.size <= count
@@ -54,7 +54,7 @@ fn is_spoiled(listed: [Entry], video_seconds: Int) -> Bool {
   claim never panics
   claim terminates
 
-  loses_too_many(longest_rising(marks_inside(listed, video_seconds)).size, listed.size)
+  loses_too_many(longest_rising(drafts_inside(listed, video_seconds)).size, listed.size)
 }
 
 // Trims a list, but takes back the lookalikes and the round ending that its 0:00 speaks for.

@@ -11,7 +11,7 @@ import ./asides { are_asides_in, entries_left, entries_left_are_sound, entries_o
 import ./durations
 import ./headed
 import ./lines { Lines }
-import ./marks { Mark, are_in_order_within, are_titled_in }
+import ./drafts { Draft, are_in_order_within, are_titled_in }
 import ./noise
 import ./numbers
 import ./ranges
@@ -23,10 +23,10 @@ import ./strays
 // What the times in a list turned out to mean.
 pub type Reading = starts | durations
 
-// `skipped` counts the list's entries that made no mark.
+// `skipped` counts the list's entries that made no draft.
 pub data Choice {
   reading: Reading = :starts,
-  marks: List<Mark> = [],
+  drafts: List<Draft> = [],
   skipped: Size = 0,
   is_headed: Bool = false,
 }
@@ -37,7 +37,7 @@ pub fn best(text: Str, layouts: Layouts, asides: [SideList], video_seconds: Int)
   proved require every layout: Layout { layouts.entries(layout) == all_entries(text, layout) }
   proved require are_asides_in(asides, text)
   spec last = search_of(text, asides, video_seconds, Layout.all.size)
-  claim if last.best.marks.is_empty() {
+  claim if last.best.drafts.is_empty() {
     fails reason and reason == last.reason
   } else {
     succeeds and result == last.best
@@ -46,10 +46,10 @@ pub fn best(text: Str, layouts: Layouts, asides: [SideList], video_seconds: Int)
   claim never panics
   claim terminates
   claim if succeeds {
-    result.marks.size >= 2 and are_in_order_within(result.marks, video_seconds)
+    result.drafts.size >= 2 and are_in_order_within(result.drafts, video_seconds)
   }
 
-  claim if succeeds { are_titled_in(result.marks, text) }
+  claim if succeeds { are_titled_in(result.drafts, text) }
 
   // In a tie, the layout that was tried first wins.
   var search = Search { text, asides, video_seconds }
@@ -61,7 +61,7 @@ pub fn best(text: Str, layouts: Layouts, asides: [SideList], video_seconds: Int)
     search.try_layout(if ends_in_time { ranges.reread(text, left) } else { left }, ends_in_time)
   }
 
-  if search.best.marks.is_empty() { fail search.reason }
+  if search.best.drafts.is_empty() { fail search.reason }
   search.best
 }
 
@@ -75,9 +75,9 @@ pub type Search {
   pub readonly reason: NoChapters = :no_list,
   pub readonly refused_size: Size = 0,
 } where video_seconds > 0
-  claim @best.marks.size != 1 and are_in_order_within(@best.marks, @video_seconds)
-  claim are_titled_in(@best.marks, @text), are_asides_in(@asides, @text)
-  claim if @best.marks.is_empty() { @rank == Rank {} } else { @rank.lines_explained >= 2 }
+  claim @best.drafts.size != 1 and are_in_order_within(@best.drafts, @video_seconds)
+  claim are_titled_in(@best.drafts, @text), are_asides_in(@asides, @text)
+  claim if @best.drafts.is_empty() { @rank == Rank {} } else { @rank.lines_explained >= 2 }
 
 fn Search.try_layout(edit self, entries: [Entry], ends_in_time: Bool) {
   proved require are_in(entries, @text)
@@ -111,10 +111,10 @@ fn Search.try_durations(edit self, entries: [Entry], list: [Entry]) {
   // Adding up is strong evidence, so it's only overruled if hardly anything but lookalikes is
   // listed.
   if noise.trimmed(@text, list).size < 2 { return }
-  found = durations.marks_of(list, @video_seconds) else return
+  found = durations.drafts_of(list, @video_seconds) else return
   is_headed = strays.is_headed(@text, entries, list, @asides)
   @offer(
-    Choice { reading: :durations, marks: found, skipped: list.size - found.size, is_headed },
+    Choice { reading: :durations, drafts: found, skipped: list.size - found.size, is_headed },
     list,
   )
 }
@@ -129,17 +129,17 @@ fn Search.try_starts(edit self, entries: [Entry], extent: Extent, ends_in_time: 
 
   list = entries[extent.from..extent.end]
   Lines { listed, count } = lines.of(@text, entries, extent, ends_in_time, @video_seconds)
-  found = starts.marks_of(@text, list, listed, @video_seconds) catch reason {
+  found = starts.drafts_of(@text, list, listed, @video_seconds) catch reason {
     if list.size > @refused_size { (@reason, @refused_size) = (reason, list.size) }
     return
   }
 
-  @offer(Choice { reading: :starts, marks: found, skipped: count - found.size, is_headed }, list)
+  @offer(Choice { reading: :starts, drafts: found, skipped: count - found.size, is_headed }, list)
 }
 
 fn Search.offer(edit self, take choice: Choice, list: [Entry]) {
-  proved require choice.marks.size >= 2 and are_in_order_within(choice.marks, @video_seconds)
-  proved require are_titled_in(choice.marks, @text), are_in(list, @text)
+  proved require choice.drafts.size >= 2 and are_in_order_within(choice.drafts, @video_seconds)
+  proved require are_titled_in(choice.drafts, @text), are_in(list, @text)
   claim never panics
   claim terminates
 
@@ -165,12 +165,12 @@ pub inline fn Rank.may_lose_to(self, size: Size, is_headed: Bool) -> Bool {
 // A list of durations only skips its total, which counts in its favor. Verses among numbered
 // times don't count, since they may be the titles of those.
 pub fn Choice.rank(self, text: Str) -> Rank {
-  proved require are_titled_in(@marks, text)
+  proved require are_titled_in(@drafts, text)
   claim never panics
   claim terminates
 
-  numbered = numbers.count_among_verses(text, @marks.map(mark => mark.title))
-  size = numbered else @marks.size
+  numbered = numbers.count_among_verses(text, @drafts.map(draft => draft.title))
+  size = numbered else @drafts.size
   Rank {
     is_headed: @is_headed,
     lines_explained: if @reading is :durations { size + @skipped } else { size },

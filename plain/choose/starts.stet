@@ -1,17 +1,17 @@
 // Reads a list's times as the points where its chapters start.
 
 import ../read/entry { Entry, are_in }
-import ./marks { Mark, are_in_order_within, longest_rising }
+import ./drafts { Draft, are_in_order_within, longest_rising }
 import ./noise
 import ./reasons { NoChapters }
 
 // Judges the `listed` lines. The ones that were dropped from `list` may still count against it.
-pub fn marks_of(text: Str, list: [Entry], listed: [Entry], video_seconds: Int) -> List<Mark>
+pub fn drafts_of(text: Str, list: [Entry], listed: [Entry], video_seconds: Int) -> List<Draft>
     fails NoChapters {
   require video_seconds > 0
   proved require are_in(list, text), are_in(listed, text)
   claim if succeeds {
-    result.size <= listed.size and marks.are_titled_in(result, text)
+    result.size <= listed.size and drafts.are_titled_in(result, text)
   }
 
   claim never panics
@@ -25,7 +25,7 @@ pub fn marks_of(text: Str, list: [Entry], listed: [Entry], video_seconds: Int) -
   if listed.size < 2 { fail :no_list }
   if not has_opening and noise.is_timetable(listed) { fail :times_of_day }
 
-  inside = marks_inside(listed, video_seconds)
+  inside = drafts_inside(listed, video_seconds)
   if loses_too_many(inside.size, listed.size) { fail :past_the_end }
   kept = longest_rising(inside)
   if loses_too_many(kept.size, listed.size) { fail :inconsistent }
@@ -40,34 +40,34 @@ pub fn marks_of(text: Str, list: [Entry], listed: [Entry], video_seconds: Int) -
   kept
 }
 
-pub fn marks_inside(list: [Entry], video_seconds: Int) -> List<Mark> {
+pub fn drafts_inside(list: [Entry], video_seconds: Int) -> List<Draft> {
   claim result == inside_from(list, 0, video_seconds), result.size <= list.size
-  claim every mark in result {
-    mark.start < video_seconds and (any entry in list { mark == mark_at(entry) })
+  claim every draft in result {
+    draft.start < video_seconds and (any entry in list { draft == draft_at(entry) })
   }
 
   claim never panics
   claim terminates
 
-  var inside = List<Mark>()
+  var inside = List<Draft>()
   inside.reserve(list.size)
   for entry in list {
-    if entry.seconds < video_seconds { inside.push(mark_at(entry)) }
+    if entry.seconds < video_seconds { inside.push(draft_at(entry)) }
   }
 
   inside
 }
 
-pub spec fn inside_from(list: [Entry], from: Int, video_seconds: Int) -> [Mark] {
+pub spec fn inside_from(list: [Entry], from: Int, video_seconds: Int) -> [Draft] {
   require 0 <= from <= list.size
   decreases list.size - from
 
   entry = list.get(from) else return []
   rest = inside_from(list, from + 1, video_seconds)
-  if entry.seconds < video_seconds { [mark_at(entry)] + rest } else { rest }
+  if entry.seconds < video_seconds { [draft_at(entry)] + rest } else { rest }
 }
 
-pub fn mark_at(entry: Entry) -> Mark { Mark { start: entry.seconds, title: entry.title } }
+pub fn draft_at(entry: Entry) -> Draft { Draft { start: entry.seconds, title: entry.title } }
 
 // A time in the first minute is the best sign of a chapter list, since verses, scores and shows
 // hardly ever have one.

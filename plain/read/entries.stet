@@ -280,7 +280,7 @@ table place_between(has_label: Bool, remark: Remark?) -> Place {
   false | none         => :middle
 }
 
-// What may follow a time at the end of a line: a link, or a note in brackets. Only a note that
+// What may follow a time at the end of a line: a link, or a remark in brackets. Only one that
 // starts with a word, unlike "(1999)" or "(3:45)", could be a title instead.
 type Remark = link | number | words
 

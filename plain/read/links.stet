@@ -4,7 +4,7 @@ part proofs/links
 
 import unicode
 import ../../terms/text as terms {
-  byte_at, has_no_space, ink_before, ink_from, is_ink_at, is_link_mark_at, opens_link,
+  byte_at, has_no_space, ink_before, ink_from, is_ink_at, is_link_hint_at, opens_link,
 }
 import ../scan { Span }
 import ./titles { is_title, with_marks }
@@ -21,7 +21,7 @@ pub fn finished_title(text: Str, words: Span) -> Span {
       and byte_at(text, result.to - 1) > ' '
   }
 
-  claim if has_no_link_mark(text, words) { result == with_marks(text, words) }
+  claim if has_no_link_hint(text, words) { result == with_marks(text, words) }
 
   spec found = links_in(text, words)
   claim if found.is_empty() { result == with_marks(text, words) }
@@ -40,7 +40,7 @@ pub fn finished_title(text: Str, words: Span) -> Span {
   claim never panics
   claim terminates
 
-  if not has_link_mark(text, words) { return with_marks(text, words) }
+  if not has_link_hint(text, words) { return with_marks(text, words) }
 
   links = links_in(text, words)
   var from = words.from, to = words.to, earliest: Size = 0
@@ -69,21 +69,21 @@ pub fn finished_title(text: Str, words: Span) -> Span {
   if from < to { with_marks(text, Span { from, to }, earliest) } else { with_marks(text, words) }
 }
 
-// Every link has a doubled slash or w, and few other titles do.
-pub inline fn has_link_mark(text: [u8], words: Span) -> Bool {
+// A doubled slash or w is a hint of a link. Every link has one, and few other titles do.
+pub inline fn has_link_hint(text: [u8], words: Span) -> Bool {
   require words.to <= text.size
-  claim result == not has_no_link_mark(text, words)
+  claim result == not has_no_link_hint(text, words)
   claim never panics
 
   for at in words.from..words.to - 1 {
-    if is_link_mark(text[at], text[at + 1]) { return true }
+    if is_link_hint(text[at], text[at + 1]) { return true }
   }
 
   false
 }
 
 // This uses & and |, since it's also a test for a SIMD mask.
-pub inline fn is_link_mark(first: u8, second: u8) -> Bool {
+pub inline fn is_link_hint(first: u8, second: u8) -> Bool {
   lower_case = first | 0x20
   (lower_case == second | 0x20) & ((lower_case == 'w') | (lower_case == '/'))
 }
@@ -119,7 +119,7 @@ fn links_on(text: Str, line: Span) -> List<Span> {
   claim never panics
   claim terminates
 
-  if has_link_mark(text, line) { links_in(text, line) } else { [] }
+  if has_link_hint(text, line) { links_in(text, line) } else { [] }
 }
 
 // Returns where the links that start some words end, with any decoration after them.

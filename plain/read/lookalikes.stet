@@ -70,7 +70,7 @@ fn start_of_reference(text: Str, at: Size) -> Size {
   start
 }
 
-// Measures the mark that ends these bytes, if it could join two numbers of a reference.
+// Measures the punctuation that ends these bytes, if it could join two numbers of a reference.
 pub inline fn size_of_joiner(before: [u8]) -> Size? {
   match before {
     [.., '0'..='9', ':' | '-' | ',' | ';'] => 1

@@ -114,14 +114,15 @@ pub inline fn Stamp.until(self, end: Stamp) -> Stamp {
   Stamp { ..self, span: Span { from: @span.from, to: end.span.to }, is_range: true }
 }
 
-inline fn is_range_mark(mark: [u8]) -> Bool {
-  mark is "-" | "--" | "－" | "~" | "〜" | "～" | "to" | "->" | "-->" | "→"
-    or mark is [0xe2, 0x80, 0x90..=0x95]  // The hyphens and dashes from ‐ to ―
+// Arrows, tildes and "to" count as a range's dash too.
+inline fn is_dash(dash: [u8]) -> Bool {
+  dash is "-" | "--" | "－" | "~" | "〜" | "～" | "to" | "->" | "-->" | "→"
+    or dash is [0xe2, 0x80, 0x90..=0x95]  // The hyphens and dashes from ‐ to ―
 }
 
 // Trims the gap between two stamps of its padding, and of the brackets in "[1:00] - [2:30]". One
 // pair of those would set its time apart, as in "Song (3:45) - 12:10".
-pub fn mark_in(text: Str, gap: Span) -> Span {
+pub fn dash_in(text: Str, gap: Span) -> Span {
   require gap.is_in(text)
   claim gap.from <= result.from, result.to <= gap.to
   claim every at in gap.from..result.from { not is_ink_at(text, at) }
@@ -169,24 +170,24 @@ pub fn forms_range(text: Str, start: Stamp, end: Stamp, is_among_ranges: Bool) -
   claim never panics
   claim terminates
 
-  proof range_marks_are_not_words(text, start.span.to, end.span.from)
+  proof dashes_are_not_words(text, start.span.to, end.span.from)
   gap = Span { from: start.span.to, to: end.span.from }
-  (has_range_mark(text, gap) or has_linked_range_mark(text, gap))
+  (has_dash(text, gap) or has_linked_dash(text, gap))
     and start.seconds < end.seconds
     and not start.is_range
     and (is_among_ranges or lookalikes.of(text, start) != :scripture)
     and lookalikes.of(text, end) != :time_of_day
 }
 
-inline fn has_range_mark(text: Str, gap: Span) -> Bool {
+inline fn has_dash(text: Str, gap: Span) -> Bool {
   proved require gap.is_in(text)
 
-  mark = mark_in(text, gap)
-  is_range_mark(text.bytes[mark.from..mark.to])
+  dash = dash_in(text, gap)
+  is_dash(text.bytes[dash.from..dash.to])
 }
 
 // Recognizes the gap in "[1:00](https://a.example) - [2:30]".
-pub inline fn has_linked_range_mark(text: Str, gap: Span) -> Bool {
+pub inline fn has_linked_dash(text: Str, gap: Span) -> Bool {
   proved require gap.is_in(text)
   claim if result { not has_word_after(text, gap.from) }
   claim never panics
@@ -195,7 +196,7 @@ pub inline fn has_linked_range_mark(text: Str, gap: Span) -> Bool {
   if text.bytes[gap.from..gap.to] is not [']', '(', .., '['] { return false }
   to = gap.to - 1
   link = link_at(text, Span { from: gap.from + 2, to }) else return false
-  link.to < to and text[link.to] == ')' and has_range_mark(text, Span { from: link.to + 1, to })
+  link.to < to and text[link.to] == ')' and has_dash(text, Span { from: link.to + 1, to })
 }
 
 // Reads the stamp whose first colon is at `colon`, which has a digit on each side. Returns none if
@@ -269,8 +270,8 @@ fn number_at(text: [u8], from: Size) -> Number? {
   Number { value, digits: end - from, end }
 }
 
-fn has_digit_after(text: [u8], at: Size, mark: u8) -> Bool {
-  at + 1 < text.size and text[at] == mark and text[at + 1].is_digit()
+fn has_digit_after(text: [u8], at: Size, separator: u8) -> Bool {
+  at + 1 < text.size and text[at] == separator and text[at + 1].is_digit()
 }
 
 // Recognizes the ",500" of a subtitle's time, but not a longer number or the next time in a list.

@@ -32,8 +32,8 @@ pub fn trimmed(text: Str, span: Span) -> Span {
   if from < to { Span { from, to } } else { Span { from: span.to, to: span.to } }
 }
 
-// Takes back the marks that belong to a trimmed title's words, from the decoration around it. It
-// takes none from before `earliest`.
+// A mark is punctuation that belongs to a word, as in "C++". This takes back a trimmed title's
+// marks and brackets from the decoration around it, but none from before `earliest`.
 pub fn with_marks(text: Str, words: Span, earliest: Size = 0) -> Span {
   require words.is_in(text), earliest <= words.from, text.is_boundary(earliest)
   claim max(earliest, ink_before(text, words.from)) <= result.from <= words.from
@@ -105,7 +105,7 @@ pub fn without_list_number(text: Str, title: Span) -> Span {
   is_list_number = match text.bytes[to..words] {
     [] => false
     [' '] => text[from] == '0' and to - from > 1  // "04 Song", but not "99 Balloons"
-    [mark] => mark is '.' | ')' | ']' and not text[words].is_digit()
+    [separator] => separator is '.' | ')' | ']' and not text[words].is_digit()
     [' ', '(' | '['] => false  // "21 (Remix)"
     else => true
   }

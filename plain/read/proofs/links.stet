@@ -20,22 +20,22 @@ pub proof fn link_shows_before_digit(text: Str, at: Int) {
 
   spec from = terms.line_start(text, at)
   claim if is_in_link(text, at) {
-    ink_from(text, from) < at and (any i in from..at - 1 { is_link_mark_at(text, i) })
+    ink_from(text, from) < at and (any i in from..at - 1 { is_link_hint_at(text, i) })
   }
 
   line = scan.line_around(text, at)
   prove every link in links_on(text, line) {
     if link.from <= at < link.to {
       is_ink_at(text, link.from)
-        and ((is_link_mark_at(text, link.from) and link.from + 4 <= at)
-          or (is_link_mark_at(text, link.from + 5) and link.from + 7 <= at)
-          or (is_link_mark_at(text, link.from + 6) and link.from + 8 <= at))
+        and ((is_link_hint_at(text, link.from) and link.from + 4 <= at)
+          or (is_link_hint_at(text, link.from + 5) and link.from + 7 <= at)
+          or (is_link_hint_at(text, link.from + 6) and link.from + 8 <= at))
     }
   }
 }
 
-pub spec fn has_no_link_mark(text: [u8], words: Span) -> Bool {
-  every at in words.from..words.to - 1 { not is_link_mark_at(text, at) }
+pub spec fn has_no_link_hint(text: [u8], words: Span) -> Bool {
+  every at in words.from..words.to - 1 { not is_link_hint_at(text, at) }
 }
 
 spec fn is_link_or_decoration(text: [u8], links: [Span], at: Int) -> Bool {

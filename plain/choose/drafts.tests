@@ -1,6 +1,6 @@
 fn rising(starts: [Int]) -> List<Int> {
-  marks = starts.map(start => Mark { start, title: Span { from: 0, to: 0 } })
-  longest_rising(marks).map(mark => mark.start)
+  drafts = starts.map(start => Draft { start, title: Span { from: 0, to: 0 } })
+  longest_rising(drafts).map(draft => draft.start)
 }
 
 // Tries both keeping and dropping each start, and keeps it in a tie.
