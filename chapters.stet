@@ -10,7 +10,7 @@ must not panic
 must terminate
 
 import ./fast/find as fast
-import ./plain/choose/asides { side_lists_of }
+import ./plain/choose/set_aside { side_lists_of }
 import ./plain/choose/lists
 import ./plain/choose/reasons
 import ./plain/find as plain

@@ -5,7 +5,9 @@
 
 part proofs/entries
 
-import ../plain/choose/asides { are_in_order, entries_left, entries_outside, is_left, with_ranges }
+import ../plain/choose/set_aside {
+  are_in_order, entries_left, entries_outside, is_left, with_ranges,
+}
 import ../plain/choose/ranges
 import ../plain/read/entries as plain { Place }
 import ../plain/read/entry { Entry, Layout, Line, are_in }
@@ -41,8 +43,10 @@ pub spec fn Layouts.are_of(self, text: Str) -> Bool {
 }
 
 // The layouts have the text's entries, apart from those in the side lists.
-pub spec fn Layouts.are_left_of(self, text: Str, asides: [SideList]) -> Bool {
-  every layout: Layout { @lists[Int(layout)] == entries_left(text, layout, asides) }
+pub spec fn Layouts.are_left_of(self, text: Str, side_lists: [SideList]) -> Bool {
+  every layout: Layout {
+    @lists[Int(layout)] == entries_left(text, layout, side_lists)
+  }
 }
 
 pub inline fn Layouts.has_times(self) -> Bool {
@@ -83,14 +87,14 @@ pub inline fn Layouts.reread_ranges(edit self, text: Str) {
   if ending.any(entry => entry.stamp().opens_ranges()) { ending = ranges.reread(text, ending) }
 }
 
-pub fn Layouts.without(self, text: Str, asides: [SideList]) -> Layouts {
-  proved require are_in_order(asides), @are_of(text)
-  claim result.are_left_of(text, asides)
+pub fn Layouts.without(self, text: Str, side_lists: [SideList]) -> Layouts {
+  proved require are_in_order(side_lists), @are_of(text)
+  claim result.are_left_of(text, side_lists)
   claim never panics
   claim terminates
 
   var left = Layouts { may_have_other_times: @may_have_other_times }
-  for k in 0..5 { left.lists[k] = entries_outside(@lists[k], asides) }
+  for k in 0..5 { left.lists[k] = entries_outside(@lists[k], side_lists) }
   proof sound.entries_are_sound(text, :time_last)
   left.reread_ranges(text)
   left

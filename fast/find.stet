@@ -8,8 +8,9 @@ import ../chapters {
   have_their_own_titles, is_tidy, is_titled_beside, is_titled_from, Moment, are_in_order, falls_in,
   is_off_side_lines, is_written_in, keep_off_side_lines,
 }
-import ../plain/choose/asides as plain_asides {
-  are_asides_in, corrections_in, is_in_none, is_left, lines_are_whole, reason_beside, side_lists_of,
+import ../plain/choose/set_aside {
+  are_side_lists_in, corrections_in, is_in_none, is_left, lines_are_whole, reason_beside,
+  side_lists_of,
 }
 import ../plain/choose/drafts { start_of, sum_of }
 import ../plain/find as plain { has_title, is_answer, is_answer_beside, refusal_beside, refusal_of }
@@ -54,7 +55,7 @@ simd fn find_in(description: Str, video_seconds: Int) -> ChapterList fails NoCha
   var layouts = entries.by_layout(index, edit heads)
   if not layouts.has_times() { fail :no_times }
   if heads.is_empty() {
-    proof plain_asides.no_heads_change_nothing(description, video_seconds)
+    proof set_aside.no_heads_change_nothing(description, video_seconds)
     proof sound.entries_are_sound(description, :time_last)
     layouts.reread_ranges(description)
     return find_beside(description, index, layouts, [], video_seconds)
@@ -80,8 +81,8 @@ simd fn find_among_side_lists(
   claim never panics
   claim terminates
 
-  proof plain_asides.can_read_side_lists(description)
-  asides = plain_asides.of(
+  proof set_aside.can_read_side_lists(description)
+  side_lists = set_aside.of(
     description,
     heads,
     layouts.lists[Int(Layout.time_first)],
@@ -92,12 +93,12 @@ simd fn find_among_side_lists(
   find_beside(
     description,
     index,
-    layouts.without(description, asides),
-    asides,
+    layouts.without(description, side_lists),
+    side_lists,
     video_seconds,
   ) catch _ {
-    proof plain_asides.corrections_are_in(description, asides)
-    corrections = corrections_in(asides)
+    proof set_aside.corrections_are_in(description, side_lists)
+    corrections = corrections_in(side_lists)
     find_beside(
       description,
       index,
@@ -115,22 +116,25 @@ inline fn find_beside(
   description: Str,
   index: Index,
   layouts: Layouts,
-  asides: [SideList],
+  side_lists: [SideList],
   video_seconds: Int,
 ) -> ChapterList fails NoChapters {
   from description
   require video_seconds > 0
-  proved require index.text == description, layouts.are_left_of(description, asides)
-  proved require are_asides_in(asides, description),
-    have_all_corrections(asides, description, video_seconds)
+  proved require index.text == description, layouts.are_left_of(description, side_lists)
+  proved require are_side_lists_in(side_lists, description),
+    have_all_corrections(side_lists, description, video_seconds)
   claim (if fails reason { some(reason) } else { none })
-    == refusal_beside(description, asides, video_seconds)
-  claim if succeeds { is_answer_beside(result, description, asides, video_seconds) }
+    == refusal_beside(description, side_lists, video_seconds)
+  claim if succeeds {
+    is_answer_beside(result, description, side_lists, video_seconds)
+  }
+
   claim if succeeds { keeps_rules(result, description, video_seconds) }
   claim never panics
   claim terminates
 
-  choice = lists.best(description, layouts, asides, video_seconds)
+  choice = lists.best(description, layouts, side_lists, video_seconds)
   chapters = chapters_of(description, index, choice.picks.entries(), choice.reading, video_seconds)
   proof chapters_keep_rules(
     chapters,
@@ -139,9 +143,9 @@ inline fn find_beside(
     description,
     video_seconds,
   )
-  moments = plain_moments.of(description, asides, chapters, video_seconds)
+  moments = plain_moments.of(description, side_lists, chapters, video_seconds)
   list = ChapterList { reading: choice.reading, chapters, skipped: choice.skipped, moments }
-  proof moments_keep_rules(list, choice.picks.entries(), description, asides, video_seconds)
+  proof moments_keep_rules(list, choice.picks.entries(), description, side_lists, video_seconds)
   list
 }
 

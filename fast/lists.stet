@@ -3,7 +3,9 @@
 part proofs/lists
 
 import ../plain/choose/lists as plain { Rank, Reading, Search, search_of }
-import ../plain/choose/asides { are_asides_in, entries_left, entries_left_are_sound, is_left }
+import ../plain/choose/set_aside {
+  are_side_lists_in, entries_left, entries_left_are_sound, is_left,
+}
 import ../plain/choose/blocks as plain_blocks
 import ../plain/choose/durations as plain_durations
 import ../plain/choose/headed
@@ -29,10 +31,10 @@ import ./starts
 // `skipped` counts the list's entries that weren't picked.
 pub data Choice { reading: Reading, picks: Picks, skipped: Size } where picks.entries().size >= 2
 
-pub spec fn Choice.is_sound(self, text: Str, asides: [SideList], video_seconds: Int) -> Bool {
+pub spec fn Choice.is_sound(self, text: Str, side_lists: [SideList], video_seconds: Int) -> Bool {
   are_sound(text, @picks.entries())
     and add_up(@picks.entries(), @reading, video_seconds)
-    and (every entry in @picks.entries() { is_left(entry, asides) })
+    and (every entry in @picks.entries() { is_left(entry, side_lists) })
 }
 
 pub spec fn Choice.is_like(self, other: plain.Choice) -> Bool {
@@ -43,12 +45,12 @@ pub spec fn Choice.is_like(self, other: plain.Choice) -> Bool {
 
 const room_for_most_blocks = 16
 
-pub simd fn best(text: Str, layouts: Layouts, asides: [SideList], video_seconds: Int) -> Choice
+pub simd fn best(text: Str, layouts: Layouts, side_lists: [SideList], video_seconds: Int) -> Choice
     fails NoChapters {
   from layouts
   require video_seconds > 0
-  proved require layouts.are_left_of(text, asides), are_asides_in(asides, text)
-  spec last = search_of(text, asides, video_seconds, Layout.all.size)
+  proved require layouts.are_left_of(text, side_lists), are_side_lists_in(side_lists, text)
+  spec last = search_of(text, side_lists, video_seconds, Layout.all.size)
   claim if last.best.drafts.is_empty() {
     fails why and why == last.reason
   } else {
@@ -57,7 +59,7 @@ pub simd fn best(text: Str, layouts: Layouts, asides: [SideList], video_seconds:
 
   claim never panics
   claim terminates
-  claim if succeeds { result.is_sound(text, asides, video_seconds) }
+  claim if succeeds { result.is_sound(text, side_lists, video_seconds) }
   claim if succeeds { fit(result.picks.entries(), result.reading, video_seconds) }
 
   var best: Choice? = none, rank = Rank {}, cuts = List<Block>()
@@ -70,19 +72,19 @@ pub simd fn best(text: Str, layouts: Layouts, asides: [SideList], video_seconds:
   // In a tie, the layout that was tried first wins, and durations win over starts.
   for layout, entries in layouts.lists {
     invariant if best is some(choice) { fit(choice.picks.entries(), choice.reading, video_seconds) }
-    invariant if best is some(choice) { choice.is_sound(text, asides, video_seconds) }
+    invariant if best is some(choice) { choice.is_sound(text, side_lists, video_seconds) }
 
-    spec before = search_of(text, asides, video_seconds, layout)
+    spec before = search_of(text, side_lists, video_seconds, layout)
 
     invariant before.text == text
-      and before.asides == asides
+      and before.side_lists == side_lists
       and before.video_seconds == video_seconds
     invariant keeps_step(before, best, rank, reason, refused_size)
 
     ends_in_time = layout == Int(Layout.time_last)
-    prove entries == entries_left(text, Layout.all[layout], asides)
-    proof entries_left_are_sound(text, Layout.all[layout], asides)
-    spec after = search_of(text, asides, video_seconds, layout + 1)
+    prove entries == entries_left(text, Layout.all[layout], side_lists)
+    proof entries_left_are_sound(text, Layout.all[layout], side_lists)
+    spec after = search_of(text, side_lists, video_seconds, layout + 1)
     prove after == before.after_layout(entries, ends_in_time)
     if not rank.may_lose_to(entries.size, entries.size > 1) {
       proof short_layout_changes_nothing(before, entries, ends_in_time)
@@ -91,7 +93,7 @@ pub simd fn best(text: Str, layouts: Layouts, asides: [SideList], video_seconds:
 
     blocks.cut(entries, edit cuts)
 
-    tracks = find_tracks(text, entries, cuts, asides, video_seconds)
+    tracks = find_tracks(text, entries, cuts, side_lists, video_seconds)
     if tracks.size > 1
         and rank.may_lose_to(tracks.size, true)
         and noise.trimmed(text, tracks).size >= 2
@@ -114,34 +116,34 @@ pub simd fn best(text: Str, layouts: Layouts, asides: [SideList], video_seconds:
           entries,
           ends_in_time,
         )
-        proof short_layouts_change_nothing(text, asides, video_seconds, layout + 1)
+        proof short_layouts_change_nothing(text, side_lists, video_seconds, layout + 1)
         return choice
       }
 
-      is_headed = strays.is_headed(text, entries, tracks, asides)
+      is_headed = strays.is_headed(text, entries, tracks, side_lists)
       if winning_rank(text, choice, is_headed, tracks, rank, refused_size) is some(higher) {
         (best, rank) = (choice, higher)
       }
     }
 
     spec var search =
-      before.after_durations(entries, tracks_of(text, entries, asides, video_seconds))
+      before.after_durations(entries, tracks_of(text, entries, side_lists, video_seconds))
     var next: Size = 0
     while next < cuts.size {
       invariant next <= cuts.size
         and search.text == text
-        and search.asides == asides
+        and search.side_lists == side_lists
         and search.video_seconds == video_seconds
       invariant search.after_lists(entries, end_of_first(cuts, next), ends_in_time) == after
       invariant keeps_step(search, best, rank, reason, refused_size)
-      invariant if best is some(choice) { choice.is_sound(text, asides, video_seconds) }
+      invariant if best is some(choice) { choice.is_sound(text, side_lists, video_seconds) }
 
       found = starts.extent_of_list(text, entries, cuts, next, ends_in_time, video_seconds)
       extent = found.entries
       next = found.next
       spec previous = search
       spec search = search.after_starts(entries, extent, ends_in_time)
-      if not may_win(text, entries, extent, asides, rank)
+      if not may_win(text, entries, extent, side_lists, rank)
           or (extent.reach() == 1 and refused_size >= 1) {
         continue
       }
@@ -161,11 +163,11 @@ pub simd fn best(text: Str, layouts: Layouts, asides: [SideList], video_seconds:
         best is none and extent.next + 1 >= entries.size and layouts.are_short_after(layout)
       if is_only_list and (refused_size == 0 or list[0].seconds == 0) {
         proof short_lists_change_nothing(search, entries, extent.next, ends_in_time)
-        proof short_layouts_change_nothing(text, asides, video_seconds, layout + 1)
+        proof short_layouts_change_nothing(text, side_lists, video_seconds, layout + 1)
         return choice
       }
 
-      is_headed = headed.is_headed(text, list[0], asides)
+      is_headed = headed.is_headed(text, list[0], side_lists)
       if winning_rank(text, choice, is_headed, list, rank, refused_size) is some(higher) {
         (best, rank) = (choice, higher)
       }
@@ -179,12 +181,12 @@ inline fn find_tracks(
   text: Str,
   entries: [Entry],
   cuts: [Block],
-  asides: [SideList],
+  side_lists: [SideList],
   video_seconds: Int,
 ) -> [Entry] {
   from entries
   require video_seconds > 0
-  proved require are_blocks_of(cuts, entries), are_asides_in(asides, text)
+  proved require are_blocks_of(cuts, entries), are_side_lists_in(side_lists, text)
   proved require are_in(entries, text), are_sound(text, entries)
   claim result.size <= entries.size,
     are_in(result, text),
@@ -193,18 +195,21 @@ inline fn find_tracks(
   claim if result.size == entries.size { result == entries }
   claim result.is_empty()
     or (plain_durations.total_of(result, video_seconds) - video_seconds).abs() <= video_seconds / 20
-  claim if entries.size >= 2 { result == tracks_of(text, entries, asides, video_seconds) }
+  claim if entries.size >= 2 {
+    result == tracks_of(text, entries, side_lists, video_seconds)
+  }
+
   claim never panics
   claim terminates
 
   longest = durations.find_list(entries, cuts, video_seconds)
   album = if noise.may_have_strays(text, entries, cuts) {
-    strays.prefer_none(text, entries, longest, asides, video_seconds)
+    strays.prefer_none(text, entries, longest, side_lists, video_seconds)
   } else {
     longest
   }
 
-  tracks = plain_durations.prefer_headed(text, entries, album, asides, video_seconds)
+  tracks = plain_durations.prefer_headed(text, entries, album, side_lists, video_seconds)
   proof if not tracks.is_empty() { parts_are_in(text, tracks, entries) }
 
   tracks
@@ -215,13 +220,15 @@ inline fn may_win(
   text: Str,
   entries: [Entry],
   extent: Extent,
-  asides: [SideList],
+  side_lists: [SideList],
   to_beat: Rank,
 ) -> Bool {
-  proved require extent.next <= entries.size, are_in(entries, text), are_asides_in(asides, text)
+  proved require extent.next <= entries.size,
+    are_in(entries, text),
+    are_side_lists_in(side_lists, text)
   claim result == to_beat.may_lose_to(
     extent.reach(),
-    extent.reach() > 1 and headed.is_headed(text, entries[extent.from], asides),
+    extent.reach() > 1 and headed.is_headed(text, entries[extent.from], side_lists),
   )
   claim never panics
   claim terminates
@@ -230,7 +237,7 @@ inline fn may_win(
   to_beat.may_lose_to(size, false)
     or (size > 1
       and to_beat.may_lose_to(size, true)
-      and to_beat.may_lose_to(size, headed.is_headed(text, entries[extent.from], asides)))
+      and to_beat.may_lose_to(size, headed.is_headed(text, entries[extent.from], side_lists)))
 }
 
 // Returns the rank of the choice that was made from `list`, if it replaces the best so far.

@@ -2,9 +2,7 @@
 // first.
 
 import ../chapters { Chapter, ChapterList, NoChapters }
-import ./choose/asides as plain_asides {
-  are_asides_in, corrections_in, reason_beside, side_lists_of,
-}
+import ./choose/set_aside { are_side_lists_in, corrections_in, reason_beside, side_lists_of }
 import ./choose/lists { search_of }
 import ./choose/drafts as plain_drafts { Draft }
 import ./moments as plain_moments
@@ -24,17 +22,17 @@ pub fn find(description: Str, video_seconds: Int) -> ChapterList fails NoChapter
 
   if video_seconds < 1 { fail :invalid_length }
   layouts = entries.by_layout(description) else fail :no_times
-  proof plain_asides.can_read_side_lists(description)
-  asides = plain_asides.of(
+  proof set_aside.can_read_side_lists(description)
+  side_lists = set_aside.of(
     description, layouts.heads, layouts.time_first, layouts.time_last, layouts.one_line,
     video_seconds,
   )
-  find_beside(description, layouts, asides, video_seconds) catch first_reason {
-    if asides.is_empty() { fail first_reason }
+  find_beside(description, layouts, side_lists, video_seconds) catch first_reason {
+    if side_lists.is_empty() { fail first_reason }
 
     // A mix may have no list but its music.
-    proof plain_asides.corrections_are_in(description, asides)
-    corrections = corrections_in(asides)
+    proof set_aside.corrections_are_in(description, side_lists)
+    corrections = corrections_in(side_lists)
     find_beside(description, layouts, corrections, video_seconds) catch reason {
       fail reason_beside(description, corrections, reason)
     }
@@ -44,23 +42,26 @@ pub fn find(description: Str, video_seconds: Int) -> ChapterList fails NoChapter
 fn find_beside(
   description: Str,
   layouts: Layouts,
-  asides: [SideList],
+  side_lists: [SideList],
   video_seconds: Int,
 ) -> ChapterList fails NoChapters {
   from description
   require video_seconds > 0
-  proved require are_asides_in(asides, description)
+  proved require are_side_lists_in(side_lists, description)
   proved require every layout: Layout {
     layouts.entries(layout) == model.all_entries(description, layout)
   }
 
   claim (if fails reason { some(reason) } else { none })
-    == refusal_beside(description, asides, video_seconds)
-  claim if succeeds { is_answer_beside(result, description, asides, video_seconds) }
+    == refusal_beside(description, side_lists, video_seconds)
+  claim if succeeds {
+    is_answer_beside(result, description, side_lists, video_seconds)
+  }
+
   claim never panics
   claim terminates
 
-  choice = lists.best(description, layouts, asides, video_seconds)
+  choice = lists.best(description, layouts, side_lists, video_seconds)
   drafts = choice.drafts
   var chapters = List<Chapter>()
   chapters.reserve(drafts.size)
@@ -76,7 +77,7 @@ fn find_beside(
     chapters.push(Chapter { start: draft.start, end, title, title_at: span.from })
   }
 
-  moments = plain_moments.of(description, asides, chapters, video_seconds)
+  moments = plain_moments.of(description, side_lists, chapters, video_seconds)
   ChapterList { reading: choice.reading, chapters, skipped: choice.skipped, moments }
 }
 
@@ -85,18 +86,18 @@ fn find_beside(
 pub spec fn refusal_of(description: Str, video_seconds: Int) -> NoChapters? {
   if video_seconds < 1 { return :invalid_length }
   if not model.has_times(description) { return :no_times }
-  asides = set_aside(description, video_seconds)
-  reason_beside(description, asides, try refusal_beside(description, asides, video_seconds))
+  side_lists = final_side_lists(description, video_seconds)
+  reason_beside(description, side_lists, try refusal_beside(description, side_lists, video_seconds))
 }
 
 pub spec fn is_answer(list: ChapterList, description: Str, video_seconds: Int) -> Bool {
   require video_seconds > 0
 
-  is_answer_beside(list, description, set_aside(description, video_seconds), video_seconds)
+  is_answer_beside(list, description, final_side_lists(description, video_seconds), video_seconds)
 }
 
 // Returns the side lists that are set aside in the end.
-pub spec fn set_aside(description: Str, video_seconds: Int) -> [SideList] {
+pub spec fn final_side_lists(description: Str, video_seconds: Int) -> [SideList] {
   require video_seconds > 0
 
   all = side_lists_of(description, video_seconds)
@@ -105,31 +106,31 @@ pub spec fn set_aside(description: Str, video_seconds: Int) -> [SideList] {
 
 pub spec fn refusal_beside(
   description: Str,
-  asides: [SideList],
+  side_lists: [SideList],
   video_seconds: Int,
 ) -> NoChapters? {
-  require video_seconds > 0, are_asides_in(asides, description)
+  require video_seconds > 0, are_side_lists_in(side_lists, description)
 
-  search = search_of(description, asides, video_seconds, Layout.all.size)
+  search = search_of(description, side_lists, video_seconds, Layout.all.size)
   if search.best.drafts.is_empty() { search.reason } else { none }
 }
 
 pub spec fn is_answer_beside(
   list: ChapterList,
   description: Str,
-  asides: [SideList],
+  side_lists: [SideList],
   video_seconds: Int,
 ) -> Bool {
-  require video_seconds > 0, are_asides_in(asides, description)
+  require video_seconds > 0, are_side_lists_in(side_lists, description)
 
-  choice = search_of(description, asides, video_seconds, Layout.all.size).best
+  choice = search_of(description, side_lists, video_seconds, Layout.all.size).best
   list.reading == choice.reading
     and list.skipped == choice.skipped
     and list.chapters.size == choice.drafts.size
     and (every i, chapter in list.chapters {
       is_chapter(chapter, description, choice.drafts, i, video_seconds)
     })
-    and list.moments == plain_moments.of(description, asides, list.chapters, video_seconds)
+    and list.moments == plain_moments.of(description, side_lists, list.chapters, video_seconds)
 }
 
 pub spec fn is_chapter(

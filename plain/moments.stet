@@ -2,32 +2,32 @@
 
 import ../chapters { Chapter, Moment, are_in_order, divide_the_video, falls_in, is_written_in }
 import ../terms/text as terms { share_a_line }
-import ./choose/asides { are_asides_in }
+import ./choose/set_aside { are_side_lists_in }
 import ./read/links { finished_title }
 import ./read/lookalikes
 import ./read/side_lists { SideList, TimedLine }
 
 pub inline fn of(
   description: Str,
-  asides: [SideList],
+  side_lists: [SideList],
   chapters: [Chapter],
   video_seconds: Int,
 ) -> List<Moment> {
   from description
-  proved require are_asides_in(asides, description)
+  proved require are_side_lists_in(side_lists, description)
   claim are_in_order(result)
   claim every moment in result {
-    keeps_rules(moment, description, asides, chapters, video_seconds)
+    keeps_rules(moment, description, side_lists, chapters, video_seconds)
   }
 
   claim never panics
   claim terminates
 
   var moments = List<Moment>()
-  if asides.is_empty() { return moments }
-  for list in asides {
+  if side_lists.is_empty() { return moments }
+  for list in side_lists {
     invariant every moment in moments {
-      keeps_rules(moment, description, asides, chapters, video_seconds)
+      keeps_rules(moment, description, side_lists, chapters, video_seconds)
     }
 
     // These may be the songs' lengths.
@@ -78,12 +78,12 @@ fn chapter_at(chapters: [Chapter], seconds: Int) -> Size? {
 pub spec fn keeps_rules(
   moment: Moment,
   description: Str,
-  asides: [SideList],
+  side_lists: [SideList],
   chapters: [Chapter],
   video_seconds: Int,
 ) -> Bool {
   is_written_in(moment, description)
-    and (any list in asides { list.span.from <= moment.title_at <= list.span.to })
+    and (any list in side_lists { list.span.from <= moment.title_at <= list.span.to })
     and (chapters.is_empty()
       or not divide_the_video(chapters, video_seconds)
       or falls_in(moment, chapters, video_seconds))

@@ -18,9 +18,9 @@ spec fn keeps_moment_rules(list: ChapterList, description: Str, video_seconds: I
     and keep_off_side_lines(list, description, video_seconds)
 }
 
-spec fn have_all_corrections(asides: [SideList], description: Str, video_seconds: Int) -> Bool {
+spec fn have_all_corrections(side_lists: [SideList], description: Str, video_seconds: Int) -> Bool {
   every list in side_lists_of(description, video_seconds) {
-    list.kind is not :correction or asides.has(list)
+    list.kind is not :correction or side_lists.has(list)
   }
 }
 
@@ -28,37 +28,37 @@ proof fn moments_keep_rules(
   list: ChapterList,
   picked: [Entry],
   description: Str,
-  asides: [SideList],
+  side_lists: [SideList],
   video_seconds: Int,
 ) {
   spec places = picked.map(entry => entry.time.from)
 
-  require are_asides_in(asides, description),
-    have_all_corrections(asides, description, video_seconds)
+  require are_side_lists_in(side_lists, description),
+    have_all_corrections(side_lists, description, video_seconds)
   require picked.size <= Size.max_items(),
     are_sound(description, picked),
-    every entry in picked { is_left(entry, asides) }
+    every entry in picked { is_left(entry, side_lists) }
   require are_timed_at(places, list.chapters, list.reading, description, video_seconds)
   require every i, chapter in list.chapters { has_title(chapter, description, picked[i].title) }
-  require every moment in list.moments { not is_in_none(moment.title_at, asides) }
+  require every moment in list.moments { not is_in_none(moment.title_at, side_lists) }
 
   claim keep_off_side_lines(list, description, video_seconds)
 
   // Chapters are outside the side lists and moments are inside them, so they share no line.
-  prove every i, chapter in list.chapters { is_in_none(chapter.title_at, asides) } by {
-    lines_are_whole(description, asides, picked[i].title.from, chapter.title_at)
+  prove every i, chapter in list.chapters { is_in_none(chapter.title_at, side_lists) } by {
+    lines_are_whole(description, side_lists, picked[i].title.from, chapter.title_at)
   }
 
   prove every at in places {
     is_off_side_lines(at, list.moments, description, video_seconds)
   } by {
-    is_off_lines(at, list.moments, description, asides, video_seconds)
+    is_off_lines(at, list.moments, description, side_lists, video_seconds)
   }
 
   prove every chapter in list.chapters {
     is_off_side_lines(chapter.title_at, list.moments, description, video_seconds)
   } by {
-    is_off_lines(chapter.title_at, list.moments, description, asides, video_seconds)
+    is_off_lines(chapter.title_at, list.moments, description, side_lists, video_seconds)
   }
 }
 
@@ -66,17 +66,17 @@ proof fn is_off_lines(
   at: Int,
   moments: [Moment],
   description: Str,
-  asides: [SideList],
+  side_lists: [SideList],
   video_seconds: Int,
 ) {
-  require are_asides_in(asides, description),
-    have_all_corrections(asides, description, video_seconds)
-  require is_in_none(at, asides),
-    every moment in moments { not is_in_none(moment.title_at, asides) }
+  require are_side_lists_in(side_lists, description),
+    have_all_corrections(side_lists, description, video_seconds)
+  require is_in_none(at, side_lists),
+    every moment in moments { not is_in_none(moment.title_at, side_lists) }
   claim is_off_side_lines(at, moments, description, video_seconds)
 
   prove every moment in moments { not terms.share_a_line(description, at, moment.title_at) } by {
-    lines_are_whole(description, asides, at, moment.title_at)
+    lines_are_whole(description, side_lists, at, moment.title_at)
   }
 }
 

@@ -60,14 +60,14 @@ proof fn offers_starts(
     search,
     choice,
     list,
-    headed.is_headed(search.text, list[0], search.asides),
+    headed.is_headed(search.text, list[0], search.side_lists),
   )
 
   if plain_starts.drafts_of(search.text, list, judged.listed, search.video_seconds) returns found {
     ranks_agree(search.text, choice, plain.Choice {
       drafts: found,
       skipped: choice.skipped,
-      is_headed: headed.is_headed(search.text, list[0], search.asides),
+      is_headed: headed.is_headed(search.text, list[0], search.side_lists),
     })
   }
 }
@@ -81,7 +81,7 @@ proof fn offers_durations(search: Search, entries: [Entry], tracks: [Entry], cho
   require choice.picks.entries() == plain_durations.tracks_in(tracks, search.video_seconds)
   require choice.reading is :durations, choice.skipped == tracks.size - choice.picks.entries().size
 
-  spec is_headed = strays.is_headed(search.text, entries, tracks, search.asides)
+  spec is_headed = strays.is_headed(search.text, entries, tracks, search.side_lists)
   claim is_after_offer(search.after_durations(entries, tracks), search, choice, tracks, is_headed)
 
   found = plain_durations.drafts_of(tracks, search.video_seconds) else return
@@ -99,7 +99,7 @@ proof fn short_layout_changes_nothing(search: Search, entries: [Entry], ends_in_
 
   prove search.after_durations(
     entries,
-    tracks_of(search.text, entries, search.asides, search.video_seconds),
+    tracks_of(search.text, entries, search.side_lists, search.video_seconds),
   ) == search
 
   short_lists_change_nothing(search, entries, 0, ends_in_time)
@@ -122,36 +122,43 @@ proof fn short_lists_change_nothing(
   short_lists_change_nothing(search, entries, extent.next, ends_in_time)
 }
 
-spec fn tracks_of(text: Str, entries: [Entry], asides: [SideList], video_seconds: Int) -> [Entry] {
-  require video_seconds > 0, are_in(entries, text), are_asides_in(asides, text)
+spec fn tracks_of(
+  text: Str,
+  entries: [Entry],
+  side_lists: [SideList],
+  video_seconds: Int,
+) -> [Entry] {
+  require video_seconds > 0, are_in(entries, text), are_side_lists_in(side_lists, text)
   claim are_in(result, text), result.size <= entries.size
 
   longest = plain_durations.find_list(entries, video_seconds)
-  album = strays.prefer_none(text, entries, longest, asides, video_seconds)
-  plain_durations.prefer_headed(text, entries, album, asides, video_seconds)
+  album = strays.prefer_none(text, entries, longest, side_lists, video_seconds)
+  plain_durations.prefer_headed(text, entries, album, side_lists, video_seconds)
 }
 
 proof fn short_layouts_change_nothing(
   text: Str,
-  asides: [SideList],
+  side_lists: [SideList],
   video_seconds: Int,
   count: Int,
 ) {
-  require video_seconds > 0, 0 <= count <= Layout.all.size, are_asides_in(asides, text)
-  require every k in count..Layout.all.size { entries_left(text, Layout.all[k], asides).size < 2 }
+  require video_seconds > 0, 0 <= count <= Layout.all.size, are_side_lists_in(side_lists, text)
+  require every k in count..Layout.all.size {
+    entries_left(text, Layout.all[k], side_lists).size < 2
+  }
 
-  spec search = search_of(text, asides, video_seconds, count)
+  spec search = search_of(text, side_lists, video_seconds, count)
 
   require search.text == text, not search.best.drafts.is_empty()
   decreases Layout.all.size - count
 
-  claim search_of(text, asides, video_seconds, Layout.all.size) == search
+  claim search_of(text, side_lists, video_seconds, Layout.all.size) == search
 
   if count == Layout.all.size { return }
   layout = Layout.all[count]
-  entries_left_are_sound(text, layout, asides)
-  short_layout_changes_nothing(search, entries_left(text, layout, asides), layout is :time_last)
-  short_layouts_change_nothing(text, asides, video_seconds, count + 1)
+  entries_left_are_sound(text, layout, side_lists)
+  short_layout_changes_nothing(search, entries_left(text, layout, side_lists), layout is :time_last)
+  short_layouts_change_nothing(text, side_lists, video_seconds, count + 1)
 }
 
 proof fn only_block_changes_nothing(search: Search, entries: [Entry], ends_in_time: Bool) {
@@ -159,7 +166,7 @@ proof fn only_block_changes_nothing(search: Search, entries: [Entry], ends_in_ti
     not entries.is_empty(),
     plain_blocks.end_of(entries, 0) == entries.size
   require search.rank == Rank {
-    is_headed: headed.is_headed(search.text, entries[0], search.asides),
+    is_headed: headed.is_headed(search.text, entries[0], search.side_lists),
     lines_explained: entries.size,
   }
 

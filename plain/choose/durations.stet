@@ -5,7 +5,7 @@ part proofs/durations
 
 import ../read/entry { Entry, are_in, is_part_of, part_of_part, slice_is_part }
 import ../read/side_lists { SideList }
-import ./asides { are_asides_in }
+import ./set_aside { are_side_lists_in }
 import ./blocks
 import ./headed { is_headed }
 import ./drafts { Draft, are_in_order_within, are_drafts_of, sum_of }
@@ -56,12 +56,12 @@ pub inline fn prefer_headed(
   text: Str,
   entries: [Entry],
   longest: [Entry],
-  asides: [SideList],
+  side_lists: [SideList],
   video_seconds: Int,
 ) -> [Entry] {
   from entries, longest
   require video_seconds > 0
-  proved require are_in(entries, text), are_in(longest, text), are_asides_in(asides, text)
+  proved require are_in(entries, text), are_in(longest, text), are_side_lists_in(side_lists, text)
   claim result == longest
     or (result.size >= 2
       and is_part_of(result, entries)
@@ -70,12 +70,12 @@ pub inline fn prefer_headed(
   claim never panics
   claim terminates
 
-  if longest.size == entries.size or longest.is_empty() or is_headed(text, longest[0], asides) {
+  if longest.size == entries.size or longest.is_empty() or is_headed(text, longest[0], side_lists) {
     return longest
   }
 
-  headed = find_headed_list(text, entries, asides, video_seconds)
-  list = strays.prefer_none(text, headed, headed, asides, video_seconds)
+  headed = find_headed_list(text, entries, side_lists, video_seconds)
+  list = strays.prefer_none(text, headed, headed, side_lists, video_seconds)
   proof if list != headed { part_of_part(list, headed, entries) }
   is_list = noise.trimmed(text, list).size >= 2 and drafts_of(list, video_seconds) is not none
   if is_list { list } else { longest }
@@ -85,12 +85,12 @@ pub inline fn prefer_headed(
 fn find_headed_list(
   text: Str,
   entries: [Entry],
-  asides: [SideList],
+  side_lists: [SideList],
   video_seconds: Int,
 ) -> [Entry] {
   from entries
   require video_seconds > 0
-  proved require are_in(entries, text), are_asides_in(asides, text)
+  proved require are_in(entries, text), are_side_lists_in(side_lists, text)
   claim is_part_of(result, entries)
   claim result.is_empty()
     or (total_of(result, video_seconds) - video_seconds).abs() <= video_seconds / 20
@@ -105,7 +105,7 @@ fn find_headed_list(
     }
 
     if end > 0 and blocks.must_start_list(entries, end) { start = none }
-    if is_headed(text, entries[end], asides) { (start, total) = (end, 0) }
+    if is_headed(text, entries[end], side_lists) { (start, total) = (end, 0) }
     block = entries[end..blocks.end_of(entries, end)]
     end += block.size
     if block.any(entry => entry.seconds == 0 or entry.is_range) { start = none }

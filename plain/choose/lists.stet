@@ -7,7 +7,7 @@ import ../read/entries { Layouts }
 import ../read/entry { Entry, Layout, are_in }
 import ../read/model { all_entries }
 import ../read/side_lists { SideList }
-import ./asides { are_asides_in, entries_left, entries_left_are_sound, entries_outside }
+import ./set_aside { are_side_lists_in, entries_left, entries_left_are_sound, entries_outside }
 import ./durations
 import ./headed
 import ./lines { Lines }
@@ -31,12 +31,12 @@ pub data Choice {
   is_headed: Bool = false,
 }
 
-pub fn best(text: Str, layouts: Layouts, asides: [SideList], video_seconds: Int) -> Choice
+pub fn best(text: Str, layouts: Layouts, side_lists: [SideList], video_seconds: Int) -> Choice
     fails NoChapters {
   require video_seconds > 0
   proved require every layout: Layout { layouts.entries(layout) == all_entries(text, layout) }
-  proved require are_asides_in(asides, text)
-  spec last = search_of(text, asides, video_seconds, Layout.all.size)
+  proved require are_side_lists_in(side_lists, text)
+  spec last = search_of(text, side_lists, video_seconds, Layout.all.size)
   claim if last.best.drafts.is_empty() {
     fails reason and reason == last.reason
   } else {
@@ -52,12 +52,13 @@ pub fn best(text: Str, layouts: Layouts, asides: [SideList], video_seconds: Int)
   claim if succeeds { are_titled_in(result.drafts, text) }
 
   // In a tie, the layout that was tried first wins.
-  var search = Search { text, asides, video_seconds }
+  var search = Search { text, side_lists, video_seconds }
   for i, layout in Layout.all {
-    invariant search == search_of(text, asides, video_seconds, i)
+    invariant search == search_of(text, side_lists, video_seconds, i)
 
-    proof entries_left_are_sound(text, layout, asides)
-    (left, ends_in_time) = (entries_outside(layouts.entries(layout), asides), layout is :time_last)
+    proof entries_left_are_sound(text, layout, side_lists)
+    (left, ends_in_time) =
+      (entries_outside(layouts.entries(layout), side_lists), layout is :time_last)
     search.try_layout(if ends_in_time { ranges.reread(text, left) } else { left }, ends_in_time)
   }
 
@@ -68,7 +69,7 @@ pub fn best(text: Str, layouts: Layouts, asides: [SideList], video_seconds: Int)
 // Holds the best list so far, and why the longest of the refused ones was refused.
 pub type Search {
   pub readonly text: Str,
-  pub readonly asides: [SideList],
+  pub readonly side_lists: [SideList],
   pub readonly video_seconds: Int,
   pub readonly best: Choice = Choice {},
   pub readonly rank: Rank = Rank {},
@@ -76,7 +77,7 @@ pub type Search {
   pub readonly refused_size: Size = 0,
 } where video_seconds > 0
   claim @best.drafts.size != 1 and are_in_order_within(@best.drafts, @video_seconds)
-  claim are_titled_in(@best.drafts, @text), are_asides_in(@asides, @text)
+  claim are_titled_in(@best.drafts, @text), are_side_lists_in(@side_lists, @text)
   claim if @best.drafts.is_empty() { @rank == Rank {} } else { @rank.lines_explained >= 2 }
 
 fn Search.try_layout(edit self, entries: [Entry], ends_in_time: Bool) {
@@ -88,8 +89,11 @@ fn Search.try_layout(edit self, entries: [Entry], ends_in_time: Bool) {
   // Durations go first, to win a tie. A few times often rise by chance, but seldom add up by
   // chance.
   longest = durations.find_list(entries, @video_seconds)
-  album = strays.prefer_none(@text, entries, longest, @asides, @video_seconds)
-  @try_durations(entries, durations.prefer_headed(@text, entries, album, @asides, @video_seconds))
+  album = strays.prefer_none(@text, entries, longest, @side_lists, @video_seconds)
+  @try_durations(
+    entries,
+    durations.prefer_headed(@text, entries, album, @side_lists, @video_seconds),
+  )
 
   var from: Size = 0
   while from < entries.size {
@@ -112,7 +116,7 @@ fn Search.try_durations(edit self, entries: [Entry], list: [Entry]) {
   // listed.
   if noise.trimmed(@text, list).size < 2 { return }
   found = durations.drafts_of(list, @video_seconds) else return
-  is_headed = strays.is_headed(@text, entries, list, @asides)
+  is_headed = strays.is_headed(@text, entries, list, @side_lists)
   @offer(
     Choice { reading: :durations, drafts: found, skipped: list.size - found.size, is_headed },
     list,
@@ -124,7 +128,7 @@ fn Search.try_starts(edit self, entries: [Entry], extent: Extent, ends_in_time: 
   claim never panics
   claim terminates
 
-  is_headed = extent.reach() > 1 and headed.is_headed(@text, entries[extent.from], @asides)
+  is_headed = extent.reach() > 1 and headed.is_headed(@text, entries[extent.from], @side_lists)
   if not @rank.may_lose_to(extent.reach(), is_headed) { return }
 
   list = entries[extent.from..extent.end]

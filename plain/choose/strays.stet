@@ -5,7 +5,7 @@ import ../read/entry { Entry, are_in, is_part_of, slice_is_part }
 import ../read/lookalikes
 import ../read/side_lists { SideList }
 import ../scan
-import ./asides { are_asides_in, last_before }
+import ./set_aside { are_side_lists_in, last_before }
 import ./blocks
 import ./durations { slack, total_of }
 import ./headed
@@ -15,7 +15,7 @@ pub fn prefer_none(
   text: Str,
   entries: [Entry],
   longest: [Entry],
-  asides: [SideList],
+  side_lists: [SideList],
   video_seconds: Int,
 ) -> [Entry] {
   from entries, longest
@@ -28,29 +28,29 @@ pub fn prefer_none(
   claim terminates
 
   if not may_be_among(text, entries) { return longest }
-  list = find_list(entries, places_of(text, entries, asides), video_seconds)
+  list = find_list(entries, places_of(text, entries, side_lists), video_seconds)
   if list.is_empty() { longest } else { list }
 }
 
 // Says whether an album begins under a chapters heading, or the strays before it do.
-pub fn is_headed(text: Str, entries: [Entry], album: [Entry], asides: [SideList]) -> Bool {
+pub fn is_headed(text: Str, entries: [Entry], album: [Entry], side_lists: [SideList]) -> Bool {
   require not album.is_empty()
-  proved require are_in(entries, text), are_in(album, text), are_asides_in(asides, text)
-  claim if album.size == entries.size { result == headed.is_headed(text, album[0], asides) }
+  proved require are_in(entries, text), are_in(album, text), are_side_lists_in(side_lists, text)
+  claim if album.size == entries.size { result == headed.is_headed(text, album[0], side_lists) }
   claim never panics
   claim terminates
 
-  if headed.is_headed(text, album[0], asides) { return true }
+  if headed.is_headed(text, album[0], side_lists) { return true }
   if album.size == entries.size { return false }
 
   first = entries.find_where(entry => entry.time == album[0].time) else return false
-  if first == 0 or not are_apart(text, entries[first - 1], album[0], asides) { return false }
+  if first == 0 or not are_apart(text, entries[first - 1], album[0], side_lists) { return false }
   for i in reverse 0..first {
     if blocks.must_start_list(entries, i + 1) or lookalikes.of(text, entries[i].stamp()) is none {
       break
     }
 
-    if headed.is_headed(text, entries[i], asides) { return true }
+    if headed.is_headed(text, entries[i], side_lists) { return true }
   }
 
   false
@@ -91,7 +91,7 @@ data Place {
   may_be_last: Bool = false,
 }
 
-fn places_of(text: Str, entries: [Entry], asides: [SideList]) -> List<Place> {
+fn places_of(text: Str, entries: [Entry], side_lists: [SideList]) -> List<Place> {
   proved require are_in(entries, text)
   claim result.size == entries.size
   claim never panics
@@ -107,13 +107,13 @@ fn places_of(text: Str, entries: [Entry], asides: [SideList]) -> List<Place> {
 
   for i in 1..entries.size {
     places[i].is_after = (places[i - 1].is_after
-        or are_apart(text, entries[i - 1], entries[i], asides))
+        or are_apart(text, entries[i - 1], entries[i], side_lists))
       and lookalikes.of(text, entries[i].stamp()) is not none
   }
 
   for i in reverse 1..entries.size {
     places[i - 1].is_before = (places[i].is_before
-        or are_apart(text, entries[i - 1], entries[i], asides))
+        or are_apart(text, entries[i - 1], entries[i], side_lists))
       and lookalikes.of(text, entries[i - 1].stamp()) is not none
     places[i - 1].may_be_last |= places[i].is_after and places[i].may_be_last
   }
@@ -126,13 +126,13 @@ fn places_of(text: Str, entries: [Entry], asides: [SideList]) -> List<Place> {
 }
 
 // Says whether a blank line comes between two entries. A side list counts as one.
-fn are_apart(text: Str, above: Entry, below: Entry, asides: [SideList]) -> Bool {
+fn are_apart(text: Str, above: Entry, below: Entry, side_lists: [SideList]) -> Bool {
   proved require above.is_in(text), below.is_in(text)
   claim never panics
   claim terminates
 
   if below.line - above.line < 2 { return false }
-  if last_before(asides, below.time.from) is some(list) and above.time.from < list.span.from {
+  if last_before(side_lists, below.time.from) is some(list) and above.time.from < list.span.from {
     return true
   }
 

@@ -1,6 +1,6 @@
 // Decides which side lists are set aside, and leaves their lines out of the search for chapters.
 
-part proofs/asides
+part proofs/set_aside
 
 import ../../terms/text as terms { share_a_line }
 import ../read/entry { Entry, Layout, are_in }
@@ -25,7 +25,7 @@ pub fn of(
   video_seconds: Int,
 ) -> List<SideList> {
   proved require are_heads_in(heads, text), are_in(time_first, text), are_in(time_last, text)
-  claim are_asides_in(result, text), result.size <= heads.size
+  claim are_side_lists_in(result, text), result.size <= heads.size
   claim never panics
   claim terminates
 
@@ -43,6 +43,8 @@ pub fn of(
     is_section = starting.carries_on(head, one_line) or ending.carries_on(head, one_line)
     if is_section and head.kind is not :correction { continue }
 
+    // If another head comes next, this list ends either way. Asking `stands_alone` of every note in
+    // a row would go back over all the others each time.
     (next_line, next_head) = (head.span.to + 1, heads.get(i + 1)?.span.from else (text.size + 1))
     is_alone = next_line == next_head or notes.stands_alone(text, head, found, reread)
     list = side_lists.list_of(text, head, if is_alone { next_line } else { next_head })
@@ -96,38 +98,38 @@ fn count_before(entries: [Entry], at: Size) -> Size {
   entries.partition_point(entry => entry.time.from < at)
 }
 
-pub fn corrections_in(asides: [SideList]) -> List<SideList> {
+pub fn corrections_in(side_lists: [SideList]) -> List<SideList> {
   claim never panics
   claim terminates
 
-  asides.filter(list => list.kind is :correction)
+  side_lists.filter(list => list.kind is :correction)
 }
 
 // Returns the entries that the text would have if the side lists were blank lines.
-pub fn entries_outside(entries: [Entry], asides: [SideList]) -> List<Entry> {
-  proved require are_in_order(asides)
-  claim result == entries.filter(entry => is_left(entry, asides))
+pub fn entries_outside(entries: [Entry], side_lists: [SideList]) -> List<Entry> {
+  proved require are_in_order(side_lists)
+  claim result == entries.filter(entry => is_left(entry, side_lists))
   claim never panics
   claim terminates
 
-  if asides.is_empty() { return entries }
+  if side_lists.is_empty() { return entries }
   entries.filter(
-    entry => is_outside(entry.time.from, asides) and is_outside(entry.title.from, asides)
+    entry => is_outside(entry.time.from, side_lists) and is_outside(entry.title.from, side_lists)
   )
 }
 
-fn is_outside(at: Size, asides: [SideList]) -> Bool {
-  proved require are_in_order(asides)
-  claim result == is_in_none(at, asides)
+fn is_outside(at: Size, side_lists: [SideList]) -> Bool {
+  proved require are_in_order(side_lists)
+  claim result == is_in_none(at, side_lists)
   claim never panics
 
-  list = last_before(asides, at + 1) else return true
+  list = last_before(side_lists, at + 1) else return true
   list.span.to < at
 }
 
 // Returns the last side list that starts before `at`.
-pub inline fn last_before(asides: [SideList], at: Int) -> read SideList? {
-  asides.get(asides.partition_point(list => list.span.from < at) - 1)
+pub inline fn last_before(side_lists: [SideList], at: Int) -> read SideList? {
+  side_lists.get(side_lists.partition_point(list => list.span.from < at) - 1)
 }
 
 // Gives the reason for finding no chapters when the corrections have been set aside.
