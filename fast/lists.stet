@@ -15,12 +15,13 @@ import ../plain/choose/noise as plain_noise
 import ../plain/choose/numbers { count_among_verses, is_second_try }
 import ../plain/choose/sections { Extent }
 import ../plain/choose/starts as plain_starts
-import ../plain/choose/strays
+import ../plain/choose/albums as plain_albums
 import ../plain/read/side_lists { SideList }
 import ../plain/read/sound { are_sound }
 import ../plain/choose/reasons { NoChapters }
 import ../plain/read/entry { Entry, Layout, are_among, are_in, parts_are_in }
 import ../plain/read/titles { is_list_number }
+import ./albums
 import ./entries { Layouts }
 import ./blocks { Block, are_blocks_of, end_of_first }
 import ./durations
@@ -93,7 +94,7 @@ pub simd fn best(text: Str, layouts: Layouts, side_lists: [SideList], video_seco
 
     blocks.cut(entries, edit cuts)
 
-    tracks = find_tracks(text, entries, cuts, side_lists, video_seconds)
+    tracks = albums.find(text, entries, cuts, side_lists, video_seconds)
     if tracks.size > 1
         and rank.may_lose_to(tracks.size, true)
         and noise.trimmed(text, tracks).size >= 2
@@ -120,14 +121,14 @@ pub simd fn best(text: Str, layouts: Layouts, side_lists: [SideList], video_seco
         return choice
       }
 
-      is_headed = strays.is_headed(text, entries, tracks, side_lists)
+      is_headed = plain_albums.is_headed(text, entries, tracks, side_lists)
       if winning_rank(text, choice, is_headed, tracks, rank, refused_size) is some(higher) {
         (best, rank) = (choice, higher)
       }
     }
 
     spec var search =
-      before.after_durations(entries, tracks_of(text, entries, side_lists, video_seconds))
+      before.after_durations(entries, plain_albums.find(text, entries, side_lists, video_seconds))
     var next: Size = 0
     while next < cuts.size {
       invariant next <= cuts.size
@@ -175,44 +176,6 @@ pub simd fn best(text: Str, layouts: Layouts, side_lists: [SideList], video_seco
   }
 
   best else fail reason
-}
-
-inline fn find_tracks(
-  text: Str,
-  entries: [Entry],
-  cuts: [Block],
-  side_lists: [SideList],
-  video_seconds: Int,
-) -> [Entry] {
-  from entries
-  require video_seconds > 0
-  proved require are_blocks_of(cuts, entries), are_side_lists_in(side_lists, text)
-  proved require are_in(entries, text), are_sound(text, entries)
-  claim result.size <= entries.size,
-    are_in(result, text),
-    are_sound(text, result),
-    are_among(result, entries)
-  claim if result.size == entries.size { result == entries }
-  claim result.is_empty()
-    or (plain_durations.total_of(result, video_seconds) - video_seconds).abs() <= video_seconds / 20
-  claim if entries.size >= 2 {
-    result == tracks_of(text, entries, side_lists, video_seconds)
-  }
-
-  claim never panics
-  claim terminates
-
-  longest = durations.find_list(entries, cuts, video_seconds)
-  album = if noise.may_have_strays(text, entries, cuts) {
-    strays.prefer_none(text, entries, longest, side_lists, video_seconds)
-  } else {
-    longest
-  }
-
-  tracks = plain_durations.prefer_headed(text, entries, album, side_lists, video_seconds)
-  proof if not tracks.is_empty() { parts_are_in(text, tracks, entries) }
-
-  tracks
 }
 
 // This only looks for a heading if the list would need one.

@@ -40,6 +40,12 @@ test "an album is still under a heading if only such sentences come between" {
   )
 }
 
+test "an album under a heading beats a longer one, though only its total brings it within reach" {
+  longer = "A 2:00 / B 2:00 / C 2:00 / D 2:00 / E 2:00 / {"Words / ".repeat(9)}"
+  lines = "{longer}Tracklist / Dawn 5:00 / Noon 5:07 / (blank) / Total 10:00"
+  expect answer(lines, 600) == "0:00 Dawn; 5:00 Noon"
+}
+
 test "side lists may stand around an album, or among its tracks" {
   lines = "{sorry} / (blank) / {album} / Total 10:00 / (blank) / Highlights / The solo 5:30"
   expect answer(lines, 600) == tracks and skipped(lines, 600) == 1

@@ -81,7 +81,7 @@ proof fn offers_durations(search: Search, entries: [Entry], tracks: [Entry], cho
   require choice.picks.entries() == plain_durations.tracks_in(tracks, search.video_seconds)
   require choice.reading is :durations, choice.skipped == tracks.size - choice.picks.entries().size
 
-  spec is_headed = strays.is_headed(search.text, entries, tracks, search.side_lists)
+  spec is_headed = plain_albums.is_headed(search.text, entries, tracks, search.side_lists)
   claim is_after_offer(search.after_durations(entries, tracks), search, choice, tracks, is_headed)
 
   found = plain_durations.drafts_of(tracks, search.video_seconds) else return
@@ -99,7 +99,7 @@ proof fn short_layout_changes_nothing(search: Search, entries: [Entry], ends_in_
 
   prove search.after_durations(
     entries,
-    tracks_of(search.text, entries, search.side_lists, search.video_seconds),
+    plain_albums.find(search.text, entries, search.side_lists, search.video_seconds),
   ) == search
 
   short_lists_change_nothing(search, entries, 0, ends_in_time)
@@ -120,20 +120,6 @@ proof fn short_lists_change_nothing(
   if from >= entries.size { return }
   extent = sections.extent_of_list(search.text, entries, from, ends_in_time, search.video_seconds)
   short_lists_change_nothing(search, entries, extent.next, ends_in_time)
-}
-
-spec fn tracks_of(
-  text: Str,
-  entries: [Entry],
-  side_lists: [SideList],
-  video_seconds: Int,
-) -> [Entry] {
-  require video_seconds > 0, are_in(entries, text), are_side_lists_in(side_lists, text)
-  claim are_in(result, text), result.size <= entries.size
-
-  longest = plain_durations.find_list(entries, video_seconds)
-  album = strays.prefer_none(text, entries, longest, side_lists, video_seconds)
-  plain_durations.prefer_headed(text, entries, album, side_lists, video_seconds)
 }
 
 proof fn short_layouts_change_nothing(

@@ -8,6 +8,7 @@ import ../read/entry { Entry, Layout, are_in }
 import ../read/model { all_entries }
 import ../read/side_lists { SideList }
 import ./set_aside { are_side_lists_in, entries_left, entries_left_are_sound, entries_outside }
+import ./albums
 import ./durations
 import ./headed
 import ./lines { Lines }
@@ -18,7 +19,6 @@ import ./ranges
 import ./reasons { NoChapters }
 import ./sections { Extent }
 import ./starts
-import ./strays
 
 // What the times in a list turned out to mean.
 pub type Reading = starts | durations
@@ -88,12 +88,7 @@ fn Search.try_layout(edit self, entries: [Entry], ends_in_time: Bool) {
 
   // Durations go first, to win a tie. A few times often rise by chance, but seldom add up by
   // chance.
-  longest = durations.find_list(entries, @video_seconds)
-  album = strays.prefer_none(@text, entries, longest, @side_lists, @video_seconds)
-  @try_durations(
-    entries,
-    durations.prefer_headed(@text, entries, album, @side_lists, @video_seconds),
-  )
+  @try_durations(entries, albums.find(@text, entries, @side_lists, @video_seconds))
 
   var from: Size = 0
   while from < entries.size {
@@ -116,7 +111,7 @@ fn Search.try_durations(edit self, entries: [Entry], list: [Entry]) {
   // listed.
   if noise.trimmed(@text, list).size < 2 { return }
   found = durations.drafts_of(list, @video_seconds) else return
-  is_headed = strays.is_headed(@text, entries, list, @side_lists)
+  is_headed = albums.is_headed(@text, entries, list, @side_lists)
   @offer(
     Choice { reading: :durations, drafts: found, skipped: list.size - found.size, is_headed },
     list,

@@ -19,12 +19,8 @@ pub spec fn Search.after_layout(self, entries: [Entry], ends_in_time: Bool) -> S
     result.video_seconds == @video_seconds
 
   if not are_in(entries, @text) { return self }
-  longest = durations.find_list(entries, @video_seconds)
-  album = strays.prefer_none(@text, entries, longest, @side_lists, @video_seconds)
-  @after_durations(
-    entries,
-    durations.prefer_headed(@text, entries, album, @side_lists, @video_seconds),
-  ).after_lists(entries, 0, ends_in_time)
+  @after_durations(entries, albums.find(@text, entries, @side_lists, @video_seconds))
+    .after_lists(entries, 0, ends_in_time)
 }
 
 pub spec fn Search.after_lists(self, entries: [Entry], from: Size, ends_in_time: Bool) -> Search {

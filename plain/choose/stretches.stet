@@ -1,0 +1,159 @@
+// Searches for a stretch of entries that adds up to the video's length, with one running sum. Its
+// caller says where a stretch may start and end, by how it cuts the entries into pieces.
+
+import ../read/entry { Entry, is_part_of, slice_is_part }
+import ./blocks
+import ./durations { slack, total_of }
+
+// A stretch has all of the entries in from..to, or none of them.
+pub data Piece { from: Size, to: Size, start: Start, end: End } where from < to
+
+pub type Start =
+  | barred
+  | allowed
+  | stray    // A stretch only starts with this piece if it would be too short without it.
+  | heading  // A stretch starts here, however long it gets. None comes through from above.
+
+pub type End =
+  | barred
+  | allowed
+  | stray  // A stretch only goes on to this piece if it doesn't add up already.
+
+// A part of a block won't do, since too many of those would add up by chance.
+pub fn whole_blocks(entries: [Entry]) -> List<Piece> {
+  claim are_pieces_of(result, entries)
+  claim every piece in result { piece.is_block_of(entries) }
+  claim never panics
+  claim terminates
+
+  var pieces = List<Piece>(), from: Size = 0
+  while from < entries.size {
+    invariant pieces.size <= from <= entries.size and are_pieces_to(pieces, from)
+    invariant every piece in pieces { piece.is_block_of(entries) }
+
+    to = blocks.end_of(entries, from)
+    pieces.push(Piece { from, to, start: :allowed, end: :allowed })
+    from = to
+  }
+
+  pieces
+}
+
+// The pieces from `first` on have been added up. It `replaces_best` if it starts where the best
+// stretch does, but for strays. It's then the same album, with later tracks in place of those.
+pub data Stretch {
+  first: Size,
+  total: i128 = 0,
+  adds_up: Bool = false,
+  replaces_best: Bool = false,
+}
+
+// Returns the longest stretch that adds up, or the first in a tie. It's empty if there's none.
+pub fn longest(entries: [Entry], pieces: [Piece], video_seconds: Int) -> [Entry] {
+  from entries
+  require video_seconds > 0
+  proved require are_pieces_of(pieces, entries)
+  claim result.is_empty() or adds_up_in(result, entries, video_seconds)
+  claim never panics
+  claim terminates
+
+  var best = entries[..0], stretch = Stretch { first: 0 }
+  for i, piece in pieces {
+    invariant best.is_empty() or adds_up_in(best, entries, video_seconds)
+    invariant stretch.first <= i
+      and stretch.total
+        == total_of(entries[end_of(pieces, stretch.first)..end_of(pieces, i)], video_seconds)
+
+    if stretch.first < i
+        and (piece.start is :heading or blocks.must_start_list(entries, piece.from)) {
+      stretch = Stretch { first: i }
+    }
+
+    added = entries[piece.from..piece.to]
+    if added.any(entry => entry.seconds == 0 or entry.is_range) {
+      stretch = Stretch { first: i + 1 }
+      continue
+    }
+
+    stretch.total += total_of(added, video_seconds)
+    stretch.adds_up &= piece.end is :stray
+    if stretch.adds_up or piece.end is :barred { continue }
+
+    while stretch.first <= i {
+      invariant stretch.first <= i + 1
+        and stretch.total
+          == total_of(entries[end_of(pieces, stretch.first)..piece.to], video_seconds)
+
+      first = pieces[stretch.first]
+      if keeps(first, entries, piece.to, stretch.total, video_seconds) { break }
+      stretch.total -= total_of(entries[first.from..first.to], video_seconds)
+      stretch.replaces_best &= first.start is :stray
+      stretch.first += 1
+    }
+
+    if stretch.first > i { continue }
+    found = entries[pieces[stretch.first].from..piece.to]
+    stretch.adds_up = (stretch.total - video_seconds).abs() <= slack(found.size, video_seconds)
+    proof slice_is_part(entries, pieces[stretch.first].from, piece.to)
+    if stretch.adds_up and (stretch.replaces_best or found.size > best.size) {
+      (best, stretch.replaces_best) = (found, true)
+    }
+  }
+
+  best
+}
+
+// Says whether a stretch that ends at `to`, with this total, keeps its first piece.
+inline fn keeps(first: Piece, entries: [Entry], to: Size, total: i128, video_seconds: Int) -> Bool {
+  require video_seconds > 0
+  proved require first.to <= to <= entries.size
+  proved require total == total_of(entries[first.from..to], video_seconds)
+  claim never panics
+
+  is_too_long = total - video_seconds > slack(to - first.from, video_seconds)
+  match first.start {
+    :barred => false
+    :allowed => not is_too_long
+    :heading => true
+    :stray => {
+      rest = total - total_of(entries[first.from..first.to], video_seconds)
+      not is_too_long and video_seconds - rest > slack(to - first.to, video_seconds)
+    }
+  }
+}
+
+// The stretch is a part of the entries, and within 5% of the video's length.
+pub spec fn adds_up_in(stretch: [Entry], entries: [Entry], video_seconds: Int) -> Bool {
+  require video_seconds > 0
+
+  is_part_of(stretch, entries)
+    and stretch.size <= entries.size
+    and (total_of(stretch, video_seconds) - video_seconds).abs() <= video_seconds / 20
+}
+
+pub spec fn are_pieces_of(pieces: [Piece], entries: [Entry]) -> Bool {
+  are_pieces_to(pieces, entries.size)
+}
+
+// Each piece starts where the one before it ends, from 0 to `to`.
+spec fn are_pieces_to(pieces: [Piece], to: Int) -> Bool {
+  end_of(pieces, pieces.size) == to
+    and (every k, piece in pieces { piece.from == end_of(pieces, k) and piece.to <= to })
+    and (every k in 0..pieces.size {
+      every j in 0..k { pieces[j].to <= pieces[k].from }
+    })
+}
+
+// Returns where the first `count` pieces end.
+pub spec fn end_of(pieces: [Piece], count: Int) -> Int {
+  require 0 <= count <= pieces.size
+
+  if count == 0 { 0 } else { pieces[count - 1].to }
+}
+
+pub spec fn Piece.is_block_of(self, entries: [Entry]) -> Bool {
+  @to <= entries.size
+    and @to == blocks.end_of(entries, @from)
+    and @start is :allowed
+    and @end is :allowed
+}
