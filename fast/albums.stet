@@ -30,10 +30,7 @@ pub inline fn find(
     are_among(result, entries)
   claim if result.size == entries.size { result == entries }
   claim result.is_empty() or adds_up_in(result, entries, video_seconds)
-  claim if entries.size >= 2 {
-    result == plain.find(text, entries, side_lists, video_seconds)
-  }
-
+  claim result == plain.find(text, entries, side_lists, video_seconds)
   claim never panics
   claim terminates
 

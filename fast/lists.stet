@@ -2,7 +2,7 @@
 
 part proofs/lists
 
-import ../plain/choose/lists as plain { Rank, Reading, Search, search_of }
+import ../plain/choose/lists as plain { Rank, Reading, search_of }
 import ../plain/choose/set_aside {
   are_side_lists_in, entries_left, entries_left_are_sound, is_left,
 }
@@ -48,7 +48,7 @@ const room_for_most_blocks = 16
 
 pub simd fn best(text: Str, layouts: Layouts, side_lists: [SideList], video_seconds: Int) -> Choice
     fails NoChapters {
-  from layouts
+  from text, layouts, side_lists
   require video_seconds > 0
   proved require layouts.are_left_of(text, side_lists), are_side_lists_in(side_lists, text)
   spec last = search_of(text, side_lists, video_seconds, Layout.all.size)
@@ -63,119 +63,163 @@ pub simd fn best(text: Str, layouts: Layouts, side_lists: [SideList], video_seco
   claim if succeeds { result.is_sound(text, side_lists, video_seconds) }
   claim if succeeds { fit(result.picks.entries(), result.reading, video_seconds) }
 
-  var best: Choice? = none, rank = Rank {}, cuts = List<Block>()
+  var search = Search { text, side_lists, video_seconds }, cuts = List<Block>()
   cuts.reserve(room_for_most_blocks)
-
-  // These are about the longest list that has been refused.
-  var reason: NoChapters = :no_list
-  var refused_size: Size = 0
 
   // In a tie, the layout that was tried first wins, and durations win over starts.
   for layout, entries in layouts.lists {
-    invariant if best is some(choice) { fit(choice.picks.entries(), choice.reading, video_seconds) }
-    invariant if best is some(choice) { choice.is_sound(text, side_lists, video_seconds) }
-
     spec before = search_of(text, side_lists, video_seconds, layout)
 
-    invariant before.text == text
-      and before.side_lists == side_lists
-      and before.video_seconds == video_seconds
-    invariant keeps_step(before, best, rank, reason, refused_size)
+    invariant search.text == text
+      and search.side_lists == side_lists
+      and search.video_seconds == video_seconds
+    invariant search.keeps_step(before)
 
-    ends_in_time = layout == Int(Layout.time_last)
-    prove entries == entries_left(text, Layout.all[layout], side_lists)
-    proof entries_left_are_sound(text, Layout.all[layout], side_lists)
-    spec after = search_of(text, side_lists, video_seconds, layout + 1)
-    prove after == before.after_layout(entries, ends_in_time)
-    if not rank.may_lose_to(entries.size, entries.size > 1) {
-      proof short_layout_changes_nothing(before, entries, ends_in_time)
+    proof layout_is_ready(search, layouts, layout)
+    if not search.rank.may_lose_to(entries.size, entries.size > 1) {
+      proof short_layout_changes_nothing(before, entries, layout == Int(Layout.time_last))
       continue
     }
 
     blocks.cut(entries, edit cuts)
-
-    tracks = albums.find(text, entries, cuts, side_lists, video_seconds)
-    if tracks.size > 1
-        and rank.may_lose_to(tracks.size, true)
-        and noise.trimmed(text, tracks).size >= 2
-        and durations.tracks_of(tracks, video_seconds) is some(picks) {
-      proof plain_durations.total_is_of_tracks(tracks, video_seconds)
-      choice = Choice { reading: :durations, skipped: tracks.size - picks.entries().size, picks }
-      prove are_sound(text, choice.picks.entries())
-      proof offers_durations(before, entries, tracks, choice)
-
-      // As starting points, the same lines could only win if these have numbers for titles.
-      is_only_list = best is none
-        and refused_size == 0
-        and cuts.size == 1
-        and tracks.size == entries.size
-        and layouts.are_short_after(layout)
-      if is_only_list and not choice.rank(text, false).has_only_numbers {
-        prove cuts[0].is_of(entries)
-        proof only_block_changes_nothing(
-          before.after_durations(entries, tracks),
-          entries,
-          ends_in_time,
-        )
-        proof short_layouts_change_nothing(text, side_lists, video_seconds, layout + 1)
-        return choice
-      }
-
-      is_headed = plain_albums.is_headed(text, entries, tracks, side_lists)
-      if winning_rank(text, choice, is_headed, tracks, rank, refused_size) is some(higher) {
-        (best, rank) = (choice, higher)
-      }
-    }
-
-    spec var search =
-      before.after_durations(entries, plain_albums.find(text, entries, side_lists, video_seconds))
-    var next: Size = 0
-    while next < cuts.size {
-      invariant next <= cuts.size
-        and search.text == text
-        and search.side_lists == side_lists
-        and search.video_seconds == video_seconds
-      invariant search.after_lists(entries, end_of_first(cuts, next), ends_in_time) == after
-      invariant keeps_step(search, best, rank, reason, refused_size)
-      invariant if best is some(choice) { choice.is_sound(text, side_lists, video_seconds) }
-
-      found = starts.extent_of_list(text, entries, cuts, next, ends_in_time, video_seconds)
-      extent = found.entries
-      next = found.next
-      spec previous = search
-      spec search = search.after_starts(entries, extent, ends_in_time)
-      if not may_win(text, entries, extent, side_lists, rank)
-          or (extent.reach() == 1 and refused_size >= 1) {
-        continue
-      }
-
-      list = entries[extent.from..extent.end]
-      choice = starts.choice_of(
-        text, entries, extent, found.is_rising, ends_in_time, video_seconds,
-      ) catch refusal {
-        if list.size > refused_size { (reason, refused_size) = (refusal, list.size) }
-        continue
-      }
-
-      proof offers_starts(previous, entries, extent, ends_in_time, choice)
-
-      // Most descriptions have one list, and are spared a look at the lines above it.
-      is_only_list =
-        best is none and extent.next + 1 >= entries.size and layouts.are_short_after(layout)
-      if is_only_list and (refused_size == 0 or list[0].seconds == 0) {
-        proof short_lists_change_nothing(search, entries, extent.next, ends_in_time)
-        proof short_layouts_change_nothing(text, side_lists, video_seconds, layout + 1)
-        return choice
-      }
-
-      is_headed = headed.is_headed(text, list[0], side_lists)
-      if winning_rank(text, choice, is_headed, list, rank, refused_size) is some(higher) {
-        (best, rank) = (choice, higher)
-      }
-    }
+    if search.try_durations(layouts, layout, cuts) is :settled { break }
+    if search.try_starts(layouts, layout, cuts) is :settled { break }
   }
 
-  best else fail reason
+  search.best else fail search.reason
+}
+
+// Holds the best list so far, and why the longest of the refused ones was refused.
+type Search {
+  text: Str,
+  side_lists: [SideList],
+  video_seconds: Int,
+  best: Choice? = none,
+  rank: Rank = Rank {},
+  reason: NoChapters = :no_list,
+  refused_size: Size = 0,
+}
+
+// A search is settled once it has a list that nothing could beat.
+type Outcome = open | settled
+
+inline fn Search.try_durations(
+  edit self,
+  layouts: Layouts,
+  layout: Size,
+  cuts: [Block],
+) -> Outcome {
+  from layouts
+  proved require @is_ready_for(layouts, layout), are_blocks_of(cuts, layouts.lists[layout])
+  proved require @keeps_step(@plain_after(layout))
+  claim @has_inputs_of(old self)
+  claim if result is :settled {
+    @has_final_choice()
+  } else {
+    @keeps_step(@plain_after_album(layouts, layout))
+  }
+
+  claim never panics
+  claim terminates
+
+  entries = layouts.lists[layout]
+  album = albums.find(@text, entries, cuts, @side_lists, @video_seconds)
+  if album.size < 2 or not @rank.may_lose_to(album.size, true) { return :open }
+  if noise.trimmed(@text, album).size < 2 { return :open }
+  picks = durations.tracks_of(album, @video_seconds) else return :open
+
+  proof plain_durations.total_is_of_tracks(album, @video_seconds)
+  choice = Choice { reading: :durations, skipped: album.size - picks.entries().size, picks }
+  prove are_sound(@text, choice.picks.entries())
+  proof offers_durations(@plain_after(layout), entries, album, choice)
+
+  // As starting points, the same lines could only win if these have numbers for titles.
+  is_whole_layout = cuts.size == 1 and album.size == entries.size
+  if is_whole_layout
+      and @refused_size == 0
+      and @has_no_rival(layouts, layout)
+      and not choice.rank(@text, false).has_only_numbers {
+    prove cuts[0].is_of(entries)
+    proof only_block_changes_nothing(
+      @plain_after_album(layouts, layout),
+      entries,
+      layout == Int(Layout.time_last),
+    )
+    proof short_layouts_change_nothing(@text, @side_lists, @video_seconds, layout + 1)
+    @best = choice
+    return :settled
+  }
+
+  @offer(choice, plain_albums.is_headed(@text, entries, album, @side_lists), album)
+  :open
+}
+
+inline fn Search.try_starts(edit self, layouts: Layouts, layout: Size, cuts: [Block]) -> Outcome {
+  from layouts
+  proved require @is_ready_for(layouts, layout), are_blocks_of(cuts, layouts.lists[layout])
+  proved require @keeps_step(@plain_after_album(layouts, layout))
+  spec after = (old self).plain_after(layout + 1)
+  claim @has_inputs_of(old self)
+  claim if result is :settled { @has_final_choice() } else { @keeps_step(after) }
+  claim never panics
+  claim terminates
+
+  (entries, ends_in_time) = (layouts.lists[layout], layout == Int(Layout.time_last))
+  spec var search = @plain_after_album(layouts, layout)
+  var next: Size = 0
+  while next < cuts.size {
+    invariant next <= cuts.size and @has_inputs_of(old self) and @keeps_step(search)
+    invariant search.after_lists(entries, end_of_first(cuts, next), ends_in_time) == after
+
+    found = starts.extent_of_list(@text, entries, cuts, next, ends_in_time, @video_seconds)
+    extent = found.entries
+    next = found.next
+    spec previous = search
+    spec search = search.after_starts(entries, extent, ends_in_time)
+    if not may_win(@text, entries, extent, @side_lists, @rank)
+        or (extent.reach() == 1 and @refused_size >= 1) {
+      continue
+    }
+
+    list = entries[extent.from..extent.end]
+    choice = starts.choice_of(
+      @text, entries, extent, found.is_rising, ends_in_time, @video_seconds,
+    ) catch reason {
+      if list.size > @refused_size { (@reason, @refused_size) = (reason, list.size) }
+      continue
+    }
+
+    proof offers_starts(previous, entries, extent, ends_in_time, choice)
+
+    // After a refusal, a list with no 0:00 may be a second try at the same lines.
+    is_last_list = extent.next + 1 >= entries.size
+    if is_last_list
+        and (@refused_size == 0 or list[0].seconds == 0)
+        and @has_no_rival(layouts, layout) {
+      proof short_lists_change_nothing(search, entries, extent.next, ends_in_time)
+      proof short_layouts_change_nothing(@text, @side_lists, @video_seconds, layout + 1)
+      @best = choice
+      return :settled
+    }
+
+    @offer(choice, headed.is_headed(@text, list[0], @side_lists), list)
+  }
+
+  :open
+}
+
+// Says whether no list has been found so far, and no later layout could have one. Most descriptions
+// have just one list, which is then spared a rank and a look at the lines above it.
+inline fn Search.has_no_rival(self, layouts: Layouts, layout: Size) -> Bool {
+  @best is none and layouts.are_short_after(layout)
+}
+
+inline fn Search.offer(edit self, take choice: Choice, is_headed: Bool, list: [Entry]) {
+  proved require are_sound(@text, choice.picks.entries()), are_in(list, @text)
+
+  if winning_rank(@text, choice, is_headed, list, @rank, @refused_size) is some(rank) {
+    (@best, @rank) = (choice, rank)
+  }
 }
 
 // This only looks for a heading if the list would need one.

@@ -1,17 +1,75 @@
 part of lists
 
-// The variables of `best` say what the plain scan's search does.
-spec fn keeps_step(
-  search: Search,
-  best: Choice?,
-  rank: Rank,
-  reason: NoChapters,
-  refused_size: Int,
-) -> Bool {
-  (if best is some(choice) { choice.is_like(search.best) } else { search.best.drafts.is_empty() })
-    and rank == search.rank
-    and refused_size == search.refused_size
-    and search.reason == reason
+// The search holds what the plain scan's does.
+spec fn Search.keeps_step(self, other: plain.Search) -> Bool {
+  other.text == @text
+    and other.side_lists == @side_lists
+    and other.video_seconds == @video_seconds
+    and (if @best is some(choice) {
+      @is_best_of(choice, other)
+    } else {
+      other.best.drafts.is_empty()
+    })
+    and other.rank == @rank
+    and other.refused_size == @refused_size
+    and other.reason == @reason
+}
+
+spec fn Search.is_best_of(self, choice: Choice, other: plain.Search) -> Bool {
+  choice.is_like(other.best)
+    and choice.is_sound(@text, @side_lists, @video_seconds)
+    and fit(choice.picks.entries(), choice.reading, @video_seconds)
+}
+
+// The plain scan goes through every layout, and makes the same choice.
+spec fn Search.has_final_choice(self) -> Bool {
+  require @video_seconds > 0, are_side_lists_in(@side_lists, @text)
+
+  @best is some(choice) and @is_best_of(choice, @plain_after(Layout.all.size))
+}
+
+spec fn Search.has_inputs_of(self, other: Search) -> Bool {
+  @text == other.text and @side_lists == other.side_lists and @video_seconds == other.video_seconds
+}
+
+// Returns the plain scan's search after its first `count` layouts.
+spec fn Search.plain_after(self, count: Int) -> plain.Search {
+  require @video_seconds > 0, 0 <= count <= Layout.all.size, are_side_lists_in(@side_lists, @text)
+
+  search_of(@text, @side_lists, @video_seconds, count)
+}
+
+spec fn Search.plain_after_album(self, layouts: Layouts, layout: Int) -> plain.Search {
+  require @is_ready_for(layouts, layout)
+
+  entries = layouts.lists[layout]
+  @plain_after(layout)
+    .after_durations(entries, plain_albums.find(@text, entries, @side_lists, @video_seconds))
+}
+
+spec fn Search.is_ready_for(self, layouts: Layouts, layout: Int) -> Bool {
+  @video_seconds > 0
+    and 0 <= layout < Layout.all.size
+    and are_side_lists_in(@side_lists, @text)
+    and layouts.are_left_of(@text, @side_lists)
+    and are_in(layouts.lists[layout], @text)
+    and are_sound(@text, layouts.lists[layout])
+    and (every entry in layouts.lists[layout] { is_left(entry, @side_lists) })
+    and @plain_after(layout).text == @text
+    and @plain_after(layout + 1)
+      == @plain_after(layout).after_layout(layouts.lists[layout], layout == Int(Layout.time_last))
+}
+
+proof fn layout_is_ready(search: Search, layouts: Layouts, layout: Int) {
+  require search.video_seconds > 0, 0 <= layout < Layout.all.size
+  require are_side_lists_in(search.side_lists, search.text)
+  require layouts.are_left_of(search.text, search.side_lists)
+  require search.plain_after(layout).text == search.text
+  claim search.is_ready_for(layouts, layout)
+
+  prove layouts.lists[layout] == entries_left(search.text, Layout.all[layout], search.side_lists)
+
+  entries_left_are_sound(search.text, Layout.all[layout], search.side_lists)
 }
 
 proof fn ranks_agree(text: Str, choice: Choice, other: plain.Choice) {
@@ -21,8 +79,8 @@ proof fn ranks_agree(text: Str, choice: Choice, other: plain.Choice) {
 }
 
 spec fn is_after_offer(
-  next: Search,
-  search: Search,
+  next: plain.Search,
+  search: plain.Search,
   choice: Choice,
   list: [Entry],
   is_headed: Bool,
@@ -38,7 +96,7 @@ spec fn is_after_offer(
 }
 
 proof fn offers_starts(
-  search: Search,
+  search: plain.Search,
   entries: [Entry],
   extent: Extent,
   ends_in_time: Bool,
@@ -72,7 +130,7 @@ proof fn offers_starts(
   }
 }
 
-proof fn offers_durations(search: Search, entries: [Entry], tracks: [Entry], choice: Choice) {
+proof fn offers_durations(search: plain.Search, entries: [Entry], tracks: [Entry], choice: Choice) {
   require are_in(entries, search.text),
     are_in(tracks, search.text),
     are_sound(search.text, choice.picks.entries())
@@ -93,7 +151,7 @@ proof fn offers_durations(search: Search, entries: [Entry], tracks: [Entry], cho
   })
 }
 
-proof fn short_layout_changes_nothing(search: Search, entries: [Entry], ends_in_time: Bool) {
+proof fn short_layout_changes_nothing(search: plain.Search, entries: [Entry], ends_in_time: Bool) {
   require are_in(entries, search.text), not search.rank.may_lose_to(entries.size, entries.size > 1)
   claim search.after_layout(entries, ends_in_time) == search
 
@@ -106,7 +164,7 @@ proof fn short_layout_changes_nothing(search: Search, entries: [Entry], ends_in_
 }
 
 proof fn short_lists_change_nothing(
-  search: Search,
+  search: plain.Search,
   entries: [Entry],
   from: Size,
   ends_in_time: Bool,
@@ -147,7 +205,7 @@ proof fn short_layouts_change_nothing(
   short_layouts_change_nothing(text, side_lists, video_seconds, count + 1)
 }
 
-proof fn only_block_changes_nothing(search: Search, entries: [Entry], ends_in_time: Bool) {
+proof fn only_block_changes_nothing(search: plain.Search, entries: [Entry], ends_in_time: Bool) {
   require are_in(entries, search.text),
     not entries.is_empty(),
     plain_blocks.end_of(entries, 0) == entries.size
