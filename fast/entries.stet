@@ -8,7 +8,7 @@ part proofs/entries
 import ../plain/choose/set_aside {
   are_in_order, entries_left, entries_outside, is_left, with_ranges,
 }
-import ../plain/choose/ranges
+import ../plain/read/ranges { opens_ranges }
 import ../plain/read/entries as plain { Place }
 import ../plain/read/entry { Entry, Layout, Line, are_in }
 import ../plain/read/links { LineLinks, is_in_link, link_shows_before_digit, may_be_in_link }
@@ -84,7 +84,7 @@ pub inline fn Layouts.reread_ranges(edit self, text: Str) {
   claim terminates
 
   edit ending = @lists[Int(Layout.time_last)]
-  if ending.any(entry => entry.stamp().opens_ranges()) { ending = ranges.reread(text, ending) }
+  if ending.any(entry => opens_ranges(entry.stamp())) { ending = ranges.reread(text, ending) }
 }
 
 pub fn Layouts.without(self, text: Str, side_lists: [SideList]) -> Layouts {
@@ -412,8 +412,7 @@ simd fn add_any_line(
     prove stamps_from(text, span, stamp.span.to, expected) == stamps_of(text, span)
     proof passes_to_stop(text, span, stamp.span.to, expected)
     advance(edit stop, index.next_stop(stamp.span.to))
-    is_among_ranges = earlier is [first, ..] and first.opens_ranges()
-    if latest is some(start) and forms_range(index, start, stamp, is_among_ranges) {
+    if latest is some(start) and forms_range(index, start, stamp, earlier.first() else start) {
       latest = Stamp {
         ..start,
         span: Span { from: start.span.from, to: stamp.span.to },

@@ -1,8 +1,8 @@
-import ../plain/read/stamps
+import ../plain/read/ranges
 
 fn expect_agreement(text: Str) {
   all = Span { from: 0, to: text.size }
-  for stamp in stamps.stamps_in(text, all) {
+  for stamp in ranges.stamps_in(text, all) {
     expect of(text, stamp) == plain.of(text, stamp)
     expect is_score(text, all, stamp) == plain.is_score(text, all, stamp)
   }

@@ -1,5 +1,6 @@
 // Reads time stamps. Those in unusual forms or places are left to the plain rules.
 
+import ../plain/read/ranges
 import ../plain/read/stamps as plain { Stamp }
 import ../plain/scan { Span }
 import ../terms/text as terms { is_colon_at, is_digit_at }
@@ -75,27 +76,27 @@ const may_continue: [Bool; 256] = tables.filled_by(byte => {
 const may_go_on: [Bool; 256] = tables.filled_by(byte => u8(byte) is '0'..='9' | ':' | '.' | ',')
 
 // Says whether two stamps of one line, with none between them, are the ends of a range.
-pub inline fn forms_range(index: Index, start: Stamp, end: Stamp, is_among_ranges: Bool) -> Bool {
-  proved require plain.are_neighbors(index.text, start, end), index.covers(start.span.to)
-  claim result == plain.forms_range(index.text, start, end, is_among_ranges)
+pub inline fn forms_range(index: Index, start: Stamp, end: Stamp, opening: Stamp) -> Bool {
+  proved require ranges.are_neighbors(index.text, start, end), index.covers(start.span.to)
+  claim result == ranges.forms_range(index.text, start, end, opening)
   claim never panics
 
-  proof plain.dashes_are_not_words(index.text, start.span.to, end.span.from)
+  proof ranges.dashes_are_not_words(index.text, start.span.to, end.span.from)
   text = index.text
   gap = Span { from: start.span.to, to: end.span.from }
   (text.bytes[gap.from..gap.to] is " - " | "-"
       or has_dash(index, gap)
-      or plain.has_linked_dash(text, gap))
+      or ranges.has_linked_dash(text, gap))
     and start.seconds < end.seconds
     and not start.is_range
-    and (is_among_ranges or not lookalikes.is_scripture(text, start))
+    and (ranges.opens_ranges(opening) or not lookalikes.is_scripture(text, start))
     and not lookalikes.is_time_of_day(text, end)
 }
 
 inline fn has_dash(index: Index, gap: Span) -> Bool {
   (text, words) = (index.text, index.skip_decoration(gap.from))
   if words != gap.to and not text.bytes[words..gap.to].starts_with("to") { return false }
-  span = plain.dash_in(text, gap)
+  span = ranges.dash_in(text, gap)
   dash = text.bytes[span.from..span.to]
   dash is "-" | "--" | "－" | "~" | "〜" | "～" | "to" | "->" | "-->" | "→"
     or dash is [0xe2, 0x80, 0x90..=0x95]

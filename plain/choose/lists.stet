@@ -6,6 +6,7 @@ part proofs/lists
 import ../read/entries { Layouts }
 import ../read/entry { Entry, Layout, are_in }
 import ../read/model { all_entries }
+import ../read/ranges
 import ../read/side_lists { SideList }
 import ./set_aside { are_side_lists_in, entries_left, entries_left_are_sound, entries_outside }
 import ./albums
@@ -15,7 +16,6 @@ import ./lines { Lines }
 import ./drafts { Draft, are_in_order_within, are_titled_in }
 import ./noise
 import ./numbers
-import ./ranges
 import ./reasons { NoChapters }
 import ./sections { Extent }
 import ./starts

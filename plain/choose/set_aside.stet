@@ -5,13 +5,12 @@ part proofs/set_aside
 import ../../terms/text as terms { share_a_line }
 import ../read/entry { Entry, Layout, are_in }
 import ../read/model { all_entries }
+import ../read/ranges { stamps_in }
 import ../read/side_lists { Head, SideList, all_heads, are_heads_in }
 import ../read/sound { are_sound }
-import ../read/stamps { stamps_in }
 import ../scan { Span }
 import ./blocks { max_lines_between }
 import ./notes
-import ./ranges
 import ./reasons { NoChapters }
 import ./sections
 

@@ -8,10 +8,11 @@ import ./entry { Entry, Layout, Line }
 import ./links { skip_links, starts_with_link }
 import ./lookalikes
 import ./model { are_items, are_stamps_of, entries_before, entries_of, is_stamp_of }
+import ./ranges { stamps_in }
 import ./side_lists {
   Head, all_heads, head_above, head_at, head_on, heads_before, reads_head, skips_heads,
 }
-import ./stamps { Stamp, stamps_in }
+import ./stamps { Stamp }
 import ./titles
 
 pub data Layouts {

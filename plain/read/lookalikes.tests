@@ -1,5 +1,7 @@
+import ./ranges
+
 fn lookalike(text: Str) -> Lookalike? {
-  of(text, stamps.stamps_in(text, scan.line_around(text, 0))[0])
+  of(text, ranges.stamps_in(text, scan.line_around(text, 0))[0])
 }
 
 test "times of day" {

@@ -9,7 +9,8 @@ import ../scan { Span }
 import ./entries { ends_with_separator, has_words, place_of, title_line }
 import ./entry { Entry, Layout, Line }
 import ./links { is_in_link }
-import ./stamps { Stamp, forms_range, stamp_at }
+import ./ranges { forms_range }
+import ./stamps { Stamp, stamp_at }
 import ./titles { trimmed, without_list_number }
 
 pub spec fn all_entries(text: Str, layout: Layout) -> [Entry] {
@@ -169,7 +170,7 @@ pub spec fn with_stamp(text: Str, line: Span, found: [Stamp], stamp: Stamp) -> [
   require every earlier in found { earlier.span.to < stamp.span.from }
   claim are_stamps_before(text, line, stamp.span.to, result)
 
-  if found.last() is some(start) and forms_range(text, start, stamp, found[0].opens_ranges()) {
+  if found.last() is some(start) and forms_range(text, start, stamp, found[0]) {
     found[..found.size - 1] + [start.until(stamp)]
   } else {
     found + [stamp]

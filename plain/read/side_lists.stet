@@ -13,7 +13,8 @@ import ./entry { Line }
 import ./headings { SideKind, heading_on, side_heading_above }
 import ./links { is_in_link }
 import ./model { are_stamps_of, is_stamp_of, starts_line }
-import ./stamps { Stamp, stamps_among_ranges, stamps_in }
+import ./ranges { stamps_in, stamps_in_list }
+import ./stamps { Stamp }
 import ./titles { is_title }
 
 // `title` has no decoration at its ends.
@@ -155,7 +156,6 @@ fn read_as(text: Str, head: Head, limit: Size, ends_in_time: Bool) -> (SideList,
   claim terminates
 
   var lines: List<TimedLine> = [head.first.pick(ends_in_time)], votes = vote_of(head.first)
-  is_among_ranges = lines[0].stamp.opens_ranges()
   var end = head.span.to, at: Size = end + 1, untimed = 0
   while at < limit and untimed <= max_lines_between {
     invariant head.span.to <= end < limit and end < at and starts_line(text, at)
@@ -164,7 +164,7 @@ fn read_as(text: Str, head: Head, limit: Size, ends_in_time: Bool) -> (SideList,
 
     line = Span { from: at, to: scan.end_of_line(text, at) }
     scan.advance(edit at, line.to + 1)
-    stamps = if is_among_ranges { stamps_among_ranges(text, line) } else { stamps_in(text, line) }
+    stamps = stamps_in_list(text, line, lines[0].stamp)
     readings = readings_of(text, stamps, line) else {
       if is_chapters_heading(text, line) or is_bare_opening(text, stamps, line) { break }
       untimed += 1

@@ -1,15 +1,9 @@
 // Reads time stamps, such as 4:05, 75:00 or 1:02:03.
 
-part proofs/stamps
-
-import ../../terms/text as terms {
-  byte_at, ink_from, is_ink_at, is_line, stop_from, is_colon_at, is_digit_at, is_on_one_line,
-}
+import ../../terms/text as terms { byte_at, is_colon_at, is_digit_at, is_on_one_line }
 import ../../terms/times { digits_end, digits_start, has_word_after, number_in, time_at, time_end }
 import ../scan { Span }
-import ./links { LineLinks, link_at }
-import ./lookalikes
-import ./model { are_stamps_before, are_stamps_of, stamps_from, stamps_of, with_stamp }
+import ./links { LineLinks }
 
 // A stamp's first number has at most three digits.
 pub const seconds_limit = 1000 * 3600
@@ -45,58 +39,11 @@ pub spec fn ends_fraction(text: [u8], at: Int) -> Bool {
   byte_at(text, from - 1) == '.' and is_digit_at(text, from - 2) and is_colon_at(text, from - 4)
 }
 
-pub fn stamps_in(text: Str, line: Span) -> List<Stamp> {
-  require line.is_in(text), line.to == text.size or text[line.to] == '\n'
-  proved require is_line(text, line)
-  claim result == stamps_of(text, line)
-  claim never panics
-  claim terminates
+pub inline fn Stamp.until(self, end: Stamp) -> Stamp {
+  require @span.from <= end.span.to
 
-  var stamps = List<Stamp>(), links = LineLinks {}, from = line.from
-  loop {
-    decreases text.size - from
-    invariant are_stamps_before(text, line, from, stamps) and links.are_around(text, line.from)
-    invariant stamps_from(text, line, from, stamps) == stamps_of(text, line)
-
-    colon = scan.first_colon(text, Span { from, to: line.to }) else return stamps
-    prove colon == stop_from(text, from)
-    stamp = outside(edit links, text, stamp_at(text, colon)) else {
-      scan.advance(edit from, colon + 1)
-      continue
-    }
-
-    scan.advance(edit from, stamp.span.to)
-    spec expected = with_stamp(text, line, stamps, stamp)
-    if stamps.last() is some(start) and forms_range(text, start, stamp, stamps[0].opens_ranges()) {
-      stamps[stamps.size - 1] = start.until(stamp)
-    } else {
-      stamps.push(stamp)
-    }
-
-    prove stamps == expected
-  }
+  Stamp { ..self, span: Span { from: @span.from, to: end.span.to }, is_range: true }
 }
-
-// Reads a line of a list that begins with a range from 0:00. Only its last two times can have been
-// kept apart by a word that would end its title.
-pub fn stamps_among_ranges(text: Str, line: Span) -> List<Stamp> {
-  require line.is_in(text), line.to == text.size or text[line.to] == '\n'
-  proved require is_line(text, line)
-  claim are_stamps_of(text, line, result)
-  claim never panics
-  claim terminates
-
-  var stamps = stamps_in(text, line)
-  if stamps is [.., start, end] and not end.is_range and forms_range(text, start, end, true) {
-    range = start.until(end)
-    stamps.truncate(stamps.size - 2)
-    stamps.push(range)
-  }
-
-  stamps
-}
-
-pub inline fn Stamp.opens_ranges(self) -> Bool { @is_range and @seconds == 0 }
 
 // Nothing inside a link is a time.
 pub inline fn outside(edit links: LineLinks, text: Str, found: Stamp?) -> Stamp? {
@@ -106,97 +53,6 @@ pub inline fn outside(edit links: LineLinks, text: Str, found: Stamp?) -> Stamp?
 
   stamp = try found
   if links.have(text, stamp.span.from) { none } else { stamp }
-}
-
-pub inline fn Stamp.until(self, end: Stamp) -> Stamp {
-  require @span.from <= end.span.to
-
-  Stamp { ..self, span: Span { from: @span.from, to: end.span.to }, is_range: true }
-}
-
-// Arrows, tildes and "to" count as a range's dash too.
-inline fn is_dash(dash: [u8]) -> Bool {
-  dash is "-" | "--" | "－" | "~" | "〜" | "～" | "to" | "->" | "-->" | "→"
-    or dash is [0xe2, 0x80, 0x90..=0x95]  // The hyphens and dashes from ‐ to ―
-}
-
-// Trims the gap between two stamps of its padding, and of the brackets in "[1:00] - [2:30]". One
-// pair of those would set its time apart, as in "Song (3:45) - 12:10".
-pub fn dash_in(text: Str, gap: Span) -> Span {
-  require gap.is_in(text)
-  claim gap.from <= result.from, result.to <= gap.to
-  claim every at in gap.from..result.from { not is_ink_at(text, at) }
-  claim every at in result.to..gap.to { not is_ink_at(text, at) }
-  claim if text.bytes[gap.from..gap.to] is " - " | "-" { text.bytes[result.from..result.to] == "-" }
-  claim never panics
-  claim terminates
-
-  brackets = Int(text.bytes[gap.from..gap.to] is [')', .., '('] | [']', .., '['])
-  var from = gap.from + brackets, to = gap.to - brackets, rest = text[from..to]
-  while rest.next_char() is some(c) and is_padding(c) {
-    invariant gap.from <= from <= to and text.is_boundary(from) and rest == text.bytes[from..to]
-    invariant every at in gap.from..from { not is_ink_at(text, at) and text[at] != '-' }
-
-    from += c.utf8_size()
-  }
-
-  rest = text[from..to]
-  while rest.next_back() is some(c) and is_padding(c) {
-    invariant from <= to <= gap.to and text.is_boundary(to) and rest == text.bytes[from..to]
-    invariant every at in to..gap.to { not is_ink_at(text, at) and text[at] != '-' }
-
-    to -= c.utf8_size()
-  }
-
-  Span { from, to }
-}
-
-// Pasted times often have a zero-width space or a direction mark beside them.
-fn is_padding(c: Char) -> Bool { scan.is_space(c) or c == '\t' or Int(c) is 0x200b..=0x200f }
-
-pub spec fn are_neighbors(text: Str, start: Stamp, end: Stamp) -> Bool {
-  start.is_in(text)
-    and end.is_in(text)
-    and start.span.is_in(text)
-    and end.span.is_in(text)
-    and start.span.to < end.span.from
-    and is_on_one_line(text, start.span.from, end.span.to)
-}
-
-// After a range from 0:00, no word makes a verse of the start.
-pub fn forms_range(text: Str, start: Stamp, end: Stamp, is_among_ranges: Bool) -> Bool {
-  proved require are_neighbors(text, start, end)
-  claim if result { start.until(end).is_in(text) }
-  claim never panics
-  claim terminates
-
-  proof dashes_are_not_words(text, start.span.to, end.span.from)
-  gap = Span { from: start.span.to, to: end.span.from }
-  (has_dash(text, gap) or has_linked_dash(text, gap))
-    and start.seconds < end.seconds
-    and not start.is_range
-    and (is_among_ranges or lookalikes.of(text, start) != :scripture)
-    and lookalikes.of(text, end) != :time_of_day
-}
-
-inline fn has_dash(text: Str, gap: Span) -> Bool {
-  proved require gap.is_in(text)
-
-  dash = dash_in(text, gap)
-  is_dash(text.bytes[dash.from..dash.to])
-}
-
-// Recognizes the gap in "[1:00](https://a.example) - [2:30]".
-pub inline fn has_linked_dash(text: Str, gap: Span) -> Bool {
-  proved require gap.is_in(text)
-  claim if result { not has_word_after(text, gap.from) }
-  claim never panics
-  claim terminates
-
-  if text.bytes[gap.from..gap.to] is not [']', '(', .., '['] { return false }
-  to = gap.to - 1
-  link = link_at(text, Span { from: gap.from + 2, to }) else return false
-  link.to < to and text[link.to] == ')' and has_dash(text, Span { from: link.to + 1, to })
 }
 
 // Reads the stamp whose first colon is at `colon`, which has a digit on each side. Returns none if

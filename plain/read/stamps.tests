@@ -1,3 +1,5 @@
+import ./ranges { stamps_in }
+
 fn times_in(text: Str) -> List<Int> {
   var times = List<Int>(), at: Size = 0
   while at <= text.size {
