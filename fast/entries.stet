@@ -5,12 +5,9 @@
 
 part proofs/entries
 
-import ../plain/choose/set_aside {
-  are_in_order, entries_left, entries_outside, is_left, with_ranges,
-}
-import ../plain/read/ranges { opens_ranges }
+import ../plain/choose/set_aside { are_side_lists_in, entries_left }
 import ../plain/read/entries as plain { Place }
-import ../plain/read/entry { Entry, Layout, Line, are_in }
+import ../plain/read/entry { Entry, Layout, Line }
 import ../plain/read/links { LineLinks, is_in_link, link_shows_before_digit, may_be_in_link }
 import ../plain/read/model {
   are_stamps_before, are_stamps_of, entries_before, entries_of, is_stamp_of, stamps_from, stamps_of,
@@ -18,7 +15,6 @@ import ../plain/read/model {
 import ../plain/read/side_lists {
   Head, SideList, all_heads, head_above, head_at, head_on, heads_before, listed,
 }
-import ../plain/read/sound
 import ../plain/read/titles as plain_titles { is_list_number, trimmed }
 import ../plain/read/stamps { Stamp, outside }
 import ../plain/scan { Span, advance }
@@ -74,30 +70,13 @@ pub inline fn Layouts.are_short_after(self, layout: Size) -> Bool {
   longest < 2
 }
 
-pub inline fn Layouts.reread_ranges(edit self, text: Str) {
-  proved require are_in(@lists[Int(Layout.time_last)], text)
-  claim every layout: Layout {
-    @lists[Int(layout)] == with_ranges(text, layout, (old self).lists[Int(layout)])
-  }
-
+pub inline fn Layouts.prepare(edit self, text: Str, side_lists: [SideList]) {
+  proved require @are_of(text), are_side_lists_in(side_lists, text)
+  claim @are_left_of(text, side_lists)
   claim never panics
   claim terminates
 
-  edit ending = @lists[Int(Layout.time_last)]
-  if ending.any(entry => opens_ranges(entry.stamp())) { ending = ranges.reread(text, ending) }
-}
-
-pub fn Layouts.without(self, text: Str, side_lists: [SideList]) -> Layouts {
-  proved require are_in_order(side_lists), @are_of(text)
-  claim result.are_left_of(text, side_lists)
-  claim never panics
-  claim terminates
-
-  var left = Layouts { may_have_other_times: @may_have_other_times }
-  for k in 0..5 { left.lists[k] = entries_outside(@lists[k], side_lists) }
-  proof sound.entries_are_sound(text, :time_last)
-  left.reread_ranges(text)
-  left
+  for k, layout in Layout.all { set_aside.prepare(text, edit @lists[k], layout, side_lists) }
 }
 
 // Also finds the heads of any side lists.

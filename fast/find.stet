@@ -52,12 +52,10 @@ simd fn find_in(description: Str, video_seconds: Int) -> ChapterList fails NoCha
 
   index = bitmaps.index(description)
   var heads = List<Head>()
-  var layouts = entries.by_layout(index, edit heads)
+  layouts = entries.by_layout(index, edit heads)
   if not layouts.has_times() { fail :no_times }
   if heads.is_empty() {
     proof set_aside.no_heads_change_nothing(description, video_seconds)
-    proof sound.entries_are_sound(description, :time_last)
-    layouts.reread_ranges(description)
     return find_beside(description, index, layouts, [], video_seconds)
   }
 
@@ -67,7 +65,7 @@ simd fn find_in(description: Str, video_seconds: Int) -> ChapterList fails NoCha
 simd fn find_among_side_lists(
   description: Str,
   index: Index,
-  layouts: Layouts,
+  take layouts: Layouts,
   heads: [Head],
   video_seconds: Int,
 ) -> ChapterList fails NoChapters {
@@ -90,38 +88,25 @@ simd fn find_among_side_lists(
     layouts.lists[Int(Layout.one_line)],
     video_seconds,
   )
-  find_beside(
-    description,
-    index,
-    layouts.without(description, side_lists),
-    side_lists,
-    video_seconds,
-  ) catch _ {
+  find_beside(description, index, layouts, side_lists, video_seconds) catch _ {
     proof set_aside.corrections_are_in(description, side_lists)
     corrections = corrections_in(side_lists)
-    find_beside(
-      description,
-      index,
-      layouts.without(description, corrections),
-      corrections,
-      video_seconds,
-    ) catch reason {
+    find_beside(description, index, layouts, corrections, video_seconds) catch reason {
       fail reason_beside(description, corrections, reason)
     }
   }
 }
 
-// The layouts have no entries from the side lists.
 inline fn find_beside(
   description: Str,
   index: Index,
-  layouts: Layouts,
+  take layouts: Layouts,
   side_lists: [SideList],
   video_seconds: Int,
 ) -> ChapterList fails NoChapters {
   from description
   require video_seconds > 0
-  proved require index.text == description, layouts.are_left_of(description, side_lists)
+  proved require index.text == description, layouts.are_of(description)
   proved require are_side_lists_in(side_lists, description),
     have_all_corrections(side_lists, description, video_seconds)
   claim (if fails reason { some(reason) } else { none })
@@ -134,6 +119,7 @@ inline fn find_beside(
   claim never panics
   claim terminates
 
+  layouts.prepare(description, side_lists)
   choice = lists.best(description, layouts, side_lists, video_seconds)
   chapters = chapters_of(description, index, choice.picks.entries(), choice.reading, video_seconds)
   proof chapters_keep_rules(

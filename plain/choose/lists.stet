@@ -6,9 +6,8 @@ part proofs/lists
 import ../read/entries { Layouts }
 import ../read/entry { Entry, Layout, are_in }
 import ../read/model { all_entries }
-import ../read/ranges
 import ../read/side_lists { SideList }
-import ./set_aside { are_side_lists_in, entries_left, entries_left_are_sound, entries_outside }
+import ./set_aside { are_side_lists_in, entries_left, entries_left_are_sound }
 import ./albums
 import ./durations
 import ./headed
@@ -57,9 +56,9 @@ pub fn best(text: Str, layouts: Layouts, side_lists: [SideList], video_seconds: 
     invariant search == search_of(text, side_lists, video_seconds, i)
 
     proof entries_left_are_sound(text, layout, side_lists)
-    (left, ends_in_time) =
-      (entries_outside(layouts.entries(layout), side_lists), layout is :time_last)
-    search.try_layout(if ends_in_time { ranges.reread(text, left) } else { left }, ends_in_time)
+    var entries = copy layouts.entries(layout)
+    set_aside.prepare(text, edit entries, layout, side_lists)
+    search.try_layout(entries, layout is :time_last)
   }
 
   if search.best.drafts.is_empty() { fail search.reason }

@@ -3,18 +3,24 @@
 
 import ../read/entry { Entry }
 import ../read/headings { heading_on }
-import ../read/side_lists { Head, SideList, readings_around, vote_of }
-import ../read/stamps { Stamp }
+import ../read/side_lists { Head, SideList, is_timed_line }
+import ../scan { Span }
 
 // Says whether a head is the last of some notes that stand directly between two timed lines, with
 // all their times rising. The others are in `earlier`, since each ends at the next one's heading.
-pub fn stands_alone(text: Str, head: Head, earlier: [SideList], time_last: [Entry]) -> Bool {
+pub fn stands_alone(
+  text: Str,
+  head: Head,
+  earlier: [SideList],
+  time_first: [Entry],
+  time_last: [Entry],
+) -> Bool {
   proved require head.is_in(text), every list in earlier { list.is_in(text) }
   claim never panics
   claim terminates
 
   if not is_note(text, head.span.from) { return false }
-  below = readings_around(text, head.span.to + 1) else return false
+  below = neighbor_at(text, head.span.to + 1, time_first, time_last) else return false
 
   last = head.first.pick(false).stamp.seconds
   var top = head.span.from, first = last
@@ -25,16 +31,41 @@ pub fn stands_alone(text: Str, head: Head, earlier: [SideList], time_last: [Entr
     (top, first) = (list.span.from, line.stamp.seconds)
   }
 
-  above = readings_around(text, top - 1) else return false
-  ends_in_time = vote_of(above) + vote_of(below) > 0
-  start_of(above.pick(ends_in_time).stamp, time_last) < first
-    and last < start_of(below.pick(ends_in_time).stamp, time_last)
+  above = neighbor_at(text, top - 1, time_first, time_last) else return false
+  above.seconds_beside(below) < first and last < below.seconds_beside(above)
 }
 
-// The entries know if the stamp is the end of a range.
-fn start_of(stamp: Stamp, time_last: [Entry]) -> Int {
-  next = time_last.get(time_last.partition_point(entry => entry.time.to < stamp.span.to))
-  if next is some(entry) and entry.time.to == stamp.span.to { entry.seconds } else { stamp.seconds }
+// A timed line's seconds, in each layout that it fits.
+type Neighbor = time_first(Int) | time_last(Int) | either(Int, Int)
+
+// A line that fits both is read as the other is, and in a tie as starting with its time.
+fn Neighbor.seconds_beside(self, other: Neighbor) -> Int {
+  match self {
+    :time_first(seconds) | :time_last(seconds) => seconds
+    :either(first, last) => if other is :time_last(_) { last } else { first }
+  }
+}
+
+// Returns none unless there's a timed line at a position.
+fn neighbor_at(text: Str, at: Int, time_first: [Entry], time_last: [Entry]) -> Neighbor? {
+  claim never panics
+  claim terminates
+
+  if at < 0 or at > text.size { return none }
+  line = scan.line_around(text, at)
+  match (seconds_on(line, time_first), seconds_on(line, time_last)) {
+    (some(first), some(last)) => :either(first, last)
+    (some(first), none) => :time_first(first)
+
+    // "2. 1:32" has such an entry too, but no title of its own.
+    (none, some(last)) if is_timed_line(text, line) => :time_last(last)
+    else => none
+  }
+}
+
+fn seconds_on(line: Span, entries: [Entry]) -> Int? {
+  entry = try entries.get(entries.partition_point(entry => entry.time.from < line.from))
+  if entry.time.from < line.to { Int(entry.seconds) } else { none }
 }
 
 // A side list's heading is on the line at `from`.

@@ -24,6 +24,7 @@ pub fn of(
   video_seconds: Int,
 ) -> List<SideList> {
   proved require are_heads_in(heads, text), are_in(time_first, text), are_in(time_last, text)
+  proved require time_last == all_entries(text, :time_last)
   claim are_side_lists_in(result, text), result.size <= heads.size
   claim never panics
   claim terminates
@@ -31,9 +32,11 @@ pub fn of(
   var found = List<SideList>()
   if heads.is_empty() { return found }
 
-  reread = ranges.reread(text, time_last)
+  proof entries_left_are_sound(text, :time_last, [])
+  var prepared = copy time_last
+  prepare(text, edit prepared, :time_last, [])
   var starting = Reader { rest: time_first, ends_in_time: false }
-  var ending = Reader { rest: reread, ends_in_time: true }
+  var ending = Reader { rest: prepared, ends_in_time: true }
   for i, head in heads {
     invariant every list in found { i == heads.size or list.span.to < heads[i].span.from }
 
@@ -45,7 +48,7 @@ pub fn of(
     // If another head comes next, this list ends either way. Asking `stands_alone` of every note in
     // a row would go back over all the others each time.
     (next_line, next_head) = (head.span.to + 1, heads.get(i + 1)?.span.from else (text.size + 1))
-    is_alone = next_line == next_head or notes.stands_alone(text, head, found, reread)
+    is_alone = next_line == next_head or notes.stands_alone(text, head, found, time_first, prepared)
     list = side_lists.list_of(text, head, if is_alone { next_line } else { next_head })
     starting.skip_to(list.span.to)
     ending.skip_to(list.span.to)
@@ -104,15 +107,32 @@ pub fn corrections_in(side_lists: [SideList]) -> List<SideList> {
   side_lists.filter(list => list.kind is :correction)
 }
 
-// Returns the entries that the text would have if the side lists were blank lines.
-pub fn entries_outside(entries: [Entry], side_lists: [SideList]) -> List<Entry> {
-  proved require are_in_order(side_lists)
-  claim result == entries.filter(entry => is_left(entry, side_lists))
+// Turns a layout's entries, which were read a line at a time, into those that its lists are chosen
+// from. Side lists count as blank lines, so they neither begin nor end a list of ranges.
+pub inline fn prepare(
+  text: Str,
+  edit entries: List<Entry>,
+  layout: Layout,
+  side_lists: [SideList],
+) {
+  proved require entries == all_entries(text, layout), are_side_lists_in(side_lists, text)
+  claim entries == entries_left(text, layout, side_lists)
   claim never panics
   claim terminates
 
-  if side_lists.is_empty() { return entries }
-  entries.filter(
+  proof sound.entries_are_sound(text, layout)
+  if not side_lists.is_empty() { remove_side_lists(edit entries, side_lists) }
+  prove entries == (old entries).filter(entry => is_left(entry, side_lists))
+  if layout is :time_last and not entries.is_empty() { entries = ranges.reread(text, entries) }
+}
+
+fn remove_side_lists(edit entries: List<Entry>, side_lists: [SideList]) {
+  proved require are_in_order(side_lists)
+  claim entries == (old entries).filter(entry => is_left(entry, side_lists))
+  claim never panics
+  claim terminates
+
+  entries.retain(
     entry => is_outside(entry.time.from, side_lists) and is_outside(entry.title.from, side_lists)
   )
 }

@@ -80,14 +80,12 @@ fn head_of(text: Str, kind: SideKind, from: Size, first_at: Size) -> Head? {
   Head { kind, span: Span { from, to: line.to }, first }
 }
 
-// Returns none unless there's a timed line at a position.
-pub fn readings_around(text: Str, at: Int) -> Readings? {
+pub fn is_timed_line(text: Str, line: Span) -> Bool {
+  proved require is_line(text, line)
   claim never panics
   claim terminates
 
-  if at < 0 or at > text.size { return none }
-  line = scan.line_around(text, at)
-  readings_of(text, stamps_in(text, line), line)
+  readings_of(text, stamps_in(text, line), line) is not none
 }
 
 // Returns none unless this part of a line starts or ends with a time, and holds its own title.
@@ -181,7 +179,7 @@ fn read_as(text: Str, head: Head, limit: Size, ends_in_time: Bool) -> (SideList,
   (SideList { kind: head.kind, span: Span { from: head.span.from, to: end }, lines }, votes > 0)
 }
 
-pub table vote_of(readings: Readings) -> Int {
+table vote_of(readings: Readings) -> Int {
   :time_first(_) => -1
   :time_last(_)  => 1
   :either(_, _)  => 0
