@@ -6,12 +6,13 @@
 part proofs/entries
 
 import ../plain/choose/set_aside { are_side_lists_in, entries_left }
-import ../plain/read/entries as plain { Place }
+import ../plain/read/entries as plain
 import ../plain/read/entry { Entry, Layout, Line }
 import ../plain/read/links { LineLinks, is_in_link, link_shows_before_digit, may_be_in_link }
 import ../plain/read/model {
   are_stamps_before, are_stamps_of, entries_before, entries_of, is_stamp_of, stamps_from, stamps_of,
 }
+import ../plain/read/places { Before, Place }
 import ../plain/read/side_lists {
   Head, SideList, all_heads, head_above, head_at, head_on, heads_before, listed,
 }
@@ -275,7 +276,7 @@ inline fn title_after_number(index: Index, from: Size, to: Size) -> Span {
 // colon between digits is left to the plain rules.
 simd fn add_neighbors(edit layouts: Layouts, index: Index, line: Line, stamp: Stamp) {
   proved require is_indexed(index, line), is_stamp_of(index.text, line.span(), stamp)
-  proved require plain.place_of(index.text, line, stamp) is :alone | :numbered
+  proved require places.place_of(index.text, line, stamp) is :alone | :numbered
   claim layouts.may_have_other_times
   claim every layout: Layout {
     layouts.lists[Int(layout)]
@@ -316,7 +317,7 @@ inline fn title_above(index: Index, line: Line) -> Span? {
 
 simd fn add_among_words(edit layouts: Layouts, index: Index, line: Line, stamp: Stamp) {
   proved require is_indexed(index, line), is_stamp_of(index.text, line.span(), stamp)
-  proved require plain.place_of(index.text, line, stamp) is not :alone
+  proved require places.place_of(index.text, line, stamp) is not :alone
   claim adds_line(old layouts, layouts, index.text, line, [stamp])
   claim never panics
 
@@ -484,7 +485,7 @@ inline fn is_blank(margin: Str) -> Bool {
 
 inline fn place_of(index: Index, line: Line, stamp: Stamp) -> Place {
   proved require is_indexed(index, line), is_stamp_of(index.text, line.span(), stamp)
-  claim result == plain.place_of(index.text, line, stamp)
+  claim result == places.place_of(index.text, line, stamp)
   claim never panics
 
   (before, after) = (index.skip_decoration(line.from), index.skip_decoration(stamp.span.to))
@@ -494,12 +495,20 @@ inline fn place_of(index: Index, line: Line, stamp: Stamp) -> Place {
 
   text = index.text.bytes
   end = index.skip_decoration_back(stamp.span.from)
+  is_number = is_list_number(text, Span { from: before, to: end })
   if after == line.to {
-    return if is_list_number(text, Span { from: before, to: end }) { :numbered } else { :end }
+    return if is_number { :numbered } else { :end }
   }
 
   is_numbered = text[end - 1].is_digit() and text[before..end].count(byte => byte == ' ') <= 1
   is_heading = stamp.seconds == 0 and text[end..stamp.span.from].has(':')
-  (words, rest) = (Span { from: before, to: end }, Span { from: after, to: line.to })
-  plain.place_among(index.text, words, is_numbered or is_heading, rest)
+  kind: Before = if is_number {
+    :number
+  } else if is_numbered or is_heading {
+    :label
+  } else {
+    :words
+  }
+
+  places.place_among(index.text, kind, Span { from: after, to: line.to })
 }

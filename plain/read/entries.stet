@@ -1,13 +1,12 @@
 // Finds the lines that could belong to a chapter list. A time in the middle of a sentence makes no
 // entry, so nothing later can turn it into a chapter.
 
-import ../../terms/text as terms { ink_from, line_end, line_start, opens_link }
-import ../../terms/times { is_in_sentence, starts_closing_links }
+import ../../terms/text as terms { line_end, line_start }
 import ../scan { Span }
 import ./entry { Entry, Layout, Line }
-import ./links { skip_links, starts_with_link }
 import ./lookalikes
-import ./model { are_items, are_stamps_of, entries_before, entries_of, is_stamp_of }
+import ./model { are_items, are_stamps_of, entries_before, entries_of }
+import ./places { place_of }
 import ./ranges { stamps_in }
 import ./side_lists {
   Head, all_heads, head_above, head_at, head_on, heads_before, reads_head, skips_heads,
@@ -181,136 +180,4 @@ pub fn ends_with_separator(text: Str, span: Span) -> Bool {
   claim terminates
 
   not text[scan.skip_decoration_back(text, span.to)..span.to].is_blank()
-}
-
-// Where a stamp stands in its line, if decoration is ignored. In "Part 2 1:30 (Soup)", the title
-// could be on either side. In "2. 1:30", it could be the number, or on another line.
-pub type Place = alone | numbered | start | end | either | middle
-
-pub fn place_of(text: Str, line: Line, stamp: Stamp) -> Place {
-  proved require is_stamp_of(text, line.span(), stamp)
-  claim if is_in_sentence(text, stamp.span.from) { result is :middle }
-  spec is_first = ink_from(text, line.from) == stamp.span.from
-  spec is_last = ink_from(text, stamp.span.to) == line.to
-  claim if is_first {
-    result == if is_last { :alone } else { :start }
-  } else if is_last {
-    result
-      == if titles.is_list_number(text, titles.trimmed(text, line.before(stamp))) {
-        :numbered
-      } else {
-        :end
-      }
-  } else {
-    result is not :alone | :numbered
-  }
-
-  claim never panics
-  claim terminates
-
-  place_in(text, line, stamp)
-}
-
-// The line may have lost its start, such as the heading of "Correction: 5:12 I meant grams".
-pub inline fn place_in(text: Str, line: Line, stamp: Stamp) -> Place {
-  proved require line.span().is_in(text), stamp.span.is_in(text), stamp.is_in(text)
-  proved require line.from <= stamp.span.from,
-    stamp.span.to <= line.to,
-    line.to == line_end(text, line.from)
-  claim never panics
-  claim terminates
-
-  before = scan.skip_decoration(text, line.from)
-  after = scan.skip_decoration(text, stamp.span.to)
-  if before == stamp.span.from {
-    return if after == line.to { :alone } else { :start }
-  }
-
-  if after == line.to {
-    words = titles.trimmed(text, line.before(stamp))
-    return if titles.is_list_number(text, words) { :numbered } else { :end }
-  }
-
-  words = Span { from: before, to: scan.skip_decoration_back(text, stamp.span.from) }
-  place_among(text, words, is_label(text, words, stamp), Span { from: after, to: line.to })
-}
-
-// Places a stamp that has words `before` and `after` it.
-pub inline fn place_among(text: Str, before: Span, has_label: Bool, after: Span) -> Place {
-  proved require before.is_in(text), after.is_in(text)
-  claim never panics
-  claim terminates
-
-  remark = remark_in(text, after)
-  if (has_label or remark is none) and starts_with_link(text, after) {
-    place_before_links(text, before, has_label, after)
-  } else {
-    place_between(has_label, remark)
-  }
-}
-
-// The line is read as if the links weren't there. But they may be its title if it has only a number
-// besides, and if they start a remark, the label before them may be its title too.
-fn place_before_links(text: Str, before: Span, has_label: Bool, after: Span) -> Place {
-  proved require before.is_in(text), after.is_in(text), opens_link(text, after.from, after.to)
-  claim result is not :alone | :numbered
-  claim if not has_label
-      and remark_in(text, after) is none
-      and after.to == line_end(text, after.from) {
-    result is :middle or starts_closing_links(text, after.from)
-  }
-
-  claim never panics
-  claim terminates
-
-  (remark, is_number) = (remark_in(text, after), titles.is_list_number(text, before))
-  next = skip_links(text, after)
-  if next >= after.to {
-    return if is_number and remark != :link { :either } else { :end }
-  }
-
-  bracketed = brackets_in(text, Span { from: next, to: after.to })
-  if bracketed is none and remark is not none and not is_number { return :either }
-  place_between(has_label, bracketed)
-}
-
-table place_between(has_label: Bool, remark: Remark?) -> Place {
-  true  | some(:words) => :either
-  _     | some(_)      => :end
-  true  | none         => :start
-  false | none         => :middle
-}
-
-// What may follow a time at the end of a line: a link, or a remark in brackets. Only one that
-// starts with a word, unlike "(1999)" or "(3:45)", could be a title instead.
-type Remark = link | number | words
-
-fn remark_in(text: [u8], words: Span) -> Remark? {
-  require words.to <= text.size
-
-  rest = text[words.from..words.to]
-  if rest.starts_with("https://") or rest.starts_with("http://") {
-    :link
-  } else {
-    brackets_in(text, words)
-  }
-}
-
-inline fn brackets_in(text: [u8], words: Span) -> Remark? {
-  require words.to <= text.size
-
-  rest = text[words.from..words.to]
-  if text[..words.from] is not [.., '(' | '['] or rest.trim_end() is not [.., ')' | ']'] {
-    return none
-  }
-
-  if rest is ['0'..='9', ..] { :number } else { :words }
-}
-
-// Recognizes what may come before a time at the start of a line: "2.", "Part 2 -", or a heading
-// such as "Chapters:" before 0:00.
-fn is_label(text: Str, span: Span, stamp: Stamp) -> Bool {
-  words = text.bytes[span.from..span.to]
-  is_numbered = words is [.., '0'..='9'] and words.count(byte => byte == ' ') <= 1
-  is_numbered or (stamp.seconds == 0 and text.bytes[span.to..stamp.span.from].has(':'))
 }

@@ -6,9 +6,10 @@ import ../../terms/text as terms {
   stop_from,
 }
 import ../scan { Span }
-import ./entries { ends_with_separator, has_words, place_of, title_line }
+import ./entries { ends_with_separator, has_words, title_line }
 import ./entry { Entry, Layout, Line }
 import ./links { is_in_link }
+import ./places { place_of }
 import ./ranges { forms_range }
 import ./stamps { Stamp, stamp_at }
 import ./titles { trimmed, without_list_number }

@@ -8,11 +8,11 @@ import ../../terms/text as terms {
 }
 import ../choose/blocks { max_lines_between }
 import ../scan { Span }
-import ./entries { place_in }
 import ./entry { Line }
 import ./headings { SideKind, heading_on, side_heading_above }
 import ./links { is_in_link }
 import ./model { are_stamps_of, is_stamp_of, starts_line }
+import ./places { place_of }
 import ./ranges { stamps_in, stamps_in_list }
 import ./stamps { Stamp }
 import ./titles { is_title }
@@ -102,8 +102,8 @@ fn readings_of(text: Str, stamps: [Stamp], part: Span) -> Readings? {
 
   first = try stamps.first_where(stamp => stamp.span.from >= part.from)
   (line, last) = (Line { from: part.from, to: part.to, number: 0 }, stamps[stamps.size - 1])
-  first_place = place_in(text, line, first)
-  match (first_place, if last == first { first_place } else { place_in(text, line, last) }) {
+  first_place = place_of(text, line, first)
+  match (first_place, if last == first { first_place } else { place_of(text, line, last) }) {
     (:start | :either, :end | :either) =>
       :either(titled_after(text, line, first), titled_before(text, line, last))
     (:start | :either, _) => :time_first(titled_after(text, line, first))
@@ -199,5 +199,5 @@ fn is_bare_opening(text: Str, stamps: [Stamp], line: Span) -> Bool {
 
   stamps is [stamp]
     and stamp.seconds == 0
-    and place_in(text, Line { from: line.from, to: line.to, number: 0 }, stamp) is not :middle
+    and place_of(text, Line { from: line.from, to: line.to, number: 0 }, stamp) is not :middle
 }

@@ -5,10 +5,11 @@ import ../../terms/text as terms {
 }
 import ../../terms/times { is_in_sentence, time_at }
 import ../scan { Span }
-import ./entries { ends_with_separator, place_of }
+import ./entries { ends_with_separator }
 import ./entry { Entry, Layout, Line, are_in, is_part_of }
 import ./links { is_in_link }
 import ./model { all_entries, are_items, are_stamps_of, entries_before, entries_of, starts_line }
+import ./places { place_of }
 import ./stamps { Stamp }
 import ./titles { is_title }
 
