@@ -1,6 +1,5 @@
 // Reads the lines that say what kind of list comes next.
 
-import masks
 import ../../terms/text as terms {
   byte_at, has_no_digit, ink_from, is_line, is_line_feed_at, is_on_one_line, line_start,
 }
@@ -56,6 +55,7 @@ pub fn heading_on(text: Str, from: Size) -> Heading? {
   Heading { side: name.side, span: Span { from, to }, is_alone, starts_note }
 }
 
+// Returns the name that the text has at `at`, in any case.
 inline fn name_at(text: [u8], at: Size) -> Name? {
   proved require at <= text.size
   claim if result is some(name) {
@@ -65,11 +65,14 @@ inline fn name_at(text: [u8], at: Size) -> Name? {
   claim never panics
 
   if not may_start_name(text, at) { return none }
-  likeliest = names_with(openings, text, at).trailing_zeros()
-  found = try Name.all.last_items(max(Name.all.size - likeliest, 0))
-    .first_where(name => text[at..].starts_with_no_case_ascii(name.words))
+  found = try Name.all.first_where(name => name.starts(text[at..]))
   proof names_are_words(text, at, found)
   found
+}
+
+// The first letter is only tested by itself for speed.
+inline fn Name.starts(self, text: [u8]) -> Bool {
+  text is [first, ..] and first | 0x20 == @words[0] and text.starts_with_no_case_ascii(@words)
 }
 
 spec fn is_name_at(text: [u8], at: Int, size: Int) -> Bool {
@@ -166,32 +169,28 @@ pub inline fn is_word_byte(byte: u8) -> Bool {
 }
 
 // Few lines are headings, and four letters at either end rule out nearly all the rest.
-pub inline fn may_start_name(text: [u8], at: Size) -> Bool { names_with(openings, text, at) != 0 }
+pub inline fn may_start_name(text: [u8], at: Size) -> Bool {
+  letters_at(text, at) is some(letters) and openings.has(letters)
+}
 
 pub inline fn may_end_side_name(text: [u8], end: Size) -> Bool {
-  names_with(endings, text, end - 4) & side_names != 0
+  letters_at(text, end - 4) is some(letters)
+    and Name.all.any(name => name.side is not none and endings[Int(name)] == letters)
 }
 
 pub inline fn may_end_chapters_name(text: [u8], end: Size) -> Bool {
-  names_with(endings, text, end - 4) & ~side_names != 0
+  letters_at(text, end - 4) is some(letters)
+    and Name.all.any(name => name.side is none and endings[Int(name)] == letters)
 }
 
-// This has a bit for each name.
-type Names = u16
+// Returns four letters as one number, which is the same in any case.
+inline fn letters_at(text: [u8], at: Int) -> u32? { (try text.le32(at)) | 0x2020_2020 }
 
-const side_names: Names = masks.bitmask_x16(k => Name.all.get(k)?.side is not none)
+const openings: [u32; 14] = letters_from(_ => 0)
+const endings: [u32; 14] = letters_from(words => words.size - 4)
 
-// These hold four letters of each name, as a number.
-const openings: [u32; 16] = letters_from(_ => 0)
-const endings: [u32; 16] = letters_from(words => words.size - 4)
-
-fn letters_from(offset: fn(Str) -> Int) -> [u32; 16] {
-  var letters = [u32(0); 16]
+fn letters_from(offset: fn(Str) -> Int) -> [u32; 14] {
+  var letters = [u32(0); 14]
   for i, name in Name.all { letters[i] = name.words.bytes.load_le32(offset(name.words)) }
   letters
-}
-
-inline fn names_with(letters: [u32; 16], text: [u8], at: Int) -> Names {
-  lower_case = (text.le32(at) else return 0) | 0x2020_2020
-  masks.bitmask_x16(k => letters[k] == lower_case)
 }
