@@ -5,7 +5,7 @@ part proofs/set_aside
 import ../../terms/text as terms { share_a_line }
 import ../read/entry { Entry, Layout, are_in }
 import ../read/model { all_entries }
-import ../read/ranges { stamps_in }
+import ../read/ranges { opens_ranges, stamps_in }
 import ../read/side_lists { Head, SideList, all_heads, are_heads_in }
 import ../read/sound { are_sound }
 import ../scan { Span }
@@ -123,7 +123,9 @@ pub inline fn prepare(
   proof sound.entries_are_sound(text, layout)
   if not side_lists.is_empty() { remove_side_lists(edit entries, side_lists) }
   prove entries == (old entries).filter(entry => is_left(entry, side_lists))
-  if layout is :time_last and not entries.is_empty() { entries = ranges.reread(text, entries) }
+  if layout is :time_last and entries.any(entry => opens_ranges(entry.stamp())) {
+    entries = ranges.reread(text, entries)
+  }
 }
 
 fn remove_side_lists(edit entries: List<Entry>, side_lists: [SideList]) {

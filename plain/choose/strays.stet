@@ -7,7 +7,7 @@ import ../read/side_lists { SideList }
 import ../scan
 import ./set_aside { last_before }
 import ./blocks
-import ./stretches { Piece, are_pieces_of }
+import ./stretches { Piece, are_pieces_of, are_pieces_to }
 
 // Strays only matter at the ends of a block.
 pub fn may_be_among(text: Str, entries: [Entry]) -> Bool {
@@ -19,10 +19,7 @@ pub fn may_be_among(text: Str, entries: [Entry]) -> Bool {
   var from: Size = 0
   while from < entries.size {
     to = blocks.end_of(entries, from)
-    if lookalikes.of(text, entries[from].stamp()) is not none
-        or lookalikes.of(text, entries[to - 1].stamp()) is not none {
-      return true
-    }
+    if is_lookalike(text, entries[from]) or is_lookalike(text, entries[to - 1]) { return true }
 
     from = to
   }
@@ -35,76 +32,78 @@ pub inline fn have_room(entries: [Entry]) -> Bool {
   entries is [first, _, .., last] and last.line - first.line != entries.size - 1
 }
 
-// Makes a piece of each entry. A stretch is still whole blocks, less any strays at their ends.
+// Cuts each block into the strays at its ends, one to a piece, and the tracks between them.
 pub fn pieces_of(text: Str, entries: [Entry], side_lists: [SideList]) -> List<Piece> {
   proved require are_in(entries, text)
   claim are_pieces_of(result, entries)
   claim never panics
   claim terminates
 
-  (before, after) = (are_before(text, entries, side_lists), are_after(text, entries, side_lists))
-  var pieces =
-    List.filled_by(entries.size, i => Piece { from: i, to: i + 1, start: :barred, end: :barred })
-  var from: Size = 0
+  sides = sides_of(text, entries, side_lists)
+  var pieces = List<Piece>(), from: Size = 0
   while from < entries.size {
-    invariant are_single(pieces, entries)
+    invariant pieces.size <= from <= entries.size and are_pieces_to(pieces, from)
 
-    to = blocks.end_of(entries, from)
-    for i in from..to {
-      invariant are_single(pieces, entries)
+    end = blocks.end_of(entries, from)
+    var tracks_from = from, tracks_to = end
+    while tracks_from < end and sides[tracks_from].is_before { tracks_from += 1 }
+    while tracks_to > from and sides[tracks_to - 1].is_after { tracks_to -= 1 }
 
-      pieces[i].start = if before[i] { :stray } else { :allowed }
-      if not before[i] { break }
+    while from < end {
+      invariant pieces.size <= from <= end and are_pieces_to(pieces, from)
+
+      to = if tracks_from <= from < tracks_to { tracks_to } else { from + 1 }
+      pieces.push(Piece {
+        from,
+        to,
+        start: if from < tracks_from {
+          :stray
+        } else if from == tracks_from {
+          :allowed
+        } else {
+          :barred
+        },
+        end: if to > tracks_to { :stray } else if to == tracks_to { :allowed } else { :barred },
+      })
+
+      scan.advance(edit from, to)
     }
-
-    for i in reverse from..to {
-      invariant are_single(pieces, entries)
-
-      pieces[i].end = if after[i] { :stray } else { :allowed }
-      if not after[i] { break }
-    }
-
-    scan.advance(edit from, to)
   }
 
   pieces
 }
 
-spec fn are_single(pieces: [Piece], entries: [Entry]) -> Bool {
-  pieces.size == entries.size
-    and (every i, piece in pieces { piece.from == i and piece.to == i + 1 })
-}
+// Says whether an entry would be a stray before an album, and whether it would after one.
+data Sides { is_before: Bool = false, is_after: Bool = false }
 
-// Says which entries would be strays before an album. They're lookalikes as far as a blank line.
-fn are_before(text: Str, entries: [Entry], side_lists: [SideList]) -> List<Bool> {
+// A stray has nothing but lookalikes between it and the blank line.
+fn sides_of(text: Str, entries: [Entry], side_lists: [SideList]) -> List<Sides> {
   proved require are_in(entries, text)
   claim result.size == entries.size
   claim never panics
   claim terminates
 
-  var found = List.filled(entries.size, false)
-  for i in reverse 1..entries.size {
-    found[i - 1] = (found[i] or are_apart(text, entries[i - 1], entries[i], side_lists))
-      and lookalikes.of(text, entries[i - 1].stamp()) is not none
-  }
-
-  found
-}
-
-// Says which entries would be strays after an album.
-fn are_after(text: Str, entries: [Entry], side_lists: [SideList]) -> List<Bool> {
-  proved require are_in(entries, text)
-  claim result.size == entries.size
-  claim never panics
-  claim terminates
-
-  var found = List.filled(entries.size, false)
+  var sides = List.filled(entries.size, Sides {}), last_gap: Size = 0
   for i in 1..entries.size {
-    found[i] = (found[i - 1] or are_apart(text, entries[i - 1], entries[i], side_lists))
-      and lookalikes.of(text, entries[i].stamp()) is not none
+    is_apart = are_apart(text, entries[i - 1], entries[i], side_lists)
+    sides[i].is_after = (is_apart or sides[i - 1].is_after) and is_lookalike(text, entries[i])
+    if not is_apart { continue }
+
+    for k in reverse last_gap..i {
+      if not is_lookalike(text, entries[k]) { break }
+      sides[k].is_before = true
+    }
+
+    last_gap = i
   }
 
-  found
+  sides
+}
+
+inline fn is_lookalike(text: Str, entry: Entry) -> Bool {
+  proved require entry.is_in(text)
+
+  lookalikes.of(text, entry.stamp()) is not none
 }
 
 // Says whether a blank line comes between two entries. A side list counts as one.

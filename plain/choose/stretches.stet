@@ -136,7 +136,7 @@ pub spec fn are_pieces_of(pieces: [Piece], entries: [Entry]) -> Bool {
 }
 
 // Each piece starts where the one before it ends, from 0 to `to`.
-spec fn are_pieces_to(pieces: [Piece], to: Int) -> Bool {
+pub spec fn are_pieces_to(pieces: [Piece], to: Int) -> Bool {
   end_of(pieces, pieces.size) == to
     and (every k, piece in pieces { piece.from == end_of(pieces, k) and piece.to <= to })
     and (every k in 0..pieces.size {
