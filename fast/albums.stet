@@ -1,11 +1,15 @@
 // Says which of a layout's entries are its album. Strays and headings are seldom in the way, and
 // are then left to the plain rules.
 
+part proofs/albums
+
 import ../plain/choose/albums as plain
 import ../plain/choose/durations as plain_durations { slack }
 import ../plain/choose/headed
 import ../plain/choose/set_aside { are_side_lists_in }
-import ../plain/choose/stretches { Piece, adds_up_in, are_pieces_of, whole_blocks }
+import ../plain/choose/stretches {
+  Piece, adds_up_in, are_pieces_of, first_kept, total_from, whole_blocks,
+}
 import ../plain/read/entry { Entry, are_among, are_in, parts_are_in }
 import ../plain/read/side_lists { SideList }
 import ../plain/read/sound { are_sound }
@@ -62,6 +66,7 @@ inline fn longest(entries: [Entry], blocks: [Block], video_seconds: Int) -> [Ent
   claim terminates
 
   proof pieces_are_blocks(entries, pieces, blocks, min(pieces.size, blocks.size))
+  prove are_same_cuts(pieces, blocks)
   var best = entries[..0], oldest: Size = 0, total: i128 = 0
   for i, block in blocks {
     invariant oldest <= i
@@ -81,6 +86,7 @@ inline fn longest(entries: [Entry], blocks: [Block], video_seconds: Int) -> [Ent
     )
 
     prove block.is_of(entries) and block.from == end_of_first(blocks, i)
+    prove pieces[i] == Piece { from: block.from, to: block.to, start: :allowed, end: :allowed }
     if block.starts_list { (oldest, total) = (i, 0) }
     added = entries[block.from..block.to]
     if added.any(entry => entry.seconds == 0 or entry.is_range) {
@@ -89,31 +95,8 @@ inline fn longest(entries: [Entry], blocks: [Block], video_seconds: Int) -> [Ent
     }
 
     total += total_of(added, video_seconds)
-    var from = blocks[oldest].from
-    spec first = oldest
-    while oldest <= i and total - video_seconds > slack(block.to - from, video_seconds) {
-      invariant first <= oldest <= i + 1 and from == end_of_first(blocks, oldest)
-      invariant stretches.longest.given(entries, pieces, video_seconds)
-          .after(i, oldest - first).stretch.first
-        == oldest
-      invariant stretches.longest.given(entries, pieces, video_seconds)
-          .after(i, oldest - first).stretch.total
-        == total
-      invariant if stretches.longest.given(entries, pieces, video_seconds)
-          .after(i, oldest - first).stretch.replaces_best {
-        best.size < block.to - from
-      }
-
-      invariant total == plain_durations.total_of(entries[from..block.to], video_seconds)
-
-      prove blocks[oldest].is_of(entries)
-        and blocks[oldest].from == from
-        and blocks[oldest].to <= block.to
-      total -= total_of(entries[from..blocks[oldest].to], video_seconds)
-      from = blocks[oldest].to
-      oldest += 1
-    }
-
+    (oldest, total) = shortened(entries, blocks, oldest, i, total, video_seconds)
+    from = if oldest <= i { blocks[oldest].from } else { block.to }
     adds_up = video_seconds - total <= slack(block.to - from, video_seconds)
     if adds_up and block.to - from > best.size { best = entries[from..block.to] }
   }
@@ -121,17 +104,42 @@ inline fn longest(entries: [Entry], blocks: [Block], video_seconds: Int) -> [Ent
   best
 }
 
-// Both scans cut the entries in the same places.
-proof fn pieces_are_blocks(entries: [Entry], pieces: [Piece], blocks: [Block], count: Int) {
-  require are_pieces_of(pieces, entries), are_blocks_of(blocks, entries)
-  require every piece in pieces { piece.is_block_of(entries) }
-  require 0 <= count <= min(pieces.size, blocks.size)
-  decreases count
-  claim every k in 0..count {
-    pieces[k].from == blocks[k].from and pieces[k].to == blocks[k].to
+// Drops the oldest blocks of a stretch while it's too long. Returns its first block and its total.
+inline fn shortened(
+  entries: [Entry],
+  blocks: [Block],
+  first: Size,
+  last: Size,
+  sum: i128,
+  video_seconds: Int,
+) -> (Size, i128) {
+  require video_seconds > 0
+  spec pieces = whole_blocks(entries)
+  proved require are_same_cuts(pieces, blocks), first <= last < blocks.size
+  proved require sum == total_from(entries, pieces, first, last, video_seconds)
+  claim first <= result.0 <= last + 1,
+    result.0 == first_kept(entries, pieces, first, last, video_seconds)
+  claim result.1 == total_from(entries, pieces, result.0, last, video_seconds)
+  claim result.0 > last
+    or result.1 - video_seconds <= slack(blocks[last].to - blocks[result.0].from, video_seconds)
+  claim never panics
+  claim terminates
+
+  var oldest = first, total = sum
+  while oldest <= last {
+    invariant first <= oldest <= last + 1
+    invariant total == total_from(entries, pieces, oldest, last, video_seconds)
+    invariant first_kept(entries, pieces, oldest, last, video_seconds)
+      == first_kept(entries, pieces, first, last, video_seconds)
+
+    block = blocks[oldest]
+    prove pieces[oldest].from == block.from
+      and pieces[oldest].to == block.to
+      and pieces[last].to == blocks[last].to
+    if total - video_seconds <= slack(blocks[last].to - block.from, video_seconds) { break }
+    total -= total_of(entries[block.from..block.to], video_seconds)
+    oldest += 1
   }
 
-  claim (count == pieces.size) == (count == blocks.size)
-
-  if count > 0 { pieces_are_blocks(entries, pieces, blocks, count - 1) }
+  (oldest, total)
 }

@@ -130,7 +130,7 @@ inline fn Search.try_durations(
 
   proof plain_durations.total_is_of_tracks(album, @video_seconds)
   choice = Choice { reading: :durations, skipped: album.size - picks.entries().size, picks }
-  prove are_sound(@text, choice.picks.entries())
+  prove @may_return(choice)
   proof offers_durations(@plain_after(layout), entries, album, choice)
 
   // As starting points, the same lines could only win if these have numbers for titles.
@@ -189,6 +189,7 @@ inline fn Search.try_starts(edit self, layouts: Layouts, layout: Size, cuts: [Bl
       continue
     }
 
+    prove @may_return(choice)
     proof offers_starts(previous, entries, extent, ends_in_time, choice)
 
     // After a refusal, a list with no 0:00 may be a second try at the same lines.
@@ -215,7 +216,19 @@ inline fn Search.has_no_rival(self, layouts: Layouts, layout: Size) -> Bool {
 }
 
 inline fn Search.offer(edit self, take choice: Choice, is_headed: Bool, list: [Entry]) {
-  proved require are_sound(@text, choice.picks.entries()), are_in(list, @text)
+  proved require @may_return(choice), are_in(list, @text)
+  claim @has_inputs_of(old self)
+  claim every before: plain.Search {
+    every after: plain.Search {
+      if (old self).keeps_step(before)
+          and is_after_offer(after, before, old choice, list, is_headed) {
+        @keeps_step(after)
+      }
+    }
+  }
+
+  claim never panics
+  claim terminates
 
   if winning_rank(@text, choice, is_headed, list, @rank, @refused_size) is some(rank) {
     (@best, @rank) = (choice, rank)

@@ -16,8 +16,11 @@ spec fn Search.keeps_step(self, other: plain.Search) -> Bool {
 }
 
 spec fn Search.is_best_of(self, choice: Choice, other: plain.Search) -> Bool {
-  choice.is_like(other.best)
-    and choice.is_sound(@text, @side_lists, @video_seconds)
+  choice.is_like(other.best) and @may_return(choice)
+}
+
+spec fn Search.may_return(self, choice: Choice) -> Bool {
+  choice.is_sound(@text, @side_lists, @video_seconds)
     and fit(choice.picks.entries(), choice.reading, @video_seconds)
 }
 
@@ -90,6 +93,8 @@ spec fn is_after_offer(
   won = winning_rank(search.text, choice, is_headed, list, search.rank, search.refused_size)
   rank = won else return next == search
   choice.is_like(next.best)
+    and (next.text, next.side_lists, next.video_seconds)
+      == (search.text, search.side_lists, search.video_seconds)
     and next.rank == rank
     and next.reason == search.reason
     and next.refused_size == search.refused_size

@@ -75,10 +75,13 @@ pub fn under_heading(
   claim never panics
   claim terminates
 
-  pieces = whole_blocks(entries).map(block => {
-    is_first = headed.is_headed(text, entries[block.from], side_lists)
-    stretches.Piece { ..block, start: if is_first { :heading } else { :barred } }
-  })
+  var pieces = whole_blocks(entries)
+  for i in 0..pieces.size {
+    invariant are_pieces_of(pieces, entries)
+
+    is_first = headed.is_headed(text, entries[pieces[i].from], side_lists)
+    pieces[i].start = if is_first { :heading } else { :barred }
+  }
 
   longest = stretches.longest(entries, pieces, video_seconds)
   album = without_strays(text, longest, side_lists, video_seconds) else longest

@@ -128,15 +128,27 @@ pub inline fn prepare(
   }
 }
 
+// This is `retain`, which the prover can't follow in code that a spec function calls.
 fn remove_side_lists(edit entries: List<Entry>, side_lists: [SideList]) {
   proved require are_in_order(side_lists)
-  claim entries == (old entries).filter(entry => is_left(entry, side_lists))
+  spec given = old entries
+  claim entries == given.filter(entry => is_left(entry, side_lists))
   claim never panics
   claim terminates
 
-  entries.retain(
-    entry => is_outside(entry.time.from, side_lists) and is_outside(entry.title.from, side_lists)
-  )
+  var kept: Size = 0
+  for i in 0..entries.size {
+    invariant kept <= i and entries.size == given.size and entries[i..] == given[i..]
+    invariant entries[..kept] == given[..i].filter(entry => is_left(entry, side_lists))
+
+    entry = entries[i]
+    if is_outside(entry.time.from, side_lists) and is_outside(entry.title.from, side_lists) {
+      entries[kept] = entry
+      kept += 1
+    }
+  }
+
+  entries.truncate(kept)
 }
 
 fn is_outside(at: Size, side_lists: [SideList]) -> Bool {

@@ -1,6 +1,8 @@
 // Searches for a stretch of entries that adds up to the video's length, with one running sum. Its
 // caller says where a stretch may start and end, by how it cuts the entries into pieces.
 
+part proofs/stretches
+
 import ../read/entry { Entry, is_part_of, slice_is_part }
 import ./blocks
 import ./durations { slack, total_of }
@@ -79,18 +81,7 @@ pub fn longest(entries: [Entry], pieces: [Piece], video_seconds: Int) -> [Entry]
     stretch.adds_up &= piece.end is :stray
     if stretch.adds_up or piece.end is :barred { continue }
 
-    while stretch.first <= i {
-      invariant stretch.first <= i + 1
-        and stretch.total
-          == total_of(entries[end_of(pieces, stretch.first)..piece.to], video_seconds)
-
-      first = pieces[stretch.first]
-      if keeps(first, entries, piece.to, stretch.total, video_seconds) { break }
-      stretch.total -= total_of(entries[first.from..first.to], video_seconds)
-      stretch.replaces_best &= first.start is :stray
-      stretch.first += 1
-    }
-
+    stretch.shorten(entries, pieces, i, video_seconds)
     if stretch.first > i { continue }
     found = entries[pieces[stretch.first].from..piece.to]
     stretch.adds_up = (stretch.total - video_seconds).abs() <= slack(found.size, video_seconds)
@@ -101,6 +92,38 @@ pub fn longest(entries: [Entry], pieces: [Piece], video_seconds: Int) -> [Entry]
   }
 
   best
+}
+
+// Drops pieces from the start of a stretch that ends with pieces[last], up to one that it keeps.
+fn Stretch.shorten(edit self, entries: [Entry], pieces: [Piece], last: Size, video_seconds: Int) {
+  require video_seconds > 0
+  proved require are_pieces_of(pieces, entries), @first <= last < pieces.size
+  proved require @total == total_from(entries, pieces, @first, last, video_seconds)
+  claim @first == first_kept(entries, pieces, old @first, last, video_seconds)
+  claim old @first <= @first <= last + 1
+  claim @total == total_from(entries, pieces, @first, last, video_seconds)
+  claim if @replaces_best {
+    old @replaces_best and (@first == old @first or pieces[old @first].start is :stray)
+  }
+
+  claim never panics
+  claim terminates
+
+  while @first <= last {
+    invariant old @first <= @first <= last + 1
+    invariant @total == total_from(entries, pieces, @first, last, video_seconds)
+    invariant first_kept(entries, pieces, @first, last, video_seconds)
+      == first_kept(entries, pieces, old @first, last, video_seconds)
+    invariant if @replaces_best {
+      old @replaces_best and (@first == old @first or pieces[old @first].start is :stray)
+    }
+
+    first = pieces[@first]
+    if keeps(first, entries, pieces[last].to, @total, video_seconds) { return }
+    @total -= total_of(entries[first.from..first.to], video_seconds)
+    @replaces_best &= first.start is :stray
+    @first += 1
+  }
 }
 
 // Says whether a stretch that ends at `to`, with this total, keeps its first piece.
@@ -120,40 +143,4 @@ inline fn keeps(first: Piece, entries: [Entry], to: Size, total: i128, video_sec
       not is_too_long and video_seconds - rest > slack(to - first.to, video_seconds)
     }
   }
-}
-
-// The stretch is a part of the entries, and within 5% of the video's length.
-pub spec fn adds_up_in(stretch: [Entry], entries: [Entry], video_seconds: Int) -> Bool {
-  require video_seconds > 0
-
-  is_part_of(stretch, entries)
-    and stretch.size <= entries.size
-    and (total_of(stretch, video_seconds) - video_seconds).abs() <= video_seconds / 20
-}
-
-pub spec fn are_pieces_of(pieces: [Piece], entries: [Entry]) -> Bool {
-  are_pieces_to(pieces, entries.size)
-}
-
-// Each piece starts where the one before it ends, from 0 to `to`.
-pub spec fn are_pieces_to(pieces: [Piece], to: Int) -> Bool {
-  end_of(pieces, pieces.size) == to
-    and (every k, piece in pieces { piece.from == end_of(pieces, k) and piece.to <= to })
-    and (every k in 0..pieces.size {
-      every j in 0..k { pieces[j].to <= pieces[k].from }
-    })
-}
-
-// Returns where the first `count` pieces end.
-pub spec fn end_of(pieces: [Piece], count: Int) -> Int {
-  require 0 <= count <= pieces.size
-
-  if count == 0 { 0 } else { pieces[count - 1].to }
-}
-
-pub spec fn Piece.is_block_of(self, entries: [Entry]) -> Bool {
-  @to <= entries.size
-    and @to == blocks.end_of(entries, @from)
-    and @start is :allowed
-    and @end is :allowed
 }
