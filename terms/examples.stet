@@ -12,4 +12,7 @@ claim is_in_sentence("At 0:00, we chop.", 3)
 claim is_in_sentence("See (1:30) to learn", 5)
 claim is_in_sentence("в 1:30 я", 3)
 claim is_in_sentence("See 1:30 www.a for more", 4), not is_in_sentence("Soup 1:30 www.a", 5)
+claim is_in_sentence("See 1:30 www.a for more at www.b", 4)
+claim is_in_sentence("See 1:30 www.a for (more) soup", 4)
+claim is_in_sentence("See 1:30 www.a (or) not", 4), not is_in_sentence("Soup 1:30 www.a (hot)", 5)
 claim not is_in_sentence("1:30 Soup", 0), not is_in_sentence("Soup 1:30", 5)

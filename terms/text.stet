@@ -53,6 +53,19 @@ pub spec fn has_no_space(text: [u8], from: Int, to: Int) -> Bool {
   every at in from..to { byte_at(text, at) is not ' ' | '\t'..='\r' }
 }
 
+// Whatever isn't decoration in from..to follows the opening of a link, with no space between.
+pub spec fn has_only_links(text: [u8], from: Int, to: Int, limit: Int) -> Bool {
+  every at in from..to {
+    not is_ink_at(text, at) or follows_link_opening(text, from, at, limit)
+  }
+}
+
+pub spec fn follows_link_opening(text: [u8], from: Int, at: Int, limit: Int) -> Bool {
+  any start in from..at + 1 {
+    opens_link(text, start, limit) and has_no_space(text, start, at + 1)
+  }
+}
+
 // A title with one of these in it needs a closer look.
 pub spec fn is_special_at(text: [u8], at: Int) -> Bool {
   is_bracket_at(text, at) or is_link_hint_at(text, at)

@@ -5,7 +5,7 @@ part examples
 
 import ./text as terms {
   byte_at, has_no_colon, line_start, ink_before, ink_from, is_colon_at, is_digit_at,
-  is_line_feed_at, has_no_space, line_end, opens_link,
+  is_line_feed_at, has_only_links, line_end, opens_link,
 }
 
 // Returns the seconds of the time that's written from `at` on, as m:ss or h:mm:ss. The end of a
@@ -57,8 +57,8 @@ pub spec fn has_word_before(text: [u8], at: Int) -> Bool {
   is_word_edge(text, end - 1) and not is_heading and not may_be_title
 }
 
-// A link, a remark in brackets and the "to" of a range don't count. A link that doesn't start with
-// "http" does count, unless its line ends in a link or goes on to a bracket.
+// A remark in brackets, anything from "http" on and the "to" of a range don't count. Nor do other
+// links, if no word comes after them but in such a remark.
 pub spec fn has_word_after(text: [u8], end: Int) -> Bool {
   at = ink_from(text, end)
   is_word_edge(text, at)
@@ -68,12 +68,21 @@ pub spec fn has_word_after(text: [u8], end: Int) -> Bool {
     and not (appears_at(text, "to", at) and is_digit_at(text, ink_from(text, at + 2)))
 }
 
+// The rest of the line is links, and then perhaps a remark in brackets.
 pub spec fn starts_closing_links(text: [u8], at: Int) -> Bool {
   end = line_end(text, at)
   opens_link(text, at, end)
-    and ((any from in at..end {
-      opens_link(text, from, end) and has_no_space(text, from, ink_before(text, end))
-    }) or (any i in at..end { byte_at(text, i) is '(' | '[' }))
+    and (any next in at..end + 1 {
+      has_only_links(text, at, next, end) and (next == end or is_in_brackets(text, next, end))
+    })
+}
+
+// A bracket opens directly before `from`, and another closes before `to` and any whitespace there.
+pub spec fn is_in_brackets(text: [u8], from: Int, to: Int) -> Bool {
+  byte_at(text, from - 1) is '(' | '['
+    and (any last in from..to {
+      byte_at(text, last) is ')' | ']' and (every at in last + 1..to { byte_at(text, at) <= ' ' })
+    })
 }
 
 // `at` is ink, so it's part of a word unless it's part of a number or the end of the line.

@@ -1,6 +1,6 @@
 // What a link does to the times on its line. tests/links.tests has what it does to a title.
 
-import ./helpers { answer, expect_answer, filled, menu, menu_chapters }
+import ./helpers { answer, expect_answer, filled, menu, menu_chapters, spaces }
 
 test "nothing inside a link is a time" {
   link = "https://a.example/?q={each("John+3:16", "John%203:16")}"
@@ -77,6 +77,21 @@ test "it's still one if it goes on to another link, or to brackets" {
     "See 0:00 www.a.example for (more) soup / Or 4:10 www.a.example for (more) pie",
   )
   expect answer(lines, 900) == "no_list"
+}
+
+// The claim about sentences takes a link to run on to the next ASCII whitespace.
+test "it's still one if a bracket or another kind of space ends the link" {
+  for space in spaces { expect_sentences("www.a.example{space}for{space}more") }
+
+  expect_sentences(each("<www.a.example>for", "【www.a.example】for", "\{www.a.example}for"))
+}
+
+test "it's still one if what follows the time only starts like a link" {
+  expect_sentences(each("www.?", "HTTP://?", "www.? (more)", "www.a.example www.?"))
+}
+
+fn expect_sentences(after: Str) {
+  expect answer("See 0:00 {after} / Or 4:10 {after}", 900) == "no_list"
 }
 
 test "a line with no title but a link is read as it's written" {

@@ -4,7 +4,8 @@ part proofs/links
 
 import unicode
 import ../../terms/text as terms {
-  byte_at, has_no_space, ink_before, ink_from, is_ink_at, is_link_hint_at, opens_link,
+  byte_at, has_no_space, has_only_links, ink_before, ink_from, is_ink_at, is_link_hint_at,
+  opens_link,
 }
 import ../scan { Span }
 import ./titles { is_title, with_marks }
@@ -126,17 +127,18 @@ fn links_on(text: Str, line: Span) -> List<Span> {
 pub inline fn skip_links(text: Str, words: Span) -> Size {
   proved require words.is_in(text)
   claim words.from <= result, text.is_boundary(result)
-  claim result == words.from
-    or (any from in words.from..result {
-      opens_link(text, from, words.to) and has_no_space(text, from, ink_before(text, result))
-    })
-
+  claim result == words.from or opens_link(text, words.from, words.to)
+  claim has_only_links(text, words.from, result, words.to)
   claim never panics
   claim terminates
 
   var at = words.from
   if not starts_with_link(text, words) { return at }
   for link in links_in(text, words) {
+    invariant words.from <= at
+      and text.is_boundary(at)
+      and has_only_links(text, words.from, at, words.to)
+
     if link.from > at { break }
     at = scan.skip_decoration(text, link.to)
   }

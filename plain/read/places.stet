@@ -1,7 +1,7 @@
 // Says where a stamp stands in its line, and so which side of it the title is on.
 
 import ../../terms/text as terms { ink_from, is_line_feed_at, line_end }
-import ../../terms/times { is_in_sentence, starts_closing_links }
+import ../../terms/times { is_in_brackets, is_in_sentence, starts_closing_links }
 import ../scan { Span }
 import ./entry { Line }
 import ./links { skip_links }
@@ -143,6 +143,7 @@ inline fn has_scheme(text: [u8], words: Span) -> Bool {
 // The words run to the end of their line, and their opening bracket was trimmed as decoration.
 inline fn is_bracketed(text: [u8], words: Span) -> Bool {
   require words.to <= text.size
+  claim if result { is_in_brackets(text, words.from, words.to) }
 
   text[..words.from] is [.., '(' | '['] and text[words.from..words.to].trim_end() is [.., ')' | ']']
 }
