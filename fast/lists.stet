@@ -129,9 +129,8 @@ inline fn Search.try_durations(
   picks = durations.tracks_of(album, @video_seconds) else return :open
 
   proof plain_durations.total_is_of_tracks(album, @video_seconds)
+  proof tracks_are_sound(@text, album, @video_seconds)
   choice = Choice { reading: :durations, skipped: album.size - picks.entries().size, picks }
-  prove are_sound(@text, choice.picks.entries())
-  prove add_up(choice.picks.entries(), :durations, @video_seconds)
   prove @may_return(choice)
   proof offers_durations(@plain_after(layout), entries, album, choice)
 

@@ -75,6 +75,11 @@ proof fn layout_is_ready(search: Search, layouts: Layouts, layout: Int) {
   entries_left_are_sound(search.text, Layout.all[layout], search.side_lists)
 }
 
+proof fn tracks_are_sound(text: Str, album: [Entry], video_seconds: Int) {
+  require video_seconds > 0, are_sound(text, album)
+  claim are_sound(text, plain_durations.tracks_in(album, video_seconds))
+}
+
 proof fn ranks_agree(text: Str, choice: Choice, other: plain.Choice) {
   require choice.is_like(other), are_sound(text, choice.picks.entries())
   claim drafts.are_titled_in(other.drafts, text),

@@ -54,11 +54,14 @@ pub spec fn is_left(entry: Entry, side_lists: [SideList]) -> Bool {
 pub spec fn entries_left(text: Str, layout: Layout, side_lists: [SideList]) -> [Entry] {
   opaque
 
-  outside = all_entries(text, layout).filter(entry => is_left(entry, side_lists))
-  if layout is :time_last and are_in(outside, text) {
-    ranges.reread(text, outside)
+  with_ranges(text, layout, all_entries(text, layout).filter(entry => is_left(entry, side_lists)))
+}
+
+spec fn with_ranges(text: Str, layout: Layout, entries: [Entry]) -> [Entry] {
+  if layout is :time_last and are_in(entries, text) {
+    ranges.reread(text, entries)
   } else {
-    outside
+    entries
   }
 }
 
@@ -108,4 +111,7 @@ pub proof fn corrections_are_in(text: Str, side_lists: [SideList]) {
 pub proof fn no_heads_change_nothing(text: Str, video_seconds: Int) {
   require all_heads(text).is_empty()
   claim side_lists_of(text, video_seconds).is_empty(), are_side_lists_in([], text)
+  claim every layout: Layout {
+    entries_left(text, layout, []) == with_ranges(text, layout, all_entries(text, layout))
+  }
 }
