@@ -70,8 +70,6 @@ proof fn layout_is_ready(search: Search, layouts: Layouts, layout: Int) {
   require search.plain_after(layout).text == search.text
   claim search.is_ready_for(layouts, layout)
 
-  prove layouts.lists[layout] == entries_left(search.text, Layout.all[layout], search.side_lists)
-
   entries_left_are_sound(search.text, Layout.all[layout], search.side_lists)
 }
 

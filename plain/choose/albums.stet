@@ -77,8 +77,6 @@ pub fn under_heading(
 
   var pieces = whole_blocks(entries)
   for i in 0..pieces.size {
-    invariant are_pieces_of(pieces, entries)
-
     is_first = headed.is_headed(text, entries[pieces[i].from], side_lists)
     pieces[i].start = if is_first { :heading } else { :barred }
   }

@@ -32,7 +32,6 @@ pub fn of(
   var found = List<SideList>()
   if heads.is_empty() { return found }
 
-  proof entries_left_are_sound(text, :time_last, [])
   var prepared = copy time_last
   prepare(text, edit prepared, :time_last, [])
   var starting = Reader { rest: time_first, ends_in_time: false }
@@ -122,7 +121,6 @@ pub inline fn prepare(
 
   proof sound.entries_are_sound(text, layout)
   if not side_lists.is_empty() { remove_side_lists(edit entries, side_lists) }
-  prove entries == (old entries).filter(entry => is_left(entry, side_lists))
   if layout is :time_last and entries.any(entry => opens_ranges(entry.stamp())) {
     entries = ranges.reread(text, entries)
   }

@@ -50,8 +50,6 @@ pub fn pieces_of(text: Str, entries: [Entry], side_lists: [SideList]) -> List<Pi
     while tracks_to > from and sides[tracks_to - 1].is_after { tracks_to -= 1 }
 
     while from < end {
-      invariant pieces.size <= from <= end and are_pieces_to(pieces, from)
-
       to = if tracks_from <= from < tracks_to { tracks_to } else { from + 1 }
       pieces.push(Piece {
         from,

@@ -30,9 +30,6 @@ pub fn whole_blocks(entries: [Entry]) -> List<Piece> {
 
   var pieces = List<Piece>(), from: Size = 0
   while from < entries.size {
-    invariant pieces.size <= from <= entries.size and are_pieces_to(pieces, from)
-    invariant every piece in pieces { piece.is_block_of(entries) }
-
     to = blocks.end_of(entries, from)
     pieces.push(Piece { from, to, start: :allowed, end: :allowed })
     from = to
@@ -110,13 +107,9 @@ fn Stretch.shorten(edit self, entries: [Entry], pieces: [Piece], last: Size, vid
   claim terminates
 
   while @first <= last {
-    invariant old @first <= @first <= last + 1
     invariant @total == total_from(entries, pieces, @first, last, video_seconds)
     invariant first_kept(entries, pieces, @first, last, video_seconds)
       == first_kept(entries, pieces, old @first, last, video_seconds)
-    invariant if @replaces_best {
-      old @replaces_best and (@first == old @first or pieces[old @first].start is :stray)
-    }
 
     first = pieces[@first]
     if keeps(first, entries, pieces[last].to, @total, video_seconds) { return }

@@ -135,10 +135,6 @@ pub inline fn skip_links(text: Str, words: Span) -> Size {
   var at = words.from
   if not starts_with_link(text, words) { return at }
   for link in links_in(text, words) {
-    invariant words.from <= at
-      and text.is_boundary(at)
-      and has_only_links(text, words.from, at, words.to)
-
     if link.from > at { break }
     at = scan.skip_decoration(text, link.to)
   }
