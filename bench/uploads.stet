@@ -1,4 +1,4 @@
-// Makes up a day's uploads, in the proportions that TICKET.md gives.
+// Makes up a day's uploads, in the proportions that `Kind` gives.
 
 import random { Rng }
 import ./words { Language }

@@ -14,7 +14,7 @@ import ../plain/read/model {
 }
 import ../plain/read/places { Before, Place }
 import ../plain/read/side_lists {
-  Head, SideList, all_heads, head_above, head_at, head_on, heads_before, listed,
+  Head, SideList, all_heads, head_above, head_on, heads_before, listed,
 }
 import ../plain/read/titles as plain_titles { is_list_number, trimmed }
 import ../plain/read/stamps { Stamp, outside }

@@ -19,7 +19,7 @@ import ../plain/choose/albums as plain_albums
 import ../plain/read/side_lists { SideList }
 import ../plain/read/sound { are_sound }
 import ../plain/choose/reasons { NoChapters }
-import ../plain/read/entry { Entry, Layout, are_among, are_in, parts_are_in }
+import ../plain/read/entry { Entry, Layout, are_in }
 import ../plain/read/titles { is_list_number }
 import ./albums
 import ./entries { Layouts }

@@ -1,7 +1,6 @@
 // Turns the timed lines that were set aside into moments.
 
 import ../chapters { Chapter, Moment, are_in_order, divide_the_video, falls_in, is_written_in }
-import ../terms/text as terms { share_a_line }
 import ./choose/set_aside { are_side_lists_in }
 import ./read/links { finished_title }
 import ./read/lookalikes

@@ -1,7 +1,7 @@
 // Says which of a layout's entries are its album, whose times are durations. The evidence for that
 // reading is that they add up to the video's length.
 
-import ../read/entry { Entry, are_in, part_of_part, parts_are_in }
+import ../read/entry { Entry, are_in, part_of_part }
 import ../read/lookalikes
 import ../read/side_lists { SideList }
 import ./blocks
@@ -10,7 +10,7 @@ import ./headed
 import ./noise
 import ./set_aside { are_side_lists_in }
 import ./strays
-import ./stretches { adds_up_in, are_pieces_of, whole_blocks }
+import ./stretches { adds_up_in, whole_blocks }
 
 // The album is the longest stretch that adds up, without its strays if it can spare them. But one
 // under a chapters heading comes before any other. The result is empty if there's no album.
@@ -35,7 +35,8 @@ pub fn find(text: Str, entries: [Entry], side_lists: [SideList], video_seconds: 
   under_heading(text, entries, side_lists, video_seconds) else album
 }
 
-// Returns none if there are no strays, or if nothing adds up once the spare ones are left out.
+// Returns none if no block could have a stray, or if nothing adds up once the spare ones are left
+// out.
 pub fn without_strays(
   text: Str,
   entries: [Entry],

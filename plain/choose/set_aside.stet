@@ -32,6 +32,7 @@ pub fn of(
   var found = List<SideList>()
   if heads.is_empty() { return found }
 
+  // No side list is known yet, so every line counts here.
   var prepared = copy time_last
   prepare(text, edit prepared, :time_last, [])
   var starting = Reader { rest: time_first, ends_in_time: false }

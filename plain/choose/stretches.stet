@@ -47,7 +47,8 @@ pub data Stretch {
   replaces_best: Bool = false,
 }
 
-// Returns the longest stretch that adds up, or the first in a tie. It's empty if there's none.
+// Returns the longest stretch that adds up, or the first in a tie, unless a later one spares its
+// strays. It's empty if there's none. No stretch holds a 0:00 or a range.
 pub fn longest(entries: [Entry], pieces: [Piece], video_seconds: Int) -> [Entry] {
   from entries
   require video_seconds > 0

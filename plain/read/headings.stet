@@ -1,7 +1,7 @@
 // Reads the lines that say what kind of list comes next.
 
 import ../../terms/text as terms {
-  byte_at, has_no_digit, ink_from, is_line, is_line_feed_at, is_on_one_line, line_start,
+  byte_at, has_no_digit, ink_from, is_line, is_line_feed_at, is_on_one_line,
 }
 import ../scan { Span }
 
