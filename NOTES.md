@@ -26,7 +26,7 @@ Times and titles:
 - A line with only a number of up to three digits and then a time, such as `1. 0:00` or `#1 - 0:00`, counts as a bare time, whose title is on the line beside it. Its list keeps the numbers as titles if that gives more chapters, as when some of them have no such line. Verses among them, such as `John 3:16`, don't count toward that. If it has no 0:00, and was refused with its numbers as titles and those verses as lines, it stays refused.
 - A line beside a bare time can be its title if it has no times but verses. Digits and colons that aren't a time, such as `16:9`, may be in it.
 - A list on one line needs three times, with punctuation after each title.
-- A title loses the decoration and emoji at its ends, and a number that starts its line. Paired brackets, and marks such as those of `C++`, `B♭` and `.NET`, stay. So do empty pairs that touch its last word, as in `main()` and `int[][]`, but not one after a space.
+- A title loses the decoration and emoji at its ends, and a number that starts its line. Paired brackets stay, and so do the last marks of `C++` and `B♭`, the first mark of `.NET` if a space comes before it, and empty pairs that touch its last word, as in `main()` and `int[][]`, but not one after a space.
 - A line whose title would be nothing but decoration or emoji is ignored, and isn't counted in `skipped`.
 
 Links:

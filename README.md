@@ -61,7 +61,7 @@ If there are no chapters, it fails with a `NoChapters`:
 | `:poor_coverage` | The times run from 25:19 to 25:23 in a video of two hours. |
 | `:only_corrections` | `Correction: 5:12 I meant grams`, with no other time |
 
-It reads `0:00 Intro`, `1. Intro (0:00)`, `0:00 - 1:30 Intro`, a time on the line above or below its title, and `0:00 Intro | 1:30 Soup | 4:10 Pie`, with bullets, brackets, dashes or emoji around them. A title on its own line may hold a verse or the like of `16:9`, but no other time. NOTES.md has the rules that it decides by.
+It reads `0:00 Intro`, `1. Intro (0:00)`, `0:00 - 1:30 Intro`, a time on the line above or below its title, and `0:00 Intro | 1:30 Soup | 4:10 Pie`, with bullets, brackets, dashes or most emoji around them. A title on its own line may hold a verse or the like of `16:9`, but no other time. NOTES.md has the rules that it decides by.
 
 ## Links
 Links are left out of the titles of chapters and moments, so `1:32 Soup - https://a.example/soup` and `[1:32](https://a.example/?t=92) Soup` are both titled Soup. Nothing inside a link is a time, and a link directly after a time doesn't cost the line its title or its chapter.
@@ -85,27 +85,56 @@ The last three head a side list, whose first line may also follow the heading's 
 A line that starts a side list with `Correction:` or `Music:` is a note. If notes stand directly between two timed lines, the upper of which is in no side list, and all those times rise, each note is a side list by itself. So `0:00 Intro`, `Correction: 0:50 Salt` and `1:32 Soup`, on three lines, are two chapters and a correction.
 
 ## Limits
-A description can't always settle what its writer meant. Here " / " separates lines.
-- **The thresholds are judgment,** and prefer missing a list to inventing one. `0:45 Soup / 7:10 Pie` is refused.
-- **The words that give lookalikes away are English,** though titles may be in any language. `Juan 3:16 / Romanos 8:28 / Mateo 11:28` is a list if it covers the video. Times need ASCII digits and colons, so `1：30` isn't one.
-- **A sentence that starts or ends with a time can be a chapter,** as in `0:00 Intro / 3:05 is the best bit`. A word such as `to` before the time only counts in lower case, so `SKIP TO 8:01` can be one too.
-- **A verse or a sentence directly under a list can join it,** if the list starts at 0:00, as in `Intro 0:00 / Soup 1:32 / John 3:16`. So can a time of day that isn't a quarter hour, such as `8:05 PM Live`.
-- **A schedule that starts before 17:00 can join a list** that starts at 0:00, as in `0:00 Intro / 1:32 Soup / (blank) / 9:00 Keynote / 12:30 Lunch`. From 17:00 on it's the other way round, and `17:00 Outro` in that place is dropped without being counted.
-- **A mistyped time costs its chapter,** and is counted in `skipped`. Beside a break in a list's last three lines it may end the list, and then isn't: `0:00 Intro / 1:32 Soup / 2:10 Pie / (blank) / 0:20 Tea / 5:10 Outro` ends with Pie.
-- **A line with two times may be read by the wrong one.** `2:05 - 2:50 PM Keynote` starts a chapter at 2:05, and both `Mark 1:31 - 4:10` and `Soup 1:30 (4:10)` start one at 4:10. In a list that begins with a range from 0:00, that `Mark` starts at 1:31.
-- **With words on both sides of a time, its title is the later ones.** `Intro / 0:00 / Soup / 1:30 / Thanks` is titled Soup and Thanks.
-- **Adding up is enough for durations.** `18:00 Doors / 19:30 Show` is a list in a video of 37:30. And a track that fills 95% of its video is taken for the total, so `Suite 9:30 / Coda 0:31` is refused in one of 10:00. A sentence such as `Sorry for the glitch at 0:09` can be a track too, unless a blank line sets it apart.
-- **A last line that ends in a time is dropped after a list's only break,** and isn't counted, since it has the shape of a result such as `Kiel - Flensburg 28:25`. `Intro 0:00 / Soup 1:32 / (blank) / Outro 6:00` ends with Soup, though `6:00 Outro` would be kept. A note is a break too, so `Intro 0:00 / Soup 1:32 / Correction: 1:50 Salt / Pie 4:10` ends with Soup.
-- **Words after a `www.` link make a sentence of its line.** `Intro 0:00 / Soup 1:32 www.a.example by Ann / Pie 4:10` loses Soup, though with `https://a.example` it doesn't.
-- **A numbered list keeps its numbers as titles if one of its lines has no other.** `1. 0:00 / Intro / 2. 1:32 / 3. 4:10 / Pie` is titled `1.`, `2.` and `3.`. With no 0:00, one whose titles end in verses may be refused, as `1. 3:45 / John 3:16 / 2. 4:10 / Noon / 3. 2:05 / Dusk` is in a video of 10:00.
-- **A link stays if it has words on both sides,** as in `1:32 See https://a.example for more`, since a title is one span of the description. For the same reason `1:32 Soup (recipe: https://a.example)` is titled `Soup (recipe`.
-- **A link between a range's two times parts them,** unless it's in Markdown, as in `[0:00](https://a.example) - [1:32] Intro`. `0:00 https://a.example - 1:32 Intro` is titled `1:32 Intro`.
-- **A title that's nothing but links stays as it is,** as in `1:32 https://a.example`, since its chapter or moment would otherwise have none.
-- **The headings are English.** Under `Korrektur`, `5:12 Gramm` joins the list above it.
-- **Highlights that begin after the last chapter's time still join a list** from 0:00, as in `0:00 Intro / 1:32 Soup / Highlights / 5:30 Cat`. So does music.
-- **A further correction directly under a note becomes a chapter,** if the note is directly under a list and the times rise, as in `0:00 Intro / 1:32 Soup / Correction: 5:12 Grams / 6:10 Salt`. It stays a correction with a blank line above the note, or with `Corrections:`.
-- **A heading is taken at its word.** `Chapters / Part one / 0:00 / Intro / 1:32 / Soup` is titled Part one and Intro, since that reading begins directly under the heading.
-- **A list that starts after 0:00 gets no opening chapter,** since nothing could be its title. The first chapter of `0:45 Soup / 1:10 Pie / 2:00 Tea` starts at 0:45.
+A description can't always settle what its writer meant. Here " / " separates lines, and a video lasts 15 minutes unless it says otherwise.
+
+**A list may be missed.**
+- The thresholds are judgment, and prefer missing a list to inventing one. `0:45 Soup / 7:10 Pie` is refused. So are round times with no 0:00, as in `Chapters / 1:00 Warm-up / 5:00 Squats / 10:00 Cool down`, and sections that share their times with their first parts, as in `0:00 Soup / - 0:00 Stock / 4:10 Pie / - 4:10 Crust`.
+- Some signs, such as `»`, `ℹ️`, `©️` and `™️`, count as words and not as decoration. They can cost a line or a heading, and `» 0:00 Intro / » 1:32 Soup / » 4:10 Pie` is refused.
+- Times need ASCII digits and colons, so `1：30` isn't one.
+- With no 0:00, a numbered list whose titles end in verses may be refused, as `1. 3:45 / John 3:16 / 2. 4:10 / Noon / 3. 2:05 / Dusk` is in a video of 10:00.
+
+**Other times may become chapters.**
+- The words that give a verse or a time of day away are English, though titles may be in any language. `Juan 3:16 / Romanos 8:28 / Mateo 11:28` is a list if it covers the video.
+- A schedule is a list if its times have seconds, or it starts in the hour after midnight, as `00:00 UTC Doors / 01:10 UTC Show / 02:25 UTC Encore` does.
+- A sentence can be a chapter if its time is at one end or follows a number, as in `0:00 Intro / 3:05 is the best bit` and `0:00 Intro / On PS5 1:32 looks great`. A word such as `to` only gives it away in lower case, so `SKIP TO 8:01` can be one too.
+- A list from 0:00 can take in a verse, a sentence or a time such as `8:05 PM` directly under it, as in `Intro 0:00 / Soup 1:32 / John 3:16`. It can take in a schedule that starts before 17:00 too, as in `0:00 Intro / 1:32 Soup / (blank) / 9:00 Keynote / 12:30 Lunch`.
+- An unrelated list can replace a last chapter. `0:00 Intro / 1:32 Soup / 8:10 Outro / (blank) / Gear / 2:05 Pan / 3:20 Pot / 5:20 Oven` loses Outro, and gains the rest.
+
+**A chapter may be lost, and `skipped` may not show it.**
+- A time that's out of order is counted, but what isn't a time at all isn't. `0:00 Intro / 1:32 Soup / 4:70 Pie / 6:10 Tea` just loses Pie. Beside a break in a list's last three lines, a mistake may end the list, so `0:00 Intro / 1:32 Soup / 2:10 Pie / (blank) / 0:20 Tea / 5:10 Outro` ends with Pie.
+- A line with words on both sides of its time is a sentence, as `Pie 4:10 #cooking` and `Pie 4:10 - end` are. Words after a `www.` link make one too, so `Intro 0:00 / Soup 1:32 www.a.example by Ann / Pie 4:10` loses Soup, though with `https://a.example` it doesn't.
+- A last line that ends in a time is dropped after a list's only break, since it has the shape of a result such as `Kiel - Flensburg 28:25`. `Intro 0:00 / Soup 1:32 / (blank) / Outro 6:00` ends with Soup, though `6:00 Outro` would be kept. A note is a break too, so `Intro 0:00 / Soup 1:32 / Correction: 1:50 Salt / Pie 4:10` ends with Soup.
+- After a break, a last section is dropped if it starts on a quarter hour from 17:00 on, as `17:00 Outro` does, or if each title holds the letters `score`, as `4:10 Underscores in Python` does.
+- A list on one line can't go on to a second, so `0:00 Intro | 1:32 Soup | 2:10 Pie / 4:10 Tea | 5:10 Outro` ends with Pie.
+- A list that starts after 0:00 gets no opening chapter, since nothing could be its title. The first chapter of `0:45 Soup / 1:10 Pie / 2:00 Tea` starts at 0:45.
+
+**A chapter may get the wrong time, or another's title.**
+- A line with two times may be read by the wrong one. `2:05 - 2:50 PM Keynote` starts a chapter at 2:05, and both `Mark 1:31 - 4:10` and `Soup 1:30 (4:10)` start one at 4:10. In a list that begins with a range from 0:00, that `Mark` starts at 1:31.
+- Part of a title may be taken for half of a range. `1:32 - 16:10 display` is titled `display`, and `Porsche 1:18 - 4:10` starts at 1:18.
+- With words on both sides of each time, the titles are the later ones. `Intro / 0:00 / Soup / 1:30 / Thanks` is titled Soup and Thanks, and `Intro: 0:00 | Soup: 1:32 | Pie: 4:10 | #cooking` is one off too.
+- A heading is taken at its word. `Chapters / Part one / 0:00 / Intro / 1:32 / Soup` is titled Part one and Intro, since that reading begins directly under the heading.
+- A numbered list keeps its numbers as titles if one of its lines has no other. `1. 0:00 / Intro / 2. 1:32 / 3. 4:10 / Pie` is titled `1.`, `2.` and `3.`.
+
+**Adding up is enough for durations.** These videos last 10:00, apart from the first.
+- `18:00 Doors / 19:30 Show` is a list in a video of 37:30. A sentence such as `Sorry for the glitch at 0:09` can be a track too, unless a blank line sets it apart.
+- A track that fills 95% of its video is taken for the total, so `Suite 9:30 / Coda 0:31` is refused.
+- An album that gives each side's length may be refused, or read as its first side alone, as `Side A (5:02) / Dawn 2:45 / Noon 2:17 / (blank) / Side B (4:58) / Dusk 2:05 / Night 2:53` is.
+- An album with starts, lengths and a total is read by its lengths, so `0:00 Dawn (3:43) / 3:45 Noon (4:08) / 7:55 Dusk (2:03) / Total: 10:00` has the title `3:45 Noon` at 3:43.
+- A short track with no words moves those after it, as in `Dawn 3:45 / ... 0:08 / Noon 4:10 / Dusk 1:57`.
+
+**A title may lose too much, or keep a link.**
+- Trimming can take what a search needs. `問題①`, `A*` and `__init__` become `問題`, `A` and `init`. At the start of a line, `.NET basics` becomes `NET basics` and `5 - 10 minutes` becomes `10 minutes`. After a tab, `#1 Pie` loses its `#`.
+- `<` and `>` count as brackets, so `Upgrade (v1 -> v2)` becomes `Upgrade (v1 -> v2`.
+- A title is one span of the description, so a link stays if it has words on both sides, as in `1:32 See https://a.example for more`. For the same reason, `1:32 Soup (recipe: https://a.example)` is titled `Soup (recipe`, and a link in quotation marks leaves the first of them.
+- A title that's nothing but links stays as it is, as in `1:32 https://a.example`, even if the next line has a better one.
+- A link between a range's two times parts them, unless it's in Markdown, as in `[0:00](https://a.example) - [1:32] Intro`. `0:00 https://a.example - 1:32 Intro` is titled `1:32 Intro`.
+
+**Chapters and moments may be taken for each other.**
+- A correction becomes a chapter if it's not found to be in a list of corrections. The headings are English, so under `Korrektur`, `5:12 Gramm` joins the list above it. It does under `Corrections` too, if a sentence comes between them or its title has its own line. A list of corrections ends at a 0:00, or at an earlier time after a blank line, and what follows can join the chapters or replace them.
+- A further correction directly under a note becomes a chapter, if the note is directly under a list and the times rise, as in `0:00 Intro / 1:32 Soup / Correction: 5:12 Grams / 6:10 Salt`. It stays a correction with a blank line above the note, or with `Corrections:`.
+- Highlights or music that begin after the last chapter's time join a list from 0:00, as in `0:00 Intro / 1:32 Soup / Highlights / 5:30 Cat`.
+- A side list can take in chapters. `0:01 Intro / 1:32 Films / 2:10 Books / Music / 4:10 Jazz` has Jazz as music, since it doesn't start at 0:00. `Correction: 1:12 Grams / (blank) / Dawn 3:45 / Noon 4:10 / Dusk 2:05` has only corrections.
+- `Music: Sunny (2:20)` makes a moment at the song's length, while a correction that's a sentence, such as `I meant grams at 5:12`, makes none.
 
 ## Speed
 SIMD masks find colons between digits, 64 bytes at a time. A description with no such colon costs one pass and no allocation. In any other, the lines around the times are classified once, into bitmaps of colons, line edges, decoration, and brackets or signs of a link, and the list is read from those.
