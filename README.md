@@ -1,8 +1,9 @@
 # chapters
 
-A Stet package that finds the chapter list in a video's description. It tells chapter times from show times, scores and scripture references, works out from the video's length whether they're starting points or durations, and returns titled chapters or a reason for finding none. Corrections, music credits and highlights come back beside the chapters, as moments.
+This Stet package finds the chapter list in a video's description, so that a platform can index millions of them. It tells chapter times from show times, scores and scripture references, works out from the video's length whether they're starting points or durations, and returns titled chapters or a reason for finding none. Corrections, music credits and highlights come back beside the chapters, as moments.
 
-Add it to your program with `stet add PATH_TO_THIS_FOLDER video/chapters`, and then:
+## Using it
+Add it to your program with `stet add PATH_TO_THIS_FOLDER video/chapters`. Then give `find` a description and the video's length in seconds:
 
 ```stet
 import video/chapters
@@ -23,14 +24,15 @@ fn main() {
 }
 ```
 
+That prints:
+
     0 to 90: Intro
     90 to 250: Soup
     250 to 600: Pie
     correction at 312, in Pie: I meant 200 g
 
-Or try the demo, which takes a video's length in seconds and reads its description:
+To try it without writing a program, build the demo in this folder with `stet build demo/main.stet -o tmp/demo`. It takes a video's length, and reads the description:
 
-    $ stet build demo/main.stet -o tmp/demo
     $ tmp/demo 1007 < demo/concert.txt
     The times are durations. Lines skipped: 1.
     0:00:00 to 0:02:45  Processional
@@ -43,7 +45,7 @@ Or try the demo, which takes a video's length in seconds and reads its descripti
 `find(description, video_seconds)` keeps no state and uses no ports. Its answer has:
 - `chapters`, each with a `start` and an `end` in seconds, a `title` that borrows from the description, and `title_at`, the title's byte offset there.
 - `reading`, which says whether the times were `:starts` or `:durations`.
-- `skipped`, the number of the list's lines that were left out, such as a mistyped time or an album's total. Lines that are set apart from the list, and taken for something else, aren't counted, and nor are those of a side list.
+- `skipped`, the number of the list's lines that were left out, such as a time that's out of order or an album's total. Lines that are set apart from the list, and taken for something else, aren't counted, and nor are those of a side list.
 - `moments`, one for each timed line of a side list that was set aside, in order of time. Each has a `kind`, a `start` in seconds, a `title` and `title_at` as a chapter does, and `chapter`, the position from 0 of the chapter that it falls in, or none if it's before the first.
 
 If there are no chapters, it fails with a `NoChapters`:
@@ -61,16 +63,17 @@ If there are no chapters, it fails with a `NoChapters`:
 | `:poor_coverage` | The times run from 25:19 to 25:23 in a video of two hours. |
 | `:only_corrections` | `Correction: 5:12 I meant grams`, with no other time |
 
-It reads `0:00 Intro`, `1. Intro (0:00)`, `0:00 - 1:30 Intro`, a time on the line above or below its title, and `0:00 Intro | 1:30 Soup | 4:10 Pie`, with bullets, brackets, dashes or most emoji around them. A title on its own line may hold a verse or the like of `16:9`, but no other time. NOTES.md has the rules that it decides by.
+## What it reads
+It reads `0:00 Intro`, `1. Intro (0:00)`, `0:00 - 1:30 Intro`, a time on the line above or below its title, and `0:00 Intro | 1:30 Soup | 4:10 Pie`, with bullets, brackets, dashes or most emoji around them. A title on its own line may hold a verse or the like of `16:9`, but no other time. NOTES.md has the rest of the rules that it decides by.
 
-## Links
+### Links
 Links are left out of the titles of chapters and moments, so `1:32 Soup - https://a.example/soup` and `[1:32](https://a.example/?t=92) Soup` are both titled Soup. Nothing inside a link is a time, and a link directly after a time doesn't cost the line its title or its chapter.
 
 A link starts with `http://`, `https://` or `www.`, in any case, where no ASCII letter or digit comes directly before it, and a letter or digit of any script comes directly after. It runs to the next whitespace, to the end of its title or line, or to a bracket that closes around it. Brackets that open and close inside a link are part of it. The brackets are `()`, `[]`, `{}`, `<>`, `【】` and `（）`. Nothing else is a link, so `Amazon.com` and `@bob` stay.
 
 Brackets that held only a link go with it, and what remains loses the decoration and emoji at its ends. A title may have several links. It's still a span of the description, so some links have to stay (see Limits).
 
-## Headings
+### Headings
 A heading is a line with only one of these names, in any case and with any decoration around it. Blank lines may come between it and its list, and so may lines of nothing but decoration, such as `-----`.
 
 | Names | The list under it |
@@ -82,7 +85,36 @@ A heading is a line with only one of these names, in any case and with any decor
 
 The last three head a side list, whose first line may also follow the heading's colon. Side lists are set aside before the chapters are looked for. If that leaves none, music and highlights are read like any other lines, since a mix may have no list but its music. Music makes no moments unless its times rise, since they may be the songs' lengths.
 
-A line that starts a side list with `Correction:` or `Music:` is a note. If notes stand directly between two timed lines, the upper of which is in no side list, and all those times rise, each note is a side list by itself. So `0:00 Intro`, `Correction: 0:50 Salt` and `1:32 Soup`, on three lines, are two chapters and a correction.
+A line that starts a side list with `Correction:` or `Music:`, and no other name, is a note. If notes stand directly between two timed lines, the upper of which is in no side list, and all those times strictly rise, each note is a side list by itself. So `0:00 Intro`, `Correction: 0:50 Salt` and `1:32 Soup`, on three lines, are two chapters and a correction.
+
+## What's proved and what's tested
+These are proved of `find`, for every description and length:
+- **Order.** It never returns fewer than two chapters. They start in strictly increasing order, on whole seconds inside the video. Each ends where the next starts, and the last ends with the video.
+- **Times.** Each chapter comes from a different time that's written in the description, in the same order. Read as starts, a chapter starts at its time. Read as durations, the chapters run on from 0:00 and each lasts for its time, though the last may be off by 5% of the video. Any digits in the shape of a time count as one here, unless they're inside a link that was found.
+- **Titles.** Every title is exactly the description's bytes at `title_at`. It isn't empty, has no line feed, and has no ASCII whitespace at its ends. It's on its time's line or one next to that, and starts after the title before it has ended.
+- **Sentences.** A time with words on both sides of it in its line never makes a chapter, and a description is refused unless it has two other times. The proof leaves out these times, so some sentences do make chapters:
+  - One with a digit as its nearest neighbor on either side, as in `On PS5 1:32 looks great`.
+  - One that's followed by an opening bracket, `http` or the `to` of a range.
+  - One that's followed only by other links, and then perhaps by a remark in brackets that ends the line, as in `Soup 1:32 www.a.example (hot)`. Here a link is anything from `www.` or the like to the next ASCII whitespace.
+  - A 0:00 after a colon, as in `Chapters: 0:00 Intro`.
+  - One that follows punctuation, with another time or the like of `16:9` earlier in its line, as in a list on one line.
+- **Moments.** They're in order of time. Each starts inside the video and inside the chapter that it names, or before the first if it names none. Its title is exactly the description's bytes at `title_at`, isn't empty, and is on one line, where its time is written too, outside any link that was found.
+- **Side lists.** No chapter has its time or its title on a moment's line, or in a list of corrections that was found. Finding those lists is only tested.
+- **Links.** Once a chapter's title has been picked from its line, it neither starts nor ends in a link that was found, unless it has no other words. Leaving those links out costs it no other word, and doesn't move the chapter. A link that's found starts with `http://`, `https://` or `www.`, in any case, has no ASCII letter or digit before it, and holds no ASCII whitespace. Finding every link and its end is only tested, and so is leaving links out of a moment's title. That a link after a time costs neither its title nor its chapter is only tested too.
+- **The plain scan.** `find_by_plain_scan` gives the same chapters and moments, or the same reason.
+- **Crashes.** Neither scan panics or loops forever. `stet add` proves the part about panics again on your machine, which takes a minute or two.
+
+The proofs stop there, and these are only tested:
+- That it finds a list where there is one, chooses the right list and reading, gives each chapter the right words for its title, counts `skipped` rightly, and gives the right reason. Two scans that refused everything would keep every rule above. The tests use written and generated descriptions, and none from real uploaders.
+- That it recognizes headings, prefers the list under a chapters heading, ends a side list in the right place, and makes the right moments, of the right kind and as written in a tie. Returning no moments would keep every rule above.
+- That a description with no heading has no moments, and that a line of decoration counts as blank between a heading and its list.
+- That notes among the chapters head no other line, that a title on its own line may hold a verse or `16:9`, and that an album leaves out the sentences that are set apart from it.
+- That evenly spaced lines which rise from 0:00 lose no chapter for looking like a verse or a time of day, that a list from 0:00 keeps its round ending, and that a numbered schedule is still refused with titles beside it.
+- That sentences such as `He falls at 1:12`, which end in their times, aren't a list by themselves. Only a few English words give those away, and they can still join a list (see Limits).
+- That words after a `www.` link still make a sentence if a bracket or a space beyond ASCII ends the link.
+- That `See 1:30 - 2:00 for the soup` and `By 1:30 (or so) we eat` make no chapter, and that a range's chapter starts at its first time, after any word in a list of ranges from 0:00.
+- That the code which the two scans share is right. That's the lists of words and decoration, most thresholds, and the rules for anything unusual, such as headings, side lists, links, remarks and the sentences around an album. A slip there would change both alike, so the tests in tests/ spell them out again.
+- That the hostile descriptions in test/large.stet, of up to about 30 MB, don't stall either scan. No limit on time or memory is proved.
 
 ## Limits
 A description can't always settle what its writer meant. Here " / " separates lines, and a video lasts 15 minutes unless it says otherwise.
@@ -155,41 +187,13 @@ Looking for links adds about 1% to a day's uploads, and about a tenth by the pla
 
 Looking for times in links, for ranges after a book's name and for sentences around an album adds about 7% to a day's uploads, by either scan. It adds about 15% to an album.
 
-## What's proved and what's tested
-These are proved of `find`, for every description and length:
-- **Order.** It never returns fewer than two chapters. They start in strictly increasing order, on whole seconds inside the video. Each ends where the next starts, and the last ends with the video.
-- **Times.** Each chapter comes from a different time that's written in the description, in the same order. Read as starts, a chapter starts at its time. Read as durations, the chapters run on from 0:00 and each lasts for its time, though the last may be off by 5% of the video. Any digits in the shape of a time count as one here, unless they're inside a link that was found.
-- **Titles.** Every title is exactly the description's bytes at `title_at`. It isn't empty, has no line feed, and has no ASCII whitespace at its ends. It's on its time's line or one next to that, and starts after the title before it has ended.
-- **Sentences.** A time with words on both sides of it in its line never makes a chapter, and a description is refused unless it has two other times. The proof leaves out these times, so some sentences do make chapters:
-  - One with a digit as its nearest neighbor on either side, as in `On PS5 1:32 looks great`.
-  - One that's followed by an opening bracket, `http` or the `to` of a range.
-  - One that's followed by any other link, if its line then ends in a link or goes on to an opening bracket.
-  - A 0:00 after a colon, as in `Chapters: 0:00 Intro`.
-  - One that follows punctuation, with another time or the like of `16:9` earlier in its line, as in a list on one line.
-- **Moments.** They're in order of time. Each starts inside the video and inside the chapter that it names, or before the first if it names none. Its title is exactly the description's bytes at `title_at`, isn't empty, and is on one line, where its time is written too, outside any link that was found.
-- **Side lists.** No chapter has its time or its title on a moment's line, or in a list of corrections that was found. Finding those lists is only tested.
-- **Links.** Once a chapter's title has been picked from its line, it neither starts nor ends in a link that was found, unless it has no other words. Leaving those links out costs it no other word, and doesn't move the chapter. A link that's found starts with `http://`, `https://` or `www.`, in any case, has no ASCII letter or digit before it, and holds no ASCII whitespace. Finding every link and its end is only tested, and so is leaving links out of a moment's title. That a link after a time costs neither its title nor its chapter is only tested too.
-- **The plain scan.** `find_by_plain_scan` gives the same chapters and moments, or the same reason.
-- **Crashes.** Neither scan panics or loops forever. `stet add` proves the part about panics again on your machine, which takes a minute or two.
-
-The proofs stop there, and these are only tested:
-- That it finds a list where there is one, chooses the right list and reading, gives each chapter the right words for its title, counts `skipped` rightly, and gives the right reason. Two scans that refused everything would keep every rule above. The tests use written and generated descriptions, and none from real uploaders.
-- That it recognizes headings, prefers the list under a chapters heading, ends a side list in the right place, and makes the right moments, of the right kind and as written in a tie. Returning no moments would keep every rule above.
-- That a description with no heading has no moments, and that a line of decoration counts as blank between a heading and its list.
-- That notes among the chapters head no other line, that a title on its own line may hold a verse or `16:9`, and that an album leaves out the lookalikes that are set apart from it.
-- That even lines which rise from 0:00 keep their lookalikes, that a list from 0:00 keeps its round ending, and that a numbered schedule is still refused with titles beside it.
-- That sentences such as `He falls at 1:12`, which end in their times, aren't a list by themselves. Only a few English words give those away, and they can still join a list (see Limits).
-- That `See 1:30 - 2:00 for the soup` and `By 1:30 (or so) we eat` make no chapter, and that a range's chapter starts at its first time, after any word in a list of ranges from 0:00.
-- What the two scans share: the lists of words and ornaments, most thresholds, and the rules for headings, for side lists, for notes, for moments, for links, for lookalikes around an album, for remarks, for spaces, for ranges of hours or verses, for a mistake beside a break, for what a list from 0:00 keeps, for numbered times, for fractions, for marks around a title and for digits that are part of a word. A slip there would change both alike, so the tests in tests/ spell them out again.
-- That the hostile descriptions in test/large.stet, of up to about 30 MB, don't stall either scan. No limit on time or memory is proved.
-
 ## The code
 chapters.stet is the interface.
 
-plain/ is `find_by_plain_scan`, and is the place to read the rules. There scan.stet searches the text, read/ turns what it finds into stamps, titles, links, entries and side lists, choose/ decides which entries are set aside, which are ranges after all and which are a list, and moments.stet makes the moments.
+plain/ is `find_by_plain_scan`, and is the place to read the rules. There scan.stet searches the text, and read/ turns what it finds into entries, which are the lines that have a time and a title. read/ranges.stet joins times into ranges, and read/places.stet says which side of a time its title is on. In choose/, set_aside.stet leaves out the side lists, albums.stet finds the durations, and lists.stet keeps the best list. moments.stet makes the moments.
 
 fast/ is `find`. There classify.stet makes the masks, index.stet keeps them as bitmaps, entries.stet reads the lines, headings.stet picks out the few that could start a side list, and lists.stet chooses among them.
 
 terms/ defines the words that the claims use, such as a time, a line and a sentence. plain/read/model.stet and plain/choose/rising.stet say which entries both scans find and keep, and plain/read/sound.stet proves what's true of those entries. Other lemmas are in each folder's proofs/. To read a file without its proofs, run `stet doc FILE --code`.
 
-To change a rule, change it in plain/ and then in fast/, and give bench/oddities.stet some text that it applies to. `stet test --scripts` compares the two on 550,000 descriptions, and `stet prove` fails until they agree on all. test/readme.sh runs this page's first example, and compares its output with what's shown. slow/importing.sh does that after a real `stet add`, and isn't part of the gate.
+To change a rule, change it in plain/ and then in fast/, and give bench/oddities.stet some text that it applies to. `stet test --scripts` compares the two on 550,000 descriptions, and `stet prove` fails until they agree on all. tests/limits.tests holds the examples under Limits. test/readme.sh runs this page's first example, and compares its output with what's shown. slow/importing.sh does that after a real `stet add`, and isn't part of the gate.

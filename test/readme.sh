@@ -7,8 +7,9 @@ mkdir -p tmp
 folder=$(mktemp -d tmp/readme_XXXXXX)
 trap 'rm -r "$folder"' EXIT
 
-awk '/^```$/ { below = 1; next } below && /^    / { print substr($0, 5); next } below && NF { exit }' \
-  README.md > "$folder/shown"
+awk '/^That prints:$/ { below = 1; next }
+  below && /^    / { print substr($0, 5); next }
+  below && NF { exit }' README.md > "$folder/shown"
 test -s "$folder/shown"
 
 if [ $# -gt 0 ]; then
