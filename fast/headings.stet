@@ -1,11 +1,13 @@
 // Rules out nearly every line as the first of a side list. The rest are left to the plain rules.
 
-import ../plain/read/headings as plain { is_word_byte }
+import masks
+import ../plain/read/headings as plain { Name, endings, is_word_byte, letters_at, openings }
 import ../plain/read/side_lists { Head, head_above, head_on, listed }
 import ../terms/text as terms { is_line_feed_at }
 import ./bits
 import ./index { Index }
 import ./search { mask_before }
+import ./tables
 
 pub inline fn add_head_on(edit heads: List<Head>, index: Index, from: Size) {
   proved require index.covers(from), is_line_feed_at(index.text, from - 1)
@@ -13,7 +15,7 @@ pub inline fn add_head_on(edit heads: List<Head>, index: Index, from: Size) {
   claim never panics
   claim terminates
 
-  if plain.may_start_name(index.text, index.skip_decoration(from))
+  if may_start_name(index.text, index.skip_decoration(from))
       and head_on(index.text, from) is some(head) {
     heads.push(head)
   }
@@ -25,11 +27,31 @@ pub inline fn add_head_above(edit heads: List<Head>, text: Str, from: Size) {
   claim never panics
   claim terminates
 
-  if plain.may_end_side_name(text, end_of_words(text, from))
-      and head_above(text, from) is some(head) {
+  if may_end_side_name(text, end_of_words(text, from)) and head_above(text, from) is some(head) {
     heads.push(head)
   }
 }
+
+// These compare four letters with every name's at once.
+inline fn may_start_name(text: [u8], at: Size) -> Bool {
+  claim result == plain.may_start_name(text, at)
+
+  letters = letters_at(text, at) else return false
+  masks.bitmask_x16(k => all_openings[k] == letters) != 0
+}
+
+inline fn may_end_side_name(text: [u8], end: Size) -> Bool {
+  claim result == plain.may_end_side_name(text, end)
+
+  letters = letters_at(text, end - 4) else return false
+  masks.bitmask_x16(k => side_endings[k] == letters) != 0
+}
+
+// No letters are 0, so that fills the lanes that have no name.
+const all_openings: [u32; 16] = tables.filled_by(k => openings.get(k) else 0)
+
+const side_endings: [u32; 16] =
+  tables.filled_by(k => if Name.all.get(k)?.side is none { 0 } else { endings[k] })
 
 inline fn end_of_words(text: [u8], at: Size) -> Size {
   require at <= text.size

@@ -8,7 +8,7 @@ import ../scan { Span }
 pub type SideKind = correction | music | highlight
 
 // A name comes before any shorter one that it starts with.
-table Name     | words: Str     | side: SideKind? {
+pub table Name | words: Str     | side: SideKind? {
   chapters     | "chapters"     | none
   timestamps   | "timestamps"   | none
   timecodes    | "timecodes"    | none
@@ -184,10 +184,10 @@ pub inline fn may_end_chapters_name(text: [u8], end: Size) -> Bool {
 }
 
 // Returns four letters as one number, which is the same in any case.
-inline fn letters_at(text: [u8], at: Int) -> u32? { (try text.le32(at)) | 0x2020_2020 }
+pub inline fn letters_at(text: [u8], at: Int) -> u32? { (try text.le32(at)) | 0x2020_2020 }
 
-const openings: [u32; 14] = letters_from(_ => 0)
-const endings: [u32; 14] = letters_from(words => words.size - 4)
+pub const openings: [u32; 14] = letters_from(_ => 0)
+pub const endings: [u32; 14] = letters_from(words => words.size - 4)
 
 fn letters_from(offset: fn(Str) -> Int) -> [u32; 14] {
   var letters = [u32(0); 14]
