@@ -1,13 +1,12 @@
 // Rules out nearly every line as the first of a side list. The rest are left to the plain rules.
 
 import masks
-import ../plain/read/headings as plain { Name, endings, is_word_byte, letters_at, openings }
+import ../plain/read/headings as plain { is_word_byte, letters_at, openings, side_endings }
 import ../plain/read/side_lists { Head, head_above, head_on, listed }
 import ../terms/text as terms { is_line_feed_at }
 import ./bits
 import ./index { Index }
 import ./search { mask_before }
-import ./tables
 
 pub inline fn add_head_on(edit heads: List<Head>, index: Index, from: Size) {
   proved require index.covers(from), is_line_feed_at(index.text, from - 1)
@@ -37,7 +36,7 @@ inline fn may_start_name(text: [u8], at: Size) -> Bool {
   claim result == plain.may_start_name(text, at)
 
   letters = letters_at(text, at) else return false
-  masks.bitmask_x16(k => all_openings[k] == letters) != 0
+  masks.bitmask_x16(k => openings[k] == letters) != 0
 }
 
 inline fn may_end_side_name(text: [u8], end: Size) -> Bool {
@@ -46,12 +45,6 @@ inline fn may_end_side_name(text: [u8], end: Size) -> Bool {
   letters = letters_at(text, end - 4) else return false
   masks.bitmask_x16(k => side_endings[k] == letters) != 0
 }
-
-// No letters are 0, so that fills the lanes that have no name.
-const all_openings: [u32; 16] = tables.filled_by(k => openings.get(k) else 0)
-
-const side_endings: [u32; 16] =
-  tables.filled_by(k => if Name.all.get(k)?.side is none { 0 } else { endings[k] })
 
 inline fn end_of_words(text: [u8], at: Size) -> Size {
   require at <= text.size

@@ -8,7 +8,7 @@ import ../scan { Span }
 pub type SideKind = correction | music | highlight
 
 // A name comes before any shorter one that it starts with.
-pub table Name | words: Str     | side: SideKind? {
+table Name     | words: Str     | side: SideKind? {
   chapters     | "chapters"     | none
   timestamps   | "timestamps"   | none
   timecodes    | "timecodes"    | none
@@ -168,29 +168,38 @@ pub inline fn is_word_byte(byte: u8) -> Bool {
     | (byte is 0xe4..=0xee)
 }
 
-// Few lines are headings, and four letters at either end rule out nearly all the rest.
+// Few lines are headings, and four letters at either end rule out nearly all the rest. These count
+// the names that match, since stopping at the first takes branches that are hard to predict.
 pub inline fn may_start_name(text: [u8], at: Size) -> Bool {
-  letters_at(text, at) is some(letters) and openings.has(letters)
+  letters_at(text, at) is some(letters) and openings.count(opening => opening == letters) > 0
 }
 
 pub inline fn may_end_side_name(text: [u8], end: Size) -> Bool {
-  letters_at(text, end - 4) is some(letters)
-    and Name.all.any(name => name.side is not none and endings[Int(name)] == letters)
+  letters_at(text, end - 4) is some(letters) and side_endings.count(ending => ending == letters) > 0
 }
 
 pub inline fn may_end_chapters_name(text: [u8], end: Size) -> Bool {
   letters_at(text, end - 4) is some(letters)
-    and Name.all.any(name => name.side is none and endings[Int(name)] == letters)
+    and chapters_endings.count(ending => ending == letters) > 0
 }
 
 // Returns four letters as one number, which is the same in any case.
 pub inline fn letters_at(text: [u8], at: Int) -> u32? { (try text.le32(at)) | 0x2020_2020 }
 
-pub const openings: [u32; 14] = letters_from(_ => 0)
-pub const endings: [u32; 14] = letters_from(words => words.size - 4)
+pub const openings: [u32; 16] = letters_of(_ => 0)
 
-fn letters_from(offset: fn(Str) -> Int) -> [u32; 14] {
-  var letters = [u32(0); 14]
-  for i, name in Name.all { letters[i] = name.words.bytes.load_le32(offset(name.words)) }
+pub const side_endings: [u32; 16] =
+  letters_of(name => if name.side is none { none } else { name.words.size - 4 })
+
+const chapters_endings: [u32; 16] =
+  letters_of(name => if name.side is none { name.words.size - 4 } else { none })
+
+// Takes four letters from each name that has an offset. The rest is 0, which no letters are.
+fn letters_of(offset: fn(Name) -> Int?) -> [u32; 16] {
+  var letters = [u32(0); 16]
+  for i, name in Name.all {
+    if offset(name) is some(at) { letters[i] = name.words.bytes.load_le32(at) }
+  }
+
   letters
 }
