@@ -171,21 +171,17 @@ A description can't always settle what its writer meant. Here " / " separates li
 ## Speed
 SIMD masks find colons between digits, 64 bytes at a time. A description with no such colon costs one pass and no allocation. In any other, the lines around the times are classified once, into bitmaps of colons, line edges, decoration, and brackets or signs of a link, and the list is read from those.
 
-`stet build bench/main.stet -o tmp/bench && tmp/bench` times a day's uploads: 200,000 made-up descriptions of about 1 KB each, read from main memory. It can also time one kind of description, as in `tmp/bench starts`, and the plain scan, with `tmp/bench plain`. On one core of a 2.1 GHz Xeon, each took about this long in a quiet moment, and up to twice as long in a busy one:
+`stet build bench/main.stet -o tmp/bench && tmp/bench` times a day's uploads: 200,000 made-up descriptions of about 1 KB each, read from main memory. It can also time one kind of description, as in `tmp/bench starts`, and the plain scan, with `tmp/bench plain`. These are the best passes on one core of a shared 2.1 GHz Xeon. The machine was noisy, and some runs took half as long again.
 
-| Descriptions | `find` | `find` without AVX-512 | `find_by_plain_scan` |
-|-|-|-|-|
-| A day's uploads, which mix the rest | 0.45 µs | 0.6 µs | 2.3 µs |
-| No time (55%) | 0.07 µs | 0.09 µs | 0.4 µs |
-| Only stray times (15%) | 0.35 µs | 0.55 µs | 1.0 µs |
-| About 22 starting points (25%) | 1.2 µs | 1.6 µs | 7 µs |
-| About 14 durations (5%) | 0.9 µs | 1.2 µs | 4.5 µs |
-
-Those times are from before headings were read. On an AMD EPYC, reading them made a day's uploads take about 6% longer, or 8% without AVX-512, and about a tenth longer by the plain scan. The day has no side lists to speak of. Adding two to a list of starting points, as `tmp/bench side_lists` does, a little more than doubles its time.
-
-Looking for links adds about 1% to a day's uploads, and about a tenth by the plain scan. The day has no links in its titles. A title that has one is read a character at a time, so a list with a link on every line, as in `tmp/bench links`, takes about four times as long as it did with its links left in.
-
-Looking for times in links, for ranges after a book's name and for sentences around an album adds about 7% to a day's uploads, by either scan. It adds about 15% to an album.
+| Descriptions | Name | `find` | `find` without AVX-512 | `find_by_plain_scan` |
+|-|-|-|-|-|
+| A day's uploads, which mix the next four | `day` | 0.64 µs | 0.93 µs | 4.1 µs |
+| No time (55%) | `no_times` | 0.08 µs | 0.10 µs | 0.49 µs |
+| Only stray times (15%) | `strays` | 0.53 µs | 0.92 µs | 1.3 µs |
+| About 22 starting points (25%) | `starts` | 1.8 µs | 3.0 µs | 11 µs |
+| About 14 durations (5%) | `durations` | 1.3 µs | 1.8 µs | 8.4 µs |
+| Starting points and two side lists | `side_lists` | 4.0 µs | 5.5 µs | 14 µs |
+| Starting points with a link on every line | `links` | 9.9 µs | 13 µs | 15 µs |
 
 ## The code
 chapters.stet is the interface.
