@@ -113,7 +113,7 @@ The proofs stop there, and these are only tested:
 - That sentences such as `He falls at 1:12`, which end in their times, aren't a list by themselves. Only a few English words give those away, and they can still join a list (see Limits).
 - That words after a `www.` link still make a sentence if a bracket or a space beyond ASCII ends the link.
 - That `See 1:30 - 2:00 for the soup` and `By 1:30 (or so) we eat` make no chapter, and that a range's chapter starts at its first time, after any word in a list of ranges from 0:00.
-- That the code which the two scans share is right. That's the lists of words and decoration, most thresholds, and the rules for anything unusual, such as headings, side lists, links, remarks and the sentences around an album. A slip there would change both alike, so the tests in tests/ spell them out again.
+- That the code which the two scans share is right. That's the lists of words and decoration, most thresholds, and the rules for anything unusual, such as headings, side lists, links, remarks and the sentences around an album. A slip there would change both alike, so the tests spell them out again.
 - That the hostile descriptions in test/large.stet, of up to about 30 MB, don't stall either scan. No limit on time or memory is proved.
 
 ## Limits

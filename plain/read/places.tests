@@ -1,8 +1,18 @@
-import ./ranges { stamps_in }
+import ./entries { by_layout }
 
-fn place(text: Str) -> Place {
-  stamp = stamps_in(text, Span { from: 0, to: text.size })[0]
-  place_of(text, Line { from: 0, to: text.size, number: 0 }, stamp)
+// Tells a time's place by the layouts that its line is in. `place_of` isn't called directly, since
+// it may only be given spans that were found in its text.
+fn place(line: Str) -> Place {
+  found = by_layout("{line}\nTitle") else panic("each test has a time")
+  match (found.time_first.size, found.time_last.size, found.time_above.size) {
+    (0, 0, 1) => :alone
+    (0, 1, 1) => :numbered
+    (1, 0, 0) => :start
+    (0, 1, 0) => :end
+    (1, 1, 0) => :either
+    (0, 0, 0) => :middle
+    else => panic("no place is in those layouts")
+  }
 }
 
 // Returns the places of a time after words, after a label and after a number.
