@@ -41,6 +41,7 @@ pub fn pieces_of(text: Str, entries: [Entry], side_lists: [SideList]) -> List<Pi
 
   sides = sides_of(text, entries, side_lists)
   var pieces = List<Piece>(), from: Size = 0
+  pieces.reserve(entries.size)
   while from < entries.size {
     invariant pieces.size <= from <= entries.size and are_pieces_to(pieces, from)
 

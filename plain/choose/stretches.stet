@@ -29,6 +29,7 @@ pub fn whole_blocks(entries: [Entry]) -> List<Piece> {
   claim terminates
 
   var pieces = List<Piece>(), from: Size = 0
+  pieces.reserve(entries.size)
   while from < entries.size {
     to = blocks.end_of(entries, from)
     pieces.push(Piece { from, to, start: :allowed, end: :allowed })
@@ -93,7 +94,13 @@ pub fn longest(entries: [Entry], pieces: [Piece], video_seconds: Int) -> [Entry]
 }
 
 // Drops pieces from the start of a stretch that ends with pieces[last], up to one that it keeps.
-fn Stretch.shorten(edit self, entries: [Entry], pieces: [Piece], last: Size, video_seconds: Int) {
+inline fn Stretch.shorten(
+  edit self,
+  entries: [Entry],
+  pieces: [Piece],
+  last: Size,
+  video_seconds: Int,
+) {
   require video_seconds > 0
   proved require are_pieces_of(pieces, entries), @first <= last < pieces.size
   proved require @total == total_from(entries, pieces, @first, last, video_seconds)
